@@ -1,0 +1,3 @@
+# levin
+
+Integrates a smooth amplitude times a rapidly oscillating factor. SPEC.md describes it.

@@ -1,0 +1,66 @@
+// The 25 Chebyshev nodes at which each function is sampled, and the polynomial through its samples.
+// Everything here is on the range from -1 to 1, apart from `positions`.
+
+import arrays
+import math { pi }
+
+pub const degree = 24
+pub const node_count = degree + 1
+
+// A number for each node from left to right, or a coefficient for each degree from 0 up.
+pub type Values = [F64; node_count]
+
+// The tail of a series is its last few coefficients, whose size shows how much the polynomial
+// misses. It has more than two, so that neither symmetry nor luck can make it vanish.
+pub const tail_size = 4
+pub const tail_start = node_count - tail_size
+
+// A sine, unlike the usual cosine, makes the nodes exactly symmetric.
+pub const nodes: Values = arrays.filled_by(j => (pi * F64(2 * j - degree) / F64(2 * degree)).sin())
+
+// Row k turns samples into the coefficient of degree k.
+pub const transform: [Values; node_count] = arrays.filled_by(k => transform_row(k))
+
+// These turn samples into an integral, by the rule of Clenshaw and Curtis.
+pub const weights: Values = arrays.filled_by(j => weight(j))
+
+// Returns the nodes for a range. Each is measured from the nearer end, so that rounding can't move
+// an end, or put a node outside.
+pub fn positions(low: F64, high: F64) -> Values {
+  half = half_width(low, high)
+  arrays.filled_by(j => {
+    if nodes[j] <= 0.0 { low + half * (1.0 + nodes[j]) } else { high - half * (1.0 - nodes[j]) }
+  })
+}
+
+// Halving first avoids an overflow.
+pub fn half_width(low: F64, high: F64) -> F64 { high / 2.0 - low / 2.0 }
+
+pub fn coefficients(values: Values) -> Values { arrays.filled_by(k => dot(transform[k], values)) }
+
+// Returns the total size of the coefficients in the tail.
+pub fn tail(values: Values) -> F64 {
+  var total = 0.0
+  for k in tail_start..node_count { total += dot(transform[k], values).abs() }
+  total
+}
+
+pub fn dot(a: Values, b: Values) -> F64 { math.dot(a, b) }
+
+fn transform_row(k: Int) -> Values {
+  arrays.filled_by(j => {
+    angle = pi * F64(k * (degree - j) % (2 * degree)) / F64(degree)
+    2.0 / F64(degree) * share(j) * share(k) * angle.cos()
+  })
+}
+
+fn weight(j: Int) -> F64 {
+  var total = 0.0
+  for k in 0..node_count by 2 { total += transform[k][j] * 2.0 / F64(1 - k * k) }
+  total
+}
+
+// The first and last terms of a sum over Chebyshev nodes count for half.
+fn share(index: Int) -> F64 {
+  if index == 0 or index == degree { 0.5 } else { 1.0 }
+}

@@ -1,0 +1,28 @@
+test "the weights integrate every power up to the degree" {
+  power = each(0..=degree)
+  exact = if power % 2 == 0 { 2.0 / F64(power + 1) } else { 0.0 }
+  expect dot(weights, arrays.map(nodes, t => t.powi(power))).is_near(exact, 2e-15)
+}
+
+test "a Chebyshev polynomial has a single coefficient" {
+  order = each(0..=degree)
+  series = coefficients(arrays.map(nodes, t => (F64(order) * t.acos()).cos()))
+  for k, coefficient in series {
+    expect coefficient.is_near(if k == order { 1.0 } else { 0.0 }, 1e-14)
+  }
+}
+
+test "a smooth function has almost no tail, and a jump has one wherever it is" {
+  expect tail(arrays.map(nodes, t => t.exp())) < 4e-15
+
+  edge = nodes[each(0..degree)]
+  expect tail(arrays.map(nodes, t => if t > edge { 1.0 } else { 0.0 })) > 0.05
+}
+
+test "positions start and end with the range, and stay inside it" (low: F64, high: F64) {
+  if not (low.is_finite() and high.is_finite() and low < high) { return }
+
+  xs = positions(low, high)
+  expect xs[0] == low and xs[degree] == high
+  expect xs.all(x => low <= x <= high)
+}

@@ -3,5 +3,68 @@
 pub module
 
 import ./core/complex
+import ./core/integral
+import ./core/options as settings
+import ./core/panel { Sample }
+import ./core/problem
+import ./core/refine
+
+pub type PieceLimit = settings.PieceLimit
 
 pub type Complex = complex.Complex
+pub type Options = settings.Options
+pub type Integral = integral.Integral
+pub type Piece = integral.Piece
+pub type Problem = problem.Problem
+pub type Input = problem.Input
+
+pub data Solution {
+  integrals: List<Integral>,  // One for each frequency, in the order that they were given.
+}
+
+// Integrates amplitude(x) * exp(i * frequency * phase(x)) over a range, for each frequency.
+//
+// The slope is the derivative of the phase. All three functions have to be smooth, and finite on
+// the whole range, including its ends. If one of them fails, the call stops with that failure.
+pub fn integrate<E>(
+  amplitude: fn(F64) -> F64 fails E,
+  phase: fn(F64) -> F64 fails E,
+  slope: fn(F64) -> F64 fails E,
+  from: F64,
+  to: F64,
+  frequencies: [F64],
+  options: Options = Options {},
+) -> Solution fails E | Problem {
+  integrate_complex(x => Complex { re: amplitude(x) }, phase, slope, from, to, frequencies, options)
+}
+
+// Like `integrate`, for an amplitude whose values are complex.
+pub fn integrate_complex<E>(
+  amplitude: fn(F64) -> Complex fails E,
+  phase: fn(F64) -> F64 fails E,
+  slope: fn(F64) -> F64 fails E,
+  from: F64,
+  to: F64,
+  frequencies: [F64],
+  options: Options = Options {},
+) -> Solution fails E | Problem {
+  check_arguments(from, to, frequencies, options)
+
+  // Going backward is the same as going forward with the opposite amplitude.
+  (low, high, sign) = if from <= to { (from, to, 1.0) } else { (to, from, -1.0) }
+  integrals = frequencies.map(frequency => {
+    refine.integrate(low, high, frequency, options, x => {
+      Sample { amplitude: amplitude(x) * sign, phase: phase(x), slope: slope(x) }
+    })
+  })
+
+  Solution { integrals }
+}
+
+fn check_arguments(from: F64, to: F64, frequencies: [F64], options: Options) {
+  if not (from.is_finite() and to.is_finite()) { fail Problem.invalid_range }
+  if not options.is_valid() { fail Problem.invalid_tolerance }
+  for frequency in frequencies {
+    if not frequency.is_finite() { fail Problem.invalid_frequency(frequency) }
+  }
+}

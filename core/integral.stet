@@ -1,0 +1,9 @@
+// What a call returns for each frequency.
+
+import ./complex { Complex }
+
+pub data Piece { low: F64, high: F64, value: Complex, error: F64 }
+
+// The value and the error are the sums of the pieces' own. The error estimates the distance from
+// the true value, and allows for rounding. The pieces are in order from left to right.
+pub data Integral { frequency: F64, value: Complex, error: F64, pieces: List<Piece> }

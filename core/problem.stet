@@ -1,0 +1,27 @@
+// The ways that a call can fail.
+
+import ./integral { Integral }
+
+pub type Input = amplitude | phase | slope
+
+pub type Problem =
+  | invalid_range
+  | invalid_tolerance
+  | invalid_frequency(F64)
+  | not_finite(Input, F64)     // The function that returned a NaN or an infinity, and the position.
+  | overflow(F64)              // The frequency.
+  | too_many_pieces(Integral)  // The estimate that had been reached.
+
+Problem is Shown {
+  fn text(self) -> Text {
+    match self {
+      :invalid_range => "both ends of the range have to be finite"
+      :invalid_tolerance => "a tolerance has to be finite, and can't be negative"
+      :invalid_frequency(frequency) => "the frequency {frequency} isn't finite"
+      :not_finite(input, position) => "the {input.name} isn't finite at {position}"
+      :overflow(frequency) => "at frequency {frequency}, the numbers are too large for an F64"
+      :too_many_pieces(integral) => "at frequency {integral.frequency}, the error is still "
+        + "{integral.error}, so raise max_pieces or loosen the tolerance"
+    }
+  }
+}

@@ -1,0 +1,84 @@
+// Odd ranges, odd frequencies and bad input.
+
+import levin { Complex, Options, Problem, Solution }
+import ./helpers { expect_cover, expect_value, exponential_integral }
+
+fn exponential(from: F64, to: F64, frequencies: [F64], options: Options = Options {}) -> Solution {
+  levin.integrate(x => x.exp(), x => x, _ => 1.0, from, to, frequencies, options)
+}
+
+test "frequencies may be zero, negative, repeated and in any order" {
+  frequencies: List<F64> = [300.0, 0.0, -7.5, 300.0, 1e-9]
+  integrals = exponential(-1.0, 2.0, frequencies).integrals
+  expect integrals.map(integral => integral.frequency) == frequencies
+  for integral in integrals {
+    expect_value(integral, exponential_integral(1.0, integral.frequency, -1.0, 2.0), 1e-9)
+    expect_cover(integral, -1.0, 2.0)
+  }
+}
+
+expect exponential(0.0, 1.0, []).integrals.is_empty()
+
+test "a backward range gives the opposite value, with its pieces still from left to right" {
+  backward = exponential(2.0, -1.0, [40.0]).integrals[0]
+  expect backward.value == -exponential(-1.0, 2.0, [40.0]).integrals[0].value
+  expect_cover(backward, -1.0, 2.0)
+}
+
+test "an empty range gives zero, and has no pieces" {
+  integral = exponential(3.0, 3.0, [40.0]).integrals[0]
+  expect integral.value == Complex {} and integral.error == 0.0 and integral.pieces.is_empty()
+}
+
+test "a number that isn't finite is refused" {
+  bad = each(F64.nan(), F64.infinity(), -F64.infinity())
+  expect exponential(bad, 1.0, [1.0]) fails :invalid_range
+  expect exponential(0.0, bad, [1.0]) fails :invalid_range
+  expect exponential(0.0, 1.0, [1.0, bad]) fails :invalid_frequency(_)
+}
+
+test "a tolerance that makes no sense is refused" {
+  bad = each(F64.nan(), F64.infinity(), -1e-9)
+  expect exponential(0.0, 1.0, [1.0], Options { relative_tolerance: bad }) fails :invalid_tolerance
+  expect exponential(0.0, 1.0, [1.0], Options { absolute_tolerance: bad }) fails :invalid_tolerance
+}
+
+fn refusal(call: fn() -> Solution fails Problem) -> Text {
+  _ = call() catch problem { return "{problem}" }
+  "accepted"
+}
+
+test "a function that isn't finite is named, with the position" {
+  expect refusal(() => levin.integrate(x => x.sin() / x, x => x, _ => 1.0, 0.0, 1.0, [1.0]))
+    == "the amplitude isn't finite at 0"
+  expect refusal(() => levin.integrate(_ => 1.0, x => 1.0 / x, _ => 1.0, -1.0, 1.0, [1.0]))
+    == "the phase isn't finite at 0"
+  expect refusal(() => levin.integrate(_ => 1.0, x => x, x => (2.0 - x).ln(), 0.0, 2.0, [1.0]))
+    == "the slope isn't finite at 2"
+}
+
+expect levin.integrate(_ => 1e300, x => x, _ => 1.0, 0.0, 1e20, [0.0]) fails :overflow(_)
+
+data Canceled {}
+
+test "a function's own failure stops the call" {
+  expect levin.integrate(
+    x => if x > 0.5 { fail Canceled {} } else { x },
+    x => x,
+    _ => 1.0,
+    0.0,
+    1.0,
+    [1.0],
+  ) fails Canceled {}
+}
+
+test "running out of pieces fails, with the estimate so far" {
+  _ = exponential(0.0, 200.0, [0.0], Options { max_pieces: 2 }) catch :too_many_pieces(integral) {
+    expect integral.pieces.size == 2
+    expect_cover(integral, 0.0, 200.0)
+    expect_value(integral, exponential_integral(1.0, 0.0, 0.0, 200.0), 1.0)
+    return
+  }
+
+  expect false
+}

@@ -1,0 +1,25 @@
+import levin { Complex, Integral }
+
+// Checks that the error estimate is honest, and that it's no more than `accuracy` times the value.
+pub fn expect_value(integral: Integral, exact: Complex, accuracy: F64) {
+  expect (integral.value - exact).abs() <= integral.error
+  expect integral.error <= accuracy * exact.abs()
+}
+
+pub fn expect_cover(integral: Integral, low: F64, high: F64) {
+  var reached = low
+  for piece in integral.pieces {
+    expect piece.low == reached and piece.low < piece.high
+    reached = piece.high
+  }
+
+  expect reached == high
+}
+
+// The integral of exp(rate * x) * exp(i * frequency * x), worked out by hand.
+pub fn exponential_integral(rate: F64, frequency: F64, from: F64, to: F64) -> Complex {
+  rise = cis(frequency * to) * (rate * to).exp() - cis(frequency * from) * (rate * from).exp()
+  rise * Complex { re: rate, im: -frequency } / (rate * rate + frequency * frequency)
+}
+
+pub fn cis(angle: F64) -> Complex { Complex { re: angle.cos(), im: angle.sin() } }

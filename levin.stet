@@ -4,15 +4,16 @@ pub module
 
 import ./core/complex
 import ./core/integral
+import ./core/memo { Memo }
+import ./core/mesh { Mesh }
 import ./core/options as settings
 import ./core/panel { Sample }
 import ./core/problem
 import ./core/refine
 
-pub type PieceLimit = settings.PieceLimit
-
 pub type Complex = complex.Complex
 pub type Options = settings.Options
+pub type PieceLimit = settings.PieceLimit
 pub type Integral = integral.Integral
 pub type Piece = integral.Piece
 pub type Problem = problem.Problem
@@ -20,6 +21,7 @@ pub type Input = problem.Input
 
 pub data Solution {
   integrals: List<Integral>,  // One for each frequency, in the order that they were given.
+  evaluations: Int,           // How many times the amplitude was called.
 }
 
 // Integrates amplitude(x) * exp(i * frequency * phase(x)) over a range, for each frequency.
@@ -52,13 +54,14 @@ pub fn integrate_complex<E>(
 
   // Going backward is the same as going forward with the opposite amplitude.
   (low, high, sign) = if from <= to { (from, to, 1.0) } else { (to, from, -1.0) }
+  var memo = Memo.new(), mesh = Mesh.new()
   integrals = frequencies.map(frequency => {
-    refine.integrate(low, high, frequency, options, x => {
-      Sample { amplitude: amplitude(x) * sign, phase: phase(x), slope: slope(x) }
+    refine.integrate(edit mesh, low, high, frequency, options, x => {
+      Sample { amplitude: memo.value_at(x, amplitude) * sign, phase: phase(x), slope: slope(x) }
     })
   })
 
-  Solution { integrals }
+  Solution { integrals, evaluations: memo.size() }
 }
 
 fn check_arguments(from: F64, to: F64, frequencies: [F64], options: Options) {

@@ -4,15 +4,16 @@ import ./chebyshev
 import ./complex { Complex, rough_abs }
 import ./estimate { Estimate }
 import ./integral { Integral, Piece }
+import ./mesh { Mesh }
 import ./options { Options }
-import ./panel { Panel, Sample }
+import ./panel { Sample }
 import ./problem { Problem }
-import ./quadrature
 
 // A piece that may yet be split.
 data Draft { low: F64, high: F64, estimate: Estimate }
 
 pub fn integrate<E>(
+  edit mesh: Mesh,
   low: F64,
   high: F64,
   frequency: F64,
@@ -20,7 +21,10 @@ pub fn integrate<E>(
   sample: fn(F64) -> Sample fails E,
 ) -> Integral fails E | Problem {
   var drafts = List<Draft>()
-  if low < high { drafts.push(draft(low, high, frequency, sample)) }
+  if low < high {
+    mesh.add(low, high, sample)
+    drafts.push(draft(mesh, low, high, frequency))
+  }
 
   loop {
     total = sum(drafts)
@@ -35,7 +39,7 @@ pub fn integrate<E>(
       fail Problem.too_many_pieces(finish(drafts, frequency))
     }
 
-    drafts = split(drafts, share, frequency, sample)
+    drafts = split(edit mesh, drafts, share, frequency, sample)
   }
 }
 
@@ -54,6 +58,7 @@ fn Draft.cut(self, share: F64) -> F64? {
 }
 
 fn split<E>(
+  edit mesh: Mesh,
   drafts: [Draft],
   share: F64,
   frequency: F64,
@@ -62,8 +67,10 @@ fn split<E>(
   var finer = List<Draft>()
   for each in drafts {
     if each.cut(share) is some(middle) {
-      finer.push(draft(each.low, middle, frequency, sample))
-      finer.push(draft(middle, each.high, frequency, sample))
+      mesh.add(each.low, middle, sample)
+      mesh.add(middle, each.high, sample)
+      finer.push(draft(mesh, each.low, middle, frequency))
+      finer.push(draft(mesh, middle, each.high, frequency))
     } else {
       finer.push(each)
     }
@@ -72,9 +79,8 @@ fn split<E>(
   finer
 }
 
-fn draft<E>(low: F64, high: F64, frequency: F64, sample: fn(F64) -> Sample fails E) -> Draft
-    fails E | Problem {
-  Draft { low, high, estimate: quadrature.estimate(Panel.new(low, high, sample), frequency) }
+fn draft(mesh: Mesh, low: F64, high: F64, frequency: F64) -> Draft {
+  Draft { low, high, estimate: mesh.estimate(low, high, frequency) }
 }
 
 fn sum(drafts: [Draft]) -> Estimate {

@@ -7,7 +7,6 @@ import ./core/integral
 import ./core/memo { Memo }
 import ./core/mesh { Mesh }
 import ./core/options as settings
-import ./core/panel { Sample }
 import ./core/problem
 import ./core/refine
 
@@ -20,8 +19,9 @@ pub type Problem = problem.Problem
 pub type Input = problem.Input
 
 pub data Solution {
-  integrals: List<Integral>,  // One for each frequency, in the order that they were given.
-  evaluations: Int,           // How many times the amplitude was called.
+  integrals: List<Integral>,     // One for each frequency, in the order that they were given.
+  stationary_points: List<F64>,  // Where the slope was found to be zero, from left to right.
+  evaluations: Int,              // How many times the amplitude was called.
 }
 
 // Integrates amplitude(x) * exp(i * frequency * phase(x)) over a range, for each frequency.
@@ -56,12 +56,29 @@ pub fn integrate_complex<E>(
   (low, high, sign) = if from <= to { (from, to, 1.0) } else { (to, from, -1.0) }
   var memo = Memo.new(), mesh = Mesh.new()
   integrals = frequencies.map(frequency => {
-    refine.integrate(edit mesh, low, high, frequency, options, x => {
-      Sample { amplitude: memo.value_at(x, amplitude) * sign, phase: phase(x), slope: slope(x) }
-    })
+    refine.integrate(
+      edit mesh,
+      low,
+      high,
+      frequency,
+      options,
+      x => finite_amplitude(x, memo.value_at(x, amplitude)) * sign,
+      x => finite(:phase, x, phase(x)),
+      x => finite(:slope, x, slope(x)),
+    )
   })
 
-  Solution { integrals, evaluations: memo.size() }
+  Solution { integrals, stationary_points: mesh.stationary.positions, evaluations: memo.size() }
+}
+
+fn finite_amplitude(x: F64, value: Complex) -> Complex {
+  if not value.is_finite() { fail Problem.not_finite(:amplitude, x) }
+  value
+}
+
+fn finite(input: Input, x: F64, value: F64) -> F64 {
+  if not value.is_finite() { fail Problem.not_finite(input, x) }
+  value
 }
 
 fn check_arguments(from: F64, to: F64, frequencies: [F64], options: Options) {

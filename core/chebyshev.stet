@@ -45,6 +45,15 @@ pub fn tail(values: Values) -> F64 {
   total
 }
 
+// Bounds how far the polynomial can stray outside the values of the two nodes on either side. As a
+// function of the angle whose cosine is x, it's a sum of cosines, and the nodes are evenly spaced.
+// So this is the usual bound for straight lines between them, from the second derivative.
+pub fn overshoot(values: Values) -> F64 {
+  var bend = 0.0
+  for k, coefficient in coefficients(values) { bend += F64(k * k) * coefficient.abs() }
+  (pi / F64(degree)).powi(2) / 8.0 * bend
+}
+
 pub fn dot(a: Values, b: Values) -> F64 { math.dot(a, b) }
 
 fn transform_row(k: Int) -> Values {

@@ -26,3 +26,10 @@ test "positions start and end with the range, and stay inside it" (low: F64, hig
   expect xs[0] == low and xs[degree] == high
   expect xs.all(x => low <= x <= high)
 }
+
+test "the overshoot covers a dip that falls between the nodes" {
+  bottom = F64(each(-50..=50)) / 50.0
+  power = each(2, 4, 10)
+  values = arrays.map(nodes, t => (t - bottom).powi(power))
+  expect values.any(value => value <= overshoot(values))
+}

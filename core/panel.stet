@@ -1,13 +1,9 @@
 // A stretch of the range, with all that's known about it that doesn't depend on the frequency.
 
 import arrays
-import ./chebyshev { Values }
+import ./chebyshev
 import ./complex { Complex }
 import ./curve { Curve }
-import ./problem { Input, Problem }
-
-// The caller's three functions, at one position.
-pub data Sample { amplitude: Complex, phase: F64, slope: F64 }
 
 pub data Panel {
   low: F64,
@@ -16,31 +12,29 @@ pub data Panel {
   imaginary: Curve,
   phase: Curve,
   slope: Curve,
+  slope_overshoot: F64,  // How far the slope may stray from its samples between two nodes.
 }
 
-pub fn Panel.new<E>(low: F64, high: F64, sample: fn(F64) -> Sample fails E) -> Panel
-    fails E | Problem {
-  var samples = [Sample { amplitude: Complex {}, phase: 0.0, slope: 0.0 }; chebyshev.node_count]
-  for j, x in chebyshev.positions(low, high) {
-    samples[j] = sample(x)
-    if samples[j].bad_input() is some(input) { fail Problem.not_finite(input, x) }
-  }
-
+pub fn Panel.new<E>(
+  low: F64,
+  high: F64,
+  amplitude: fn(F64) -> Complex fails E,
+  phase: fn(F64) -> F64 fails E,
+  slope: fn(F64) -> F64 fails E,
+) -> Panel fails E {
+  xs = chebyshev.positions(low, high)
+  amplitudes = arrays.map(xs, amplitude)
+  phases = arrays.map(xs, phase)
+  slopes = arrays.map(xs, slope)
   Panel {
     low,
     high,
-    real: Curve(arrays.map(samples, each => each.amplitude.re), low, high),
-    imaginary: Curve(arrays.map(samples, each => each.amplitude.im), low, high),
-    phase: Curve(arrays.map(samples, each => each.phase), low, high),
-    slope: Curve(arrays.map(samples, each => each.slope), low, high),
+    real: Curve(arrays.map(amplitudes, each => each.re), low, high),
+    imaginary: Curve(arrays.map(amplitudes, each => each.im), low, high),
+    phase: Curve(phases, low, high),
+    slope: Curve(slopes, low, high),
+    slope_overshoot: chebyshev.overshoot(slopes),
   }
-}
-
-fn Sample.bad_input(self) -> Input? {
-  if not @amplitude.is_finite() { return :amplitude }
-  if not @phase.is_finite() { return :phase }
-  if not @slope.is_finite() { return :slope }
-  none
 }
 
 pub fn Panel.half_width(self) -> F64 { chebyshev.half_width(@low, @high) }

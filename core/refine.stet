@@ -6,7 +6,6 @@ import ./estimate { Estimate }
 import ./integral { Integral, Piece }
 import ./mesh { Mesh }
 import ./options { Options }
-import ./panel { Sample }
 import ./problem { Problem }
 
 // A piece that may yet be split.
@@ -18,11 +17,13 @@ pub fn integrate<E>(
   high: F64,
   frequency: F64,
   options: Options,
-  sample: fn(F64) -> Sample fails E,
+  amplitude: fn(F64) -> Complex fails E,
+  phase: fn(F64) -> F64 fails E,
+  slope: fn(F64) -> F64 fails E,
 ) -> Integral fails E | Problem {
   var drafts = List<Draft>()
   if low < high {
-    mesh.add(low, high, sample)
+    mesh.add(low, high, amplitude, phase, slope)
     drafts.push(draft(mesh, low, high, frequency))
   }
 
@@ -39,7 +40,7 @@ pub fn integrate<E>(
       fail Problem.too_many_pieces(finish(drafts, frequency))
     }
 
-    drafts = split(edit mesh, drafts, share, frequency, sample)
+    drafts = split(edit mesh, drafts, share, frequency, amplitude, phase, slope)
   }
 }
 
@@ -62,13 +63,15 @@ fn split<E>(
   drafts: [Draft],
   share: F64,
   frequency: F64,
-  sample: fn(F64) -> Sample fails E,
-) -> List<Draft> fails E | Problem {
+  amplitude: fn(F64) -> Complex fails E,
+  phase: fn(F64) -> F64 fails E,
+  slope: fn(F64) -> F64 fails E,
+) -> List<Draft> fails E {
   var finer = List<Draft>()
   for each in drafts {
     if each.cut(share) is some(middle) {
-      mesh.add(each.low, middle, sample)
-      mesh.add(middle, each.high, sample)
+      mesh.add(each.low, middle, amplitude, phase, slope)
+      mesh.add(middle, each.high, amplitude, phase, slope)
       finer.push(draft(mesh, each.low, middle, frequency))
       finer.push(draft(mesh, middle, each.high, frequency))
     } else {

@@ -1,0 +1,63 @@
+import random
+
+// The plain version: Gaussian elimination on the whole matrix, with the right side as a last
+// column.
+fn plain_solution(columns: Matrix, re: Values, im: Values, scale: F64) -> List<Complex> {
+  n = node_count
+  var rows = List.filled_by(n, i => {
+    var row = List.filled_by(n, j => Complex { re: scale * columns[j][i] })
+    row[i].im = 1.0
+    row.push(Complex { re: re[i], im: im[i] })
+    row
+  })
+
+  for k in 0..n {
+    for i in k + 1..n {
+      if rows[i][k].abs() > rows[k][k].abs() { rows.swap(i, k) }
+    }
+
+    for i in 0..n {
+      if i == k { continue }
+      factor = divide(rows[i][k], rows[k][k])
+      for j in k..=n { rows[i][j] -= factor * rows[k][j] }
+    }
+  }
+
+  List.filled_by(n, i => divide(rows[i][n], rows[i][i]))
+}
+
+fn divide(a: Complex, b: Complex) -> Complex {
+  a * Complex { re: b.re, im: -b.im } / b.abs().powi(2)
+}
+
+fn random_values(edit rng: random.Rng) -> Values { arrays.filled_by(_ => rng.float() - 0.5) }
+
+fn expect_plain_solution(columns: Matrix, re: Values, im: Values, scale: F64) {
+  identity: Matrix = arrays.filled_by(i => arrays.filled_by(j => if i == j { 1.0 } else { 0.0 }))
+  fast = ShiftedSystem<node_count>.new(columns, re, im, identity).solve(scale)
+  plain = plain_solution(columns, re, im, scale)
+  size = plain.sum(z => z.abs())
+  for i in 0..node_count { expect (fast[i] - plain[i]).abs() <= 1e-12 * size }
+}
+
+test "it agrees with plain elimination" {
+  var rng = random.new(each(0..10))
+  columns: Matrix = arrays.filled_by(_ => random_values(edit rng))
+  (re, im) = (random_values(edit rng), random_values(edit rng))
+  expect_plain_solution(columns, re, im, each(0.0, 1e-9, -0.3, 1.0, 50.0))
+}
+
+test "it copes with a matrix that has nothing to clear" {
+  var rng = random.new(1)
+  upper: Matrix =
+    arrays.filled_by(j => arrays.filled_by(i => if i <= j { rng.float() } else { 0.0 }))
+  expect_plain_solution(upper, random_values(edit rng), random_values(edit rng), 0.5)
+}
+
+test "a singular system gives numbers that aren't finite" {
+  // A quarter turn has i as an eigenvalue.
+  var turn: Matrix = [[0.0; node_count]; node_count]
+  (turn[0][1], turn[1][0]) = (1.0, -1.0)
+  ones = [1.0; node_count]
+  expect not ShiftedSystem<1>.new(turn, ones, ones, [ones]).solve(1.0)[0].is_finite()
+}

@@ -15,6 +15,7 @@ pub type Options = settings.Options
 pub type PieceLimit = settings.PieceLimit
 pub type Integral = integral.Integral
 pub type Piece = integral.Piece
+pub type Method = integral.Method
 pub type Problem = problem.Problem
 pub type Input = problem.Input
 

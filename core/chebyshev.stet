@@ -24,6 +24,10 @@ pub const transform: [Values; node_count] = arrays.filled_by(k => transform_row(
 // These turn samples into an integral, by the rule of Clenshaw and Curtis.
 pub const weights: Values = arrays.filled_by(j => weight(j))
 
+// Column j says what sample j adds to the derivative at each node.
+pub const derivative: [Values; node_count] =
+  arrays.filled_by(j => { arrays.filled_by(i => derivative_entry(i, j)) })
+
 // Returns the nodes for a range. Each is measured from the nearer end, so that rounding can't move
 // an end, or put a node outside.
 pub fn positions(low: F64, high: F64) -> Values {
@@ -67,6 +71,23 @@ fn weight(j: Int) -> F64 {
   var total = 0.0
   for k in 0..node_count by 2 { total += transform[k][j] * 2.0 / F64(1 - k * k) }
   total
+}
+
+fn derivative_entry(i: Int, j: Int) -> F64 {
+  if i != j { return off_diagonal(i, j) }
+
+  // This makes the derivative of a constant as near to zero as it can be.
+  var others = 0.0
+  for k in 0..node_count {
+    if k != i { others += off_diagonal(i, k) }
+  }
+
+  -others
+}
+
+fn off_diagonal(i: Int, j: Int) -> F64 {
+  sign = if (i + j) % 2 == 0 { 1.0 } else { -1.0 }
+  sign * share(j) / share(i) / (nodes[i] - nodes[j])
 }
 
 // The first and last terms of a sum over Chebyshev nodes count for half.

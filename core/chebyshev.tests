@@ -33,3 +33,11 @@ test "the overshoot covers a dip that falls between the nodes" {
   values = arrays.map(nodes, t => (t - bottom).powi(power))
   expect values.any(value => value <= overshoot(values))
 }
+
+test "the derivative of every power up to the degree is right at every node" {
+  power = each(1..=degree)
+  for i, t in nodes {
+    slope = dot(arrays.map(derivative, column => column[i]), arrays.map(nodes, x => x.powi(power)))
+    expect slope.is_near(F64(power) * t.powi(power - 1), 1e-12)
+  }
+}

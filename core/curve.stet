@@ -4,8 +4,9 @@ import ./chebyshev { Values }
 
 pub data Curve {
   values: Values,
-  largest: F64,  // The greatest magnitude among the values.
-  noise: F64,    // How far rounding may have moved each value.
+  largest: F64,    // The greatest magnitude among the values.
+  clearance: F64,  // The least magnitude among them, or 0 if their signs differ.
+  noise: F64,      // How far rounding may have moved each value.
 }
 
 pub fn Curve.new(values: Values, low: F64, high: F64) -> Curve {
@@ -19,7 +20,7 @@ pub fn Curve.new(values: Values, low: F64, high: F64) -> Curve {
   // The positions were rounded too, which matters on a narrow stretch that's far from zero.
   jitter = F64.epsilon() * max(-low, high) / (high - low)
   noise = F64.epsilon() * (largest + F64.smallest_normal()) + jitter * (greatest - least)
-  Curve { values, largest, noise }
+  Curve { values, largest, clearance: max(0.0, max(least, -greatest)), noise }
 }
 
 // Whether rounding is enough to explain a tail, so that a narrower stretch would do no better.

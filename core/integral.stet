@@ -2,7 +2,10 @@
 
 import ./complex { Complex }
 
-pub data Piece { low: F64, high: F64, value: Complex, error: F64 }
+// Levin collocation is the fast method. The other is ordinary Clenshaw-Curtis quadrature.
+pub type Method = levin | quadrature
+
+pub data Piece { low: F64, high: F64, method: Method, value: Complex, error: F64 }
 
 // The value and the error are the sums of the pieces' own. The error estimates the distance from
 // the true value, and allows for rounding. The pieces are in order from left to right.

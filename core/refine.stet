@@ -3,13 +3,13 @@
 import ./chebyshev
 import ./complex { Complex, rough_abs }
 import ./estimate { Estimate }
-import ./integral { Integral, Piece }
+import ./integral { Integral, Method, Piece }
 import ./mesh { Mesh }
 import ./options { Options }
 import ./problem { Problem }
 
 // A piece that may yet be split.
-data Draft { low: F64, high: F64, estimate: Estimate }
+data Draft { low: F64, high: F64, method: Method, estimate: Estimate }
 
 pub fn integrate<E>(
   edit mesh: Mesh,
@@ -24,7 +24,7 @@ pub fn integrate<E>(
   var drafts = List<Draft>()
   if low < high {
     mesh.add(low, high, amplitude, phase, slope)
-    drafts.push(draft(mesh, low, high, frequency))
+    drafts.push(draft(edit mesh, low, high, frequency))
   }
 
   loop {
@@ -72,8 +72,8 @@ fn split<E>(
     if each.cut(share) is some(middle) {
       mesh.add(each.low, middle, amplitude, phase, slope)
       mesh.add(middle, each.high, amplitude, phase, slope)
-      finer.push(draft(mesh, each.low, middle, frequency))
-      finer.push(draft(mesh, middle, each.high, frequency))
+      finer.push(draft(edit mesh, each.low, middle, frequency))
+      finer.push(draft(edit mesh, middle, each.high, frequency))
     } else {
       finer.push(each)
     }
@@ -82,8 +82,9 @@ fn split<E>(
   finer
 }
 
-fn draft(mesh: Mesh, low: F64, high: F64, frequency: F64) -> Draft {
-  Draft { low, high, estimate: mesh.estimate(low, high, frequency) }
+fn draft(edit mesh: Mesh, low: F64, high: F64, frequency: F64) -> Draft {
+  (method, estimate) = mesh.estimate(low, high, frequency)
+  Draft { low, high, method, estimate }
 }
 
 fn sum(drafts: [Draft]) -> Estimate {
@@ -99,8 +100,8 @@ fn sum(drafts: [Draft]) -> Estimate {
 
 fn finish(drafts: [Draft], frequency: F64) -> Integral {
   total = sum(drafts)
-  pieces = drafts.map(Draft { low, high, estimate } => {
-    Piece { low, high, value: estimate.value, error: estimate.error }
+  pieces = drafts.map(Draft { low, high, method, estimate } => {
+    Piece { low, high, method, value: estimate.value, error: estimate.error }
   })
 
   Integral { frequency, value: total.value, error: total.error, pieces }

@@ -23,7 +23,7 @@ fn expect_single_visits(from: F64, to: F64, frequencies: [F64]) {
 }
 
 test "the amplitude is evaluated once at each position, and only inside the range" {
-  expect_single_visits(-1.0, 1.0, [0.0, 10.0, 100.0, 100.0, -100.0, 3.0])
+  expect_single_visits(-1.0, 1.0, [0.0, 10.0, 100.0, 100.0, -100.0, 3.0, 1e6, 1e9])
 }
 
 test "nodes that round to one position are evaluated once" {
@@ -36,7 +36,7 @@ fn chirp(frequencies: [F64]) -> levin.Solution {
 }
 
 test "a frequency gets the same answer with others as it does alone" {
-  frequencies: List<F64> = [200.0, 1.0, -35.0]
+  frequencies: List<F64> = [200.0, 1.0, -35.0, 1e7]
   for integral in chirp(frequencies).integrals {
     expect integral == chirp([integral.frequency]).integrals[0]
   }

@@ -56,18 +56,16 @@ pub fn integrate_complex<E>(
   // Going backward is the same as going forward with the opposite amplitude.
   (low, high, sign) = if from <= to { (from, to, 1.0) } else { (to, from, -1.0) }
   var memo = Memo.new(), mesh = Mesh.new()
-  integrals = frequencies.map(frequency => {
-    refine.integrate(
-      edit mesh,
-      low,
-      high,
-      frequency,
-      options,
-      x => finite_amplitude(x, memo.value_at(x, amplitude)) * sign,
-      x => finite(:phase, x, phase(x)),
-      x => finite(:slope, x, slope(x)),
-    )
-  })
+  integrals = refine.integrate_all(
+    edit mesh,
+    low,
+    high,
+    frequencies,
+    options,
+    x => finite_amplitude(x, memo.value_at(x, amplitude)) * sign,
+    x => finite(:phase, x, phase(x)),
+    x => finite(:slope, x, slope(x)),
+  )
 
   Solution { integrals, stationary_points: mesh.stationary.positions, evaluations: memo.size() }
 }

@@ -1,4 +1,4 @@
-// Halves the pieces of the range until the integral at one frequency is accurate enough.
+// Halves the pieces of the range until the integral at each frequency is accurate enough.
 
 import ./chebyshev
 import ./complex { Complex, rough_abs }
@@ -7,11 +7,44 @@ import ./integral { Integral, Method, Piece }
 import ./mesh { Mesh }
 import ./options { Options }
 import ./problem { Problem }
+import ./stationary { StationaryPoints }
 
 // A piece that may yet be split.
 data Draft { low: F64, high: F64, method: Method, estimate: Estimate }
 
-pub fn integrate<E>(
+pub fn integrate_all<E>(
+  edit mesh: Mesh,
+  low: F64,
+  high: F64,
+  frequencies: [F64],
+  options: Options,
+  amplitude: fn(F64) -> Complex fails E,
+  phase: fn(F64) -> F64 fails E,
+  slope: fn(F64) -> F64 fails E,
+) -> List<Integral> fails E | Problem {
+  var integrals = List<Integral>()
+  for frequency in frequencies {
+    integrals.push(integrate(edit mesh, low, high, frequency, options, amplitude, phase, slope))
+  }
+
+  // One frequency's finer pieces can reveal a stationary point that another passed over, which then
+  // has to start again. That only happens once for each new point.
+  while integrals.any(each => passes_over(each, mesh.stationary)) {
+    for i, frequency in frequencies {
+      if passes_over(integrals[i], mesh.stationary) {
+        integrals[i] = integrate(edit mesh, low, high, frequency, options, amplitude, phase, slope)
+      }
+    }
+  }
+
+  integrals
+}
+
+fn passes_over(integral: Integral, points: StationaryPoints) -> Bool {
+  integral.pieces.any(piece => piece.method == :levin and points.any_in(piece.low, piece.high))
+}
+
+fn integrate<E>(
   edit mesh: Mesh,
   low: F64,
   high: F64,

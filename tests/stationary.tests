@@ -58,3 +58,41 @@ test "a slope that fails between the nodes is reported" {
     [1.0],
   ) fails :not_finite(:slope, _)
 }
+
+fn expect_isolated(solution: levin.Solution) {
+  for integral in solution.integrals {
+    expect integral.pieces.any(piece => piece.method == :levin)
+    for point in solution.stationary_points {
+      for piece in integral.pieces {
+        if piece.low <= point <= piece.high { expect piece.method == :quadrature }
+      }
+    }
+  }
+}
+
+test "the fast method stays off every point, however loose the tolerance" {
+  options = levin.Options { relative_tolerance: each(1e-10, 0.5) }
+  solution = levin.integrate(x => x, x => x.cos(), x => -x.sin(), 1.0, 40.0, [1e4, -1e8], options)
+  expect solution.stationary_points.size == 12
+  expect_isolated(solution)
+}
+
+// The phase has a narrow wiggle that falls between the nodes of the whole range, and leaves no
+// trace on them. Only the low frequency halves the range, and one of the new nodes lands on it.
+test "a point that one frequency finds is respected by those that came before it" {
+  center = 0.25 * (1.0 - (5.0 * pi / 24.0).cos())
+  solution = levin.integrate(
+    _ => 1.0,
+    x => x - 2.0 * (x - center) * (-(1e4 * (x - center)).powi(2)).exp(),
+    x => {
+      square = (1e4 * (x - center)).powi(2)
+      1.0 - (2.0 - 4.0 * square) * (-square).exp()
+    },
+    0.0,
+    1.0,
+    [1e6, 1e7, 15.0],
+  )
+
+  expect solution.stationary_points.size == 2
+  expect_isolated(levin.Solution { ..solution, integrals: solution.integrals[..2] })
+}

@@ -58,6 +58,21 @@ pub fn overshoot(values: Values) -> F64 {
   (pi / F64(degree)).powi(2) / 8.0 * bend
 }
 
+// Bounds how far a function is from being an antiderivative of `slopes`, on a range with the given
+// half width. It compares the two series term by term, apart from the constant.
+pub fn mismatch(values: Values, slopes: Values, half: F64) -> F64 {
+  // A large constant would only add rounding to the other terms.
+  actual = coefficients(arrays.map(values, value => value - values[degree / 2]))
+  rates = coefficients(slopes)
+  var total = 0.0
+  for k in 1..node_count {
+    above = if k < degree { rates[k + 1] } else { 0.0 }
+    total += (actual[k] - half * (rates[k - 1] / share(k - 1) - above) / F64(2 * k)).abs()
+  }
+
+  total
+}
+
 pub fn dot(a: Values, b: Values) -> F64 { math.dot(a, b) }
 
 fn transform_row(k: Int) -> Values {

@@ -41,3 +41,10 @@ test "the derivative of every power up to the degree is right at every node" {
     expect slope.is_near(F64(power) * t.powi(power - 1), 1e-12)
   }
 }
+
+test "a function matches its own derivative, and no other" {
+  xs = positions(2.0, 5.0)
+  sines = arrays.map(xs, x => x.sin())
+  expect mismatch(sines, arrays.map(xs, x => x.cos()), 1.5) < 1e-14
+  expect mismatch(sines, arrays.map(xs, x => x.cos() + 1e-6), 1.5).is_near(1.5e-6, 1e-14)
+}

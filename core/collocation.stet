@@ -20,6 +20,9 @@ import ./shifted { Matrix, ShiftedSystem }
 // makes the system too nearly singular.
 const least_radians = 8.0
 
+// A slope whose tail is a larger part of it than this could be hiding a stationary point.
+const most_slope_tail = 1e-4
+
 // Only y's two ends and its tail are needed.
 const probe_count = 2 + tail_size
 
@@ -36,7 +39,8 @@ fn unit(node: Int) -> Values {
 // Whether the phase moves fast enough everywhere in the panel, and not just at its nodes.
 pub fn is_fast(panel: Panel, frequency: F64) -> Bool {
   slowest = panel.slope.clearance - panel.slope_overshoot
-  frequency.abs() * slowest * panel.half_width() >= least_radians
+  is_resolved = panel.slope.tail <= most_slope_tail * slowest
+  is_resolved and frequency.abs() * slowest * panel.half_width() >= least_radians
 }
 
 // One panel's equations, ready for any frequency at which it's fast.
@@ -65,14 +69,23 @@ pub fn Collocation.estimate(self, panel: Panel, frequency: F64) -> Estimate {
   tail = probed[2..].sum(rough_abs)
   truncation = 2.0 * F64(degree) * tail
 
-  noise = panel.amplitude_noise()
-    + panel.largest_amplitude() * (panel.slope.noise / panel.slope.clearance)
+  size = panel.largest_amplitude()
+  noise = panel.amplitude_noise() + size * (panel.slope.noise / panel.slope.clearance)
   ends = rough_abs(left) + rough_abs(right)
   rounding = 8.0 * noise + ends * wave_error(frequency, panel.phase.noise)
 
+  // The equations only see the slope, so their tail can be tiny although they're the wrong ones.
+  doubt = if panel.is_inconsistent() {
+    2.0 * size * wave_error(frequency, panel.mismatch)
+  } else {
+    0.0
+  }
+
+  reducible = doubt + if is_only_noise(tail, noise) { 0.0 } else { truncation }
+
   Estimate {
     value: rise / rate,
-    error: (truncation + rounding) / rate.abs(),
-    reducible: if is_only_noise(tail, noise) { 0.0 } else { truncation / rate.abs() },
+    error: (truncation + rounding + doubt) / rate.abs(),
+    reducible: reducible / rate.abs(),
   }
 }

@@ -6,6 +6,7 @@ pub data Curve {
   values: Values,
   largest: F64,    // The greatest magnitude among the values.
   clearance: F64,  // The least magnitude among them, or 0 if their signs differ.
+  tail: F64,       // The size of the last few coefficients of the polynomial through the values.
   noise: F64,      // How far rounding may have moved each value.
 }
 
@@ -20,7 +21,8 @@ pub fn Curve.new(values: Values, low: F64, high: F64) -> Curve {
   // The positions were rounded too, which matters on a narrow stretch that's far from zero.
   jitter = F64.epsilon() * max(-low, high) / (high - low)
   noise = F64.epsilon() * (largest + F64.smallest_normal()) + jitter * (greatest - least)
-  Curve { values, largest, clearance: max(0.0, max(least, -greatest)), noise }
+  clearance = max(0.0, max(least, -greatest))
+  Curve { values, largest, clearance, tail: chebyshev.tail(values), noise }
 }
 
 // Whether rounding is enough to explain a tail, so that a narrower stretch would do no better.

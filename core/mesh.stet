@@ -35,6 +35,10 @@ pub fn Mesh.add<E>(
   @panels[key(low, high)] = Entry { panel }
 }
 
+pub fn Mesh.is_inconsistent(self, low: F64, high: F64) -> Bool {
+  @panels.get(key(low, high)) is some(entry) and entry.panel.is_inconsistent()
+}
+
 // Chooses a method for a stretch that has been added, and applies it.
 pub fn Mesh.estimate(edit self, low: F64, high: F64, frequency: F64) -> (Method, Estimate) {
   edit entry = @panels.get(key(low, high)) else panic("a stretch is added before it's estimated")

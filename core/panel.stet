@@ -3,7 +3,7 @@
 import arrays
 import ./chebyshev
 import ./complex { Complex }
-import ./curve { Curve }
+import ./curve { Curve, is_only_noise }
 
 pub data Panel {
   low: F64,
@@ -13,6 +13,7 @@ pub data Panel {
   phase: Curve,
   slope: Curve,
   slope_overshoot: F64,  // How far the slope may stray from its samples between two nodes.
+  mismatch: F64,         // How far the phase strays from the slope's integral.
 }
 
 pub fn Panel.new<E>(
@@ -34,10 +35,18 @@ pub fn Panel.new<E>(
     phase: Curve(phases, low, high),
     slope: Curve(slopes, low, high),
     slope_overshoot: chebyshev.overshoot(slopes),
+    mismatch: chebyshev.mismatch(phases, slopes, chebyshev.half_width(low, high)),
   }
 }
 
 pub fn Panel.half_width(self) -> F64 { chebyshev.half_width(@low, @high) }
+
+// Whether the phase strays further than rounding and the slope's tail can explain. Then the slope
+// is wrong, or does something between the nodes that they don't show.
+pub fn Panel.is_inconsistent(self) -> Bool {
+  half = @half_width()
+  not is_only_noise(@mismatch - half * @slope.tail, @phase.noise + half * @slope.noise)
+}
 
 pub fn Panel.amplitude(self, node: Int) -> Complex {
   Complex { re: @real.values[node], im: @imaginary.values[node] }

@@ -9,6 +9,7 @@ pub type Problem =
   | invalid_tolerance
   | invalid_frequency(F64)
   | not_finite(Input, F64)     // The function that returned a NaN or an infinity, and the position.
+  | wrong_slope(F64, F64)      // The ends of a piece where it disagrees with the phase.
   | overflow(F64)              // The frequency.
   | too_many_pieces(Integral)  // The estimate that had been reached.
 
@@ -19,6 +20,7 @@ Problem is Shown {
       :invalid_tolerance => "a tolerance has to be finite, and can't be negative"
       :invalid_frequency(frequency) => "the frequency {frequency} isn't finite"
       :not_finite(input, position) => "the {input.name} isn't finite at {position}"
+      :wrong_slope(low, high) => "from {low} to {high}, the slope doesn't match the phase"
       :overflow(frequency) => "at frequency {frequency}, the numbers are too large for an F64"
       :too_many_pieces(integral) => "at frequency {integral.frequency}, the error is still "
         + "{integral.error}, so raise max_pieces or loosen the tolerance"

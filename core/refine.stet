@@ -69,12 +69,20 @@ fn integrate<E>(
     share = goal / F64(drafts.size)
     splits = drafts.count(each => each.cut(share) is not none)
     if total.reducible <= goal or splits == 0 { return finish(drafts, frequency) }
-    if splits > options.max_pieces - drafts.size {
-      fail Problem.too_many_pieces(finish(drafts, frequency))
-    }
+    if splits > options.max_pieces - drafts.size { fail diagnosis(mesh, drafts, frequency) }
 
     drafts = split(edit mesh, drafts, share, frequency, amplitude, phase, slope)
   }
+}
+
+// Says why the pieces ran out. A wrong slope does that by making every fast piece doubtful.
+fn diagnosis(mesh: Mesh, drafts: [Draft], frequency: F64) -> Problem {
+  if drafts.max_by(each => each.estimate.reducible) is some(worst)
+      and mesh.is_inconsistent(worst.low, worst.high) {
+    return :wrong_slope(worst.low, worst.high)
+  }
+
+  :too_many_pieces(finish(drafts, frequency))
 }
 
 // Returns how much reducible error may be left.

@@ -28,6 +28,6 @@ pub fn estimate(panel: Panel, frequency: F64) -> Estimate {
   Estimate {
     value: sum * half,
     error: (tail + 4.0 * noise) * half,
-    reducible: if is_only_noise(tail, noise) { 0.0 } else { tail * half },
+    reducible: if not is_aliased and is_only_noise(tail, noise) { 0.0 } else { tail * half },
   }
 }

@@ -30,6 +30,7 @@ test "Fresnel's integral, which has a simple stationary point" {
     (1e6, 0.0012528916051892482, 0.0012528107420019918, 1e-10),
     (1e9, 3.963373071954114e-05, 3.963302238008085e-05, 1e-9),
     (1e12, 1.2533137094132983e-06, 1.253313959644876e-06, 1e-8),
+    (1e15, 3.963327361365064e-08, 3.9633273370667394e-08, 1e-6),
   ])
 }
 

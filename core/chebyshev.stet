@@ -44,10 +44,15 @@ pub fn coefficients(values: Values) -> Values { arrays.filled_by(k => dot(transf
 
 // Returns the total size of the coefficients in the tail.
 pub fn tail(values: Values) -> F64 {
+  changes = centered(values)
   var total = 0.0
-  for k in tail_start..node_count { total += dot(transform[k], values).abs() }
+  for k in tail_start..node_count { total += dot(transform[k], changes).abs() }
   total
 }
+
+// Subtracts the middle value. Only the first coefficient depends on it, and a large one would add
+// rounding to all the others.
+fn centered(values: Values) -> Values { arrays.map(values, value => value - values[degree / 2]) }
 
 // Bounds how far the polynomial can stray outside the values of the two nodes on either side. As a
 // function of the angle whose cosine is x, it's a sum of cosines, and the nodes are evenly spaced.
@@ -61,8 +66,7 @@ pub fn overshoot(values: Values) -> F64 {
 // Bounds how far a function is from being an antiderivative of `slopes`, on a range with the given
 // half width. It compares the two series term by term, apart from the constant.
 pub fn mismatch(values: Values, slopes: Values, half: F64) -> F64 {
-  // A large constant would only add rounding to the other terms.
-  actual = coefficients(arrays.map(values, value => value - values[degree / 2]))
+  actual = coefficients(centered(values))
   rates = coefficients(slopes)
   var total = 0.0
   for k in 1..node_count {

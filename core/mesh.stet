@@ -5,6 +5,7 @@ import ./collocation { Collocation, is_fast }
 import ./complex { Complex }
 import ./estimate { Estimate }
 import ./integral { Method }
+import ./noise
 import ./panel { Panel }
 import ./quadrature
 import ./stationary { StationaryPoints }
@@ -13,14 +14,15 @@ import ./stationary { StationaryPoints }
 type Entry { panel: Panel, equations: Box<Collocation>? = none }
 
 pub type Mesh {
-  panels: Map<(u64, u64), Entry>,  // A panel is found by the bits of its two ends.
+  panels: Map<(u64, u64), Entry> = Map(),  // A panel is found by the bits of its two ends.
+  phase_scale: F64 = 0.0,
   pub readonly stationary: StationaryPoints,
 }
 
-pub fn Mesh.new() -> Mesh { Mesh { panels: Map(), stationary: StationaryPoints.new() } }
+pub fn Mesh.new() -> Mesh { Mesh { stationary: StationaryPoints.new() } }
 
-// Samples a stretch and searches it for stationary points, unless that's been done.
-pub fn Mesh.add<E>(
+// Adds the whole range, unless that's been done.
+pub fn Mesh.add_range<E>(
   edit self,
   low: F64,
   high: F64,
@@ -31,18 +33,47 @@ pub fn Mesh.add<E>(
   if @panels.has(key(low, high)) { return }
 
   panel = Panel.new(low, high, amplitude, phase, slope)
+  @phase_scale = panel.phase.largest
+  @add(panel, slope)
+}
+
+// Adds both halves of a stretch that's already here, unless that's been done.
+pub fn Mesh.add_halves<E>(
+  edit self,
+  low: F64,
+  middle: F64,
+  high: F64,
+  amplitude: fn(F64) -> Complex fails E,
+  phase: fn(F64) -> F64 fails E,
+  slope: fn(F64) -> F64 fails E,
+) fails E {
+  if @panels.has(key(middle, high)) { return }
+
+  var left = Panel.new(low, middle, amplitude, phase, slope)
+  var right = Panel.new(middle, high, amplitude, phase, slope)
+  noise.measure(@entry(low, high).panel, edit left, edit right, @phase_scale)
+  @add(left, slope)
+  @add(right, slope)
+}
+
+fn Mesh.add<E>(edit self, panel: Panel, slope: fn(F64) -> F64 fails E) fails E {
   @stationary.search(panel, slope)
-  @panels[key(low, high)] = Entry { panel }
+  @panels[key(panel.low, panel.high)] = Entry { panel }
+}
+
+fn Mesh.entry(self, low: F64, high: F64) -> edit Entry {
+  @panels.get(key(low, high)) else panic("a stretch is added before it's used")
 }
 
 pub fn Mesh.is_inconsistent(self, low: F64, high: F64) -> Bool {
-  @panels.get(key(low, high)) is some(entry) and entry.panel.is_inconsistent()
+  @entry(low, high).panel.is_inconsistent()
 }
 
 // Chooses a method for a stretch that has been added, and applies it.
 pub fn Mesh.estimate(edit self, low: F64, high: F64, frequency: F64) -> (Method, Estimate) {
-  edit entry = @panels.get(key(low, high)) else panic("a stretch is added before it's estimated")
-  if is_fast(entry.panel, frequency) and not @stationary.any_in(low, high) {
+  is_clear = not @stationary.any_in(low, high)
+  edit entry = @entry(low, high)
+  if is_clear and is_fast(entry.panel, frequency) {
     estimate = entry.collocate(frequency)
 
     // The system could be singular at this one frequency.

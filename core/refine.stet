@@ -56,7 +56,7 @@ fn integrate<E>(
 ) -> Integral fails E | Problem {
   var drafts = List<Draft>()
   if low < high {
-    mesh.add(low, high, amplitude, phase, slope)
+    mesh.add_range(low, high, amplitude, phase, slope)
     drafts.push(draft(edit mesh, low, high, frequency))
   }
 
@@ -111,8 +111,7 @@ fn split<E>(
   var finer = List<Draft>()
   for each in drafts {
     if each.cut(share) is some(middle) {
-      mesh.add(each.low, middle, amplitude, phase, slope)
-      mesh.add(middle, each.high, amplitude, phase, slope)
+      mesh.add_halves(each.low, middle, each.high, amplitude, phase, slope)
       finer.push(draft(edit mesh, each.low, middle, frequency))
       finer.push(draft(edit mesh, middle, each.high, frequency))
     } else {

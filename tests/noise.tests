@@ -1,0 +1,62 @@
+// Functions that lose digits as they're worked out, and ripples that look like that but are real.
+
+import levin { Complex, Integral, Options }
+import math { pi }
+import ./helpers { expect_value, exponential_integral }
+
+fn expect_cheap_value(integral: Integral, re: F64, im: F64, accuracy: F64) {
+  expect_value(integral, Complex { re, im }, accuracy)
+  expect integral.pieces.size < 50
+}
+
+test "a phase that cancels at its stationary point" {
+  solution = levin.integrate(_ => 1.0, x => x.cos() - 1.0, x => -x.sin(), 0.0, pi, [1e6, 1e9])
+  expect_cheap_value(solution.integrals[0], 0.0009742243671525723, 0.00036399404723879407, 2e-8)
+  expect_cheap_value(solution.integrals[1], 6.498483751724592e-05, -4.2334515506654045e-05, 2e-5)
+}
+
+test "a phase and a slope that both cancel, in the cube of x - 1 multiplied out" {
+  solution = levin.integrate(
+    _ => 1.0,
+    x => x * x * x - 3.0 * x * x + 3.0 * x - 1.0,
+    x => 3.0 * x * x - 6.0 * x + 3.0,
+    0.0,
+    3.0,
+    [1e6, 1e9],
+  )
+
+  expect_cheap_value(solution.integrals[0], 0.015466719060793346, 3.92313683599622e-07, 1e-8)
+  expect_cheap_value(solution.integrals[1], 0.0015466859831323259, 2.8705327838280156e-10, 1e-5)
+}
+
+test "a Bessel function whose order equals its argument" {
+  solution = levin.integrate(_ => 1.0, x => x - x.sin(), x => 1.0 - x.cos(), 0.0, pi, [1e8, 1e12])
+  for i, exact in [0.0030275352594665934, 0.0001405257385371308] {
+    integral = solution.integrals[i]
+    expect (integral.value.re - exact).abs() <= integral.error <= 1e-6 * exact
+  }
+}
+
+test "an amplitude that cancels" {
+  solution = levin.integrate(x => x.cos() - 1.0, x => x, _ => 1.0, 0.0, 1.0 / 512.0, [1e4, 1e8])
+  expect_cheap_value(solution.integrals[0], -1.347198127297598e-10, 1.3602346968528832e-10, 1e-8)
+  expect_cheap_value(solution.integrals[1], 5.9140555816468754e-15, 1.8133438615613763e-14, 1e-8)
+}
+
+test "a small ripple that resonates with the wave isn't taken for noise" {
+  solution =
+    levin.integrate(x => 1.0 + 2e-8 * (2000.0 * x).cos(), x => x, _ => 1.0, 0.0, 1.0, [2000.0])
+  ripple = (Complex { re: 1.0 } + exponential_integral(0.0, 4000.0, 0.0, 1.0)) * 1e-8
+  expect_value(solution.integrals[0], exponential_integral(0.0, 2000.0, 0.0, 1.0) + ripple, 1e-8)
+}
+
+fn coarse(options: Options) -> levin.Solution {
+  levin.integrate(x => F64(F32(x.exp())), x => x, _ => 1.0, 0.0, 1.0, [1e6], options)
+}
+
+test "an amplitude with only seven digits needs a tolerance to match" {
+  expect coarse(Options { max_pieces: 64 }) fails :too_many_pieces(_)
+
+  integral = coarse(Options { relative_tolerance: 1e-5 }).integrals[0]
+  expect_value(integral, exponential_integral(1.0, 1e6, 0.0, 1.0), 1e-5)
+}

@@ -1,0 +1,106 @@
+// Inputs at the edges of what a float can hold, and functions that aren't smooth at all.
+
+import levin { Complex, Options }
+import ./helpers { expect_cover, expect_value, exponential_integral }
+
+type Shape = zero | one | line | square | sine | bell | growth | corner | step | pole | static
+
+fn Shape.at(self, x: F64) -> F64 {
+  match self {
+    :zero => 0.0
+    :one => 1.0
+    :line => x
+    :square => x * x / 2.0
+    :sine => x.sin_full_range()
+    :bell => (-x * x).exp()
+    :growth => x.exp()
+    :corner => x.abs()
+    :step => if x < 0.0 { -1.0 } else { 1.0 }
+    :pole => 1.0 / (x - 0.3)
+    :static => F64((x.bits() *% 0x9e37_79b9_7f4a_7c15) >> 54) - 512.0
+  }
+}
+
+// The slope needn't be the phase's, and the numbers needn't be finite.
+test "any call fails with a problem, or returns finite numbers that keep the rules" (
+  amplitude: Shape,
+  phase: Shape,
+  slope: Shape,
+  from: F64,
+  to: F64,
+  frequencies: [F64; 2],
+) {
+  var visited = Set<u64>()
+  solution = levin.integrate(
+    x => {
+      expect min(from, to) <= x <= max(from, to) and not visited.has((x + 0.0).bits())
+      visited.add((x + 0.0).bits())
+      amplitude.at(x)
+    },
+    x => phase.at(x),
+    x => slope.at(x),
+    from,
+    to,
+    frequencies,
+    Options { max_pieces: 16 },
+  ) catch _ {
+    return
+  }
+
+  expect solution.stationary_points.all(x => min(from, to) <= x <= max(from, to))
+  for integral in solution.integrals {
+    expect integral.value.is_finite() and integral.error.is_finite() and integral.error >= 0.0
+    expect integral.pieces.size <= 16
+    expect_cover(integral, min(from, to), max(from, to))
+    for piece in integral.pieces.filter(each => each.method == :levin) {
+      expect not solution.stationary_points.any(x => piece.low <= x <= piece.high)
+    }
+  }
+}
+
+test "the units of the amplitude, the position and the phase don't matter" {
+  (height, width, depth) = (each(1e-100, 1e100), each(1e-100, 1e100), each(1e-100, 1e100))
+  solution = levin.integrate(
+    _ => height,
+    x => depth * (x / width).powi(2),
+    x => depth / width * 2.0 * (x / width),
+    -width,
+    2.0 * width,
+    [1e6 / depth],
+  )
+
+  fresnel = Complex { re: 0.0012528916051892482, im: 0.0012528107420019918 }
+  expect_value(solution.integrals[0], fresnel * (height * width), 1e-10)
+}
+
+test "a range can be wider than the largest float" {
+  edge = F64.max_value()
+  solution = levin.integrate(_ => 1e-300, x => x / edge, _ => 1.0 / edge, -edge, edge, [2.0, 1e4])
+  for integral in solution.integrals {
+    exact = exponential_integral(0.0, integral.frequency, -1.0, 1.0) * (edge * 1e-300)
+    expect_value(integral, exact, 1e-9)
+  }
+}
+
+test "a phase that never moves gives a plain integral" {
+  integral = levin.integrate(x => x.exp(), _ => 0.0, _ => 0.0, 0.0, 1.0, [1e9]).integrals[0]
+  expect_value(integral, exponential_integral(1.0, 0.0, 0.0, 1.0), 1e-14)
+  expect integral.pieces.map(piece => piece.method) == [:quadrature]
+}
+
+test "an amplitude of zero gives zero" {
+  integral = levin.integrate(_ => 0.0, x => x * x, x => 2.0 * x, -1.0, 2.0, [1e9]).integrals[0]
+  expect integral.value == Complex {}
+}
+
+test "a corner in the phase is isolated like a stationary point" {
+  solution = levin.integrate(_ => 1.0, x => x.abs(), x => Shape.step.at(x), -1.0, 2.0, [1e6])
+  exact = exponential_integral(0.0, 1e6, 0.0, 1.0) + exponential_integral(0.0, 1e6, 0.0, 2.0)
+  expect_value(solution.integrals[0], exact, 1e-8)
+}
+
+test "a pole in the amplitude shows in the error" {
+  integral =
+    levin.integrate(x => 1.0 / (x - 0.3 + 1e-17), x => x, _ => 1.0, 0.0, 1.0, [1e4]).integrals[0]
+  expect integral.error > integral.value.abs()
+}

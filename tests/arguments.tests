@@ -76,7 +76,7 @@ test "running out of pieces fails, with the estimate so far" {
   _ = exponential(0.0, 200.0, [0.0], Options { max_pieces: 2 }) catch :too_many_pieces(integral) {
     expect integral.pieces.size == 2
     expect_cover(integral, 0.0, 200.0)
-    expect_value(integral, exponential_integral(1.0, 0.0, 0.0, 200.0), 1.0)
+    expect (integral.value - exponential_integral(1.0, 0.0, 0.0, 200.0)).abs() <= integral.error
     return
   }
 

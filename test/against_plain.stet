@@ -1,0 +1,146 @@
+// Compares the package with brute force, on random problems at random tolerances. It's a script
+// because brute force takes several samples for every radian.
+
+import levin { Complex, Options }
+import random
+
+const problem_count = 1500
+
+// The amplitude is a growing ripple plus a peak, and the phase is a cubic plus a sine.
+data Case {
+  growth: F64,
+  ripple: F64,
+  peak_at: F64,
+  peak_width: F64,
+  linear: F64,
+  square: F64,
+  cube: F64,
+  sine: F64,
+  pitch: F64,
+  from: F64,
+  to: F64,
+  frequency: F64,
+  tolerance: F64,
+}
+
+// These were once given estimates that were too small. Each has a peak between two nodes.
+const past_failures: List<Case> = [
+  Case {
+    growth: 0.1497836758281741,
+    ripple: 0.8294361876651557,
+    peak_at: -0.05783909353674099,
+    peak_width: 0.024025272029204174,
+    linear: -0.026353073893039536,
+    square: -0.10389384561986725,
+    cube: -0.23090870946019404,
+    sine: 0.19611335186902504,
+    pitch: 9.29559765727575,
+    from: 0.4552461940120287,
+    to: -0.8130362893567966,
+    frequency: 4.852622425094922,
+    tolerance: 0.07779043651478015,
+  },
+  Case {
+    growth: -2.2194485546138716,
+    ripple: 5.61813829687051,
+    peak_at: -0.1125477562832986,
+    peak_width: 0.017517330330898827,
+    linear: 0.2539263553863509,
+    square: 0.4819719123022508,
+    cube: 0.2611317670909792,
+    sine: 0.19288383521132438,
+    pitch: 1.827880282925233,
+    from: -0.8893131205669098,
+    to: 0.11074450526622326,
+    frequency: 3.1615728247146473,
+    tolerance: 0.03428908142811201,
+  },
+]
+
+fn Case.random(edit rng: random.Rng) -> Case {
+  Case {
+    growth: between(edit rng, -3.0, 3.0),
+    ripple: between(edit rng, 0.0, 20.0),
+    peak_at: between(edit rng, -1.0, 1.0),
+    peak_width: (10.0).pow(between(edit rng, -2.0, 0.0)),
+    linear: between(edit rng, -2.0, 2.0),
+    square: between(edit rng, -1.0, 1.0),
+    cube: between(edit rng, -1.0, 1.0),
+    sine: between(edit rng, 0.0, 0.5).powi(2),
+    pitch: between(edit rng, 0.0, 12.0),
+    from: between(edit rng, -1.0, 1.0),
+    to: between(edit rng, -1.0, 1.0),
+    frequency: (10.0).pow(between(edit rng, 0.0, 4.5)).copysign(rng.float() - 0.5),
+    tolerance: (10.0).pow(between(edit rng, -13.0, -1.0)),
+  }
+}
+
+fn between(edit rng: random.Rng, low: F64, high: F64) -> F64 { low + (high - low) * rng.float() }
+
+fn Case.amplitude(self, x: F64) -> F64 {
+  (@growth * x).exp() * (@ripple * x).cos() + 1.0 / (1.0 + ((x - @peak_at) / @peak_width).powi(2))
+}
+
+fn Case.phase(self, x: F64) -> F64 {
+  x * (@linear + x * (@square + x * @cube)) + @sine * (@pitch * x).sin()
+}
+
+fn Case.slope(self, x: F64) -> F64 {
+  @linear + x * (2.0 * @square + 3.0 * x * @cube) + @sine * @pitch * (@pitch * x).cos()
+}
+
+// The nodes and weights of five-point Gauss quadrature.
+const gauss = [
+  (-0.906179845938664, 0.23692688505618908),
+  (-0.5384693101056831, 0.47862867049936647),
+  (0.0, 0.5688888888888889),
+  (0.5384693101056831, 0.47862867049936647),
+  (0.906179845938664, 0.23692688505618908),
+]
+
+// How far brute force's own rounding may take it from the true value.
+const plain_error = 2e-13
+
+// Takes steps of at most half a radian, and far less than the peak's width.
+fn Case.plain_integral(self) -> Complex {
+  steepest = @linear.abs() + 2.0 * @square.abs() + 3.0 * @cube.abs() + @sine * @pitch
+  radians = @frequency.abs() * steepest * (@to - @from).abs()
+  steps = 2000 + ((2.0 * radians).ceil().to_int() else panic("a case's numbers are small"))
+  half = (@to - @from) / F64(2 * steps)
+  var total = Complex {}
+  for step in 0..steps {
+    for (node, weight) in gauss {
+      x = @from + half * (F64(2 * step + 1) + node)
+      angle = @frequency * @phase(x)
+      total += Complex { re: angle.cos(), im: angle.sin() } * (@amplitude(x) * weight * half)
+    }
+  }
+
+  total
+}
+
+fn main() -> u8 {
+  var rng = random.new(1), failures = 0
+  for case in past_failures + List.filled_by(problem_count, _ => Case.random(edit rng)) {
+    solution = levin.integrate(
+      x => case.amplitude(x),
+      x => case.phase(x),
+      x => case.slope(x),
+      case.from,
+      case.to,
+      [case.frequency],
+      Options { relative_tolerance: case.tolerance },
+    )
+
+    integral = solution.integrals[0]
+    miss = (integral.value - case.plain_integral()).abs()
+    is_honest = miss <= integral.error + plain_error
+    is_tight = integral.error <= case.tolerance * integral.value.abs() + 1e-10
+    if not (is_honest and is_tight) {
+      Log.line("missed by {miss}, with an estimate of {integral.error}: {case}")
+      failures += 1
+    }
+  }
+
+  if failures == 0 { 0 } else { 1 }
+}

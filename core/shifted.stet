@@ -67,48 +67,67 @@ inline fn add_multiple(edit vector: Values, other: Values, factor: F64) {
 }
 
 // Returns each probe's dot product with y. They aren't finite if the system is singular.
-pub fn ShiftedSystem.solve<probe_count>(self, scale: F64) -> [Complex; probe_count] {
+pub simd fn ShiftedSystem.solve<probe_count>(self, scale: F64) -> [Complex; probe_count] {
   y = @solution(scale)
-  re = arrays.map(y, z => z.re)
-  im = arrays.map(y, z => z.im)
-  arrays.map(@probes, probe => Complex { re: dot(probe, re), im: dot(probe, im) })
+  arrays.map(@probes, probe => Complex { re: dot(probe, y.re), im: dot(probe, y.im) })
 }
 
-type Column = [Complex; node_count]
-
-// Clears the subdiagonal from the bottom up, by combining neighboring columns. Each step finishes
-// one column of a triangular system, which is used at once, so only two are ever kept.
+// Clears the subdiagonal from the bottom up, by combining each column with the one that's carried
+// from its right. The one with the larger bottom entry is the pivot. That's a finished column of a
+// triangular system, which is used at once, and the other is carried on.
 simd fn ShiftedSystem.solution<probe_count>(self, scale: F64) -> Column {
-  var y: Column = arrays.filled_by(i => Complex { re: @right_re[i], im: @right_im[i] })
-  var pivot = @shifted_column(degree, scale)
-  var multipliers = [Complex {}; node_count], swapped = [false; node_count]
+  var right = Column { re: @right_re, im: @right_im }
+  var carried = Column { re: arrays.map(@columns[degree], x => scale * x) }
+  carried.im[degree] = 1.0
+
+  var y = Column {}, multipliers = Column {}, swapped = [false; node_count]
   for k in reverse 1..node_count {
-    var other = @shifted_column(k - 1, scale)
-    swapped[k] = rough_abs(other[k]) > rough_abs(pivot[k])
-    if swapped[k] { swap(edit pivot, edit other) }
+    column = @columns[k - 1]
+    bottom = scale * column[k]
+    swapped[k] = bottom.abs() > rough_abs(carried.get(k))
+    if swapped[k] {
+      (unknown, multiplier) = (right.get(k) / bottom, carried.get(k) / bottom)
+      right.subtract_shifted(unknown, column, scale, k - 1)
+      carried.subtract_shifted(multiplier, column, scale, k - 1)
+      y.set(k, unknown)
+      multipliers.set(k, multiplier)
+    } else {
+      inverse = reciprocal(carried.get(k))
+      (unknown, multiplier) = (right.get(k) * inverse, inverse * bottom)
+      for i in 0..degree {
+        entry = carried.get(i)
+        right.set(i, right.get(i) - unknown * entry)
+        carried.set(i, Complex { re: scale * column[i] } - multiplier * entry)
+      }
 
-    inverse = reciprocal(pivot[k])
-    (unknown, multiplier) = (y[k] * inverse, other[k] * inverse)
-    for i in 0..k {
-      y[i] -= unknown * pivot[i]
-      pivot[i] = other[i] - multiplier * pivot[i]
+      carried.im[k - 1] += 1.0
+      y.set(k, unknown)
+      multipliers.set(k, multiplier)
     }
-
-    (y[k], multipliers[k]) = (unknown, multiplier)
   }
 
   // Combining columns changed the unknowns, so that's undone.
-  y[0] = y[0] * reciprocal(pivot[0])
+  y.set(0, right.get(0) * reciprocal(carried.get(0)))
   for k in 1..node_count {
-    y[k] -= multipliers[k] * y[k - 1]
-    if swapped[k] { y.swap(k - 1, k) }
+    (before, after) = (y.get(k - 1), y.get(k) - multipliers.get(k) * y.get(k - 1))
+    y.set(k - 1, if swapped[k] { after } else { before })
+    y.set(k, if swapped[k] { before } else { after })
   }
 
   y
 }
 
-inline fn ShiftedSystem.shifted_column<probe_count>(self, k: Int, scale: F64) -> Column {
-  var column = arrays.map(@columns[k], x => Complex { re: scale * x })
-  column[k].im = 1.0
-  column
+// A complex vector. Its parts are kept apart, and its loops cover all 24 rows that can still matter
+// even when fewer do, so that they compile to whole vector instructions.
+data Column { re: Values = [0.0; node_count], im: Values = [0.0; node_count] }
+
+inline fn Column.get(self, i: Int) -> Complex { Complex { re: @re[i], im: @im[i] } }
+
+inline fn Column.set(edit self, i: Int, value: Complex) { (@re[i], @im[i]) = (value.re, value.im) }
+
+// Subtracts a multiple of column k of the shifted matrix, given that column of A.
+inline fn Column.subtract_shifted(edit self, factor: Complex, column: Values, scale: F64, k: Int) {
+  scaled = factor * scale
+  for i in 0..degree { @set(i, @get(i) - scaled * column[i]) }
+  @set(k, @get(k) - Complex { re: -factor.im, im: factor.re })
 }

@@ -9,6 +9,7 @@ import ./core/mesh { Mesh }
 import ./core/options as settings
 import ./core/problem
 import ./core/refine
+import ./core/rules { covers_exactly }
 
 pub type Complex = complex.Complex
 pub type Options = settings.Options
@@ -38,6 +39,13 @@ pub fn integrate<E>(
   frequencies: [F64],
   options: Options = Options {},
 ) -> Solution fails E | Problem {
+  claim if succeeds {
+    result.integrals.size == frequencies.size and every i, each in result.integrals {
+      identical(each.frequency, frequencies[i])
+        and covers_exactly(each.pieces, min(from, to), max(from, to))
+    }
+  }
+
   integrate_complex(x => Complex { re: amplitude(x) }, phase, slope, from, to, frequencies, options)
 }
 
@@ -51,6 +59,13 @@ pub fn integrate_complex<E>(
   frequencies: [F64],
   options: Options = Options {},
 ) -> Solution fails E | Problem {
+  claim if succeeds {
+    result.integrals.size == frequencies.size and every i, each in result.integrals {
+      identical(each.frequency, frequencies[i])
+        and covers_exactly(each.pieces, min(from, to), max(from, to))
+    }
+  }
+
   check_arguments(from, to, frequencies, options)
 
   // Going backward is the same as going forward with the opposite amplitude.

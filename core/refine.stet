@@ -7,6 +7,7 @@ import ./integral { Integral, Method, Piece }
 import ./mesh { Mesh }
 import ./options { Options }
 import ./problem { Problem }
+import ./rules { covers_exactly }
 import ./stationary { StationaryPoints }
 
 // A piece that may yet be split.
@@ -22,15 +23,24 @@ pub fn integrate_all<E>(
   phase: fn(F64) -> F64 fails E,
   slope: fn(F64) -> F64 fails E,
 ) -> List<Integral> fails E | Problem {
+  proved require low <= high
+  claim if succeeds { answers(result, frequencies, low, high) }
+
   var integrals = List<Integral>()
-  for frequency in frequencies {
+  for i, frequency in frequencies {
+    invariant answers(integrals, frequencies[..i], low, high)
+
     integrals.push(integrate(edit mesh, low, high, frequency, options, amplitude, phase, slope))
   }
 
   // One frequency's finer pieces can reveal a stationary point that another passed over, which then
   // has to start again. That only happens once for each new point.
   while integrals.any(each => passes_over(each, mesh.stationary)) {
+    invariant answers(integrals, frequencies, low, high)
+
     for i, frequency in frequencies {
+      invariant answers(integrals, frequencies, low, high)
+
       if passes_over(integrals[i], mesh.stationary) {
         integrals[i] = integrate(edit mesh, low, high, frequency, options, amplitude, phase, slope)
       }
@@ -54,6 +64,11 @@ fn integrate<E>(
   phase: fn(F64) -> F64 fails E,
   slope: fn(F64) -> F64 fails E,
 ) -> Integral fails E | Problem {
+  proved require low <= high
+  claim if succeeds {
+    identical(result.frequency, frequency) and covers_exactly(result.pieces, low, high)
+  }
+
   var drafts = List<Draft>()
   if low < high {
     mesh.add_range(low, high, amplitude, phase, slope)
@@ -61,6 +76,8 @@ fn integrate<E>(
   }
 
   loop {
+    invariant if drafts.is_empty() { low == high } else { is_chain(drafts, low, high) }
+
     total = sum(drafts)
     if not total.is_finite() { fail Problem.overflow(frequency) }
 
@@ -108,8 +125,19 @@ fn split<E>(
   phase: fn(F64) -> F64 fails E,
   slope: fn(F64) -> F64 fails E,
 ) -> List<Draft> fails E {
+  proved require drafts.size > 0 and is_chain(drafts, drafts[0].low, drafts[drafts.size - 1].high)
+  claim if succeeds {
+    is_chain(result, drafts[0].low, drafts[drafts.size - 1].high)
+  }
+
   var finer = List<Draft>()
-  for each in drafts {
+  for i, each in drafts {
+    invariant if i == 0 {
+      finer.is_empty()
+    } else {
+      is_chain(finer, drafts[0].low, drafts[i - 1].high)
+    }
+
     if each.cut(share) is some(middle) {
       mesh.add_halves(each.low, middle, each.high, amplitude, phase, slope)
       finer.push(draft(edit mesh, each.low, middle, frequency))
@@ -123,6 +151,8 @@ fn split<E>(
 }
 
 fn draft(edit mesh: Mesh, low: F64, high: F64, frequency: F64) -> Draft {
+  claim identical(result.low, low) and identical(result.high, high)
+
   (method, estimate) = mesh.estimate(low, high, frequency)
   Draft { low, high, method, estimate }
 }
@@ -145,4 +175,18 @@ fn finish(drafts: [Draft], frequency: F64) -> Integral {
   })
 
   Integral { frequency, value: total.value, error: total.error, pieces }
+}
+
+spec fn is_chain(drafts: [Draft], low: F64, high: F64) -> Bool {
+  drafts.size > 0
+    and drafts[0].low == low
+    and drafts[drafts.size - 1].high == high
+    and (every each in drafts { each.low < each.high })
+    and every i in 1..drafts.size { drafts[i - 1].high == drafts[i].low }
+}
+
+spec fn answers(integrals: [Integral], frequencies: [F64], low: F64, high: F64) -> Bool {
+  integrals.size == frequencies.size and every i, each in integrals {
+    identical(each.frequency, frequencies[i]) and covers_exactly(each.pieces, low, high)
+  }
 }

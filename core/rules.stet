@@ -1,0 +1,14 @@
+// The spec's rules about a result, for use in claims. None of this is compiled.
+
+import ./integral { Piece }
+
+// Each piece has some width and starts where the last one ended, and together they run from `low`
+// to `high`. Only an empty range has none.
+pub spec fn covers_exactly(pieces: [Piece], low: F64, high: F64) -> Bool {
+  if pieces.is_empty() { return low == high }
+
+  pieces[0].low == low
+    and pieces[pieces.size - 1].high == high
+    and (every piece in pieces { piece.low < piece.high })
+    and every i in 1..pieces.size { pieces[i - 1].high == pieces[i].low }
+}

@@ -9,7 +9,7 @@ import ./core/mesh { Mesh }
 import ./core/options as settings
 import ./core/problem
 import ./core/refine
-import ./core/rules { covers_exactly }
+import ./core/rules { covers_exactly, isolates }
 
 pub type Complex = complex.Complex
 pub type Options = settings.Options
@@ -46,6 +46,10 @@ pub fn integrate<E>(
     }
   }
 
+  claim if succeeds {
+    every each in result.integrals { isolates(each.pieces, result.stationary_points) }
+  }
+
   integrate_complex(x => Complex { re: amplitude(x) }, phase, slope, from, to, frequencies, options)
 }
 
@@ -64,6 +68,10 @@ pub fn integrate_complex<E>(
       identical(each.frequency, frequencies[i])
         and covers_exactly(each.pieces, min(from, to), max(from, to))
     }
+  }
+
+  claim if succeeds {
+    every each in result.integrals { isolates(each.pieces, result.stationary_points) }
   }
 
   check_arguments(from, to, frequencies, options)

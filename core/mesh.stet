@@ -71,6 +71,8 @@ pub fn Mesh.is_inconsistent(self, low: F64, high: F64) -> Bool {
 
 // Chooses a method for a stretch that has been added, and applies it.
 pub fn Mesh.estimate(edit self, low: F64, high: F64, frequency: F64) -> (Method, Estimate) {
+  claim if any point in @stationary.positions { low <= point <= high } { result.0 == :quadrature }
+
   is_clear = not @stationary.any_in(low, high)
   edit entry = @entry(low, high)
   if is_clear and is_fast(entry.panel, frequency) {

@@ -7,7 +7,7 @@ import ./integral { Integral, Method, Piece }
 import ./mesh { Mesh }
 import ./options { Options }
 import ./problem { Problem }
-import ./rules { covers_exactly }
+import ./rules { covers_exactly, isolates }
 import ./stationary { StationaryPoints }
 
 // A piece that may yet be split.
@@ -25,6 +25,9 @@ pub fn integrate_all<E>(
 ) -> List<Integral> fails E | Problem {
   proved require low <= high
   claim if succeeds { answers(result, frequencies, low, high) }
+  claim if succeeds {
+    every each in result { isolates(each.pieces, mesh.stationary.positions) }
+  }
 
   var integrals = List<Integral>()
   for i, frequency in frequencies {
@@ -51,6 +54,8 @@ pub fn integrate_all<E>(
 }
 
 fn passes_over(integral: Integral, points: StationaryPoints) -> Bool {
+  claim result or isolates(integral.pieces, points.positions)
+
   integral.pieces.any(piece => piece.method == :levin and points.any_in(piece.low, piece.high))
 }
 

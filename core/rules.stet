@@ -12,3 +12,12 @@ pub spec fn covers_exactly(pieces: [Piece], low: F64, high: F64) -> Bool {
     and (every piece in pieces { piece.low < piece.high })
     and every i in 1..pieces.size { pieces[i - 1].high == pieces[i].low }
 }
+
+// No piece that has one of the points, even at an end, was given to the fast method.
+pub spec fn isolates(pieces: [Piece], points: [F64]) -> Bool {
+  every piece in pieces {
+    every point in points {
+      if piece.low <= point <= piece.high { piece.method == :quadrature }
+    }
+  }
+}

@@ -5,16 +5,26 @@ import ./panel { Panel }
 
 // The points found so far, from left to right.
 pub type StationaryPoints { pub readonly positions: List<F64> }
+  claim every i, point in @positions {
+    not point.is_nan() and every j in 0..i { @positions[j] < point }
+  }
 
 pub fn StationaryPoints.new() -> StationaryPoints { StationaryPoints { positions: [] } }
 
 // Whether any point is in a range, including its ends.
 pub fn StationaryPoints.any_in(self, low: F64, high: F64) -> Bool {
+  claim if not low.is_nan() {
+    result == any point in @positions { low <= point <= high }
+  }
+
   first = @positions.partition_point(x => x < low)
   first < @positions.size and @positions[first] <= high
 }
 
 fn StationaryPoints.add(edit self, point: F64) {
+  require not point.is_nan()
+  claim @positions.has(point) and every known in old @positions { @positions.has(known) }
+
   if not @any_in(point, point) {
     @positions.insert(@positions.partition_point(x => x < point), point)
   }

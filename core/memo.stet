@@ -11,12 +11,31 @@ pub fn Memo.size(self) -> Size { @values.size }
 
 pub fn Memo.value_at<E>(edit self, x: F64, amplitude: fn(F64) -> Complex fails E) -> Complex
     fails E {
+  claim before evaluate(asked, _) {
+    identical(asked, x) and not (old self).knows(x) and evaluate never called
+  }
+
+  claim if succeeds {
+    evaluate never failed and every evaluate(asked, _) returned _ { @knows(asked) }
+  }
+
+  claim every other: F64 {
+    if (old self).knows(other) { @knows(other) }
+  }
+
   if @values.get(key(x)) is some(known) { return known }
 
-  value = amplitude(x)
+  value = evaluate(x, amplitude)
   @values[key(x)] = value
   value
 }
+
+// Every call of the amplitude goes through here, so that claims can name them.
+pub fn evaluate<E>(x: F64, amplitude: fn(F64) -> Complex fails E) -> Complex fails E {
+  amplitude(x)
+}
+
+pub spec fn Memo.knows(self, x: F64) -> Bool { @values.has(key(x)) }
 
 // 0 and -0 are one position, though their bits differ.
 fn key(x: F64) -> u64 {

@@ -1,7 +1,7 @@
 # Notes
 
 ## Open questions about the spec
-- **What happens when the tolerance can't be met?** The spec doesn't say. If rounding is the cause, no more work would help, so the call returns, with an error estimate that includes the rounding. If it runs out of pieces, it fails.
+- **What happens when the tolerance can't be met?** The spec doesn't say. If rounding is the cause, no more work would help, so the call returns, with an error estimate that includes the rounding. If any frequency runs out of pieces, the whole call fails.
 - **May the amplitude be complex?** The spec only says that the values are. Both kinds are accepted. The phase and the frequencies are real.
 
 ## Rules that must always hold
@@ -11,3 +11,12 @@
 4. If my functions are smooth, the true integral is within the error estimate of the value that I get.
 5. A million waves cost about as much as a thousand.
 6. Bad input gets me a failure that says what's wrong, and never a crash, a NaN or a confident wrong answer.
+
+## Other rules
+- A backward range gives the opposite value, and its pieces still run from left to right. An empty range gives zero, with no pieces.
+- Frequencies are in radians for each unit of phase. They may be zero, negative, repeated and in any order.
+- No function is called outside the range. The phase and the slope may be called many times at one position. 0 and -0 are one position.
+- A frequency's answer doesn't depend on the others in the list, unless one of them reveals a stationary point that it had missed.
+- A stationary point is where the slope is zero, changes sign (even by a jump), or dips to 1e-12 of its size at the samples on either side. Where the slope is zero along a stretch, each sample there is listed as a point.
+- Roughness in a function that's below 1e-9 of its size, and that halving a piece doesn't reduce, is taken for rounding. So is a real ripple that's as faint as that, and finer than the samples.
+- A pole in the amplitude that no sample lands on gives a large error estimate, and not a failure.

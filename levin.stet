@@ -1,4 +1,9 @@
-// Integrates a smooth amplitude times a rapidly oscillating factor.
+// Integrates a smooth amplitude times a rapidly oscillating factor, at a cost that hardly depends
+// on the frequency. It uses Levin collocation where the phase moves fast, and ordinary quadrature
+// where it slows down or stands still.
+//
+//     solution = levin.integrate(x => x.cos(), x => x * x, x => 2.0 * x, -1.0, 2.0, [1e3, 1e6])
+//     for each in solution.integrals { Console.print("{each.value}, within {each.error}") }
 
 pub module
 
@@ -30,6 +35,8 @@ pub data Solution {
 //
 // The slope is the derivative of the phase. All three functions have to be smooth, and finite on
 // the whole range, including its ends. If one of them fails, the call stops with that failure.
+//
+// An integral's error is above the tolerance when rounding allows no better, so look at it.
 pub fn integrate<E>(
   amplitude: fn(F64) -> F64 fails E,
   phase: fn(F64) -> F64 fails E,

@@ -13,6 +13,7 @@ import ./stationary { StationaryPoints }
 // A piece that may yet be split.
 data Draft { low: F64, high: F64, method: Method, estimate: Estimate }
 
+// Returns an integral for each frequency. The three functions have to return finite values or fail.
 pub fn integrate_all<E>(
   edit mesh: Mesh,
   low: F64,
@@ -86,7 +87,8 @@ fn integrate<E>(
     total = sum(drafts)
     if not total.is_finite() { fail Problem.overflow(frequency) }
 
-    // If no piece has more than an equal share of the goal, only rounding can say it isn't met.
+    // Each round halves every piece that has more than an equal share of the goal. If those are all
+    // too narrow to halve, nothing more can be done, and their error stays in the result.
     goal = error_goal(drafts, total.value, options)
     share = goal / F64(drafts.size)
     splits = drafts.count(each => each.cut(share) is not none)
@@ -182,6 +184,7 @@ fn finish(drafts: [Draft], frequency: F64) -> Integral {
   Integral { frequency, value: total.value, error: total.error, pieces }
 }
 
+// Like `covers_exactly`, for the drafts of a range that isn't empty.
 spec fn is_chain(drafts: [Draft], low: F64, high: F64) -> Bool {
   drafts.size > 0
     and drafts[0].low == low
@@ -190,6 +193,7 @@ spec fn is_chain(drafts: [Draft], low: F64, high: F64) -> Bool {
     and every i in 1..drafts.size { drafts[i - 1].high == drafts[i].low }
 }
 
+// There's an integral for each frequency, in order, and each covers the range.
 spec fn answers(integrals: [Integral], frequencies: [F64], low: F64, high: F64) -> Bool {
   integrals.size == frequencies.size and every i, each in integrals {
     identical(each.frequency, frequencies[i]) and covers_exactly(each.pieces, low, high)

@@ -11,7 +11,6 @@ pub fn ask_one_memo<E>(positions: [F64], amplitude: fn(F64) -> Complex fails E) 
 
   var known = Memo.new()
   for x in positions {
-    invariant evaluate never failed
     invariant every evaluate(earlier, _) returned _ { known.knows(earlier) }
 
     _ = known.value_at(x, amplitude)

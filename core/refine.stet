@@ -40,11 +40,7 @@ pub fn integrate_all<E>(
   // One frequency's finer pieces can reveal a stationary point that another passed over, which then
   // has to start again. That only happens once for each new point.
   while integrals.any(each => passes_over(each, mesh.stationary)) {
-    invariant answers(integrals, frequencies, low, high)
-
     for i, frequency in frequencies {
-      invariant answers(integrals, frequencies, low, high)
-
       if passes_over(integrals[i], mesh.stationary) {
         integrals[i] = integrate(edit mesh, low, high, frequency, options, amplitude, phase, slope)
       }

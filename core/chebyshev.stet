@@ -1,8 +1,8 @@
 // The 25 Chebyshev nodes at which each function is sampled, and the polynomial through its samples.
 // Everything here is on the range from -1 to 1, apart from `positions`.
 
-import arrays
 import math { pi }
+import ./fixed
 
 pub const degree = 24
 pub const node_count = degree + 1
@@ -16,23 +16,23 @@ pub const tail_size = 4
 pub const tail_start = node_count - tail_size
 
 // A sine, unlike the usual cosine, makes the nodes exactly symmetric.
-pub const nodes: Values = arrays.filled_by(j => (pi * F64(2 * j - degree) / F64(2 * degree)).sin())
+pub const nodes: Values = fixed.filled_by(j => (pi * F64(2 * j - degree) / F64(2 * degree)).sin())
 
 // Row k turns samples into the coefficient of degree k.
-pub const transform: [Values; node_count] = arrays.filled_by(k => transform_row(k))
+pub const transform: [Values; node_count] = fixed.filled_by(k => transform_row(k))
 
 // These turn samples into an integral, by the rule of Clenshaw and Curtis.
-pub const weights: Values = arrays.filled_by(j => weight(j))
+pub const weights: Values = fixed.filled_by(j => weight(j))
 
 // Column j says what sample j adds to the derivative at each node.
 pub const derivative: [Values; node_count] =
-  arrays.filled_by(j => { arrays.filled_by(i => derivative_entry(i, j)) })
+  fixed.filled_by(j => { fixed.filled_by(i => derivative_entry(i, j)) })
 
 // Returns the nodes for a range. Each is measured from the nearer end, so that rounding can't move
 // an end, or put a node outside.
 pub fn positions(low: F64, high: F64) -> Values {
   half = half_width(low, high)
-  arrays.filled_by(j => {
+  fixed.filled_by(j => {
     if nodes[j] <= 0.0 { low + half * (1.0 + nodes[j]) } else { high - half * (1.0 - nodes[j]) }
   })
 }
@@ -40,7 +40,7 @@ pub fn positions(low: F64, high: F64) -> Values {
 // Halving first avoids an overflow.
 pub fn half_width(low: F64, high: F64) -> F64 { high / 2.0 - low / 2.0 }
 
-pub fn coefficients(values: Values) -> Values { arrays.filled_by(k => dot(transform[k], values)) }
+pub fn coefficients(values: Values) -> Values { fixed.filled_by(k => dot(transform[k], values)) }
 
 // Returns the total size of the coefficients in the tail.
 pub fn tail(values: Values) -> F64 {
@@ -52,7 +52,7 @@ pub fn tail(values: Values) -> F64 {
 
 // Subtracts the middle value. Only the first coefficient depends on it, and a large one would add
 // rounding to all the others.
-fn centered(values: Values) -> Values { arrays.map(values, value => value - values[degree / 2]) }
+fn centered(values: Values) -> Values { fixed.map(values, value => value - values[degree / 2]) }
 
 // Bounds how far the polynomial can stray outside the values of the two nodes on either side. As a
 // function of the angle whose cosine is x, it's a sum of cosines, and the nodes are evenly spaced.
@@ -80,7 +80,7 @@ pub fn mismatch(values: Values, slopes: Values, half: F64) -> F64 {
 pub fn dot(a: Values, b: Values) -> F64 { math.dot(a, b) }
 
 fn transform_row(k: Int) -> Values {
-  arrays.filled_by(j => {
+  fixed.filled_by(j => {
     angle = pi * F64(k * (degree - j) % (2 * degree)) / F64(degree)
     2.0 / F64(degree) * share(j) * share(k) * angle.cos()
   })

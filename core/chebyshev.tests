@@ -1,22 +1,22 @@
 test "the weights integrate every power up to the degree" {
   power = each(0..=degree)
   exact = if power % 2 == 0 { 2.0 / F64(power + 1) } else { 0.0 }
-  expect dot(weights, arrays.map(nodes, t => t.powi(power))).is_near(exact, 2e-15)
+  expect dot(weights, fixed.map(nodes, t => t.powi(power))).is_near(exact, 2e-15)
 }
 
 test "a Chebyshev polynomial has a single coefficient" {
   order = each(0..=degree)
-  series = coefficients(arrays.map(nodes, t => (F64(order) * t.acos()).cos()))
+  series = coefficients(fixed.map(nodes, t => (F64(order) * t.acos()).cos()))
   for k, coefficient in series {
     expect coefficient.is_near(if k == order { 1.0 } else { 0.0 }, 1e-14)
   }
 }
 
 test "a smooth function has almost no tail, and a jump has one wherever it is" {
-  expect tail(arrays.map(nodes, t => t.exp())) < 4e-15
+  expect tail(fixed.map(nodes, t => t.exp())) < 4e-15
 
   edge = nodes[each(0..degree)]
-  expect tail(arrays.map(nodes, t => if t > edge { 1.0 } else { 0.0 })) > 0.05
+  expect tail(fixed.map(nodes, t => if t > edge { 1.0 } else { 0.0 })) > 0.05
 }
 
 test "positions start and end with the range, and stay inside it" (low: F64, high: F64) {
@@ -30,21 +30,21 @@ test "positions start and end with the range, and stay inside it" (low: F64, hig
 test "the overshoot covers a dip that falls between the nodes" {
   bottom = F64(each(-50..=50)) / 50.0
   power = each(2, 4, 10)
-  values = arrays.map(nodes, t => (t - bottom).powi(power))
+  values = fixed.map(nodes, t => (t - bottom).powi(power))
   expect values.any(value => value <= overshoot(values))
 }
 
 test "the derivative of every power up to the degree is right at every node" {
   power = each(1..=degree)
   for i, t in nodes {
-    slope = dot(arrays.map(derivative, column => column[i]), arrays.map(nodes, x => x.powi(power)))
+    slope = dot(fixed.map(derivative, column => column[i]), fixed.map(nodes, x => x.powi(power)))
     expect slope.is_near(F64(power) * t.powi(power - 1), 1e-12)
   }
 }
 
 test "a function matches its own derivative, and no other" {
   xs = positions(2.0, 5.0)
-  sines = arrays.map(xs, x => x.sin())
-  expect mismatch(sines, arrays.map(xs, x => x.cos()), 1.5) < 1e-14
-  expect mismatch(sines, arrays.map(xs, x => x.cos() + 1e-6), 1.5).is_near(1.5e-6, 1e-14)
+  sines = fixed.map(xs, x => x.sin())
+  expect mismatch(sines, fixed.map(xs, x => x.cos()), 1.5) < 1e-14
+  expect mismatch(sines, fixed.map(xs, x => x.cos() + 1e-6), 1.5).is_near(1.5e-6, 1e-14)
 }

@@ -8,11 +8,11 @@
 // With y = frequency * s * p, that gives (A / (frequency * s * half_width) + i) y = b, in which
 // neither A nor b depends on the frequency.
 
-import arrays
 import ./chebyshev { Values, degree, node_count, tail_size, tail_start }
 import ./complex { rough_abs, wave }
 import ./curve { is_only_noise }
 import ./estimate { Estimate, wave_error }
+import ./fixed
 import ./panel { Panel }
 import ./shifted { Matrix, ShiftedSystem }
 
@@ -26,14 +26,14 @@ const most_slope_tail = 1e-4
 // Only y's two ends and its tail are needed.
 const probe_count = 2 + tail_size
 
-const probes: [Values; probe_count] = arrays.filled_by(k => match k {
+const probes: [Values; probe_count] = fixed.filled_by(k => match k {
   0 => unit(0)
   1 => unit(degree)
   else => chebyshev.transform[tail_start + k - 2]
 })
 
 fn unit(node: Int) -> Values {
-  arrays.filled_by(j => if j == node { 1.0 } else { 0.0 })
+  fixed.filled_by(j => if j == node { 1.0 } else { 0.0 })
 }
 
 // Whether the phase moves fast enough everywhere in the panel, and not just at its nodes.
@@ -48,13 +48,13 @@ pub type Collocation { system: ShiftedSystem<probe_count>, slowest: F64 }
 
 pub fn Collocation.new(panel: Panel) -> Collocation {
   slowest = panel.slope.clearance.copysign(panel.slope.values[0])
-  factors = arrays.map(panel.slope.values, slope => slowest / slope)
-  columns: Matrix = arrays.map(chebyshev.derivative, column => times(factors, column))
+  factors = fixed.map(panel.slope.values, slope => slowest / slope)
+  columns: Matrix = fixed.map(chebyshev.derivative, column => times(factors, column))
   (re, im) = (times(factors, panel.real.values), times(factors, panel.imaginary.values))
   Collocation { system: ShiftedSystem<probe_count>.new(columns, re, im, probes), slowest }
 }
 
-fn times(a: Values, b: Values) -> Values { arrays.filled_by(j => a[j] * b[j]) }
+fn times(a: Values, b: Values) -> Values { fixed.filled_by(j => a[j] * b[j]) }
 
 pub fn Collocation.estimate(self, panel: Panel, frequency: F64) -> Estimate {
   rate = frequency * @slowest

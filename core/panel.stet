@@ -1,9 +1,9 @@
 // A stretch of the range, with all that's known about it that doesn't depend on the frequency.
 
-import arrays
 import ./chebyshev
 import ./complex { Complex }
 import ./curve { Curve, is_only_noise }
+import ./fixed
 
 pub data Panel {
   low: F64,
@@ -24,14 +24,14 @@ pub fn Panel.new<E>(
   slope: fn(F64) -> F64 fails E,
 ) -> Panel fails E {
   xs = chebyshev.positions(low, high)
-  amplitudes = arrays.map(xs, amplitude)
-  phases = arrays.map(xs, phase)
-  slopes = arrays.map(xs, slope)
+  amplitudes = fixed.map(xs, amplitude)
+  phases = fixed.map(xs, phase)
+  slopes = fixed.map(xs, slope)
   Panel {
     low,
     high,
-    real: Curve(arrays.map(amplitudes, each => each.re), low, high),
-    imaginary: Curve(arrays.map(amplitudes, each => each.im), low, high),
+    real: Curve(fixed.map(amplitudes, each => each.re), low, high),
+    imaginary: Curve(fixed.map(amplitudes, each => each.im), low, high),
     phase: Curve(phases, low, high),
     slope: Curve(slopes, low, high),
     slope_overshoot: chebyshev.overshoot(slopes),

@@ -4,9 +4,9 @@
 // form, which is zero below the first subdiagonal. Reflections leave the identity as it is, so each
 // scale then takes n^2 steps. This is Laub's method for the frequency response of a linear system.
 
-import arrays
 import ./chebyshev { Values, degree, dot, node_count }
 import ./complex { Complex, reciprocal, rough_abs }
+import ./fixed
 
 pub type Matrix = [Values; node_count]  // A list of columns.
 
@@ -42,13 +42,13 @@ pub simd fn ShiftedSystem.new<probe_count>(
 // Returns the unit normal of the Householder reflection that clears a column below `row`, or none
 // if there's nothing to clear.
 fn mirror_for(column: Values, row: Int) -> Values? {
-  var normal: Values = arrays.filled_by(i => if i < row { 0.0 } else { column[i] })
+  var normal: Values = fixed.filled_by(i => if i < row { 0.0 } else { column[i] })
   square = dot(normal, normal)
   if square < F64.smallest_normal() { return none }
 
   normal[row] += square.sqrt().copysign(normal[row])
   factor = 1.0 / dot(normal, normal).sqrt()
-  arrays.map(normal, x => x * factor)
+  fixed.map(normal, x => x * factor)
 }
 
 inline fn reflect(edit vector: Values, normal: Values) {
@@ -69,7 +69,7 @@ inline fn add_multiple(edit vector: Values, other: Values, factor: F64) {
 // Returns each probe's dot product with y. They aren't finite if the system is singular.
 pub simd fn ShiftedSystem.solve<probe_count>(self, scale: F64) -> [Complex; probe_count] {
   y = @solution(scale)
-  arrays.map(@probes, probe => Complex { re: dot(probe, y.re), im: dot(probe, y.im) })
+  fixed.map(@probes, probe => Complex { re: dot(probe, y.re), im: dot(probe, y.im) })
 }
 
 // Clears the subdiagonal from the bottom up, by combining each column with the one that's carried
@@ -77,7 +77,7 @@ pub simd fn ShiftedSystem.solve<probe_count>(self, scale: F64) -> [Complex; prob
 // triangular system, which is used at once, and the other is carried on.
 simd fn ShiftedSystem.solution<probe_count>(self, scale: F64) -> Column {
   var right = Column { re: @right_re, im: @right_im }
-  var carried = Column { re: arrays.map(@columns[degree], x => scale * x) }
+  var carried = Column { re: fixed.map(@columns[degree], x => scale * x) }
   carried.im[degree] = 1.0
 
   var y = Column {}, multipliers = Column {}, swapped = [false; node_count]

@@ -30,10 +30,10 @@ fn divide(a: Complex, b: Complex) -> Complex {
   a * Complex { re: b.re, im: -b.im } / b.abs().powi(2)
 }
 
-fn random_values(edit rng: random.Rng) -> Values { arrays.filled_by(_ => rng.float() - 0.5) }
+fn random_values(edit rng: random.Rng) -> Values { fixed.filled_by(_ => rng.float() - 0.5) }
 
 fn expect_plain_solution(columns: Matrix, re: Values, im: Values, scale: F64) {
-  identity: Matrix = arrays.filled_by(i => arrays.filled_by(j => if i == j { 1.0 } else { 0.0 }))
+  identity: Matrix = fixed.filled_by(i => fixed.filled_by(j => if i == j { 1.0 } else { 0.0 }))
   fast = ShiftedSystem<node_count>.new(columns, re, im, identity).solve(scale)
   plain = plain_solution(columns, re, im, scale)
   size = plain.sum(z => z.abs())
@@ -42,15 +42,14 @@ fn expect_plain_solution(columns: Matrix, re: Values, im: Values, scale: F64) {
 
 test "it agrees with plain elimination" {
   var rng = random.new(each(0..10))
-  columns: Matrix = arrays.filled_by(_ => random_values(edit rng))
+  columns: Matrix = fixed.filled_by(_ => random_values(edit rng))
   (re, im) = (random_values(edit rng), random_values(edit rng))
   expect_plain_solution(columns, re, im, each(0.0, 1e-9, -0.3, 1.0, 50.0))
 }
 
 test "it copes with a matrix that has nothing to clear" {
   var rng = random.new(1)
-  upper: Matrix =
-    arrays.filled_by(j => arrays.filled_by(i => if i <= j { rng.float() } else { 0.0 }))
+  upper: Matrix = fixed.filled_by(j => fixed.filled_by(i => if i <= j { rng.float() } else { 0.0 }))
   expect_plain_solution(upper, random_values(edit rng), random_values(edit rng), 0.5)
 }
 

@@ -1,0 +1,95 @@
+// The panels of one call. Every frequency halves the range at the same places, so most of the
+// panels that one needs are already here.
+
+import ./collocation { Collocation, is_fast }
+import /core/complex { Complex }
+import ./estimate { Estimate }
+import /core/integral { Method }
+import ./noise
+import ./panel { Panel }
+import ./quadrature
+import ./stationary { StationaryPoints }
+
+// The equations are set up when the first frequency needs them.
+type Entry { panel: Panel, equations: Box<Collocation>? = none }
+
+pub type Mesh {
+  panels: Map<(u64, u64), Entry> = Map(),  // A panel is found by the bits of its two ends.
+  phase_scale: F64 = 0.0,
+  pub readonly stationary: StationaryPoints,
+}
+
+pub fn Mesh.new() -> Mesh { Mesh { stationary: StationaryPoints.new() } }
+
+// Adds the whole range, unless that's been done.
+pub fn Mesh.add_range<E>(
+  edit self,
+  low: F64,
+  high: F64,
+  amplitude: fn(F64) -> Complex fails E,
+  phase: fn(F64) -> F64 fails E,
+  slope: fn(F64) -> F64 fails E,
+) fails E {
+  if @panels.has(key(low, high)) { return }
+
+  panel = Panel.new(low, high, amplitude, phase, slope)
+  @phase_scale = panel.phase.largest
+  @add(panel, slope)
+}
+
+// Adds both halves of a stretch that's already here, unless that's been done.
+pub fn Mesh.add_halves<E>(
+  edit self,
+  low: F64,
+  middle: F64,
+  high: F64,
+  amplitude: fn(F64) -> Complex fails E,
+  phase: fn(F64) -> F64 fails E,
+  slope: fn(F64) -> F64 fails E,
+) fails E {
+  if @panels.has(key(middle, high)) { return }
+
+  var left = Panel.new(low, middle, amplitude, phase, slope)
+  var right = Panel.new(middle, high, amplitude, phase, slope)
+  noise.measure(@entry(low, high).panel, edit left, edit right, @phase_scale)
+  @add(left, slope)
+  @add(right, slope)
+}
+
+fn Mesh.add<E>(edit self, panel: Panel, slope: fn(F64) -> F64 fails E) fails E {
+  @stationary.search(panel, slope)
+  @panels[key(panel.low, panel.high)] = Entry { panel }
+}
+
+fn Mesh.entry(self, low: F64, high: F64) -> edit Entry {
+  @panels.get(key(low, high)) else panic("a stretch is added before it's used")
+}
+
+pub fn Mesh.is_inconsistent(self, low: F64, high: F64) -> Bool {
+  @entry(low, high).panel.is_inconsistent()
+}
+
+// Chooses a method for a stretch that has been added, and applies it.
+pub fn Mesh.estimate(edit self, low: F64, high: F64, frequency: F64) -> (Method, Estimate) {
+  is_clear = not @stationary.any_in(low, high)
+  edit entry = @entry(low, high)
+  if is_clear and is_fast(entry.panel, frequency) {
+    estimate = entry.collocate(frequency)
+
+    // The system could be singular at this one frequency.
+    if estimate.is_finite() { return (:levin, estimate) }
+  }
+
+  (:quadrature, quadrature.estimate(entry.panel, frequency))
+}
+
+fn Entry.collocate(edit self, frequency: F64) -> Estimate {
+  if @equations is some(known) { return known.estimate(@panel, frequency) }
+
+  equations = Box.of(Collocation.new(@panel))
+  estimate = equations.estimate(@panel, frequency)
+  @equations = equations
+  estimate
+}
+
+fn key(low: F64, high: F64) -> (u64, u64) { (low.bits(), high.bits()) }

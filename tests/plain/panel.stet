@@ -1,0 +1,57 @@
+// A stretch of the range, with all that's known about it that doesn't depend on the frequency.
+
+import ./chebyshev
+import /core/complex { Complex }
+import ./curve { Curve, is_only_noise }
+import /core/fixed
+
+pub data Panel {
+  low: F64,
+  high: F64,
+  real: Curve,  // The amplitude's real part.
+  imaginary: Curve,
+  phase: Curve,
+  slope: Curve,
+  slope_overshoot: F64,  // How far the slope may stray from its samples between two nodes.
+  mismatch: F64,         // How far the phase strays from the slope's integral.
+}
+
+pub fn Panel.new<E>(
+  low: F64,
+  high: F64,
+  amplitude: fn(F64) -> Complex fails E,
+  phase: fn(F64) -> F64 fails E,
+  slope: fn(F64) -> F64 fails E,
+) -> Panel fails E {
+  xs = chebyshev.positions(low, high)
+  amplitudes = fixed.map(xs, amplitude)
+  phases = fixed.map(xs, phase)
+  slopes = fixed.map(xs, slope)
+  Panel {
+    low,
+    high,
+    real: Curve(fixed.map(amplitudes, each => each.re), low, high),
+    imaginary: Curve(fixed.map(amplitudes, each => each.im), low, high),
+    phase: Curve(phases, low, high),
+    slope: Curve(slopes, low, high),
+    slope_overshoot: chebyshev.overshoot(slopes),
+    mismatch: chebyshev.mismatch(phases, slopes, chebyshev.half_width(low, high)),
+  }
+}
+
+pub fn Panel.half_width(self) -> F64 { chebyshev.half_width(@low, @high) }
+
+// Whether the phase strays further than rounding and the slope's tail can explain. Then the slope
+// is wrong, or does something between the nodes that they don't show.
+pub fn Panel.is_inconsistent(self) -> Bool {
+  half = @half_width()
+  not is_only_noise(@mismatch - half * @slope.tail, @phase.noise + half * @slope.noise)
+}
+
+pub fn Panel.amplitude(self, node: Int) -> Complex {
+  Complex { re: @real.values[node], im: @imaginary.values[node] }
+}
+
+pub fn Panel.largest_amplitude(self) -> F64 { @real.largest + @imaginary.largest }
+
+pub fn Panel.amplitude_noise(self) -> F64 { @real.noise + @imaginary.noise }

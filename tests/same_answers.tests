@@ -1,0 +1,59 @@
+// The package gives the plain version's answers, apart from rounding. test/same_answers.stet tries
+// larger jobs and random ones.
+
+import levin { Complex }
+import math { tau }
+import ./plain/compare { difference, solve_both }
+
+test "a sweep past two stationary points" {
+  (tuned, model) = solve_both(
+    x => Complex { re: 1.0 / (1.0 + x * x) },
+    x => x * x * x / 3.0 - x,
+    x => x * x - 1.0,
+    -3.0,
+    4.0,
+    List.filled_by(each(1, 3, 5, 19), i => (10.0).pow(8.0 - F64(i) / 2.25)),
+  )
+
+  expect difference(tuned, model) is none
+}
+
+test "a spectrum with a straight phase" {
+  (tuned, model) = solve_both(
+    x => Complex { re: (-x).exp() / (1.0 + x * x) },
+    x => x,
+    _ => 1.0,
+    0.0,
+    10.0,
+    List.filled_by(50, i => 10.0 * F64(i)),
+  )
+
+  expect difference(tuned, model) is none
+}
+
+test "a point of a diffraction pattern" {
+  y = each(-15.0, -10.0, -3.3, 0.0, 9.99)
+  (tuned, model) = solve_both(
+    x => Complex { re: (-x * x / 50.0).exp() },
+    x => (10_000.0 + (x - y) * (x - y)).sqrt(),
+    x => (x - y) / (10_000.0 + (x - y) * (x - y)).sqrt(),
+    -10.0,
+    10.0,
+    [tau / 0.00045, tau / 0.00055, tau / 0.00065],
+  )
+
+  expect difference(tuned, model) is none
+}
+
+test "a complex amplitude with a corner, backward, at frequencies in no order" {
+  (tuned, model) = solve_both(
+    x => Complex { re: (x - 3.14).abs(), im: (3.0 * x).sin() },
+    x => x.cos(),
+    x => -x.sin(),
+    10.0,
+    0.0,
+    List.filled_by(11, i => (-3.0).powi(i * 7 % 11)),
+  )
+
+  expect difference(tuned, model) is none
+}

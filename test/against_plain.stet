@@ -3,25 +3,9 @@
 
 import levin { Complex, Options }
 import random
+import /tests/cases { Case }
 
 const problem_count = 1500
-
-// The amplitude is a growing ripple plus a peak, and the phase is a cubic plus a sine.
-data Case {
-  growth: F64,
-  ripple: F64,
-  peak_at: F64,
-  peak_width: F64,
-  linear: F64,
-  square: F64,
-  cube: F64,
-  sine: F64,
-  pitch: F64,
-  from: F64,
-  to: F64,
-  frequency: F64,
-  tolerance: F64,
-}
 
 // These were once given estimates that were too small. Each has a peak between two nodes.
 const past_failures: List<Case> = [
@@ -57,38 +41,6 @@ const past_failures: List<Case> = [
   },
 ]
 
-fn Case.random(edit rng: random.Rng) -> Case {
-  Case {
-    growth: between(edit rng, -3.0, 3.0),
-    ripple: between(edit rng, 0.0, 20.0),
-    peak_at: between(edit rng, -1.0, 1.0),
-    peak_width: (10.0).pow(between(edit rng, -2.0, 0.0)),
-    linear: between(edit rng, -2.0, 2.0),
-    square: between(edit rng, -1.0, 1.0),
-    cube: between(edit rng, -1.0, 1.0),
-    sine: between(edit rng, 0.0, 0.5).powi(2),
-    pitch: between(edit rng, 0.0, 12.0),
-    from: between(edit rng, -1.0, 1.0),
-    to: between(edit rng, -1.0, 1.0),
-    frequency: (10.0).pow(between(edit rng, 0.0, 4.5)).copysign(rng.float() - 0.5),
-    tolerance: (10.0).pow(between(edit rng, -13.0, -1.0)),
-  }
-}
-
-fn between(edit rng: random.Rng, low: F64, high: F64) -> F64 { low + (high - low) * rng.float() }
-
-fn Case.amplitude(self, x: F64) -> F64 {
-  (@growth * x).exp() * (@ripple * x).cos() + 1.0 / (1.0 + ((x - @peak_at) / @peak_width).powi(2))
-}
-
-fn Case.phase(self, x: F64) -> F64 {
-  x * (@linear + x * (@square + x * @cube)) + @sine * (@pitch * x).sin()
-}
-
-fn Case.slope(self, x: F64) -> F64 {
-  @linear + x * (2.0 * @square + 3.0 * x * @cube) + @sine * @pitch * (@pitch * x).cos()
-}
-
 // The nodes and weights of five-point Gauss quadrature.
 const gauss = [
   (-0.906179845938664, 0.23692688505618908),
@@ -102,17 +54,18 @@ const gauss = [
 const plain_error = 2e-13
 
 // Takes steps of at most half a radian, and far less than the peak's width.
-fn Case.plain_integral(self) -> Complex {
-  steepest = @linear.abs() + 2.0 * @square.abs() + 3.0 * @cube.abs() + @sine * @pitch
-  radians = @frequency.abs() * steepest * (@to - @from).abs()
+fn plain_integral(case: Case) -> Complex {
+  steepest =
+    case.linear.abs() + 2.0 * case.square.abs() + 3.0 * case.cube.abs() + case.sine * case.pitch
+  radians = case.frequency.abs() * steepest * (case.to - case.from).abs()
   steps = 2000 + ((2.0 * radians).ceil().to_int() else panic("a case's numbers are small"))
-  half = (@to - @from) / F64(2 * steps)
+  half = (case.to - case.from) / F64(2 * steps)
   var total = Complex {}
   for step in 0..steps {
     for (node, weight) in gauss {
-      x = @from + half * (F64(2 * step + 1) + node)
-      angle = @frequency * @phase(x)
-      total += Complex { re: angle.cos(), im: angle.sin() } * (@amplitude(x) * weight * half)
+      x = case.from + half * (F64(2 * step + 1) + node)
+      angle = case.frequency * case.phase(x)
+      total += Complex { re: angle.cos(), im: angle.sin() } * (case.amplitude(x) * weight * half)
     }
   }
 
@@ -133,7 +86,7 @@ fn main() -> u8 {
     )
 
     integral = solution.integrals[0]
-    miss = (integral.value - case.plain_integral()).abs()
+    miss = (integral.value - plain_integral(case)).abs()
     is_honest = miss <= integral.error + plain_error
     is_tight = integral.error <= case.tolerance * integral.value.abs() + 1e-10
     if not (is_honest and is_tight) {

@@ -25,7 +25,7 @@ pub fn integrate_all<E>(
   slope: fn(F64) -> F64 fails E,
 ) -> List<Integral> fails E | Problem {
   var integrals = List<Integral>()
-  for i, frequency in frequencies {
+  for frequency in frequencies {
     integrals.push(integrate(edit mesh, low, high, frequency, options, amplitude, phase, slope))
   }
 
@@ -112,7 +112,7 @@ fn split<E>(
   slope: fn(F64) -> F64 fails E,
 ) -> List<Draft> fails E {
   var finer = List<Draft>()
-  for i, each in drafts {
+  for each in drafts {
     if each.cut(share) is some(middle) {
       mesh.add_halves(each.low, middle, each.high, amplitude, phase, slope)
       finer.push(draft(edit mesh, each.low, middle, frequency))

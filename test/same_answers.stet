@@ -1,0 +1,135 @@
+// Compares the package with its plain version, on the tuning ticket's jobs and on random problems.
+// Unlike the tests, this runs the vector instructions and the threads.
+
+import levin { Complex, Options, Solution }
+import math { tau }
+import random
+import /tests/cases { Case }
+import /tests/plain/compare { agree, have_same_pieces, have_same_points, solve_both }
+
+const problem_count = 2000
+
+// A tie is an integral whose pieces differ, because rounding decided whether to halve one.
+data Tally { integrals: Int = 0, ties: Int = 0, faults: Int = 0 }
+
+fn Tally.add(edit self, solutions: (Solution, Solution)) {
+  (tuned, model) = solutions
+  if not have_same_points(tuned, model) {
+    @fault("points {tuned.stationary_points} against {model.stationary_points}")
+  }
+
+  for i, expected in model.integrals {
+    integral = tuned.integrals[i]
+    @integrals += 1
+    is_close = if have_same_pieces(integral, expected) {
+      agree(integral, expected)
+    } else {
+      @ties += 1
+      (integral.value - expected.value).abs() <= integral.error + expected.error
+    }
+
+    if not is_close {
+      @fault(
+        "at {expected.frequency}, {integral.value} within {integral.error} against "
+          + "{expected.value} within {expected.error}"
+      )
+    }
+  }
+}
+
+fn Tally.fault(edit self, text: Str) {
+  @faults += 1
+  if @faults <= 10 { Log.line("{text}") }
+}
+
+fn Tally.passes(self, name: Str) -> Bool {
+  Console.print("{name}: {self}")
+  @faults == 0 and @ties <= @integrals / 1000
+}
+
+fn sweep() -> Tally {
+  var tally = Tally {}
+  tally.add(
+    solve_both(
+      x => Complex { re: 1.0 / (1.0 + x * x) },
+      x => x * x * x / 3.0 - x,
+      x => x * x - 1.0,
+      -3.0,
+      4.0,
+      List.filled_by(50_000, i => (10.0).pow(8.0 * F64(i) / 49_999.0)),
+    )
+  )
+
+  tally
+}
+
+fn spectrum() -> Tally {
+  var tally = Tally {}
+  tally.add(
+    solve_both(
+      x => Complex { re: (-x).exp() / (1.0 + x * x) },
+      x => x,
+      _ => 1.0,
+      0.0,
+      10.0,
+      List.filled_by(100_000, i => 10.0 * F64(i)),
+    )
+  )
+
+  tally
+}
+
+fn diffraction() -> Tally {
+  var tally = Tally {}
+  for i in 0..10_000 {
+    y = -15.0 + 30.0 * F64(i) / 9999.0
+    tally.add(
+      solve_both(
+        x => Complex { re: (-x * x / 50.0).exp() },
+        x => (10_000.0 + (x - y) * (x - y)).sqrt(),
+        x => (x - y) / (10_000.0 + (x - y) * (x - y)).sqrt(),
+        -10.0,
+        10.0,
+        [tau / 0.00045, tau / 0.00055, tau / 0.00065],
+      )
+    )
+  }
+
+  tally
+}
+
+// The frequencies are in no order. Half of the amplitudes are complex, and a few lists are long.
+fn random_problems() -> Tally {
+  var tally = Tally {}, rng = random.new(2)
+  for i in 0..problem_count {
+    case = Case.random(edit rng)
+    count = if i % 200 == 0 { 3000 } else { 1 + i % 21 }
+    tally.add(
+      solve_both(
+        x => Complex { re: case.amplitude(x), im: if i % 2 == 0 { case.slope(x) } else { 0.0 } },
+        x => case.phase(x),
+        x => case.slope(x),
+        case.from,
+        case.to,
+        List.filled_by(
+          count,
+          _ => (10.0).pow(12.0 * rng.float().powi(2)).copysign(rng.float() - 0.5),
+        ),
+        Options { relative_tolerance: case.tolerance },
+      )
+    )
+  }
+
+  tally
+}
+
+fn main() -> u8 {
+  verdicts = [
+    sweep().passes("sweep"),
+    spectrum().passes("spectrum"),
+    diffraction().passes("diffraction"),
+    random_problems().passes("random"),
+  ]
+
+  if verdicts.has(false) { 1 } else { 0 }
+}

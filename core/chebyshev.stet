@@ -6,6 +6,7 @@ import ./fixed
 
 pub const degree = 24
 pub const node_count = degree + 1
+pub const middle = degree / 2
 
 // A number for each node from left to right, or a coefficient for each degree from 0 up.
 pub type Values = [F64; node_count]
@@ -52,7 +53,7 @@ pub fn tail(values: Values) -> F64 {
 
 // Subtracts the middle value. Only the first coefficient depends on it, and a large one would add
 // rounding to all the others.
-fn centered(values: Values) -> Values { fixed.map(values, value => value - values[degree / 2]) }
+fn centered(values: Values) -> Values { fixed.map(values, value => value - values[middle]) }
 
 // Bounds how far the polynomial can stray outside the values of the two nodes on either side. As a
 // function of the angle whose cosine is x, it's a sum of cosines, and the nodes are evenly spaced.

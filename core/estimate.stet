@@ -1,6 +1,7 @@
 // What a method makes of one panel at one frequency.
 
 import ./complex { Complex }
+import ./lanes { Complexes, Lanes }
 
 pub data Estimate {
   value: Complex,
@@ -9,6 +10,13 @@ pub data Estimate {
 }
 
 pub fn Estimate.is_finite(self) -> Bool { @value.is_finite() and @error.is_finite() }
+
+// An estimate for each of several frequencies.
+pub data Estimates<n> { value: Complexes<n>, error: Lanes<n>, reducible: Lanes<n> }
+
+pub inline fn Estimates.get(self, lane: Int) -> Estimate {
+  Estimate { value: @value.get(lane), error: @error.at[lane], reducible: @reducible.at[lane] }
+}
 
 // Returns how far an uncertain phase can move a wave of size 1, which is never more than 2.
 pub fn wave_error(frequency: F64, phase_error: F64) -> F64 {

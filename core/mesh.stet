@@ -4,6 +4,8 @@
 import ./collocation { Collocation, is_fast }
 import ./complex { Complex }
 import ./estimate { Estimate }
+import ./frequencies { Frequencies }
+import ./lanes { Lanes }
 import ./integral { Method }
 import ./noise
 import ./panel { Panel }
@@ -82,7 +84,7 @@ pub fn Mesh.estimate(edit self, low: F64, high: F64, frequency: F64) -> (Method,
     if estimate.is_finite() { return (:levin, estimate) }
   }
 
-  (:quadrature, quadrature.estimate(entry.panel, frequency))
+  (:quadrature, quadrature.estimate(entry.panel, Frequencies.new(Lanes<4>.all(frequency))).get(0))
 }
 
 fn Entry.collocate(edit self, frequency: F64) -> Estimate {

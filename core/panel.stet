@@ -48,9 +48,7 @@ pub fn Panel.is_inconsistent(self) -> Bool {
   not is_only_noise(@mismatch - half * @slope.tail, @phase.noise + half * @slope.noise)
 }
 
-pub fn Panel.amplitude(self, node: Int) -> Complex {
-  Complex { re: @real.values[node], im: @imaginary.values[node] }
-}
+pub fn Panel.is_complex(self) -> Bool { @imaginary.largest > 0.0 }
 
 pub fn Panel.largest_amplitude(self) -> F64 { @real.largest + @imaginary.largest }
 

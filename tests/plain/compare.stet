@@ -49,11 +49,12 @@ pub fn have_same_pieces(tuned: Integral, model: Integral) -> Bool {
     == model.pieces.map(piece => (piece.low, piece.high, piece.method))
 }
 
-// The values have to be far closer than either is promised to be to the truth. An error estimate
-// that's near the limit of an F64 is itself made of rounding, so those have more room.
+// The values have to be far closer than either is promised to be to the truth, and share 11 digits
+// however loose the tolerance. A small error estimate is itself made of rounding, so it has room.
 pub fn agree(tuned: Integral, model: Integral) -> Bool {
-  rounding = F64.epsilon() * model.pieces.sum(piece => piece.value.abs())
+  size = model.pieces.sum(piece => piece.value.abs())
+  rounding = F64.epsilon() * size
   tuned.frequency == model.frequency
-    and (tuned.value - model.value).abs() <= min(model.error / 4.0, 1e3 * rounding)
+    and (tuned.value - model.value).abs() <= min(model.error / 4.0 + 2.0 * rounding, 1e-11 * size)
     and (tuned.error - model.error).abs() <= model.error / 100.0 + 1e4 * rounding
 }

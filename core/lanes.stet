@@ -1,0 +1,78 @@
+// Short rows of numbers that are worked on side by side. In a `simd fn`, each operation here is a
+// vector instruction or a few, and a lane's result never depends on the other lanes.
+
+import ./complex { Complex }
+
+pub data Lanes<n> { at: [F64; n] }
+
+pub Lanes is vector
+
+pub inline fn Lanes.of<n>(item: fn(Int) -> F64) -> Lanes<n> {
+  var at = [0.0; n]
+  for k in 0..n { at[k] = item(k) }
+  Lanes { at }
+}
+
+pub inline fn Lanes.all<n>(x: F64) -> Lanes<n> { Lanes { at: [x; n] } }
+
+pub inline fn Lanes.map(self, f: fn(F64) -> F64) -> Lanes<n> { Lanes<n>.of(k => f(@at[k])) }
+
+pub inline fn Lanes.times(self, other: Lanes<n>) -> Lanes<n> {
+  Lanes<n>.of(k => @at[k] * other.at[k])
+}
+
+pub inline fn Lanes.over(self, other: Lanes<n>) -> Lanes<n> {
+  Lanes<n>.of(k => @at[k] / other.at[k])
+}
+
+pub inline fn Lanes.abs(self) -> Lanes<n> { @map(x => x.abs()) }
+
+// Returns self * by + plus, with one rounding.
+pub inline fn Lanes.mul_add(self, by: Lanes<n>, plus: Lanes<n>) -> Lanes<n> {
+  Lanes<n>.of(k => @at[k].mul_add(by.at[k], plus.at[k]))
+}
+
+pub inline fn Lanes.add_multiple(edit self, other: Lanes<n>, factor: F64) {
+  self = other.mul_add(Lanes<n>.all(factor), self)
+}
+
+// Unlike `max` and `min`, these are one instruction. They only pass on a NaN that's in `b`.
+pub inline fn larger(a: F64, b: F64) -> F64 {
+  if a > b { a } else { b }
+}
+
+pub inline fn smaller(a: F64, b: F64) -> F64 {
+  if a < b { a } else { b }
+}
+
+// A complex number in each lane.
+pub data Complexes<n> { re: Lanes<n>, im: Lanes<n> }
+
+pub Complexes is vector
+
+pub inline fn Complexes.zero<n>() -> Complexes<n> {
+  Complexes { re: Lanes<n>.all(0.0), im: Lanes<n>.all(0.0) }
+}
+
+pub inline fn Complexes.get(self, lane: Int) -> Complex {
+  Complex { re: @re.at[lane], im: @im.at[lane] }
+}
+
+pub inline fn Complexes.times(self, other: Complexes<n>) -> Complexes<n> {
+  Complexes {
+    re: @re.mul_add(other.re, -(@im * other.im)),
+    im: @re.mul_add(other.im, @im * other.re),
+  }
+}
+
+pub inline fn Complexes.scaled(self, factors: Lanes<n>) -> Complexes<n> {
+  Complexes { re: @re * factors, im: @im * factors }
+}
+
+pub inline fn Complexes.add_multiple(edit self, other: Complexes<n>, factor: F64) {
+  @re.add_multiple(other.re, factor)
+  @im.add_multiple(other.im, factor)
+}
+
+// Returns between 1 and 1.42 times the distance from zero, which will do for an error bound.
+pub inline fn Complexes.rough_abs(self) -> Lanes<n> { @re.abs() + @im.abs() }

@@ -45,6 +45,37 @@ pub inline fn smaller(a: F64, b: F64) -> F64 {
   if a < b { a } else { b }
 }
 
+// Joins all the lanes into one number, in no particular order. n has to be a multiple of 8.
+pub inline fn Lanes.fold(self, join: fn(F64, F64) -> F64) -> F64 {
+  var eight = Lanes<8>.of(k => @at[k])
+  for block in 1..n / 8 {
+    eight = Lanes<8>.of(k => join(eight.at[k], @at[8 * block + k]))
+  }
+
+  four = Lanes<4>.of(k => join(eight.at[k], eight.at[4 + k]))
+  two = Lanes<2>.of(k => join(four.at[k], four.at[2 + k]))
+  join(two.at[0], two.at[1])
+}
+
+// A set of lanes, with a bit for each.
+pub type Mask = u32
+
+pub inline fn has(mask: Mask, lane: Int) -> Bool { (mask >> lane) & 1 != 0 }
+
+pub inline fn mask_of<n>(test: fn(Int) -> Bool) -> Mask {
+  var mask: Mask = 0
+  for k in 0..n {
+    mask |= if test(k) { u32(1) << k } else { 0 }
+  }
+
+  mask
+}
+
+// Takes the mask's lanes from `other`.
+pub inline fn Lanes.blend(self, mask: Mask, other: Lanes<n>) -> Lanes<n> {
+  Lanes<n>.of(k => if has(mask, k) { other.at[k] } else { @at[k] })
+}
+
 // A complex number in each lane.
 pub data Complexes<n> { re: Lanes<n>, im: Lanes<n> }
 

@@ -1,34 +1,5 @@
 import random
-
-// The plain version: Gaussian elimination on the whole matrix, with the right side as a last
-// column.
-fn plain_solution(columns: Matrix, re: Values, im: Values, scale: F64) -> List<Complex> {
-  n = node_count
-  var rows = List.filled_by(n, i => {
-    var row = List.filled_by(n, j => Complex { re: scale * columns[j][i] })
-    row[i].im = 1.0
-    row.push(Complex { re: re[i], im: im[i] })
-    row
-  })
-
-  for k in 0..n {
-    for i in k + 1..n {
-      if rows[i][k].abs() > rows[k][k].abs() { rows.swap(i, k) }
-    }
-
-    for i in 0..n {
-      if i == k { continue }
-      factor = divide(rows[i][k], rows[k][k])
-      for j in k..=n { rows[i][j] -= factor * rows[k][j] }
-    }
-  }
-
-  List.filled_by(n, i => divide(rows[i][n], rows[i][i]))
-}
-
-fn divide(a: Complex, b: Complex) -> Complex {
-  a * Complex { re: b.re, im: -b.im } / b.abs().powi(2)
-}
+import /tests/plain/elimination { plain_solution }
 
 fn random_values(edit rng: random.Rng) -> Values { fixed.filled_by(_ => rng.float() - 0.5) }
 

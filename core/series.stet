@@ -1,0 +1,143 @@
+// Solves (A / radians + i) y = b by the series y = -i * sum((i * A / radians)^k * b), where b is
+// real, and A takes the derivative at each node and multiplies it by a factor.
+//
+// The vectors A^k * b don't depend on the frequency, so each is worked out once, when it's first
+// needed. With hundreds of radians a few of them reach the limit of an F64. With under twenty or so
+// the series diverges, and the equations have to be solved directly.
+
+import ./chebyshev { Values, degree, derivative, middle, tail_start, transform }
+import ./fixed
+import ./lanes { Complexes, Lanes, Mask, larger, mask_of }
+import ./probes { Probes, probe_count }
+
+// By this many terms, a direct solution would have been as quick.
+const most_terms = 40
+
+// Adding terms that are larger than this beside b would lose digits.
+const largest_term = 4.0
+
+// The nodes up to the middle, and their mirror images. The derivative turns an even function into
+// an odd one and back, so folding the nodes like this halves its work.
+data Folded { left: Lanes<16>, right: Lanes<16> }
+
+inline fn fold(values: Values) -> Folded {
+  Folded {
+    left: Lanes<16>.of(j => if j <= middle { values[j] } else { 0.0 }),
+    right: Lanes<16>.of(j => if j <= middle { values[degree - j] } else { 0.0 }),
+  }
+}
+
+// Column j says what the sum of a node and its image adds to each derivative, or what their
+// difference does. Two spare lanes get the tail's coefficients along the way.
+const from_sums: [Lanes<16>; middle + 1] =
+  fixed.filled_by(j => folded_column(j, 1.0, tail_start + 1))
+
+const from_differences: [Lanes<16>; middle] =
+  fixed.filled_by(j => folded_column(j, -1.0, tail_start))
+
+const spare = middle + 1
+
+fn folded_column(j: Int, sign: F64, first_coefficient: Int) -> Lanes<16> {
+  share = if j == middle { 0.5 } else { 1.0 }  // That node is its own image.
+  Lanes<16>.of(
+    i => share
+      * (if i < spare {
+        (derivative[j][i] + sign * derivative[degree - j][i]) / 2.0
+      } else if i < spare + 2 {
+        transform[first_coefficient + 2 * (i - spare)][j]
+      } else {
+        0.0
+      })
+  )
+}
+
+// One vector's probes, and the size of the next, which is what stopping here leaves unsolved.
+data Term { probes: [F64; probe_count], residual: F64 }
+
+pub type Series { factors: Folded, next: Folded, terms: List<Term> }
+
+// The right side should be no larger than 2, and is solved for to within an epsilon.
+pub inline fn Series.new(factors: Values, right: Values) -> Series {
+  var terms = List<Term>()
+  terms.reserve(16)
+  Series { factors: fold(factors), next: fold(right), terms }
+}
+
+// Works out the terms that `sum` will need.
+pub simd fn Series.extend<n>(edit self, inverse_radians: Lanes<n>) {
+  var progress = Progress<n>.new()
+  for k in 0..most_terms {
+    if k == @terms.size { @add_term() }
+    progress.step(inverse_radians, @terms[k].residual)
+    if progress.unfinished() == 0 { return }
+  }
+}
+
+inline fn Series.add_term(edit self) {
+  (left, right) = (@next.left, @next.right)
+  even = multiply(from_sums, left + right)
+  odd = multiply(from_differences, left - right)
+  @next = Folded { left: @factors.left * (odd + even), right: @factors.right * (odd - even) }
+  @terms.push(Term {
+    probes: [
+      left.at[0],
+      right.at[0],
+      odd.at[spare],
+      even.at[spare],
+      odd.at[spare + 1],
+      even.at[spare + 1],
+    ],
+    residual: Lanes<16>
+      .of(j => larger(@next.left.at[j].abs(), @next.right.at[j].abs()))
+      .fold(larger),
+  })
+}
+
+// There are two totals so that an addition needn't wait for the one before it.
+inline fn multiply<count>(columns: [Lanes<16>; count], vector: Lanes<16>) -> Lanes<16> {
+  var totals = [columns[0] * vector.at[0], columns[1] * vector.at[1]]
+  for j in 2..count { totals[j % 2].add_multiple(columns[j], vector.at[j]) }
+  totals[0] + totals[1]
+}
+
+// Returns y's probes, and the lanes in which the series failed. It's none if terms are missing.
+pub inline fn Series.sum<n>(self, inverse_radians: Lanes<n>) -> (Probes<n>, Mask)? {
+  var progress = Progress<n>.new(), probes = [Complexes<n>.zero(); probe_count]
+  first = try @terms.first()
+  progress.step(inverse_radians, first.residual)
+
+  // The terms go to the real and the imaginary part by turns, and every other one changes the sign.
+  var k = 1
+  while progress.unfinished() != 0 and k < most_terms {
+    odd = try @terms.get(k)
+    for p in 0..probe_count { probes[p].re.add_multiple(progress.power, odd.probes[p]) }
+    progress.step(inverse_radians, odd.residual)
+    if progress.unfinished() == 0 or k + 1 == most_terms { break }
+
+    even = try @terms.get(k + 1)
+    for p in 0..probe_count { probes[p].im.add_multiple(progress.power, even.probes[p]) }
+    progress.step(-inverse_radians, even.residual)
+    k += 2
+  }
+
+  // The largest term comes last, so that it's only rounded once.
+  for p in 0..probe_count { probes[p].im -= Lanes<n>.all(first.probes[p]) }
+  (probes, progress.unfinished() | mask_of<n>(lane => progress.peak.at[lane] > largest_term))
+}
+
+// A lane's power becomes zero once it has converged, so the terms that only its neighbors need
+// leave it as it is.
+data Progress<n> { power: Lanes<n>, peak: Lanes<n> }
+
+inline fn Progress.new<n>() -> Progress<n> {
+  Progress { power: Lanes<n>.all(1.0), peak: Lanes<n>.all(0.0) }
+}
+
+inline fn Progress.step(edit self, inverse_radians: Lanes<n>, residual: F64) {
+  power = @power * inverse_radians
+  size = power.abs() * residual
+  @power = Lanes<n>.of(k => if size.at[k] > F64.epsilon() { power.at[k] } else { 0.0 })
+  @peak = Lanes<n>.of(k => larger(@peak.at[k], size.at[k]))
+}
+
+inline fn Progress.unfinished(self) -> Mask { mask_of<n>(k => @power.at[k] != 0.0) }

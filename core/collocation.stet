@@ -5,16 +5,17 @@
 // close to it however many waves there are.
 //
 // Let s be the slope nearest to zero, and multiply each node's equation by s over its own slope.
-// With y = frequency * s * p, that gives (A / (frequency * s * half_width) + i) y = b, in which
-// neither A nor b depends on the frequency.
+// With y = frequency * s * p and radians = frequency * s * half_width, that gives
+// (A / radians + i) y = b, in which neither A nor b depends on the frequency.
 
-import ./chebyshev { Values, degree, node_count, tail_size, tail_start }
-import ./complex { rough_abs, wave }
+import ./chebyshev { Values, degree, node_count }
 import ./curve { is_only_noise }
-import ./estimate { Estimate, wave_error }
-import ./fixed
+import ./equations { Equations }
+import ./estimate { Estimates }
+import ./frequencies { Frequencies }
+import ./lanes { Complexes, Lanes, Mask, mask_of }
 import ./panel { Panel }
-import ./shifted { Matrix, ShiftedSystem }
+import ./probes { probe_count }
 
 // With fewer radians than this in half a panel, the polynomial can imitate the wave itself, which
 // makes the system too nearly singular.
@@ -23,69 +24,117 @@ const least_radians = 8.0
 // A slope whose tail is a larger part of it than this could be hiding a stationary point.
 const most_slope_tail = 1e-4
 
-// Only y's two ends and its tail are needed.
-const probe_count = 2 + tail_size
-
-const probes: [Values; probe_count] = fixed.filled_by(k => match k {
-  0 => unit(0)
-  1 => unit(degree)
-  else => chebyshev.transform[tail_start + k - 2]
-})
-
-fn unit(node: Int) -> Values {
-  fixed.filled_by(j => if j == node { 1.0 } else { 0.0 })
-}
-
-// Whether the phase moves fast enough everywhere in the panel, and not just at its nodes.
-pub fn is_fast(panel: Panel, frequency: F64) -> Bool {
+// Returns the lanes in which the phase moves fast enough everywhere in the panel, and not just at
+// its nodes.
+pub inline fn fast_lanes<n>(panel: Panel, frequencies: Frequencies<n>) -> Mask {
   slowest = panel.slope.clearance - panel.slope_overshoot
-  is_resolved = panel.slope.tail <= most_slope_tail * slowest
-  is_resolved and frequency.abs() * slowest * panel.half_width() >= least_radians
+  if not (panel.slope.tail <= most_slope_tail * slowest) { return 0 }
+
+  radians = frequencies.radians.abs() * slowest * panel.half_width()
+  mask_of<n>(k => radians.at[k] >= least_radians)
 }
 
-// One panel's equations, ready for any frequency at which it's fast.
-pub type Collocation { system: ShiftedSystem<probe_count>, slowest: F64 }
+// One panel's equations. The amplitude's two parts are solved for separately.
+pub type Collocation {
+  real: Equations,
+  imaginary: Box<Equations>?,
+  slowest: F64,
+  unit: F64,   // The amplitude is measured in this, so that its size can't make anything overflow.
+  noise: F64,  // How far rounding may have moved b.
+  doubt: F64,  // The amplitude's size if the slope doesn't match the phase, and otherwise 0.
+}
 
-pub fn Collocation.new(panel: Panel) -> Collocation {
+pub simd fn Collocation.new(panel: Panel) -> Box<Collocation> {
   slowest = panel.slope.clearance.copysign(panel.slope.values[0])
-  factors = fixed.map(panel.slope.values, slope => slowest / slope)
-  columns: Matrix = fixed.map(chebyshev.derivative, column => times(factors, column))
-  (re, im) = (times(factors, panel.real.values), times(factors, panel.imaginary.values))
-  Collocation { system: ShiftedSystem<probe_count>.new(columns, re, im, probes), slowest }
+  factors = Lanes<node_count>.all(slowest) / Lanes { at: panel.slope.values }
+  spread = panel.slope.largest / panel.slope.clearance
+
+  unit = power_of_two_below(panel.largest_amplitude())
+  size = panel.largest_amplitude() / unit
+  Box.of(Collocation {
+    real: equations_for(panel.real.values, factors, unit, spread),
+    imaginary: if panel.is_complex() {
+      Box.of(equations_for(panel.imaginary.values, factors, unit, spread))
+    } else {
+      none
+    },
+    slowest,
+    unit,
+    noise: panel.amplitude_noise() / unit + size * (panel.slope.noise / panel.slope.clearance),
+    doubt: if panel.is_inconsistent() { size } else { 0.0 },
+  })
 }
 
-fn times(a: Values, b: Values) -> Values { fixed.filled_by(j => a[j] * b[j]) }
+inline fn equations_for(
+  amplitudes: Values,
+  factors: Lanes<node_count>,
+  unit: F64,
+  spread: F64,
+) -> Equations {
+  Equations.new(factors.at, (Lanes { at: amplitudes } * (1.0 / unit) * factors).at, spread)
+}
 
-pub fn Collocation.estimate(self, panel: Panel, frequency: F64) -> Estimate {
-  rate = frequency * @slowest
-  probed = @system.solve(1.0 / (rate * panel.half_width()))
-  (left, right) = (probed[0], probed[1])
-  phases = panel.phase.values
-  rise = right * wave(frequency, phases[degree]) - left * wave(frequency, phases[0])
+// Scaling by a power of two loses nothing. Both it and its inverse have to be normal numbers.
+fn power_of_two_below(x: F64) -> F64 {
+  normal = x.clamp(F64.smallest_normal(), 1.0 / F64.smallest_normal())
+  F64.from_bits(normal.bits() >> 52 << 52)
+}
+
+// Does whatever `estimate` needs for the wanted lanes that hasn't been done for others.
+pub simd fn Collocation.prepare<n>(
+  edit self,
+  panel: Panel,
+  frequencies: Frequencies<n>,
+  wanted: Mask,
+) {
+  radians = frequencies.radians * @slowest * panel.half_width()
+  @real.prepare(radians, wanted)
+  if edit @imaginary is some(equations) { equations.prepare(radians, wanted) }
+}
+
+// The wanted lanes have to be fast ones. It returns none if they haven't been prepared for.
+pub simd fn Collocation.estimate<n>(
+  self,
+  panel: Panel,
+  frequencies: Frequencies<n>,
+  wanted: Mask,
+) -> Estimates<n>? {
+  rates = frequencies.radians * @slowest
+  radians = rates * panel.half_width()
+  var probes = try @real.solve(radians, wanted)
+  if @imaginary is some(equations) {
+    more = try equations.solve(radians, wanted)
+    for p in 0..probe_count { probes[p] += more[p].times_i() }
+  }
+
+  (left, right) = (probes[0], probes[1])
+  (left_wave, right_wave) = frequencies.wave_pair(panel.phase.values[0], panel.phase.values[degree])
+  rise = right * right_wave - left * left_wave
 
   // Integrating the residual by parts bounds the error by its total variation, and a Chebyshev
   // polynomial rises and falls by twice its degree. Comparing the values from two sets of nodes
   // would be less cautious, but both would miss a steep step in the middle in just the same way.
-  tail = probed[2..].sum(rough_abs)
-  truncation = 2.0 * F64(degree) * tail
+  var tail = probes[2].rough_abs()
+  for p in 3..probe_count { tail += probes[p].rough_abs() }
+  truncation = tail * (2.0 * F64(degree))
 
-  size = panel.largest_amplitude()
-  noise = panel.amplitude_noise() + size * (panel.slope.noise / panel.slope.clearance)
-  ends = rough_abs(left) + rough_abs(right)
-  rounding = 8.0 * noise + ends * wave_error(frequency, panel.phase.noise)
+  ends = left.rough_abs() + right.rough_abs()
+  rounding = Lanes<n>.all(8.0 * @noise) + ends * frequencies.wave_error(panel.phase.noise)
 
   // The equations only see the slope, so their tail can be tiny although they're the wrong ones.
-  doubt = if panel.is_inconsistent() {
-    2.0 * size * wave_error(frequency, panel.mismatch)
+  doubt = if @doubt > 0.0 {
+    frequencies.wave_error(panel.mismatch) * (2.0 * @doubt)
   } else {
-    0.0
+    Lanes<n>.all(0.0)
   }
 
-  reducible = doubt + if is_only_noise(tail, noise) { 0.0 } else { truncation }
+  unsettled =
+    Lanes<n>.of(k => if is_only_noise(tail.at[k], @noise) { 0.0 } else { truncation.at[k] })
 
-  Estimate {
-    value: rise / rate,
-    error: (truncation + rounding + doubt) / rate.abs(),
-    reducible: reducible / rate.abs(),
+  scale = Lanes<n>.all(@unit) / rates
+  Estimates {
+    value: rise.scaled(scale),
+    error: (truncation + rounding + doubt) * scale.abs(),
+    reducible: (doubt + unsettled) * scale.abs(),
   }
 }

@@ -17,8 +17,3 @@ pub data Estimates<n> { value: Complexes<n>, error: Lanes<n>, reducible: Lanes<n
 pub inline fn Estimates.get(self, lane: Int) -> Estimate {
   Estimate { value: @value.get(lane), error: @error.at[lane], reducible: @reducible.at[lane] }
 }
-
-// Returns how far an uncertain phase can move a wave of size 1, which is never more than 2.
-pub fn wave_error(frequency: F64, phase_error: F64) -> F64 {
-  min(frequency.abs() * phase_error, 2.0)
-}

@@ -61,6 +61,13 @@ pub inline fn Frequencies.near_wave_pair(
   )
 }
 
+pub inline fn Frequencies.wave_pair(self, first: F64, second: F64) -> (Complexes<n>, Complexes<n>) {
+  near = @near_wave_pair(first, second)
+  if @are_near(larger(first.abs(), second.abs())) { return near }
+
+  (@with_far_waves(near.0, first), @with_far_waves(near.1, second))
+}
+
 // Only the lanes that need it are redone, so that no frequency changes another's last bits.
 fn Frequencies.with_far_waves(self, near: Complexes<n>, phase: F64) -> Complexes<n> {
   hint.no_inline()

@@ -105,5 +105,11 @@ pub inline fn Complexes.add_multiple(edit self, other: Complexes<n>, factor: F64
   @im.add_multiple(other.im, factor)
 }
 
+pub inline fn Complexes.times_i(self) -> Complexes<n> { Complexes { re: -@im, im: @re } }
+
+pub inline fn Complexes.blend(self, mask: Mask, other: Complexes<n>) -> Complexes<n> {
+  Complexes { re: @re.blend(mask, other.re), im: @im.blend(mask, other.im) }
+}
+
 // Returns between 1 and 1.42 times the distance from zero, which will do for an error bound.
 pub inline fn Complexes.rough_abs(self) -> Lanes<n> { @re.abs() + @im.abs() }

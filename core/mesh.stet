@@ -1,9 +1,9 @@
 // The panels of one call. Every frequency halves the range at the same places, so most of the
 // panels that one needs are already here.
 
-import ./collocation { Collocation, is_fast }
+import ./collocation { Collocation, fast_lanes }
 import ./complex { Complex }
-import ./estimate { Estimate }
+import ./estimate { Estimate, Estimates }
 import ./frequencies { Frequencies }
 import ./lanes { Lanes }
 import ./integral { Method }
@@ -77,23 +77,22 @@ pub fn Mesh.estimate(edit self, low: F64, high: F64, frequency: F64) -> (Method,
 
   is_clear = not @stationary.any_in(low, high)
   edit entry = @entry(low, high)
-  if is_clear and is_fast(entry.panel, frequency) {
-    estimate = entry.collocate(frequency)
+  frequencies = Frequencies.new(Lanes<4>.all(frequency))
+  if is_clear and fast_lanes(entry.panel, frequencies) != 0 {
+    estimate = entry.collocate(frequencies).get(0)
 
     // The system could be singular at this one frequency.
     if estimate.is_finite() { return (:levin, estimate) }
   }
 
-  (:quadrature, quadrature.estimate(entry.panel, Frequencies.new(Lanes<4>.all(frequency))).get(0))
+  (:quadrature, quadrature.estimate(entry.panel, frequencies).get(0))
 }
 
-fn Entry.collocate(edit self, frequency: F64) -> Estimate {
-  if @equations is some(known) { return known.estimate(@panel, frequency) }
-
-  equations = Box.of(Collocation.new(@panel))
-  estimate = equations.estimate(@panel, frequency)
-  @equations = equations
-  estimate
+fn Entry.collocate(edit self, frequencies: Frequencies<4>) -> Estimates<4> {
+  if @equations is none { @equations = Collocation.new(@panel) }
+  edit equations = @equations else panic("they were just set up")
+  equations.prepare(@panel, frequencies, 1)
+  equations.estimate(@panel, frequencies, 1) else panic("they were just prepared")
 }
 
 fn key(low: F64, high: F64) -> (u64, u64) { (low.bits(), high.bits()) }

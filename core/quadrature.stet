@@ -75,7 +75,7 @@ inline fn sum_and_tail<n>(
 inline fn integrand<n>(panel: Panel, node: Int, wave: Complexes<n>) -> Complexes<n> {
   var product = wave * panel.real.values[node]
   if panel.is_complex() {
-    product.add_multiple(Complexes { re: -wave.im, im: wave.re }, panel.imaginary.values[node])
+    product.add_multiple(wave.times_i(), panel.imaginary.values[node])
   }
 
   product

@@ -63,14 +63,16 @@ pub inline fn Series.new(factors: Values, right: Values) -> Series {
   Series { factors: fold(factors), next: fold(right), terms }
 }
 
-// Works out the terms that `sum` will need.
-pub simd fn Series.extend<n>(edit self, inverse_radians: Lanes<n>) {
+// Works out the terms that `sum` will need, and returns the lanes in which it will fail.
+pub simd fn Series.extend<n>(edit self, inverse_radians: Lanes<n>) -> ignorable Mask {
   var progress = Progress<n>.new()
   for k in 0..most_terms {
     if k == @terms.size { @add_term() }
     progress.step(inverse_radians, @terms[k].residual)
-    if progress.unfinished() == 0 { return }
+    if progress.unfinished() == 0 { break }
   }
+
+  progress.failed()
 }
 
 inline fn Series.add_term(edit self) {
@@ -122,7 +124,7 @@ pub inline fn Series.sum<n>(self, inverse_radians: Lanes<n>) -> (Probes<n>, Mask
 
   // The largest term comes last, so that it's only rounded once.
   for p in 0..probe_count { probes[p].im -= Lanes<n>.all(first.probes[p]) }
-  (probes, progress.unfinished() | mask_of<n>(lane => progress.peak.at[lane] > largest_term))
+  (probes, progress.failed())
 }
 
 // A lane's power becomes zero once it has converged, so the terms that only its neighbors need
@@ -141,3 +143,7 @@ inline fn Progress.step(edit self, inverse_radians: Lanes<n>, residual: F64) {
 }
 
 inline fn Progress.unfinished(self) -> Mask { mask_of<n>(k => @power.at[k] != 0.0) }
+
+inline fn Progress.failed(self) -> Mask {
+  @unfinished() | mask_of<n>(k => @peak.at[k] > largest_term)
+}

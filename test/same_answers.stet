@@ -42,9 +42,9 @@ fn Tally.fault(edit self, text: Str) {
   if @faults <= 10 { Log.line("{text}") }
 }
 
-fn Tally.passes(self, name: Str) -> Bool {
+fn Tally.passes(self, name: Str, most_ties: Int) -> Bool {
   Console.print("{name}: {self}")
-  @faults == 0 and @ties <= @integrals / 1000
+  @faults == 0 and @ties <= most_ties
 }
 
 fn sweep() -> Tally {
@@ -99,7 +99,7 @@ fn diffraction() -> Tally {
 }
 
 // The frequencies are in no order. Half of the amplitudes are complex, and a few lists are long.
-fn random_problems() -> Tally {
+fn random_problems(tightest: F64, loosest: F64) -> Tally {
   var tally = Tally {}, rng = random.new(2)
   for i in 0..problem_count {
     case = Case.random(edit rng)
@@ -115,7 +115,7 @@ fn random_problems() -> Tally {
           count,
           _ => (10.0).pow(12.0 * rng.float().powi(2)).copysign(rng.float() - 0.5),
         ),
-        Options { relative_tolerance: case.tolerance },
+        Options { relative_tolerance: tightest * (loosest / tightest).pow(rng.float()) },
       )
     )
   }
@@ -125,10 +125,11 @@ fn random_problems() -> Tally {
 
 fn main() -> u8 {
   verdicts = [
-    sweep().passes("sweep"),
-    spectrum().passes("spectrum"),
-    diffraction().passes("diffraction"),
-    random_problems().passes("random"),
+    sweep().passes("sweep", most_ties: 100),
+    spectrum().passes("spectrum", most_ties: 0),
+    diffraction().passes("diffraction", most_ties: 0),
+    random_problems(1e-9, 1e-1).passes("loose tolerances", most_ties: 0),
+    random_problems(1e-13, 1e-9).passes("tolerances near rounding", most_ties: 1500),
   ]
 
   if verdicts.has(false) { 1 } else { 0 }

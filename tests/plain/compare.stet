@@ -50,11 +50,12 @@ pub fn have_same_pieces(tuned: Integral, model: Integral) -> Bool {
 }
 
 // The values have to be far closer than either is promised to be to the truth, and share 11 digits
-// however loose the tolerance. A small error estimate is itself made of rounding, so it has room.
+// however loose the tolerance. An error estimate below 1e-10 can be made of the solver's own
+// rounding, which Levin's equations magnify.
 pub fn agree(tuned: Integral, model: Integral) -> Bool {
   size = model.pieces.sum(piece => piece.value.abs())
   rounding = F64.epsilon() * size
   tuned.frequency == model.frequency
     and (tuned.value - model.value).abs() <= min(model.error / 4.0 + 2.0 * rounding, 1e-11 * size)
-    and (tuned.error - model.error).abs() <= model.error / 100.0 + 1e4 * rounding
+    and (tuned.error - model.error).abs() <= model.error / 100.0 + 1e-10 * size
 }

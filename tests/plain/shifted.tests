@@ -1,5 +1,5 @@
 import random
-import /tests/plain/elimination { plain_solution }
+import ./elimination { plain_solution }
 
 fn random_values(edit rng: random.Rng) -> Values { fixed.filled_by(_ => rng.float() - 0.5) }
 

@@ -46,14 +46,14 @@ pub fn integrate<E>(
   frequencies: [F64],
   options: Options = Options {},
 ) -> Solution fails E | Problem {
-  claim if succeeds {
+  tested claim if succeeds {
     result.integrals.size == frequencies.size and every i, each in result.integrals {
       identical(each.frequency, frequencies[i])
         and covers_exactly(each.pieces, min(from, to), max(from, to))
     }
   }
 
-  claim if succeeds {
+  tested claim if succeeds {
     every each in result.integrals { isolates(each.pieces, result.stationary_points) }
   }
 
@@ -70,14 +70,14 @@ pub fn integrate_complex<E>(
   frequencies: [F64],
   options: Options = Options {},
 ) -> Solution fails E | Problem {
-  claim if succeeds {
+  tested claim if succeeds {
     result.integrals.size == frequencies.size and every i, each in result.integrals {
       identical(each.frequency, frequencies[i])
         and covers_exactly(each.pieces, min(from, to), max(from, to))
     }
   }
 
-  claim if succeeds {
+  tested claim if succeeds {
     every each in result.integrals { isolates(each.pieces, result.stationary_points) }
   }
 

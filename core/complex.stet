@@ -19,9 +19,6 @@ pub fn Complex.abs(self) -> F64 { @re.hypot(@im) }
 
 pub fn Complex.is_finite(self) -> Bool { @re.is_finite() and @im.is_finite() }
 
-// Returns between 1 and 1.42 times `abs`, which is much quicker and will do for an error bound.
-pub fn rough_abs(z: Complex) -> F64 { z.re.abs() + z.im.abs() }
-
 // Returns exp(i * frequency * phase).
 pub fn wave(frequency: F64, phase: F64) -> Complex {
   // Rounding a product of 1e12 radians would turn the wave by 1e-4, so what's lost is put back.

@@ -1,29 +1,33 @@
-// The panels of one call. Every frequency halves the range at the same places, so most of the
-// panels that one needs are already here.
+// The panels of one call. Every frequency halves the range at the same places, so they make one
+// tree, and most of the panels that a frequency needs are already here.
 
 import ./collocation { Collocation, fast_lanes }
 import ./complex { Complex }
-import ./estimate { Estimate, Estimates }
+import ./estimate { Estimates }
 import ./frequencies { Frequencies }
-import ./lanes { Lanes }
-import ./integral { Method }
+import ./lanes { Mask }
 import ./noise
 import ./panel { Panel }
 import ./quadrature
 import ./stationary { StationaryPoints }
 
-// The equations are set up when the first frequency needs them.
-type Entry { panel: Panel, equations: Box<Collocation>? = none }
+pub type PanelId = Size
 
-pub type Mesh {
-  panels: Map<(u64, u64), Entry> = Map(),  // A panel is found by the bits of its two ends.
-  phase_scale: F64 = 0.0,
-  pub readonly stationary: StationaryPoints,
-}
+pub const whole_range: PanelId = 0
 
-pub fn Mesh.new() -> Mesh { Mesh { stationary: StationaryPoints.new() } }
+// The halves and the equations are added when the first frequency needs them. The right half comes
+// just after the left.
+type Entry { panel: Panel, left_half: PanelId? = none, equations: Box<Collocation>? = none }
 
-// Adds the whole range, unless that's been done.
+pub type Mesh { entries: List<Entry>, pub readonly stationary: StationaryPoints }
+
+pub fn Mesh.new() -> Mesh { Mesh { entries: [], stationary: StationaryPoints.new() } }
+
+pub fn Mesh.panel(self, id: PanelId) -> read Panel { @entries[id].panel }
+
+pub fn Mesh.left_half(self, id: PanelId) -> PanelId? { @entries[id].left_half }
+
+// This has to come first.
 pub fn Mesh.add_range<E>(
   edit self,
   low: F64,
@@ -32,67 +36,86 @@ pub fn Mesh.add_range<E>(
   phase: fn(F64) -> F64 fails E,
   slope: fn(F64) -> F64 fails E,
 ) fails E {
-  if @panels.has(key(low, high)) { return }
-
-  panel = Panel.new(low, high, amplitude, phase, slope)
-  @phase_scale = panel.phase.largest
-  @add(panel, slope)
+  @add(Panel.new(low, high, amplitude, phase, slope), slope)
 }
 
-// Adds both halves of a stretch that's already here, unless that's been done.
+// Adds both halves of a panel, unless that's been done, and returns the left one.
 pub fn Mesh.add_halves<E>(
   edit self,
-  low: F64,
-  middle: F64,
-  high: F64,
+  id: PanelId,
   amplitude: fn(F64) -> Complex fails E,
   phase: fn(F64) -> F64 fails E,
   slope: fn(F64) -> F64 fails E,
-) fails E {
-  if @panels.has(key(middle, high)) { return }
+) -> PanelId fails E {
+  if @left_half(id) is some(known) { return known }
 
-  var left = Panel.new(low, middle, amplitude, phase, slope)
-  var right = Panel.new(middle, high, amplitude, phase, slope)
-  noise.measure(@entry(low, high).panel, edit left, edit right, @phase_scale)
+  whole = @panel(id)
+  var left = Panel.new(whole.low, whole.middle(), amplitude, phase, slope)
+  var right = Panel.new(whole.middle(), whole.high, amplitude, phase, slope)
+  noise.measure(whole, edit left, edit right, @panel(whole_range).phase.largest)
+
+  left_id = @entries.size
+  @entries[id].left_half = left_id
   @add(left, slope)
   @add(right, slope)
+  left_id
 }
 
 fn Mesh.add<E>(edit self, panel: Panel, slope: fn(F64) -> F64 fails E) fails E {
   @stationary.search(panel, slope)
-  @panels[key(panel.low, panel.high)] = Entry { panel }
+  @entries.push(Entry { panel })
 }
 
-fn Mesh.entry(self, low: F64, high: F64) -> edit Entry {
-  @panels.get(key(low, high)) else panic("a stretch is added before it's used")
+// Returns the wanted lanes in which the fast method may be used on a panel.
+inline fn Mesh.levin_lanes<n>(
+  self,
+  panel: Panel,
+  frequencies: Frequencies<n>,
+  wanted: Mask,
+) -> Mask {
+  fast = wanted & fast_lanes(panel, frequencies)
+  if fast == 0 or @stationary.any_in(panel.low, panel.high) { 0 } else { fast }
 }
 
-pub fn Mesh.is_inconsistent(self, low: F64, high: F64) -> Bool {
-  @entry(low, high).panel.is_inconsistent()
+// Sets up whatever `estimate` will need.
+pub simd fn Mesh.prepare<n>(edit self, id: PanelId, frequencies: Frequencies<n>, wanted: Mask) {
+  fast = @levin_lanes(@panel(id), frequencies, wanted)
+  if fast == 0 { return }
+
+  edit entry = @entries[id]
+  if entry.equations is none { entry.equations = Collocation.new(entry.panel) }
+  if edit entry.equations is some(equations) { equations.prepare(entry.panel, frequencies, fast) }
 }
 
-// Chooses a method for a stretch that has been added, and applies it.
-pub fn Mesh.estimate(edit self, low: F64, high: F64, frequency: F64) -> (Method, Estimate) {
-  claim if any point in @stationary.positions { low <= point <= high } { result.0 == :quadrature }
+// Chooses a method for each wanted lane, and applies it. Returns the estimates and the lanes that
+// got the fast method, or none if the panel hasn't been prepared for them.
+pub inline fn Mesh.estimate<n>(
+  self,
+  id: PanelId,
+  frequencies: Frequencies<n>,
+  wanted: Mask,
+) -> (Estimates<n>, Mask)? {
+  entry = @entries[id]
+  fast = @levin_lanes(entry.panel, frequencies, wanted)
+  var estimates = Estimates<n>.zero(), levin: Mask = 0
+  if fast != 0 {
+    collocated = try (try entry.equations).estimate(entry.panel, frequencies, fast)
 
-  is_clear = not @stationary.any_in(low, high)
-  edit entry = @entry(low, high)
-  frequencies = Frequencies.new(Lanes<4>.all(frequency))
-  if is_clear and fast_lanes(entry.panel, frequencies) != 0 {
-    estimate = entry.collocate(frequencies).get(0)
-
-    // The system could be singular at this one frequency.
-    if estimate.is_finite() { return (:levin, estimate) }
+    // The system could be singular at one frequency.
+    levin = fast & collocated.finite_lanes()
+    estimates = estimates.blend(levin, collocated)
   }
 
-  (:quadrature, quadrature.estimate(entry.panel, frequencies).get(0))
+  if levin != wanted {
+    estimates = estimates.blend(wanted & ~levin, quadrature.estimate(entry.panel, frequencies))
+  }
+
+  (estimates, levin)
 }
 
-fn Entry.collocate(edit self, frequencies: Frequencies<4>) -> Estimates<4> {
-  if @equations is none { @equations = Collocation.new(@panel) }
-  edit equations = @equations else panic("they were just set up")
-  equations.prepare(@panel, frequencies, 1)
-  equations.estimate(@panel, frequencies, 1) else panic("they were just prepared")
+// Whether a stationary point turned up in a panel after the fast method had been used there.
+pub fn Mesh.has_late_point(self) -> Bool {
+  @entries.any(
+    each => each.equations is not none and @stationary.any_in(each.panel.low, each.panel.high)
+  )
 }
-
-fn key(low: F64, high: F64) -> (u64, u64) { (low.bits(), high.bits()) }

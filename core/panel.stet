@@ -41,6 +41,8 @@ pub fn Panel.new<E>(
 
 pub fn Panel.half_width(self) -> F64 { chebyshev.half_width(@low, @high) }
 
+pub fn Panel.middle(self) -> F64 { @low + @half_width() }
+
 // Whether the phase strays further than rounding and the slope's tail can explain. Then the slope
 // is wrong, or does something between the nodes that they don't show.
 pub fn Panel.is_inconsistent(self) -> Bool {

@@ -1,17 +1,17 @@
-// Halves the pieces of the range until the integral at each frequency is accurate enough.
+// Takes a list of frequencies through refinement in batches, and grows the mesh as they need it.
 
-import ./chebyshev
-import ./complex { Complex, rough_abs }
-import ./estimate { Estimate }
-import ./integral { Integral, Method, Piece }
-import ./mesh { Mesh }
+import ./batch { Batch, Plan }
+import ./complex { Complex }
+import ./integral { Integral }
+import ./mesh { Mesh, PanelId, whole_range }
 import ./options { Options }
 import ./problem { Problem }
 import ./rules { covers_exactly, isolates }
 import ./stationary { StationaryPoints }
 
-// A piece that may yet be split.
-data Draft { low: F64, high: F64, method: Method, estimate: Estimate }
+// The lanes in a batch. A short list of frequencies would leave most of a wide one idle.
+const narrow = 4
+const wide = 8
 
 // Returns an integral for each frequency. The three functions have to return finite values or fail.
 pub fn integrate_all<E>(
@@ -25,29 +25,53 @@ pub fn integrate_all<E>(
   slope: fn(F64) -> F64 fails E,
 ) -> List<Integral> fails E | Problem {
   proved require low <= high
-  claim if succeeds { answers(result, frequencies, low, high) }
-  claim if succeeds {
+  tested claim if succeeds { answers(result, frequencies, low, high) }
+  tested claim if succeeds {
     every each in result { isolates(each.pieces, mesh.stationary.positions) }
   }
 
-  var integrals = List<Integral>()
-  for i, frequency in frequencies {
-    invariant answers(integrals, frequencies[..i], low, high)
+  var integrals =
+    frequencies.map(frequency => Integral { frequency, value: Complex {}, error: 0.0, pieces: [] })
 
-    integrals.push(integrate(edit mesh, low, high, frequency, options, amplitude, phase, slope))
+  if low == high or frequencies.is_empty() { return integrals }
+
+  mesh.add_range(low, high, amplitude, phase, slope)
+  solve(edit mesh, edit integrals, options, (edit growing, id) => {
+    growing.add_halves(id, amplitude, phase, slope)
+  })
+
+  integrals
+}
+
+// Fills in the integrals, which have only their frequencies so far. `halve` adds a panel's halves.
+fn solve<E>(
+  edit mesh: Mesh,
+  edit integrals: [Integral],
+  options: Options,
+  halve: fn(edit Mesh, PanelId) -> PanelId fails E,
+) fails E | Problem {
+  if integrals.size <= narrow {
+    solve_in_batches<narrow>(edit mesh, edit integrals, options, halve)
+  } else {
+    solve_in_batches<wide>(edit mesh, edit integrals, options, halve)
+  }
+
+  // If a batch got stuck, this finds the first frequency that fails.
+  for i in 0..integrals.size {
+    if integrals[i].pieces.is_empty() {
+      solve_alone(edit mesh, edit integrals[i..i + 1], options, halve)
+    }
   }
 
   // One frequency's finer pieces can reveal a stationary point that another passed over, which then
   // has to start again. That only happens once for each new point.
-  while integrals.any(each => passes_over(each, mesh.stationary)) {
-    for i, frequency in frequencies {
+  while mesh.has_late_point() and integrals.any(each => passes_over(each, mesh.stationary)) {
+    for i in 0..integrals.size {
       if passes_over(integrals[i], mesh.stationary) {
-        integrals[i] = integrate(edit mesh, low, high, frequency, options, amplitude, phase, slope)
+        solve_alone(edit mesh, edit integrals[i..i + 1], options, halve)
       }
     }
   }
-
-  integrals
 }
 
 fn passes_over(integral: Integral, points: StationaryPoints) -> Bool {
@@ -56,137 +80,56 @@ fn passes_over(integral: Integral, points: StationaryPoints) -> Bool {
   integral.pieces.any(piece => piece.method == :levin and points.any_in(piece.low, piece.high))
 }
 
-fn integrate<E>(
+// Stops at the first batch in which a frequency fails.
+fn solve_in_batches<n, E>(
   edit mesh: Mesh,
-  low: F64,
-  high: F64,
-  frequency: F64,
+  edit integrals: [Integral],
   options: Options,
-  amplitude: fn(F64) -> Complex fails E,
-  phase: fn(F64) -> F64 fails E,
-  slope: fn(F64) -> F64 fails E,
-) -> Integral fails E | Problem {
-  proved require low <= high
-  claim if succeeds {
-    identical(result.frequency, frequency) and covers_exactly(result.pieces, low, high)
+  halve: fn(edit Mesh, PanelId) -> PanelId fails E,
+) fails E {
+  var batch = Batch<n>.new()
+  for start in 0..integrals.size by n {
+    edit group = integrals[start..min(start + n, integrals.size)]
+    if refine(edit batch, edit mesh, edit group, options, halve) != :finish { return }
   }
+}
 
-  var drafts = List<Draft>()
-  if low < high {
-    mesh.add_range(low, high, amplitude, phase, slope)
-    drafts.push(draft(edit mesh, low, high, frequency))
-  }
+fn solve_alone<E>(
+  edit mesh: Mesh,
+  edit only: [Integral],
+  options: Options,
+  halve: fn(edit Mesh, PanelId) -> PanelId fails E,
+) fails E | Problem {
+  var batch = Batch<narrow>.new()
+  plan = refine(edit batch, edit mesh, edit only, options, halve)
+  if plan == :overflow { fail Problem.overflow(only[0].frequency) }
+  if plan == :out_of_pieces { fail batch.diagnosis(mesh) }
+}
+
+// Returns the last round's plan, and fills in the integrals if that was to finish.
+fn refine<n, E>(
+  edit batch: Batch<n>,
+  edit mesh: Mesh,
+  edit group: [Integral],
+  options: Options,
+  halve: fn(edit Mesh, PanelId) -> PanelId fails E,
+) -> Plan fails E {
+  batch.load(group)
+  mesh.prepare(whole_range, batch.frequencies, batch.used)
+  if not batch.begin(mesh) { panic("the whole range was just prepared") }
 
   loop {
-    invariant if drafts.is_empty() { low == high } else { is_chain(drafts, low, high) }
+    plan = batch.plan(options)
+    if plan == :finish { batch.store(edit group) }
+    if plan != :split { return plan }
 
-    total = sum(drafts)
-    if not total.is_finite() { fail Problem.overflow(frequency) }
+    batch.each_split((id, lanes) => {
+      left = halve(edit mesh, id)
+      for half in left..=left + 1 { mesh.prepare(half, batch.frequencies, lanes) }
+    })
 
-    // Each round halves every piece that has more than an equal share of the goal. If those are all
-    // too narrow to halve, nothing more can be done, and their error stays in the result.
-    goal = error_goal(drafts, total.value, options)
-    share = goal / F64(drafts.size)
-    splits = drafts.count(each => each.cut(share) is not none)
-    if total.reducible <= goal or splits == 0 { return finish(drafts, frequency) }
-    if splits > options.max_pieces - drafts.size { fail diagnosis(mesh, drafts, frequency) }
-
-    drafts = split(edit mesh, drafts, share, frequency, amplitude, phase, slope)
+    if not batch.split(mesh) { panic("the halves were just prepared") }
   }
-}
-
-// Says why the pieces ran out. A wrong slope does that by making every fast piece doubtful.
-fn diagnosis(mesh: Mesh, drafts: [Draft], frequency: F64) -> Problem {
-  if drafts.max_by(each => each.estimate.reducible) is some(worst)
-      and mesh.is_inconsistent(worst.low, worst.high) {
-    return :wrong_slope(worst.low, worst.high)
-  }
-
-  :too_many_pieces(finish(drafts, frequency))
-}
-
-// Returns how much reducible error may be left.
-fn error_goal(drafts: [Draft], value: Complex, options: Options) -> F64 {
-  // If the pieces cancel, there's no use in chasing digits that adding them up would lose.
-  var rounding = 0.0
-  for each in drafts { rounding += F64.epsilon() * rough_abs(each.estimate.value) }
-  max(rounding, max(options.absolute_tolerance, options.relative_tolerance * value.abs()))
-}
-
-// Returns where to cut a piece that has more than its share of the error, if there's room to.
-fn Draft.cut(self, share: F64) -> F64? {
-  middle = @low + chebyshev.half_width(@low, @high)
-  if @estimate.reducible > share and @low < middle < @high { middle } else { none }
-}
-
-fn split<E>(
-  edit mesh: Mesh,
-  drafts: [Draft],
-  share: F64,
-  frequency: F64,
-  amplitude: fn(F64) -> Complex fails E,
-  phase: fn(F64) -> F64 fails E,
-  slope: fn(F64) -> F64 fails E,
-) -> List<Draft> fails E {
-  proved require drafts.size > 0 and is_chain(drafts, drafts[0].low, drafts[drafts.size - 1].high)
-  claim if succeeds {
-    is_chain(result, drafts[0].low, drafts[drafts.size - 1].high)
-  }
-
-  var finer = List<Draft>()
-  for i, each in drafts {
-    invariant if i == 0 {
-      finer.is_empty()
-    } else {
-      is_chain(finer, drafts[0].low, drafts[i - 1].high)
-    }
-
-    if each.cut(share) is some(middle) {
-      mesh.add_halves(each.low, middle, each.high, amplitude, phase, slope)
-      finer.push(draft(edit mesh, each.low, middle, frequency))
-      finer.push(draft(edit mesh, middle, each.high, frequency))
-    } else {
-      finer.push(each)
-    }
-  }
-
-  finer
-}
-
-fn draft(edit mesh: Mesh, low: F64, high: F64, frequency: F64) -> Draft {
-  claim identical(result.low, low) and identical(result.high, high)
-
-  (method, estimate) = mesh.estimate(low, high, frequency)
-  Draft { low, high, method, estimate }
-}
-
-fn sum(drafts: [Draft]) -> Estimate {
-  var total = Estimate { value: Complex {}, error: 0.0, reducible: 0.0 }
-  for each in drafts {
-    total.value += each.estimate.value
-    total.error += each.estimate.error
-    total.reducible += each.estimate.reducible
-  }
-
-  total
-}
-
-fn finish(drafts: [Draft], frequency: F64) -> Integral {
-  total = sum(drafts)
-  pieces = drafts.map(Draft { low, high, method, estimate } => {
-    Piece { low, high, method, value: estimate.value, error: estimate.error }
-  })
-
-  Integral { frequency, value: total.value, error: total.error, pieces }
-}
-
-// Like `covers_exactly`, for the drafts of a range that isn't empty.
-spec fn is_chain(drafts: [Draft], low: F64, high: F64) -> Bool {
-  drafts.size > 0
-    and drafts[0].low == low
-    and drafts[drafts.size - 1].high == high
-    and (every each in drafts { each.low < each.high })
-    and every i in 1..drafts.size { drafts[i - 1].high == drafts[i].low }
 }
 
 // There's an integral for each frequency, in order, and each covers the range.

@@ -41,3 +41,28 @@ test "a frequency gets the same answer with others as it does alone" {
     expect integral == chirp([integral.frequency]).integrals[0]
   }
 }
+
+test "a frequency gets the same answer in a wide batch, beside any others" {
+  frequencies = List.filled_by(21, i => (-4.0).powi(i * 8 % 21) * 3.0) + [1e16]
+  for integral in chirp(frequencies).integrals {
+    expect integral == chirp([integral.frequency]).integrals[0]
+  }
+}
+
+test "the failure is that of the first frequency that has one" {
+  // The second and third run out of pieces, but the fourth overflows in an earlier round.
+  _ = levin.integrate(
+    _ => 1.0,
+    x => x * x,
+    x => 2.0 * x,
+    -1.0,
+    2.0,
+    [1.0, 1e9, 1e6, 1e308, 2.0],
+    levin.Options { max_pieces: 8 },
+  ) catch :too_many_pieces(integral) {
+    expect integral.frequency == 1e9
+    return
+  }
+
+  expect false
+}

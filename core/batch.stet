@@ -188,7 +188,7 @@ inline fn Batch.integral(self, lane: Int) -> Integral {
 pub fn Batch.diagnosis(self, mesh: Mesh) -> Problem {
   if @order.max_by(i => @drafts[i].estimates.reducible.at[0]) is some(i) {
     worst = mesh.panel(@drafts[i].panel)
-    if worst.is_inconsistent() { return :wrong_slope(worst.low, worst.high) }
+    if worst.inconsistency() is not none { return :wrong_slope(worst.low, worst.high) }
   }
 
   :too_many_pieces(@integral(0))

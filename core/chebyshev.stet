@@ -3,6 +3,7 @@
 
 import math { pi }
 import ./fixed
+import ./lanes { Lanes }
 
 pub const degree = 24
 pub const node_count = degree + 1
@@ -31,54 +32,86 @@ pub const derivative: [Values; node_count] =
 
 // Returns the nodes for a range. Each is measured from the nearer end, so that rounding can't move
 // an end, or put a node outside.
-pub fn positions(low: F64, high: F64) -> Values {
+pub inline fn positions(low: F64, high: F64) -> Values {
   half = half_width(low, high)
-  fixed.filled_by(j => {
-    if nodes[j] <= 0.0 { low + half * (1.0 + nodes[j]) } else { high - half * (1.0 - nodes[j]) }
-  })
+  Lanes<node_count>.of(j => (if j <= middle { low } else { high }) + half * from_nearer_end[j]).at
 }
+
+const from_nearer_end: Values =
+  fixed.filled_by(j => if j <= middle { 1.0 + nodes[j] } else { nodes[j] - 1.0 })
 
 // Halving first avoids an overflow.
 pub fn half_width(low: F64, high: F64) -> F64 { high / 2.0 - low / 2.0 }
 
-pub fn coefficients(values: Values) -> Values { fixed.filled_by(k => dot(transform[k], values)) }
+// A number for each node up to the middle, or for each even degree or each odd one. Any lanes that
+// are left over count for nothing.
+pub type Half = Lanes<16>
+
+// The sum of each node's sample and its mirror image's, and their difference. The even coefficients
+// depend only on the first, and the odd ones on the second, which halves the work of finding them.
+pub type Mirrored { sums: Half, differences: Half, center: F64 }
+
+// The middle value is subtracted. Only the first coefficient depends on it, and a large one would
+// add rounding to all the others.
+pub inline fn Mirrored.new(values: Values) -> Mirrored {
+  center = values[middle]
+  (left, right) = (Half.of(j => values[j] - center), Half.of(j => values[degree - j] - center))
+  Mirrored { sums: left + right, differences: left - right, center }
+}
+
+const tail_rows: [Half; tail_size] =
+  fixed.filled_by(k => Half.of(j => if j < middle { transform[tail_start + k][j] } else { 0.0 }))
 
 // Returns the total size of the coefficients in the tail.
-pub fn tail(values: Values) -> F64 {
-  changes = centered(values)
+pub inline fn Mirrored.tail(self) -> F64 {
   var total = 0.0
-  for k in tail_start..node_count { total += dot(transform[k], changes).abs() }
-  total
-}
-
-// Subtracts the middle value. Only the first coefficient depends on it, and a large one would add
-// rounding to all the others.
-fn centered(values: Values) -> Values { fixed.map(values, value => value - values[middle]) }
-
-// Bounds how far the polynomial can stray outside the values of the two nodes on either side. As a
-// function of the angle whose cosine is x, it's a sum of cosines, and the nodes are evenly spaced.
-// So this is the usual bound for straight lines between them, from the second derivative.
-pub fn overshoot(values: Values) -> F64 {
-  var bend = 0.0
-  for k, coefficient in coefficients(values) { bend += F64(k * k) * coefficient.abs() }
-  (pi / F64(degree)).powi(2) / 8.0 * bend
-}
-
-// Bounds how far a function is from being an antiderivative of `slopes`, on a range with the given
-// half width. It compares the two series term by term, apart from the constant.
-pub fn mismatch(values: Values, slopes: Values, half: F64) -> F64 {
-  actual = coefficients(centered(values))
-  rates = coefficients(slopes)
-  var total = 0.0
-  for k in 1..node_count {
-    above = if k < degree { rates[k + 1] } else { 0.0 }
-    total += (actual[k] - half * (rates[k - 1] / share(k - 1) - above) / F64(2 * k)).abs()
+  for k in 0..tail_size {
+    part = if (tail_start + k) % 2 == 0 { @sums } else { @differences }
+    total += (tail_rows[k] * part).sum().abs()
   }
 
   total
 }
 
-pub fn dot(a: Values, b: Values) -> F64 { math.dot(a, b) }
+// The coefficients of the polynomial through some samples.
+pub data Coefficients { even: Half, odd: Half }
+
+const even_degrees = Half.of(i => F64(2 * i))
+const odd_degrees = Half.of(i => F64(2 * i + 1))
+const to_even: [Half; middle] = fixed.filled_by(j => transform_column(j, 0))
+const to_odd: [Half; middle] = fixed.filled_by(j => transform_column(j, 1))
+
+fn transform_column(j: Int, first: Int) -> Half {
+  Half.of(i => if first + 2 * i <= degree { transform[first + 2 * i][j] } else { 0.0 })
+}
+
+pub inline fn Mirrored.coefficients(self) -> Coefficients {
+  even = lanes.multiply(to_even, @sums) + Half.of(i => if i == 0 { @center } else { 0.0 })
+  Coefficients { even, odd: lanes.multiply(to_odd, @differences) }
+}
+
+// Bounds how far the polynomial can stray outside the values of the two nodes on either side. As a
+// function of the angle whose cosine is x, it's a sum of cosines, and the nodes are evenly spaced.
+// So this is the usual bound for straight lines between them, from the second derivative.
+pub inline fn Coefficients.overshoot(self) -> F64 {
+  bends = even_degrees * even_degrees * @even.abs() + odd_degrees * odd_degrees * @odd.abs()
+  pi * pi / F64(8 * degree * degree) * bends.sum()
+}
+
+// Integrating turns the coefficients on either side of degree k into its own, by 1 / (2 * k).
+const even_shares = Half.of(i => if 1 <= i <= middle { 1.0 / F64(4 * i) } else { 0.0 })
+const odd_shares = Half.of(i => if i < middle { 1.0 / F64(4 * i + 2) } else { 0.0 })
+
+// Bounds how far a function is from being an antiderivative of `rates`, on a range with the given
+// half width. It compares the two series term by term, apart from the constant.
+pub inline fn Coefficients.mismatch(self, rates: Coefficients, half: F64) -> F64 {
+  below_even = Half.of(i => rates.odd.at[(i + 15) % 16])
+  below_odd = Half.of(i => rates.even.at[i] * (if i == 0 { 2.0 } else { 1.0 }))
+  above_odd = Half.of(i => rates.even.at[(i + 1) % 16])
+  even = @even - (below_even - rates.odd) * even_shares * half
+  odd = @odd - (below_odd - above_odd) * odd_shares * half
+  (Half.of(i => if i == 0 { 0.0 } else { even.at[i].abs() }) + odd.abs()).sum()
+}
 
 fn transform_row(k: Int) -> Values {
   fixed.filled_by(j => {

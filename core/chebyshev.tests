@@ -1,3 +1,9 @@
+import math { dot }
+
+fn series_of(values: Values) -> Coefficients { Mirrored.new(values).coefficients() }
+
+fn tail(values: Values) -> F64 { Mirrored.new(values).tail() }
+
 test "the weights integrate every power up to the degree" {
   power = each(0..=degree)
   exact = if power % 2 == 0 { 2.0 / F64(power + 1) } else { 0.0 }
@@ -6,8 +12,9 @@ test "the weights integrate every power up to the degree" {
 
 test "a Chebyshev polynomial has a single coefficient" {
   order = each(0..=degree)
-  series = coefficients(fixed.map(nodes, t => (F64(order) * t.acos()).cos()))
-  for k, coefficient in series {
+  series = series_of(fixed.map(nodes, t => (F64(order) * t.acos()).cos()))
+  for k in 0..node_count {
+    coefficient = if k % 2 == 0 { series.even.at[k / 2] } else { series.odd.at[k / 2] }
     expect coefficient.is_near(if k == order { 1.0 } else { 0.0 }, 1e-14)
   }
 }
@@ -31,7 +38,7 @@ test "the overshoot covers a dip that falls between the nodes" {
   bottom = F64(each(-50..=50)) / 50.0
   power = each(2, 4, 10)
   values = fixed.map(nodes, t => (t - bottom).powi(power))
-  expect values.any(value => value <= overshoot(values))
+  expect values.any(value => value <= series_of(values).overshoot())
 }
 
 test "the derivative of every power up to the degree is right at every node" {
@@ -44,7 +51,7 @@ test "the derivative of every power up to the degree is right at every node" {
 
 test "a function matches its own derivative, and no other" {
   xs = positions(2.0, 5.0)
-  sines = fixed.map(xs, x => x.sin())
-  expect mismatch(sines, fixed.map(xs, x => x.cos()), 1.5) < 1e-14
-  expect mismatch(sines, fixed.map(xs, x => x.cos() + 1e-6), 1.5).is_near(1.5e-6, 1e-14)
+  sines = series_of(fixed.map(xs, x => x.sin()))
+  expect sines.mismatch(series_of(fixed.map(xs, x => x.cos())), 1.5) < 1e-14
+  expect sines.mismatch(series_of(fixed.map(xs, x => x.cos() + 1e-6)), 1.5).is_near(1.5e-6, 1e-14)
 }

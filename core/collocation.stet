@@ -41,7 +41,7 @@ pub type Collocation {
   slowest: F64,
   unit: F64,   // The amplitude is measured in this, so that its size can't make anything overflow.
   noise: F64,  // How far rounding may have moved b.
-  doubt: F64,  // The amplitude's size if the slope doesn't match the phase, and otherwise 0.
+  mismatch: F64?,
 }
 
 pub simd fn Collocation.new(panel: Panel) -> Box<Collocation> {
@@ -61,7 +61,7 @@ pub simd fn Collocation.new(panel: Panel) -> Box<Collocation> {
     slowest,
     unit,
     noise: panel.amplitude_noise() / unit + size * (panel.slope.noise / panel.slope.clearance),
-    doubt: if panel.is_inconsistent() { size } else { 0.0 },
+    mismatch: panel.inconsistency(),
   })
 }
 
@@ -122,8 +122,8 @@ pub simd fn Collocation.estimate<n>(
   rounding = Lanes<n>.all(8.0 * @noise) + ends * frequencies.wave_error(panel.phase.noise)
 
   // The equations only see the slope, so their tail can be tiny although they're the wrong ones.
-  doubt = if @doubt > 0.0 {
-    frequencies.wave_error(panel.mismatch) * (2.0 * @doubt)
+  doubt = if @mismatch is some(mismatch) {
+    frequencies.wave_error(mismatch) * (2.0 * (panel.largest_amplitude() / @unit))
   } else {
     Lanes<n>.all(0.0)
   }

@@ -1,6 +1,7 @@
 // A real function's samples on one stretch of the range, and how far they can be trusted.
 
-import ./chebyshev { Values }
+import ./chebyshev { Mirrored, Values, degree, node_count }
+import ./lanes { Lanes, larger, smaller }
 
 pub data Curve {
   values: Values,
@@ -10,20 +11,19 @@ pub data Curve {
   noise: F64,      // How far rounding may have moved each value.
 }
 
-pub fn Curve.new(values: Values, low: F64, high: F64) -> Curve {
-  var least = values[0], greatest = values[0]
-  for value in values {
-    (least, greatest) = (min(least, value), max(greatest, value))
-  }
-
-  largest = max(-least, greatest)
-
-  // The positions were rounded too, which matters on a narrow stretch that's far from zero.
-  jitter = F64.epsilon() * max(-low, high) / (high - low)
+// The values have to be finite. `jitter` is the part of the stretch by which rounding may have
+// moved their positions.
+pub inline fn Curve.new(values: Values, jitter: F64) -> Curve {
+  most = Lanes<degree>.of(j => values[j])
+  least = smaller(most.fold(smaller), values[degree])
+  greatest = larger(most.fold(larger), values[degree])
+  largest = larger(least.abs(), greatest.abs())
   noise = F64.epsilon() * (largest + F64.smallest_normal()) + jitter * (greatest - least)
-  clearance = max(0.0, max(least, -greatest))
-  Curve { values, largest, clearance, tail: chebyshev.tail(values), noise }
+  clearance = larger(larger(least, -greatest), 0.0)
+  Curve { values, largest, clearance, tail: Mirrored.new(values).tail(), noise }
 }
+
+pub const zero_curve = Curve.new([0.0; node_count], 0.0)
 
 // Whether rounding is enough to explain a tail, so that a narrower stretch would do no better.
 pub fn is_only_noise(tail: F64, noise: F64) -> Bool { tail <= 8.0 * noise }

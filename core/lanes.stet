@@ -57,6 +57,16 @@ pub inline fn Lanes.fold(self, join: fn(F64, F64) -> F64) -> F64 {
   join(two.at[0], two.at[1])
 }
 
+pub inline fn Lanes.sum(self) -> F64 { @fold((a, b) => a + b) }
+
+// Multiplies a matrix by the first lanes of a vector.
+pub inline fn multiply<n, count>(columns: [Lanes<n>; count], vector: Lanes<n>) -> Lanes<n> {
+  // There are two totals so that an addition needn't wait for the one before it.
+  var totals = [columns[0] * vector.at[0], columns[1] * vector.at[1]]
+  for j in 2..count { totals[j % 2].add_multiple(columns[j], vector.at[j]) }
+  totals[0] + totals[1]
+}
+
 // A set of lanes, with a bit for each.
 pub type Mask = u32
 

@@ -7,7 +7,9 @@ import ./estimate { Estimates }
 import ./frequencies { Frequencies }
 import ./lanes { Mask }
 import ./noise
-import ./panel { Panel }
+import ./panel { Panel, Samples }
+import ./chebyshev
+import ./fixed
 import ./quadrature
 import ./stationary { StationaryPoints }
 
@@ -36,7 +38,7 @@ pub fn Mesh.add_range<E>(
   phase: fn(F64) -> F64 fails E,
   slope: fn(F64) -> F64 fails E,
 ) fails E {
-  @add(Panel.new(low, high, amplitude, phase, slope), slope)
+  @add(sample(low, high, amplitude, phase, slope), slope)
 }
 
 // Adds both halves of a panel, unless that's been done, and returns the left one.
@@ -50,8 +52,8 @@ pub fn Mesh.add_halves<E>(
   if @left_half(id) is some(known) { return known }
 
   whole = @panel(id)
-  var left = Panel.new(whole.low, whole.middle(), amplitude, phase, slope)
-  var right = Panel.new(whole.middle(), whole.high, amplitude, phase, slope)
+  var left = sample(whole.low, whole.middle(), amplitude, phase, slope)
+  var right = sample(whole.middle(), whole.high, amplitude, phase, slope)
   noise.measure(whole, edit left, edit right, @panel(whole_range).phase.largest)
 
   left_id = @entries.size
@@ -59,6 +61,23 @@ pub fn Mesh.add_halves<E>(
   @add(left, slope)
   @add(right, slope)
   left_id
+}
+
+fn sample<E>(
+  low: F64,
+  high: F64,
+  amplitude: fn(F64) -> Complex fails E,
+  phase: fn(F64) -> F64 fails E,
+  slope: fn(F64) -> F64 fails E,
+) -> Panel fails E {
+  xs = chebyshev.positions(low, high)
+  amplitudes = fixed.map(xs, amplitude)
+  Panel.new(low, high, Samples {
+    real: fixed.map(amplitudes, each => each.re),
+    imaginary: fixed.map(amplitudes, each => each.im),
+    phase: fixed.map(xs, phase),
+    slope: fixed.map(xs, slope),
+  })
 }
 
 fn Mesh.add<E>(edit self, panel: Panel, slope: fn(F64) -> F64 fails E) fails E {

@@ -1,9 +1,8 @@
 // A stretch of the range, with all that's known about it that doesn't depend on the frequency.
 
-import ./chebyshev
-import ./complex { Complex }
-import ./curve { Curve, is_only_noise }
-import ./fixed
+import ./chebyshev { Mirrored, Values, node_count }
+import ./curve { Curve, is_only_noise, zero_curve }
+import ./lanes { larger, mask_of }
 
 pub data Panel {
   low: F64,
@@ -13,29 +12,23 @@ pub data Panel {
   phase: Curve,
   slope: Curve,
   slope_overshoot: F64,  // How far the slope may stray from its samples between two nodes.
-  mismatch: F64,         // How far the phase strays from the slope's integral.
 }
 
-pub fn Panel.new<E>(
-  low: F64,
-  high: F64,
-  amplitude: fn(F64) -> Complex fails E,
-  phase: fn(F64) -> F64 fails E,
-  slope: fn(F64) -> F64 fails E,
-) -> Panel fails E {
-  xs = chebyshev.positions(low, high)
-  amplitudes = fixed.map(xs, amplitude)
-  phases = fixed.map(xs, phase)
-  slopes = fixed.map(xs, slope)
+// The three functions' values at a panel's nodes.
+pub data Samples { real: Values, imaginary: Values, phase: Values, slope: Values }
+
+pub simd fn Panel.new(low: F64, high: F64, samples: Samples) -> Panel {
+  // The positions were rounded, which matters on a narrow stretch that's far from zero.
+  jitter = F64.epsilon() * larger(-low, high) / (high - low)
+  is_complex = mask_of<node_count>(j => samples.imaginary[j] != 0.0) != 0
   Panel {
     low,
     high,
-    real: Curve(fixed.map(amplitudes, each => each.re), low, high),
-    imaginary: Curve(fixed.map(amplitudes, each => each.im), low, high),
-    phase: Curve(phases, low, high),
-    slope: Curve(slopes, low, high),
-    slope_overshoot: chebyshev.overshoot(slopes),
-    mismatch: chebyshev.mismatch(phases, slopes, chebyshev.half_width(low, high)),
+    real: Curve.new(samples.real, jitter),
+    imaginary: if is_complex { Curve.new(samples.imaginary, jitter) } else { zero_curve },
+    phase: Curve.new(samples.phase, jitter),
+    slope: Curve.new(samples.slope, jitter),
+    slope_overshoot: Mirrored.new(samples.slope).coefficients().overshoot(),
   }
 }
 
@@ -43,11 +36,15 @@ pub fn Panel.half_width(self) -> F64 { chebyshev.half_width(@low, @high) }
 
 pub fn Panel.middle(self) -> F64 { @low + @half_width() }
 
-// Whether the phase strays further than rounding and the slope's tail can explain. Then the slope
-// is wrong, or does something between the nodes that they don't show.
-pub fn Panel.is_inconsistent(self) -> Bool {
+// Returns how far the phase strays from the slope's integral, if that's further than rounding and
+// the slope's tail can explain. Then the slope is wrong, or does something between the nodes that
+// they don't show.
+pub simd fn Panel.inconsistency(self) -> F64? {
   half = @half_width()
-  not is_only_noise(@mismatch - half * @slope.tail, @phase.noise + half * @slope.noise)
+  rates = Mirrored.new(@slope.values).coefficients()
+  mismatch = Mirrored.new(@phase.values).coefficients().mismatch(rates, half)
+  is_explained = is_only_noise(mismatch - half * @slope.tail, @phase.noise + half * @slope.noise)
+  if is_explained { none } else { mismatch }
 }
 
 pub fn Panel.is_complex(self) -> Bool { @imaginary.largest > 0.0 }

@@ -5,7 +5,7 @@
 // needed. With hundreds of radians a few of them reach the limit of an F64. With under twenty or so
 // the series diverges, and the equations have to be solved directly.
 
-import ./chebyshev { Values, degree, derivative, middle, tail_start, transform }
+import ./chebyshev { Half, Values, degree, derivative, middle, tail_start, transform }
 import ./fixed
 import ./lanes { Complexes, Lanes, Mask, larger, mask_of }
 import ./probes { Probes, probe_count }
@@ -18,28 +18,26 @@ const largest_term = 4.0
 
 // The nodes up to the middle, and their mirror images. The derivative turns an even function into
 // an odd one and back, so folding the nodes like this halves its work.
-data Folded { left: Lanes<16>, right: Lanes<16> }
+data Folded { left: Half, right: Half }
 
 inline fn fold(values: Values) -> Folded {
   Folded {
-    left: Lanes<16>.of(j => if j <= middle { values[j] } else { 0.0 }),
-    right: Lanes<16>.of(j => if j <= middle { values[degree - j] } else { 0.0 }),
+    left: Half.of(j => if j <= middle { values[j] } else { 0.0 }),
+    right: Half.of(j => if j <= middle { values[degree - j] } else { 0.0 }),
   }
 }
 
 // Column j says what the sum of a node and its image adds to each derivative, or what their
 // difference does. Two spare lanes get the tail's coefficients along the way.
-const from_sums: [Lanes<16>; middle + 1] =
-  fixed.filled_by(j => folded_column(j, 1.0, tail_start + 1))
+const from_sums: [Half; middle + 1] = fixed.filled_by(j => folded_column(j, 1.0, tail_start + 1))
 
-const from_differences: [Lanes<16>; middle] =
-  fixed.filled_by(j => folded_column(j, -1.0, tail_start))
+const from_differences: [Half; middle] = fixed.filled_by(j => folded_column(j, -1.0, tail_start))
 
 const spare = middle + 1
 
-fn folded_column(j: Int, sign: F64, first_coefficient: Int) -> Lanes<16> {
+fn folded_column(j: Int, sign: F64, first_coefficient: Int) -> Half {
   share = if j == middle { 0.5 } else { 1.0 }  // That node is its own image.
-  Lanes<16>.of(
+  Half.of(
     i => share
       * (if i < spare {
         (derivative[j][i] + sign * derivative[degree - j][i]) / 2.0
@@ -77,8 +75,8 @@ pub simd fn Series.extend<n>(edit self, inverse_radians: Lanes<n>) -> ignorable 
 
 inline fn Series.add_term(edit self) {
   (left, right) = (@next.left, @next.right)
-  even = multiply(from_sums, left + right)
-  odd = multiply(from_differences, left - right)
+  even = lanes.multiply(from_sums, left + right)
+  odd = lanes.multiply(from_differences, left - right)
   @next = Folded { left: @factors.left * (odd + even), right: @factors.right * (odd - even) }
   @terms.push(Term {
     probes: [
@@ -89,17 +87,8 @@ inline fn Series.add_term(edit self) {
       odd.at[spare + 1],
       even.at[spare + 1],
     ],
-    residual: Lanes<16>
-      .of(j => larger(@next.left.at[j].abs(), @next.right.at[j].abs()))
-      .fold(larger),
+    residual: Half.of(j => larger(@next.left.at[j].abs(), @next.right.at[j].abs())).fold(larger),
   })
-}
-
-// There are two totals so that an addition needn't wait for the one before it.
-inline fn multiply<count>(columns: [Lanes<16>; count], vector: Lanes<16>) -> Lanes<16> {
-  var totals = [columns[0] * vector.at[0], columns[1] * vector.at[1]]
-  for j in 2..count { totals[j % 2].add_multiple(columns[j], vector.at[j]) }
-  totals[0] + totals[1]
 }
 
 // Returns y's probes, and the lanes in which the series failed. It's none if terms are missing.

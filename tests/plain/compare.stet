@@ -50,12 +50,15 @@ pub fn have_same_pieces(tuned: Integral, model: Integral) -> Bool {
 }
 
 // The values have to be far closer than either is promised to be to the truth, and share 11 digits
-// however loose the tolerance. An error estimate below 1e-10 can be made of the solver's own
-// rounding, which Levin's equations magnify.
+// however loose the tolerance.
 pub fn agree(tuned: Integral, model: Integral) -> Bool {
   size = model.pieces.sum(piece => piece.value.abs())
   rounding = F64.epsilon() * size
+
+  // Two parts of an error estimate can be made of rounding. Levin's equations magnify it in the
+  // tail, and the frequency magnifies it in the check of a phase near 1 against its slope.
+  leeway = 1e-10 * size + 64.0 * model.frequency.abs() * rounding
   tuned.frequency == model.frequency
     and (tuned.value - model.value).abs() <= min(model.error / 4.0 + 2.0 * rounding, 1e-11 * size)
-    and (tuned.error - model.error).abs() <= model.error / 100.0 + 1e-10 * size
+    and (tuned.error - model.error).abs() <= model.error / 100.0 + leeway
 }

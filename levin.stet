@@ -9,7 +9,6 @@ pub module
 
 import ./core/complex
 import ./core/integral
-import ./core/memo { Memo }
 import ./core/mesh { Mesh }
 import ./core/options as settings
 import ./core/problem
@@ -85,29 +84,23 @@ pub fn integrate_complex<E>(
 
   // Going backward is the same as going forward with the opposite amplitude.
   (low, high, sign) = if from <= to { (from, to, 1.0) } else { (to, from, -1.0) }
-  var memo = Memo.new(), mesh = Mesh.new()
+  var mesh = Mesh.new(low, high)
   integrals = refine.integrate_all(
     edit mesh,
     low,
     high,
     frequencies,
     options,
-    x => finite_amplitude(x, memo.value_at(x, amplitude)) * sign,
-    x => finite(:phase, x, phase(x)),
-    x => finite(:slope, x, slope(x)),
+    x => amplitude(x) * sign,
+    phase,
+    slope,
   )
 
-  Solution { integrals, stationary_points: mesh.stationary.positions, evaluations: memo.size() }
-}
-
-fn finite_amplitude(x: F64, value: Complex) -> Complex {
-  if not value.is_finite() { fail Problem.not_finite(:amplitude, x) }
-  value
-}
-
-fn finite(input: Input, x: F64, value: F64) -> F64 {
-  if not value.is_finite() { fail Problem.not_finite(input, x) }
-  value
+  Solution {
+    integrals,
+    stationary_points: mesh.stationary.positions,
+    evaluations: mesh.sampler.evaluations,
+  }
 }
 
 fn check_arguments(from: F64, to: F64, frequencies: [F64], options: Options) {

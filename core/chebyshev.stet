@@ -33,8 +33,11 @@ pub const derivative: [Values; node_count] =
 // Returns the nodes for a range. Each is measured from the nearer end, so that rounding can't move
 // an end, or put a node outside.
 pub inline fn positions(low: F64, high: F64) -> Values {
-  half = half_width(low, high)
-  Lanes<node_count>.of(j => (if j <= middle { low } else { high }) + half * from_nearer_end[j]).at
+  Lanes<node_count>.of(j => position(low, high, j)).at
+}
+
+pub inline fn position(low: F64, high: F64, node: Int) -> F64 {
+  (if node <= middle { low } else { high }) + half_width(low, high) * from_nearer_end[node]
 }
 
 const from_nearer_end: Values =

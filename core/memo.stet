@@ -1,5 +1,5 @@
-// Remembers the amplitude's values. Neighboring panels share an end, a panel shares three nodes
-// with its halves, and on a very narrow one any two nodes can round to the same position.
+// Remembers the amplitude's values in the narrow panels, where any two nodes can round to the same
+// position.
 
 import ./complex { Complex }
 
@@ -8,6 +8,8 @@ pub type Memo { values: Map<u64, Complex> }
 pub fn Memo.new() -> Memo { Memo { values: Map() } }
 
 pub fn Memo.size(self) -> Size { @values.size }
+
+pub fn Memo.put(edit self, x: F64, value: Complex) { @values[key(x)] = value }
 
 pub fn Memo.value_at<E>(edit self, x: F64, amplitude: fn(F64) -> Complex fails E) -> Complex
     fails E {

@@ -7,9 +7,9 @@ import ./estimate { Estimates }
 import ./frequencies { Frequencies }
 import ./lanes { Mask }
 import ./noise
-import ./panel { Panel, Samples }
-import ./chebyshev
-import ./fixed
+import ./panel { Panel }
+import ./problem { Problem }
+import ./sampler { Sampler }
 import ./quadrature
 import ./stationary { StationaryPoints }
 
@@ -19,11 +19,22 @@ pub const whole_range: PanelId = 0
 
 // The halves and the equations are added when the first frequency needs them. The right half comes
 // just after the left.
-type Entry { panel: Panel, left_half: PanelId? = none, equations: Box<Collocation>? = none }
+type Entry {
+  panel: Panel,
+  has_wide_parent: Bool,
+  left_half: PanelId? = none,
+  equations: Box<Collocation>? = none,
+}
 
-pub type Mesh { entries: List<Entry>, pub readonly stationary: StationaryPoints }
+pub type Mesh {
+  entries: List<Entry>,
+  pub readonly sampler: Sampler,
+  pub readonly stationary: StationaryPoints,
+}
 
-pub fn Mesh.new() -> Mesh { Mesh { entries: [], stationary: StationaryPoints.new() } }
+pub fn Mesh.new(low: F64, high: F64) -> Mesh {
+  Mesh { entries: [], sampler: Sampler.new(low, high), stationary: StationaryPoints.new() }
+}
 
 pub fn Mesh.panel(self, id: PanelId) -> read Panel { @entries[id].panel }
 
@@ -37,8 +48,9 @@ pub fn Mesh.add_range<E>(
   amplitude: fn(F64) -> Complex fails E,
   phase: fn(F64) -> F64 fails E,
   slope: fn(F64) -> F64 fails E,
-) fails E {
-  @add(sample(low, high, amplitude, phase, slope), slope)
+) fails E | Problem {
+  @entries.reserve(32)
+  @add(low, high, none, amplitude, phase, slope)
 }
 
 // Adds both halves of a panel, unless that's been done, and returns the left one.
@@ -48,41 +60,58 @@ pub fn Mesh.add_halves<E>(
   amplitude: fn(F64) -> Complex fails E,
   phase: fn(F64) -> F64 fails E,
   slope: fn(F64) -> F64 fails E,
-) -> PanelId fails E {
+) -> PanelId fails E | Problem {
   if @left_half(id) is some(known) { return known }
 
-  whole = @panel(id)
-  var left = sample(whole.low, whole.middle(), amplitude, phase, slope)
-  var right = sample(whole.middle(), whole.high, amplitude, phase, slope)
-  noise.measure(whole, edit left, edit right, @panel(whole_range).phase.largest)
+  (low, middle, high) = (@panel(id).low, @panel(id).middle(), @panel(id).high)
+  if @entries[id].has_wide_parent and @sampler.is_narrow(low, high) { @remember_down_to(id) }
 
-  left_id = @entries.size
-  @entries[id].left_half = left_id
-  @add(left, slope)
-  @add(right, slope)
-  left_id
+  left = @entries.size
+  @add(low, middle, id, amplitude, phase, slope)
+  @add(middle, high, id, amplitude, phase, slope)
+  @entries[id].left_half = left
+
+  phase_scale = @panel(whole_range).phase.largest
+  @entries.edit_three(id, left, left + 1, (whole, first, second) => {
+    noise.measure(whole.panel, edit first.panel, edit second.panel, phase_scale)
+  })
+
+  left
 }
 
-fn sample<E>(
+fn Mesh.add<E>(
+  edit self,
   low: F64,
   high: F64,
+  parent: PanelId?,
   amplitude: fn(F64) -> Complex fails E,
   phase: fn(F64) -> F64 fails E,
   slope: fn(F64) -> F64 fails E,
-) -> Panel fails E {
-  xs = chebyshev.positions(low, high)
-  amplitudes = fixed.map(xs, amplitude)
-  Panel.new(low, high, Samples {
-    real: fixed.map(amplitudes, each => each.re),
-    imaginary: fixed.map(amplitudes, each => each.im),
-    phase: fixed.map(xs, phase),
-    slope: fixed.map(xs, slope),
-  })
+) fails E | Problem {
+  var whole: read Panel? = none, has_wide_parent = false
+  if parent is some(id) {
+    whole = @entries[id].panel
+    has_wide_parent = not @sampler.is_narrow(@panel(id).low, @panel(id).high)
+  }
+
+  samples = @sampler.sample(low, high, whole, amplitude, phase, slope)
+  @entries.push(Entry { panel: Panel.new(low, high, samples), has_wide_parent })
+  @stationary.search(@entries[@entries.size - 1].panel, x => finite_slope(x, slope(x)))
 }
 
-fn Mesh.add<E>(edit self, panel: Panel, slope: fn(F64) -> F64 fails E) fails E {
-  @stationary.search(panel, slope)
-  @entries.push(Entry { panel })
+fn finite_slope(x: F64, value: F64) -> F64 {
+  if not value.is_finite() { fail Problem.not_finite(:slope, x) }
+  value
+}
+
+// Hands the sampler each panel from the whole range down to a narrow one, which has no halves yet.
+fn Mesh.remember_down_to(edit self, narrow: PanelId) {
+  var id = whole_range
+  loop {
+    @sampler.remember(@entries[id].panel, @entries[narrow].panel)
+    left = @left_half(id) else return
+    id = if @panel(narrow).low < @panel(left).high { left } else { left + 1 }
+  }
 }
 
 // Returns the wanted lanes in which the fast method may be used on a panel.

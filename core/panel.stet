@@ -1,6 +1,7 @@
 // A stretch of the range, with all that's known about it that doesn't depend on the frequency.
 
 import ./chebyshev { Mirrored, Values, node_count }
+import ./complex { Complex }
 import ./curve { Curve, is_only_noise, zero_curve }
 import ./lanes { larger, mask_of }
 
@@ -15,7 +16,16 @@ pub data Panel {
 }
 
 // The three functions' values at a panel's nodes.
-pub data Samples { real: Values, imaginary: Values, phase: Values, slope: Values }
+pub data Samples {
+  real: Values = [0.0; node_count],
+  imaginary: Values = [0.0; node_count],
+  phase: Values = [0.0; node_count],
+  slope: Values = [0.0; node_count],
+}
+
+pub inline fn Samples.set_amplitude(edit self, node: Int, value: Complex) {
+  (@real[node], @imaginary[node]) = (value.re, value.im)
+}
 
 pub simd fn Panel.new(low: F64, high: F64, samples: Samples) -> Panel {
   // The positions were rounded, which matters on a narrow stretch that's far from zero.
@@ -45,6 +55,10 @@ pub simd fn Panel.inconsistency(self) -> F64? {
   mismatch = Mirrored.new(@phase.values).coefficients().mismatch(rates, half)
   is_explained = is_only_noise(mismatch - half * @slope.tail, @phase.noise + half * @slope.noise)
   if is_explained { none } else { mismatch }
+}
+
+pub inline fn Panel.amplitude(self, node: Int) -> Complex {
+  Complex { re: @real.values[node], im: @imaginary.values[node] }
 }
 
 pub fn Panel.is_complex(self) -> Bool { @imaginary.largest > 0.0 }

@@ -13,7 +13,7 @@ import ./stationary { StationaryPoints }
 const narrow = 4
 const wide = 8
 
-// Returns an integral for each frequency. The three functions have to return finite values or fail.
+// Returns an integral for each frequency.
 pub fn integrate_all<E>(
   edit mesh: Mesh,
   low: F64,

@@ -66,3 +66,29 @@ test "the failure is that of the first frequency that has one" {
 
   expect false
 }
+
+type Place = Int where -50 <= it <= 50
+type Halvings = Int where 0 <= it <= 52
+
+// The jump draws the pieces in until they're one float wide, from a range that may be narrow
+// already.
+test "no position is evaluated twice on the way down to a jump" (place: Place, halvings: Halvings) {
+  jump = F64(place) / 10.0
+  width = (1.0).ldexp(-halvings)
+  var visited = Set<u64>()
+  solution = levin.integrate(
+    x => {
+      expect not visited.has((x + 0.0).bits())
+      visited.add((x + 0.0).bits())
+      if x < jump { 1.0 } else { 2.0 }
+    },
+    x => x,
+    _ => 1.0,
+    jump - 0.3 * width,
+    jump + 0.7 * width,
+    [1.0],
+    levin.Options { relative_tolerance: 0.0 },
+  )
+
+  expect solution.evaluations == visited.size
+}

@@ -6,14 +6,14 @@
 import ./estimate { Estimates }
 import ./frequencies { Frequencies }
 import ./integral { Integral, Piece }
-import ./lanes { Complexes, Lanes, Mask, has, larger, mask_of, smaller }
+import ./lanes { Complexes, Mask, Row, has, lane_count, lanes_where, larger, smaller }
 import ./mesh { Mesh, PanelId, whole_range }
 import ./options { Options }
 import ./problem { Problem }
 
 // A panel that's a piece in some lanes, and may yet be split. Its estimates are zero in the others.
-data Draft<n> {
-  estimates: Estimates<n>,
+data Draft {
+  estimates: Estimates,
   panel: PanelId,
   low: F64,
   high: F64,
@@ -23,21 +23,21 @@ data Draft<n> {
   splitting: Mask = 0,
 }
 
-pub type Batch<n> {
-  pub readonly frequencies: Frequencies<n>,
+pub type Batch {
+  pub readonly frequencies: Frequencies,
   pub readonly used: Mask,
-  drafts: List<Draft<n>> = [],
+  drafts: List<Draft> = [],
   order: List<Size> = [],  // The drafts that are still pieces, from left to right in every lane.
   next_order: List<Size> = [],
-  total: Estimates<n> = Estimates<n>.zero(),
-  counts: Lanes<n> = Lanes<n>.all(0.0),  // How many pieces each lane has.
+  total: Estimates = Estimates.zero(),
+  counts: Row = Row.all(0.0),  // How many pieces each lane has.
 }
 
 // What a round of refinement calls for.
 pub type Plan = finish | split | overflow | out_of_pieces
 
-pub fn Batch.new<n>() -> Batch<n> {
-  var batch = Batch { frequencies: Frequencies.new(Lanes<n>.all(0.0)), used: 0 }
+pub fn Batch.new() -> Batch {
+  var batch = Batch { frequencies: Frequencies.new(Row.all(0.0)), used: 0 }
   batch.drafts.reserve(32)
   batch.order.reserve(32)
   batch.next_order.reserve(32)
@@ -46,9 +46,9 @@ pub fn Batch.new<n>() -> Batch<n> {
 
 // Starts again with these integrals' frequencies, and no pieces.
 pub simd fn Batch.load(edit self, group: [Integral]) {
-  require 1 <= group.size <= n
+  require 1 <= group.size <= lane_count
 
-  @frequencies = Frequencies.new(Lanes<n>.of(k => group[min(k, group.size - 1)].frequency))
+  @frequencies = Frequencies.new(Row.of(k => group[min(k, group.size - 1)].frequency))
   @used = (u32(1) << group.size) - 1
   @drafts.clear()
   @next_order.clear()
@@ -56,7 +56,7 @@ pub simd fn Batch.load(edit self, group: [Integral]) {
 
 // Makes the whole range one piece. Like `split`, it returns false if the mesh lacks something.
 pub simd fn Batch.begin(edit self, mesh: Mesh) -> Bool {
-  @counts = Lanes<n>.all(1.0)
+  @counts = Row.all(1.0)
   is_added = @add(mesh, whole_range, @used)
   swap(edit @order, edit @next_order)
   is_added
@@ -66,7 +66,7 @@ pub simd fn Batch.begin(edit self, mesh: Mesh) -> Bool {
 // narrow to halve, nothing more can be done, and their error stays in the result.
 pub simd fn Batch.plan(edit self, options: Options) -> Plan {
   // If the pieces cancel, there's no use in chasing digits that adding them up would lose.
-  var total = Estimates<n>.zero(), rounding = Lanes<n>.all(0.0)
+  var total = Estimates.zero(), rounding = Row.all(0.0)
   for i in @order {
     total += @drafts[i].estimates
     rounding.add_multiple(@drafts[i].estimates.value.rough_abs(), F64.epsilon())
@@ -76,31 +76,30 @@ pub simd fn Batch.plan(edit self, options: Options) -> Plan {
   if @used & ~total.finite_lanes() != 0 { return :overflow }
 
   relative = scaled_abs(total.value, options.relative_tolerance)
-  goal =
-    Lanes<n>.of(k => larger(rounding.at[k], larger(options.absolute_tolerance, relative.at[k])))
-  unfinished = mask_of<n>(k => total.reducible.at[k] > goal.at[k])
+  goal = Row.of(k => larger(rounding.at[k], larger(options.absolute_tolerance, relative.at[k])))
+  unfinished = lanes_where(k => total.reducible.at[k] > goal.at[k])
   if unfinished == 0 { return :finish }
 
   share = goal / @counts
   var counts = @counts, growing: Mask = 0
   for i in @order {
     edit draft = @drafts[i]
-    excess = mask_of<n>(k => draft.estimates.reducible.at[k] > share.at[k])
+    excess = lanes_where(k => draft.estimates.reducible.at[k] > share.at[k])
     draft.splitting = if draft.has_room { excess & unfinished } else { 0 }
     counts = counts.blend(draft.splitting, counts + 1.0)
     growing |= draft.splitting
   }
 
   if growing == 0 { return :finish }
-  if mask_of<n>(k => counts.at[k] > F64(options.max_pieces)) != 0 { return :out_of_pieces }
+  if lanes_where(k => counts.at[k] > F64(options.max_pieces)) != 0 { return :out_of_pieces }
 
   @counts = counts
   :split
 }
 
 // Returns factor times each distance from zero, without squaring anything large.
-inline fn scaled_abs<n>(z: Complexes<n>, factor: F64) -> Lanes<n> {
-  Lanes<n>.of(k => {
+inline fn scaled_abs(z: Complexes, factor: F64) -> Row {
+  Row.of(k => {
     (re, im) = (z.re.at[k].abs(), z.im.at[k].abs())
     ratio = smaller(re, im) / larger(larger(re, im), F64.smallest_normal())
     factor * larger(re, im) * ratio.mul_add(ratio, 1.0).sqrt()
@@ -108,7 +107,7 @@ inline fn scaled_abs<n>(z: Complexes<n>, factor: F64) -> Lanes<n> {
 }
 
 // Passes each panel that `plan` marked to `visit`, with the lanes that will halve it.
-pub inline fn Batch.each_split<n, E>(self, visit: fn(PanelId, Mask) fails E) fails E {
+pub inline fn Batch.each_split<E>(self, visit: fn(PanelId, Mask) fails E) fails E {
   for i in @order {
     if @drafts[i].splitting != 0 { visit(@drafts[i].panel, @drafts[i].splitting) }
   }
@@ -125,7 +124,7 @@ pub simd fn Batch.split(edit self, mesh: Mesh) -> Bool {
     if draft.pieces != 0 { @next_order.push(i) }
     if lanes == 0 { continue }
 
-    draft.estimates = draft.estimates.blend(lanes, Estimates<n>.zero())
+    draft.estimates = draft.estimates.blend(lanes, Estimates.zero())
     left = mesh.left_half(panel) else return false
     for half in left..=left + 1 {
       if not @add(mesh, half, lanes) { return false }
@@ -155,14 +154,14 @@ inline fn Batch.add(edit self, mesh: Mesh, id: PanelId, lanes: Mask) -> Bool {
 }
 
 pub fn Batch.store(self, edit group: [Integral]) {
-  require group.size <= n
+  require group.size <= lane_count
 
   for lane, edit integral in group { integral = @integral(lane) }
 }
 
 // Returns a lane's integral, as of the last plan.
 inline fn Batch.integral(self, lane: Int) -> Integral {
-  require 0 <= lane < n
+  require 0 <= lane < lane_count
 
   var pieces = List<Piece>()
   pieces.reserve_exact(@counts.at[lane].to_int() else panic("a count is a whole number"))

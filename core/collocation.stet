@@ -13,7 +13,7 @@ import ./curve { is_only_noise }
 import ./equations { Equations }
 import ./estimate { Estimates }
 import ./frequencies { Frequencies }
-import ./lanes { Complexes, Lanes, Mask, mask_of }
+import ./lanes { Lanes, Mask, Row, lanes_where, larger }
 import ./panel { Panel }
 import ./probes { probe_count }
 
@@ -26,12 +26,12 @@ const most_slope_tail = 1e-4
 
 // Returns the lanes in which the phase moves fast enough everywhere in the panel, and not just at
 // its nodes.
-pub inline fn fast_lanes<n>(panel: Panel, frequencies: Frequencies<n>) -> Mask {
+pub inline fn fast_lanes(panel: Panel, frequencies: Frequencies) -> Mask {
   slowest = panel.slope.clearance - panel.slope_overshoot
   if not (panel.slope.tail <= most_slope_tail * slowest) { return 0 }
 
   radians = frequencies.radians.abs() * slowest * panel.half_width()
-  mask_of<n>(k => radians.at[k] >= least_radians)
+  lanes_where(k => radians.at[k] >= least_radians)
 }
 
 // One panel's equations. The amplitude's two parts are solved for separately.
@@ -81,24 +81,19 @@ fn power_of_two_below(x: F64) -> F64 {
 }
 
 // Does whatever `estimate` needs for the wanted lanes that hasn't been done for others.
-pub simd fn Collocation.prepare<n>(
-  edit self,
-  panel: Panel,
-  frequencies: Frequencies<n>,
-  wanted: Mask,
-) {
+pub simd fn Collocation.prepare(edit self, panel: Panel, frequencies: Frequencies, wanted: Mask) {
   radians = frequencies.radians * @slowest * panel.half_width()
   @real.prepare(radians, wanted)
   if edit @imaginary is some(equations) { equations.prepare(radians, wanted) }
 }
 
 // The wanted lanes have to be fast ones. It returns none if they haven't been prepared for.
-pub simd fn Collocation.estimate<n>(
+pub simd fn Collocation.estimate(
   self,
   panel: Panel,
-  frequencies: Frequencies<n>,
+  frequencies: Frequencies,
   wanted: Mask,
-) -> Estimates<n>? {
+) -> Estimates? {
   rates = frequencies.radians * @slowest
   radians = rates * panel.half_width()
   var probes = try @real.solve(radians, wanted)
@@ -108,8 +103,8 @@ pub simd fn Collocation.estimate<n>(
   }
 
   (left, right) = (probes[0], probes[1])
-  (left_wave, right_wave) = frequencies.wave_pair(panel.phase.values[0], panel.phase.values[degree])
-  rise = right * right_wave - left * left_wave
+  phases = panel.phase.values
+  rise = right * frequencies.waves(phases[degree]) - left * frequencies.waves(phases[0])
 
   // Integrating the residual by parts bounds the error by its total variation, and a Chebyshev
   // polynomial rises and falls by twice its degree. Comparing the values from two sets of nodes
@@ -119,19 +114,18 @@ pub simd fn Collocation.estimate<n>(
   truncation = tail * (2.0 * F64(degree))
 
   ends = left.rough_abs() + right.rough_abs()
-  rounding = Lanes<n>.all(8.0 * @noise) + ends * frequencies.wave_error(panel.phase.noise)
+  rounding = Row.all(8.0 * @noise) + ends * frequencies.wave_error(panel.phase.noise)
 
   // The equations only see the slope, so their tail can be tiny although they're the wrong ones.
   doubt = if @mismatch is some(mismatch) {
     frequencies.wave_error(mismatch) * (2.0 * (panel.largest_amplitude() / @unit))
   } else {
-    Lanes<n>.all(0.0)
+    Row.all(0.0)
   }
 
-  unsettled =
-    Lanes<n>.of(k => if is_only_noise(tail.at[k], @noise) { 0.0 } else { truncation.at[k] })
+  unsettled = Row.of(k => if is_only_noise(tail.at[k], @noise) { 0.0 } else { truncation.at[k] })
 
-  scale = Lanes<n>.all(@unit) / rates
+  scale = Row.all(@unit) / rates
   Estimates {
     value: rise.scaled(scale),
     error: (truncation + rounding + doubt) * scale.abs(),

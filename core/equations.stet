@@ -5,7 +5,7 @@
 
 import ./chebyshev { Values }
 import ./hessenberg { Hessenberg }
-import ./lanes { Lanes, Mask, mask_of }
+import ./lanes { Mask, Row, lanes_where }
 import ./probes { Probes, probe_count }
 import ./series { Series }
 
@@ -14,7 +14,7 @@ pub type Equations {
   right: Values,
   least_radians: F64,  // With fewer, the series isn't worth trying.
   series: Series,
-  direct: Box<Hessenberg>? = none,
+  direct: Hessenberg? = none,
 }
 
 // `spread` is the ratio of the largest factor to the smallest. The series needs more radians as
@@ -29,7 +29,7 @@ pub inline fn Equations.new(factors: Values, right: Values, spread: F64) -> Equa
 }
 
 // Does the work that the frequencies share, as far as the wanted lanes need it.
-pub inline fn Equations.prepare<n>(edit self, radians: Lanes<n>, wanted: Mask) {
+pub inline fn Equations.prepare(edit self, radians: Row, wanted: Mask) {
   suited = wanted & @suits_series(radians)
   failed = if suited == 0 { 0 } else { @series.extend(invert(radians, suited)) }
   if wanted & ~suited | failed != 0 and @direct is none {
@@ -38,7 +38,7 @@ pub inline fn Equations.prepare<n>(edit self, radians: Lanes<n>, wanted: Mask) {
 }
 
 // Returns the probes in the wanted lanes, or none if they haven't been prepared for.
-pub inline fn Equations.solve<n>(self, radians: Lanes<n>, wanted: Mask) -> Probes<n>? {
+pub inline fn Equations.solve(self, radians: Row, wanted: Mask) -> Probes? {
   suited = wanted & @suits_series(radians)
   if suited == 0 { return @solve_directly(radians, wanted) }
 
@@ -52,16 +52,16 @@ pub inline fn Equations.solve<n>(self, radians: Lanes<n>, wanted: Mask) -> Probe
   probes
 }
 
-inline fn Equations.solve_directly<n>(self, radians: Lanes<n>, wanted: Mask) -> Probes<n>? {
+inline fn Equations.solve_directly(self, radians: Row, wanted: Mask) -> Probes? {
   // An idle lane gets a harmless number, since one that underflows would slow the others down.
-  (try @direct).solve(Lanes<n>.all(@least_radians).blend(wanted, radians))
+  (try @direct).solve(Row.all(@least_radians).blend(wanted, radians))
 }
 
-inline fn Equations.suits_series<n>(self, radians: Lanes<n>) -> Mask {
-  mask_of<n>(k => radians.at[k].abs() >= @least_radians)
+inline fn Equations.suits_series(self, radians: Row) -> Mask {
+  lanes_where(k => radians.at[k].abs() >= @least_radians)
 }
 
 // The other lanes get zero, for which the series ends at once.
-inline fn invert<n>(radians: Lanes<n>, wanted: Mask) -> Lanes<n> {
-  Lanes<n>.all(0.0).blend(wanted, Lanes<n>.all(1.0) / radians)
+inline fn invert(radians: Row, wanted: Mask) -> Row {
+  Row.all(0.0).blend(wanted, Row.all(1.0) / radians)
 }

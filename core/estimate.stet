@@ -1,20 +1,20 @@
 // What a method makes of one panel, at a frequency in each lane.
 
-import ./lanes { Complexes, Lanes, Mask, mask_of }
+import ./lanes { Complexes, Mask, Row, lanes_where }
 
-pub data Estimates<n> {
-  value: Complexes<n>,
-  error: Lanes<n>,
-  reducible: Lanes<n>,  // The part of the error that splitting the panel could remove.
+pub data Estimates {
+  value: Complexes,
+  error: Row,
+  reducible: Row,  // The part of the error that splitting the panel could remove.
 }
 
 pub Estimates is vector
 
-pub inline fn Estimates.zero<n>() -> Estimates<n> {
-  Estimates { value: Complexes<n>.zero(), error: Lanes<n>.all(0.0), reducible: Lanes<n>.all(0.0) }
+pub inline fn Estimates.zero() -> Estimates {
+  Estimates { value: Complexes.zero(), error: Row.all(0.0), reducible: Row.all(0.0) }
 }
 
-pub inline fn Estimates.blend(self, mask: Mask, other: Estimates<n>) -> Estimates<n> {
+pub inline fn Estimates.blend(self, mask: Mask, other: Estimates) -> Estimates {
   Estimates {
     value: @value.blend(mask, other.value),
     error: @error.blend(mask, other.error),
@@ -25,5 +25,5 @@ pub inline fn Estimates.blend(self, mask: Mask, other: Estimates<n>) -> Estimate
 pub inline fn Estimates.finite_lanes(self) -> Mask {
   // Zero times an infinity or a NaN is a NaN.
   zeros = @value.re * 0.0 + @value.im * 0.0 + @error * 0.0
-  mask_of<n>(k => zeros.at[k] == 0.0)
+  lanes_where(k => zeros.at[k] == 0.0)
 }

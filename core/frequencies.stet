@@ -1,31 +1,36 @@
 // A few frequencies, one in each lane, and their waves.
 
-import hint
 import ./complex { wave }
-import ./lanes { Complexes, Lanes, larger, smaller }
+import ./lanes { Complexes, Row, lane_count, lanes_where, larger, smaller }
 
 // Angles are measured in half turns, since whole ones can then be dropped exactly. `rest` is what
 // rounding took from `half_turns`, without which 1e12 radians would be out by 1e-4.
-pub type Frequencies<n> {
-  pub readonly radians: Lanes<n>,
-  half_turns: Lanes<n>,
-  rest: Lanes<n>,
-  highest: F64,
-}
+pub type Frequencies { pub readonly radians: Row, half_turns: Row, rest: Row, highest: F64 }
 
 const inverse_pi = 0.3183098861837907
 const inverse_pi_rest = -1.9678676675182486e-17
 
-pub inline fn Frequencies.new<n>(radians: Lanes<n>) -> Frequencies<n> {
+pub inline fn Frequencies.new(radians: Row) -> Frequencies {
   half_turns = radians * inverse_pi
-  var rest = radians.mul_add(Lanes<n>.all(inverse_pi), -half_turns), highest = 0.0
+  var rest = radians.mul_add(Row.all(inverse_pi), -half_turns)
   rest.add_multiple(radians, inverse_pi_rest)
-  for frequency in radians.at { highest = larger(highest, frequency.abs()) }
-  Frequencies { radians, half_turns, rest, highest }
+  Frequencies { radians, half_turns, rest, highest: radians.abs().fold(larger) }
 }
 
+// Returns the frequencies of the lower half of the lanes, in both halves.
+pub inline fn Frequencies.lower_half_twice(self) -> Frequencies {
+  Frequencies {
+    ..self,
+    radians: lower_twice(@radians),
+    half_turns: lower_twice(@half_turns),
+    rest: lower_twice(@rest),
+  }
+}
+
+inline fn lower_twice(row: Row) -> Row { Row.of(k => row.at[k % (lane_count / 2)]) }
+
 // Returns how far an uncertain phase can move a wave of size 1, which is never more than 2.
-pub inline fn Frequencies.wave_error(self, phase_error: F64) -> Lanes<n> {
+pub inline fn Frequencies.wave_error(self, phase_error: F64) -> Row {
   @radians.map(frequency => smaller(2.0, frequency.abs() * phase_error))
 }
 
@@ -38,46 +43,18 @@ pub inline fn Frequencies.are_near(self, phase: F64) -> Bool {
 }
 
 // Returns exp(i * frequency * phase).
-pub inline fn Frequencies.waves(self, phase: F64) -> Complexes<n> {
-  near = near_waves(@half_turns, @rest, Lanes<n>.all(phase))
+pub inline fn Frequencies.waves(self, phase: F64) -> Complexes {
+  near = @near_waves(Row.all(phase))
   if @are_near(phase) { near } else { @with_far_waves(near, phase) }
 }
 
-// Like `waves`, for two phases at once, which fills a vector when there are few frequencies.
-pub inline fn Frequencies.near_wave_pair(
-  self,
-  first: F64,
-  second: F64,
-) -> (Complexes<n>, Complexes<n>) {
-  both = near_waves(
-    Lanes<2 * n>.of(k => @half_turns.at[k % n]),
-    Lanes<2 * n>.of(k => @rest.at[k % n]),
-    Lanes<2 * n>.of(k => if k < n { first } else { second }),
-  )
-
-  (
-    Complexes { re: Lanes<n>.of(k => both.re.at[k]), im: Lanes<n>.of(k => both.im.at[k]) },
-    Complexes { re: Lanes<n>.of(k => both.re.at[n + k]), im: Lanes<n>.of(k => both.im.at[n + k]) },
-  )
-}
-
-pub inline fn Frequencies.wave_pair(self, first: F64, second: F64) -> (Complexes<n>, Complexes<n>) {
-  near = @near_wave_pair(first, second)
-  if @are_near(larger(first.abs(), second.abs())) { return near }
-
-  (@with_far_waves(near.0, first), @with_far_waves(near.1, second))
-}
-
 // Only the lanes that need it are redone, so that no frequency changes another's last bits.
-fn Frequencies.with_far_waves(self, near: Complexes<n>, phase: F64) -> Complexes<n> {
-  hint.no_inline()
+fn Frequencies.with_far_waves(self, near: Complexes, phase: F64) -> Complexes {
   var all = copy near
-  for lane, frequency in @radians.at {
-    if (frequency * phase).abs() > most_radians {
-      far = wave(frequency, phase)
-      (all.re.at[lane], all.im.at[lane]) = (far.re, far.im)
-    }
-  }
+  lanes.visit(lanes_where(k => (@radians.at[k] * phase).abs() > most_radians), lane => {
+    far = wave(@radians.at[lane], phase)
+    (all.re.at[lane], all.im.at[lane]) = (far.re, far.im)
+  })
 
   all
 }
@@ -98,9 +75,10 @@ const cosine_series = [
   -0.025806888286405653, 0.0019295540242249747, -0.00010456074136948458, 4.143486966295665e-06,
 ]
 
-inline fn near_waves<n>(half_turns: Lanes<n>, rest: Lanes<n>, phases: Lanes<n>) -> Complexes<n> {
-  rounded = half_turns.mul_add(phases, Lanes<n>.all(rounder))
-  fraction = rest.mul_add(phases, half_turns.mul_add(phases, rounder - rounded))
+// Like `waves`, with a phase for each lane.
+pub inline fn Frequencies.near_waves(self, phases: Row) -> Complexes {
+  rounded = @half_turns.mul_add(phases, Row.all(rounder))
+  fraction = @rest.mul_add(phases, @half_turns.mul_add(phases, rounder - rounded))
   sign = rounded.map(x => if x + rounder - rounder == x { 1.0 } else { -1.0 })
   square = fraction * fraction
   Complexes {
@@ -109,8 +87,8 @@ inline fn near_waves<n>(half_turns: Lanes<n>, rest: Lanes<n>, phases: Lanes<n>) 
   }
 }
 
-inline fn polynomial<n>(series: [F64; 9], x: Lanes<n>) -> Lanes<n> {
-  var total = Lanes<n>.all(series[8])
-  for k in reverse 0..8 { total = total.mul_add(x, Lanes<n>.all(series[k])) }
+inline fn polynomial(series: [F64; 9], x: Row) -> Row {
+  var total = Row.all(series[8])
+  for k in reverse 0..8 { total = total.mul_add(x, Row.all(series[k])) }
   total
 }

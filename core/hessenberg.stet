@@ -6,7 +6,7 @@
 
 import ./chebyshev { Values, degree, derivative, node_count, tail_start, transform }
 import ./fixed
-import ./lanes { Complexes, Lanes, Mask, has, larger }
+import ./lanes { Complexes, Lanes, Mask, Row, has, larger, smaller }
 import ./probes { Probes, probe_count }
 
 // An entry for each node, and then one for each probe, which follows the change of basis for free.
@@ -30,52 +30,58 @@ const least_pivot = 1e-18
 
 // Rows are never swapped. Row k of the reduced matrix is entry `rows[k]` of each column.
 pub type Hessenberg {
-  columns: [Column; node_count] = unreduced,
-  rows: [Node; node_count] = fixed.filled_by(k => Node(k)),
-  inverse_pivots: Values = [0.0; node_count],  // After the first, the pivots are the subdiagonal.
-  right: F64 = 0.0,                            // The only entry that's left of b.
+  columns: List<Column>,
+  rows: [Node; node_count],
+  inverse_pivots: Values,  // After the first, the pivots are the subdiagonal.
+  right: F64,              // The only entry that's left of b.
 }
+
+const in_order: [Node; node_count] = fixed.filled_by(k => Node(k))
 
 // The factors should be no larger than 1, and the right side no larger than 2.
-pub fn Hessenberg.new(factors: Values, right: Values) -> Box<Hessenberg> {
-  var system = Box.of(Hessenberg {})
-  system.reduce(factors, right)
-  system
-}
-
+//
 // Each step uses its pivot to clear the rows that haven't had one from the latest column, starting
 // with b, and then does the inverse to the columns.
-simd fn Hessenberg.reduce(edit self, factors: Values, right: Values) {
+pub simd fn Hessenberg.new(factors: Values, right: Values) -> Hessenberg {
   row_factors = Column.of(i => if i < node_count { factors[i] } else { 1.0 })
-  for edit column in @columns { column = column * row_factors }
+  var work = [Column.all(0.0); node_count], columns = List<Column>()
+  for j in 0..node_count {
+    for i in 0..32 { work[j].at[i] = unreduced[j].at[i] * row_factors.at[i] }
+  }
 
+  columns.reserve_exact(node_count)
   var latest = Column.of(i => if i < node_count { right[i] } else { 0.0 })
-  var open: Mask = (1 << node_count) - 1, places = copy @rows
-  for k in 0..node_count {
+  var rows = copy in_order, inverse_pivots = [0.0; node_count], open: Mask = (1 << node_count) - 1
+
+  // The compiler would unroll a `for`, into more code than the processor's cache holds.
+  while open != 0 {
+    k = columns.size
     row = largest_row(latest, open)
-    pivot = latest.at[row]
-    if k == 0 { @right = pivot }
-    inverse = 1.0 / (if pivot.abs() < least_pivot { least_pivot } else { pivot })
-    @inverse_pivots[k] = inverse
+    inverse = if latest.at[row].abs() < least_pivot {
+      1.0 / least_pivot
+    } else {
+      1.0 / latest.at[row]
+    }
+
+    (rows[k], inverse_pivots[k]) = (row, inverse)
     open &= ~(u32(1) << row)
     multipliers = Column.all(0.0).blend(open, latest) * inverse
 
-    // The pivot's column trades places with column k, which keeps the unfinished ones together.
-    (place, displaced) = (places[row], @rows[k])
-    var total = copy @columns[place]
-    @columns[place] = @columns[k]
-    (@rows[place], places[displaced]) = (displaced, place)
-    @rows[k] = row
+    var total = Column.of(i => work[row].at[i]), total_entry = work[row].at[row]
+    lanes.visit(open, j => {
+      (weight, entry) = (multipliers.at[j], work[j].at[row])
+      total_entry = entry.mul_add(weight, total_entry)
+      for i in 0..32 { total.at[i] = work[j].at[i].mul_add(weight, total.at[i]) }
+      for i in 0..32 {
+        work[j].at[i] = (-multipliers.at[i]).mul_add(entry, work[j].at[i])
+      }
+    })
 
-    for j in k + 1..node_count {
-      column = @columns[j]
-      total.add_multiple(column, multipliers.at[@rows[j]])
-      @columns[j] = multipliers.mul_add(Column.all(-@columns[j].at[row]), column)
-    }
-
-    latest = multipliers.mul_add(Column.all(-total.at[row]), total)
-    @columns[k] = latest
+    latest = (-multipliers).mul_add(Column.all(total_entry), total)
+    columns.push(latest)
   }
+
+  Hessenberg { columns, rows, inverse_pivots, right: right[rows[0]] }
 }
 
 // Each entry's last five bits are replaced by its row, so that the largest says where it was.
@@ -94,13 +100,15 @@ const block = 4
 //
 // The last unknown is taken to be 1, and each row from the bottom up then gives the one before. The
 // top row, which alone has a right side, says what to scale them all by.
-pub simd fn Hessenberg.solve<n>(self, radians: Lanes<n>) -> Probes<n> {
-  var z = [Complexes<n>.zero(); node_count]
-  z[degree].re = Lanes<n>.all(1.0)
+pub simd fn Hessenberg.solve(self, radians: Row) -> Probes {
+  require @columns.size == node_count
+
+  var z = [Complexes.zero(); node_count]
+  z[degree].re = Row.all(1.0)
   for done in 0..degree / block {
     bottom = degree - block * done
     rows: [Node; block] = fixed.filled_by(r => @rows[bottom - r])
-    var sums = [Complexes<n>.zero(); block]
+    var sums = [Complexes.zero(); block]
     for j in reverse bottom + 1..node_count {
       for r in 0..block { sums[r].add_multiple(z[j], @columns[j].at[rows[r]]) }
     }
@@ -117,7 +125,7 @@ pub simd fn Hessenberg.solve<n>(self, radians: Lanes<n>) -> Probes<n> {
     }
   }
 
-  var top = Complexes<n>.zero(), probes = [Complexes<n>.zero(); probe_count]
+  var top = Complexes.zero(), probes = [Complexes.zero(); probe_count]
   for j in reverse 0..node_count {
     top.add_multiple(z[j], @columns[j].at[@rows[0]])
     for p in 0..probe_count { probes[p].add_multiple(z[j], @columns[j].at[node_count + p]) }
@@ -129,13 +137,13 @@ pub simd fn Hessenberg.solve<n>(self, radians: Lanes<n>) -> Probes<n> {
 }
 
 // Returns sum + i * radians * z.
-inline fn add_shift<n>(sum: Complexes<n>, z: Complexes<n>, radians: Lanes<n>) -> Complexes<n> {
+inline fn add_shift(sum: Complexes, z: Complexes, radians: Row) -> Complexes {
   Complexes { re: z.im.mul_add(-radians, sum.re), im: z.re.mul_add(radians, sum.im) }
 }
 
 // The divisor can be too large to square, so it's scaled first.
-inline fn divide<n>(x: Lanes<n>, z: Complexes<n>) -> Complexes<n> {
-  shrink = Lanes<n>.all(1.0) / z.rough_abs()
+inline fn divide(x: Row, z: Complexes) -> Complexes {
+  shrink = Row.all(1.0) / z.rough_abs()
   unit = z.scaled(shrink)
   factor = x * shrink / (unit.re * unit.re + unit.im * unit.im)
   Complexes { re: unit.re * factor, im: -unit.im * factor }

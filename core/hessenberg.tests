@@ -5,7 +5,7 @@ import /tests/plain/elimination { plain_probes }
 // integral. So below 30 or so, two good solutions needn't be alike.
 fn expect_plain_probes(factors: Values, right: Values) {
   radians = [30.0, -45.0, 200.0, 5000.0]
-  probes = Hessenberg.new(factors, right).solve(Lanes { at: radians })
+  probes = Hessenberg.new(factors, right).solve(Row.of(k => radians[k % 4]))
   for lane in 0..4 {
     plain = plain_probes(factors, right, radians[lane])
     size = plain.sum(z => z.abs())
@@ -30,11 +30,11 @@ test "it copes with a pivot that vanishes" {
 }
 
 test "a right side of zero gives zero" {
-  probes = Hessenberg.new([1.0; node_count], [0.0; node_count]).solve(Lanes { at: [9.0] })
-  expect probes == [Complexes<1>.zero(); probe_count]
+  probes = Hessenberg.new([1.0; node_count], [0.0; node_count]).solve(Row.all(9.0))
+  expect probes == [Complexes.zero(); probe_count]
 }
 
 test "a singular system gives numbers that aren't finite" {
-  probes = Hessenberg.new([0.0; node_count], [1.0; node_count]).solve(Lanes { at: [0.0] })
+  probes = Hessenberg.new([0.0; node_count], [1.0; node_count]).solve(Row.all(0.0))
   expect not probes[0].get(0).is_finite()
 }

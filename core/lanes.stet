@@ -7,6 +7,11 @@ pub data Lanes<n> { at: [F64; n] }
 
 pub Lanes is vector
 
+// How many frequencies are worked on at once. Sixteen was no faster, and nor was four for a few.
+pub const lane_count = 8
+
+pub type Row = Lanes<lane_count>
+
 pub inline fn Lanes.of<n>(item: fn(Int) -> F64) -> Lanes<n> {
   var at = [0.0; n]
   for k in 0..n { at[k] = item(k) }
@@ -81,45 +86,62 @@ pub inline fn mask_of<n>(test: fn(Int) -> Bool) -> Mask {
   mask
 }
 
+pub inline fn lanes_where(test: fn(Int) -> Bool) -> Mask { mask_of<lane_count>(test) }
+
+// Calls `f` with each lane of a mask, from the lowest up.
+pub inline fn visit<E>(mask: Mask, f: fn(Int) fails E) fails E {
+  var rest = mask
+  while rest != 0 {
+    f(rest.trailing_zeros())
+    rest &= rest - 1
+  }
+}
+
 // Takes the mask's lanes from `other`.
 pub inline fn Lanes.blend(self, mask: Mask, other: Lanes<n>) -> Lanes<n> {
   Lanes<n>.of(k => if has(mask, k) { other.at[k] } else { @at[k] })
 }
 
 // A complex number in each lane.
-pub data Complexes<n> { re: Lanes<n>, im: Lanes<n> }
+pub data Complexes { re: Row, im: Row }
 
 pub Complexes is vector
 
-pub inline fn Complexes.zero<n>() -> Complexes<n> {
-  Complexes { re: Lanes<n>.all(0.0), im: Lanes<n>.all(0.0) }
-}
+pub inline fn Complexes.zero() -> Complexes { Complexes { re: Row.all(0.0), im: Row.all(0.0) } }
 
 pub inline fn Complexes.get(self, lane: Int) -> Complex {
   Complex { re: @re.at[lane], im: @im.at[lane] }
 }
 
-pub inline fn Complexes.times(self, other: Complexes<n>) -> Complexes<n> {
+pub inline fn Complexes.times(self, other: Complexes) -> Complexes {
   Complexes {
     re: @re.mul_add(other.re, -(@im * other.im)),
     im: @re.mul_add(other.im, @im * other.re),
   }
 }
 
-pub inline fn Complexes.scaled(self, factors: Lanes<n>) -> Complexes<n> {
+pub inline fn Complexes.scaled(self, factors: Row) -> Complexes {
   Complexes { re: @re * factors, im: @im * factors }
 }
 
-pub inline fn Complexes.add_multiple(edit self, other: Complexes<n>, factor: F64) {
-  @re.add_multiple(other.re, factor)
-  @im.add_multiple(other.im, factor)
+pub inline fn Complexes.add_scaled(edit self, other: Complexes, factors: Row) {
+  (@re, @im) = (other.re.mul_add(factors, @re), other.im.mul_add(factors, @im))
 }
 
-pub inline fn Complexes.times_i(self) -> Complexes<n> { Complexes { re: -@im, im: @re } }
+pub inline fn Complexes.add_multiple(edit self, other: Complexes, factor: F64) {
+  @add_scaled(other, Row.all(factor))
+}
 
-pub inline fn Complexes.blend(self, mask: Mask, other: Complexes<n>) -> Complexes<n> {
+// `source` says which lane each one is taken from.
+pub inline fn Complexes.shuffled(self, source: fn(Int) -> Int) -> Complexes {
+  Complexes { re: Row.of(k => @re.at[source(k)]), im: Row.of(k => @im.at[source(k)]) }
+}
+
+pub inline fn Complexes.times_i(self) -> Complexes { Complexes { re: -@im, im: @re } }
+
+pub inline fn Complexes.blend(self, mask: Mask, other: Complexes) -> Complexes {
   Complexes { re: @re.blend(mask, other.re), im: @im.blend(mask, other.im) }
 }
 
 // Returns between 1 and 1.42 times the distance from zero, which will do for an error bound.
-pub inline fn Complexes.rough_abs(self) -> Lanes<n> { @re.abs() + @im.abs() }
+pub inline fn Complexes.rough_abs(self) -> Row { @re.abs() + @im.abs() }

@@ -5,7 +5,7 @@ import ./collocation { Collocation, fast_lanes }
 import ./complex { Complex }
 import ./estimate { Estimates }
 import ./frequencies { Frequencies }
-import ./lanes { Mask }
+import ./lanes { Mask, has }
 import ./noise
 import ./panel { Panel }
 import ./problem { Problem }
@@ -115,18 +115,13 @@ fn Mesh.remember_down_to(edit self, narrow: PanelId) {
 }
 
 // Returns the wanted lanes in which the fast method may be used on a panel.
-inline fn Mesh.levin_lanes<n>(
-  self,
-  panel: Panel,
-  frequencies: Frequencies<n>,
-  wanted: Mask,
-) -> Mask {
+inline fn Mesh.levin_lanes(self, panel: Panel, frequencies: Frequencies, wanted: Mask) -> Mask {
   fast = wanted & fast_lanes(panel, frequencies)
   if fast == 0 or @stationary.any_in(panel.low, panel.high) { 0 } else { fast }
 }
 
 // Sets up whatever `estimate` will need.
-pub simd fn Mesh.prepare<n>(edit self, id: PanelId, frequencies: Frequencies<n>, wanted: Mask) {
+pub simd fn Mesh.prepare(edit self, id: PanelId, frequencies: Frequencies, wanted: Mask) {
   fast = @levin_lanes(@panel(id), frequencies, wanted)
   if fast == 0 { return }
 
@@ -137,15 +132,15 @@ pub simd fn Mesh.prepare<n>(edit self, id: PanelId, frequencies: Frequencies<n>,
 
 // Chooses a method for each wanted lane, and applies it. Returns the estimates and the lanes that
 // got the fast method, or none if the panel hasn't been prepared for them.
-pub inline fn Mesh.estimate<n>(
+pub inline fn Mesh.estimate(
   self,
   id: PanelId,
-  frequencies: Frequencies<n>,
+  frequencies: Frequencies,
   wanted: Mask,
-) -> (Estimates<n>, Mask)? {
+) -> (Estimates, Mask)? {
   entry = @entries[id]
   fast = @levin_lanes(entry.panel, frequencies, wanted)
-  var estimates = Estimates<n>.zero(), levin: Mask = 0
+  var estimates = Estimates.zero(), levin: Mask = 0
   if fast != 0 {
     collocated = try (try entry.equations).estimate(entry.panel, frequencies, fast)
 
@@ -154,8 +149,9 @@ pub inline fn Mesh.estimate<n>(
     estimates = estimates.blend(levin, collocated)
   }
 
-  if levin != wanted {
-    estimates = estimates.blend(wanted & ~levin, quadrature.estimate(entry.panel, frequencies))
+  slow = wanted & ~levin
+  if slow != 0 {
+    estimates = estimates.blend(slow, quadrature.estimate(entry.panel, frequencies, slow))
   }
 
   (estimates, levin)

@@ -5,4 +5,4 @@ import ./lanes { Complexes }
 
 pub const probe_count = 2 + tail_size
 
-pub type Probes<n> = [Complexes<n>; probe_count]
+pub type Probes = [Complexes; probe_count]

@@ -1,81 +1,120 @@
 // Ordinary quadrature, for a panel that holds no more than a wave or two.
 
-import hint
-import ./chebyshev { degree, middle, tail_size, tail_start }
+import ./chebyshev { Values, degree, middle, tail_size, tail_start, transform, weights }
 import ./curve { is_only_noise }
 import ./estimate { Estimates }
 import ./frequencies { Frequencies }
-import ./lanes { Complexes, Lanes }
+import ./lanes { Complexes, Mask, Row, lane_count }
 import ./panel { Panel }
 
 // The tail itself understates the error when the nodes only catch the sides of a narrow peak.
 const caution = 6.0
 
-pub simd fn estimate<n>(panel: Panel, frequencies: Frequencies<n>) -> Estimates<n> {
-  phases = panel.phase.values
-  (sum, tail) = if frequencies.are_near(panel.phase.largest) {
-    sum_and_tail<n>(panel, j => frequencies.near_wave_pair(phases[j], phases[degree - j]))
+const half_count = lane_count / 2
+
+// Only the wanted lanes of the result mean anything.
+pub simd fn estimate(panel: Panel, frequencies: Frequencies, wanted: Mask) -> Estimates {
+  // Only the first coefficient depends on the middle value, and it would add rounding to the rest.
+  middle_wave = frequencies.waves(panel.phase.values[middle])
+  twice_middle = integrand(panel, middle_wave, values => Row.all(values[middle])) * 2.0
+  sums = if not frequencies.are_near(panel.phase.largest) {
+    far_sums(panel, frequencies, twice_middle)
+  } else if wanted >> half_count == 0 {
+    few_sums(panel, frequencies, twice_middle)
   } else {
-    far_sum_and_tail(panel, frequencies)
+    all_sums(panel, twice_middle, phases => frequencies.near_waves(phases))
   }
+
+  var tail = sums.tail[0].rough_abs()
+  for k in 1..tail_size { tail += sums.tail[k].rough_abs() }
 
   half = panel.half_width()
   size = panel.largest_amplitude()
-  noise = Lanes<n>.all(panel.amplitude_noise()) + frequencies.wave_error(panel.phase.noise) * size
+  noise = Row.all(panel.amplitude_noise()) + frequencies.wave_error(panel.phase.noise) * size
 
   // With more waves than the nodes can follow, a small tail would be luck.
   radians = frequencies.radians.abs() * panel.slope.largest * half
   truncation =
-    Lanes<n>.of(k => if radians.at[k] > F64(degree) { 4.0 * size } else { caution * tail.at[k] })
+    Row.of(k => if radians.at[k] > F64(degree) { 4.0 * size } else { caution * tail.at[k] })
 
-  reducible = Lanes<n>.of(k => {
+  reducible = Row.of(k => {
     is_settled = (radians.at[k] <= F64(degree)) & is_only_noise(tail.at[k], noise.at[k])
     if is_settled { 0.0 } else { truncation.at[k] }
   })
 
   Estimates {
-    value: sum * half,
+    value: (sums.integral + twice_middle) * half,
     error: (truncation + noise * 4.0) * half,
     reducible: reducible * half,
   }
 }
 
-simd fn far_sum_and_tail<n>(panel: Panel, frequencies: Frequencies<n>) -> (Complexes<n>, Lanes<n>) {
-  hint.no_inline()
-  phases = panel.phase.values
-  sum_and_tail<n>(panel, j => (frequencies.waves(phases[j]), frequencies.waves(phases[degree - j])))
+// What some of the nodes add to the integral from -1 to 1, and to each coefficient in the tail.
+data Sums { integral: Complexes, tail: [Complexes; tail_size] }
+
+Sums is vector
+
+// The nodes left of the middle are summed in two runs of this many, each with its mirror image.
+const run = middle / 2
+
+inline fn all_sums(panel: Panel, twice_middle: Complexes, waves: fn(Row) -> Complexes) -> Sums {
+  run_sums(panel, twice_middle, waves, (first, _) => Row.all(first))
+    + run_sums(panel, twice_middle, waves, (_, second) => Row.all(second))
 }
 
-// Returns the integral from -1 to 1, and the size of the integrand's tail. `waves` gives them at a
-// node and at its mirror image. The even coefficients only need the sum of each such pair, and the
-// odd ones its difference, which halves the work.
-inline fn sum_and_tail<n>(
+simd fn far_sums(panel: Panel, frequencies: Frequencies, twice_middle: Complexes) -> Sums {
+  all_sums(panel, twice_middle, phases => frequencies.waves(phases.at[0]))
+}
+
+// With only the lower half of the lanes in use, the upper half can do the second run. That gives
+// the same bits as `all_sums` in half the time.
+inline fn few_sums(panel: Panel, frequencies: Frequencies, twice_middle: Complexes) -> Sums {
+  doubled = frequencies.lower_half_twice()
+  var sums = run_sums(
+    panel,
+    twice_middle.shuffled(k => k % half_count),
+    phases => doubled.near_waves(phases),
+    (first, second) => Row.of(k => if k < half_count { first } else { second }),
+  )
+
+  sums.integral += sums.integral.shuffled(k => k ^ half_count)
+  for i in 0..tail_size { sums.tail[i] += sums.tail[i].shuffled(k => k ^ half_count) }
+  sums
+}
+
+// `spread` is given a number for each run, and fills the lanes with those that are being summed.
+// The even coefficients only need the sum of a node and its image, and the odd ones the difference.
+inline fn run_sums(
   panel: Panel,
-  waves: fn(Int) -> (Complexes<n>, Complexes<n>),
-) -> (Complexes<n>, Lanes<n>) {
-  // Only the first coefficient depends on the middle value, and it would add rounding to the rest.
-  twice_middle = integrand(panel, middle, waves(middle).0) * 2.0
-  var sum = Complexes<n>.zero(), coefficients = [Complexes<n>.zero(); tail_size]
-  for j in 0..middle {
-    (left_wave, right_wave) = waves(j)
-    (left, right) = (integrand(panel, j, left_wave), integrand(panel, degree - j, right_wave))
+  twice_middle: Complexes,
+  waves: fn(Row) -> Complexes,
+  spread: fn(F64, F64) -> Row,
+) -> Sums {
+  var sums = Sums { integral: Complexes.zero(), tail: [Complexes.zero(); tail_size] }
+  for j in 0..run {
+    left = sample(panel, waves, values => spread(values[j], values[j + run]))
+    right = sample(panel, waves, values => spread(values[degree - j], values[degree - j - run]))
     (even, odd) = (left + right - twice_middle, left - right)
-    sum.add_multiple(even, chebyshev.weights[j])
+    sums.integral.add_scaled(even, spread(weights[j], weights[j + run]))
     for k in 0..tail_size {
+      row = transform[tail_start + k]
       part = if (tail_start + k) % 2 == 0 { even } else { odd }
-      coefficients[k].add_multiple(part, chebyshev.transform[tail_start + k][j])
+      sums.tail[k].add_scaled(part, spread(row[j], row[j + run]))
     }
   }
 
-  var tail = coefficients[0].rough_abs()
-  for k in 1..tail_size { tail += coefficients[k].rough_abs() }
-  (sum + twice_middle, tail)
+  sums
 }
 
-inline fn integrand<n>(panel: Panel, node: Int, wave: Complexes<n>) -> Complexes<n> {
-  var product = wave * panel.real.values[node]
+// `pick` takes each lane's node from a function's samples.
+inline fn sample(panel: Panel, waves: fn(Row) -> Complexes, pick: fn(Values) -> Row) -> Complexes {
+  integrand(panel, waves(pick(panel.phase.values)), pick)
+}
+
+inline fn integrand(panel: Panel, wave: Complexes, pick: fn(Values) -> Row) -> Complexes {
+  var product = wave.scaled(pick(panel.real.values))
   if panel.is_complex() {
-    product.add_multiple(wave.times_i(), panel.imaginary.values[node])
+    product.add_scaled(wave.times_i(), pick(panel.imaginary.values))
   }
 
   product

@@ -2,16 +2,13 @@
 
 import ./batch { Batch, Plan }
 import ./complex { Complex }
+import ./lanes { lane_count }
 import ./integral { Integral }
 import ./mesh { Mesh, PanelId, whole_range }
 import ./options { Options }
 import ./problem { Problem }
 import ./rules { covers_exactly, isolates }
 import ./stationary { StationaryPoints }
-
-// The lanes in a batch. A short list of frequencies would leave most of a wide one idle.
-const narrow = 4
-const wide = 8
 
 // Returns an integral for each frequency.
 pub fn integrate_all<E>(
@@ -50,11 +47,7 @@ fn solve<E>(
   options: Options,
   halve: fn(edit Mesh, PanelId) -> PanelId fails E,
 ) fails E | Problem {
-  if integrals.size <= narrow {
-    solve_in_batches<narrow>(edit mesh, edit integrals, options, halve)
-  } else {
-    solve_in_batches<wide>(edit mesh, edit integrals, options, halve)
-  }
+  solve_in_batches(edit mesh, edit integrals, options, halve)
 
   // If a batch got stuck, this finds the first frequency that fails.
   for i in 0..integrals.size {
@@ -81,15 +74,15 @@ fn passes_over(integral: Integral, points: StationaryPoints) -> Bool {
 }
 
 // Stops at the first batch in which a frequency fails.
-fn solve_in_batches<n, E>(
+fn solve_in_batches<E>(
   edit mesh: Mesh,
   edit integrals: [Integral],
   options: Options,
   halve: fn(edit Mesh, PanelId) -> PanelId fails E,
 ) fails E {
-  var batch = Batch<n>.new()
-  for start in 0..integrals.size by n {
-    edit group = integrals[start..min(start + n, integrals.size)]
+  var batch = Batch.new()
+  for start in 0..integrals.size by lane_count {
+    edit group = integrals[start..min(start + lane_count, integrals.size)]
     if refine(edit batch, edit mesh, edit group, options, halve) != :finish { return }
   }
 }
@@ -100,15 +93,15 @@ fn solve_alone<E>(
   options: Options,
   halve: fn(edit Mesh, PanelId) -> PanelId fails E,
 ) fails E | Problem {
-  var batch = Batch<narrow>.new()
+  var batch = Batch.new()
   plan = refine(edit batch, edit mesh, edit only, options, halve)
   if plan == :overflow { fail Problem.overflow(only[0].frequency) }
   if plan == :out_of_pieces { fail batch.diagnosis(mesh) }
 }
 
 // Returns the last round's plan, and fills in the integrals if that was to finish.
-fn refine<n, E>(
-  edit batch: Batch<n>,
+fn refine<E>(
+  edit batch: Batch,
   edit mesh: Mesh,
   edit group: [Integral],
   options: Options,

@@ -7,7 +7,7 @@
 
 import ./chebyshev { Half, Values, degree, derivative, middle, tail_start, transform }
 import ./fixed
-import ./lanes { Complexes, Lanes, Mask, larger, mask_of }
+import ./lanes { Complexes, Mask, Row, has, lanes_where, larger }
 import ./probes { Probes, probe_count }
 
 // By this many terms, a direct solution would have been as quick.
@@ -62,8 +62,8 @@ pub inline fn Series.new(factors: Values, right: Values) -> Series {
 }
 
 // Works out the terms that `sum` will need, and returns the lanes in which it will fail.
-pub simd fn Series.extend<n>(edit self, inverse_radians: Lanes<n>) -> ignorable Mask {
-  var progress = Progress<n>.new()
+pub simd fn Series.extend(edit self, inverse_radians: Row) -> ignorable Mask {
+  var progress = Progress.new()
   for k in 0..most_terms {
     if k == @terms.size { @add_term() }
     progress.step(inverse_radians, @terms[k].residual)
@@ -92,8 +92,8 @@ inline fn Series.add_term(edit self) {
 }
 
 // Returns y's probes, and the lanes in which the series failed. It's none if terms are missing.
-pub inline fn Series.sum<n>(self, inverse_radians: Lanes<n>) -> (Probes<n>, Mask)? {
-  var progress = Progress<n>.new(), probes = [Complexes<n>.zero(); probe_count]
+pub inline fn Series.sum(self, inverse_radians: Row) -> (Probes, Mask)? {
+  var progress = Progress.new(), probes = [Complexes.zero(); probe_count]
   first = try @terms.first()
   progress.step(inverse_radians, first.residual)
 
@@ -112,27 +112,25 @@ pub inline fn Series.sum<n>(self, inverse_radians: Lanes<n>) -> (Probes<n>, Mask
   }
 
   // The largest term comes last, so that it's only rounded once.
-  for p in 0..probe_count { probes[p].im -= Lanes<n>.all(first.probes[p]) }
+  for p in 0..probe_count { probes[p].im -= Row.all(first.probes[p]) }
   (probes, progress.failed())
 }
 
 // A lane's power becomes zero once it has converged, so the terms that only its neighbors need
 // leave it as it is.
-data Progress<n> { power: Lanes<n>, peak: Lanes<n> }
+data Progress { power: Row, peak: Row }
 
-inline fn Progress.new<n>() -> Progress<n> {
-  Progress { power: Lanes<n>.all(1.0), peak: Lanes<n>.all(0.0) }
-}
+inline fn Progress.new() -> Progress { Progress { power: Row.all(1.0), peak: Row.all(0.0) } }
 
-inline fn Progress.step(edit self, inverse_radians: Lanes<n>, residual: F64) {
+inline fn Progress.step(edit self, inverse_radians: Row, residual: F64) {
   power = @power * inverse_radians
   size = power.abs() * residual
-  @power = Lanes<n>.of(k => if size.at[k] > F64.epsilon() { power.at[k] } else { 0.0 })
-  @peak = Lanes<n>.of(k => larger(@peak.at[k], size.at[k]))
+  @power = Row.of(k => if size.at[k] > F64.epsilon() { power.at[k] } else { 0.0 })
+  @peak = Row.of(k => larger(@peak.at[k], size.at[k]))
 }
 
-inline fn Progress.unfinished(self) -> Mask { mask_of<n>(k => @power.at[k] != 0.0) }
+inline fn Progress.unfinished(self) -> Mask { lanes_where(k => @power.at[k] != 0.0) }
 
 inline fn Progress.failed(self) -> Mask {
-  @unfinished() | mask_of<n>(k => @peak.at[k] > largest_term)
+  @unfinished() | lanes_where(k => @peak.at[k] > largest_term)
 }

@@ -4,8 +4,9 @@ import /tests/plain/elimination { plain_probes }
 const factors: Values = fixed.map(chebyshev.nodes, t => 2.0 / (3.0 + t))
 const right: Values = fixed.map(chebyshev.nodes, t => (2.0 * t).cos() * 2.0 / (3.0 + t))
 
-fn solve<n>(radians: [F64; n]) -> (Probes<n>, Mask) {
-  inverse = Lanes<n>.of(k => 1.0 / radians[k])
+// The lanes that are left over are idle.
+fn solve(radians: [F64]) -> (Probes, Mask) {
+  inverse = Row.of(k => if k < radians.size { 1.0 / radians[k] } else { 0.0 })
   var series = Series.new(factors, right)
   series.extend(inverse)
   series.sum(inverse) else panic("it was extended")
@@ -30,8 +31,8 @@ test "a lane with too few radians fails, and leaves its neighbor's bits as they'
 
 test "there's no sum until its terms have been worked out" {
   var series = Series.new(factors, right)
-  expect series.sum(Lanes { at: [1e-9] }) is none
-  series.extend(Lanes { at: [1e-9] })
-  expect series.sum(Lanes { at: [1e-9] }) is not none
-  expect series.sum(Lanes { at: [1e-2] }) is none
+  expect series.sum(Row.all(1e-9)) is none
+  series.extend(Row.all(1e-9))
+  expect series.sum(Row.all(1e-9)) is not none
+  expect series.sum(Row.all(1e-2)) is none
 }

@@ -3,11 +3,12 @@
 
 import math { pi }
 import ./fixed
-import ./lanes { Lanes }
+import ./lanes { Lanes, Mask }
 
 pub const degree = 24
 pub const node_count = degree + 1
 pub const middle = degree / 2
+pub const every_node: Mask = (1 << node_count) - 1
 
 // A number for each node from left to right, or a coefficient for each degree from 0 up.
 pub type Values = [F64; node_count]

@@ -4,7 +4,7 @@
 // that b is its first vector and A is zero below the first subdiagonal. That leaves the identity as
 // it is, and each frequency then takes n^2 / 2 steps, by Hyman's method.
 
-import ./chebyshev { Values, degree, derivative, node_count, tail_start, transform }
+import ./chebyshev { Values, degree, derivative, every_node, node_count, tail_start, transform }
 import ./fixed
 import ./lanes { Complexes, Lanes, Mask, Row, has, larger, smaller }
 import ./probes { Probes, probe_count }
@@ -51,7 +51,7 @@ pub simd fn Hessenberg.new(factors: Values, right: Values) -> Hessenberg {
 
   columns.reserve_exact(node_count)
   var latest = Column.of(i => if i < node_count { right[i] } else { 0.0 })
-  var rows = copy in_order, inverse_pivots = [0.0; node_count], open: Mask = (1 << node_count) - 1
+  var rows = copy in_order, inverse_pivots = [0.0; node_count], open = every_node
 
   // The compiler would unroll a `for`, into more code than the processor's cache holds.
   while open != 0 {

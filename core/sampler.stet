@@ -5,7 +5,7 @@
 // are irrational fractions of it, which stay clear of every node above it until the panels are so
 // narrow that rounding can bring two together. So only narrow panels need a memo.
 
-import ./chebyshev { Values, degree, middle, node_count }
+import ./chebyshev { Values, degree, every_node, middle, node_count }
 import ./complex { Complex }
 import ./lanes { Lanes, Mask, has, mask_of }
 import ./memo { Memo }
@@ -77,8 +77,6 @@ pub simd fn Sampler.sample<E>(
   check_finite(:slope, xs, Lanes { at: samples.slope })
   samples
 }
-
-const every_node: Mask = (1 << node_count) - 1
 
 // The node that's a quarter of the way along, which is the left half's middle.
 const quarter = degree / 3

@@ -1,6 +1,7 @@
 // Finds the points where the phase stands still, and keeps a list of them.
 
-import ./chebyshev { degree, node_count }
+import ./chebyshev { degree, every_node, node_count }
+import ./lanes { mask_of }
 import ./panel { Panel }
 
 // The points found so far, from left to right.
@@ -32,27 +33,31 @@ fn StationaryPoints.add(edit self, point: F64) {
 
 // Adds the points that a panel's samples give away. The slope may be zero at a node, change its
 // sign between two nodes, or dip to zero and come back.
-pub fn StationaryPoints.search<E>(edit self, panel: Panel, slope: fn(F64) -> F64 fails E) fails E {
+pub inline fn StationaryPoints.search<E>(edit self, panel: Panel, slope: fn(F64) -> F64 fails E)
+    fails E {
+  // Most panels' slopes stay too far from zero for any of those.
+  if panel.slope.clearance <= panel.slope_overshoot { @search_nodes(panel, slope) }
+}
+
+simd fn StationaryPoints.search_nodes<E>(edit self, panel: Panel, slope: fn(F64) -> F64 fails E)
+    fails E {
   xs = chebyshev.positions(panel.low, panel.high)
   slopes = panel.slope.values
-  for j in 0..node_count {
-    if slopes[j] == 0.0 { @add(xs[j]) }
-  }
+  negative = mask_of<node_count>(j => slopes[j] < 0.0)
+  positive = mask_of<node_count>(j => slopes[j] > 0.0)
+  lanes.visit(every_node & ~(negative | positive), j => @add(xs[j]))
 
-  for j in 0..degree {
-    if have_opposite_signs(slopes[j], slopes[j + 1]) and not @any_in(xs[j], xs[j + 1]) {
-      @add(crossing(xs[j], xs[j + 1], slope))
-    }
-  }
+  lanes.visit(negative & positive >> 1 | positive & negative >> 1, j => {
+    if not @any_in(xs[j], xs[j + 1]) { @add(crossing(xs[j], xs[j + 1], slope)) }
+  })
 
-  for j in 0..node_count {
+  lanes.visit(mask_of<node_count>(j => slopes[j].abs() <= panel.slope_overshoot), j => {
     (before, after) = (max(j - 1, 0), min(j + 1, degree))
-    is_dip = slopes[j].abs() <= panel.slope_overshoot
-      and is_no_closer_to_zero(slopes[before], slopes[j])
+    is_dip = is_no_closer_to_zero(slopes[before], slopes[j])
       and is_no_closer_to_zero(slopes[after], slopes[j])
 
     if is_dip and not @any_in(xs[before], xs[after]) { @search_dip(xs[before], xs[after], slope) }
-  }
+  })
 }
 
 // A dip counts as reaching zero if its bottom is this small beside its rim. An exact zero would be
@@ -74,28 +79,41 @@ fn StationaryPoints.search_dip<E>(edit self, low: F64, high: F64, slope: fn(F64)
   }
 }
 
-fn have_opposite_signs(a: F64, b: F64) -> Bool { a < 0.0 < b or b < 0.0 < a }
-
 fn is_no_closer_to_zero(a: F64, b: F64) -> Bool { 0.0 < b <= a or a <= b < 0.0 }
 
 // Both searches narrow their range by at least 1e-17 in this many steps. They'd otherwise take over
 // a thousand to close in on 0, where floats are dense.
 const search_steps = 100
 
-// Finds where a function changes its sign, by bisection.
-fn crossing<E>(low: F64, high: F64, f: fn(F64) -> F64 fails E) -> F64 fails E {
-  starts_negative = f(low) < 0.0
-  var left = low, right = high
-  for _ in 0..search_steps {
-    middle = left + chebyshev.half_width(left, right)
-    if not (left < middle < right) { break }
+// A simple zero is found in fewer secant steps than this. Any other is left to bisection.
+const secant_steps = 10
 
-    value = f(middle)
-    if value == 0.0 { return middle }
-    if (value < 0.0) == starts_negative { left = middle } else { right = middle }
+// Finds where a function changes its sign, by closing in on it from both sides.
+fn crossing<E>(low: F64, high: F64, f: fn(F64) -> F64 fails E) -> F64 fails E {
+  var left = Point { x: low, y: f(low) }, right = Point { x: high, y: f(high) }
+  var older = left, newer = right
+  for step in 0..secant_steps + search_steps {
+    middle = left.x + chebyshev.half_width(left.x, right.x)
+    if not (left.x < middle < right.x) { break }
+
+    x = if step < secant_steps { secant(older, newer, left.x, right.x) else middle } else { middle }
+    (older, newer) = (newer, Point { x, y: f(x) })
+    if newer.y == 0.0 { return x }
+    if (newer.y < 0.0) == (left.y < 0.0) { left = newer } else { right = newer }
   }
 
-  if f(left).abs() <= f(right).abs() { left } else { right }
+  if left.y.abs() <= right.y.abs() { left.x } else { right.x }
+}
+
+data Point { x: F64, y: F64 }
+
+// Returns where the line through two points is zero, if that's in a range. An end has been tried
+// already, so the float beside it is returned, which usually closes the range.
+fn secant(older: Point, newer: Point, low: F64, high: F64) -> F64? {
+  x = newer.x - (newer.x - older.x) * (newer.y / (newer.y - older.y))
+  if x == low { return low.nextafter(high) }
+  if x == high { return high.nextafter(low) }
+  if low < x < high { x } else { none }
 }
 
 // Finds the bottom of a dip, by dropping the higher third of the range at each step.

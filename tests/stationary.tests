@@ -96,3 +96,8 @@ test "a point that one frequency finds is respected by those that came before it
   expect solution.stationary_points.size == 2
   expect_isolated(levin.Solution { ..solution, integrals: solution.integrals[..2] })
 }
+
+test "a crossing that a secant closes in on too slowly is still found" {
+  expect_points(x => (x - 0.3).powi(6), x => 6.0 * (x - 0.3).powi(5), 0.0, 1.0, [0.3])
+  expect_points(x => (x - 0.3).abs(), x => if x < 0.3 { -1.0 } else { 1.0 }, 0.0, 1.0, [0.3])
+}

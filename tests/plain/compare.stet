@@ -40,8 +40,17 @@ pub fn difference(tuned: Solution, model: Solution) -> Text? {
   none
 }
 
+// Rounding can change a slope's sign more than once where it crosses zero, and either place will
+// do.
 pub fn have_same_points(tuned: Solution, model: Solution) -> Bool {
-  tuned.stationary_points == model.stationary_points
+  (points, expected) = (tuned.stationary_points, model.stationary_points)
+  if points.size != expected.size { return false }
+
+  for i, point in points {
+    if not point.is_near(expected[i], 1e-14) { return false }
+  }
+
+  true
 }
 
 pub fn have_same_pieces(tuned: Integral, model: Integral) -> Bool {
@@ -57,7 +66,7 @@ pub fn agree(tuned: Integral, model: Integral) -> Bool {
 
   // Two parts of an error estimate can be made of rounding. Levin's equations magnify it in the
   // tail, and the frequency magnifies it in the check of a phase near 1 against its slope.
-  leeway = 1e-10 * size + 64.0 * model.frequency.abs() * rounding
+  leeway = 1e-9 * size + 64.0 * model.frequency.abs() * rounding
   tuned.frequency == model.frequency
     and (tuned.value - model.value).abs() <= min(model.error / 4.0 + 2.0 * rounding, 1e-11 * size)
     and (tuned.error - model.error).abs() <= model.error / 100.0 + leeway

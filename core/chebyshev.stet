@@ -9,6 +9,7 @@ pub const degree = 24
 pub const node_count = degree + 1
 pub const middle = degree / 2
 pub const every_node: Mask = (1 << node_count) - 1
+pub const up_to_middle: Mask = (2 << middle) - 1
 
 // A number for each node from left to right, or a coefficient for each degree from 0 up.
 pub type Values = [F64; node_count]
@@ -34,7 +35,11 @@ pub const derivative: [Values; node_count] =
 // Returns the nodes for a range. Each is measured from the nearer end, so that rounding can't move
 // an end, or put a node outside.
 pub inline fn positions(low: F64, high: F64) -> Values {
-  Lanes<node_count>.of(j => position(low, high, j)).at
+  offsets = Lanes { at: from_nearer_end } * half_width(low, high)
+  (offsets + Lanes<node_count>.all(high)).blend(
+    up_to_middle,
+    offsets + Lanes<node_count>.all(low),
+  ).at
 }
 
 pub inline fn position(low: F64, high: F64, node: Int) -> F64 {

@@ -94,8 +94,11 @@ fn Mesh.add<E>(
     has_wide_parent = not @sampler.is_narrow(@panel(id).low, @panel(id).high)
   }
 
-  samples = @sampler.sample(low, high, whole, amplitude, phase, slope)
-  @entries.push(Entry { panel: Panel.new(low, high, samples), has_wide_parent })
+  @entries.push(Entry {
+    panel: @sampler.sample(low, high, whole, amplitude, phase, slope),
+    has_wide_parent,
+  })
+
   @stationary.search(@entries[@entries.size - 1].panel, x => finite_slope(x, slope(x)))
 }
 

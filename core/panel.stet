@@ -15,30 +15,25 @@ pub data Panel {
   slope_overshoot: F64,  // How far the slope may stray from its samples between two nodes.
 }
 
-// The three functions' values at a panel's nodes.
-pub data Samples {
-  real: Values = [0.0; node_count],
-  imaginary: Values = [0.0; node_count],
-  phase: Values = [0.0; node_count],
-  slope: Values = [0.0; node_count],
-}
-
-pub inline fn Samples.set_amplitude(edit self, node: Int, value: Complex) {
-  (@real[node], @imaginary[node]) = (value.re, value.im)
-}
-
-pub simd fn Panel.new(low: F64, high: F64, samples: Samples) -> Panel {
+pub inline fn Panel.new(
+  low: F64,
+  high: F64,
+  real: Values,
+  imaginary: Values,
+  phase: Values,
+  slope: Values,
+) -> Panel {
   // The positions were rounded, which matters on a narrow stretch that's far from zero.
   jitter = F64.epsilon() * larger(-low, high) / (high - low)
-  is_complex = mask_of<node_count>(j => samples.imaginary[j] != 0.0) != 0
+  is_complex = mask_of<node_count>(j => imaginary[j] != 0.0) != 0
   Panel {
     low,
     high,
-    real: Curve.new(samples.real, jitter),
-    imaginary: if is_complex { Curve.new(samples.imaginary, jitter) } else { zero_curve },
-    phase: Curve.new(samples.phase, jitter),
-    slope: Curve.new(samples.slope, jitter),
-    slope_overshoot: Mirrored.new(samples.slope).coefficients().overshoot(),
+    real: Curve.new(real, jitter),
+    imaginary: if is_complex { Curve.new(imaginary, jitter) } else { zero_curve },
+    phase: Curve.new(phase, jitter),
+    slope: Curve.new(slope, jitter),
+    slope_overshoot: Mirrored.new(slope).coefficients().overshoot(),
   }
 }
 

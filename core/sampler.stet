@@ -9,7 +9,7 @@ import ./chebyshev { Values, degree, every_node, middle, node_count }
 import ./complex { Complex }
 import ./lanes { Lanes, Mask, has, mask_of }
 import ./memo { Memo }
-import ./panel { Panel, Samples }
+import ./panel { Panel }
 import ./problem { Input, Problem }
 
 // A panel is narrow if it's under 2^-20 of the range's largest position. Until then, rounding moves
@@ -49,67 +49,103 @@ pub simd fn Sampler.sample<E>(
   amplitude: fn(F64) -> Complex fails E,
   phase: fn(F64) -> F64 fails E,
   slope: fn(F64) -> F64 fails E,
-) -> Samples fails E | Problem {
+) -> Panel fails E | Problem {
   xs = chebyshev.positions(low, high)
-  var samples = Samples {}
-  is_narrow = if whole is some(panel) {
-    @is_narrow(panel.low, panel.high)
-  } else {
-    @is_narrow(low, high)
+  (fresh, known) = match whole {
+    some(panel) if not @is_narrow(panel.low, panel.high) => inherit(xs, panel)
+    none if not @is_narrow(low, high) => (every_node, Amplitudes {})
+    else => (0, @sample_through_memo(xs, amplitude))
   }
 
-  if is_narrow {
-    @sample_through_memo(edit samples, xs, amplitude)
-  } else {
-    fresh = if whole is some(panel) { inherit(edit samples, xs, panel) } else { every_node }
-    @evaluations += fresh.count_ones()
-
-    // If the amplitude is pure, this becomes vector instructions.
-    for j in 0..node_count {
-      if has(fresh, j) { samples.set_amplitude(j, amplitude(xs[j])) }
+  // The last node is apart so that the rest fill whole vectors, if the amplitude is pure.
+  var real = Lanes<degree>.of(j => known.real[j])
+  var imaginary = Lanes<degree>.of(j => known.imaginary[j])
+  for j in 0..degree {
+    if has(fresh, j) {
+      value = amplitude(xs[j])
+      (real.at[j], imaginary.at[j]) = (value.re, value.im)
     }
   }
 
-  check_finite(:amplitude, xs, Lanes { at: samples.real } * 0.0 + Lanes { at: samples.imaginary })
-  for j in 0..node_count { samples.phase[j] = phase(xs[j]) }
-  check_finite(:phase, xs, Lanes { at: samples.phase })
-  for j in 0..node_count { samples.slope[j] = slope(xs[j]) }
-  check_finite(:slope, xs, Lanes { at: samples.slope })
-  samples
+  last = if has(fresh, degree) {
+    amplitude(xs[degree])
+  } else {
+    Complex { re: known.real[degree], im: known.imaginary[degree] }
+  }
+
+  @evaluations += fresh.count_ones()
+  check_finite(:amplitude, xs, real * 0.0 + imaginary, last.re * 0.0 + last.im)
+
+  phases = evaluate(:phase, xs, phase)
+  slopes = evaluate(:slope, xs, slope)
+  Panel.new(low, high, join(real, last.re), join(imaginary, last.im), phases, slopes)
 }
+
+inline fn evaluate<E>(input: Input, xs: Values, f: fn(F64) -> F64 fails E) -> Values
+    fails E | Problem {
+  var most = Lanes<degree>.all(0.0)
+  for j in 0..degree { most.at[j] = f(xs[j]) }
+  last = f(xs[degree])
+  check_finite(input, xs, most, last)
+  join(most, last)
+}
+
+inline fn join(most: Lanes<degree>, last: F64) -> Values {
+  var values = [0.0; node_count]
+  for j in 0..degree { values[j] = most.at[j] }
+  values[degree] = last
+  values
+}
+
+data Amplitudes { real: Values = [0.0; node_count], imaginary: Values = [0.0; node_count] }
 
 // The node that's a quarter of the way along, which is the left half's middle.
 const quarter = degree / 3
 
 // Copies the amplitudes that a half shares with its wide panel, and returns the other nodes.
-inline fn inherit(edit samples: Samples, xs: Values, whole: Panel) -> Mask {
+inline fn inherit(xs: Values, whole: Panel) -> (Mask, Amplitudes) {
   (first, center, last) = if xs[0] == whole.low {
     (0, quarter, middle)
   } else {
     (middle, degree - quarter, degree)
   }
 
-  samples.set_amplitude(0, whole.amplitude(first))
-  samples.set_amplitude(middle, whole.amplitude(center))
-  samples.set_amplitude(degree, whole.amplitude(last))
+  known = Amplitudes {
+    real: spread(whole.real.values[first], whole.real.values[center], whole.real.values[last]),
+    imaginary: spread(
+      whole.imaginary.values[first],
+      whole.imaginary.values[center],
+      whole.imaginary.values[last],
+    ),
+  }
 
   // Rounding can leave the middle a little off that node.
   is_shared = xs[middle] == chebyshev.position(whole.low, whole.high, center)
-  every_node & ~(1 | 1 << degree | u32(is_shared) << middle)
+  (every_node & ~(1 | 1 << degree | u32(is_shared) << middle), known)
+}
+
+inline fn spread(first: F64, center: F64, last: F64) -> Values {
+  join(Lanes<degree>.of(j => if j == 0 { first } else { center }), last)
 }
 
 fn Sampler.sample_through_memo<E>(
   edit self,
-  edit samples: Samples,
   xs: Values,
   amplitude: fn(F64) -> Complex fails E,
-) fails E {
+) -> Amplitudes fails E {
   known = @memo.size()
-  for j, x in xs { samples.set_amplitude(j, @memo.value_at(x, amplitude)) }
+  var amplitudes = Amplitudes {}
+  for j, x in xs {
+    value = @memo.value_at(x, amplitude)
+    (amplitudes.real[j], amplitudes.imaginary[j]) = (value.re, value.im)
+  }
+
   @evaluations += @memo.size() - known
+  amplitudes
 }
 
-inline fn check_finite(input: Input, xs: Values, values: Lanes<node_count>) {
-  faults = mask_of<node_count>(j => not values.at[j].is_finite())
+inline fn check_finite(input: Input, xs: Values, most: Lanes<degree>, last: F64) {
+  faults = mask_of<degree>(j => not most.at[j].is_finite())
   if faults != 0 { fail Problem.not_finite(input, xs[faults.trailing_zeros()]) }
+  if not last.is_finite() { fail Problem.not_finite(input, xs[degree]) }
 }

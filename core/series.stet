@@ -5,7 +5,7 @@
 // needed. With hundreds of radians a few of them reach the limit of an F64. With under twenty or so
 // the series diverges, and the equations have to be solved directly.
 
-import ./chebyshev { Half, Values, degree, derivative, middle, tail_start, transform }
+import ./chebyshev { Half, Values, degree, derivative, middle, tail_start, transform, up_to_middle }
 import ./fixed
 import ./lanes { Complexes, Mask, Row, has, lanes_where, larger }
 import ./probes { Probes, probe_count }
@@ -16,14 +16,16 @@ const most_terms = 40
 // Adding terms that are larger than this beside b would lose digits.
 const largest_term = 4.0
 
-// The nodes up to the middle, and their mirror images. The derivative turns an even function into
-// an odd one and back, so folding the nodes like this halves its work.
-data Folded { left: Half, right: Half }
+// The sum of each node up to the middle and its mirror image, and their difference. The derivative
+// turns an even function into an odd one and back, so folding the nodes like this halves its work.
+data Folded { sums: Half, differences: Half }
 
 inline fn fold(values: Values) -> Folded {
+  (left, right) = (Half.of(j => values[j]), Half.of(j => values[degree - j]))
+  zero = Half.all(0.0)
   Folded {
-    left: Half.of(j => if j <= middle { values[j] } else { 0.0 }),
-    right: Half.of(j => if j <= middle { values[degree - j] } else { 0.0 }),
+    sums: zero.blend(up_to_middle, left + right),
+    differences: zero.blend(up_to_middle, left - right),
   }
 }
 
@@ -74,20 +76,16 @@ pub simd fn Series.extend(edit self, inverse_radians: Row) -> ignorable Mask {
 }
 
 inline fn Series.add_term(edit self) {
-  (left, right) = (@next.left, @next.right)
-  even = lanes.multiply(from_sums, left + right)
-  odd = lanes.multiply(from_differences, left - right)
-  @next = Folded { left: @factors.left * (odd + even), right: @factors.right * (odd - even) }
+  Folded { sums, differences } = @next
+  (left, right) = ((sums.at[0] + differences.at[0]) / 2.0, (sums.at[0] - differences.at[0]) / 2.0)
+  even = lanes.multiply(from_sums, sums)
+  odd = lanes.multiply(from_differences, differences)
+  next_sums = @factors.sums.mul_add(odd, @factors.differences * even)
+  next_differences = @factors.sums.mul_add(even, @factors.differences * odd)
+  @next = Folded { sums: next_sums, differences: next_differences }
   @terms.push(Term {
-    probes: [
-      left.at[0],
-      right.at[0],
-      odd.at[spare],
-      even.at[spare],
-      odd.at[spare + 1],
-      even.at[spare + 1],
-    ],
-    residual: Half.of(j => larger(@next.left.at[j].abs(), @next.right.at[j].abs())).fold(larger),
+    probes: [left, right, odd.at[spare], even.at[spare], odd.at[spare + 1], even.at[spare + 1]],
+    residual: (next_sums.abs() + next_differences.abs()).fold(larger) / 2.0,
   })
 }
 

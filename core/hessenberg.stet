@@ -3,26 +3,44 @@
 // Plain elimination would take n^3 steps for each frequency. Here the basis is changed once, so
 // that b is its first vector and A is zero below the first subdiagonal. That leaves the identity as
 // it is, and each frequency then takes n^2 / 2 steps, by Hyman's method.
+//
+// A constant has no derivative, so the middle node's equation is subtracted from the rest, and the
+// unknowns are y's rises from its middle value. That leaves 24, which fill whole vectors.
 
-import ./chebyshev { Values, degree, derivative, every_node, node_count, tail_start, transform }
+import ./chebyshev { Values, degree, derivative, middle, tail_size, tail_start, transform }
 import ./fixed
-import ./lanes { Complexes, Lanes, Mask, Row, has, larger, smaller }
+import ./lanes { Complexes, Lanes, Mask, Row, has, larger }
 import ./probes { Probes, probe_count }
 
-// An entry for each node, and then one for each probe, which follows the change of basis for free.
-type Column = Lanes<32>
-type Node = u8 where it < node_count
+const size = degree
 
-const unreduced: [Column; node_count] = fixed.filled_by(j => {
-  Column.of(i => if i < node_count { derivative[j][i] } else { probe_weight(i - node_count, j) })
+type Vector = Lanes<size>
+type Index = u8 where it < size
+
+inline fn node(index: Int) -> Int {
+  if index < middle { index } else { index + 1 }
+}
+
+inline fn without_middle(values: Values) -> Vector { Vector.of(i => values[node(i)]) }
+
+// The probes go through the change of basis with the matrix. One more gives the derivative at the
+// middle, from which its own equation gives y there.
+data Column { entries: Vector, probes: Row }
+
+const middle_slope = probe_count
+
+const unreduced: [Column; size] = fixed.filled_by(j => Column {
+  entries: without_middle(derivative[node(j)]),
+  probes: Row.of(probe => probe_weight(probe, node(j))),
 })
 
-fn probe_weight(probe: Int, node: Int) -> F64 {
-  match probe {
-    0 => if node == 0 { 1.0 } else { 0.0 }
-    1 => if node == degree { 1.0 } else { 0.0 }
-    else => if probe < probe_count { transform[tail_start + probe - 2][node] } else { 0.0 }
+fn probe_weight(probe: Int, at: Int) -> F64 {
+  if probe < 2 {
+    return if at == probe * degree { 1.0 } else { 0.0 }
   }
+
+  if probe < 2 + tail_size { return transform[tail_start + probe - 2][at] }
+  if probe == middle_slope { derivative[at][middle] } else { 0.0 }
 }
 
 // A smaller pivot is raised to this, which changes A by far less than rounding did.
@@ -31,66 +49,69 @@ const least_pivot = 1e-18
 // Rows are never swapped. Row k of the reduced matrix is entry `rows[k]` of each column.
 pub type Hessenberg {
   columns: List<Column>,
-  rows: [Node; node_count],
-  inverse_pivots: Values,  // After the first, the pivots are the subdiagonal.
-  right: F64,              // The only entry that's left of b.
+  rows: [Index; size],
+  inverse_subdiagonal: [F64; size],  // By row, with 1 for the top one.
+  right: F64,                        // The only entry that's left of b.
+  middle_factor: F64,
+  middle_right: F64,
 }
-
-const in_order: [Node; node_count] = fixed.filled_by(k => Node(k))
 
 // The factors should be no larger than 1, and the right side no larger than 2.
 //
 // Each step uses its pivot to clear the rows that haven't had one from the latest column, starting
 // with b, and then does the inverse to the columns.
 pub simd fn Hessenberg.new(factors: Values, right: Values) -> Hessenberg {
-  row_factors = Column.of(i => if i < node_count { factors[i] } else { 1.0 })
-  var work = [Column.all(0.0); node_count], columns = List<Column>()
-  for j in 0..node_count {
-    for i in 0..32 { work[j].at[i] = unreduced[j].at[i] * row_factors.at[i] }
+  (middle_factor, middle_right) = (factors[middle], right[middle])
+  row_factors = without_middle(factors)
+  var work = [Vector.all(0.0); size], columns = List<Column>()
+  for j in 0..size {
+    shift = -middle_factor * unreduced[j].probes.at[middle_slope]
+    for i in 0..size {
+      work[j].at[i] = unreduced[j].entries.at[i].mul_add(row_factors.at[i], shift)
+    }
   }
 
-  columns.reserve_exact(node_count)
-  var latest = Column.of(i => if i < node_count { right[i] } else { 0.0 })
-  var rows = copy in_order, inverse_pivots = [0.0; node_count], open = every_node
+  columns.reserve_exact(size)
+  var latest = without_middle(right) - Vector.all(middle_right), open: Mask = (1 << size) - 1
+  var rows = [Index(0); size], inverse_subdiagonal = [1.0; size]
 
   // The compiler would unroll a `for`, into more code than the processor's cache holds.
   while open != 0 {
-    k = columns.size
     row = largest_row(latest, open)
-    inverse = if latest.at[row].abs() < least_pivot {
-      1.0 / least_pivot
-    } else {
-      1.0 / latest.at[row]
-    }
-
-    (rows[k], inverse_pivots[k]) = (row, inverse)
+    pivot = latest.at[row]
+    inverse = if pivot.abs() < least_pivot { 1.0 / least_pivot } else { 1.0 / pivot }
+    rows[columns.size] = row
+    if not columns.is_empty() { inverse_subdiagonal[columns.size] = inverse }
     open &= ~(u32(1) << row)
-    multipliers = Column.all(0.0).blend(open, latest) * inverse
+    multipliers = Vector.all(0.0).blend(open, latest) * inverse
 
-    var total = Column.of(i => work[row].at[i]), total_entry = work[row].at[row]
+    var total = Vector.of(i => work[row].at[i]), total_entry = work[row].at[row]
+    var probes = Row.of(p => unreduced[row].probes.at[p])
     lanes.visit(open, j => {
       (weight, entry) = (multipliers.at[j], work[j].at[row])
       total_entry = entry.mul_add(weight, total_entry)
-      for i in 0..32 { total.at[i] = work[j].at[i].mul_add(weight, total.at[i]) }
-      for i in 0..32 {
+      probes.add_multiple(unreduced[j].probes, weight)
+      for i in 0..size { total.at[i] = work[j].at[i].mul_add(weight, total.at[i]) }
+      for i in 0..size {
         work[j].at[i] = (-multipliers.at[i]).mul_add(entry, work[j].at[i])
       }
     })
 
-    latest = (-multipliers).mul_add(Column.all(total_entry), total)
-    columns.push(latest)
+    latest = (-multipliers).mul_add(Vector.all(total_entry), total)
+    columns.push(Column { entries: latest, probes })
   }
 
-  Hessenberg { columns, rows, inverse_pivots, right: right[rows[0]] }
+  rise = right[node(rows[0])] - middle_right
+  Hessenberg { columns, rows, inverse_subdiagonal, right: rise, middle_factor, middle_right }
 }
 
 // Each entry's last five bits are replaced by its row, so that the largest says where it was.
-inline fn largest_row(column: Column, open: Mask) -> Node {
-  keys = Column.of(i => {
+inline fn largest_row(column: Vector, open: Mask) -> Index {
+  keys = Vector.of(i => {
     if has(open, i) { F64.from_bits(column.at[i].abs().bits() & ~31 | u64(i)) } else { -1.0 }
   })
 
-  Node(keys.fold(larger).bits() & 31)
+  Index(keys.fold(larger).bits() & 31)
 }
 
 // Rows are worked on four at a time, so that their sums needn't wait for each other.
@@ -101,38 +122,43 @@ const block = 4
 // The last unknown is taken to be 1, and each row from the bottom up then gives the one before. The
 // top row, which alone has a right side, says what to scale them all by.
 pub simd fn Hessenberg.solve(self, radians: Row) -> Probes {
-  require @columns.size == node_count
+  require @columns.size == size
 
-  var z = [Complexes.zero(); node_count]
-  z[degree].re = Row.all(1.0)
-  for done in 0..degree / block {
-    bottom = degree - block * done
-    rows: [Node; block] = fixed.filled_by(r => @rows[bottom - r])
+  var z = [Complexes.zero(); size], unknown = Complexes { re: Row.all(1.0), im: Row.all(0.0) }
+  for done in 0..size / block {
+    bottom = size - 1 - block * done
+    rows: [Index; block] = fixed.filled_by(r => @rows[bottom - r])
     var sums = [Complexes.zero(); block]
-    for j in reverse bottom + 1..node_count {
-      for r in 0..block { sums[r].add_multiple(z[j], @columns[j].at[rows[r]]) }
+    for j in reverse bottom + 1..size {
+      for r in 0..block { sums[r].add_multiple(z[j], @columns[j].entries.at[rows[r]]) }
     }
 
-    var unknown = z[bottom]
     for step in 0..block {
       k = bottom - step
+      z[k] = unknown
       for r in 0..block {
-        if r >= step { sums[r].add_multiple(unknown, @columns[k].at[rows[r]]) }
+        if r >= step {
+          sums[r].add_multiple(unknown, @columns[k].entries.at[rows[r]])
+        }
       }
 
-      unknown = add_shift(sums[step], unknown, radians) * -@inverse_pivots[k]
-      z[k - 1] = unknown
+      unknown = add_shift(sums[step], unknown, radians) * -@inverse_subdiagonal[k]
     }
   }
 
-  var top = Complexes.zero(), probes = [Complexes.zero(); probe_count]
-  for j in reverse 0..node_count {
-    top.add_multiple(z[j], @columns[j].at[@rows[0]])
-    for p in 0..probe_count { probes[p].add_multiple(z[j], @columns[j].at[node_count + p]) }
+  var probes = [Complexes.zero(); probe_count], slope = Complexes.zero()
+  for j in reverse 0..size {
+    for p in 0..probe_count { probes[p].add_multiple(z[j], @columns[j].probes.at[p]) }
+    slope.add_multiple(z[j], @columns[j].probes.at[middle_slope])
   }
 
-  scale = divide(radians * @right, add_shift(top, z[0], radians))
+  inverse = divide(Row.all(-@right), unknown)
+  var center = (slope * inverse).times_i() * @middle_factor
+  center.im -= Row.all(@middle_right)
+
+  scale = inverse.scaled(radians)
   for p in 0..probe_count { probes[p] = probes[p] * scale }
+  for end in 0..2 { probes[end] += center }
   probes
 }
 

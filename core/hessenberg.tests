@@ -1,4 +1,5 @@
 import random
+import ./chebyshev { node_count }
 import /tests/plain/elimination { plain_probes }
 
 // With few radians, y can hold any amount of an imitation of the wave, which adds nothing to the

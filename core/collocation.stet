@@ -87,6 +87,11 @@ pub simd fn Collocation.prepare(edit self, panel: Panel, frequencies: Frequencie
   if edit @imaginary is some(equations) { equations.prepare(radians, wanted) }
 }
 
+pub fn Collocation.prepare_fully(edit self) {
+  @real.prepare_fully()
+  if edit @imaginary is some(equations) { equations.prepare_fully() }
+}
+
 // The wanted lanes have to be fast ones. It returns none if they haven't been prepared for.
 pub simd fn Collocation.estimate(
   self,

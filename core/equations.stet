@@ -37,6 +37,11 @@ pub inline fn Equations.prepare(edit self, radians: Row, wanted: Mask) {
   }
 }
 
+pub fn Equations.prepare_fully(edit self) {
+  @series.extend(Row.all(1.0 / @least_radians))
+  if @direct is none { @direct = Hessenberg.new(@factors, @right) }
+}
+
 // Returns the probes in the wanted lanes, or none if they haven't been prepared for.
 pub inline fn Equations.solve(self, radians: Row, wanted: Mask) -> Probes? {
   suited = wanted & @suits_series(radians)

@@ -133,6 +133,13 @@ pub simd fn Mesh.prepare(edit self, id: PanelId, frequencies: Frequencies, wante
   if edit entry.equations is some(equations) { equations.prepare(entry.panel, frequencies, fast) }
 }
 
+// Prepares every panel that has had the fast method for any frequency at all.
+pub fn Mesh.prepare_fully(edit self) {
+  for edit entry in @entries {
+    if edit entry.equations is some(equations) { equations.prepare_fully() }
+  }
+}
+
 // Chooses a method for each wanted lane, and applies it. Returns the estimates and the lanes that
 // got the fast method, or none if the panel hasn't been prepared for them.
 pub inline fn Mesh.estimate(

@@ -51,7 +51,7 @@ fn solve<E>(
 
   // If a batch got stuck, this finds the first frequency that fails.
   for i in 0..integrals.size {
-    if integrals[i].pieces.is_empty() {
+    if not is_solved(integrals[i]) {
       solve_alone(edit mesh, edit integrals[i..i + 1], options, halve)
     }
   }
@@ -73,19 +73,78 @@ fn passes_over(integral: Integral, points: StationaryPoints) -> Bool {
   integral.pieces.any(piece => piece.method == :levin and points.any_in(piece.low, piece.high))
 }
 
+// A shorter list isn't worth starting threads for.
+const least_for_threads = 2048
+
+// A long list is cut into about this many parts.
+const part_count = 128
+
 // Stops at the first batch in which a frequency fails.
+//
+// Only this thread may call the user's functions. So for a long list it first does one batch from
+// each part, which grows nearly all of the mesh. The other threads leave any batch that needs more.
 fn solve_in_batches<E>(
   edit mesh: Mesh,
   edit integrals: [Integral],
   options: Options,
   halve: fn(edit Mesh, PanelId) -> PanelId fails E,
 ) fails E {
+  if integrals.size >= least_for_threads {
+    part_size = integrals.size.ceil_div(part_count).round_up(lane_count)
+    if not solve_every(part_size, edit mesh, edit integrals, options, halve) { return }
+
+    mesh.prepare_fully()
+    solve_on_threads(part_size, mesh, edit integrals, options)
+  }
+
+  _ = solve_every(lane_count, edit mesh, edit integrals, options, halve)
+}
+
+// Solves the batches that start at each multiple of `step`, unless they've been done. It returns
+// false as soon as a frequency fails.
+fn solve_every<E>(
+  step: Int,
+  edit mesh: Mesh,
+  edit integrals: [Integral],
+  options: Options,
+  halve: fn(edit Mesh, PanelId) -> PanelId fails E,
+) -> Bool fails E {
+  require step > 0
+
   var batch = Batch.new()
-  for start in 0..integrals.size by lane_count {
+  for start in 0..integrals.size by step {
     edit group = integrals[start..min(start + lane_count, integrals.size)]
-    if refine(edit batch, edit mesh, edit group, options, halve) != :finish { return }
+    if is_solved(group[0]) { continue }
+    if refine(edit batch, edit mesh, edit group, options, halve) != :finish { return false }
+  }
+
+  true
+}
+
+fn solve_on_threads(part_size: Int, mesh: Mesh, edit integrals: [Integral], options: Options) {
+  require part_size > 0
+
+  integrals.parallel_chunks(part_size, (_, edit part) => {
+    var batch = Batch.new()
+    for start in 0..part.size by lane_count {
+      edit group = part[start..min(start + lane_count, part.size)]
+      if not is_solved(group[0]) { try_to_refine(edit batch, mesh, edit group, options) }
+    }
+  })
+}
+
+// Like `refine`, but it gives up if the mesh lacks anything.
+fn try_to_refine(edit batch: Batch, mesh: Mesh, edit group: [Integral], options: Options) {
+  batch.load(group)
+  var is_ready = batch.begin(mesh)
+  while is_ready {
+    plan = batch.plan(options)
+    if plan == :finish { batch.store(edit group) }
+    is_ready = plan == :split and batch.split(mesh)
   }
 }
+
+fn is_solved(integral: Integral) -> Bool { not integral.pieces.is_empty() }
 
 fn solve_alone<E>(
   edit mesh: Mesh,

@@ -92,3 +92,14 @@ test "no position is evaluated twice on the way down to a jump" (place: Place, h
 
   expect solution.evaluations == visited.size
 }
+
+// One batch from each part of a long list goes first, and the frequency of 1e9 isn't in any of
+// those.
+test "a long list gets the same answers, even where it needs panels that its sample didn't" {
+  var frequencies = List.filled_by(2051, i => F64(i) / 50.0)
+  frequencies[1001] = 1e9
+  integrals = chirp(frequencies).integrals
+  for i in [0, 9, 1000, 1001, 1500, 2050] {
+    expect integrals[i] == chirp([frequencies[i]]).integrals[0]
+  }
+}

@@ -11,9 +11,8 @@ import ./mesh { Mesh, PanelId, whole_range }
 import ./options { Options }
 import ./problem { Problem }
 
-// A panel that's a piece in some lanes, and may yet be split. Its estimates are zero in the others.
+// A panel that's a piece in some lanes, and may yet be split.
 data Draft {
-  estimates: Estimates,
   panel: PanelId,
   low: F64,
   high: F64,
@@ -27,6 +26,7 @@ pub type Batch {
   pub readonly frequencies: Frequencies,
   pub readonly used: Mask,
   drafts: List<Draft> = [],
+  estimates: List<Estimates> = [],  // Each draft's, with zeros in the lanes where it isn't a piece.
   order: List<Size> = [],  // The drafts that are still pieces, from left to right in every lane.
   next_order: List<Size> = [],
   total: Estimates = Estimates.zero(),
@@ -39,6 +39,7 @@ pub type Plan = finish | split | overflow | out_of_pieces
 pub fn Batch.new() -> Batch {
   var batch = Batch { frequencies: Frequencies.new(Row.all(0.0)), used: 0 }
   batch.drafts.reserve(32)
+  batch.estimates.reserve(32)
   batch.order.reserve(32)
   batch.next_order.reserve(32)
   batch
@@ -51,6 +52,7 @@ pub simd fn Batch.load(edit self, group: [Integral]) {
   @frequencies = Frequencies.new(Row.of(k => group[min(k, group.size - 1)].frequency))
   @used = (u32(1) << group.size) - 1
   @drafts.clear()
+  @estimates.clear()
   @next_order.clear()
 }
 
@@ -68,8 +70,8 @@ pub simd fn Batch.plan(edit self, options: Options) -> Plan {
   // If the pieces cancel, there's no use in chasing digits that adding them up would lose.
   var total = Estimates.zero(), rounding = Row.all(0.0)
   for i in @order {
-    total += @drafts[i].estimates
-    rounding.add_multiple(@drafts[i].estimates.value.rough_abs(), F64.epsilon())
+    total += @estimates[i]
+    rounding.add_multiple(@estimates[i].value.rough_abs(), F64.epsilon())
   }
 
   @total = total
@@ -84,7 +86,7 @@ pub simd fn Batch.plan(edit self, options: Options) -> Plan {
   var counts = @counts, growing: Mask = 0
   for i in @order {
     edit draft = @drafts[i]
-    excess = lanes_where(k => draft.estimates.reducible.at[k] > share.at[k])
+    excess = lanes_where(k => @estimates[i].reducible.at[k] > share.at[k])
     draft.splitting = if draft.has_room { excess & unfinished } else { 0 }
     counts = counts.blend(draft.splitting, counts + 1.0)
     growing |= draft.splitting
@@ -124,7 +126,7 @@ pub simd fn Batch.split(edit self, mesh: Mesh) -> Bool {
     if draft.pieces != 0 { @next_order.push(i) }
     if lanes == 0 { continue }
 
-    draft.estimates = draft.estimates.blend(lanes, Estimates.zero())
+    @estimates[i] = @estimates[i].blend(lanes, Estimates.zero())
     left = mesh.left_half(panel) else return false
     for half in left..=left + 1 {
       if not @add(mesh, half, lanes) { return false }
@@ -140,8 +142,8 @@ inline fn Batch.add(edit self, mesh: Mesh, id: PanelId, lanes: Mask) -> Bool {
   panel = mesh.panel(id)
   (low, high) = (panel.low, panel.high)
   @next_order.push(@drafts.size)
+  @estimates.push(estimates)
   @drafts.push(Draft {
-    estimates,
     panel: id,
     low,
     high,
@@ -173,8 +175,8 @@ inline fn Batch.integral(self, lane: Int) -> Integral {
       low: draft.low,
       high: draft.high,
       method: if has(draft.levin, lane) { :levin } else { :quadrature },
-      value: draft.estimates.value.get(lane),
-      error: draft.estimates.error.at[lane],
+      value: @estimates[i].value.get(lane),
+      error: @estimates[i].error.at[lane],
     })
   }
 
@@ -185,7 +187,7 @@ inline fn Batch.integral(self, lane: Int) -> Integral {
 // Says why a lone frequency ran out of pieces. A wrong slope does that by making every fast piece
 // doubtful.
 pub fn Batch.diagnosis(self, mesh: Mesh) -> Problem {
-  if @order.max_by(i => @drafts[i].estimates.reducible.at[0]) is some(i) {
+  if @order.max_by(i => @estimates[i].reducible.at[0]) is some(i) {
     worst = mesh.panel(@drafts[i].panel)
     if worst.inconsistency() is not none { return :wrong_slope(worst.low, worst.high) }
   }

@@ -7,7 +7,7 @@
 
 import ./chebyshev { Half, Values, degree, derivative, middle, tail_start, transform, up_to_middle }
 import ./fixed
-import ./lanes { Complexes, Mask, Row, has, lanes_where, larger }
+import ./lanes { Complexes, Mask, Row, has, lane_count, lanes_where, larger }
 import ./probes { Probes, probe_count }
 
 // By this many terms, a direct solution would have been as quick.
@@ -69,7 +69,7 @@ pub simd fn Series.extend(edit self, inverse_radians: Row) -> ignorable Mask {
   for k in 0..most_terms {
     if k == @terms.size { @add_term() }
     progress.step(inverse_radians, @terms[k].residual)
-    if progress.unfinished() == 0 { break }
+    if progress.unfinished == 0 { break }
   }
 
   progress.failed()
@@ -97,14 +97,17 @@ pub inline fn Series.sum(self, inverse_radians: Row) -> (Probes, Mask)? {
 
   // The terms go to the real and the imaginary part by turns, and every other one changes the sign.
   var k = 1
-  while progress.unfinished() != 0 and k < most_terms {
+  while progress.unfinished != 0 and k < most_terms {
     odd = try @terms.get(k)
-    for p in 0..probe_count { probes[p].re.add_multiple(progress.power, odd.probes[p]) }
+    for p in 0..probe_count { probes[p].re.add_multiple(progress.weights(), odd.probes[p]) }
     progress.step(inverse_radians, odd.residual)
-    if progress.unfinished() == 0 or k + 1 == most_terms { break }
+    if progress.unfinished == 0 or k + 1 == most_terms { break }
 
     even = try @terms.get(k + 1)
-    for p in 0..probe_count { probes[p].im.add_multiple(progress.power, even.probes[p]) }
+    for p in 0..probe_count {
+      probes[p].im.add_multiple(progress.weights(), even.probes[p])
+    }
+
     progress.step(-inverse_radians, even.residual)
     k += 2
   }
@@ -114,21 +117,24 @@ pub inline fn Series.sum(self, inverse_radians: Row) -> (Probes, Mask)? {
   (probes, progress.failed())
 }
 
-// A lane's power becomes zero once it has converged, so the terms that only its neighbors need
-// leave it as it is.
-data Progress { power: Row, peak: Row }
+// A lane drops out once it has converged, so the terms that only its neighbors need leave it as it
+// is.
+data Progress { power: Row, peak: Row, unfinished: Mask }
 
-inline fn Progress.new() -> Progress { Progress { power: Row.all(1.0), peak: Row.all(0.0) } }
-
-inline fn Progress.step(edit self, inverse_radians: Row, residual: F64) {
-  power = @power * inverse_radians
-  size = power.abs() * residual
-  @power = Row.of(k => if size.at[k] > F64.epsilon() { power.at[k] } else { 0.0 })
-  @peak = Row.of(k => larger(@peak.at[k], size.at[k]))
+inline fn Progress.new() -> Progress {
+  Progress { power: Row.all(1.0), peak: Row.all(0.0), unfinished: (1 << lane_count) - 1 }
 }
 
-inline fn Progress.unfinished(self) -> Mask { lanes_where(k => @power.at[k] != 0.0) }
+// Returns what the next term is multiplied by.
+inline fn Progress.weights(self) -> Row { Row.all(0.0).blend(@unfinished, @power) }
+
+inline fn Progress.step(edit self, inverse_radians: Row, residual: F64) {
+  @power = @power * inverse_radians
+  size = @power.abs() * residual
+  @unfinished &= lanes_where(k => size.at[k] > F64.epsilon())
+  @peak = @peak.blend(@unfinished, Row.of(k => larger(@peak.at[k], size.at[k])))
+}
 
 inline fn Progress.failed(self) -> Mask {
-  @unfinished() | lanes_where(k => @peak.at[k] > largest_term)
+  @unfinished | lanes_where(k => @peak.at[k] > largest_term)
 }

@@ -64,7 +64,11 @@ pub type Mirrored { sums: Half, differences: Half, center: F64 }
 // add rounding to all the others.
 pub inline fn Mirrored.new(values: Values) -> Mirrored {
   center = values[middle]
-  (left, right) = (Half.of(j => values[j] - center), Half.of(j => values[degree - j] - center))
+
+  // Reversing these, and not the values, avoids a slow load from two stores that were just made.
+  changes = Lanes<degree>.of(j => values[j] - center)
+  left = Half.of(j => changes.at[j])
+  right = Half.of(j => if j == 0 { values[degree] - center } else { changes.at[degree - j] })
   Mirrored { sums: left + right, differences: left - right, center }
 }
 

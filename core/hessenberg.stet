@@ -9,7 +9,7 @@
 
 import ./chebyshev { Values, degree, derivative, middle, tail_size, tail_start, transform }
 import ./fixed
-import ./lanes { Complexes, Lanes, Mask, Row, has, larger }
+import ./lanes { Complexes, Lanes, Mask, Row, has, lane_count, larger }
 import ./probes { Probes, probe_count }
 
 const size = degree
@@ -87,10 +87,15 @@ pub simd fn Hessenberg.new(factors: Values, right: Values) -> Hessenberg {
 
     var total = Vector.of(i => work[row].at[i]), total_entry = work[row].at[row]
     var probes = Row.of(p => unreduced[row].probes.at[p])
+
+    // Whole-row operations here would also copy each total to memory.
     lanes.visit(open, j => {
       (weight, entry) = (multipliers.at[j], work[j].at[row])
       total_entry = entry.mul_add(weight, total_entry)
-      probes.add_multiple(unreduced[j].probes, weight)
+      for p in 0..lane_count {
+        probes.at[p] = unreduced[j].probes.at[p].mul_add(weight, probes.at[p])
+      }
+
       for i in 0..size { total.at[i] = work[j].at[i].mul_add(weight, total.at[i]) }
       for i in 0..size {
         work[j].at[i] = (-multipliers.at[i]).mul_add(entry, work[j].at[i])
@@ -98,7 +103,7 @@ pub simd fn Hessenberg.new(factors: Values, right: Values) -> Hessenberg {
     })
 
     latest = (-multipliers).mul_add(Vector.all(total_entry), total)
-    columns.push(Column { entries: latest, probes })
+    columns.push(Column { entries: latest, probes: Row.of(p => probes.at[p]) })
   }
 
   rise = right[node(rows[0])] - middle_right

@@ -7,7 +7,7 @@
 
 import ./chebyshev { Values, degree, every_node, middle, node_count }
 import ./complex { Complex }
-import ./lanes { Lanes, Mask, has, mask_of }
+import ./lanes { Complexes, Lanes, Mask, Row, has, lane_count, mask_of }
 import ./memo { Memo }
 import ./panel { Panel }
 import ./problem { Input, Problem }
@@ -58,15 +58,24 @@ pub simd fn Sampler.sample<E>(
   }
 
   // The last node is apart so that the rest fill whole vectors, if the amplitude is pure.
-  var real = Lanes<degree>.of(j => known.real[j])
-  var imaginary = Lanes<degree>.of(j => known.imaginary[j])
-  for j in 0..degree {
-    if has(fresh, j) {
-      value = amplitude(xs[j])
-      (real.at[j], imaginary.at[j]) = (value.re, value.im)
+  var values = [Complexes.zero(); degree / lane_count]
+  for row in 0..degree / lane_count {
+    first = lane_count * row
+    values[row] = Complexes {
+      re: Row.of(k => known.real[first + k]),
+      im: Row.of(k => known.imaginary[first + k]),
+    }
+
+    for k in 0..lane_count {
+      if has(fresh, first + k) {
+        value = amplitude(xs[first + k])
+        (values[row].re.at[k], values[row].im.at[k]) = (value.re, value.im)
+      }
     }
   }
 
+  real = Lanes<degree>.of(j => values[j / lane_count].re.at[j % lane_count])
+  imaginary = Lanes<degree>.of(j => values[j / lane_count].im.at[j % lane_count])
   last = if has(fresh, degree) {
     amplitude(xs[degree])
   } else {

@@ -6,6 +6,7 @@ import ./lanes { lane_count }
 import ./integral { Integral }
 import ./mesh { Mesh, PanelId, whole_range }
 import ./options { Options }
+import ./ordering
 import ./problem { Problem }
 import ./rules { covers_exactly, isolates }
 import ./stationary { StationaryPoints }
@@ -47,7 +48,9 @@ fn solve<E>(
   options: Options,
   halve: fn(edit Mesh, PanelId) -> PanelId fails E,
 ) fails E | Problem {
-  solve_in_batches(edit mesh, edit integrals, options, halve)
+  ordering.with_neighbors_alike(edit integrals, (edit sorted) => {
+    solve_in_batches(edit mesh, edit sorted, options, halve)
+  })
 
   // If a batch got stuck, this finds the first frequency that fails.
   for i in 0..integrals.size {

@@ -35,8 +35,8 @@ fn StationaryPoints.add(edit self, point: F64) {
 // sign between two nodes, or dip to zero and come back.
 pub inline fn StationaryPoints.search<E>(edit self, panel: Panel, slope: fn(F64) -> F64 fails E)
     fails E {
-  // Most panels' slopes stay too far from zero for any of those.
-  if panel.slope.clearance <= panel.slope_overshoot { @search_nodes(panel, slope) }
+  // Most panels' slopes stay too far from zero for any of those. A huge one's overshoot can be NaN.
+  if not (panel.slope.clearance > panel.slope_overshoot) { @search_nodes(panel, slope) }
 }
 
 simd fn StationaryPoints.search_nodes<E>(edit self, panel: Panel, slope: fn(F64) -> F64 fails E)

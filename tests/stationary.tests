@@ -101,3 +101,8 @@ test "a crossing that a secant closes in on too slowly is still found" {
   expect_points(x => (x - 0.3).powi(6), x => 6.0 * (x - 0.3).powi(5), 0.0, 1.0, [0.3])
   expect_points(x => (x - 0.3).abs(), x => if x < 0.3 { -1.0 } else { 1.0 }, 0.0, 1.0, [0.3])
 }
+
+test "a point is found where the slope is so large that its series overflows" {
+  solution = levin.integrate(_ => 0.0, x => 4.7e307 * x * x, x => 9.4e307 * x, -1.0, 1.48, [1e-307])
+  expect solution.stationary_points.size == 1 and solution.stationary_points[0].abs() < 1e-14
+}

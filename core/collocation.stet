@@ -13,7 +13,7 @@ import ./curve { is_only_noise }
 import ./equations { Equations }
 import ./estimate { Estimates }
 import ./frequencies { Frequencies }
-import ./lanes { Lanes, Mask, Row, lanes_where, larger }
+import ./lanes { Lanes, Mask, Row, lanes_where }
 import ./panel { Panel }
 import ./probes { probe_count }
 

@@ -5,12 +5,12 @@ import ./collocation { Collocation, fast_lanes }
 import ./complex { Complex }
 import ./estimate { Estimates }
 import ./frequencies { Frequencies }
-import ./lanes { Mask, has }
+import ./lanes { Mask }
 import ./noise
 import ./panel { Panel }
 import ./problem { Problem }
-import ./sampler { Sampler }
 import ./quadrature
+import ./sampler { Sampler }
 import ./stationary { StationaryPoints }
 
 pub type PanelId = Size

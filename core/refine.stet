@@ -2,8 +2,8 @@
 
 import ./batch { Batch, Plan }
 import ./complex { Complex }
-import ./lanes { lane_count }
 import ./integral { Integral }
+import ./lanes { lane_count }
 import ./mesh { Mesh, PanelId, whole_range }
 import ./options { Options }
 import ./ordering

@@ -12,8 +12,9 @@ import ./memo { Memo }
 import ./panel { Panel }
 import ./problem { Input, Problem }
 
-// A panel is narrow if it's under 2^-20 of the range's largest position. Until then, rounding moves
-// a node by less than 1e-7 of its panel, and a test shows that the nodes are further apart.
+// A panel is narrow if half of it is under 2^-20 of the range's largest position. In the halves of
+// any other, rounding moves a node by under 1e-7 of the width, and a test shows that they're
+// further than that from the nodes above.
 const wide_bits = 20
 
 pub type Sampler {
@@ -57,37 +58,44 @@ pub simd fn Sampler.sample<E>(
     else => (0, @sample_through_memo(xs, amplitude))
   }
 
-  // The last node is apart so that the rest fill whole vectors, if the amplitude is pure.
-  var values = [Complexes.zero(); degree / lane_count]
-  for row in 0..degree / lane_count {
-    first = lane_count * row
-    values[row] = Complexes {
-      re: Row.of(k => known.real[first + k]),
-      im: Row.of(k => known.imaginary[first + k]),
-    }
-
-    for k in 0..lane_count {
-      if has(fresh, first + k) {
-        value = amplitude(xs[first + k])
-        (values[row].re.at[k], values[row].im.at[k]) = (value.re, value.im)
-      }
-    }
-  }
-
-  real = Lanes<degree>.of(j => values[j / lane_count].re.at[j % lane_count])
-  imaginary = Lanes<degree>.of(j => values[j / lane_count].im.at[j % lane_count])
-  last = if has(fresh, degree) {
-    amplitude(xs[degree])
-  } else {
-    Complex { re: known.real[degree], im: known.imaginary[degree] }
-  }
-
+  // The last node is apart so that the rest fill whole vectors, if the functions are pure.
+  (real, imaginary) = fill_in(known, fresh, xs, amplitude)
+  last = if has(fresh, degree) { amplitude(xs[degree]) } else { known.get(degree) }
   @evaluations += fresh.count_ones()
+
+  // Zero times an infinity or a NaN is a NaN, so this checks both parts.
   check_finite(:amplitude, xs, real * 0.0 + imaginary, last.re * 0.0 + last.im)
 
   phases = evaluate(:phase, xs, phase)
   slopes = evaluate(:slope, xs, slope)
   Panel.new(low, high, join(real, last.re), join(imaginary, last.im), phases, slopes)
+}
+
+// Returns the amplitude's two parts at all but the last node, and only evaluates the fresh ones. It
+// goes a row at a time, since one loop over them all gets narrower vectors.
+inline fn fill_in<E>(
+  known: Amplitudes,
+  fresh: Mask,
+  xs: Values,
+  amplitude: fn(F64) -> Complex fails E,
+) -> (Lanes<degree>, Lanes<degree>) fails E {
+  var rows = [Complexes.zero(); degree / lane_count]
+  for row in 0..degree / lane_count {
+    first = lane_count * row
+    rows[row].re = Row.of(k => known.real[first + k])
+    rows[row].im = Row.of(k => known.imaginary[first + k])
+    for k in 0..lane_count {
+      if has(fresh, first + k) {
+        value = amplitude(xs[first + k])
+        (rows[row].re.at[k], rows[row].im.at[k]) = (value.re, value.im)
+      }
+    }
+  }
+
+  (
+    Lanes<degree>.of(j => rows[j / lane_count].re.at[j % lane_count]),
+    Lanes<degree>.of(j => rows[j / lane_count].im.at[j % lane_count]),
+  )
 }
 
 inline fn evaluate<E>(input: Input, xs: Values, f: fn(F64) -> F64 fails E) -> Values
@@ -107,6 +115,10 @@ inline fn join(most: Lanes<degree>, last: F64) -> Values {
 }
 
 data Amplitudes { real: Values = [0.0; node_count], imaginary: Values = [0.0; node_count] }
+
+inline fn Amplitudes.get(self, node: Int) -> Complex {
+  Complex { re: @real[node], im: @imaginary[node] }
+}
 
 // The node that's a quarter of the way along, which is the left half's middle.
 const quarter = degree / 3

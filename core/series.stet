@@ -7,7 +7,7 @@
 
 import ./chebyshev { Half, Values, degree, derivative, middle, tail_start, transform, up_to_middle }
 import ./fixed
-import ./lanes { Complexes, Mask, Row, has, lane_count, lanes_where, larger }
+import ./lanes { Complexes, Mask, Row, lane_count, lanes_where, larger }
 import ./probes { Probes, probe_count }
 
 // By this many terms, a direct solution would have been as quick.
@@ -39,16 +39,16 @@ const spare = middle + 1
 
 fn folded_column(j: Int, sign: F64, first_coefficient: Int) -> Half {
   share = if j == middle { 0.5 } else { 1.0 }  // That node is its own image.
-  Half.of(
-    i => share
-      * (if i < spare {
-        (derivative[j][i] + sign * derivative[degree - j][i]) / 2.0
-      } else if i < spare + 2 {
-        transform[first_coefficient + 2 * (i - spare)][j]
-      } else {
-        0.0
-      })
-  )
+  var column = Half.all(0.0)
+  for i in 0..spare {
+    column.at[i] = (derivative[j][i] + sign * derivative[degree - j][i]) / 2.0
+  }
+
+  for k in 0..2 {
+    column.at[spare + k] = transform[first_coefficient + 2 * k][j]
+  }
+
+  column * share
 }
 
 // One vector's probes, and the size of the next, which is what stopping here leaves unsolved.
@@ -117,8 +117,7 @@ pub inline fn Series.sum(self, inverse_radians: Row) -> (Probes, Mask)? {
   (probes, progress.failed())
 }
 
-// A lane drops out once it has converged, so the terms that only its neighbors need leave it as it
-// is.
+// A lane drops out once it has converged, so the terms that its neighbors need don't change it.
 data Progress { power: Row, peak: Row, unfinished: Mask }
 
 inline fn Progress.new() -> Progress {

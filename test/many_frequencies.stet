@@ -12,16 +12,28 @@ fn exact(frequency: F64) -> Complex {
   Complex { re: angle.cos(), im: angle.sin() } * (pi / frequency.hypot(1.0)).sqrt()
 }
 
+fn solve(frequencies: [F64]) -> levin.Solution {
+  levin.integrate(x => (-x * x).exp(), x => x * x, x => 2.0 * x, -6.0, 8.0, frequencies)
+}
+
 fn main() -> u8 {
   frequencies = List.filled_by(frequency_count, i => tau * F64(i))
   start = Clock.monotonic()
-  solution = levin.integrate(x => (-x * x).exp(), x => x * x, x => 2.0 * x, -6.0, 8.0, frequencies)
+  solution = solve(frequencies)
   Console.print("{solution.evaluations} evaluations in {Clock.monotonic() - start}")
 
   for integral in solution.integrals {
     miss = (integral.value - exact(integral.frequency)).abs()
     if not (miss <= integral.error <= 2e-10 * integral.value.abs()) {
       Log.line("at {integral.frequency}, missed by {miss}, with an estimate of {integral.error}")
+      return 1
+    }
+  }
+
+  // Whichever thread and lane a frequency had, it gets the same bits alone.
+  for i in 0..frequency_count by 97 {
+    if solution.integrals[i] != solve([frequencies[i]]).integrals[0] {
+      Log.line("at {frequencies[i]}, the answer depends on the other frequencies")
       return 1
     }
   }

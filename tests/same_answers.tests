@@ -1,9 +1,10 @@
 // The package gives the plain version's answers, apart from rounding. test/same_answers.stet tries
 // larger jobs and random ones.
 
-import levin { Complex }
+import levin { Complex, Options, Problem, Solution }
 import math { tau }
 import ./plain/compare { difference, solve_both }
+import ./plain/plain
 
 test "a sweep past two stationary points" {
   (tuned, model) = solve_both(
@@ -56,4 +57,53 @@ test "a complex amplitude with a corner, backward, at frequencies in no order" {
   )
 
   expect difference(tuned, model) is none
+}
+
+// The estimate that comes with too many pieces can differ by rounding, so it's left out.
+fn outcome(call: fn() -> Solution fails Problem) -> Text {
+  _ = call() catch problem {
+    if problem is :too_many_pieces(integral) {
+      return "{integral.pieces.size} pieces at {integral.frequency}"
+    }
+
+    return "{problem}"
+  }
+
+  "solved"
+}
+
+type Exponent = Int where 0 <= it <= 9
+type FewPieces = Int where 1 <= it <= 30
+
+test "a call fails just as the plain version does" (
+  exponents: [Exponent; 10],
+  max_pieces: FewPieces,
+  is_slope_wrong: Bool,
+) {
+  frequencies = exponents.map(n => if n == 9 { 1e308 } else { (7.0).powi(n) })
+  rate = if is_slope_wrong { 2.1 } else { 2.0 }
+  options = Options { relative_tolerance: 1e-6, max_pieces }
+  tuned = outcome(
+    () => levin.integrate_complex(
+      x => Complex { re: x.cos() },
+      x => x * x,
+      x => rate * x,
+      -1.0,
+      2.0,
+      frequencies,
+      options,
+    )
+  )
+  model = outcome(
+    () => plain.integrate_complex(
+      x => Complex { re: x.cos() },
+      x => x * x,
+      x => rate * x,
+      -1.0,
+      2.0,
+      frequencies,
+      options,
+    )
+  )
+  expect tuned == model
 }

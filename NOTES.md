@@ -3,6 +3,7 @@
 ## Open questions about the spec
 - **What happens when the tolerance can't be met?** The spec doesn't say. If rounding is the cause, no more work would help, so the call returns, with an error estimate that includes the rounding. If any frequency runs out of pieces, the whole call fails.
 - **May the amplitude be complex?** The spec only says that the values are. Both kinds are accepted. The phase and the frequencies are real.
+- **Must the pieces stay the same from one version to the next?** The tuning was to keep every answer, which I took to mean up to rounding. Values can differ in their last digits, and at tolerances under 1e-9 a piece is sometimes halved in one version and not in the other.
 
 ## Rules that must always hold
 1. The pieces cover my range exactly, with no gaps or overlaps.
@@ -17,6 +18,7 @@
 - Frequencies are in radians for each unit of phase. They may be zero, negative, repeated and in any order.
 - No function is called outside the range. The phase and the slope may be called many times at one position. 0 and -0 are one position.
 - A frequency's answer doesn't depend on the others in the list, unless one of them reveals a stationary point that it had missed.
+- If several frequencies would overflow or run out of pieces, the failure is the first one's. Frequencies aren't worked on in order, so if one of the functions also fails or isn't finite somewhere, that may be reported instead. A function may be called at a few more positions after it has returned a NaN.
 - A stationary point is where the slope is zero, changes sign (even by a jump), or dips to 1e-12 of its size at the samples on either side. Where the slope is zero along a stretch, each sample there is listed as a point.
 - Roughness in a function that's below 1e-9 of its size, and that halving a piece doesn't reduce, is taken for rounding. So is a real ripple that's as faint as that, and finer than the samples.
 - A pole in the amplitude that no sample lands on gives a large error estimate, and not a failure.

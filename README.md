@@ -62,20 +62,34 @@ A call can fail with a `levin.Problem`, or with a failure of one of your own fun
 - **Look at `error`.** It allows for rounding, so it's above your tolerance when rounding allows no better. A phase near 1 is uncertain by 1e-16, which at a frequency of 1e9 turns the wave by 1e-7. The estimate is cautious, often by a factor of 100 or more.
 - **Your functions are only sampled.** A spike that falls between all the samples is missed. If you know of one, integrate up to it and on from it.
 - **The slope has to be the true derivative.** At high frequencies, a finite difference isn't close enough.
-- **Cost.** Without a stationary point, a higher frequency takes no more work once the waves are fast. With one, the work grows with the logarithm of the frequency: the example's integrand takes about 700 evaluations at 1e4, 1,100 at 1e6 and 1,600 at 1e12, each in under a millisecond. Frequencies share their samples and most of the linear algebra, so 100,000 of them took 3,237 evaluations, 4 seconds and 150 MB.
+- **Cost.** Without a stationary point, a higher frequency takes no more work once the waves are fast. With one, the work grows with the logarithm of the frequency: the example's integrand takes about 700 evaluations at 1e4, 1,100 at 1e6 and 1,600 at 1e12, each in under a millisecond. Frequencies share their samples and most of the linear algebra, so 100,000 of them took 3,237 evaluations, 0.07 seconds on four cores, and 140 MB. Nearly all of that memory is the pieces that are returned.
+- **Threads.** A list of 2,048 frequencies or more is shared among the cores. Your functions are only called on your own thread, and the answers are the same on any number of cores.
+
+## Speed
+
+Eight frequencies are worked on side by side, in vector instructions. Levin's equations are solved by a short series where a piece has many waves, and directly where it has few. Build the benchmark with `stet build bench/main.stet -o tmp/bench`, and run `tmp/bench JOB`. These are the best times on four cores with AVX-512.
+
+| Job | | Time | Memory |
+|-|-|-|-|
+| `sweep` | 50,000 frequencies, with two stationary points | 42 ms | 95 MB |
+| `spectrum` | 100,000 frequencies, with a straight phase | 9 ms | 28 MB |
+| `diffraction` | 10,000 calls of three frequencies each | 135 ms | 2 MB |
 
 ## What's proved
 
-For every call that returns, whatever your functions do:
+Two small parts are proved, and no rule about a whole call is at present.
 
-- There's one integral for each frequency, in order. Its pieces cover the range exactly, with no gaps or overlaps.
-- No piece that contains one of the returned `stationary_points`, even at an end, has the fast method. Finding those points is only tested.
-
-The memo that holds the amplitude's values is proved never to evaluate it twice at one position. That a call uses a single memo for all its evaluations is only tested.
+- The list of stationary points stays in order, and looking a range up in it finds any point that's there, even at an end. Finding the points, and acting on the lookup, are only tested.
+- The memo that holds the amplitude's values never evaluates it twice at one position. Only very narrow pieces use it.
 
 ## What's only tested
 
+- There's one integral for each frequency, in order. Its pieces cover the range exactly, with no gaps or overlaps.
+- No piece that contains one of the returned `stationary_points`, even at an end, has the fast method. This rule and the last are `tested` claims on `integrate` and `integrate_complex`. They were proved before the package was tuned.
+- A call evaluates the amplitude at most once at any position.
 - The values and their error estimates, against closed forms and special functions at frequencies up to 1e15, and against brute force on 1,500 random problems.
+- That the answers and failures are those of the plain version in tests/plain, apart from rounding. With a tolerance under 1e-9, rounding sometimes decides whether a piece is halved, and then the two have different pieces.
+- That a frequency gets exactly the same answer alone as it does in a list.
 - That the cost stays nearly flat, and that a call succeeds and ends when it should.
-- The linear solver, against plain Gaussian elimination.
+- The two linear solvers, against plain Gaussian elimination.
 - That bad numbers, wrong slopes and rough functions give a `Problem` or a finite result, and never a crash. The indexes that aren't proved are checked at run time.

@@ -143,14 +143,7 @@ inline fn Batch.add(edit self, mesh: Mesh, id: PanelId, lanes: Mask) -> Bool {
   (low, high) = (panel.low, panel.high)
   @next_order.push(@drafts.size)
   @estimates.push(estimates)
-  @drafts.push(Draft {
-    panel: id,
-    low,
-    high,
-    has_room: low < panel.middle() < high,
-    pieces: lanes,
-    levin,
-  })
+  @drafts.push(Draft { panel: id, low, high, has_room: panel.has_room(), pieces: lanes, levin })
 
   true
 }

@@ -31,8 +31,36 @@ pub type Mesh {
   pub readonly sampler: Sampler,
   pub readonly stationary: StationaryPoints,
 }
+  claim every entry in @entries { entry.panel.low < entry.panel.high }
+  claim every entry in @entries {
+    if entry.left_half is some(left) {
+      left + 1 < @entries.size
+        and are_halves(entry.panel, @entries[left].panel, @entries[left + 1].panel)
+    }
+  }
+
+pub spec fn are_halves(whole: Panel, left: Panel, right: Panel) -> Bool {
+  left.spans(whole.low, right.low) and identical(right.high, whole.high)
+}
+
+// Whether there's a panel with this id and these ends.
+pub spec fn Mesh.has_panel(self, id: Int, low: F64, high: F64) -> Bool {
+  0 <= id < @entries.size and @entries[id].panel.spans(low, high)
+}
+
+pub spec fn Mesh.is_empty(self) -> Bool { @entries.is_empty() }
+
+// No panel has moved or gone, and none has lost its equations.
+pub spec fn Mesh.grew_from(self, earlier: Mesh) -> Bool {
+  every id, entry in earlier.entries {
+    @has_panel(id, entry.panel.low, entry.panel.high)
+      and (entry.equations is none or @entries[id].equations is not none)
+  }
+}
 
 pub fn Mesh.new(low: F64, high: F64) -> Mesh {
+  claim result.is_empty()
+
   Mesh { entries: [], sampler: Sampler.new(low, high), stationary: StationaryPoints.new() }
 }
 
@@ -40,7 +68,6 @@ pub fn Mesh.panel(self, id: PanelId) -> read Panel { @entries[id].panel }
 
 pub fn Mesh.left_half(self, id: PanelId) -> PanelId? { @entries[id].left_half }
 
-// This has to come first.
 pub fn Mesh.add_range<E>(
   edit self,
   low: F64,
@@ -49,6 +76,9 @@ pub fn Mesh.add_range<E>(
   phase: fn(F64) -> F64 fails E,
   slope: fn(F64) -> F64 fails E,
 ) fails E | Problem {
+  proved require @is_empty() and low < high
+  claim if succeeds { @has_panel(whole_range, low, high) }
+
   @entries.reserve(32)
   @add(low, high, none, amplitude, phase, slope)
 }
@@ -61,6 +91,9 @@ pub fn Mesh.add_halves<E>(
   phase: fn(F64) -> F64 fails E,
   slope: fn(F64) -> F64 fails E,
 ) -> PanelId fails E | Problem {
+  require @panel(id).has_room()
+  claim @grew_from(old self)
+
   if @left_half(id) is some(known) { return known }
 
   (low, middle, high) = (@panel(id).low, @panel(id).middle(), @panel(id).high)
@@ -88,6 +121,12 @@ fn Mesh.add<E>(
   phase: fn(F64) -> F64 fails E,
   slope: fn(F64) -> F64 fails E,
 ) fails E | Problem {
+  proved require low < high
+  claim @grew_from(old self)
+  claim if succeeds {
+    @entries.size == old @entries.size + 1 and @has_panel(old @entries.size, low, high)
+  }
+
   var whole: read Panel? = none, has_wide_parent = false
   if parent is some(id) {
     whole = @entries[id].panel
@@ -109,6 +148,8 @@ fn finite_slope(x: F64, value: F64) -> F64 {
 
 // Hands the sampler each panel from the whole range down to a narrow one, which has no halves yet.
 fn Mesh.remember_down_to(edit self, narrow: PanelId) {
+  claim identical(@entries, old @entries)
+
   var id = whole_range
   loop {
     @sampler.remember(@entries[id].panel, @entries[narrow].panel)
@@ -125,6 +166,8 @@ inline fn Mesh.levin_lanes(self, panel: Panel, frequencies: Frequencies, wanted:
 
 // Sets up whatever `estimate` will need.
 pub simd fn Mesh.prepare(edit self, id: PanelId, frequencies: Frequencies, wanted: Mask) {
+  claim @grew_from(old self)
+
   fast = @levin_lanes(@panel(id), frequencies, wanted)
   if fast == 0 { return }
 
@@ -135,6 +178,8 @@ pub simd fn Mesh.prepare(edit self, id: PanelId, frequencies: Frequencies, wante
 
 // Prepares every panel that has had the fast method for any frequency at all.
 pub fn Mesh.prepare_fully(edit self) {
+  claim @grew_from(old self)
+
   for edit entry in @entries {
     if edit entry.equations is some(equations) { equations.prepare_fully() }
   }
@@ -148,6 +193,11 @@ pub inline fn Mesh.estimate(
   frequencies: Frequencies,
   wanted: Mask,
 ) -> (Estimates, Mask)? {
+  // The fast method is never chosen for a panel with a known stationary point, even at an end.
+  claim if result is some((_, levin)) and levin != 0 {
+    every point in @stationary.positions { not (@panel(id).low <= point <= @panel(id).high) }
+  }
+
   entry = @entries[id]
   fast = @levin_lanes(entry.panel, frequencies, wanted)
   var estimates = Estimates.zero(), levin: Mask = 0

@@ -14,6 +14,8 @@ const faint = 1e-9
 // the phase's greatest magnitude on the whole range. Near a stationary point the phase itself can
 // be far smaller than the numbers that it came from.
 pub fn measure(whole: Panel, edit left: Panel, edit right: Panel, phase_scale: F64) {
+  claim left.spans(old left.low, old left.high) and right.spans(old right.low, old right.high)
+
   amplitude_scale = whole.largest_amplitude()
   measure_curve(whole.real, edit left.real, edit right.real, amplitude_scale)
   measure_curve(whole.imaginary, edit left.imaginary, edit right.imaginary, amplitude_scale)

@@ -23,6 +23,8 @@ pub inline fn Panel.new(
   phase: Values,
   slope: Values,
 ) -> Panel {
+  claim result.spans(low, high)
+
   // The positions were rounded, which matters on a narrow stretch that's far from zero.
   jitter = F64.epsilon() * larger(-low, high) / (high - low)
   is_complex = mask_of<node_count>(j => imaginary[j] != 0.0) != 0
@@ -40,6 +42,13 @@ pub inline fn Panel.new(
 pub fn Panel.half_width(self) -> F64 { chebyshev.half_width(@low, @high) }
 
 pub fn Panel.middle(self) -> F64 { @low + @half_width() }
+
+// Whether there's a float in the middle to cut it at.
+pub fn Panel.has_room(self) -> Bool { @low < @middle() < @high }
+
+pub spec fn Panel.spans(self, low: F64, high: F64) -> Bool {
+  identical(@low, low) and identical(@high, high)
+}
 
 // Returns how far the phase strays from the slope's integral, if that's further than rounding and
 // the slope's tail can explain. Then the slope is wrong, or does something between the nodes that

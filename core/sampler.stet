@@ -51,6 +51,8 @@ pub simd fn Sampler.sample<E>(
   phase: fn(F64) -> F64 fails E,
   slope: fn(F64) -> F64 fails E,
 ) -> Panel fails E | Problem {
+  claim if succeeds { result.spans(low, high) }
+
   xs = chebyshev.positions(low, high)
   (fresh, known) = match whole {
     some(panel) if not @is_narrow(panel.low, panel.high) => inherit(xs, panel)

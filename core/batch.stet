@@ -16,21 +16,24 @@ data Draft {
   panel: PanelId,
   low: F64,
   high: F64,
-  has_room: Bool,  // Whether there's a float in the middle to cut it at.
+  estimates: Size,  // Where they are in the batch's list.
+  has_room: Bool,
   pieces: Mask,
   levin: Mask,
   splitting: Mask = 0,
 }
 
+// How many pieces each lane has.
+type Counts = [Int; lane_count]
+
 pub type Batch {
   pub readonly frequencies: Frequencies,
   pub readonly used: Mask,
-  drafts: List<Draft> = [],
-  estimates: List<Estimates> = [],  // Each draft's, with zeros in the lanes where it isn't a piece.
-  order: List<Size> = [],  // The drafts that are still pieces, from left to right in every lane.
-  next_order: List<Size> = [],
+  drafts: List<Draft> = [],  // They run from left to right in every lane.
+  next_drafts: List<Draft> = [],
+  estimates: List<Estimates> = [],  // These are too large to move with the drafts.
   total: Estimates = Estimates.zero(),
-  counts: Row = Row.all(0.0),  // How many pieces each lane has.
+  counts: Counts = [0; lane_count],
 }
 
 // What a round of refinement calls for.
@@ -39,29 +42,26 @@ pub type Plan = finish | split | overflow | out_of_pieces
 pub fn Batch.new() -> Batch {
   var batch = Batch { frequencies: Frequencies.new(Row.all(0.0)), used: 0 }
   batch.drafts.reserve(32)
+  batch.next_drafts.reserve(32)
   batch.estimates.reserve(32)
-  batch.order.reserve(32)
-  batch.next_order.reserve(32)
   batch
 }
 
-// Starts again with these integrals' frequencies, and no pieces.
+// Starts again with these integrals' frequencies.
 pub simd fn Batch.load(edit self, group: [Integral]) {
   require 1 <= group.size <= lane_count
 
   @frequencies = Frequencies.new(Row.of(k => group[min(k, group.size - 1)].frequency))
   @used = (u32(1) << group.size) - 1
-  @drafts.clear()
-  @estimates.clear()
-  @next_order.clear()
 }
 
 // Makes the whole range one piece. Like `split`, it returns false if the mesh lacks something.
 pub simd fn Batch.begin(edit self, mesh: Mesh) -> Bool {
-  @counts = Row.all(1.0)
-  is_added = @add(mesh, whole_range, @used)
-  swap(edit @order, edit @next_order)
-  is_added
+  @counts = [1; lane_count]
+  @drafts.clear()
+  @estimates.clear()
+  @drafts.push(new_draft(edit @estimates, mesh, whole_range, @frequencies, @used) else return false)
+  true
 }
 
 // Marks every piece that has more than an equal share of its lane's goal. If those are all too
@@ -69,9 +69,11 @@ pub simd fn Batch.begin(edit self, mesh: Mesh) -> Bool {
 pub simd fn Batch.plan(edit self, options: Options) -> Plan {
   // If the pieces cancel, there's no use in chasing digits that adding them up would lose.
   var total = Estimates.zero(), rounding = Row.all(0.0)
-  for i in @order {
-    total += @estimates[i]
-    rounding.add_multiple(@estimates[i].value.rough_abs(), F64.epsilon())
+  for draft in @drafts {
+    estimates = @estimates[draft.estimates]
+    total = total.blend(draft.pieces, total + estimates)
+    lost = estimates.value.rough_abs().mul_add(Row.all(F64.epsilon()), rounding)
+    rounding = rounding.blend(draft.pieces, lost)
   }
 
   @total = total
@@ -82,18 +84,18 @@ pub simd fn Batch.plan(edit self, options: Options) -> Plan {
   unfinished = lanes_where(k => total.reducible.at[k] > goal.at[k])
   if unfinished == 0 { return :finish }
 
-  share = goal / @counts
+  share = goal / Row.of(k => F64(@counts[k]))
   var counts = @counts, growing: Mask = 0
-  for i in @order {
-    edit draft = @drafts[i]
-    excess = lanes_where(k => @estimates[i].reducible.at[k] > share.at[k])
+  for edit draft in @drafts {
+    reducible = @estimates[draft.estimates].reducible
+    excess = draft.pieces & lanes_where(k => reducible.at[k] > share.at[k])
     draft.splitting = if draft.has_room { excess & unfinished } else { 0 }
-    counts = counts.blend(draft.splitting, counts + 1.0)
+    for k in 0..lane_count { counts[k] = counts[k] +% Int(has(draft.splitting, k)) }
     growing |= draft.splitting
   }
 
   if growing == 0 { return :finish }
-  if lanes_where(k => counts.at[k] > F64(options.max_pieces)) != 0 { return :out_of_pieces }
+  if lanes_where(k => counts[k] > options.max_pieces) != 0 { return :out_of_pieces }
 
   @counts = counts
   :split
@@ -110,42 +112,54 @@ inline fn scaled_abs(z: Complexes, factor: F64) -> Row {
 
 // Passes each panel that `plan` marked to `visit`, with the lanes that will halve it.
 pub inline fn Batch.each_split<E>(self, visit: fn(PanelId, Mask) fails E) fails E {
-  for i in @order {
-    if @drafts[i].splitting != 0 { visit(@drafts[i].panel, @drafts[i].splitting) }
+  for draft in @drafts {
+    if draft.splitting != 0 { visit(draft.panel, draft.splitting) }
   }
 }
 
 // Halves the marked pieces. If the mesh lacks something, it gives up and returns false.
 pub simd fn Batch.split(edit self, mesh: Mesh) -> Bool {
-  @next_order.clear()
-  for at in 0..@order.size {
-    i = @order[at]
-    edit draft = @drafts[i]
-    (panel, lanes) = (draft.panel, draft.splitting)
-    draft.pieces &= ~lanes
-    if draft.pieces != 0 { @next_order.push(i) }
+  @next_drafts.clear()
+  for draft in @drafts {
+    lanes = draft.splitting
+    kept = draft.pieces & ~lanes
+    if kept != 0 {
+      @next_drafts.push(Draft { ..draft, pieces: kept, splitting: 0 })
+    }
+
     if lanes == 0 { continue }
 
-    @estimates[i] = @estimates[i].blend(lanes, Estimates.zero())
-    left = mesh.left_half(panel) else return false
-    for half in left..=left + 1 {
-      if not @add(mesh, half, lanes) { return false }
+    left = mesh.left_half(draft.panel) else return false
+    for id in left..=left + 1 {
+      half = new_draft(edit @estimates, mesh, id, @frequencies, lanes) else return false
+      @next_drafts.push(half)
     }
   }
 
-  swap(edit @order, edit @next_order)
+  swap(edit @drafts, edit @next_drafts)
   true
 }
 
-inline fn Batch.add(edit self, mesh: Mesh, id: PanelId, lanes: Mask) -> Bool {
-  (estimates, levin) = mesh.estimate(id, @frequencies, lanes) else return false
+// Returns a panel as a piece in some lanes, and adds its estimates to a list.
+inline fn new_draft(
+  edit list: List<Estimates>,
+  mesh: Mesh,
+  id: PanelId,
+  frequencies: Frequencies,
+  lanes: Mask,
+) -> Draft? {
+  (estimates, levin) = try mesh.estimate(id, frequencies, lanes)
+  list.push(estimates)
   panel = mesh.panel(id)
-  (low, high) = (panel.low, panel.high)
-  @next_order.push(@drafts.size)
-  @estimates.push(estimates)
-  @drafts.push(Draft { panel: id, low, high, has_room: panel.has_room(), pieces: lanes, levin })
-
-  true
+  Draft {
+    panel: id,
+    low: panel.low,
+    high: panel.high,
+    estimates: list.size - 1,
+    has_room: panel.has_room(),
+    pieces: lanes,
+    levin,
+  }
 }
 
 pub fn Batch.store(self, edit group: [Integral]) {
@@ -159,17 +173,17 @@ inline fn Batch.integral(self, lane: Int) -> Integral {
   require 0 <= lane < lane_count
 
   var pieces = List<Piece>()
-  pieces.reserve_exact(@counts.at[lane].to_int() else panic("a count is a whole number"))
-  for i in @order {
-    draft = @drafts[i]
+  pieces.reserve_exact(@counts[lane])
+  for draft in @drafts {
     if not has(draft.pieces, lane) { continue }
 
+    estimates = @estimates[draft.estimates]
     pieces.push(Piece {
       low: draft.low,
       high: draft.high,
       method: if has(draft.levin, lane) { :levin } else { :quadrature },
-      value: @estimates[i].value.get(lane),
-      error: @estimates[i].error.at[lane],
+      value: estimates.value.get(lane),
+      error: estimates.error.at[lane],
     })
   }
 
@@ -180,8 +194,8 @@ inline fn Batch.integral(self, lane: Int) -> Integral {
 // Says why a lone frequency ran out of pieces. A wrong slope does that by making every fast piece
 // doubtful.
 pub fn Batch.diagnosis(self, mesh: Mesh) -> Problem {
-  if @order.max_by(i => @estimates[i].reducible.at[0]) is some(i) {
-    worst = mesh.panel(@drafts[i].panel)
+  if @drafts.max_by(draft => @estimates[draft.estimates].reducible.at[0]) is some(draft) {
+    worst = mesh.panel(draft.panel)
     if worst.inconsistency() is not none { return :wrong_slope(worst.low, worst.high) }
   }
 

@@ -45,7 +45,7 @@ pub fn integrate<E>(
   frequencies: [F64],
   options: Options = Options {},
 ) -> Solution fails E | Problem {
-  tested claim if succeeds {
+  claim if succeeds {
     result.integrals.size == frequencies.size and every i, each in result.integrals {
       identical(each.frequency, frequencies[i])
         and covers_exactly(each.pieces, min(from, to), max(from, to))
@@ -69,7 +69,7 @@ pub fn integrate_complex<E>(
   frequencies: [F64],
   options: Options = Options {},
 ) -> Solution fails E | Problem {
-  tested claim if succeeds {
+  claim if succeeds {
     result.integrals.size == frequencies.size and every i, each in result.integrals {
       identical(each.frequency, frequencies[i])
         and covers_exactly(each.pieces, min(from, to), max(from, to))
@@ -104,6 +104,8 @@ pub fn integrate_complex<E>(
 }
 
 fn check_arguments(from: F64, to: F64, frequencies: [F64], options: Options) {
+  claim if succeeds { from.is_finite() and to.is_finite() }
+
   if not (from.is_finite() and to.is_finite()) { fail Problem.invalid_range }
   if not options.is_valid() { fail Problem.invalid_tolerance }
   for frequency in frequencies {

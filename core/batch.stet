@@ -3,13 +3,15 @@
 //
 // Each lane makes the choices, and does the arithmetic in the order, that it would alone.
 
+import ./complex { Complex }
 import ./estimate { Estimates }
 import ./frequencies { Frequencies }
 import ./integral { Integral, Piece }
-import ./lanes { Complexes, Mask, Row, has, lane_count, lanes_where, larger, smaller }
+import ./lanes { Complexes, Lane, Mask, Row, has, lane_count, lanes_where, larger, smaller }
 import ./mesh { Mesh, PanelId, whole_range }
 import ./options { Options }
 import ./problem { Problem }
+import ./rules { covers_exactly }
 
 // A panel that's a piece in some lanes, and may yet be split.
 data Draft {
@@ -36,6 +38,39 @@ pub type Batch {
   counts: Counts = [0; lane_count],
 }
 
+// In each lane that's in use, the drafts are panels of the mesh that cover its range exactly.
+pub spec fn Batch.covers(self, mesh: Mesh) -> Bool {
+  mesh.low() < mesh.high()
+    and (every draft in @drafts { draft.is_in(mesh) })
+    and every lane in 0..lane_count {
+      if has(@used, lane) {
+        identical(reach(@drafts, lane, mesh.low()), some(mesh.high()))
+      }
+    }
+}
+
+spec fn Draft.is_in(self, mesh: Mesh) -> Bool {
+  mesh.has_panel(@panel, @low, @high)
+    and @has_room == mesh.panel(@panel).has_room()
+    and (@splitting == 0 or @has_room)
+    and @splitting & ~@pieces == 0
+}
+
+// Returns where a lane's drafts end, or none unless each starts where the last one ended.
+spec fn reach(drafts: [Draft], lane: Lane, start: F64) -> F64? {
+  last = drafts.last() else return start
+  before = reach(drafts[..drafts.size - 1], lane, start)
+  if not has(last.pieces, lane) { return before }
+  if identical(before, some(last.low)) and last.low < last.high { last.high } else { none }
+}
+
+// These are the frequencies that were loaded.
+pub spec fn Batch.is_for(self, group: [Integral]) -> Bool {
+  group.size <= lane_count and every lane, integral in group {
+    has(@used, lane) and identical(@frequencies.radians.at[lane], integral.frequency)
+  }
+}
+
 // What a round of refinement calls for.
 pub type Plan = finish | split | overflow | out_of_pieces
 
@@ -50,6 +85,7 @@ pub fn Batch.new() -> Batch {
 // Starts again with these integrals' frequencies.
 pub simd fn Batch.load(edit self, group: [Integral]) {
   require 1 <= group.size <= lane_count
+  claim @is_for(group)
 
   @frequencies = Frequencies.new(Row.of(k => group[min(k, group.size - 1)].frequency))
   @used = (u32(1) << group.size) - 1
@@ -57,6 +93,8 @@ pub simd fn Batch.load(edit self, group: [Integral]) {
 
 // Makes the whole range one piece. Like `split`, it returns false if the mesh lacks something.
 pub simd fn Batch.begin(edit self, mesh: Mesh) -> Bool {
+  claim if result { @covers(mesh) }
+
   @counts = [1; lane_count]
   @drafts.clear()
   @estimates.clear()
@@ -67,6 +105,10 @@ pub simd fn Batch.begin(edit self, mesh: Mesh) -> Bool {
 // Marks every piece that has more than an equal share of its lane's goal. If those are all too
 // narrow to halve, nothing more can be done, and their error stays in the result.
 pub simd fn Batch.plan(edit self, options: Options) -> Plan {
+  claim every mesh: Mesh {
+    if (old self).covers(mesh) { @covers(mesh) }
+  }
+
   // If the pieces cancel, there's no use in chasing digits that adding them up would lose.
   var total = Estimates.zero(), rounding = Row.all(0.0)
   for draft in @drafts {
@@ -110,17 +152,43 @@ inline fn scaled_abs(z: Complexes, factor: F64) -> Row {
   })
 }
 
-// Passes each panel that `plan` marked to `visit`, with the lanes that will halve it.
-pub inline fn Batch.each_split<E>(self, visit: fn(PanelId, Mask) fails E) fails E {
+// Adds to the mesh whatever `split` will need.
+pub fn Batch.grow<E>(
+  self,
+  edit mesh: Mesh,
+  amplitude: fn(F64) -> Complex fails E,
+  phase: fn(F64) -> F64 fails E,
+  slope: fn(F64) -> F64 fails E,
+) fails E | Problem {
+  proved require @covers(mesh)
+  claim if succeeds { mesh.grew_from(old mesh) and @covers(mesh) }
+
   for draft in @drafts {
-    if draft.splitting != 0 { visit(draft.panel, draft.splitting) }
+    invariant mesh.grew_from(old mesh)
+
+    if draft.splitting == 0 { continue }
+
+    left = mesh.add_halves(draft.panel, amplitude, phase, slope)
+    for half in left..=left + 1 {
+      invariant mesh.grew_from(old mesh)
+
+      mesh.prepare(half, @frequencies, draft.splitting)
+    }
   }
 }
 
 // Halves the marked pieces. If the mesh lacks something, it gives up and returns false.
 pub simd fn Batch.split(edit self, mesh: Mesh) -> Bool {
+  proved require @covers(mesh)
+  claim if result { @covers(mesh) }
+
   @next_drafts.clear()
-  for draft in @drafts {
+  for at, draft in @drafts {
+    invariant every each in @next_drafts { each.is_in(mesh) }
+    invariant every lane in 0..lane_count {
+      identical(reach(@next_drafts, lane, mesh.low()), reach(@drafts[..at], lane, mesh.low()))
+    }
+
     lanes = draft.splitting
     kept = draft.pieces & ~lanes
     if kept != 0 {
@@ -130,10 +198,10 @@ pub simd fn Batch.split(edit self, mesh: Mesh) -> Bool {
     if lanes == 0 { continue }
 
     left = mesh.left_half(draft.panel) else return false
-    for id in left..=left + 1 {
-      half = new_draft(edit @estimates, mesh, id, @frequencies, lanes) else return false
-      @next_drafts.push(half)
-    }
+    first = new_draft(edit @estimates, mesh, left, @frequencies, lanes) else return false
+    second = new_draft(edit @estimates, mesh, left + 1, @frequencies, lanes) else return false
+    @next_drafts.push(first)
+    @next_drafts.push(second)
   }
 
   swap(edit @drafts, edit @next_drafts)
@@ -148,6 +216,10 @@ inline fn new_draft(
   frequencies: Frequencies,
   lanes: Mask,
 ) -> Draft? {
+  claim if result is some(draft) {
+    draft.panel == id and draft.pieces == lanes and draft.splitting == 0 and draft.is_in(mesh)
+  }
+
   (estimates, levin) = try mesh.estimate(id, frequencies, lanes)
   list.push(estimates)
   panel = mesh.panel(id)
@@ -164,6 +236,13 @@ inline fn new_draft(
 
 pub fn Batch.store(self, edit group: [Integral]) {
   require group.size <= lane_count
+  proved require @is_for(group)
+  claim every lane, integral in group { identical(integral.frequency, (old group)[lane].frequency) }
+  claim every mesh: Mesh {
+    if @covers(mesh) {
+      every integral in group { covers_exactly(integral.pieces, mesh.low(), mesh.high()) }
+    }
+  }
 
   for lane, edit integral in group { integral = @integral(lane) }
 }
@@ -171,10 +250,20 @@ pub fn Batch.store(self, edit group: [Integral]) {
 // Returns a lane's integral, as of the last plan.
 inline fn Batch.integral(self, lane: Int) -> Integral {
   require 0 <= lane < lane_count
+  claim identical(result.frequency, @frequencies.radians.at[lane])
+  claim every mesh: Mesh {
+    if @covers(mesh) and has(@used, lane) { covers_exactly(result.pieces, mesh.low(), mesh.high()) }
+  }
 
   var pieces = List<Piece>()
   pieces.reserve_exact(@counts[lane])
-  for draft in @drafts {
+  for at, draft in @drafts {
+    invariant every start: F64 {
+      if start == start and reach(@drafts[..at], lane, start) is some(end) {
+        covers_exactly(pieces, start, end)
+      }
+    }
+
     if not has(draft.pieces, lane) { continue }
 
     estimates = @estimates[draft.estimates]

@@ -10,6 +10,8 @@ pub Lanes is vector
 // How many frequencies are worked on at once. Sixteen was no faster, and nor was four for a few.
 pub const lane_count = 8
 
+pub type Lane = Int where 0 <= it < lane_count
+
 pub type Row = Lanes<lane_count>
 
 pub inline fn Lanes.of<n>(item: fn(Int) -> F64) -> Lanes<n> {

@@ -50,6 +50,11 @@ pub spec fn Mesh.has_panel(self, id: Int, low: F64, high: F64) -> Bool {
 
 pub spec fn Mesh.is_empty(self) -> Bool { @entries.is_empty() }
 
+// The ends of the whole range, once it has been added.
+pub spec fn Mesh.low(self) -> F64 { @entries.first()?.panel.low else 0.0 }
+
+pub spec fn Mesh.high(self) -> F64 { @entries.first()?.panel.high else 0.0 }
+
 // No panel has moved or gone, and none has lost its equations.
 pub spec fn Mesh.grew_from(self, earlier: Mesh) -> Bool {
   every id, entry in earlier.entries {
@@ -91,7 +96,7 @@ pub fn Mesh.add_halves<E>(
   phase: fn(F64) -> F64 fails E,
   slope: fn(F64) -> F64 fails E,
 ) -> PanelId fails E | Problem {
-  require @panel(id).has_room()
+  proved require id < @entries.size and @panel(id).has_room()
   claim @grew_from(old self)
 
   if @left_half(id) is some(known) { return known }

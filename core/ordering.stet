@@ -4,43 +4,56 @@
 import ./integral { Integral }
 import ./lanes { lane_count }
 
-// Calls `work` with the integrals in such an order, and then puts them back in their own.
-pub fn with_neighbors_alike<E>(edit integrals: [Integral], work: fn(edit [Integral]) fails E)
-    fails E {
-  is_fine = integrals.size <= lane_count or is_in_long_runs(integrals)
-  var origins = List.filled_by(if is_fine { 0 } else { integrals.size }, i => i)
-  if not is_fine {
-    // Both sorts are stable, so they agree on ties.
-    origins.sort_by_int(i => size_key(integrals[i]))
-    integrals.sort_by_int(size_key)
-  }
+// Returns the frequencies' positions in such an order, or none if their own will do.
+pub fn with_neighbors_alike(frequencies: [F64]) -> List<Int>? {
+  claim if result is some(origins) { origins.size == frequencies.size }
 
-  work(edit integrals)
+  if frequencies.size <= lane_count or is_in_long_runs(frequencies) { return none }
+
+  var origins = List.filled_by(frequencies.size, i => i)
+  origins.sort_by_int(i => size_key(frequencies[i]))
+  origins
+}
+
+// Puts each integral back at the position that its frequency came from.
+pub fn restore(edit integrals: [Integral], origins: [Int]) {
+  proved require origins.size == integrals.size
+  claim every i, integral in integrals { is_from(i, integral, origins, old integrals) }
 
   // Each swap takes one of them home.
-  for i in 0..origins.size {
-    while origins[i] != i {
-      home = origins[i]
+  var homes = copy origins
+  for i in 0..homes.size {
+    invariant every k in 0..i { homes[k] == k }
+    invariant every k, integral in integrals { is_from(homes[k], integral, origins, old integrals) }
+
+    while homes[i] != i {
+      invariant every k in 0..i { homes[k] == k }
+      invariant every k, integral in integrals {
+        is_from(homes[k], integral, origins, old integrals)
+      }
+
+      home = homes[i]
       integrals.swap(i, home)
-      origins.swap(i, home)
+      homes.swap(i, home)
     }
   }
 }
 
+// The integral is one of those that were worked on, and that one had this origin.
+pub spec fn is_from(origin: Int, integral: Integral, origins: [Int], sorted: [Integral]) -> Bool {
+  any j, each in sorted { origins.get(j) == origin and identical(each, integral) }
+}
+
 // Whether the sizes seldom turn from rising to falling or back, so that few batches are mixed.
-fn is_in_long_runs(integrals: [Integral]) -> Bool {
+fn is_in_long_runs(frequencies: [F64]) -> Bool {
   var turns = 0
-  for i in 2..integrals.size {
-    (a, b, c) = (
-      integrals[i - 2].frequency.abs(),
-      integrals[i - 1].frequency.abs(),
-      integrals[i].frequency.abs(),
-    )
+  for i in 2..frequencies.size {
+    (a, b, c) = (frequencies[i - 2].abs(), frequencies[i - 1].abs(), frequencies[i].abs())
     turns += Int((a < b) != (b < c))
   }
 
-  turns <= integrals.size / (8 * lane_count)
+  turns <= frequencies.size / (8 * lane_count)
 }
 
 // A float that isn't negative sorts as its bits do.
-fn size_key(integral: Integral) -> Int { Int(integral.frequency.abs().bits()) }
+fn size_key(frequency: F64) -> Int { Int(frequency.abs().bits()) }

@@ -4,7 +4,7 @@ import ./batch { Batch, Plan }
 import ./complex { Complex }
 import ./integral { Integral }
 import ./lanes { lane_count }
-import ./mesh { Mesh, PanelId, whole_range }
+import ./mesh { Mesh, whole_range }
 import ./options { Options }
 import ./ordering
 import ./problem { Problem }
@@ -22,49 +22,82 @@ pub fn integrate_all<E>(
   phase: fn(F64) -> F64 fails E,
   slope: fn(F64) -> F64 fails E,
 ) -> List<Integral> fails E | Problem {
-  proved require low <= high
-  tested claim if succeeds { answers(result, frequencies, low, high) }
+  proved require mesh.is_empty() and low <= high
+  claim if succeeds { answers(result, frequencies, low, high) }
   tested claim if succeeds {
     every each in result { isolates(each.pieces, mesh.stationary.positions) }
   }
 
-  var integrals =
-    frequencies.map(frequency => Integral { frequency, value: Complex {}, error: 0.0, pieces: [] })
-
-  if low == high or frequencies.is_empty() { return integrals }
+  if low == high or frequencies.is_empty() { return frequencies.map(unsolved) }
 
   mesh.add_range(low, high, amplitude, phase, slope)
-  solve(edit mesh, edit integrals, options, (edit growing, id) => {
-    growing.add_halves(id, amplitude, phase, slope)
-  })
+  origins = ordering.with_neighbors_alike(frequencies)
+  var integrals = match origins {
+    some(order) => order.map(i => unsolved(frequencies[i]))
+    none => frequencies.map(unsolved)
+  }
 
+  solve_in_batches(edit mesh, edit integrals, options, amplitude, phase, slope)
+  if origins is some(order) { ordering.restore(edit integrals, order) }
+  prove every i, each in integrals {
+    identical(each.frequency, frequencies[i]) and (not is_solved(each) or is_answer(each, mesh))
+  }
+
+  solve_the_rest(edit mesh, edit integrals, options, amplitude, phase, slope)
+  redo_for_late_points(edit mesh, edit integrals, options, amplitude, phase, slope)
   integrals
 }
 
-// Fills in the integrals, which have only their frequencies so far. `halve` adds a panel's halves.
-fn solve<E>(
+fn unsolved(frequency: F64) -> Integral {
+  Integral { frequency, value: Complex {}, error: 0.0, pieces: [] }
+}
+
+fn is_solved(integral: Integral) -> Bool { not integral.pieces.is_empty() }
+
+// If a batch got stuck, this finds the first frequency that fails.
+fn solve_the_rest<E>(
   edit mesh: Mesh,
   edit integrals: [Integral],
   options: Options,
-  halve: fn(edit Mesh, PanelId) -> PanelId fails E,
+  amplitude: fn(F64) -> Complex fails E,
+  phase: fn(F64) -> F64 fails E,
+  slope: fn(F64) -> F64 fails E,
 ) fails E | Problem {
-  ordering.with_neighbors_alike(edit integrals, (edit sorted) => {
-    solve_in_batches(edit mesh, edit sorted, options, halve)
-  })
-
-  // If a batch got stuck, this finds the first frequency that fails.
-  for i in 0..integrals.size {
-    if not is_solved(integrals[i]) {
-      solve_alone(edit mesh, edit integrals[i..i + 1], options, halve)
-    }
+  claim if succeeds { advances(mesh, integrals, old mesh, old integrals) }
+  claim if succeeds {
+    every each in integrals { is_solved(each) }
   }
 
-  // One frequency's finer pieces can reveal a stationary point that another passed over, which then
-  // has to start again. That only happens once for each new point.
+  for i in 0..integrals.size {
+    invariant advances(mesh, integrals, old mesh, old integrals)
+    invariant every k in 0..i { is_solved(integrals[k]) }
+
+    if not is_solved(integrals[i]) {
+      solve_alone(edit mesh, edit integrals[i..i + 1], options, amplitude, phase, slope)
+    }
+  }
+}
+
+// One frequency's finer pieces can reveal a stationary point that another passed over, which then
+// has to start again. That only happens once for each new point.
+fn redo_for_late_points<E>(
+  edit mesh: Mesh,
+  edit integrals: [Integral],
+  options: Options,
+  amplitude: fn(F64) -> Complex fails E,
+  phase: fn(F64) -> F64 fails E,
+  slope: fn(F64) -> F64 fails E,
+) fails E | Problem {
+  claim if succeeds { advances(mesh, integrals, old mesh, old integrals) }
+
   while mesh.has_late_point() and integrals.any(each => passes_over(each, mesh.stationary)) {
+    invariant advances(mesh, integrals, old mesh, old integrals)
+
     for i in 0..integrals.size {
+      invariant advances(mesh, integrals, old mesh, old integrals)
+
       if passes_over(integrals[i], mesh.stationary) {
-        solve_alone(edit mesh, edit integrals[i..i + 1], options, halve)
+        solve_alone(edit mesh, edit integrals[i..i + 1], options, amplitude, phase, slope)
       }
     }
   }
@@ -90,17 +123,23 @@ fn solve_in_batches<E>(
   edit mesh: Mesh,
   edit integrals: [Integral],
   options: Options,
-  halve: fn(edit Mesh, PanelId) -> PanelId fails E,
-) fails E {
+  amplitude: fn(F64) -> Complex fails E,
+  phase: fn(F64) -> F64 fails E,
+  slope: fn(F64) -> F64 fails E,
+) fails E | Problem {
+  claim if succeeds { advances(mesh, integrals, old mesh, old integrals) }
+
   if integrals.size >= least_for_threads {
     part_size = integrals.size.ceil_div(part_count).round_up(lane_count)
-    if not solve_every(part_size, edit mesh, edit integrals, options, halve) { return }
+    if not solve_every(part_size, edit mesh, edit integrals, options, amplitude, phase, slope) {
+      return
+    }
 
     mesh.prepare_fully()
     solve_on_threads(part_size, mesh, edit integrals, options)
   }
 
-  _ = solve_every(lane_count, edit mesh, edit integrals, options, halve)
+  _ = solve_every(lane_count, edit mesh, edit integrals, options, amplitude, phase, slope)
 }
 
 // Solves the batches that start at each multiple of `step`, unless they've been done. It returns
@@ -110,15 +149,22 @@ fn solve_every<E>(
   edit mesh: Mesh,
   edit integrals: [Integral],
   options: Options,
-  halve: fn(edit Mesh, PanelId) -> PanelId fails E,
-) -> Bool fails E {
+  amplitude: fn(F64) -> Complex fails E,
+  phase: fn(F64) -> F64 fails E,
+  slope: fn(F64) -> F64 fails E,
+) -> Bool fails E | Problem {
   require step > 0
+  claim if succeeds { advances(mesh, integrals, old mesh, old integrals) }
 
   var batch = Batch.new()
   for start in 0..integrals.size by step {
+    invariant advances(mesh, integrals, old mesh, old integrals)
+
     edit group = integrals[start..min(start + lane_count, integrals.size)]
     if is_solved(group[0]) { continue }
-    if refine(edit batch, edit mesh, edit group, options, halve) != :finish { return false }
+
+    plan = refine(edit batch, edit mesh, edit group, options, amplitude, phase, slope)
+    if plan != :finish { return false }
   }
 
   true
@@ -126,37 +172,58 @@ fn solve_every<E>(
 
 fn solve_on_threads(part_size: Int, mesh: Mesh, edit integrals: [Integral], options: Options) {
   require part_size > 0
+  claim fills_in(integrals, old integrals, mesh)
 
   integrals.parallel_chunks(part_size, (_, edit part) => {
-    var batch = Batch.new()
-    for start in 0..part.size by lane_count {
-      edit group = part[start..min(start + lane_count, part.size)]
-      if not is_solved(group[0]) { try_to_refine(edit batch, mesh, edit group, options) }
-    }
+    invariant fills_in(integrals, old integrals, mesh)
+
+    solve_part(mesh, edit part, options)
   })
+}
+
+fn solve_part(mesh: Mesh, edit part: [Integral], options: Options) {
+  claim fills_in(part, old part, mesh)
+
+  var batch = Batch.new()
+  for start in 0..part.size by lane_count {
+    invariant fills_in(part, old part, mesh)
+
+    edit group = part[start..min(start + lane_count, part.size)]
+    if not is_solved(group[0]) { try_to_refine(edit batch, mesh, edit group, options) }
+  }
 }
 
 // Like `refine`, but it gives up if the mesh lacks anything.
 fn try_to_refine(edit batch: Batch, mesh: Mesh, edit group: [Integral], options: Options) {
+  claim fills_in(group, old group, mesh)
+
   batch.load(group)
-  var is_ready = batch.begin(mesh)
-  while is_ready {
+  if not batch.begin(mesh) { return }
+
+  loop {
+    invariant batch.is_for(group) and batch.covers(mesh) and identical(group, old group)
+
     plan = batch.plan(options)
     if plan == :finish { batch.store(edit group) }
-    is_ready = plan == :split and batch.split(mesh)
+    if plan != :split or not batch.split(mesh) { return }
   }
 }
-
-fn is_solved(integral: Integral) -> Bool { not integral.pieces.is_empty() }
 
 fn solve_alone<E>(
   edit mesh: Mesh,
   edit only: [Integral],
   options: Options,
-  halve: fn(edit Mesh, PanelId) -> PanelId fails E,
+  amplitude: fn(F64) -> Complex fails E,
+  phase: fn(F64) -> F64 fails E,
+  slope: fn(F64) -> F64 fails E,
 ) fails E | Problem {
+  claim if succeeds { advances(mesh, only, old mesh, old only) }
+  claim if succeeds {
+    every each in only { is_solved(each) }
+  }
+
   var batch = Batch.new()
-  plan = refine(edit batch, edit mesh, edit only, options, halve)
+  plan = refine(edit batch, edit mesh, edit only, options, amplitude, phase, slope)
   if plan == :overflow { fail Problem.overflow(only[0].frequency) }
   if plan == :out_of_pieces { fail batch.diagnosis(mesh) }
 }
@@ -167,22 +234,31 @@ fn refine<E>(
   edit mesh: Mesh,
   edit group: [Integral],
   options: Options,
-  halve: fn(edit Mesh, PanelId) -> PanelId fails E,
-) -> Plan fails E {
+  amplitude: fn(F64) -> Complex fails E,
+  phase: fn(F64) -> F64 fails E,
+  slope: fn(F64) -> F64 fails E,
+) -> Plan fails E | Problem {
+  claim if succeeds {
+    advances(mesh, group, old mesh, old group) and result != :split
+  }
+
+  claim if succeeds and result == :finish {
+    every each in group { is_solved(each) }
+  }
+
   batch.load(group)
   mesh.prepare(whole_range, batch.frequencies, batch.used)
   if not batch.begin(mesh) { panic("the whole range was just prepared") }
 
   loop {
+    invariant batch.is_for(group) and batch.covers(mesh) and identical(group, old group)
+    invariant mesh.grew_from(old mesh)
+
     plan = batch.plan(options)
     if plan == :finish { batch.store(edit group) }
     if plan != :split { return plan }
 
-    batch.each_split((id, lanes) => {
-      left = halve(edit mesh, id)
-      for half in left..=left + 1 { mesh.prepare(half, batch.frequencies, lanes) }
-    })
-
+    batch.grow(edit mesh, amplitude, phase, slope)
     if not batch.split(mesh) { panic("the halves were just prepared") }
   }
 }
@@ -192,4 +268,21 @@ spec fn answers(integrals: [Integral], frequencies: [F64], low: F64, high: F64) 
   integrals.size == frequencies.size and every i, each in integrals {
     identical(each.frequency, frequencies[i]) and covers_exactly(each.pieces, low, high)
   }
+}
+
+// What every step of the work does. The mesh only grows, and integrals are only filled in.
+spec fn advances(mesh: Mesh, integrals: [Integral], earlier: Mesh, before: [Integral]) -> Bool {
+  mesh.grew_from(earlier) and fills_in(integrals, before, mesh)
+}
+
+// Each integral is as it was, or is now an answer for the same frequency.
+spec fn fills_in(integrals: [Integral], before: [Integral], mesh: Mesh) -> Bool {
+  integrals.size == before.size and every i, each in integrals {
+    identical(each, before[i])
+      or (identical(each.frequency, before[i].frequency) and is_answer(each, mesh))
+  }
+}
+
+spec fn is_answer(integral: Integral, mesh: Mesh) -> Bool {
+  mesh.low() < mesh.high() and covers_exactly(integral.pieces, mesh.low(), mesh.high())
 }

@@ -52,7 +52,7 @@ pub fn integrate<E>(
     }
   }
 
-  tested claim if succeeds {
+  claim if succeeds {
     every each in result.integrals { isolates(each.pieces, result.stationary_points) }
   }
 
@@ -76,7 +76,7 @@ pub fn integrate_complex<E>(
     }
   }
 
-  tested claim if succeeds {
+  claim if succeeds {
     every each in result.integrals { isolates(each.pieces, result.stationary_points) }
   }
 

@@ -54,6 +54,7 @@ spec fn Draft.is_in(self, mesh: Mesh) -> Bool {
     and @has_room == mesh.panel(@panel).has_room()
     and (@splitting == 0 or @has_room)
     and @splitting & ~@pieces == 0
+    and (@levin == 0 or mesh.has_equations(@low, @high))
 }
 
 // Returns where a lane's drafts end, or none unless each starts where the last one ended.
@@ -62,6 +63,20 @@ spec fn reach(drafts: [Draft], lane: Lane, start: F64) -> F64? {
   before = reach(drafts[..drafts.size - 1], lane, start)
   if not has(last.pieces, lane) { return before }
   if identical(before, some(last.low)) and last.low < last.high { last.high } else { none }
+}
+
+// What's true of every integral that a batch makes.
+pub spec fn is_answer(integral: Integral, mesh: Mesh) -> Bool {
+  mesh.low() < mesh.high()
+    and covers_exactly(integral.pieces, mesh.low(), mesh.high())
+    and come_from(integral.pieces, mesh)
+}
+
+// The mesh knows of each piece that had the fast method.
+spec fn come_from(pieces: [Piece], mesh: Mesh) -> Bool {
+  every piece in pieces {
+    piece.method == :quadrature or mesh.has_equations(piece.low, piece.high)
+  }
 }
 
 // These are the frequencies that were loaded.
@@ -240,7 +255,7 @@ pub fn Batch.store(self, edit group: [Integral]) {
   claim every lane, integral in group { identical(integral.frequency, (old group)[lane].frequency) }
   claim every mesh: Mesh {
     if @covers(mesh) {
-      every integral in group { covers_exactly(integral.pieces, mesh.low(), mesh.high()) }
+      every integral in group { is_answer(integral, mesh) }
     }
   }
 
@@ -252,12 +267,16 @@ inline fn Batch.integral(self, lane: Int) -> Integral {
   require 0 <= lane < lane_count
   claim identical(result.frequency, @frequencies.radians.at[lane])
   claim every mesh: Mesh {
-    if @covers(mesh) and has(@used, lane) { covers_exactly(result.pieces, mesh.low(), mesh.high()) }
+    if @covers(mesh) and has(@used, lane) { is_answer(result, mesh) }
   }
 
   var pieces = List<Piece>()
   pieces.reserve_exact(@counts[lane])
   for at, draft in @drafts {
+    invariant every mesh: Mesh {
+      if @covers(mesh) { come_from(pieces, mesh) }
+    }
+
     invariant every start: F64 {
       if start == start and reach(@drafts[..at], lane, start) is some(end) {
         covers_exactly(pieces, start, end)

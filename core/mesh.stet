@@ -48,6 +48,11 @@ pub spec fn Mesh.has_panel(self, id: Int, low: F64, high: F64) -> Bool {
   0 <= id < @entries.size and @entries[id].panel.spans(low, high)
 }
 
+// Whether the fast method has been set up for a panel with these ends.
+pub spec fn Mesh.has_equations(self, low: F64, high: F64) -> Bool {
+  any entry in @entries { entry.panel.spans(low, high) and entry.equations is not none }
+}
+
 pub spec fn Mesh.is_empty(self) -> Bool { @entries.is_empty() }
 
 // The ends of the whole range, once it has been added.
@@ -203,6 +208,10 @@ pub inline fn Mesh.estimate(
     every point in @stationary.positions { not (@panel(id).low <= point <= @panel(id).high) }
   }
 
+  claim if result is some((_, levin)) and levin != 0 {
+    @has_equations(@panel(id).low, @panel(id).high)
+  }
+
   entry = @entries[id]
   fast = @levin_lanes(entry.panel, frequencies, wanted)
   var estimates = Estimates.zero(), levin: Mask = 0
@@ -224,6 +233,14 @@ pub inline fn Mesh.estimate(
 
 // Whether a stationary point turned up in a panel after the fast method had been used there.
 pub fn Mesh.has_late_point(self) -> Bool {
+  claim result or every low: F64 {
+    every high: F64 {
+      if @has_equations(low, high) {
+        every point in @stationary.positions { not (low <= point <= high) }
+      }
+    }
+  }
+
   @entries.any(
     each => each.equations is not none and @stationary.any_in(each.panel.low, each.panel.high)
   )

@@ -1,6 +1,6 @@
 // Takes a list of frequencies through refinement in batches, and grows the mesh as they need it.
 
-import ./batch { Batch, Plan }
+import ./batch { Batch, Plan, is_answer }
 import ./complex { Complex }
 import ./integral { Integral }
 import ./lanes { lane_count }
@@ -24,7 +24,7 @@ pub fn integrate_all<E>(
 ) -> List<Integral> fails E | Problem {
   proved require mesh.is_empty() and low <= high
   claim if succeeds { answers(result, frequencies, low, high) }
-  tested claim if succeeds {
+  claim if succeeds {
     every each in result { isolates(each.pieces, mesh.stationary.positions) }
   }
 
@@ -88,7 +88,11 @@ fn redo_for_late_points<E>(
   phase: fn(F64) -> F64 fails E,
   slope: fn(F64) -> F64 fails E,
 ) fails E | Problem {
+  proved require every each in integrals { is_answer(each, mesh) }
   claim if succeeds { advances(mesh, integrals, old mesh, old integrals) }
+  claim if succeeds {
+    every each in integrals { isolates(each.pieces, mesh.stationary.positions) }
+  }
 
   while mesh.has_late_point() and integrals.any(each => passes_over(each, mesh.stationary)) {
     invariant advances(mesh, integrals, old mesh, old integrals)
@@ -281,8 +285,4 @@ spec fn fills_in(integrals: [Integral], before: [Integral], mesh: Mesh) -> Bool 
     identical(each, before[i])
       or (identical(each.frequency, before[i].frequency) and is_answer(each, mesh))
   }
-}
-
-spec fn is_answer(integral: Integral, mesh: Mesh) -> Bool {
-  mesh.low() < mesh.high() and covers_exactly(integral.pieces, mesh.low(), mesh.high())
 }

@@ -13,7 +13,7 @@ import ./core/mesh { Mesh }
 import ./core/options as settings
 import ./core/problem
 import ./core/refine
-import ./core/rules { covers_exactly, isolates }
+import ./core/rules { adds_up, covers_exactly, is_finite, isolates }
 
 pub type Complex = complex.Complex
 pub type Options = settings.Options
@@ -56,6 +56,10 @@ pub fn integrate<E>(
     every each in result.integrals { isolates(each.pieces, result.stationary_points) }
   }
 
+  claim if succeeds {
+    every each in result.integrals { adds_up(each) and is_finite(each) }
+  }
+
   integrate_complex(x => Complex { re: amplitude(x) }, phase, slope, from, to, frequencies, options)
 }
 
@@ -78,6 +82,10 @@ pub fn integrate_complex<E>(
 
   claim if succeeds {
     every each in result.integrals { isolates(each.pieces, result.stationary_points) }
+  }
+
+  claim if succeeds {
+    every each in result.integrals { adds_up(each) and is_finite(each) }
   }
 
   check_arguments(from, to, frequencies, options)

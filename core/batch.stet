@@ -11,7 +11,7 @@ import ./lanes { Complexes, Lane, Mask, Row, has, lane_count, lanes_where, large
 import ./mesh { Mesh, PanelId, whole_range }
 import ./options { Options }
 import ./problem { Problem }
-import ./rules { covers_exactly }
+import ./rules { adds_up, covers_exactly, is_finite }
 
 // A panel that's a piece in some lanes, and may yet be split.
 data Draft {
@@ -65,11 +65,41 @@ spec fn reach(drafts: [Draft], lane: Lane, start: F64) -> F64? {
   if identical(before, some(last.low)) and last.low < last.high { last.high } else { none }
 }
 
+// A value and an error in one lane.
+spec data Sum { re: F64 = 0.0, im: F64 = 0.0, error: F64 = 0.0 }
+
+spec fn in_lane(estimates: Estimates, lane: Lane) -> Sum {
+  value = estimates.value
+  Sum { re: value.re.at[lane], im: value.im.at[lane], error: estimates.error.at[lane] }
+}
+
+// Adds up the estimates of a lane's drafts, from left to right.
+spec fn sum(drafts: [Draft], list: [Estimates], lane: Lane) -> Sum {
+  last = drafts.last() else return Sum {}
+  before = sum(drafts[..drafts.size - 1], list, lane)
+  if not has(last.pieces, lane) { return before }
+
+  estimates = list.get(last.estimates) else return before
+  own = in_lane(estimates, lane)
+  Sum { re: before.re + own.re, im: before.im + own.im, error: before.error + own.error }
+}
+
+// Each lane's total is that of its drafts, and is finite.
+pub spec fn Batch.is_summed(self) -> Bool {
+  every lane in 0..lane_count {
+    if has(@used, lane) {
+      identical(in_lane(@total, lane), sum(@drafts, @estimates, lane)) and @total.is_finite_in(lane)
+    }
+  }
+}
+
 // What's true of every integral that a batch makes.
 pub spec fn is_answer(integral: Integral, mesh: Mesh) -> Bool {
   mesh.low() < mesh.high()
     and covers_exactly(integral.pieces, mesh.low(), mesh.high())
     and come_from(integral.pieces, mesh)
+    and adds_up(integral)
+    and is_finite(integral)
 }
 
 // The mesh knows of each piece that had the fast method.
@@ -124,9 +154,15 @@ pub simd fn Batch.plan(edit self, options: Options) -> Plan {
     if (old self).covers(mesh) { @covers(mesh) }
   }
 
+  claim result == :overflow or @is_summed()
+
   // If the pieces cancel, there's no use in chasing digits that adding them up would lose.
   var total = Estimates.zero(), rounding = Row.all(0.0)
-  for draft in @drafts {
+  for at, draft in @drafts {
+    invariant every lane in 0..lane_count {
+      identical(in_lane(total, lane), sum(@drafts[..at], @estimates, lane))
+    }
+
     estimates = @estimates[draft.estimates]
     total = total.blend(draft.pieces, total + estimates)
     lost = estimates.value.rough_abs().mul_add(Row.all(F64.epsilon()), rounding)
@@ -251,7 +287,7 @@ inline fn new_draft(
 
 pub fn Batch.store(self, edit group: [Integral]) {
   require group.size <= lane_count
-  proved require @is_for(group)
+  proved require @is_for(group) and @is_summed()
   claim every lane, integral in group { identical(integral.frequency, (old group)[lane].frequency) }
   claim every mesh: Mesh {
     if @covers(mesh) {
@@ -265,6 +301,7 @@ pub fn Batch.store(self, edit group: [Integral]) {
 // Returns a lane's integral, as of the last plan.
 inline fn Batch.integral(self, lane: Int) -> Integral {
   require 0 <= lane < lane_count
+  proved require @is_summed()
   claim identical(result.frequency, @frequencies.radians.at[lane])
   claim every mesh: Mesh {
     if @covers(mesh) and has(@used, lane) { is_answer(result, mesh) }
@@ -276,6 +313,12 @@ inline fn Batch.integral(self, lane: Int) -> Integral {
     invariant every mesh: Mesh {
       if @covers(mesh) { come_from(pieces, mesh) }
     }
+
+    invariant identical(sum(@drafts[..at], @estimates, lane), Sum {
+      re: pieces.sum(piece => piece.value.re),
+      im: pieces.sum(piece => piece.value.im),
+      error: pieces.sum(piece => piece.error),
+    })
 
     invariant every start: F64 {
       if start == start and reach(@drafts[..at], lane, start) is some(end) {
@@ -302,6 +345,8 @@ inline fn Batch.integral(self, lane: Int) -> Integral {
 // Says why a lone frequency ran out of pieces. A wrong slope does that by making every fast piece
 // doubtful.
 pub fn Batch.diagnosis(self, mesh: Mesh) -> Problem {
+  proved require @is_summed()
+
   if @drafts.max_by(draft => @estimates[draft.estimates].reducible.at[0]) is some(draft) {
     worst = mesh.panel(draft.panel)
     if worst.inconsistency() is not none { return :wrong_slope(worst.low, worst.high) }

@@ -1,6 +1,6 @@
 // What a method makes of one panel, at a frequency in each lane.
 
-import ./lanes { Complexes, Mask, Row, lanes_where }
+import ./lanes { Complexes, Lane, Mask, Row, has, lane_count, lanes_where }
 
 pub data Estimates {
   value: Complexes,
@@ -23,7 +23,13 @@ pub inline fn Estimates.blend(self, mask: Mask, other: Estimates) -> Estimates {
 }
 
 pub inline fn Estimates.finite_lanes(self) -> Mask {
+  claim every lane in 0..lane_count { has(result, lane) == @is_finite_in(lane) }
+
   // Zero times an infinity or a NaN is a NaN.
   zeros = @value.re * 0.0 + @value.im * 0.0 + @error * 0.0
   lanes_where(k => zeros.at[k] == 0.0)
+}
+
+pub spec fn Estimates.is_finite_in(self, lane: Lane) -> Bool {
+  @value.re.at[lane].is_finite() and @value.im.at[lane].is_finite() and @error.at[lane].is_finite()
 }

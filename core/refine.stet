@@ -8,7 +8,7 @@ import ./mesh { Mesh, whole_range }
 import ./options { Options }
 import ./ordering
 import ./problem { Problem }
-import ./rules { covers_exactly, isolates }
+import ./rules { adds_up, covers_exactly, is_finite, isolates }
 import ./stationary { StationaryPoints }
 
 // Returns an integral for each frequency.
@@ -26,6 +26,10 @@ pub fn integrate_all<E>(
   claim if succeeds { answers(result, frequencies, low, high) }
   claim if succeeds {
     every each in result { isolates(each.pieces, mesh.stationary.positions) }
+  }
+
+  claim if succeeds {
+    every each in result { adds_up(each) and is_finite(each) }
   }
 
   if low == high or frequencies.is_empty() { return frequencies.map(unsolved) }
@@ -246,6 +250,7 @@ fn refine<E>(
     advances(mesh, group, old mesh, old group) and result != :split
   }
 
+  claim if succeeds and result == :out_of_pieces { batch.is_summed() }
   claim if succeeds and result == :finish {
     every each in group { is_solved(each) }
   }

@@ -1,6 +1,6 @@
 // The spec's rules about a result, for use in claims. None of this is compiled.
 
-import ./integral { Piece }
+import ./integral { Integral, Piece }
 
 // Each piece has some width and starts where the last one ended, and together they run from `low`
 // to `high`. Only an empty range has none.
@@ -20,4 +20,15 @@ pub spec fn isolates(pieces: [Piece], points: [F64]) -> Bool {
       if piece.low <= point <= piece.high { piece.method == :quadrature }
     }
   }
+}
+
+// The value and the error are exactly what adding up the pieces' own gives, from left to right.
+pub spec fn adds_up(integral: Integral) -> Bool {
+  identical(integral.value.re, integral.pieces.sum(piece => piece.value.re))
+    and identical(integral.value.im, integral.pieces.sum(piece => piece.value.im))
+    and identical(integral.error, integral.pieces.sum(piece => piece.error))
+}
+
+pub spec fn is_finite(integral: Integral) -> Bool {
+  integral.value.re.is_finite() and integral.value.im.is_finite() and integral.error.is_finite()
 }

@@ -60,6 +60,10 @@ pub fn integrate<E>(
     every each in result.integrals { adds_up(each) and is_finite(each) }
   }
 
+  claim if succeeds {
+    every each in result.integrals { each.pieces.size <= options.max_pieces }
+  }
+
   integrate_complex(x => Complex { re: amplitude(x) }, phase, slope, from, to, frequencies, options)
 }
 
@@ -86,6 +90,10 @@ pub fn integrate_complex<E>(
 
   claim if succeeds {
     every each in result.integrals { adds_up(each) and is_finite(each) }
+  }
+
+  claim if succeeds {
+    every each in result.integrals { each.pieces.size <= options.max_pieces }
   }
 
   check_arguments(from, to, frequencies, options)

@@ -3,6 +3,8 @@
 //
 // Each lane makes the choices, and does the arithmetic in the order, that it would alone.
 
+part batch_rules
+
 import ./complex { Complex }
 import ./estimate { Estimates }
 import ./frequencies { Frequencies }
@@ -38,84 +40,6 @@ pub type Batch {
   counts: Counts = [0; lane_count],
 }
 
-// In each lane that's in use, the drafts are panels of the mesh that cover its range exactly.
-pub spec fn Batch.covers(self, mesh: Mesh) -> Bool {
-  mesh.low() < mesh.high()
-    and (every draft in @drafts { draft.is_in(mesh) })
-    and every lane in 0..lane_count {
-      if has(@used, lane) {
-        identical(reach(@drafts, lane, mesh.low()), some(mesh.high()))
-      }
-    }
-}
-
-spec fn Draft.is_in(self, mesh: Mesh) -> Bool {
-  mesh.has_panel(@panel, @low, @high)
-    and @has_room == mesh.panel(@panel).has_room()
-    and (@splitting == 0 or @has_room)
-    and @splitting & ~@pieces == 0
-    and (@levin == 0 or mesh.has_equations(@low, @high))
-}
-
-// Returns where a lane's drafts end, or none unless each starts where the last one ended.
-spec fn reach(drafts: [Draft], lane: Lane, start: F64) -> F64? {
-  last = drafts.last() else return start
-  before = reach(drafts[..drafts.size - 1], lane, start)
-  if not has(last.pieces, lane) { return before }
-  if identical(before, some(last.low)) and last.low < last.high { last.high } else { none }
-}
-
-// A value and an error in one lane.
-spec data Sum { re: F64 = 0.0, im: F64 = 0.0, error: F64 = 0.0 }
-
-spec fn in_lane(estimates: Estimates, lane: Lane) -> Sum {
-  value = estimates.value
-  Sum { re: value.re.at[lane], im: value.im.at[lane], error: estimates.error.at[lane] }
-}
-
-// Adds up the estimates of a lane's drafts, from left to right.
-spec fn sum(drafts: [Draft], list: [Estimates], lane: Lane) -> Sum {
-  last = drafts.last() else return Sum {}
-  before = sum(drafts[..drafts.size - 1], list, lane)
-  if not has(last.pieces, lane) { return before }
-
-  estimates = list.get(last.estimates) else return before
-  own = in_lane(estimates, lane)
-  Sum { re: before.re + own.re, im: before.im + own.im, error: before.error + own.error }
-}
-
-// Each lane's total is that of its drafts, and is finite.
-pub spec fn Batch.is_summed(self) -> Bool {
-  every lane in 0..lane_count {
-    if has(@used, lane) {
-      identical(in_lane(@total, lane), sum(@drafts, @estimates, lane)) and @total.is_finite_in(lane)
-    }
-  }
-}
-
-// What's true of every integral that a batch makes.
-pub spec fn is_answer(integral: Integral, mesh: Mesh) -> Bool {
-  mesh.low() < mesh.high()
-    and covers_exactly(integral.pieces, mesh.low(), mesh.high())
-    and come_from(integral.pieces, mesh)
-    and adds_up(integral)
-    and is_finite(integral)
-}
-
-// The mesh knows of each piece that had the fast method.
-spec fn come_from(pieces: [Piece], mesh: Mesh) -> Bool {
-  every piece in pieces {
-    piece.method == :quadrature or mesh.has_equations(piece.low, piece.high)
-  }
-}
-
-// These are the frequencies that were loaded.
-pub spec fn Batch.is_for(self, group: [Integral]) -> Bool {
-  group.size <= lane_count and every lane, integral in group {
-    has(@used, lane) and identical(@frequencies.radians.at[lane], integral.frequency)
-  }
-}
-
 // What a round of refinement calls for.
 pub type Plan = finish | split | overflow | out_of_pieces
 
@@ -138,7 +62,9 @@ pub simd fn Batch.load(edit self, group: [Integral]) {
 
 // Makes the whole range one piece. Like `split`, it returns false if the mesh lacks something.
 pub simd fn Batch.begin(edit self, mesh: Mesh) -> Bool {
-  claim if result { @covers(mesh) }
+  claim if result {
+    @covers(mesh) and @is_counted() and every count in @counts { count == 1 }
+  }
 
   @counts = [1; lane_count]
   @drafts.clear()
@@ -150,6 +76,8 @@ pub simd fn Batch.begin(edit self, mesh: Mesh) -> Bool {
 // Marks every piece that has more than an equal share of its lane's goal. If those are all too
 // narrow to halve, nothing more can be done, and their error stays in the result.
 pub simd fn Batch.plan(edit self, options: Options) -> Plan {
+  proved require @is_counted() and @fits(options)
+  claim @fits(options) and if result == :split { @is_counted_ahead() } else { @is_counted() }
   claim every mesh: Mesh {
     if (old self).covers(mesh) { @covers(mesh) }
   }
@@ -179,7 +107,13 @@ pub simd fn Batch.plan(edit self, options: Options) -> Plan {
 
   share = goal / Row.of(k => F64(@counts[k]))
   var counts = @counts, growing: Mask = 0
-  for edit draft in @drafts {
+  for at, edit draft in @drafts {
+    invariant every lane in 0..lane_count {
+      if has(@used, lane) {
+        counts[lane] == @counts[lane] + split_count(@drafts[..at], lane)
+      }
+    }
+
     reducible = @estimates[draft.estimates].reducible
     excess = draft.pieces & lanes_where(k => reducible.at[k] > share.at[k])
     draft.splitting = if draft.has_room { excess & unfinished } else { 0 }
@@ -230,12 +164,17 @@ pub fn Batch.grow<E>(
 
 // Halves the marked pieces. If the mesh lacks something, it gives up and returns false.
 pub simd fn Batch.split(edit self, mesh: Mesh) -> Bool {
-  proved require @covers(mesh)
-  claim if result { @covers(mesh) }
+  proved require @covers(mesh) and @is_counted_ahead()
+  claim if result { @covers(mesh) and @is_counted() }
 
   @next_drafts.clear()
   for at, draft in @drafts {
     invariant every each in @next_drafts { each.is_in(mesh) }
+    invariant every lane in 0..lane_count {
+      piece_count(@next_drafts, lane)
+        == piece_count(@drafts[..at], lane) + split_count(@drafts[..at], lane)
+    }
+
     invariant every lane in 0..lane_count {
       identical(reach(@next_drafts, lane, mesh.low()), reach(@drafts[..at], lane, mesh.low()))
     }
@@ -287,11 +226,13 @@ inline fn new_draft(
 
 pub fn Batch.store(self, edit group: [Integral]) {
   require group.size <= lane_count
-  proved require @is_for(group) and @is_summed()
+  proved require @is_for(group)
   claim every lane, integral in group { identical(integral.frequency, (old group)[lane].frequency) }
   claim every mesh: Mesh {
-    if @covers(mesh) {
-      every integral in group { is_answer(integral, mesh) }
+    every options: Options {
+      if @has_answers(mesh, options) {
+        every integral in group { is_answer(integral, mesh, options) }
+      }
     }
   }
 
@@ -301,15 +242,17 @@ pub fn Batch.store(self, edit group: [Integral]) {
 // Returns a lane's integral, as of the last plan.
 inline fn Batch.integral(self, lane: Int) -> Integral {
   require 0 <= lane < lane_count
-  proved require @is_summed()
   claim identical(result.frequency, @frequencies.radians.at[lane])
   claim every mesh: Mesh {
-    if @covers(mesh) and has(@used, lane) { is_answer(result, mesh) }
+    every options: Options {
+      if @has_answers(mesh, options) and has(@used, lane) { is_answer(result, mesh, options) }
+    }
   }
 
   var pieces = List<Piece>()
   pieces.reserve_exact(@counts[lane])
   for at, draft in @drafts {
+    invariant pieces.size == piece_count(@drafts[..at], lane)
     invariant every mesh: Mesh {
       if @covers(mesh) { come_from(pieces, mesh) }
     }
@@ -345,8 +288,6 @@ inline fn Batch.integral(self, lane: Int) -> Integral {
 // Says why a lone frequency ran out of pieces. A wrong slope does that by making every fast piece
 // doubtful.
 pub fn Batch.diagnosis(self, mesh: Mesh) -> Problem {
-  proved require @is_summed()
-
   if @drafts.max_by(draft => @estimates[draft.estimates].reducible.at[0]) is some(draft) {
     worst = mesh.panel(draft.panel)
     if worst.inconsistency() is not none { return :wrong_slope(worst.low, worst.high) }

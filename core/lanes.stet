@@ -77,7 +77,12 @@ pub inline fn multiply<n, count>(columns: [Lanes<n>; count], vector: Lanes<n>) -
 // A set of lanes, with a bit for each.
 pub type Mask = u32
 
-pub inline fn has(mask: Mask, lane: Int) -> Bool { (mask >> lane) & 1 != 0 }
+pub inline fn has(mask: Mask, lane: Int) -> Bool {
+  require 0 <= lane < 32
+  claim never panics
+
+  (mask >> lane) & 1 != 0
+}
 
 pub inline fn mask_of<n>(test: fn(Int) -> Bool) -> Mask {
   var mask: Mask = 0

@@ -53,6 +53,10 @@ pub spec fn Mesh.has_equations(self, low: F64, high: F64) -> Bool {
   any entry in @entries { entry.panel.spans(low, high) and entry.equations is not none }
 }
 
+pub spec fn Mesh.can_halve(self, id: Int) -> Bool {
+  0 <= id < @entries.size and @entries[id].panel.has_room()
+}
+
 pub spec fn Mesh.is_empty(self) -> Bool { @entries.is_empty() }
 
 // The ends of the whole range, once it has been added.
@@ -101,7 +105,7 @@ pub fn Mesh.add_halves<E>(
   phase: fn(F64) -> F64 fails E,
   slope: fn(F64) -> F64 fails E,
 ) -> PanelId fails E | Problem {
-  proved require id < @entries.size and @panel(id).has_room()
+  proved require @can_halve(id)
   claim @grew_from(old self)
 
   if @left_half(id) is some(known) { return known }

@@ -29,7 +29,9 @@ pub fn integrate_all<E>(
   }
 
   claim if succeeds {
-    every each in result { adds_up(each) and is_finite(each) }
+    every each in result {
+      adds_up(each) and is_finite(each) and each.pieces.size <= options.max_pieces
+    }
   }
 
   if low == high or frequencies.is_empty() { return frequencies.map(unsolved) }
@@ -44,7 +46,8 @@ pub fn integrate_all<E>(
   solve_in_batches(edit mesh, edit integrals, options, amplitude, phase, slope)
   if origins is some(order) { ordering.restore(edit integrals, order) }
   prove every i, each in integrals {
-    identical(each.frequency, frequencies[i]) and (not is_solved(each) or is_answer(each, mesh))
+    identical(each.frequency, frequencies[i])
+      and (not is_solved(each) or is_answer(each, mesh, options))
   }
 
   solve_the_rest(edit mesh, edit integrals, options, amplitude, phase, slope)
@@ -67,13 +70,13 @@ fn solve_the_rest<E>(
   phase: fn(F64) -> F64 fails E,
   slope: fn(F64) -> F64 fails E,
 ) fails E | Problem {
-  claim if succeeds { advances(mesh, integrals, old mesh, old integrals) }
+  claim if succeeds { advances(mesh, integrals, old mesh, old integrals, options) }
   claim if succeeds {
     every each in integrals { is_solved(each) }
   }
 
   for i in 0..integrals.size {
-    invariant advances(mesh, integrals, old mesh, old integrals)
+    invariant advances(mesh, integrals, old mesh, old integrals, options)
     invariant every k in 0..i { is_solved(integrals[k]) }
 
     if not is_solved(integrals[i]) {
@@ -92,17 +95,17 @@ fn redo_for_late_points<E>(
   phase: fn(F64) -> F64 fails E,
   slope: fn(F64) -> F64 fails E,
 ) fails E | Problem {
-  proved require every each in integrals { is_answer(each, mesh) }
-  claim if succeeds { advances(mesh, integrals, old mesh, old integrals) }
+  proved require every each in integrals { is_answer(each, mesh, options) }
+  claim if succeeds { advances(mesh, integrals, old mesh, old integrals, options) }
   claim if succeeds {
     every each in integrals { isolates(each.pieces, mesh.stationary.positions) }
   }
 
   while mesh.has_late_point() and integrals.any(each => passes_over(each, mesh.stationary)) {
-    invariant advances(mesh, integrals, old mesh, old integrals)
+    invariant advances(mesh, integrals, old mesh, old integrals, options)
 
     for i in 0..integrals.size {
-      invariant advances(mesh, integrals, old mesh, old integrals)
+      invariant advances(mesh, integrals, old mesh, old integrals, options)
 
       if passes_over(integrals[i], mesh.stationary) {
         solve_alone(edit mesh, edit integrals[i..i + 1], options, amplitude, phase, slope)
@@ -135,7 +138,7 @@ fn solve_in_batches<E>(
   phase: fn(F64) -> F64 fails E,
   slope: fn(F64) -> F64 fails E,
 ) fails E | Problem {
-  claim if succeeds { advances(mesh, integrals, old mesh, old integrals) }
+  claim if succeeds { advances(mesh, integrals, old mesh, old integrals, options) }
 
   if integrals.size >= least_for_threads {
     part_size = integrals.size.ceil_div(part_count).round_up(lane_count)
@@ -162,11 +165,11 @@ fn solve_every<E>(
   slope: fn(F64) -> F64 fails E,
 ) -> Bool fails E | Problem {
   require step > 0
-  claim if succeeds { advances(mesh, integrals, old mesh, old integrals) }
+  claim if succeeds { advances(mesh, integrals, old mesh, old integrals, options) }
 
   var batch = Batch.new()
   for start in 0..integrals.size by step {
-    invariant advances(mesh, integrals, old mesh, old integrals)
+    invariant advances(mesh, integrals, old mesh, old integrals, options)
 
     edit group = integrals[start..min(start + lane_count, integrals.size)]
     if is_solved(group[0]) { continue }
@@ -180,21 +183,21 @@ fn solve_every<E>(
 
 fn solve_on_threads(part_size: Int, mesh: Mesh, edit integrals: [Integral], options: Options) {
   require part_size > 0
-  claim fills_in(integrals, old integrals, mesh)
+  claim fills_in(integrals, old integrals, mesh, options)
 
   integrals.parallel_chunks(part_size, (_, edit part) => {
-    invariant fills_in(integrals, old integrals, mesh)
+    invariant fills_in(integrals, old integrals, mesh, options)
 
     solve_part(mesh, edit part, options)
   })
 }
 
 fn solve_part(mesh: Mesh, edit part: [Integral], options: Options) {
-  claim fills_in(part, old part, mesh)
+  claim fills_in(part, old part, mesh, options)
 
   var batch = Batch.new()
   for start in 0..part.size by lane_count {
-    invariant fills_in(part, old part, mesh)
+    invariant fills_in(part, old part, mesh, options)
 
     edit group = part[start..min(start + lane_count, part.size)]
     if not is_solved(group[0]) { try_to_refine(edit batch, mesh, edit group, options) }
@@ -203,13 +206,14 @@ fn solve_part(mesh: Mesh, edit part: [Integral], options: Options) {
 
 // Like `refine`, but it gives up if the mesh lacks anything.
 fn try_to_refine(edit batch: Batch, mesh: Mesh, edit group: [Integral], options: Options) {
-  claim fills_in(group, old group, mesh)
+  claim fills_in(group, old group, mesh, options)
 
   batch.load(group)
   if not batch.begin(mesh) { return }
 
   loop {
     invariant batch.is_for(group) and batch.covers(mesh) and identical(group, old group)
+    invariant batch.is_counted() and batch.fits(options)
 
     plan = batch.plan(options)
     if plan == :finish { batch.store(edit group) }
@@ -225,7 +229,7 @@ fn solve_alone<E>(
   phase: fn(F64) -> F64 fails E,
   slope: fn(F64) -> F64 fails E,
 ) fails E | Problem {
-  claim if succeeds { advances(mesh, only, old mesh, old only) }
+  claim if succeeds { advances(mesh, only, old mesh, old only, options) }
   claim if succeeds {
     every each in only { is_solved(each) }
   }
@@ -247,10 +251,9 @@ fn refine<E>(
   slope: fn(F64) -> F64 fails E,
 ) -> Plan fails E | Problem {
   claim if succeeds {
-    advances(mesh, group, old mesh, old group) and result != :split
+    advances(mesh, group, old mesh, old group, options) and result != :split
   }
 
-  claim if succeeds and result == :out_of_pieces { batch.is_summed() }
   claim if succeeds and result == :finish {
     every each in group { is_solved(each) }
   }
@@ -261,6 +264,7 @@ fn refine<E>(
 
   loop {
     invariant batch.is_for(group) and batch.covers(mesh) and identical(group, old group)
+    invariant batch.is_counted() and batch.fits(options)
     invariant mesh.grew_from(old mesh)
 
     plan = batch.plan(options)
@@ -280,14 +284,20 @@ spec fn answers(integrals: [Integral], frequencies: [F64], low: F64, high: F64) 
 }
 
 // What every step of the work does. The mesh only grows, and integrals are only filled in.
-spec fn advances(mesh: Mesh, integrals: [Integral], earlier: Mesh, before: [Integral]) -> Bool {
-  mesh.grew_from(earlier) and fills_in(integrals, before, mesh)
+spec fn advances(
+  mesh: Mesh,
+  integrals: [Integral],
+  earlier: Mesh,
+  before: [Integral],
+  options: Options,
+) -> Bool {
+  mesh.grew_from(earlier) and fills_in(integrals, before, mesh, options)
 }
 
 // Each integral is as it was, or is now an answer for the same frequency.
-spec fn fills_in(integrals: [Integral], before: [Integral], mesh: Mesh) -> Bool {
+spec fn fills_in(integrals: [Integral], before: [Integral], mesh: Mesh, options: Options) -> Bool {
   integrals.size == before.size and every i, each in integrals {
     identical(each, before[i])
-      or (identical(each.frequency, before[i].frequency) and is_answer(each, mesh))
+      or (identical(each.frequency, before[i].frequency) and is_answer(each, mesh, options))
   }
 }

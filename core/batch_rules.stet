@@ -1,0 +1,113 @@
+// What a batch's claims say about it. None of this is compiled.
+
+part of batch
+
+// In each lane that's in use, the drafts are panels of the mesh that cover its range exactly.
+pub spec fn Batch.covers(self, mesh: Mesh) -> Bool {
+  mesh.low() < mesh.high()
+    and (every draft in @drafts { draft.is_in(mesh) })
+    and every lane in 0..lane_count {
+      if has(@used, lane) {
+        identical(reach(@drafts, lane, mesh.low()), some(mesh.high()))
+      }
+    }
+}
+
+spec fn Draft.is_in(self, mesh: Mesh) -> Bool {
+  mesh.has_panel(@panel, @low, @high)
+    and @has_room == mesh.can_halve(@panel)
+    and (@splitting == 0 or @has_room)
+    and @splitting & ~@pieces == 0
+    and (@levin == 0 or mesh.has_equations(@low, @high))
+}
+
+// Returns where a lane's drafts end, or none unless each starts where the last one ended.
+spec fn reach(drafts: [Draft], lane: Lane, start: F64) -> F64? {
+  last = drafts.last() else return start
+  before = reach(drafts[..drafts.size - 1], lane, start)
+  if not has(last.pieces, lane) { return before }
+  if identical(before, some(last.low)) and last.low < last.high { last.high } else { none }
+}
+
+// A value and an error in one lane.
+spec data Sum { re: F64 = 0.0, im: F64 = 0.0, error: F64 = 0.0 }
+
+spec fn in_lane(estimates: Estimates, lane: Lane) -> Sum {
+  value = estimates.value
+  Sum { re: value.re.at[lane], im: value.im.at[lane], error: estimates.error.at[lane] }
+}
+
+// Adds up the estimates of a lane's drafts, from left to right.
+spec fn sum(drafts: [Draft], list: [Estimates], lane: Lane) -> Sum {
+  last = drafts.last() else return Sum {}
+  before = sum(drafts[..drafts.size - 1], list, lane)
+  if not has(last.pieces, lane) { return before }
+
+  estimates = list.get(last.estimates) else return before
+  own = in_lane(estimates, lane)
+  Sum { re: before.re + own.re, im: before.im + own.im, error: before.error + own.error }
+}
+
+// Each lane's total is that of its drafts, and is finite.
+pub spec fn Batch.is_summed(self) -> Bool {
+  every lane in 0..lane_count {
+    if has(@used, lane) {
+      identical(in_lane(@total, lane), sum(@drafts, @estimates, lane)) and @total.is_finite_in(lane)
+    }
+  }
+}
+
+spec fn piece_count(drafts: [Draft], lane: Lane) -> Int {
+  drafts.count(draft => has(draft.pieces, lane))
+}
+
+spec fn split_count(drafts: [Draft], lane: Lane) -> Int {
+  drafts.count(draft => has(draft.splitting, lane))
+}
+
+pub spec fn Batch.is_counted(self) -> Bool {
+  every lane in 0..lane_count {
+    if has(@used, lane) { @counts[lane] == piece_count(@drafts, lane) }
+  }
+}
+
+// The counts are what they'll be once the marked pieces are halved.
+pub spec fn Batch.is_counted_ahead(self) -> Bool {
+  every lane in 0..lane_count {
+    if has(@used, lane) {
+      @counts[lane] == piece_count(@drafts, lane) + split_count(@drafts, lane)
+    }
+  }
+}
+
+pub spec fn Batch.fits(self, options: Options) -> Bool {
+  every count in @counts { count <= options.max_pieces }
+}
+
+pub spec fn Batch.has_answers(self, mesh: Mesh, options: Options) -> Bool {
+  @covers(mesh) and @is_summed() and @is_counted() and @fits(options)
+}
+
+// What's true of every integral that a batch makes.
+pub spec fn is_answer(integral: Integral, mesh: Mesh, options: Options) -> Bool {
+  mesh.low() < mesh.high()
+    and covers_exactly(integral.pieces, mesh.low(), mesh.high())
+    and come_from(integral.pieces, mesh)
+    and adds_up(integral)
+    and is_finite(integral)
+    and integral.pieces.size <= options.max_pieces
+}
+
+// The mesh knows of each piece that had the fast method.
+spec fn come_from(pieces: [Piece], mesh: Mesh) -> Bool {
+  every piece in pieces {
+    piece.method == :quadrature or mesh.has_equations(piece.low, piece.high)
+  }
+}
+
+// These are the frequencies that were loaded.
+pub spec fn Batch.is_for(self, group: [Integral]) -> Bool {
+  group.size <= lane_count and every lane, integral in group {
+    has(@used, lane) and identical(@frequencies.radians.at[lane], integral.frequency)
+  }
+}

@@ -1,6 +1,21 @@
-// Random problems, for the scripts in test/.
+// Problems that several tests and scripts use.
 
+import math { pi }
 import random
+
+// This phase has a narrow wiggle, with two stationary points, that falls between the nodes of the
+// range from 0 to 1 and leaves no trace on them. A frequency of 15 or so halves the range, and one
+// of the new nodes lands on it. A far higher one doesn't, and so has to be redone.
+const wiggle_center = 0.25 * (1.0 - (5.0 * pi / 24.0).cos())
+
+pub fn wiggling_phase(x: F64) -> F64 {
+  x - 2.0 * (x - wiggle_center) * (-(1e4 * (x - wiggle_center)).powi(2)).exp()
+}
+
+pub fn wiggling_slope(x: F64) -> F64 {
+  square = (1e4 * (x - wiggle_center)).powi(2)
+  1.0 - (2.0 - 4.0 * square) * (-square).exp()
+}
 
 // The amplitude is a growing ripple plus a peak, and the phase is a cubic plus a sine.
 pub data Case {

@@ -1,25 +1,18 @@
 // What the frequencies of one call share.
 
-import levin
+import levin { Solution }
+import ./cases { wiggling_phase, wiggling_slope }
+import ./watch
 
-// Integrates with an amplitude that checks each position as it's asked for it.
 fn expect_single_visits(from: F64, to: F64, frequencies: [F64]) {
-  var visited = Set<u64>()
-  solution = levin.integrate(
-    x => {
-      expect from <= x <= to
-      expect not visited.has((x + 0.0).bits())  // Adding 0 turns -0 into 0.
-      visited.add((x + 0.0).bits())
-      1.0 / (1.0 + 25.0 * x * x)
-    },
+  _ = watch.integrate(
+    x => 1.0 / (1.0 + 25.0 * x * x),
     x => x * x,
     x => 2.0 * x,
     from,
     to,
     frequencies,
   )
-
-  expect solution.evaluations == visited.size
 }
 
 test "the amplitude is evaluated once at each position, and only inside the range" {
@@ -31,7 +24,30 @@ test "nodes that round to one position are evaluated once" {
   expect_single_visits(-0.0, 2e-323, [1.0, 1e6])
 }
 
-fn chirp(frequencies: [F64]) -> levin.Solution {
+// Its high frequencies are passed over by the batches that grow the mesh for the threads.
+test "no position is evaluated twice in a list that's long enough for threads" {
+  step = each(1, 613)  // The second shuffles the list.
+  var frequencies = List.filled_by(2051, i => F64(i * step % 2051) / 50.0)
+  (frequencies[1001], frequencies[1500]) = (1e9, -1e13)
+  expect_single_visits(-1.0, 2.0, frequencies)
+}
+
+fn wiggle(frequencies: [F64]) -> Solution {
+  watch.integrate(x => x.cos(), wiggling_phase, wiggling_slope, 0.0, 1.0, frequencies)
+}
+
+test "no position is evaluated twice when a frequency is redone for a late point" {
+  // The high frequencies may be in the low one's batch or an earlier one, and may need sorting.
+  (count, step) = each((2, 1), (20, 1), (20, 7))
+  high = List.filled_by(count, i => 1e7 - 1e5 * F64(i * step % count))
+  expect wiggle(high).integrals.all(integral => integral.pieces.size == 1)
+
+  solution = wiggle(high + [15.0])
+  expect solution.stationary_points.size == 2
+  expect solution.integrals[..count].all(integral => integral.pieces.size > 10)
+}
+
+fn chirp(frequencies: [F64]) -> Solution {
   levin.integrate(x => x.cos(), x => x * x, x => 2.0 * x, -1.0, 2.0, frequencies)
 }
 
@@ -75,13 +91,8 @@ type Halvings = Int where 0 <= it <= 52
 test "no position is evaluated twice on the way down to a jump" (place: Place, halvings: Halvings) {
   jump = F64(place) / 10.0
   width = (1.0).ldexp(-halvings)
-  var visited = Set<u64>()
-  solution = levin.integrate(
-    x => {
-      expect not visited.has((x + 0.0).bits())
-      visited.add((x + 0.0).bits())
-      if x < jump { 1.0 } else { 2.0 }
-    },
+  _ = watch.integrate(
+    x => if x < jump { 1.0 } else { 2.0 },
     x => x,
     _ => 1.0,
     jump - 0.3 * width,
@@ -89,8 +100,6 @@ test "no position is evaluated twice on the way down to a jump" (place: Place, h
     [1.0],
     levin.Options { relative_tolerance: 0.0 },
   )
-
-  expect solution.evaluations == visited.size
 }
 
 // One batch from each part of a long list goes first, and the frequency of 1e9 isn't in any of

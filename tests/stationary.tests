@@ -2,6 +2,7 @@
 
 import levin
 import math { pi }
+import ./cases { wiggling_phase, wiggling_slope }
 
 fn expect_points(
   phase: fn(F64) -> F64,
@@ -77,22 +78,8 @@ test "the fast method stays off every point, however loose the tolerance" {
   expect_isolated(solution)
 }
 
-// The phase has a narrow wiggle that falls between the nodes of the whole range, and leaves no
-// trace on them. Only the low frequency halves the range, and one of the new nodes lands on it.
 test "a point that one frequency finds is respected by those that came before it" {
-  center = 0.25 * (1.0 - (5.0 * pi / 24.0).cos())
-  solution = levin.integrate(
-    _ => 1.0,
-    x => x - 2.0 * (x - center) * (-(1e4 * (x - center)).powi(2)).exp(),
-    x => {
-      square = (1e4 * (x - center)).powi(2)
-      1.0 - (2.0 - 4.0 * square) * (-square).exp()
-    },
-    0.0,
-    1.0,
-    [1e6, 1e7, 15.0],
-  )
-
+  solution = levin.integrate(_ => 1.0, wiggling_phase, wiggling_slope, 0.0, 1.0, [1e6, 1e7, 15.0])
   expect solution.stationary_points.size == 2
   expect_isolated(levin.Solution { ..solution, integrals: solution.integrals[..2] })
 }

@@ -100,7 +100,7 @@ pub fn integrate_complex<E>(
 
   // Going backward is the same as going forward with the opposite amplitude.
   (low, high, sign) = if from <= to { (from, to, 1.0) } else { (to, from, -1.0) }
-  var mesh = Mesh.new(low, high)
+  var mesh = Mesh.new()
   integrals = refine.integrate_all(
     edit mesh,
     low,

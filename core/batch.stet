@@ -10,10 +10,11 @@ import ./estimate { Estimates }
 import ./frequencies { Frequencies }
 import ./integral { Integral, Piece }
 import ./lanes { Complexes, Lane, Mask, Row, has, lane_count, lanes_where, larger, smaller }
-import ./mesh { Mesh, PanelId, whole_range }
+import ./mesh { Mesh }
 import ./options { Options }
 import ./problem { Problem }
 import ./rules { adds_up, covers_exactly, is_finite }
+import ./tree { PanelId, whole_range }
 
 // A panel that's a piece in some lanes, and may yet be split.
 data Draft {

@@ -42,10 +42,6 @@ pub inline fn positions(low: F64, high: F64) -> Values {
   ).at
 }
 
-pub inline fn position(low: F64, high: F64, node: Int) -> F64 {
-  (if node <= middle { low } else { high }) + half_width(low, high) * from_nearer_end[node]
-}
-
 const from_nearer_end: Values =
   fixed.filled_by(j => if j <= middle { 1.0 + nodes[j] } else { nodes[j] - 1.0 })
 

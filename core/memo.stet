@@ -1,5 +1,4 @@
-// Remembers the amplitude's values in the narrow panels, where any two nodes can round to the same
-// position.
+// Remembers the amplitude's values in a panel that's so narrow that some nodes round together.
 
 import ./complex { Complex }
 
@@ -33,7 +32,7 @@ pub fn Memo.value_at<E>(edit self, x: F64, amplitude: fn(F64) -> Complex fails E
 }
 
 // Every call of the amplitude goes through here, so that claims can name them.
-pub fn evaluate<E>(x: F64, amplitude: fn(F64) -> Complex fails E) -> Complex fails E {
+pub inline fn evaluate<E>(x: F64, amplitude: fn(F64) -> Complex fails E) -> Complex fails E {
   amplitude(x)
 }
 

@@ -1,5 +1,5 @@
-// The panels of one call. Every frequency halves the range at the same places, so they make one
-// tree, and most of the panels that a frequency needs are already here.
+// The tree of panels, and what the frequencies of one call share about them. Most of the panels
+// that a frequency needs are already here.
 
 import ./collocation { Collocation, fast_lanes }
 import ./complex { Complex }
@@ -12,19 +12,7 @@ import ./problem { Problem }
 import ./quadrature
 import ./sampler { Sampler }
 import ./stationary { StationaryPoints }
-
-pub type PanelId = Size
-
-pub const whole_range: PanelId = 0
-
-// The halves and the equations are added when the first frequency needs them. The right half comes
-// just after the left.
-type Entry {
-  panel: Panel,
-  has_wide_parent: Bool,
-  left_half: PanelId? = none,
-  equations: Box<Collocation>? = none,
-}
+import ./tree { Entry, PanelId, whole_range }
 
 pub type Mesh {
   entries: List<Entry>,
@@ -72,10 +60,10 @@ pub spec fn Mesh.grew_from(self, earlier: Mesh) -> Bool {
   }
 }
 
-pub fn Mesh.new(low: F64, high: F64) -> Mesh {
+pub fn Mesh.new() -> Mesh {
   claim result.is_empty()
 
-  Mesh { entries: [], sampler: Sampler.new(low, high), stationary: StationaryPoints.new() }
+  Mesh { entries: [], sampler: Sampler.new(), stationary: StationaryPoints.new() }
 }
 
 pub fn Mesh.panel(self, id: PanelId) -> read Panel { @entries[id].panel }
@@ -94,7 +82,7 @@ pub fn Mesh.add_range<E>(
   claim if succeeds { @has_panel(whole_range, low, high) }
 
   @entries.reserve(32)
-  @add(low, high, none, amplitude, phase, slope)
+  @entries.push(@new_entry(none, low, high, amplitude, phase, slope))
 }
 
 // Adds both halves of a panel, unless that's been done, and returns the left one.
@@ -111,65 +99,39 @@ pub fn Mesh.add_halves<E>(
   if @left_half(id) is some(known) { return known }
 
   (low, middle, high) = (@panel(id).low, @panel(id).middle(), @panel(id).high)
-  if @entries[id].has_wide_parent and @sampler.is_narrow(low, high) { @remember_down_to(id) }
+  var left = @new_entry(id, low, middle, amplitude, phase, slope)
+  var right = @new_entry(id, middle, high, amplitude, phase, slope)
+  noise.measure(@panel(id), edit left.panel, edit right.panel, @panel(whole_range).phase.largest)
 
-  left = @entries.size
-  @add(low, middle, id, amplitude, phase, slope)
-  @add(middle, high, id, amplitude, phase, slope)
-  @entries[id].left_half = left
-
-  phase_scale = @panel(whole_range).phase.largest
-  @entries.edit_three(id, left, left + 1, (whole, first, second) => {
-    noise.measure(whole.panel, edit first.panel, edit second.panel, phase_scale)
-  })
-
-  left
+  left_id = @entries.size
+  @entries.push(left)
+  @entries.push(right)
+  @entries[id].left_half = left_id
+  left_id
 }
 
-fn Mesh.add<E>(
+// Samples a new panel, and searches it for stationary points.
+inline fn Mesh.new_entry<E>(
   edit self,
+  parent: PanelId?,
   low: F64,
   high: F64,
-  parent: PanelId?,
   amplitude: fn(F64) -> Complex fails E,
   phase: fn(F64) -> F64 fails E,
   slope: fn(F64) -> F64 fails E,
-) fails E | Problem {
-  proved require low < high
-  claim @grew_from(old self)
-  claim if succeeds {
-    @entries.size == old @entries.size + 1 and @has_panel(old @entries.size, low, high)
+) -> Entry fails E | Problem {
+  entry = Entry {
+    panel: @sampler.sample(@entries, parent, low, high, amplitude, phase, slope),
+    parent,
   }
 
-  var whole: read Panel? = none, has_wide_parent = false
-  if parent is some(id) {
-    whole = @entries[id].panel
-    has_wide_parent = not @sampler.is_narrow(@panel(id).low, @panel(id).high)
-  }
-
-  @entries.push(Entry {
-    panel: @sampler.sample(low, high, whole, amplitude, phase, slope),
-    has_wide_parent,
-  })
-
-  @stationary.search(@entries[@entries.size - 1].panel, x => finite_slope(x, slope(x)))
+  @stationary.search(entry.panel, x => finite_slope(x, slope(x)))
+  entry
 }
 
 fn finite_slope(x: F64, value: F64) -> F64 {
   if not value.is_finite() { fail Problem.not_finite(:slope, x) }
   value
-}
-
-// Hands the sampler each panel from the whole range down to a narrow one, which has no halves yet.
-fn Mesh.remember_down_to(edit self, narrow: PanelId) {
-  claim identical(@entries, old @entries)
-
-  var id = whole_range
-  loop {
-    @sampler.remember(@entries[id].panel, @entries[narrow].panel)
-    left = @left_half(id) else return
-    id = if @panel(narrow).low < @panel(left).high { left } else { left + 1 }
-  }
 }
 
 // Returns the wanted lanes in which the fast method may be used on a panel.

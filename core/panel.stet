@@ -8,7 +8,8 @@ import ./lanes { larger, mask_of }
 pub data Panel {
   low: F64,
   high: F64,
-  real: Curve,  // The amplitude's real part.
+  positions: Values,  // Where the nodes are.
+  real: Curve,        // The amplitude's real part.
   imaginary: Curve,
   phase: Curve,
   slope: Curve,
@@ -18,6 +19,7 @@ pub data Panel {
 pub inline fn Panel.new(
   low: F64,
   high: F64,
+  positions: Values,
   real: Values,
   imaginary: Values,
   phase: Values,
@@ -31,6 +33,7 @@ pub inline fn Panel.new(
   Panel {
     low,
     high,
+    positions,
     real: Curve.new(real, jitter),
     imaginary: if is_complex { Curve.new(imaginary, jitter) } else { zero_curve },
     phase: Curve.new(phase, jitter),

@@ -4,12 +4,13 @@ import ./batch { Batch, Plan, is_answer }
 import ./complex { Complex }
 import ./integral { Integral }
 import ./lanes { lane_count }
-import ./mesh { Mesh, whole_range }
+import ./mesh { Mesh }
 import ./options { Options }
 import ./ordering
 import ./problem { Problem }
 import ./rules { adds_up, covers_exactly, is_finite, isolates }
 import ./stationary { StationaryPoints }
+import ./tree { whole_range }
 
 // Returns an integral for each frequency.
 pub fn integrate_all<E>(

@@ -3,50 +3,28 @@
 //
 // A half shares its ends with the panel that it came from, and often its middle. Its other nodes
 // are irrational fractions of it, which stay clear of every node above it until the panels are so
-// narrow that rounding can bring two together. So only narrow panels need a memo.
+// narrow that rounding can bring two together. Each half's nodes are checked for that, which is far
+// quicker than a memo, and only one that fails the check is sampled through a memo.
 
 import ./chebyshev { Values, degree, every_node, middle, node_count }
 import ./complex { Complex }
 import ./lanes { Complexes, Lanes, Mask, Row, has, lane_count, mask_of }
-import ./memo { Memo }
+import ./memo { Memo, evaluate }
 import ./panel { Panel }
 import ./problem { Input, Problem }
+import ./tree { Entry, PanelId }
 
-// A panel is narrow if half of it is under 2^-20 of the range's largest position. In the halves of
-// any other, rounding moves a node by under 1e-7 of the width, and a test shows that they're
-// further than that from the nodes above.
-const wide_bits = 20
+pub type Sampler { pub readonly evaluations: Int = 0 }
 
-pub type Sampler {
-  least_half_width: F64,  // That of a panel that isn't narrow.
-  memo: Memo = Memo.new(),
-  pub readonly evaluations: Int = 0,
-}
+pub fn Sampler.new() -> Sampler { Sampler {} }
 
-pub fn Sampler.new(low: F64, high: F64) -> Sampler {
-  // Below the smallest normal number, rounding stops shrinking.
-  largest = max(max(-low, high), F64.smallest_normal())
-  Sampler { least_half_width: largest / F64(1 << wide_bits) }
-}
-
-pub fn Sampler.is_narrow(self, low: F64, high: F64) -> Bool {
-  chebyshev.half_width(low, high) < @least_half_width
-}
-
-// Puts in the memo those of a wide panel's samples that fall in a narrow one.
-pub fn Sampler.remember(edit self, wide: Panel, narrow: Panel) {
-  for j, x in chebyshev.positions(wide.low, wide.high) {
-    if narrow.low <= x <= narrow.high { @memo.put(x, wide.amplitude(j)) }
-  }
-}
-
-// Samples the whole range, or a half of `whole`. If that's narrow, all the samples that were taken
-// in it while the panels were wide have to have been remembered.
+// Samples the whole range, or a half of a panel that has none yet.
 pub simd fn Sampler.sample<E>(
   edit self,
+  entries: [Entry],
+  parent: PanelId?,
   low: F64,
   high: F64,
-  whole: read Panel?,
   amplitude: fn(F64) -> Complex fails E,
   phase: fn(F64) -> F64 fails E,
   slope: fn(F64) -> F64 fails E,
@@ -54,23 +32,37 @@ pub simd fn Sampler.sample<E>(
   claim if succeeds { result.spans(low, high) }
 
   xs = chebyshev.positions(low, high)
-  (fresh, known) = match whole {
-    some(panel) if not @is_narrow(panel.low, panel.high) => inherit(xs, panel)
-    none if not @is_narrow(low, high) => (every_node, Amplitudes {})
-    else => (0, @sample_through_memo(xs, amplitude))
-  }
+  (fresh, known) = fresh_nodes(entries, parent, low, high, xs)
+    else (0, @sample_through_memo(entries, parent, low, high, xs, amplitude))
 
   // The last node is apart so that the rest fill whole vectors, if the functions are pure.
   (real, imaginary) = fill_in(known, fresh, xs, amplitude)
-  last = if has(fresh, degree) { amplitude(xs[degree]) } else { known.get(degree) }
+  last = if has(fresh, degree) { evaluate(xs[degree], amplitude) } else { known.get(degree) }
   @evaluations += fresh.count_ones()
 
   // Zero times an infinity or a NaN is a NaN, so this checks both parts.
   check_finite(:amplitude, xs, real * 0.0 + imaginary, last.re * 0.0 + last.im)
 
-  phases = evaluate(:phase, xs, phase)
-  slopes = evaluate(:slope, xs, slope)
-  Panel.new(low, high, join(real, last.re), join(imaginary, last.im), phases, slopes)
+  phases = tabulate(:phase, xs, phase)
+  slopes = tabulate(:slope, xs, slope)
+  Panel.new(low, high, xs, join(real, last.re), join(imaginary, last.im), phases, slopes)
+}
+
+// Returns the nodes that need evaluating and the amplitude at the others, or none if rounding has
+// brought two together.
+inline fn fresh_nodes(
+  entries: [Entry],
+  parent: PanelId?,
+  low: F64,
+  high: F64,
+  xs: Values,
+) -> (Mask, Amplitudes)? {
+  is_rising = mask_of<degree>(j => not (xs[j] < xs[j + 1])) == 0
+  if not (is_rising and xs[0] == low and xs[degree] == high) { return none }
+
+  id = parent else return (every_node, Amplitudes {})
+  (fresh, known) = inherit(xs, entries[id].panel)
+  if fresh & tree.shared_nodes(entries, id, xs) == 0 { (fresh, known) } else { none }
 }
 
 // Returns the amplitude's two parts at all but the last node, and only evaluates the fresh ones. It
@@ -88,7 +80,7 @@ inline fn fill_in<E>(
     rows[row].im = Row.of(k => known.imaginary[first + k])
     for k in 0..lane_count {
       if has(fresh, first + k) {
-        value = amplitude(xs[first + k])
+        value = evaluate(xs[first + k], amplitude)
         (rows[row].re.at[k], rows[row].im.at[k]) = (value.re, value.im)
       }
     }
@@ -100,7 +92,7 @@ inline fn fill_in<E>(
   )
 }
 
-inline fn evaluate<E>(input: Input, xs: Values, f: fn(F64) -> F64 fails E) -> Values
+inline fn tabulate<E>(input: Input, xs: Values, f: fn(F64) -> F64 fails E) -> Values
     fails E | Problem {
   var most = Lanes<degree>.all(0.0)
   for j in 0..degree { most.at[j] = f(xs[j]) }
@@ -125,7 +117,7 @@ inline fn Amplitudes.get(self, node: Int) -> Complex {
 // The node that's a quarter of the way along, which is the left half's middle.
 const quarter = degree / 3
 
-// Copies the amplitudes that a half shares with its wide panel, and returns the other nodes.
+// Copies the amplitudes that a half shares with its parent, and returns the other nodes.
 inline fn inherit(xs: Values, whole: Panel) -> (Mask, Amplitudes) {
   (first, center, last) = if xs[0] == whole.low {
     (0, quarter, middle)
@@ -143,7 +135,7 @@ inline fn inherit(xs: Values, whole: Panel) -> (Mask, Amplitudes) {
   }
 
   // Rounding can leave the middle a little off that node.
-  is_shared = xs[middle] == chebyshev.position(whole.low, whole.high, center)
+  is_shared = xs[middle] == whole.positions[center]
   (every_node & ~(1 | 1 << degree | u32(is_shared) << middle), known)
 }
 
@@ -153,17 +145,30 @@ inline fn spread(first: F64, center: F64, last: F64) -> Values {
 
 fn Sampler.sample_through_memo<E>(
   edit self,
+  entries: [Entry],
+  parent: PanelId?,
+  low: F64,
+  high: F64,
   xs: Values,
   amplitude: fn(F64) -> Complex fails E,
 ) -> Amplitudes fails E {
-  known = @memo.size()
+  var memo = Memo.new()
+  if parent is some(id) {
+    memo = tree.samples_between(entries, id, low, high)
+    (_, ends) = inherit(xs, entries[id].panel)
+    memo.put(low, ends.get(0))
+    memo.put(high, ends.get(degree))
+  }
+
+  known = memo.size()
   var amplitudes = Amplitudes {}
-  for j, x in xs {
-    value = @memo.value_at(x, amplitude)
+  for j, node in xs {
+    x = if j < degree and low < node < high { node } else if node <= low { low } else { high }
+    value = memo.value_at(x, amplitude)
     (amplitudes.real[j], amplitudes.imaginary[j]) = (value.re, value.im)
   }
 
-  @evaluations += @memo.size() - known
+  @evaluations += memo.size() - known
   amplitudes
 }
 

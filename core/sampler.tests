@@ -1,7 +1,7 @@
-// Sampling wide panels without a memo relies on this. Positions are fractions of the lower panel.
+// This is why only a narrow panel needs the memo. Positions are fractions of the lower panel.
 test "no node of a wide panel is near one above it, but for the middle" {
   fractions = chebyshev.nodes.map(t => (t + 1.0) / 2.0)
-  for depth in 1..=wide_bits + 2 {
+  for depth in 1..=22 {
     for above, fraction in fractions {
       position = fraction.ldexp(depth).floor_mod(1.0)
       for below in 1..degree {
@@ -11,4 +11,29 @@ test "no node of a wide panel is near one above it, but for the middle" {
       }
     }
   }
+}
+
+// Whether each half on the way down to 0.3 passes the check, from the whole range of 0 to 1.
+fn passes_check(depth: Int) -> List<Bool> {
+  var sampler = Sampler.new(), entries = List<Entry>(), verdicts = List<Bool>()
+  var low = 0.0, high = 1.0, parent: PanelId? = none
+  for id in 0..depth {
+    xs = chebyshev.positions(low, high)
+    verdicts.push(fresh_nodes(entries, parent, low, high, xs) is not none)
+    panel = sampler.sample(entries, parent, low, high, x => Complex { re: x }, x => x, _ => 1.0)
+
+    // Whether a value was evaluated, inherited or remembered, it's the one for its position.
+    expect panel.real.values == xs
+
+    (low, high) = if 0.3 < panel.middle() { (low, panel.middle()) } else { (panel.middle(), high) }
+    entries.push(Entry { panel, parent })
+    parent = id
+  }
+
+  verdicts
+}
+
+test "wide panels do without the memo, the narrowest use it, and all get the right values" {
+  verdicts = passes_check(54)
+  expect not verdicts[..30].has(false) and not verdicts[50..].has(true)
 }

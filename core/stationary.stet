@@ -41,7 +41,7 @@ pub inline fn StationaryPoints.search<E>(edit self, panel: Panel, slope: fn(F64)
 
 simd fn StationaryPoints.search_nodes<E>(edit self, panel: Panel, slope: fn(F64) -> F64 fails E)
     fails E {
-  xs = chebyshev.positions(panel.low, panel.high)
+  xs = panel.positions
   slopes = panel.slope.values
   negative = mask_of<node_count>(j => slopes[j] < 0.0)
   positive = mask_of<node_count>(j => slopes[j] > 0.0)

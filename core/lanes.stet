@@ -85,6 +85,8 @@ pub inline fn has(mask: Mask, lane: Int) -> Bool {
 }
 
 pub inline fn mask_of<n>(test: fn(Int) -> Bool) -> Mask {
+  claim every k in 0..n { has(result, k) == test(k) }
+
   var mask: Mask = 0
   for k in 0..n {
     mask |= if test(k) { u32(1) << k } else { 0 }

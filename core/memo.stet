@@ -8,7 +8,13 @@ pub fn Memo.new() -> Memo { Memo { values: Map() } }
 
 pub fn Memo.size(self) -> Size { @values.size }
 
-pub fn Memo.put(edit self, x: F64, value: Complex) { @values[key(x)] = value }
+pub fn Memo.put(edit self, x: F64, value: Complex) {
+  claim every other: F64 {
+    if other == x or (old self).knows(other) { @knows(other) }
+  }
+
+  @values[key(x)] = value
+}
 
 pub fn Memo.value_at<E>(edit self, x: F64, amplitude: fn(F64) -> Complex fails E) -> Complex
     fails E {

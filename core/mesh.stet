@@ -12,7 +12,7 @@ import ./problem { Problem }
 import ./quadrature
 import ./sampler { Sampler }
 import ./stationary { StationaryPoints }
-import ./tree { Entry, PanelId, whole_range }
+import ./tree { Entry, PanelId, can_add, fits_under, is_tree, whole_range }
 
 pub type Mesh {
   entries: List<Entry>,
@@ -24,6 +24,13 @@ pub type Mesh {
     if entry.left_half is some(left) {
       left + 1 < @entries.size
         and are_halves(entry.panel, @entries[left].panel, @entries[left + 1].panel)
+    }
+  }
+  claim is_tree(@entries)
+  // Nothing lies in a panel until it has been halved.
+  claim every id, entry in @entries {
+    if entry.left_half is none {
+      fits_under(@entries, id, @entries.size, entry.panel.low, entry.panel.high)
     }
   }
 
@@ -120,6 +127,12 @@ inline fn Mesh.new_entry<E>(
   phase: fn(F64) -> F64 fails E,
   slope: fn(F64) -> F64 fails E,
 ) -> Entry fails E | Problem {
+  proved require can_add(@entries, parent, low, high)
+  claim identical(@entries, old @entries)
+  claim if succeeds {
+    result.panel.spans(low, high) and result.parent == parent and result.left_half is none
+  }
+
   entry = Entry {
     panel: @sampler.sample(@entries, parent, low, high, amplitude, phase, slope),
     parent,

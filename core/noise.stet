@@ -15,6 +15,7 @@ const faint = 1e-9
 // be far smaller than the numbers that it came from.
 pub fn measure(whole: Panel, edit left: Panel, edit right: Panel, phase_scale: F64) {
   claim left.spans(old left.low, old left.high) and right.spans(old right.low, old right.high)
+  claim identical((left.positions, right.positions), (old left.positions, old right.positions))
 
   amplitude_scale = whole.largest_amplitude()
   measure_curve(whole.real, edit left.real, edit right.real, amplitude_scale)

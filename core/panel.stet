@@ -1,6 +1,6 @@
 // A stretch of the range, with all that's known about it that doesn't depend on the frequency.
 
-import ./chebyshev { Mirrored, Values, node_count }
+import ./chebyshev { Mirrored, Values, degree, node_count }
 import ./complex { Complex }
 import ./curve { Curve, is_only_noise, zero_curve }
 import ./lanes { larger, mask_of }
@@ -25,7 +25,7 @@ pub inline fn Panel.new(
   phase: Values,
   slope: Values,
 ) -> Panel {
-  claim result.spans(low, high)
+  claim result.spans(low, high) and identical(result.positions, positions)
 
   // The positions were rounded, which matters on a narrow stretch that's far from zero.
   jitter = F64.epsilon() * larger(-low, high) / (high - low)
@@ -48,6 +48,13 @@ pub fn Panel.middle(self) -> F64 { @low + @half_width() }
 
 // Whether there's a float in the middle to cut it at.
 pub fn Panel.has_room(self) -> Bool { @low < @middle() < @high }
+
+// Whether a position is one of the ends, or a node between them.
+pub spec fn Panel.has_sample(self, x: F64) -> Bool {
+  x == @low or x == @high or (@low < x < @high and any j in 0..degree { @positions[j] == x })
+}
+
+pub spec fn Panel.is_clear_of(self, low: F64, high: F64) -> Bool { @high <= low or high <= @low }
 
 pub spec fn Panel.spans(self, low: F64, high: F64) -> Bool {
   identical(@low, low) and identical(@high, high)

@@ -12,7 +12,7 @@ import ./lanes { Complexes, Lanes, Mask, Row, has, lane_count, mask_of }
 import ./memo { Memo, evaluate }
 import ./panel { Panel }
 import ./problem { Input, Problem }
-import ./tree { Entry, PanelId }
+import ./tree { Entry, PanelId, can_add, has_sample }
 
 pub type Sampler { pub readonly evaluations: Int = 0 }
 
@@ -29,6 +29,7 @@ pub simd fn Sampler.sample<E>(
   phase: fn(F64) -> F64 fails E,
   slope: fn(F64) -> F64 fails E,
 ) -> Panel fails E | Problem {
+  proved require can_add(entries, parent, low, high)
   claim if succeeds { result.spans(low, high) }
 
   xs = chebyshev.positions(low, high)
@@ -48,6 +49,11 @@ pub simd fn Sampler.sample<E>(
   Panel.new(low, high, xs, join(real, last.re), join(imaginary, last.im), phases, slopes)
 }
 
+// A panel with these ends may evaluate the amplitude here. Only the whole range has new ends.
+spec fn is_new(entries: [Entry], low: F64, high: F64, x: F64) -> Bool {
+  if entries.is_empty() { low <= x <= high } else { low < x < high and not has_sample(entries, x) }
+}
+
 // Returns the nodes that need evaluating and the amplitude at the others, or none if rounding has
 // brought two together.
 inline fn fresh_nodes(
@@ -57,6 +63,15 @@ inline fn fresh_nodes(
   high: F64,
   xs: Values,
 ) -> (Mask, Amplitudes)? {
+  proved require can_add(entries, parent, low, high)
+  claim if result is some((fresh, _)) {
+    xs[degree] == high and every j in 0..node_count {
+      low <= xs[j] <= high
+        and (every i in 0..j { xs[i] < xs[j] })
+        and if has(fresh, j) { is_new(entries, low, high, xs[j]) }
+    }
+  }
+
   is_rising = mask_of<degree>(j => not (xs[j] < xs[j + 1])) == 0
   if not (is_rising and xs[0] == low and xs[degree] == high) { return none }
 
@@ -119,6 +134,8 @@ const quarter = degree / 3
 
 // Copies the amplitudes that a half shares with its parent, and returns the other nodes.
 inline fn inherit(xs: Values, whole: Panel) -> (Mask, Amplitudes) {
+  claim not has(result.0, 0) and not has(result.0, degree)
+
   (first, center, last) = if xs[0] == whole.low {
     (0, quarter, middle)
   } else {
@@ -152,6 +169,8 @@ fn Sampler.sample_through_memo<E>(
   xs: Values,
   amplitude: fn(F64) -> Complex fails E,
 ) -> Amplitudes fails E {
+  proved require can_add(entries, parent, low, high)
+
   var memo = Memo.new()
   if parent is some(id) {
     memo = tree.samples_between(entries, id, low, high)

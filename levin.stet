@@ -9,6 +9,7 @@ pub module
 
 import ./core/complex
 import ./core/integral
+import ./core/memo { evaluate, is_first_visit }
 import ./core/mesh { Mesh }
 import ./core/options as settings
 import ./core/problem
@@ -64,6 +65,8 @@ pub fn integrate<E>(
     every each in result.integrals { each.pieces.size <= options.max_pieces }
   }
 
+  claim before evaluate(x, _) { is_first_visit(x) and min(from, to) <= x <= max(from, to) }
+
   integrate_complex(x => Complex { re: amplitude(x) }, phase, slope, from, to, frequencies, options)
 }
 
@@ -95,6 +98,8 @@ pub fn integrate_complex<E>(
   claim if succeeds {
     every each in result.integrals { each.pieces.size <= options.max_pieces }
   }
+
+  claim before evaluate(x, _) { is_first_visit(x) and min(from, to) <= x <= max(from, to) }
 
   check_arguments(from, to, frequencies, options)
 

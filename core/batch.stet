@@ -10,6 +10,7 @@ import ./estimate { Estimates }
 import ./frequencies { Frequencies }
 import ./integral { Integral, Piece }
 import ./lanes { Complexes, Lane, Mask, Row, has, lane_count, lanes_where, larger, smaller }
+import ./memo { evaluate }
 import ./mesh { Mesh }
 import ./options { Options }
 import ./problem { Problem }
@@ -147,16 +148,19 @@ pub fn Batch.grow<E>(
   slope: fn(F64) -> F64 fails E,
 ) fails E | Problem {
   proved require @covers(mesh)
-  claim if succeeds { mesh.grew_from(old mesh) and @covers(mesh) }
+  claim before evaluate(x, _) { (old mesh).may_visit(x) }
+  claim if succeeds {
+    mesh.grew_from(old mesh) and mesh.has_every_visit() and @covers(mesh)
+  }
 
   for draft in @drafts {
-    invariant mesh.grew_from(old mesh)
+    invariant mesh.grew_from(old mesh) and mesh.has_every_visit()
 
     if draft.splitting == 0 { continue }
 
     left = mesh.add_halves(draft.panel, amplitude, phase, slope)
     for half in left..=left + 1 {
-      invariant mesh.grew_from(old mesh)
+      invariant mesh.grew_from(old mesh) and mesh.has_every_visit()
 
       mesh.prepare(half, @frequencies, draft.splitting)
     }

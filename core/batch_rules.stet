@@ -4,6 +4,8 @@ part of batch
 
 // In each lane that's in use, the drafts are panels of the mesh that cover its range exactly.
 pub spec fn Batch.covers(self, mesh: Mesh) -> Bool {
+  opaque
+
   mesh.low() < mesh.high()
     and (every draft in @drafts { draft.is_in(mesh) })
     and every lane in 0..lane_count {
@@ -90,12 +92,23 @@ pub spec fn Batch.has_answers(self, mesh: Mesh, options: Options) -> Bool {
 
 // What's true of every integral that a batch makes.
 pub spec fn is_answer(integral: Integral, mesh: Mesh, options: Options) -> Bool {
+  opaque
+
+  claim if result { not integral.pieces.is_empty() }
+
   mesh.low() < mesh.high()
     and covers_exactly(integral.pieces, mesh.low(), mesh.high())
     and come_from(integral.pieces, mesh)
     and adds_up(integral)
     and is_finite(integral)
     and integral.pieces.size <= options.max_pieces
+}
+
+pub proof fn stays_an_answer(integral: Integral, earlier: Mesh, mesh: Mesh, options: Options) {
+  about is_answer(integral, earlier, options), mesh.grew_from(earlier)
+  claim if is_answer(integral, earlier, options) and mesh.grew_from(earlier) {
+    is_answer(integral, mesh, options)
+  }
 }
 
 // The mesh knows of each piece that had the fast method.

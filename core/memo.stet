@@ -23,7 +23,9 @@ pub fn Memo.value_at<E>(edit self, x: F64, amplitude: fn(F64) -> Complex fails E
   }
 
   claim if succeeds {
-    evaluate never failed and every evaluate(asked, _) returned _ { @knows(asked) }
+    evaluate never failed and every evaluate(asked, _) returned _ {
+      identical(asked, x) and not (old self).knows(x) and @knows(x)
+    }
   }
 
   claim every other: F64 {
@@ -40,6 +42,11 @@ pub fn Memo.value_at<E>(edit self, x: F64, amplitude: fn(F64) -> Complex fails E
 // Every call of the amplitude goes through here, so that claims can name them.
 pub inline fn evaluate<E>(x: F64, amplitude: fn(F64) -> Complex fails E) -> Complex fails E {
   amplitude(x)
+}
+
+// The amplitude hasn't been evaluated here yet, in the call that a claim is about.
+pub spec fn is_first_visit(x: F64) -> Bool {
+  evaluate never failed and every evaluate(earlier, _) returned _ { earlier != x }
 }
 
 pub spec fn Memo.knows(self, x: F64) -> Bool { @values.has(key(x)) }

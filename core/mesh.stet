@@ -6,13 +6,14 @@ import ./complex { Complex }
 import ./estimate { Estimates }
 import ./frequencies { Frequencies }
 import ./lanes { Mask }
+import ./memo { evaluate, is_first_visit }
 import ./noise
 import ./panel { Panel }
 import ./problem { Problem }
 import ./quadrature
-import ./sampler { Sampler }
+import ./sampler { Sampler, is_new }
 import ./stationary { StationaryPoints }
-import ./tree { Entry, PanelId, can_add, fits_under, is_tree, whole_range }
+import ./tree { Entry, PanelId, can_add, fits_under, has_sample, is_tree, whole_range }
 
 pub type Mesh {
   entries: List<Entry>,
@@ -25,6 +26,9 @@ pub type Mesh {
       left + 1 < @entries.size
         and are_halves(entry.panel, @entries[left].panel, @entries[left + 1].panel)
     }
+  }
+  claim every entry in @entries {
+    @entries[0].panel.low <= entry.panel.low and entry.panel.high <= @entries[0].panel.high
   }
   claim is_tree(@entries)
   // Nothing lies in a panel until it has been halved.
@@ -59,12 +63,35 @@ pub spec fn Mesh.low(self) -> F64 { @entries.first()?.panel.low else 0.0 }
 
 pub spec fn Mesh.high(self) -> F64 { @entries.first()?.panel.high else 0.0 }
 
-// No panel has moved or gone, and none has lost its equations.
-pub spec fn Mesh.grew_from(self, earlier: Mesh) -> Bool {
-  every id, entry in earlier.entries {
-    @has_panel(id, entry.panel.low, entry.panel.high)
-      and (entry.equations is none or @entries[id].equations is not none)
+pub spec fn Mesh.has_sample(self, x: F64) -> Bool {
+  opaque
+
+  has_sample(@entries, x)
+}
+
+// A call that began with this mesh may evaluate the amplitude here. The position is in the range,
+// and neither the mesh nor the call has had it before.
+pub spec fn Mesh.may_visit(self, x: F64) -> Bool {
+  is_first_visit(x) and @low() <= x <= @high() and every known: F64 {
+    if @has_sample(known) { known != x }
   }
+}
+
+// The mesh has a sample at each position that the call has evaluated the amplitude at.
+pub spec fn Mesh.has_every_visit(self) -> Bool {
+  evaluate never failed and every evaluate(x, _) returned _ { @has_sample(x) }
+}
+
+// The range is the same, no sample or panel has gone, and none has moved or lost its equations.
+pub spec fn Mesh.grew_from(self, earlier: Mesh) -> Bool {
+  identical((@low(), @high()), (earlier.low(), earlier.high()))
+    and (every x: F64 {
+      if earlier.has_sample(x) { @has_sample(x) }
+    })
+    and every id, entry in earlier.entries {
+      @has_panel(id, entry.panel.low, entry.panel.high)
+        and (entry.equations is none or @entries[id].equations is not none)
+    }
 }
 
 pub fn Mesh.new() -> Mesh {
@@ -86,7 +113,8 @@ pub fn Mesh.add_range<E>(
   slope: fn(F64) -> F64 fails E,
 ) fails E | Problem {
   proved require @is_empty() and low < high
-  claim if succeeds { @has_panel(whole_range, low, high) }
+  claim before evaluate(x, _) { is_first_visit(x) and low <= x <= high }
+  claim if succeeds { @has_panel(whole_range, low, high) and @has_every_visit() }
 
   @entries.reserve(32)
   @entries.push(@new_entry(none, low, high, amplitude, phase, slope))
@@ -102,6 +130,8 @@ pub fn Mesh.add_halves<E>(
 ) -> PanelId fails E | Problem {
   proved require @can_halve(id)
   claim @grew_from(old self)
+  claim before evaluate(x, _) { (old self).may_visit(x) }
+  claim if succeeds { @has_every_visit() }
 
   if @left_half(id) is some(known) { return known }
 
@@ -129,6 +159,13 @@ inline fn Mesh.new_entry<E>(
 ) -> Entry fails E | Problem {
   proved require can_add(@entries, parent, low, high)
   claim identical(@entries, old @entries)
+  claim before evaluate(x, _) { is_first_visit(x) and is_new(old @entries, low, high, x) }
+  claim if succeeds {
+    evaluate never failed and every evaluate(x, _) returned _ {
+      result.panel.has_sample(x) and is_new(@entries, low, high, x)
+    }
+  }
+
   claim if succeeds {
     result.panel.spans(low, high) and result.parent == parent and result.left_half is none
   }

@@ -4,6 +4,7 @@ import ./batch { Batch, Plan, is_answer }
 import ./complex { Complex }
 import ./integral { Integral }
 import ./lanes { lane_count }
+import ./memo { evaluate, is_first_visit }
 import ./mesh { Mesh }
 import ./options { Options }
 import ./ordering
@@ -24,6 +25,7 @@ pub fn integrate_all<E>(
   slope: fn(F64) -> F64 fails E,
 ) -> List<Integral> fails E | Problem {
   proved require mesh.is_empty() and low <= high
+  claim before evaluate(x, _) { is_first_visit(x) and low <= x <= high }
   claim if succeeds { answers(result, frequencies, low, high) }
   claim if succeeds {
     every each in result { isolates(each.pieces, mesh.stationary.positions) }
@@ -71,6 +73,7 @@ fn solve_the_rest<E>(
   phase: fn(F64) -> F64 fails E,
   slope: fn(F64) -> F64 fails E,
 ) fails E | Problem {
+  claim before evaluate(x, _) { (old mesh).may_visit(x) }
   claim if succeeds { advances(mesh, integrals, old mesh, old integrals, options) }
   claim if succeeds {
     every each in integrals { is_solved(each) }
@@ -97,6 +100,7 @@ fn redo_for_late_points<E>(
   slope: fn(F64) -> F64 fails E,
 ) fails E | Problem {
   proved require every each in integrals { is_answer(each, mesh, options) }
+  claim before evaluate(x, _) { (old mesh).may_visit(x) }
   claim if succeeds { advances(mesh, integrals, old mesh, old integrals, options) }
   claim if succeeds {
     every each in integrals { isolates(each.pieces, mesh.stationary.positions) }
@@ -139,6 +143,7 @@ fn solve_in_batches<E>(
   phase: fn(F64) -> F64 fails E,
   slope: fn(F64) -> F64 fails E,
 ) fails E | Problem {
+  claim before evaluate(x, _) { (old mesh).may_visit(x) }
   claim if succeeds { advances(mesh, integrals, old mesh, old integrals, options) }
 
   if integrals.size >= least_for_threads {
@@ -166,6 +171,7 @@ fn solve_every<E>(
   slope: fn(F64) -> F64 fails E,
 ) -> Bool fails E | Problem {
   require step > 0
+  claim before evaluate(x, _) { (old mesh).may_visit(x) }
   claim if succeeds { advances(mesh, integrals, old mesh, old integrals, options) }
 
   var batch = Batch.new()
@@ -230,6 +236,7 @@ fn solve_alone<E>(
   phase: fn(F64) -> F64 fails E,
   slope: fn(F64) -> F64 fails E,
 ) fails E | Problem {
+  claim before evaluate(x, _) { (old mesh).may_visit(x) }
   claim if succeeds { advances(mesh, only, old mesh, old only, options) }
   claim if succeeds {
     every each in only { is_solved(each) }
@@ -251,6 +258,7 @@ fn refine<E>(
   phase: fn(F64) -> F64 fails E,
   slope: fn(F64) -> F64 fails E,
 ) -> Plan fails E | Problem {
+  claim before evaluate(x, _) { (old mesh).may_visit(x) }
   claim if succeeds {
     advances(mesh, group, old mesh, old group, options) and result != :split
   }
@@ -266,7 +274,7 @@ fn refine<E>(
   loop {
     invariant batch.is_for(group) and batch.covers(mesh) and identical(group, old group)
     invariant batch.is_counted() and batch.fits(options)
-    invariant mesh.grew_from(old mesh)
+    invariant mesh.grew_from(old mesh) and mesh.has_every_visit()
 
     plan = batch.plan(options)
     if plan == :finish { batch.store(edit group) }
@@ -284,7 +292,8 @@ spec fn answers(integrals: [Integral], frequencies: [F64], low: F64, high: F64) 
   }
 }
 
-// What every step of the work does. The mesh only grows, and integrals are only filled in.
+// What every step of the work does. The mesh only grows, and keeps each sample that the step takes.
+// Integrals are only filled in.
 spec fn advances(
   mesh: Mesh,
   integrals: [Integral],
@@ -292,7 +301,7 @@ spec fn advances(
   before: [Integral],
   options: Options,
 ) -> Bool {
-  mesh.grew_from(earlier) and fills_in(integrals, before, mesh, options)
+  mesh.grew_from(earlier) and mesh.has_every_visit() and fills_in(integrals, before, mesh, options)
 }
 
 // Each integral is as it was, or is now an answer for the same frequency.

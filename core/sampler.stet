@@ -9,7 +9,7 @@
 import ./chebyshev { Values, degree, every_node, middle, node_count }
 import ./complex { Complex }
 import ./lanes { Complexes, Lanes, Mask, Row, has, lane_count, mask_of }
-import ./memo { Memo, evaluate }
+import ./memo { Memo, evaluate, is_first_visit }
 import ./panel { Panel }
 import ./problem { Input, Problem }
 import ./tree { Entry, PanelId, can_add, has_sample }
@@ -31,6 +31,11 @@ pub simd fn Sampler.sample<E>(
 ) -> Panel fails E | Problem {
   proved require can_add(entries, parent, low, high)
   claim if succeeds { result.spans(low, high) }
+  claim before evaluate(x, _) { is_first_visit(x) and is_new(entries, low, high, x) }
+  claim if succeeds {
+    evaluate never failed
+      and every evaluate(x, _) returned _ { result.has_sample(x) and is_new(entries, low, high, x) }
+  }
 
   xs = chebyshev.positions(low, high)
   (fresh, known) = fresh_nodes(entries, parent, low, high, xs)
@@ -50,7 +55,7 @@ pub simd fn Sampler.sample<E>(
 }
 
 // A panel with these ends may evaluate the amplitude here. Only the whole range has new ends.
-spec fn is_new(entries: [Entry], low: F64, high: F64, x: F64) -> Bool {
+pub spec fn is_new(entries: [Entry], low: F64, high: F64, x: F64) -> Bool {
   if entries.is_empty() { low <= x <= high } else { low < x < high and not has_sample(entries, x) }
 }
 
@@ -88,12 +93,20 @@ inline fn fill_in<E>(
   xs: Values,
   amplitude: fn(F64) -> Complex fails E,
 ) -> (Lanes<degree>, Lanes<degree>) fails E {
+  proved require fresh == 0 or is_sorted(xs)
+  claim before evaluate(x, _) { is_first_visit(x) and is_among(x, xs, fresh, degree) }
+  claim if succeeds { only_visited(xs, fresh, degree) }
+
   var rows = [Complexes.zero(); degree / lane_count]
   for row in 0..degree / lane_count {
+    invariant only_visited(xs, fresh, lane_count * row)
+
     first = lane_count * row
     rows[row].re = Row.of(k => known.real[first + k])
     rows[row].im = Row.of(k => known.imaginary[first + k])
     for k in 0..lane_count {
+      invariant only_visited(xs, fresh, first + k)
+
       if has(fresh, first + k) {
         value = evaluate(xs[first + k], amplitude)
         (rows[row].re.at[k], rows[row].im.at[k]) = (value.re, value.im)
@@ -105,6 +118,21 @@ inline fn fill_in<E>(
     Lanes<degree>.of(j => rows[j / lane_count].re.at[j % lane_count]),
     Lanes<degree>.of(j => rows[j / lane_count].im.at[j % lane_count]),
   )
+}
+
+spec fn is_sorted(xs: Values) -> Bool {
+  every j in 0..node_count {
+    every i in 0..j { xs[i] < xs[j] }
+  }
+}
+
+// The position is that of a fresh node before `end`.
+spec fn is_among(x: F64, xs: Values, fresh: Mask, end: Int) -> Bool {
+  any j, node in xs { j < end and has(fresh, j) and identical(node, x) }
+}
+
+spec fn only_visited(xs: Values, fresh: Mask, end: Int) -> Bool {
+  evaluate never failed and every evaluate(x, _) returned _ { is_among(x, xs, fresh, end) }
 }
 
 inline fn tabulate<E>(input: Input, xs: Values, f: fn(F64) -> F64 fails E) -> Values
@@ -170,6 +198,12 @@ fn Sampler.sample_through_memo<E>(
   amplitude: fn(F64) -> Complex fails E,
 ) -> Amplitudes fails E {
   proved require can_add(entries, parent, low, high)
+  claim before evaluate(x, _) { is_first_visit(x) and is_new(entries, low, high, x) }
+  claim if succeeds {
+    evaluate never failed and every evaluate(x, _) returned _ {
+      is_new(entries, low, high, x) and (x == low or x == high or any j in 0..degree { xs[j] == x })
+    }
+  }
 
   var memo = Memo.new()
   if parent is some(id) {
@@ -182,6 +216,16 @@ fn Sampler.sample_through_memo<E>(
   known = memo.size()
   var amplitudes = Amplitudes {}
   for j, node in xs {
+    invariant every x: F64 {
+      if low <= x <= high and not memo.knows(x) { is_new(entries, low, high, x) }
+    }
+
+    invariant evaluate never failed and every evaluate(x, _) returned _ {
+      memo.knows(x)
+        and is_new(entries, low, high, x)
+        and (x == low or x == high or any k in 0..degree { xs[k] == x })
+    }
+
     x = if j < degree and low < node < high { node } else if node <= low { low } else { high }
     value = memo.value_at(x, amplitude)
     (amplitudes.real[j], amplitudes.imaginary[j]) = (value.re, value.im)

@@ -86,48 +86,63 @@ pub simd fn Batch.plan(edit self, options: Options) -> Plan {
 
   claim result == :overflow or @is_summed()
 
-  // If the pieces cancel, there's no use in chasing digits that adding them up would lose.
-  var total = Estimates.zero(), rounding = Row.all(0.0)
-  for at, draft in @drafts {
-    invariant every lane in 0..lane_count {
-      identical(in_lane(total, lane), sum(@drafts[..at], @estimates, lane))
-    }
-
-    estimates = @estimates[draft.estimates]
-    total = total.blend(draft.pieces, total + estimates)
-    lost = estimates.value.rough_abs().mul_add(Row.all(F64.epsilon()), rounding)
-    rounding = rounding.blend(draft.pieces, lost)
-  }
-
+  (total, rounding) = add_up(@drafts, @estimates)
   @total = total
   if @used & ~total.finite_lanes() != 0 { return :overflow }
 
+  // If the pieces cancel, there's no use in chasing digits that adding them up would lose.
   relative = scaled_abs(total.value, options.relative_tolerance)
   goal = Row.of(k => larger(rounding.at[k], larger(options.absolute_tolerance, relative.at[k])))
   unfinished = lanes_where(k => total.reducible.at[k] > goal.at[k])
   if unfinished == 0 { return :finish }
 
-  share = goal / Row.of(k => F64(@counts[k]))
-  var counts = @counts, growing: Mask = 0
-  for at, edit draft in @drafts {
-    invariant every lane in 0..lane_count {
-      if has(@used, lane) {
-        counts[lane] == @counts[lane] + split_count(@drafts[..at], lane)
-      }
-    }
+  splits = mark(edit @drafts, @estimates, unfinished, goal / Row.of(k => F64(@counts[k])))
+  proof marks_change_nothing(@drafts, old @drafts, @estimates)
+  if lanes_where(k => splits[k] > 0) == 0 { return :finish }
 
-    reducible = @estimates[draft.estimates].reducible
-    excess = draft.pieces & lanes_where(k => reducible.at[k] > share.at[k])
-    draft.splitting = if draft.has_room { excess & unfinished } else { 0 }
-    for k in 0..lane_count { counts[k] = counts[k] +% Int(has(draft.splitting, k)) }
-    growing |= draft.splitting
-  }
-
-  if growing == 0 { return :finish }
+  var counts = @counts
+  for k in 0..lane_count { counts[k] = counts[k] +% splits[k] }
   if lanes_where(k => counts[k] > options.max_pieces) != 0 { return :out_of_pieces }
 
   @counts = counts
   :split
+}
+
+// Returns each lane's total, and what rounding may take from its value.
+inline fn add_up(drafts: [Draft], list: [Estimates]) -> (Estimates, Row) {
+  claim every lane in 0..lane_count { identical(in_lane(result.0, lane), sum(drafts, list, lane)) }
+
+  var total = Estimates.zero(), rounding = Row.all(0.0)
+  for at, draft in drafts {
+    invariant every lane in 0..lane_count {
+      identical(in_lane(total, lane), sum(drafts[..at], list, lane))
+    }
+
+    estimates = list[draft.estimates]
+    total = total.blend(draft.pieces, total + estimates)
+    lost = estimates.value.rough_abs().mul_add(Row.all(F64.epsilon()), rounding)
+    rounding = rounding.blend(draft.pieces, lost)
+  }
+
+  (total, rounding)
+}
+
+// Marks the pieces that have more than their share in some lanes, and returns how many those are.
+inline fn mark(edit drafts: [Draft], list: [Estimates], lanes: Mask, share: Row) -> Counts {
+  claim are_alike(drafts, old drafts) and every draft in drafts { draft.is_marked_fairly() }
+  claim every lane in 0..lane_count { result[lane] == split_count(drafts, lane) }
+
+  var splits = [0; lane_count]
+  for at, edit draft in drafts {
+    invariant every lane in 0..lane_count { splits[lane] == split_count(drafts[..at], lane) }
+
+    reducible = list[draft.estimates].reducible
+    excess = draft.pieces & lanes_where(k => reducible.at[k] > share.at[k])
+    draft.splitting = if draft.has_room { excess & lanes } else { 0 }
+    for k in 0..lane_count { splits[k] = splits[k] +% Int(has(draft.splitting, k)) }
+  }
+
+  splits
 }
 
 // Returns factor times each distance from zero, without squaring anything large.
@@ -158,6 +173,8 @@ pub fn Batch.grow<E>(
 
     if draft.splitting == 0 { continue }
 
+    proof still_covers(self, old mesh, mesh)
+    prove draft.is_in(mesh) by { unfold @covers(mesh) }
     left = mesh.add_halves(draft.panel, amplitude, phase, slope)
     for half in left..=left + 1 {
       invariant mesh.grew_from(old mesh) and mesh.has_every_visit()
@@ -165,6 +182,8 @@ pub fn Batch.grow<E>(
       mesh.prepare(half, @frequencies, draft.splitting)
     }
   }
+
+  proof still_covers(self, old mesh, mesh)
 }
 
 // Halves the marked pieces. If the mesh lacks something, it gives up and returns false.
@@ -175,28 +194,26 @@ pub simd fn Batch.split(edit self, mesh: Mesh) -> Bool {
   @next_drafts.clear()
   for at, draft in @drafts {
     invariant every each in @next_drafts { each.is_in(mesh) }
-    invariant every lane in 0..lane_count {
-      piece_count(@next_drafts, lane)
-        == piece_count(@drafts[..at], lane) + split_count(@drafts[..at], lane)
-    }
+    invariant stand_for(@next_drafts, @drafts[..at], mesh.low())
 
-    invariant every lane in 0..lane_count {
-      identical(reach(@next_drafts, lane, mesh.low()), reach(@drafts[..at], lane, mesh.low()))
-    }
-
+    spec next = @next_drafts
     lanes = draft.splitting
     kept = draft.pieces & ~lanes
     if kept != 0 {
       @next_drafts.push(Draft { ..draft, pieces: kept, splitting: 0 })
     }
 
-    if lanes == 0 { continue }
+    if lanes == 0 {
+      proof keeps_whole(next, @drafts[..at], draft, mesh.low())
+      continue
+    }
 
     left = mesh.left_half(draft.panel) else return false
     first = new_draft(edit @estimates, mesh, left, @frequencies, lanes) else return false
     second = new_draft(edit @estimates, mesh, left + 1, @frequencies, lanes) else return false
     @next_drafts.push(first)
     @next_drafts.push(second)
+    proof halves(next, @drafts[..at], draft, first, second, mesh.low())
   }
 
   swap(edit @drafts, edit @next_drafts)

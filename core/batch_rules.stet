@@ -18,9 +18,13 @@ pub spec fn Batch.covers(self, mesh: Mesh) -> Bool {
 spec fn Draft.is_in(self, mesh: Mesh) -> Bool {
   mesh.has_panel(@panel, @low, @high)
     and @has_room == mesh.can_halve(@panel)
-    and (@splitting == 0 or @has_room)
-    and @splitting & ~@pieces == 0
+    and @is_marked_fairly()
     and (@levin == 0 or mesh.has_equations(@low, @high))
+}
+
+// It's only to be halved if it has room, and in lanes where it's a piece.
+spec fn Draft.is_marked_fairly(self) -> Bool {
+  (@splitting == 0 or @has_room) and @splitting & ~@pieces == 0
 }
 
 // Returns where a lane's drafts end, or none unless each starts where the last one ended.
@@ -29,6 +33,69 @@ spec fn reach(drafts: [Draft], lane: Lane, start: F64) -> F64? {
   before = reach(drafts[..drafts.size - 1], lane, start)
   if not has(last.pieces, lane) { return before }
   if identical(before, some(last.low)) and last.low < last.high { last.high } else { none }
+}
+
+// In every lane, the next round's drafts reach as far as those that have been split, and are as
+// many as was planned.
+spec fn stand_for(next: [Draft], done: [Draft], start: F64) -> Bool {
+  opaque
+
+  every lane in 0..lane_count {
+    identical(reach(next, lane, start), reach(done, lane, start))
+      and piece_count(next, lane) == piece_count(done, lane) + split_count(done, lane)
+  }
+}
+
+// What's left of a draft for the lanes that don't halve it.
+spec fn Draft.rest(self) -> [Draft] {
+  kept = @pieces & ~@splitting
+  if kept == 0 { [] } else { [Draft { ..self, pieces: kept, splitting: 0 }] }
+}
+
+proof fn keeps_whole(next: [Draft], done: [Draft], draft: Draft, start: F64) {
+  require stand_for(next, done, start), draft.splitting == 0
+  claim stand_for(next + draft.rest(), done + [draft], start)
+
+  unfold stand_for(next, done, start)
+}
+
+proof fn halves(next: [Draft], done: [Draft], draft: Draft, left: Draft, right: Draft, start: F64) {
+  require stand_for(next, done, start), draft.splitting & ~draft.pieces == 0
+  require left.pieces == draft.splitting, right.pieces == draft.splitting
+  require identical((left.low, left.high, right.high), (draft.low, right.low, draft.high))
+  require left.low < left.high < right.high
+  claim stand_for(next + draft.rest() + [left] + [right], done + [draft], start)
+
+  unfold stand_for(next, done, start)
+  spec kept = next + draft.rest()
+  prove every lane in 0..lane_count {
+    identical(reach(kept + [left] + [right], lane, start), reach(done + [draft], lane, start))
+  } by {
+    unfold reach(kept + [left] + [right], lane, start) 3
+    cases has(draft.splitting, lane), has(draft.pieces, lane)
+  }
+}
+
+// The drafts only differ in which lanes are marked.
+spec fn are_alike(drafts: [Draft], before: [Draft]) -> Bool {
+  drafts.size == before.size and every i, draft in drafts {
+    identical(draft, Draft { ..before[i], splitting: draft.splitting })
+  }
+}
+
+proof fn marks_change_nothing(drafts: [Draft], before: [Draft], list: [Estimates]) {
+  require are_alike(drafts, before)
+  claim every lane in 0..lane_count {
+    piece_count(drafts, lane) == piece_count(before, lane)
+      and identical(sum(drafts, list, lane), sum(before, list, lane))
+      and every start: F64 {
+        identical(reach(drafts, lane, start), reach(before, lane, start))
+      }
+  }
+
+  if not drafts.is_empty() {
+    marks_change_nothing(drafts[..drafts.size - 1], before[..before.size - 1], list)
+  }
 }
 
 // A value and an error in one lane.
@@ -102,6 +169,11 @@ pub spec fn is_answer(integral: Integral, mesh: Mesh, options: Options) -> Bool 
     and adds_up(integral)
     and is_finite(integral)
     and integral.pieces.size <= options.max_pieces
+}
+
+proof fn still_covers(batch: Batch, earlier: Mesh, mesh: Mesh) {
+  require batch.covers(earlier), mesh.grew_from(earlier)
+  claim batch.covers(mesh)
 }
 
 pub proof fn stays_an_answer(integral: Integral, earlier: Mesh, mesh: Mesh, options: Options) {

@@ -27,7 +27,15 @@ pub inline fn Estimates.finite_lanes(self) -> Mask {
 
   // Zero times an infinity or a NaN is a NaN.
   zeros = @value.re * 0.0 + @value.im * 0.0 + @error * 0.0
+  prove every lane in 0..lane_count { (zeros.at[lane] == 0.0) == @is_finite_in(lane) } by {
+    shows_in_zero(@value.re.at[lane], @value.im.at[lane], @error.at[lane])
+  }
+
   lanes_where(k => zeros.at[k] == 0.0)
+}
+
+proof fn shows_in_zero(a: F64, b: F64, c: F64) {
+  claim (a * 0.0 + b * 0.0 + c * 0.0 == 0.0) == (a.is_finite() and b.is_finite() and c.is_finite())
 }
 
 pub spec fn Estimates.is_finite_in(self, lane: Lane) -> Bool {

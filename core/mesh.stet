@@ -84,6 +84,14 @@ pub spec fn Mesh.has_every_visit(self) -> Bool {
 
 // The range is the same, no sample or panel has gone, and none has moved or lost its equations.
 pub spec fn Mesh.grew_from(self, earlier: Mesh) -> Bool {
+  opaque
+
+  claim if result {
+    identical((@low(), @high()), (earlier.low(), earlier.high())) and every x: F64 {
+      if earlier.has_sample(x) { @has_sample(x) }
+    }
+  }
+
   identical((@low(), @high()), (earlier.low(), earlier.high()))
     and (every x: F64 {
       if earlier.has_sample(x) { @has_sample(x) }
@@ -92,6 +100,11 @@ pub spec fn Mesh.grew_from(self, earlier: Mesh) -> Bool {
       @has_panel(id, entry.panel.low, entry.panel.high)
         and (entry.equations is none or @entries[id].equations is not none)
     }
+}
+
+pub proof fn growth_adds_up(first: Mesh, second: Mesh, third: Mesh) {
+  about second.grew_from(first), third.grew_from(second)
+  claim if second.grew_from(first) and third.grew_from(second) { third.grew_from(first) }
 }
 
 pub fn Mesh.new() -> Mesh {

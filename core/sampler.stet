@@ -56,6 +56,10 @@ pub simd fn Sampler.sample<E>(
 
 // A panel with these ends may evaluate the amplitude here. Only the whole range has new ends.
 pub spec fn is_new(entries: [Entry], low: F64, high: F64, x: F64) -> Bool {
+  opaque
+
+  claim if result { low <= x <= high and (entries.is_empty() or low < x < high) }
+
   if entries.is_empty() { low <= x <= high } else { low < x < high and not has_sample(entries, x) }
 }
 
@@ -80,6 +84,7 @@ inline fn fresh_nodes(
   is_rising = mask_of<degree>(j => not (xs[j] < xs[j + 1])) == 0
   if not (is_rising and xs[0] == low and xs[degree] == high) { return none }
 
+  proof rising_is_sorted(xs)
   id = parent else return (every_node, Amplitudes {})
   (fresh, known) = inherit(xs, entries[id].panel)
   if fresh & tree.shared_nodes(entries, id, xs) == 0 { (fresh, known) } else { none }
@@ -124,6 +129,11 @@ spec fn is_sorted(xs: Values) -> Bool {
   every j in 0..node_count {
     every i in 0..j { xs[i] < xs[j] }
   }
+}
+
+proof fn rising_is_sorted(xs: Values) {
+  require every j in 0..degree { xs[j] < xs[j + 1] }
+  claim is_sorted(xs)
 }
 
 // The position is that of a fresh node before `end`.

@@ -5,12 +5,22 @@ import levin { Complex, Options, Solution }
 import math { tau }
 import random
 import /tests/cases { Case }
-import /tests/plain/compare { agree, have_same_pieces, have_same_points, solve_both }
+import /tests/plain/compare {
+  agree, agree_after_tie, agree_closely, have_same_pieces, have_same_points, solve_both,
+}
 
 const problem_count = 2000
 
-// A tie is an integral whose pieces differ, because rounding decided whether to halve one.
-data Tally { integrals: Int = 0, ties: Int = 0, faults: Int = 0 }
+// A tie is an integral whose pieces differ, because rounding decided whether to halve one. A stray
+// has the same pieces, and an error estimate that's out by more than 1%. Counting those catches a
+// slip that moves many estimates by less than rounding can move one.
+data Tally {
+  is_random: Bool = false,
+  integrals: Int = 0,
+  ties: Int = 0,
+  strays: Int = 0,
+  faults: Int = 0,
+}
 
 fn Tally.add(edit self, solutions: (Solution, Solution)) {
   (tuned, model) = solutions
@@ -22,10 +32,11 @@ fn Tally.add(edit self, solutions: (Solution, Solution)) {
     integral = tuned.integrals[i]
     @integrals += 1
     is_close = if have_same_pieces(integral, expected) {
-      agree(integral, expected)
+      @strays += Int((integral.error - expected.error).abs() > expected.error / 100.0)
+      if @is_random { agree(integral, expected) } else { agree_closely(integral, expected) }
     } else {
       @ties += 1
-      (integral.value - expected.value).abs() <= integral.error + expected.error
+      agree_after_tie(integral, expected)
     }
 
     if not is_close {
@@ -42,9 +53,9 @@ fn Tally.fault(edit self, text: Str) {
   if @faults <= 10 { Log.line("{text}") }
 }
 
-fn Tally.passes(self, name: Str, most_ties: Int) -> Bool {
+fn Tally.passes(self, name: Str, most_ties: Int, most_strays: Int) -> Bool {
   Console.print("{name}: {self}")
-  @faults == 0 and @ties <= most_ties
+  @faults == 0 and @ties <= most_ties and @strays <= most_strays
 }
 
 fn sweep() -> Tally {
@@ -100,7 +111,7 @@ fn diffraction() -> Tally {
 
 // The frequencies are in no order. Half of the amplitudes are complex, and a few lists are long.
 fn random_problems(tightest: F64, loosest: F64) -> Tally {
-  var tally = Tally {}, rng = random.new(2)
+  var tally = Tally { is_random: true }, rng = random.new(2)
   for i in 0..problem_count {
     case = Case.random(edit rng)
     count = if i % 200 == 0 { 3000 } else { 1 + i % 21 }
@@ -125,11 +136,12 @@ fn random_problems(tightest: F64, loosest: F64) -> Tally {
 
 fn main() -> u8 {
   verdicts = [
-    sweep().passes("sweep", most_ties: 100),
-    spectrum().passes("spectrum", most_ties: 0),
-    diffraction().passes("diffraction", most_ties: 0),
-    random_problems(1e-9, 1e-1).passes("loose tolerances", most_ties: 0),
-    random_problems(1e-13, 1e-9).passes("tolerances near rounding", most_ties: 1500),
+    sweep().passes("sweep", most_ties: 100, most_strays: 3000),
+    spectrum().passes("spectrum", most_ties: 0, most_strays: 0),
+    diffraction().passes("diffraction", most_ties: 0, most_strays: 0),
+    random_problems(1e-9, 1e-1).passes("loose tolerances", most_ties: 0, most_strays: 7000),
+    random_problems(1e-13, 1e-9)
+      .passes("tolerances near rounding", most_ties: 1500, most_strays: 15_500),
   ]
 
   if verdicts.has(false) { 1 } else { 0 }

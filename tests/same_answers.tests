@@ -3,7 +3,7 @@
 
 import levin { Complex, Options, Problem, Solution }
 import math { tau }
-import ./plain/compare { difference, solve_both }
+import ./plain/compare { agree, agree_after_tie, difference, solve_both }
 import ./plain/plain
 
 test "a sweep past two stationary points" {
@@ -57,6 +57,33 @@ test "a complex amplitude with a corner, backward, at frequencies in no order" {
   )
 
   expect difference(tuned, model) is none
+}
+
+fn scale_estimates(edit solution: Solution, factor: F64) {
+  for edit integral in solution.integrals {
+    integral.error *= factor
+    for edit piece in integral.pieces { piece.error *= factor }
+  }
+}
+
+test "the comparison refuses an error estimate that's zero or far out, at the default tolerance" {
+  var (tuned, model) = solve_both(
+    x => Complex { re: x.cos() },
+    x => x * x,
+    x => 2.0 * x,
+    -1.0,
+    2.0,
+    [each(1.0, 1e3, 1e6)],
+  )
+  expect difference(tuned, model) is none
+
+  factor = each(0.0, 1e-4, 0.4, 2.5, 100.0)
+  scale_estimates(edit tuned, factor)
+  expect difference(tuned, model) is not none
+  if not (0.1 < factor < 10.0) {
+    expect not agree(tuned.integrals[0], model.integrals[0])
+    expect not agree_after_tie(tuned.integrals[0], model.integrals[0])
+  }
 }
 
 // The estimate that comes with too many pieces can differ by rounding, so it's left out.

@@ -4,14 +4,16 @@
 - **What happens when the tolerance can't be met?** The spec doesn't say. If rounding is the cause, no more work would help, so the call returns, with an error estimate that includes the rounding. If any frequency runs out of pieces, the whole call fails.
 - **May the amplitude be complex?** The spec only says that the values are. Both kinds are accepted. The phase and the frequencies are real.
 - **Must the pieces stay the same from one version to the next?** The tuning was to keep every answer, which I took to mean up to rounding. Values can differ in their last digits, and at tolerances under 1e-9 a piece is sometimes halved in one version and not in the other.
+- **How narrow a feature has to be found?** The spec says only "smooth", and no sampling finds every smooth peak. I took the limit from the 25 samples that every call starts with (rule 4). So exp(-(x - 3)^2) from -1000 to 2000 gives 0 with a tiny estimate, though its true size is 1.38. More samples would move the limit, and slow every call.
 
 ## Rules that must always hold
 1. The pieces cover my range exactly, with no gaps or overlaps.
 2. A piece that contains a detected stationary point is never handled by the fast method.
 3. My amplitude is evaluated at most once at any position, however many frequencies I ask for.
-4. If my functions are smooth, the true integral is within the error estimate of the value that I get.
+4. If my functions are smooth, and have no peak, step or ripple that's narrower than a fifteenth of the range, the true integral is within the error estimate of the value that I get. They're only sampled, at first that far apart, so a narrower feature can be missed, and the estimate then says nothing of it. A peak's width is measured at half its height, and a ripple's is half its wavelength.
 5. A million waves cost about as much as a thousand.
-6. Bad input gets me a failure that says what's wrong, and never a crash, a NaN or a confident wrong answer.
+6. Bad input never gets me a crash or a NaN. A bad argument, or a function that isn't finite where it's sampled, gets me a failure that says what's wrong. A wrong slope or a jump gets me a failure or an honest estimate, and a pole a failure or a large one. But a fault that falls between the samples can go unnoticed, as in rule 4.
+7. An integral's value and error estimate are the sums of its pieces', and it has at most `max_pieces` of them.
 
 ## Other rules
 - A backward range gives the opposite value, and its pieces still run from left to right. An empty range gives zero, with no pieces.

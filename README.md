@@ -60,7 +60,7 @@ A call can fail with a `levin.Problem`, or with a failure of one of your own fun
 ## What to expect
 
 - **Look at `error`.** It allows for rounding, so it's above your tolerance when rounding allows no better. A phase near 1 is uncertain by 1e-16, which at a frequency of 1e9 turns the wave by 1e-7. The estimate is cautious, often by a factor of 100 or more.
-- **Your functions are only sampled.** A spike that falls between all the samples is missed. If you know of one, integrate up to it and on from it.
+- **Your functions are only sampled.** The first samples are up to a fifteenth of the range apart, and a narrower spike or wiggle in any of the three can be missed, with no sign of it in `error`. For example, exp(-(x - 3)^2) from -1000 to 2000 gives 0. If you know of one, integrate up to it and on from it.
 - **The slope has to be the true derivative.** At high frequencies, a finite difference isn't close enough.
 - **Cost.** Without a stationary point, a higher frequency takes no more work once the waves are fast. With one, the work grows with the logarithm of the frequency: the example's integrand takes about 700 evaluations at 1e4, 1,100 at 1e6 and 1,600 at 1e12, each in under a millisecond. Frequencies share their samples and most of the linear algebra, so 100,000 of them took 3,237 evaluations, 0.07 seconds on four cores, and 140 MB. Nearly all of that memory is the pieces that are returned.
 - **Threads.** A list of 2,048 frequencies or more is shared among the cores. Your functions are only called on your own thread, and the answers are the same on any number of cores.

@@ -36,7 +36,8 @@ pub data Solution {
 // The slope is the derivative of the phase. All three functions have to be smooth, and finite on
 // the whole range, including its ends. If one of them fails, the call stops with that failure.
 //
-// An integral's error is above the tolerance when rounding allows no better, so look at it.
+// An integral's error is above the tolerance when rounding allows no better, so look at it. It
+// can't allow for a feature that the samples miss, as one under a fifteenth of the range may be.
 pub fn integrate<E>(
   amplitude: fn(F64) -> F64 fails E,
   phase: fn(F64) -> F64 fails E,

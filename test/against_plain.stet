@@ -3,6 +3,7 @@
 
 import levin { Complex, Options }
 import random
+import /tests/brute_force
 import /tests/cases { Case }
 
 const problem_count = 1500
@@ -41,35 +42,20 @@ const past_failures: List<Case> = [
   },
 ]
 
-// The nodes and weights of five-point Gauss quadrature.
-const gauss = [
-  (-0.906179845938664, 0.23692688505618908),
-  (-0.5384693101056831, 0.47862867049936647),
-  (0.0, 0.5688888888888889),
-  (0.5384693101056831, 0.47862867049936647),
-  (0.906179845938664, 0.23692688505618908),
-]
-
 // How far brute force's own rounding may take it from the true value.
 const plain_error = 2e-13
 
-// Takes steps of at most half a radian, and far less than the peak's width.
+// Its steps are far less than the peak's width.
 fn plain_integral(case: Case) -> Complex {
   steepest =
     case.linear.abs() + 2.0 * case.square.abs() + 3.0 * case.cube.abs() + case.sine * case.pitch
-  radians = case.frequency.abs() * steepest * (case.to - case.from).abs()
-  steps = 2000 + ((2.0 * radians).ceil().to_int() else panic("a case's numbers are small"))
-  half = (case.to - case.from) / F64(2 * steps)
-  var total = Complex {}
-  for step in 0..steps {
-    for (node, weight) in gauss {
-      x = case.from + half * (F64(2 * step + 1) + node)
-      angle = case.frequency * case.phase(x)
-      total += Complex { re: angle.cos(), im: angle.sin() } * (case.amplitude(x) * weight * half)
-    }
-  }
-
-  total
+  brute_force.integrate(
+    x => case.amplitude(x),
+    x => case.frequency * case.phase(x),
+    case.frequency.abs() * steepest,
+    case.from,
+    case.to,
+  )
 }
 
 fn main() -> u8 {

@@ -82,3 +82,42 @@ test "running out of pieces fails, with the estimate so far" {
 
   expect false
 }
+
+type CallNumber = Int where 1 <= it <= 400
+
+// Spoils one call of a function, and keeps its position.
+data Spoiler { call: Int?, bad: F64, calls: Int = 0, position: F64? = none }
+
+fn Spoiler.pass(edit self, x: F64, value: F64) -> F64 {
+  @calls += 1
+  if @call != @calls { return value }
+
+  @position = x
+  @bad
+}
+
+// The slope's calls include those that close in on the stationary point.
+test "one value that isn't finite fails the call, whenever it comes" (
+  input: levin.Input,
+  call: CallNumber,
+  is_nan: Bool,
+) {
+  bad = if is_nan { F64.nan() } else { -F64.infinity() }
+  var amplitude = Spoiler { call: if input == :amplitude { call } else { none }, bad }
+  var phase = Spoiler { call: if input == :phase { call } else { none }, bad }
+  var slope = Spoiler { call: if input == :slope { call } else { none }, bad }
+  _ = levin.integrate(
+    x => amplitude.pass(x, x.cos()),
+    x => phase.pass(x, x * x),
+    x => slope.pass(x, 2.0 * x),
+    -1.0,
+    2.0,
+    [1e4],
+  ) catch :not_finite(culprit, position) {
+    expect culprit == input
+    expect (amplitude.position else phase.position else slope.position) == position
+    return
+  }
+
+  expect false
+}

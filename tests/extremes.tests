@@ -104,3 +104,21 @@ test "a pole in the amplitude shows in the error" {
     levin.integrate(x => 1.0 / (x - 0.3 + 1e-17), x => x, _ => 1.0, 0.0, 1.0, [1e4]).integrals[0]
   expect integral.error > integral.value.abs()
 }
+
+type Percent = Int where 1 <= it <= 99
+
+test "a pole leaves no digit of the value to be trusted, wherever it is" (place: Percent) {
+  (power, frequency, tolerance) =
+    each((1, 0.0, 1e-10), (1, 1e8, 0.1), (2, 1.0, 0.1), (2, 1e4, 1e-10))
+  solution = levin.integrate(
+    x => 1.0 / (x - F64(place) / 100.0 + 1e-19).powi(power),
+    x => x,
+    _ => 1.0,
+    0.0,
+    1.0,
+    [frequency],
+    Options { relative_tolerance: tolerance },
+  )
+
+  expect solution.integrals[0].error > solution.integrals[0].value.abs() / 2.0
+}

@@ -14,7 +14,9 @@ import ./core/mesh { Mesh }
 import ./core/options as settings
 import ./core/problem
 import ./core/refine
-import ./core/rules { adds_up, covers_exactly, is_finite, isolates }
+import ./core/rules {
+  adds_up, are_valid, covers_exactly, has_valid_tolerances, is_finite, isolates,
+}
 
 pub type Complex = complex.Complex
 pub type Options = settings.Options
@@ -47,6 +49,7 @@ pub fn integrate<E>(
   frequencies: [F64],
   options: Options = Options {},
 ) -> Solution fails E | Problem {
+  claim if succeeds { are_valid(from, to, frequencies, options) }
   claim if succeeds {
     result.integrals.size == frequencies.size and every i, each in result.integrals {
       identical(each.frequency, frequencies[i])
@@ -66,6 +69,7 @@ pub fn integrate<E>(
     every each in result.integrals { each.pieces.size <= options.max_pieces }
   }
 
+  // The amplitude is called through `evaluate`. That no call goes round it is only tested.
   claim before evaluate(x, _) { is_first_visit(x) and min(from, to) <= x <= max(from, to) }
 
   integrate_complex(x => Complex { re: amplitude(x) }, phase, slope, from, to, frequencies, options)
@@ -81,6 +85,7 @@ pub fn integrate_complex<E>(
   frequencies: [F64],
   options: Options = Options {},
 ) -> Solution fails E | Problem {
+  claim if succeeds { are_valid(from, to, frequencies, options) }
   claim if succeeds {
     result.integrals.size == frequencies.size and every i, each in result.integrals {
       identical(each.frequency, frequencies[i])
@@ -126,7 +131,12 @@ pub fn integrate_complex<E>(
 }
 
 fn check_arguments(from: F64, to: F64, frequencies: [F64], options: Options) {
-  claim if succeeds { from.is_finite() and to.is_finite() }
+  claim succeeds == are_valid(from, to, frequencies, options)
+  claim if fails :invalid_range { not (from.is_finite() and to.is_finite()) }
+  claim if fails :invalid_tolerance { not has_valid_tolerances(options) }
+  claim if fails :invalid_frequency(bad) {
+    not bad.is_finite() and any frequency in frequencies { identical(frequency, bad) }
+  }
 
   if not (from.is_finite() and to.is_finite()) { fail Problem.invalid_range }
   if not options.is_valid() { fail Problem.invalid_tolerance }

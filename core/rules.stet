@@ -1,6 +1,20 @@
-// The spec's rules about a result, for use in claims. None of this is compiled.
+// The spec's rules about a call, for use in claims. None of this is compiled.
 
 import ./integral { Integral, Piece }
+import ./options { Options }
+
+// Every number is finite, and neither tolerance is negative.
+pub spec fn are_valid(from: F64, to: F64, frequencies: [F64], options: Options) -> Bool {
+  from.is_finite()
+    and to.is_finite()
+    and has_valid_tolerances(options)
+    and every frequency in frequencies { frequency.is_finite() }
+}
+
+pub spec fn has_valid_tolerances(options: Options) -> Bool {
+  0.0 <= options.relative_tolerance < F64.infinity()
+    and 0.0 <= options.absolute_tolerance < F64.infinity()
+}
 
 // Each piece has some width and starts where the last one ended, and together they run from `low`
 // to `high`. Only an empty range has none.

@@ -174,15 +174,11 @@ pub fn Batch.grow<E>(
     if draft.splitting == 0 { continue }
 
     proof still_covers(self, old mesh, mesh)
-    prove draft.is_in(mesh) by { unfold @covers(mesh) }
     left = mesh.add_halves(draft.panel, amplitude, phase, slope)
-    for half in left..=left + 1 {
-      invariant mesh.grew_from(old mesh) and mesh.has_every_visit()
-
-      mesh.prepare(half, @frequencies, draft.splitting)
-    }
+    for half in left..=left + 1 { mesh.prepare(half, @frequencies, draft.splitting) }
   }
 
+  // This spares an importer's prover a long search.
   proof still_covers(self, old mesh, mesh)
 }
 

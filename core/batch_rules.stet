@@ -52,11 +52,10 @@ spec fn Draft.rest(self) -> [Draft] {
   if kept == 0 { [] } else { [Draft { ..self, pieces: kept, splitting: 0 }] }
 }
 
+// These are the two ways that `split` can go with a draft.
 proof fn keeps_whole(next: [Draft], done: [Draft], draft: Draft, start: F64) {
   require stand_for(next, done, start), draft.splitting == 0
   claim stand_for(next + draft.rest(), done + [draft], start)
-
-  unfold stand_for(next, done, start)
 }
 
 proof fn halves(next: [Draft], done: [Draft], draft: Draft, left: Draft, right: Draft, start: F64) {
@@ -153,6 +152,7 @@ pub spec fn Batch.fits(self, options: Options) -> Bool {
   every count in @counts { count <= options.max_pieces }
 }
 
+// Each lane is ready to be returned.
 pub spec fn Batch.has_answers(self, mesh: Mesh, options: Options) -> Bool {
   @covers(mesh) and @is_summed() and @is_counted() and @fits(options)
 }

@@ -23,15 +23,11 @@ pub fn restore(edit integrals: [Integral], origins: [Int]) {
   // Each swap takes one of them home.
   var homes = copy origins
   for i in 0..homes.size {
+    // Those before this one are home, and each of the others still knows where it's from.
     invariant every k in 0..i { homes[k] == k }
     invariant every k, integral in integrals { is_from(homes[k], integral, origins, old integrals) }
 
     while homes[i] != i {
-      invariant every k in 0..i { homes[k] == k }
-      invariant every k, integral in integrals {
-        is_from(homes[k], integral, origins, old integrals)
-      }
-
       home = homes[i]
       integrals.swap(i, home)
       homes.swap(i, home)

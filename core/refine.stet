@@ -13,7 +13,7 @@ import ./rules { adds_up, covers_exactly, is_finite, isolates }
 import ./stationary { StationaryPoints }
 import ./tree { whole_range }
 
-// Returns an integral for each frequency.
+// Returns an integral for each frequency. The mesh has to be a new one.
 pub fn integrate_all<E>(
   edit mesh: Mesh,
   low: F64,
@@ -81,7 +81,6 @@ fn solve_the_rest<E>(
 
   for i in 0..integrals.size {
     invariant advances(mesh, integrals, old mesh, old integrals, options)
-    invariant every k in 0..i { is_solved(integrals[k]) }
 
     if not is_solved(integrals[i]) {
       solve_alone(edit mesh, edit integrals[i..i + 1], options, amplitude, phase, slope)
@@ -110,8 +109,6 @@ fn redo_for_late_points<E>(
     invariant advances(mesh, integrals, old mesh, old integrals, options)
 
     for i in 0..integrals.size {
-      invariant advances(mesh, integrals, old mesh, old integrals, options)
-
       if passes_over(integrals[i], mesh.stationary) {
         solve_alone(edit mesh, edit integrals[i..i + 1], options, amplitude, phase, slope)
       }
@@ -192,11 +189,7 @@ fn solve_on_threads(part_size: Int, mesh: Mesh, edit integrals: [Integral], opti
   require part_size > 0
   claim fills_in(integrals, old integrals, mesh, options)
 
-  integrals.parallel_chunks(part_size, (_, edit part) => {
-    invariant fills_in(integrals, old integrals, mesh, options)
-
-    solve_part(mesh, edit part, options)
-  })
+  integrals.parallel_chunks(part_size, (_, edit part) => solve_part(mesh, edit part, options))
 }
 
 fn solve_part(mesh: Mesh, edit part: [Integral], options: Options) {
@@ -204,8 +197,6 @@ fn solve_part(mesh: Mesh, edit part: [Integral], options: Options) {
 
   var batch = Batch.new()
   for start in 0..part.size by lane_count {
-    invariant fills_in(part, old part, mesh, options)
-
     edit group = part[start..min(start + lane_count, part.size)]
     if not is_solved(group[0]) { try_to_refine(edit batch, mesh, edit group, options) }
   }
@@ -219,9 +210,6 @@ fn try_to_refine(edit batch: Batch, mesh: Mesh, edit group: [Integral], options:
   if not batch.begin(mesh) { return }
 
   loop {
-    invariant batch.is_for(group) and batch.covers(mesh) and identical(group, old group)
-    invariant batch.is_counted() and batch.fits(options)
-
     plan = batch.plan(options)
     if plan == :finish { batch.store(edit group) }
     if plan != :split or not batch.split(mesh) { return }
@@ -272,8 +260,8 @@ fn refine<E>(
   if not batch.begin(mesh) { panic("the whole range was just prepared") }
 
   loop {
-    invariant batch.is_for(group) and batch.covers(mesh) and identical(group, old group)
-    invariant batch.is_counted() and batch.fits(options)
+    // Every round starts with an exact cover in each lane, of no more pieces than are allowed.
+    invariant batch.covers(mesh) and batch.is_counted() and batch.fits(options)
     invariant mesh.grew_from(old mesh) and mesh.has_every_visit()
 
     plan = batch.plan(options)

@@ -77,19 +77,35 @@ Eight frequencies are worked on side by side, in vector instructions. Levin's eq
 
 ## What's proved
 
-Two small parts are proved, and no rule about a whole call is at present.
+These are claims on `integrate` and `integrate_complex`, and hold whatever your functions return. They cover a list that's reordered, shared among threads, or redone for a stationary point that's found late.
 
-- The list of stationary points stays in order, and looking a range up in it finds any point that's there, even at an end. Finding the points, and acting on the lookup, are only tested.
-- The memo that holds the amplitude's values never evaluates it twice at one position. Only very narrow pieces use it.
+For every call that returns a `Solution`:
+
+- There's one integral for each frequency, in order. Its pieces cover the range exactly, with no gaps or overlaps.
+- No piece that contains one of the returned `stationary_points`, even at an end, has the method `:levin`. Finding those points is only tested, and so is that a piece's value comes from the method that it names.
+- An integral's value and error are finite, and are exactly its pieces' own added up from left to right. That they're accurate is only tested.
+- An integral has at most `max_pieces` pieces.
+- The range, the frequencies and the tolerances were finite, and neither tolerance was negative. The check of those refuses nothing else, and names one that's really at fault.
+
+For every call, even one that fails:
+
+- The amplitude is evaluated at most once at any position, and never outside the range. This doesn't rest on rounding, since each new piece's positions are compared with the earlier ones as the call runs, and a match reuses the sample. The proof counts the calls that go through the helper `evaluate`. That there are no others, and that a reused sample is the right one, are only tested.
+
+The proofs don't say that a call succeeds or ends, or anything about the estimate inside `:too_many_pieces`. They assume Stet's own libraries' claims, and that a parallel loop has a plain loop's result.
 
 ## What's only tested
 
-- There's one integral for each frequency, in order. Its pieces cover the range exactly, with no gaps or overlaps.
-- No piece that contains one of the returned `stationary_points`, even at an end, has the fast method. This rule and the last are `tested` claims on `integrate` and `integrate_complex`. They were proved before the package was tuned.
-- A call evaluates the amplitude at most once at any position.
 - The values and their error estimates, against closed forms and special functions at frequencies up to 1e15, and against brute force on 1,500 random problems.
-- That the answers and failures are those of the plain version in tests/plain, apart from rounding. With a tolerance under 1e-9, rounding sometimes decides whether a piece is halved, and then the two have different pieces.
+- That the estimate is honest for peaks, steps, ripples and bumps in the phase down to a fifteenth of the range, and for jumps and wrong slopes, on 9,000 more. Nothing is promised of a narrower feature.
+- That the answers and failures are those of the plain version in tests/plain, apart from rounding. On the benchmark's three jobs, error estimates agree within 1% plus 1e-13 of the pieces' sizes, and a factor of two. On random problems a few are mostly rounding, so each only has to be between a hundredth of the plain one and 20 times it, and most within 1%. With a tolerance under 1e-9, rounding sometimes decides whether a piece is halved, and then the two have different pieces and the limits are wider.
 - That a frequency gets exactly the same answer alone as it does in a list.
+- That the rules above hold on real threads, that `evaluations` is right, and that the phase and the slope aren't called outside the range.
 - That the cost stays nearly flat, and that a call succeeds and ends when it should.
 - The two linear solvers, against plain Gaussian elimination.
-- That bad numbers, wrong slopes and rough functions give a `Problem` or a finite result, and never a crash. The indexes that aren't proved are checked at run time.
+- That a sample that isn't finite fails the call and is named, that a pole shows in the error, and that rough functions never cause a crash.
+
+## What's checked at run time
+
+The indexes and sums that aren't proved are checked as they run, and so is that a piece's equations were set up before they're used. Only a bug in the package could fail one of those, and it would panic.
+
+Your own `stet prove` proves a part of this package again, which takes a few seconds. slow/importer.sh checks that it passes.

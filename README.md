@@ -73,7 +73,7 @@ Eight frequencies are worked on side by side, in vector instructions. Levin's eq
 |-|-|-|-|
 | `sweep` | 50,000 frequencies, with two stationary points | 42 ms | 95 MB |
 | `spectrum` | 100,000 frequencies, with a straight phase | 9 ms | 28 MB |
-| `diffraction` | 10,000 calls of three frequencies each | 135 ms | 2 MB |
+| `diffraction` | 10,000 calls of three frequencies each | 142 ms | 2 MB |
 
 ## What's proved
 

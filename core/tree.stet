@@ -2,7 +2,7 @@
 
 import ./chebyshev { Values, degree }
 import ./collocation { Collocation }
-import ./lanes { Lanes, Mask, has, mask_of }
+import ./lanes { Lanes, Mask, has, lanes_where, mask_of }
 import ./memo { Memo }
 import ./panel { Panel }
 
@@ -68,8 +68,7 @@ pub inline fn shared_nodes(entries: [Entry], parent: PanelId, xs: Values) -> Mas
     above = entries[id].panel.positions
     spec earlier_marks = marks
 
-    // Joining two masks would be slower than this one test.
-    var rest = mask_of<degree>(j => (if low < above[j] { above[j] } else { high }) < high)
+    var rest = nodes_between(above, low, high)
     while rest != 0 {
       invariant every k in 0..degree {
         if earlier_marks.at[k] != 0.0 { marks.at[k] != 0.0 }
@@ -91,6 +90,32 @@ pub inline fn shared_nodes(entries: [Entry], parent: PanelId, xs: Values) -> Mas
 
     id = entries[id].parent else return mask_of<degree>(k => marks.at[k] != 0.0)
   }
+}
+
+// It goes a row at a time, since one mask of them all takes longer to put together.
+inline fn nodes_between(xs: Values, low: F64, high: F64) -> Mask {
+  claim every j in 0..degree { has(result, j) == (low < xs[j] < high) }
+
+  join_rows(
+    lanes_where(k => (low < xs[k]) & (xs[k] < high)),
+    lanes_where(k => (low < xs[8 + k]) & (xs[8 + k] < high)),
+    lanes_where(k => (low < xs[16 + k]) & (xs[16 + k] < high)),
+  )
+}
+
+inline fn join_rows(first: Mask, second: Mask, third: Mask) -> Mask {
+  claim every j in 0..24 {
+    has(result, j)
+      == if j < 8 {
+        has(first, j)
+      } else if j < 16 {
+        has(second, j - 8)
+      } else {
+        has(third, j - 16)
+      }
+  }
+
+  (first & 0xff) | (second & 0xff) << 8 | (third & 0xff) << 16
 }
 
 // Returns every sample of the amplitude that has been taken between the ends of a new half.

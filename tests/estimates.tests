@@ -1,0 +1,31 @@
+// Error estimates of coarse pieces, which a loose tolerance lets through.
+// test/loose_tolerances.stet draws many more.
+
+import levin { Options }
+import ./brute_force
+
+test "the estimate allows for a phase that nearly stops between two nodes" {
+  integral = levin.integrate(
+    _ => 1.0,
+    x => (x - 0.5331).powi(3) + 3.9e-4 * x,
+    x => 3.0 * (x - 0.5331).powi(2) + 3.9e-4,
+    0.0,
+    1.0,
+    [5e5],
+    Options { absolute_tolerance: 2e-3 },
+  ).integrals[0]
+
+  // This was worked out from Airy's function, by another program.
+  exact = levin.Complex { re: -0.0028499152435082467, im: -0.0008245309588414045 }
+  expect (integral.value - exact).abs() <= integral.error
+}
+
+// It's twice as wide as rule 4 of NOTES.md asks.
+fn flat_peak(x: F64) -> F64 { (-11.09 * ((x - 0.1774) / 0.13167).powi(4)).exp() }
+
+test "the estimate allows for a peak whose samples happen to have a small tail" {
+  options = Options { absolute_tolerance: 2e-3 }
+  integral = levin.integrate(flat_peak, x => x, _ => 1.0, 0.0, 1.0, [70.0], options).integrals[0]
+  exact = brute_force.integrate(flat_peak, x => 70.0 * x, 70.0, 0.0, 1.0)
+  expect (integral.value - exact).abs() <= integral.error
+}

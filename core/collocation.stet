@@ -30,6 +30,9 @@ pub inline fn fast_lanes(panel: Panel, frequencies: Frequencies) -> Mask {
   slowest = panel.slope.clearance - panel.slope_overshoot
   if not (panel.slope.tail <= most_slope_tail * slowest) { return 0 }
 
+  // The equations only see the nodes, so the phase mustn't be much slower anywhere between them.
+  if panel.slope_overshoot > slowest { return 0 }
+
   radians = frequencies.radians.abs() * slowest * panel.half_width()
   lanes_where(k => radians.at[k] >= least_radians)
 }

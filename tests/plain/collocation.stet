@@ -40,7 +40,8 @@ fn unit(node: Int) -> Values {
 pub fn is_fast(panel: Panel, frequency: F64) -> Bool {
   slowest = panel.slope.clearance - panel.slope_overshoot
   is_resolved = panel.slope.tail <= most_slope_tail * slowest
-  is_resolved and frequency.abs() * slowest * panel.half_width() >= least_radians
+  is_steady = 2.0 * panel.slope_overshoot <= panel.slope.clearance
+  is_resolved and is_steady and frequency.abs() * slowest * panel.half_width() >= least_radians
 }
 
 // One panel's equations, ready for any frequency at which it's fast.

@@ -1,5 +1,5 @@
 // Error estimates of coarse pieces, which a loose tolerance lets through.
-// test/loose_tolerances.stet draws many more.
+// loose_tolerances.stet draws many more.
 
 import levin { Options }
 import ./brute_force

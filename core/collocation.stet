@@ -9,11 +9,11 @@
 // (A / radians + i) y = b, in which neither A nor b depends on the frequency.
 
 import ./chebyshev { Values, degree, node_count }
-import ./curve { is_only_noise }
+import ./curve { beyond_noise, is_only_noise }
 import ./equations { Equations }
 import ./estimate { Estimates }
 import ./frequencies { Frequencies }
-import ./lanes { Lanes, Mask, Row, lanes_where }
+import ./lanes { Lanes, Mask, Row, lanes_where, larger }
 import ./panel { Panel }
 import ./probes { probe_count }
 
@@ -23,6 +23,15 @@ const least_radians = 8.0
 
 // A slope whose tail is a larger part of it than this could be hiding a stationary point.
 const most_slope_tail = 1e-4
+
+// With fewer radians than this, the wave can resonate with detail in the amplitude that's too fine
+// for the nodes. That detail can also cancel in the tail, which has been found to understate the
+// error up to sevenfold. So the amplitude's own tail is added this many times.
+const resonant_radians = 128.0
+const resonant_caution = 32.0
+
+// Only detail above this part of the amplitude counts, which spares the default tolerance any work.
+const least_detail = 1e-11
 
 // Returns the lanes in which the phase moves fast enough everywhere in the panel, and not just at
 // its nodes.
@@ -42,8 +51,9 @@ pub type Collocation {
   real: Equations,
   imaginary: Box<Equations>?,
   slowest: F64,
-  unit: F64,   // The amplitude is measured in this, so that its size can't make anything overflow.
-  noise: F64,  // How far rounding may have moved b.
+  unit: F64,    // The amplitude is measured in this, so that its size can't make anything overflow.
+  noise: F64,   // How far rounding may have moved b.
+  detail: F64,  // What's added to the tail at resonance.
   mismatch: F64?,
 }
 
@@ -54,6 +64,7 @@ pub simd fn Collocation.new(panel: Panel) -> Box<Collocation> {
 
   unit = power_of_two_below(panel.largest_amplitude())
   size = panel.largest_amplitude() / unit
+  roughness = beyond_noise(panel.real.tail + panel.imaginary.tail, panel.amplitude_noise()) / unit
   Box.of(Collocation {
     real: equations_for(panel.real.values, factors, unit, spread),
     imaginary: if panel.is_complex() {
@@ -64,6 +75,7 @@ pub simd fn Collocation.new(panel: Panel) -> Box<Collocation> {
     slowest,
     unit,
     noise: panel.amplitude_noise() / unit + size * (panel.slope.noise / panel.slope.clearance),
+    detail: resonant_caution * larger(0.0, roughness - least_detail * size),
     mismatch: panel.inconsistency(),
   })
 }
@@ -119,6 +131,7 @@ pub simd fn Collocation.estimate(
   // would be less cautious, but both would miss a steep step in the middle in just the same way.
   var tail = probes[2].rough_abs()
   for p in 3..probe_count { tail += probes[p].rough_abs() }
+  tail += radians.map(own => if own.abs() < resonant_radians { @detail } else { 0.0 })
   truncation = tail * (2.0 * F64(degree))
 
   ends = left.rough_abs() + right.rough_abs()

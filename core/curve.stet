@@ -27,3 +27,6 @@ pub const zero_curve = Curve.new([0.0; node_count], 0.0)
 
 // Whether rounding is enough to explain a tail, so that a narrower stretch would do no better.
 pub fn is_only_noise(tail: F64, noise: F64) -> Bool { tail <= 8.0 * noise }
+
+// Returns the part of a tail or a difference that rounding can't explain.
+pub fn beyond_noise(size: F64, noise: F64) -> F64 { larger(0.0, size - 8.0 * noise) }

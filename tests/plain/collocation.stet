@@ -67,7 +67,14 @@ pub fn Collocation.estimate(self, panel: Panel, frequency: F64) -> Estimate {
   // Integrating the residual by parts bounds the error by its total variation, and a Chebyshev
   // polynomial rises and falls by twice its degree. Comparing the values from two sets of nodes
   // would be less cautious, but both would miss a steep step in the middle in just the same way.
-  tail = probed[2..].sum(rough_abs)
+  var tail = probed[2..].sum(rough_abs)
+
+  // With few waves, detail in the amplitude can cancel in that tail and resonate with them.
+  if rate.abs() * panel.half_width() < 128.0 {
+    least = 8.0 * panel.amplitude_noise() + 1e-11 * panel.largest_amplitude()
+    tail += 32.0 * max(panel.real.tail + panel.imaginary.tail - least, 0.0)
+  }
+
   truncation = 2.0 * F64(degree) * tail
 
   size = panel.largest_amplitude()

@@ -2,6 +2,7 @@
 
 import levin { Options }
 import math { tau }
+import ./brute_force
 import ./helpers { expect_value, exponential_integral }
 
 const few_pieces = Options { max_pieces: 64 }
@@ -48,3 +49,71 @@ test "a dip between the nodes is found by what it does to the phase" {
 fn dipping_phase(x: F64) -> F64 { x - 1e-4 * math.pi.sqrt() * (1e4 * (x - 0.33)).erf() }
 
 fn dipping_slope(x: F64) -> F64 { 1.0 - 2.0 * (-(1e4 * (x - 0.33)).powi(2)).exp() }
+
+// With a slope of 1 the integral would be about 1e-6, and so within the tolerance.
+test "a wrong slope can't hide a stationary point behind an absolute tolerance" {
+  options = Options { absolute_tolerance: 1e-5, max_pieces: 64 }
+  expect levin.integrate(
+    _ => 1.0,
+    x => x * x,
+    _ => 1.0,
+    -1.0,
+    2.0,
+    [1e6],
+    options,
+  ) fails :wrong_slope(_, _)
+}
+
+fn jumping_phase(x: F64) -> F64 {
+  x + (if x < 0.3 { 0.0 } else { 0.1 })
+}
+
+// At this frequency the equations are nearly singular, and their solution is huge.
+test "a jump in the phase gets an honest estimate where the waves are barely fast" {
+  solution = levin.integrate(
+    x => if x < 0.7 { 0.25 } else { 1.0 },
+    jumping_phase,
+    _ => 1.0,
+    0.0,
+    1.0,
+    [16.0],
+    Options { relative_tolerance: 1e-5 },
+  )
+
+  before = exponential_integral(0.0, 16.0, 0.0, 0.3) + exponential_integral(0.0, 16.0, 0.4, 0.8)
+  expect_value(
+    solution.integrals[0],
+    before * 0.25 + exponential_integral(0.0, 16.0, 0.8, 1.1),
+    2e-5,
+  )
+}
+
+// The amplitude is in step with the slope, so the equations are easy though the slope isn't.
+test "a slope that's wrong by less than its own tail gets an honest estimate" {
+  integral = levin.integrate(
+    x => 1.0 / (x + 0.1),
+    x => (x + 0.1).ln(),
+    x => 1.000001 / (x + 0.1),
+    0.0,
+    1.0,
+    [1e3],
+    Options { relative_tolerance: 1e-5 },
+  ).integrals[0]
+
+  expect_value(integral, exponential_integral(0.0, 1e3, (0.1).ln(), (1.1).ln()), 2e-5)
+}
+
+test "a slope of zero doesn't let quadrature be fooled by more waves than it can follow" {
+  integral = levin.integrate(
+    x => (x * (1.0 - x)).powi(8),
+    x => x,
+    _ => 0.0,
+    0.0,
+    1.0,
+    [104.25],
+    Options { absolute_tolerance: 1e-6 },
+  ).integrals[0]
+
+  exact = brute_force.integrate(x => (x * (1.0 - x)).powi(8), x => 104.25 * x, 105.0, 0.0, 1.0)
+  expect (integral.value - exact).abs() <= integral.error
+}

@@ -1,19 +1,28 @@
-// Checks rule 4 of NOTES.md where it's weakest: on coarse pieces, which only a loose tolerance lets
-// through. An estimate there is seldom too small, so this takes more cases than brute force could.
-// The true value comes from a far tighter call, which the other scripts compare with brute force.
+// Checks rules 4 and 6 of NOTES.md where they're weakest: on coarse pieces, which only a loose
+// tolerance lets through. An estimate there is seldom too small, so this takes more cases than
+// brute force could. The true value comes from a far tighter call, which the other scripts compare
+// with brute force.
 
 import levin { Integral, Options }
 import math { pi }
 import random
 
-const problem_count = 40_000
+const sound_count = 40_000
+const flawed_count = 2000
 
-// The first four shape the amplitude, and the next two make the phase nearly stop.
-type Feature = flat_peak | bump | packet | twin_peaks | slow_spot | slow_spots
+// The first four shape the amplitude, and the next two make the phase nearly stop. In the last, the
+// amplitude is the slope, so the equations are smoother than either.
+type Feature = flat_peak | bump | packet | twin_peaks | slow_spot | slow_spots | in_step
+
+// What's wrong with the input. The last two are in the phase, and the others in the slope.
+type Flaw = sound | zero | constant | scaled | offset | rippled | corner | jump
 
 // An integrand from 0 to 1.
 data Case {
   feature: Feature,
+  flaw: Flaw,
+  flaw_at: F64,
+  flaw_size: F64,
   center: F64,
   width: F64,  // At half of a peak's height.
   shape: F64,  // From 0 to 1.
@@ -23,10 +32,13 @@ data Case {
 }
 
 // Most tolerances are so loose that the whole range stays one piece.
-fn Case.random(feature: Feature, edit rng: random.Rng) -> Case {
+fn Case.random(feature: Feature, flaw: Flaw, edit rng: random.Rng) -> Case {
   decades = if feature is :flat_peak | :bump | :packet | :twin_peaks { 2.0 } else { 7.0 }
   Case {
     feature,
+    flaw,
+    flaw_at: 0.05 + 0.9 * rng.float(),
+    flaw_size: (10.0).pow(1.0 - 10.0 * rng.float()),
     center: rng.float(),
     width: (1.0 + 3.0 * rng.float().powi(2)) / 15.0,
     shape: rng.float(),
@@ -43,6 +55,7 @@ fn Case.amplitude(self, x: F64) -> F64 {
     :bump => if t.abs() < 0.79 { (-1.0 / (1.0 - (t / 0.79).powi(2))).exp() } else { 0.0 }
     :packet => (pi * (t + @shape)).cos() * (-0.7 * t * t).exp()
     :twin_peaks => (-2.77 * t * t).exp() + (-2.77 * ((x - @shape) / @width).powi(2)).exp()
+    :in_step => @slope(x)
     else => 1.0
   }
 }
@@ -51,55 +64,82 @@ fn Case.pitch(self) -> F64 { 1.0 + 30.0 * @shape }
 
 fn Case.phase(self, x: F64) -> F64 {
   u = x - @center
-  match @feature {
+  smooth = match @feature {
     :slow_spot => u.powi(3) + @small * u
     :slow_spots => (1.0 + @small) * u - (@pitch() * u).sin() / @pitch()
+    :in_step => (x + @width).ln()
     else => x
+  }
+
+  smooth + match @flaw {
+    :corner if x > @flaw_at => @flaw_size * (x - @flaw_at)
+    :jump if x > @flaw_at => @flaw_size
+    else => 0.0
   }
 }
 
 fn Case.slope(self, x: F64) -> F64 {
   u = x - @center
-  match @feature {
+  smooth = match @feature {
     :slow_spot => 3.0 * u * u + @small
     :slow_spots => 1.0 + @small - (@pitch() * u).cos()
+    :in_step => 1.0 / (x + @width)
     else => 1.0
+  }
+
+  if @flaw == :corner and x > @flaw_at { smooth + @flaw_size } else { smooth }
+}
+
+fn Case.given_slope(self, x: F64) -> F64 {
+  match @flaw {
+    :zero => 0.0
+    :constant => 2.0
+    :scaled => @slope(x) * (1.0 + @flaw_size)
+    :offset => @slope(x) + @flaw_size
+    :rippled => @slope(x) + @flaw_size * (15.0 * pi * @flaw_at * x).cos()
+    :sound | :corner | :jump => @slope(x)
   }
 }
 
-fn Case.solve(self, tolerance: F64) -> Integral {
+fn Case.solve(self, slope: fn(F64) -> F64, options: Options) -> Integral {
   levin.integrate(
     x => @amplitude(x),
     x => @phase(x),
-    x => @slope(x),
+    slope,
     0.0,
     1.0,
     [@frequency],
-    Options { absolute_tolerance: tolerance },
+    options,
   ).integrals[0]
 }
 
-// Says how a case breaks its rule, if it does.
+// Says how a case breaks its rule, if it does. Only one with a flaw may be refused.
 fn Case.fault(self) -> Text? {
-  loose = @solve(@tolerance)
-  tight = @solve(min(1e-9, loose.error / 1e4))
+  options = Options { absolute_tolerance: @tolerance, max_pieces: 300 }
+  loose = @solve(x => @given_slope(x), options) catch problem {
+    return if @flaw == :sound { "{problem}" } else { none }
+  }
+
+  tight = @solve(x => @slope(x), Options { absolute_tolerance: min(1e-9, loose.error / 1e4) })
   miss = (loose.value - tight.value).abs()
   if miss <= loose.error + tight.error { none } else { "missed by {miss}, within {loose.error}" }
 }
 
 fn main() -> u8 {
   var rng = random.new(5), is_honest = true
-  for feature in Feature.all {
+  for flaw in Flaw.all {
     var faults = 0
-    for _ in 0..problem_count {
-      case = Case.random(feature, edit rng)
-      if case.fault() is some(fault) {
-        if faults == 0 { Log.line("{fault}: {case}") }
-        faults += 1
+    for feature in Feature.all {
+      for _ in 0..(if flaw == :sound { sound_count } else { flawed_count }) {
+        case = Case.random(feature, flaw, edit rng)
+        if case.fault() is some(fault) {
+          if faults == 0 { Log.line("{fault}: {case}") }
+          faults += 1
+        }
       }
     }
 
-    Console.print("{feature.name}: {faults} of {problem_count} estimates are too small")
+    Console.print("{flaw.name}: {faults} faults")
     is_honest = is_honest and faults == 0
   }
 

@@ -54,7 +54,7 @@ pub type Collocation {
   unit: F64,    // The amplitude is measured in this, so that its size can't make anything overflow.
   noise: F64,   // How far rounding may have moved b.
   detail: F64,  // What's added to the tail at resonance.
-  mismatch: F64?,
+  mismatch: F64,
 }
 
 pub simd fn Collocation.new(panel: Panel) -> Box<Collocation> {
@@ -76,7 +76,7 @@ pub simd fn Collocation.new(panel: Panel) -> Box<Collocation> {
     unit,
     noise: panel.amplitude_noise() / unit + size * (panel.slope.noise / panel.slope.clearance),
     detail: resonant_caution * larger(0.0, roughness - least_detail * size),
-    mismatch: panel.inconsistency(),
+    mismatch: panel.mismatch(),
   })
 }
 
@@ -138,11 +138,11 @@ pub simd fn Collocation.estimate(
   rounding = Row.all(8.0 * @noise) + ends * frequencies.wave_error(panel.phase.noise)
 
   // The equations only see the slope, so their tail can be tiny although they're the wrong ones.
-  doubt = if @mismatch is some(mismatch) {
-    frequencies.wave_error(mismatch) * (2.0 * (panel.largest_amplitude() / @unit))
-  } else {
-    Row.all(0.0)
-  }
+  // The value is then out by up to y's size times the total variation of the angle that they leave
+  // out. That has no upper limit, since the true phase may stand still.
+  size = panel.largest_amplitude() / @unit
+  unseen = frequencies.radians.abs() * (2.0 * F64(degree) * @mismatch)
+  doubt = unseen * ends.map(own => larger(size, own))
 
   unsettled = Row.of(k => if is_only_noise(tail.at[k], @noise) { 0.0 } else { truncation.at[k] })
 

@@ -2,8 +2,8 @@
 
 import ./chebyshev { Mirrored, Values, degree, node_count }
 import ./complex { Complex }
-import ./curve { Curve, is_only_noise, zero_curve }
-import ./lanes { larger, mask_of }
+import ./curve { Curve, beyond_noise, zero_curve }
+import ./lanes { Lanes, larger, mask_of }
 
 pub data Panel {
   low: F64,
@@ -60,15 +60,24 @@ pub spec fn Panel.spans(self, low: F64, high: F64) -> Bool {
   identical(@low, low) and identical(@high, high)
 }
 
-// Returns how far the phase strays from the slope's integral, if that's further than rounding and
-// the slope's tail can explain. Then the slope is wrong, or does something between the nodes that
-// they don't show.
-pub simd fn Panel.inconsistency(self) -> F64? {
+// Returns how far the phase strays from the slope's integral, beyond what rounding can explain.
+pub simd fn Panel.mismatch(self) -> F64 {
   half = @half_width()
   rates = Mirrored.new(@slope.values).coefficients()
   mismatch = Mirrored.new(@phase.values).coefficients().mismatch(rates, half)
-  is_explained = is_only_noise(mismatch - half * @slope.tail, @phase.noise + half * @slope.noise)
-  if is_explained { none } else { mismatch }
+  beyond_noise(mismatch, @phase.noise + half * @slope.noise)
+}
+
+// Whether the slope's tail can't explain a mismatch either. Then the slope is wrong, or does
+// something between the nodes that they don't show.
+pub fn Panel.is_inconsistent(self, mismatch: F64) -> Bool {
+  not (mismatch <= @half_width() * @slope.tail)
+}
+
+// Returns the phase's greatest step from one node to the next, beyond what rounding can explain.
+pub simd fn Panel.widest_turn(self) -> F64 {
+  steps = Lanes<degree>.of(j => (@phase.values[j + 1] - @phase.values[j]).abs())
+  beyond_noise(steps.fold(larger), @phase.noise)
 }
 
 pub inline fn Panel.amplitude(self, node: Int) -> Complex {

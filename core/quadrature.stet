@@ -1,10 +1,11 @@
 // Ordinary quadrature, for a panel that holds no more than a wave or two.
 
+import math { pi }
 import ./chebyshev { Values, degree, middle, tail_size, tail_start, transform, weights }
 import ./curve { is_only_noise }
 import ./estimate { Estimates }
 import ./frequencies { Frequencies }
-import ./lanes { Complexes, Mask, Row, lane_count }
+import ./lanes { Complexes, Mask, Row, lane_count, larger }
 import ./panel { Panel }
 
 // The tail itself understates the error when the nodes only catch the sides of a narrow peak.
@@ -32,8 +33,11 @@ pub simd fn estimate(panel: Panel, frequencies: Frequencies, wanted: Mask) -> Es
   size = panel.largest_amplitude()
   noise = Row.all(panel.amplitude_noise()) + frequencies.wave_error(panel.phase.noise) * size
 
-  // With more waves than the nodes can follow, a small tail would be luck.
-  radians = frequencies.radians.abs() * panel.slope.largest * half
+  // With more waves than the nodes can follow, a small tail would be luck. That starts at half a
+  // turn from one node to the next, which the phase shows even if the slope is wrong.
+  rates = frequencies.radians.abs()
+  (by_slope, by_phase) = (rates * panel.slope.largest * half, rates * panel.widest_turn())
+  radians = Row.of(k => larger(by_phase.at[k] * (F64(degree) / pi), by_slope.at[k]))
   truncation =
     Row.of(k => if radians.at[k] > F64(degree) { 4.0 * size } else { caution * tail.at[k] })
 

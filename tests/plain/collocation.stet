@@ -83,11 +83,9 @@ pub fn Collocation.estimate(self, panel: Panel, frequency: F64) -> Estimate {
   rounding = 8.0 * noise + ends * wave_error(frequency, panel.phase.noise)
 
   // The equations only see the slope, so their tail can be tiny although they're the wrong ones.
-  doubt = if panel.is_inconsistent() {
-    2.0 * size * wave_error(frequency, panel.mismatch)
-  } else {
-    0.0
-  }
+  half = panel.half_width()
+  excess = max(panel.mismatch - 8.0 * (panel.phase.noise + half * panel.slope.noise), 0.0)
+  doubt = max(size, ends) * frequency.abs() * 2.0 * F64(degree) * excess
 
   reducible = doubt + if is_only_noise(tail, noise) { 0.0 } else { truncation }
 

@@ -1,5 +1,6 @@
 // Ordinary quadrature, for a panel that holds no more than a wave or two.
 
+import math
 import ./chebyshev { Values, node_count }
 import /core/complex { Complex }
 import ./waves { wave }
@@ -28,7 +29,12 @@ pub fn estimate(panel: Panel, frequency: F64) -> Estimate {
   noise = panel.amplitude_noise() + size * wave_error(frequency, panel.phase.noise)
 
   // With more waves than the nodes can follow, a small tail would be luck.
-  is_aliased = frequency.abs() * panel.slope.largest * half > F64(chebyshev.degree)
+  var is_aliased = frequency.abs() * panel.slope.largest * half > F64(chebyshev.degree)
+  for j in 1..node_count {
+    step = (panel.phase.values[j] - panel.phase.values[j - 1]).abs() - 8.0 * panel.phase.noise
+    if frequency.abs() * step > math.pi { is_aliased = true }
+  }
+
   truncation = if is_aliased { 4.0 * size } else { caution * tail }
   is_settled = not is_aliased and is_only_noise(tail, noise)
 

@@ -29,3 +29,25 @@ test "the estimate allows for a peak whose samples happen to have a small tail" 
   exact = brute_force.integrate(flat_peak, x => 70.0 * x, 70.0, 0.0, 1.0)
   expect (integral.value - exact).abs() <= integral.error
 }
+
+fn packet(x: F64) -> F64 {
+  (46.0 * (x - 0.5)).cos() * (-(12.0 * (x - 0.5)).powi(2)).exp()
+}
+
+fn phase_from_rest(x: F64) -> F64 { x + (-10.0 * x).exp() / 10.0 }
+
+// Together they turn about once from each node to the next, and so look as if they stood still.
+test "the estimate allows for a ripple and a wave that the nodes can follow only one at a time" {
+  integral = levin.integrate(
+    packet,
+    phase_from_rest,
+    x => 1.0 - (-10.0 * x).exp(),
+    0.0,
+    1.0,
+    [47.0],
+    Options { absolute_tolerance: 0.05 },
+  ).integrals[0]
+
+  exact = brute_force.integrate(packet, x => 47.0 * phase_from_rest(x), 47.0, 0.0, 1.0)
+  expect (integral.value - exact).abs() <= integral.error
+}

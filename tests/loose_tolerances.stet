@@ -10,9 +10,15 @@ import random
 const sound_count = 40_000
 const flawed_count = 2000
 
-// The first four shape the amplitude, and the next two make the phase nearly stop. In the last, the
-// amplitude is the slope, so the equations are smoother than either.
-type Feature = flat_peak | bump | packet | twin_peaks | slow_spot | slow_spots | in_step
+type Feature =
+  | flat_peak
+  | bump
+  | packet
+  | packet_from_rest  // The phase starts still, so quadrature takes up to 24 radians.
+  | twin_peaks
+  | slow_spot  // The phase nearly stops.
+  | slow_spots
+  | in_step  // The amplitude is the slope, so the equations are smoother than either.
 
 // What's wrong with the input. The last two are in the phase, and the others in the slope.
 type Flaw = sound | zero | constant | scaled | offset | rippled | corner | jump
@@ -33,7 +39,7 @@ data Case {
 
 // Most tolerances are so loose that the whole range stays one piece.
 fn Case.random(feature: Feature, flaw: Flaw, edit rng: random.Rng) -> Case {
-  decades = if feature is :flat_peak | :bump | :packet | :twin_peaks { 2.0 } else { 7.0 }
+  decades = if feature is :slow_spot | :slow_spots | :in_step { 7.0 } else { 2.0 }
   Case {
     feature,
     flaw,
@@ -53,7 +59,7 @@ fn Case.amplitude(self, x: F64) -> F64 {
   match @feature {
     :flat_peak => (-11.09 * t.powi(4)).exp()
     :bump => if t.abs() < 0.79 { (-1.0 / (1.0 - (t / 0.79).powi(2))).exp() } else { 0.0 }
-    :packet => (pi * (t + @shape)).cos() * (-0.7 * t * t).exp()
+    :packet | :packet_from_rest => (pi * (t + @shape)).cos() * (-0.7 * t * t).exp()
     :twin_peaks => (-2.77 * t * t).exp() + (-2.77 * ((x - @shape) / @width).powi(2)).exp()
     :in_step => @slope(x)
     else => 1.0
@@ -65,6 +71,7 @@ fn Case.pitch(self) -> F64 { 1.0 + 30.0 * @shape }
 fn Case.phase(self, x: F64) -> F64 {
   u = x - @center
   smooth = match @feature {
+    :packet_from_rest => x + (-10.0 * x).exp() / 10.0
     :slow_spot => u.powi(3) + @small * u
     :slow_spots => (1.0 + @small) * u - (@pitch() * u).sin() / @pitch()
     :in_step => (x + @width).ln()
@@ -81,6 +88,7 @@ fn Case.phase(self, x: F64) -> F64 {
 fn Case.slope(self, x: F64) -> F64 {
   u = x - @center
   smooth = match @feature {
+    :packet_from_rest => 1.0 - (-10.0 * x).exp()
     :slow_spot => 3.0 * u * u + @small
     :slow_spots => 1.0 + @small - (@pitch() * u).cos()
     :in_step => 1.0 / (x + @width)

@@ -9,7 +9,7 @@
 // (A / radians + i) y = b, in which neither A nor b depends on the frequency.
 
 import ./chebyshev { Values, degree, node_count }
-import ./curve { beyond_noise, is_only_noise }
+import ./curve { is_only_noise }
 import ./equations { Equations }
 import ./estimate { Estimates }
 import ./frequencies { Frequencies }
@@ -64,7 +64,6 @@ pub simd fn Collocation.new(panel: Panel) -> Box<Collocation> {
 
   unit = power_of_two_below(panel.largest_amplitude())
   size = panel.largest_amplitude() / unit
-  roughness = beyond_noise(panel.real.tail + panel.imaginary.tail, panel.amplitude_noise()) / unit
   Box.of(Collocation {
     real: equations_for(panel.real.values, factors, unit, spread),
     imaginary: if panel.is_complex() {
@@ -75,7 +74,8 @@ pub simd fn Collocation.new(panel: Panel) -> Box<Collocation> {
     slowest,
     unit,
     noise: panel.amplitude_noise() / unit + size * (panel.slope.noise / panel.slope.clearance),
-    detail: resonant_caution * larger(0.0, roughness - least_detail * size),
+    detail: resonant_caution
+      * larger(0.0, panel.amplitude_roughness() / unit - least_detail * size),
     mismatch: panel.mismatch(),
   })
 }

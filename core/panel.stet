@@ -89,3 +89,8 @@ pub fn Panel.is_complex(self) -> Bool { @imaginary.largest > 0.0 }
 pub fn Panel.largest_amplitude(self) -> F64 { @real.largest + @imaginary.largest }
 
 pub fn Panel.amplitude_noise(self) -> F64 { @real.noise + @imaginary.noise }
+
+// Returns the part of the amplitude's tail that rounding can't explain.
+pub fn Panel.amplitude_roughness(self) -> F64 {
+  beyond_noise(@real.tail + @imaginary.tail, @amplitude_noise())
+}

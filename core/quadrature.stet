@@ -11,6 +11,10 @@ import ./panel { Panel }
 // The tail itself understates the error when the nodes only catch the sides of a narrow peak.
 const caution = 6.0
 
+// A ripple can look smooth once the wave has doubled its pace, so the amplitude's own tail counts
+// too. It counts this many times, since the nodes may fall near the ripple's zeros.
+const ripple_caution = 4.0
+
 const half_count = lane_count / 2
 
 // Only the wanted lanes of the result mean anything.
@@ -28,6 +32,7 @@ pub simd fn estimate(panel: Panel, frequencies: Frequencies, wanted: Mask) -> Es
 
   var tail = sums.tail[0].rough_abs()
   for k in 1..tail_size { tail += sums.tail[k].rough_abs() }
+  tail = tail.map(own => larger(ripple_caution * panel.amplitude_roughness(), own))
 
   half = panel.half_width()
   size = panel.largest_amplitude()

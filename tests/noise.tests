@@ -60,3 +60,13 @@ test "an amplitude with only seven digits needs a tolerance to match" {
   integral = coarse(Options { relative_tolerance: 1e-5 }).integrals[0]
   expect_value(integral, exponential_integral(1.0, 1e6, 0.0, 1.0), 1e-5)
 }
+
+// Far out, it's the difference of two numbers near 1, and so is nothing but rounding.
+fn window(x: F64) -> F64 { (x + 5.0).tanh() - (x - 5.0).tanh() }
+
+test "a window whose sides fade into rounding is integrated with the default options" {
+  frequency = each(30.0, 100.0, 1e6)
+  integral = levin.integrate(window, x => x, _ => 1.0, -30.0, 30.0, [frequency]).integrals[0]
+  expect integral.value.abs() <= integral.error < 1e-12  // The true value is under 1e-19.
+  expect integral.pieces.size < 100
+}

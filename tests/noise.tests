@@ -70,3 +70,56 @@ test "a window whose sides fade into rounding is integrated with the default opt
   expect integral.value.abs() <= integral.error < 1e-12  // The true value is under 1e-19.
   expect integral.pieces.size < 100
 }
+
+type Fading = sech_squared | logistic | window | erf_window
+
+fn Fading.losing_digits(self, x: F64) -> F64 {
+  match self {
+    :sech_squared => 1.0 - x.tanh().powi(2)
+    :logistic => 1.0 / (1.0 + (-x).exp()) * (1.0 - 1.0 / (1.0 + (-x).exp()))
+    :window => window(x)
+    :erf_window => (x + 5.0).erf() - (x - 5.0).erf()
+  }
+}
+
+fn Fading.keeping_digits(self, x: F64) -> F64 {
+  match self {
+    :sech_squared => 1.0 / x.cosh().powi(2)
+    :logistic => 0.25 / (x / 2.0).cosh().powi(2)
+    :window => (10.0).sinh() / ((x + 5.0).cosh() * (x - 5.0).cosh())
+    :erf_window => (x.abs() - 5.0).erfc() - (x.abs() + 5.0).erfc()
+  }
+}
+
+type Reach = Int where 10 <= it <= 50
+type Place = Int where -50 <= it <= 50
+type Tenths = Int where 0 <= it <= 120
+
+// The phase may be straight, or stand still anywhere, even where the amplitude is all rounding.
+test "an amplitude that loses its digits as it fades gets the same answer, at a like cost" (
+  shape: Fading,
+  left: Reach,
+  right: Reach,
+  still: Place?,
+  exponent: Tenths,
+) {
+  (bend, center) = if still is some(place) { (1.0, F64(place)) } else { (0.0, 0.0) }
+  var answers = List<Integral>()
+  for is_lossy in [true, false] {
+    solution = levin.integrate(
+      x => if is_lossy { shape.losing_digits(x) } else { shape.keeping_digits(x) },
+      x => bend * (x - center).powi(2) + (1.0 - bend) * x,
+      x => bend * 2.0 * (x - center) + (1.0 - bend),
+      -F64(left),
+      F64(right),
+      [(10.0).pow(F64(exponent) / 10.0)],
+    )
+
+    answers.push(solution.integrals[0])
+  }
+
+  (lossy, exact) = (answers[0], answers[1])
+  expect (lossy.value - exact.value).abs() <= lossy.error + exact.error
+  expect lossy.error <= 1e-10 * exact.value.abs() + 10.0 * exact.error + 1e-12
+  expect lossy.pieces.size <= 100 + 2 * exact.pieces.size
+}

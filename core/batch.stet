@@ -23,6 +23,7 @@ data Draft {
   low: F64,
   high: F64,
   estimates: Size,  // Where they are in the batch's list.
+  grain: F64,
   has_room: Bool,
   pieces: Mask,
   levin: Mask,
@@ -69,11 +70,18 @@ pub simd fn Batch.begin(edit self, mesh: Mesh) -> Bool {
   }
 
   @counts = [1; lane_count]
+  @total.reducible = Row.all(F64.infinity())
   @drafts.clear()
   @estimates.clear()
   @drafts.push(new_draft(edit @estimates, mesh, whole_range, @frequencies, @used) else return false)
   true
 }
+
+// A round has stalled if it leaves more than this part of the reducible error.
+const stalled_share = 0.75
+
+// A piece within the grain waits if it has less than this part of the average reducible error.
+const waiting_share = 1.0 / 16.0
 
 // Marks every piece that has more than an equal share of its lane's goal. If those are all too
 // narrow to halve, nothing more can be done, and their error stays in the result.
@@ -87,16 +95,22 @@ pub simd fn Batch.plan(edit self, options: Options) -> Plan {
   claim result == :overflow or @is_summed()
 
   (total, rounding) = add_up(@drafts, @estimates)
+  stalled = lanes_where(k => total.reducible.at[k] > stalled_share * @total.reducible.at[k])
   @total = total
   if @used & ~total.finite_lanes() != 0 { return :overflow }
 
   // If the pieces cancel, there's no use in chasing digits that adding them up would lose.
   relative = scaled_abs(total.value, options.relative_tolerance)
   goal = Row.of(k => larger(rounding.at[k], larger(options.absolute_tolerance, relative.at[k])))
-  unfinished = lanes_where(k => total.reducible.at[k] > goal.at[k])
-  if unfinished == 0 { return :finish }
+  short = lanes_where(k => total.reducible.at[k] > goal.at[k])
+  if short == 0 { return :finish }
 
-  splits = mark(edit @drafts, @estimates, unfinished, goal / Row.of(k => F64(@counts[k])))
+  // An error within the grain may be all rounding, so it's only chased while it keeps falling. And
+  // halving a piece of rounding only makes two, so those with far less than the rest have to wait.
+  grain = total_grain(@drafts)
+  unfinished = short & ~(stalled & lanes_where(k => total.reducible.at[k] <= grain.at[k]))
+  aim = Row.of(k => larger(goal.at[k], smaller(grain.at[k], waiting_share * total.reducible.at[k])))
+  splits = mark(edit @drafts, @estimates, unfinished, aim / Row.of(k => F64(@counts[k])))
   proof marks_change_nothing(@drafts, old @drafts, @estimates)
   if lanes_where(k => splits[k] > 0) == 0 { return :finish }
 
@@ -125,6 +139,15 @@ inline fn add_up(drafts: [Draft], list: [Estimates]) -> (Estimates, Row) {
   }
 
   (total, rounding)
+}
+
+inline fn total_grain(drafts: [Draft]) -> Row {
+  var total = Row.all(0.0)
+  for draft in drafts {
+    total = total.blend(draft.pieces, total + Row.all(draft.grain))
+  }
+
+  total
 }
 
 // Marks the pieces that have more than their share in some lanes, and returns how many those are.
@@ -236,6 +259,7 @@ inline fn new_draft(
     low: panel.low,
     high: panel.high,
     estimates: list.size - 1,
+    grain: panel.grain(),
     has_room: panel.has_room(),
     pieces: lanes,
     levin,

@@ -94,3 +94,7 @@ pub fn Panel.amplitude_noise(self) -> F64 { @real.noise + @imaginary.noise }
 pub fn Panel.amplitude_roughness(self) -> F64 {
   beyond_noise(@real.tail + @imaginary.tail, @amplitude_noise())
 }
+
+// An amplitude such as 1 - tanh(x)^2 is still rounded as its peak is where it has faded to nothing.
+// Added up over the range, this is how much error that can leave in the estimates.
+pub fn Panel.grain(self) -> F64 { 128.0 * F64.epsilon() * @largest_amplitude() * @half_width() }

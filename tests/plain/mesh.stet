@@ -69,6 +69,10 @@ pub fn Mesh.is_inconsistent(self, low: F64, high: F64) -> Bool {
   @entry(low, high).panel.is_inconsistent()
 }
 
+pub fn Mesh.largest_amplitude(self, low: F64, high: F64) -> F64 {
+  @entry(low, high).panel.largest_amplitude()
+}
+
 // Chooses a method for a stretch that has been added, and applies it.
 pub fn Mesh.estimate(edit self, low: F64, high: F64, frequency: F64) -> (Method, Estimate) {
   is_clear = not @stationary.any_in(low, high)

@@ -11,7 +11,7 @@ import /core/problem { Problem }
 import ./stationary { StationaryPoints }
 
 // A piece that may yet be split.
-data Draft { low: F64, high: F64, method: Method, estimate: Estimate }
+data Draft { low: F64, high: F64, method: Method, estimate: Estimate, area: F64 }
 
 // Returns an integral for each frequency. The three functions have to return finite values or fail.
 pub fn integrate_all<E>(
@@ -62,6 +62,7 @@ fn integrate<E>(
     drafts.push(draft(edit mesh, low, high, frequency))
   }
 
+  var last_reducible = F64.infinity()
   loop {
     total = sum(drafts)
     if not total.is_finite() { fail Problem.overflow(frequency) }
@@ -69,7 +70,14 @@ fn integrate<E>(
     // Each round halves every piece that has more than an equal share of the goal. If those are all
     // too narrow to halve, nothing more can be done, and their error stays in the result.
     goal = error_goal(drafts, total.value, options)
-    share = goal / F64(drafts.size)
+
+    // What the rounding of the amplitude's peak could explain is given up once it stops falling,
+    // and until then only its larger parts are worked on.
+    grain = 64.0 * F64.epsilon() * drafts.sum(each => each.area)
+    if 0.75 * last_reducible < total.reducible <= grain { return finish(drafts, frequency) }
+
+    last_reducible = total.reducible
+    share = max(goal, min(grain, total.reducible / 16.0)) / F64(drafts.size)
     splits = drafts.count(each => each.cut(share) is not none)
     if total.reducible <= goal or splits == 0 { return finish(drafts, frequency) }
     if splits > options.max_pieces - drafts.size { fail diagnosis(mesh, drafts, frequency) }
@@ -127,7 +135,7 @@ fn split<E>(
 
 fn draft(edit mesh: Mesh, low: F64, high: F64, frequency: F64) -> Draft {
   (method, estimate) = mesh.estimate(low, high, frequency)
-  Draft { low, high, method, estimate }
+  Draft { low, high, method, estimate, area: (high - low) * mesh.largest_amplitude(low, high) }
 }
 
 fn sum(drafts: [Draft]) -> Estimate {
@@ -143,7 +151,7 @@ fn sum(drafts: [Draft]) -> Estimate {
 
 fn finish(drafts: [Draft], frequency: F64) -> Integral {
   total = sum(drafts)
-  pieces = drafts.map(Draft { low, high, method, estimate } => {
+  pieces = drafts.map(Draft { low, high, method, estimate, .. } => {
     Piece { low, high, method, value: estimate.value, error: estimate.error }
   })
 

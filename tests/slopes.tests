@@ -117,3 +117,15 @@ test "a slope of zero doesn't let quadrature be fooled by more waves than it can
   exact = brute_force.integrate(x => (x * (1.0 - x)).powi(8), x => 104.25 * x, 105.0, 0.0, 1.0)
   expect (integral.value - exact).abs() <= integral.error
 }
+
+test "a right slope isn't blamed when the pieces run out before they can follow it" {
+  expect levin.integrate(
+    _ => 1.0,
+    x => (200.0 * x).sin(),
+    x => 200.0 * (200.0 * x).cos(),
+    0.0,
+    1.0,
+    [1e4],
+    Options { max_pieces: 2 },
+  ) fails :too_many_pieces(_)
+}

@@ -129,3 +129,31 @@ test "a right slope isn't blamed when the pieces run out before they can follow 
     Options { max_pieces: 2 },
   ) fails :too_many_pieces(_)
 }
+
+type Pitch = Int where 1 <= it <= 3000
+type FewPieces = Int where 1 <= it <= 12
+
+// The phase may have too many turns for the pieces, and may lose digits where it's near zero.
+test "only a wrong slope is blamed, and it is as soon as the pieces can follow the phase" (
+  pitch: Pitch,
+  max_pieces: FewPieces,
+  is_lossy: Bool,
+  is_wrong: Bool,
+) {
+  rate = F64(pitch) / (if is_lossy { 1e4 } else { 1.0 })
+  _ = levin.integrate(
+    _ => 1.0,
+    x => (rate * x).cos() - 1.0,
+    x => -(if is_wrong { 1.01 } else { 1.0 }) * rate * (rate * x).sin(),
+    -1.0,
+    2.0,
+    [1e9 / min(rate * rate, 1.0)],
+    Options { max_pieces },
+  ) catch problem {
+    if not is_wrong { expect problem is :too_many_pieces(_) }
+    if is_wrong and 0.01 <= rate <= 5.0 { expect problem is :wrong_slope(_, _) }
+    return
+  }
+
+  expect false
+}

@@ -332,7 +332,7 @@ inline fn Batch.integral(self, lane: Int) -> Integral {
 pub fn Batch.diagnosis(self, mesh: Mesh) -> Problem {
   if @drafts.max_by(draft => @estimates[draft.estimates].reducible.at[0]) is some(draft) {
     worst = mesh.panel(draft.panel)
-    if worst.is_inconsistent(worst.mismatch()) { return :wrong_slope(worst.low, worst.high) }
+    if worst.has_wrong_slope() { return :wrong_slope(worst.low, worst.high) }
   }
 
   :too_many_pieces(@integral(0))

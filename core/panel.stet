@@ -68,10 +68,10 @@ pub simd fn Panel.mismatch(self) -> F64 {
   beyond_noise(mismatch, @phase.noise + half * @slope.noise)
 }
 
-// Whether the slope's tail can't explain a mismatch either. Then the slope is wrong, or does
-// something between the nodes that they don't show.
-pub fn Panel.is_inconsistent(self, mismatch: F64) -> Bool {
-  not (mismatch <= @half_width() * @slope.tail)
+// A right slope's mismatch comes from what the nodes can't follow, or from rounding that wasn't
+// expected. Both show in the tails, so only a mismatch that dwarfs those is the slope's fault.
+pub fn Panel.has_wrong_slope(self) -> Bool {
+  @mismatch() > 256.0 * (@phase.tail + @half_width() * @slope.tail)
 }
 
 // Returns the phase's greatest step from one node to the next, beyond what rounding can explain.

@@ -41,11 +41,11 @@ pub fn Panel.new<E>(
 
 pub fn Panel.half_width(self) -> F64 { chebyshev.half_width(@low, @high) }
 
-// Whether the phase strays further than rounding and the slope's tail can explain. Then the slope
-// is wrong, or does something between the nodes that they don't show.
+// Whether the phase strays far further than rounding and the two tails can explain.
 pub fn Panel.is_inconsistent(self) -> Bool {
   half = @half_width()
-  not is_only_noise(@mismatch - half * @slope.tail, @phase.noise + half * @slope.noise)
+  unresolved = 256.0 * (@phase.tail + half * @slope.tail)
+  not is_only_noise(@mismatch - unresolved, @phase.noise + half * @slope.noise)
 }
 
 pub fn Panel.amplitude(self, node: Int) -> Complex {

@@ -3,7 +3,7 @@
 import levin { Options, Solution }
 
 // Fails if a sample takes over this many times as long as it does where there are no points.
-const most_slowdown = 100.0
+const most_slowdown = 30.0
 
 fn seconds_per_sample(call: fn() -> Solution fails levin.Problem) -> F64 {
   start = Clock.monotonic()
@@ -22,7 +22,13 @@ fn ripple(phase: fn(F64) -> F64, slope: fn(F64) -> F64) -> F64 {
 
 fn main() -> u8 {
   limit = most_slowdown * ripple(x => x, _ => 1.0)
-  costs = [ripple(_ => 0.0, _ => 0.0)]
+
+  // The phase is still everywhere, or on half of the range, or at many separate points.
+  costs = [
+    ripple(_ => 0.0, _ => 0.0),
+    ripple(x => max(x - 0.5, 0.0).powi(9), x => 9.0 * max(x - 0.5, 0.0).powi(8)),
+    ripple(x => 1e-30 * (3e6 * x).sin(), x => 3e-24 * (3e6 * x).cos()),
+  ]
 
   if costs.all(cost => cost <= limit) { 0 } else { 1 }
 }

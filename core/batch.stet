@@ -201,6 +201,8 @@ pub fn Batch.grow<E>(
     for half in left..=left + 1 { mesh.prepare(half, @frequencies, draft.splitting) }
   }
 
+  mesh.end_round()
+
   // This spares an importer's prover a long search.
   proof still_covers(self, old mesh, mesh)
 }

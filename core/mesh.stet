@@ -131,6 +131,7 @@ pub fn Mesh.add_range<E>(
 
   @entries.reserve(32)
   @entries.push(@new_entry(none, low, high, amplitude, phase, slope))
+  @stationary.settle()
 }
 
 // Adds both halves of a panel, unless that's been done, and returns the left one.
@@ -158,6 +159,13 @@ pub fn Mesh.add_halves<E>(
   @entries.push(right)
   @entries[id].left_half = left_id
   left_id
+}
+
+// Lists the stationary points that a round's new halves have revealed.
+pub fn Mesh.end_round(edit self) {
+  claim @grew_from(old self)
+
+  @stationary.settle()
 }
 
 // Samples a new panel, and searches it for stationary points.

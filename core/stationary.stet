@@ -4,31 +4,90 @@ import ./chebyshev { degree, every_node, node_count }
 import ./lanes { mask_of }
 import ./panel { Panel }
 
-// The points found so far, from left to right.
-pub type StationaryPoints { pub readonly positions: List<F64> }
-  claim every i, point in @positions {
-    not point.is_nan() and every j in 0..i { @positions[j] < point }
-  }
+// The points found so far, from left to right. A round of halving finds its own in nearly that
+// order, so they're cheap to keep in a list apart, which is merged in when the round ends.
+pub type StationaryPoints { pub readonly positions: List<F64>, recent: List<F64> }
+  claim is_rising(@positions) and is_rising(@recent)
 
-pub fn StationaryPoints.new() -> StationaryPoints { StationaryPoints { positions: [] } }
+spec fn is_rising(points: [F64]) -> Bool {
+  every i, point in points {
+    not point.is_nan() and every j in 0..i { points[j] < point }
+  }
+}
+
+spec fn StationaryPoints.has(self, point: F64) -> Bool {
+  @positions.has(point) or @recent.has(point)
+}
+
+pub fn StationaryPoints.new() -> StationaryPoints { StationaryPoints { positions: [], recent: [] } }
 
 // Whether any point is in a range, including its ends.
 pub fn StationaryPoints.any_in(self, low: F64, high: F64) -> Bool {
   claim if not low.is_nan() {
-    result == any point in @positions { low <= point <= high }
+    result
+      == ((any point in @positions { low <= point <= high })
+        or (any point in @recent { low <= point <= high }))
   }
 
-  first = @positions.partition_point(x => x < low)
-  first < @positions.size and @positions[first] <= high
+  any_between(@positions, low, high) or any_between(@recent, low, high)
+}
+
+inline fn any_between(points: [F64], low: F64, high: F64) -> Bool {
+  proved require is_rising(points)
+  claim if not low.is_nan() {
+    result == any point in points { low <= point <= high }
+  }
+
+  first = points.partition_point(x => x < low)
+  first < points.size and points[first] <= high
 }
 
 fn StationaryPoints.add(edit self, point: F64) {
   require not point.is_nan()
-  claim @positions.has(point) and every known in old @positions { @positions.has(known) }
+  claim @has(point) and every known: F64 {
+    if (old self).has(known) { @has(known) }
+  }
 
   if not @any_in(point, point) {
-    @positions.insert(@positions.partition_point(x => x < point), point)
+    @recent.insert(@recent.partition_point(x => x < point), point)
   }
+}
+
+// Moves the recent points into `positions`.
+pub fn StationaryPoints.settle(edit self) {
+  claim every known: F64 {
+    if (old self).has(known) { @positions.has(known) }
+  }
+
+  if @recent.is_empty() { return }
+
+  @positions = merge(@positions, @recent)
+  @recent.clear()
+}
+
+fn merge(first: [F64], second: [F64]) -> List<F64> {
+  proved require is_rising(first) and is_rising(second)
+  claim is_rising(result)
+  claim (every point in first { result.has(point) }) and every point in second { result.has(point) }
+
+  var merged = List<F64>(), i = 0, j = 0
+  merged.reserve_exact(first.size + second.size)
+  while i < first.size or j < second.size {
+    invariant 0 <= i <= first.size and 0 <= j <= second.size and is_rising(merged)
+    invariant every k in 0..i { merged.has(first[k]) }
+    invariant every k in 0..j { merged.has(second[k]) }
+    invariant every point in merged {
+      (i == first.size or point < first[i]) and (j == second.size or point < second[j])
+    }
+
+    is_first = j == second.size or (i < first.size and first[i] <= second[j])
+    next = if is_first { first[i] } else { second[j] }
+    merged.push(next)
+    if is_first { i += 1 }
+    if j < second.size and second[j] == next { j += 1 }
+  }
+
+  merged
 }
 
 // Adds the points that a panel's samples give away. The slope may be zero at a node, change its

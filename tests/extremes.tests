@@ -122,3 +122,10 @@ test "a pole leaves no digit of the value to be trusted, wherever it is" (place:
 
   expect solution.integrals[0].error > solution.integrals[0].value.abs() / 2.0
 }
+
+// The true value is about 1e-10, and the frequency times the phase is only 1e10.
+test "a frequency times a slope that overflows is refused" {
+  expect levin.integrate(_ => 1e300, x => x * 1e200, _ => 1e200, 0.0, 1e-300, [
+    1e110,
+  ]) fails :overflow(_)
+}

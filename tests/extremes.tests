@@ -129,3 +129,26 @@ test "a frequency times a slope that overflows is refused" {
     1e110,
   ]) fails :overflow(_)
 }
+
+type Binade = Int where -1000 <= it <= 1000
+type NarrowBinade = Int where -1000 <= it <= -970
+type Turns = Int where 0 <= it <= 45
+
+// The scales cancel, and leave the integral of a plain wave from 0 to 1.
+test "in any units a call is right, unless the frequency times the slope overflows" (
+  narrow: NarrowBinade,
+  slope: Binade,
+  turns: Turns,
+) {
+  depth = (slope + narrow).clamp(-900, 0)
+  (width, rate) = ((1.0).ldexp(narrow), (1.0).ldexp(depth - narrow))
+  frequency = (1.0).ldexp(turns - depth)
+  solution = levin.integrate(_ => 1.0 / width, x => rate * x, _ => rate, 0.0, width, [
+    frequency,
+  ]) catch :overflow(_) {
+    expect turns - narrow >= 1024
+    return
+  }
+
+  expect_value(solution.integrals[0], exponential_integral(0.0, (1.0).ldexp(turns), 0.0, 1.0), 0.5)
+}

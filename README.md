@@ -55,7 +55,7 @@ A call can fail with a `levin.Problem`, or with a failure of one of your own fun
 | `:not_finite(input, x)` | One of your functions returned a NaN or an infinity. They're called at the ends of the range too. |
 | `:wrong_slope(low, high)` | The pieces ran out, and on the worst of them the slope doesn't match the phase. |
 | `:too_many_pieces(integral)` | The pieces ran out for another reason. It holds the estimate so far. |
-| `:overflow(frequency)` | The integral, its error or frequency times phase is too large for an F64. |
+| `:overflow(frequency)` | The integral, a step on the way to it or its error, or the frequency times the phase or the slope, is too large for an F64. |
 
 ## What to expect
 

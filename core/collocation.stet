@@ -146,7 +146,8 @@ pub simd fn Collocation.estimate(
 
   unsettled = Row.of(k => if is_only_noise(tail.at[k], @noise) { 0.0 } else { truncation.at[k] })
 
-  scale = Row.all(@unit) / rates
+  // Zero times an infinity is a NaN, so a rate that has overflowed can't pass for a value of zero.
+  scale = Row.all(@unit) / rates + rates * 0.0
   Estimates {
     value: rise.scaled(scale),
     error: (truncation + rounding + doubt) * scale.abs(),

@@ -51,9 +51,10 @@ pub simd fn estimate(panel: Panel, frequencies: Frequencies, wanted: Mask) -> Es
     if is_settled { 0.0 } else { truncation.at[k] }
   })
 
+  // Adding zero times `by_slope` reports it if it has overflowed, which no halving would mend.
   Estimates {
     value: (sums.integral + twice_middle) * half,
-    error: (truncation + noise * 4.0) * half,
+    error: (truncation + noise * 4.0) * half + by_slope * 0.0,
     reducible: reducible * half,
   }
 }

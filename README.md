@@ -53,8 +53,8 @@ A call can fail with a `levin.Problem`, or with a failure of one of your own fun
 |-|-|
 | `:invalid_range`, `:invalid_frequency(f)`, `:invalid_tolerance` | A number isn't finite, or a tolerance is negative. |
 | `:not_finite(input, x)` | One of your functions returned a NaN or an infinity. They're called at the ends of the range too. |
-| `:wrong_slope(low, high)` | The pieces ran out, and on the worst of them the slope doesn't match the phase. |
-| `:too_many_pieces(integral)` | The pieces ran out for another reason. It holds the estimate so far. |
+| `:wrong_slope(low, high)` | The pieces ran out, and on the worst of them the slope plainly doesn't match the phase. |
+| `:too_many_pieces(integral)` | The pieces ran out for another reason, which may be a slope that's only faintly wrong. It holds the estimate so far. |
 | `:overflow(frequency)` | The integral, a step on the way to it or its error, or the frequency times the phase or the slope, is too large for an F64. |
 
 ## What to expect
@@ -62,7 +62,8 @@ A call can fail with a `levin.Problem`, or with a failure of one of your own fun
 - **Look at `error`.** It allows for rounding, so it's above your tolerance when rounding allows no better. A phase near 1 is uncertain by 1e-16, which at a frequency of 1e9 turns the wave by 1e-7. The estimate is cautious, often by a factor of 100 or more.
 - **Your functions are only sampled.** The first samples are up to a fifteenth of the range apart, and a narrower spike or wiggle in any of the three can be missed, with no sign of it in `error`. For example, exp(-(x - 3)^2) from -1000 to 2000 gives 0. If you know of one, integrate up to it and on from it.
 - **The slope has to be the true derivative.** At high frequencies, a finite difference isn't close enough.
-- **Cost.** Without a stationary point, a higher frequency takes no more work once the waves are fast. With one, the work grows with the logarithm of the frequency: the example's integrand takes about 700 evaluations at 1e4, 1,100 at 1e6 and 1,600 at 1e12, each in under a millisecond. Frequencies share their samples and most of the linear algebra, so 100,000 of them took 3,237 evaluations, 0.07 seconds on four cores, and 140 MB. Nearly all of that memory is the pieces that are returned.
+- **A function with few digits needs a tolerance to match.** If the integral may be near zero, make that an `absolute_tolerance`.
+- **Cost.** Without a stationary point, a higher frequency takes no more work once the waves are fast. With one, the work grows with the logarithm of the frequency: the example's integrand takes about 700 evaluations at 1e4, 1,100 at 1e6 and 1,600 at 1e12, each in under a millisecond. Frequencies share their samples and most of the linear algebra, so 100,000 of them took 3,281 evaluations, 0.07 seconds on four cores, and 140 MB. Nearly all of that memory is the pieces that are returned.
 - **Threads.** A list of 2,048 frequencies or more is shared among the cores. Your functions are only called on your own thread, and the answers are the same on any number of cores.
 
 ## Speed
@@ -97,10 +98,12 @@ The proofs don't say that a call succeeds or ends, or anything about the estimat
 
 - The values and their error estimates, against closed forms and special functions at frequencies up to 1e15, and against brute force on 1,500 random problems.
 - That the estimate is honest for peaks, steps, ripples and bumps in the phase down to a fifteenth of the range, and for jumps and wrong slopes, on 9,000 more. Nothing is promised of a narrower feature.
+- That it's honest on the coarse pieces that a loose tolerance lets through, for 320,000 smooth integrands and 112,000 with a wrong slope, a corner or a jump in the phase. These are compared with a far tighter call.
+- That an amplitude that fades into rounding is still integrated, and that a right slope isn't blamed.
 - That the answers and failures are those of the plain version in tests/plain, apart from rounding. On the benchmark's three jobs, error estimates agree within 1% plus 1e-13 of the pieces' sizes, and a factor of two. On random problems a few are mostly rounding, so each only has to be between a hundredth of the plain one and 20 times it, and most within 1%. With a tolerance under 1e-9, rounding sometimes decides whether a piece is halved, and then the two have different pieces and the limits are wider.
 - That a frequency gets exactly the same answer alone as it does in a list.
 - That the rules above hold on real threads, that `evaluations` is right, and that the phase and the slope aren't called outside the range.
-- That the cost stays nearly flat, and that a call succeeds and ends when it should.
+- That the cost stays nearly flat, that many stationary points don't slow a call, and that a call succeeds and ends when it should.
 - The two linear solvers, against plain Gaussian elimination.
 - That a sample that isn't finite fails the call and is named, that a pole shows in the error, and that rough functions never cause a crash.
 

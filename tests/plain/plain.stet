@@ -1,4 +1,4 @@
-// The package as it was before it was tuned: one frequency at a time, with no vectors or threads.
+// The package without its tuning: one frequency at a time, with no vectors or threads.
 // The tests compare the two, so this shares none of the package's arithmetic.
 
 import levin { Complex, Input, Options, Problem, Solution }

@@ -196,6 +196,7 @@ pub fn Batch.grow<E>(
 
     if draft.splitting == 0 { continue }
 
+    // The draft's panel is still in the mesh that the earlier ones have grown.
     proof still_covers(self, old mesh, mesh)
     left = mesh.add_halves(draft.panel, amplitude, phase, slope)
     for half in left..=left + 1 { mesh.prepare(half, @frequencies, draft.splitting) }

@@ -73,6 +73,7 @@ fn merge(first: [F64], second: [F64]) -> List<F64> {
   var merged = List<F64>(), i = 0, j = 0
   merged.reserve_exact(first.size + second.size)
   while i < first.size or j < second.size {
+    // What's been taken from either list is in order, and comes before all that's left.
     invariant 0 <= i <= first.size and 0 <= j <= second.size and is_rising(merged)
     invariant every k in 0..i { merged.has(first[k]) }
     invariant every k in 0..j { merged.has(second[k]) }

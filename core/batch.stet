@@ -41,6 +41,7 @@ pub type Batch {
   estimates: List<Estimates> = [],  // These are too large to move with the drafts.
   total: Estimates = Estimates.zero(),
   counts: Counts = [0; lane_count],
+  least_burden: Row = Row.all(0.0),
 }
 
 // What a round of refinement calls for.
@@ -70,14 +71,15 @@ pub simd fn Batch.begin(edit self, mesh: Mesh) -> Bool {
   }
 
   @counts = [1; lane_count]
-  @total.reducible = Row.all(F64.infinity())
+  @least_burden = Row.all(F64.infinity())
   @drafts.clear()
   @estimates.clear()
   @drafts.push(new_draft(edit @estimates, mesh, whole_range, @frequencies, @used) else return false)
   true
 }
 
-// A round has stalled if it leaves more than this part of the reducible error.
+// A round's burden is its reducible error times its pieces, since doubling them can halve even an
+// error that's all rounding. It has stalled if that's above this part of the least so far.
 const stalled_share = 0.75
 
 // A piece within the grain waits if it has less than this part of the average reducible error.
@@ -95,7 +97,6 @@ pub simd fn Batch.plan(edit self, options: Options) -> Plan {
   claim result == :overflow or @is_summed()
 
   (total, rounding) = add_up(@drafts, @estimates)
-  stalled = lanes_where(k => total.reducible.at[k] > stalled_share * @total.reducible.at[k])
   @total = total
   if @used & ~total.finite_lanes() != 0 { return :overflow }
 
@@ -108,9 +109,14 @@ pub simd fn Batch.plan(edit self, options: Options) -> Plan {
   // An error within the grain may be all rounding, so it's only chased while it keeps falling. And
   // halving a piece of rounding only makes two, so those with far less than the rest have to wait.
   grain = total_grain(@drafts)
+  sizes = Row.of(k => F64(@counts[k]))
+  burden = total.reducible * sizes
+  stalled = lanes_where(k => burden.at[k] > stalled_share * @least_burden.at[k])
+  @least_burden = Row.of(k => smaller(burden.at[k], @least_burden.at[k]))
+
   unfinished = short & ~(stalled & lanes_where(k => total.reducible.at[k] <= grain.at[k]))
   aim = Row.of(k => larger(goal.at[k], smaller(grain.at[k], waiting_share * total.reducible.at[k])))
-  splits = mark(edit @drafts, @estimates, unfinished, aim / Row.of(k => F64(@counts[k])))
+  splits = mark(edit @drafts, @estimates, unfinished, aim / sizes)
   proof marks_change_nothing(@drafts, old @drafts, @estimates)
   if lanes_where(k => splits[k] > 0) == 0 { return :finish }
 

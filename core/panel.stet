@@ -97,4 +97,4 @@ pub fn Panel.amplitude_roughness(self) -> F64 {
 
 // An amplitude such as 1 - tanh(x)^2 is still rounded as its peak is where it has faded to nothing.
 // Added up over the range, this is how much error that can leave in the estimates.
-pub fn Panel.grain(self) -> F64 { 128.0 * F64.epsilon() * @largest_amplitude() * @half_width() }
+pub fn Panel.grain(self) -> F64 { 512.0 * F64.epsilon() * @largest_amplitude() * @half_width() }

@@ -121,5 +121,19 @@ test "an amplitude that loses its digits as it fades gets the same answer, at a 
   (lossy, exact) = (answers[0], answers[1])
   expect (lossy.value - exact.value).abs() <= lossy.error + exact.error
   expect lossy.error <= 1e-10 * exact.value.abs() + 10.0 * exact.error + 1e-12
-  expect lossy.pieces.size <= 100 + 2 * exact.pieces.size
+  expect lossy.pieces.size <= 200 + 2 * exact.pieces.size
+}
+
+test "rounding isn't chased just because its estimate goes up and down" {
+  (from, to, still, frequency) = each((-15.0, 48.0, 10.0, 1.0), (-23.0, 49.0, 29.0, 5.0))
+  solution = levin.integrate(
+    x => Fading.logistic.losing_digits(x),
+    x => (x - still).powi(2),
+    x => 2.0 * (x - still),
+    from,
+    to,
+    [frequency],
+  )
+
+  expect solution.integrals[0].pieces.size < 100
 }

@@ -62,7 +62,7 @@ fn integrate<E>(
     drafts.push(draft(edit mesh, low, high, frequency))
   }
 
-  var last_reducible = F64.infinity()
+  var least_burden = F64.infinity()
   loop {
     total = sum(drafts)
     if not total.is_finite() { fail Problem.overflow(frequency) }
@@ -73,10 +73,13 @@ fn integrate<E>(
 
     // What the rounding of the amplitude's peak could explain is given up once it stops falling,
     // and until then only its larger parts are worked on.
-    grain = 64.0 * F64.epsilon() * drafts.sum(each => each.area)
-    if 0.75 * last_reducible < total.reducible <= grain { return finish(drafts, frequency) }
+    grain = 256.0 * F64.epsilon() * drafts.sum(each => each.area)
+    burden = total.reducible * F64(drafts.size)
+    if total.reducible <= grain and burden > 0.75 * least_burden {
+      return finish(drafts, frequency)
+    }
 
-    last_reducible = total.reducible
+    least_burden = min(least_burden, burden)
     share = max(goal, min(grain, total.reducible / 16.0)) / F64(drafts.size)
     splits = drafts.count(each => each.cut(share) is not none)
     if total.reducible <= goal or splits == 0 { return finish(drafts, frequency) }

@@ -8,7 +8,7 @@ None.
 2. A piece that contains a detected stationary point is never handled by the fast method.
 3. My amplitude is evaluated at most once at any position, however many frequencies I ask for.
 4. If my functions are smooth, and have no peak, step or ripple that's narrower than a fifteenth of the range, the true integral is within the error estimate of the value that I get, whether my amplitude is real or complex and whether my phase rises or falls. It's an estimate, and not a bound. They're only sampled, at first that far apart, so a narrower feature can be missed, even if a sample lands on it or its stationary points are listed, and the estimate then says nothing of it. A peak's width is measured at half its height, and a ripple's is half its wavelength.
-5. A million waves cost about as much as a thousand.
+5. A million waves cost about as much as a thousand, also in single precision at a relative tolerance of 1e-5 or looser.
 6. Bad input never gets me a crash or a NaN. A bad argument, or a function that isn't finite where it's sampled, gets me a failure that says what's wrong. A wrong slope or a jump gets me a failure or an honest estimate, and a pole a failure or a large one. But a fault can go unnoticed if it's narrow, as in rule 4, or as faint as rounding, or where the amplitude's samples are zero.
 7. An integral's value and error estimate are the sums of its pieces', and it has at most `max_pieces` of them.
 
@@ -23,6 +23,7 @@ None.
 - If several frequencies would overflow or run out of pieces, the failure is the first one's. Frequencies aren't worked on in order, so if one of the functions also fails or isn't finite somewhere, that may be reported instead. A function may be called at a few more positions after it has returned a NaN.
 - A stationary point is where the slope is zero, changes sign (even by a jump), or dips to 1e-12 of its size at the samples on either side. Where the slope is zero along a stretch, each sample there is listed as a point.
 - Roughness in a function that's below 1e-9 of its size, and that halving a piece doesn't reduce, is taken for rounding. So is a real ripple that's as faint as that, and finer than the samples.
+- At a relative tolerance of 1e-5 or looser, the same goes for roughness in the amplitude that's below 5e-7 of its size. An amplitude whose samples all fit in 24 bits is taken to be in single precision, unless they'd all fit in 12. The estimate then covers the unrounded function's integral, and may be above the tolerance.
 - An amplitude such as 1 - tanh(x)^2 is all rounding where it has faded. So an error under about 6e-14 of the area under the amplitude's size is only worked on while it keeps falling, whatever the tolerance.
 - A pole in the amplitude that no sample lands on gives an error estimate that's large beside the value, and not a failure.
 - An estimate doesn't allow for underflow, in a value or a range's width that's under 1e-308.

@@ -7,6 +7,7 @@
 
 pub module
 
+import ./core/coarse
 import ./core/complex
 import ./core/integral
 import ./core/memo { evaluate, is_first_visit }
@@ -111,7 +112,7 @@ pub fn integrate_complex<E>(
 
   // Going backward is the same as going forward with the opposite amplitude.
   (low, high, sign) = if from <= to { (from, to, 1.0) } else { (to, from, -1.0) }
-  var mesh = Mesh.new()
+  var mesh = Mesh.new(coarse.is_allowed(options))
   integrals = refine.integrate_all(
     edit mesh,
     low,

@@ -51,9 +51,10 @@ pub type Collocation {
   real: Equations,
   imaginary: Box<Equations>?,
   slowest: F64,
-  unit: F64,    // The amplitude is measured in this, so that its size can't make anything overflow.
-  noise: F64,   // How far rounding may have moved b.
+  unit: F64,  // The amplitude is measured in this, so that its size can't make anything overflow.
+  noise: F64,  // How far rounding may have moved b.
   detail: F64,  // What's added to the tail at resonance.
+  firm_detail: F64,  // The part of that which seven digits' rounding can't explain.
   mismatch: F64,
 }
 
@@ -64,6 +65,8 @@ pub simd fn Collocation.new(panel: Panel) -> Box<Collocation> {
 
   unit = power_of_two_below(panel.largest_amplitude())
   size = panel.largest_amplitude() / unit
+  coarseness = panel.amplitude_coarseness() / unit
+  detail = panel.amplitude_roughness() / unit - least_detail * size
   Box.of(Collocation {
     real: equations_for(panel.real.values, factors, unit, spread),
     imaginary: if panel.is_complex() {
@@ -73,9 +76,11 @@ pub simd fn Collocation.new(panel: Panel) -> Box<Collocation> {
     },
     slowest,
     unit,
-    noise: panel.amplitude_noise() / unit + size * (panel.slope.noise / panel.slope.clearance),
-    detail: resonant_caution
-      * larger(0.0, panel.amplitude_roughness() / unit - least_detail * size),
+    noise: panel.amplitude_noise() / unit
+      + coarseness
+      + size * (panel.slope.noise / panel.slope.clearance),
+    detail: resonant_caution * larger(0.0, detail),
+    firm_detail: resonant_caution * larger(0.0, detail - 2.0 * coarseness),
     mismatch: panel.mismatch(),
   })
 }
@@ -131,8 +136,8 @@ pub simd fn Collocation.estimate(
   // would be less cautious, but both would miss a steep step in the middle in just the same way.
   var tail = probes[2].rough_abs()
   for p in 3..probe_count { tail += probes[p].rough_abs() }
-  tail += radians.map(own => if own.abs() < resonant_radians { @detail } else { 0.0 })
-  truncation = tail * (2.0 * F64(degree))
+  resonant = lanes_where(k => radians.at[k].abs() < resonant_radians)
+  truncation = tail.blend(resonant, tail + Row.all(@detail)) * (2.0 * F64(degree))
 
   ends = left.rough_abs() + right.rough_abs()
   rounding = Row.all(8.0 * @noise) + ends * frequencies.wave_error(panel.phase.noise)
@@ -144,7 +149,8 @@ pub simd fn Collocation.estimate(
   unseen = frequencies.radians.abs() * (2.0 * F64(degree) * @mismatch)
   doubt = unseen * ends.map(own => larger(size, own))
 
-  unsettled = Row.of(k => if is_only_noise(tail.at[k], @noise) { 0.0 } else { truncation.at[k] })
+  firm = tail.blend(resonant, tail + Row.all(@firm_detail))
+  unsettled = Row.of(k => if is_only_noise(firm.at[k], @noise) { 0.0 } else { truncation.at[k] })
 
   // Zero times an infinity is a NaN, so a rate that has overflowed can't pass for a value of zero.
   scale = Row.all(@unit) / rates + rates * 0.0

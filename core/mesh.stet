@@ -1,6 +1,7 @@
 // The tree of panels, and what the frequencies of one call share about them. Most of the panels
 // that a frequency needs are already here.
 
+import ./coarse
 import ./collocation { Collocation, fast_lanes }
 import ./complex { Complex }
 import ./estimate { Estimates }
@@ -17,6 +18,7 @@ import ./tree { Entry, PanelId, can_add, fits_under, has_sample, is_tree, whole_
 
 pub type Mesh {
   entries: List<Entry>,
+  allows_coarse: Bool,  // Whether a function may be taken to have only seven digits.
   pub readonly sampler: Sampler,
   pub readonly stationary: StationaryPoints,
 }
@@ -107,10 +109,10 @@ pub proof fn growth_adds_up(first: Mesh, second: Mesh, third: Mesh) {
   claim if second.grew_from(first) and third.grew_from(second) { third.grew_from(first) }
 }
 
-pub fn Mesh.new() -> Mesh {
+pub fn Mesh.new(allows_coarse: Bool) -> Mesh {
   claim result.is_empty()
 
-  Mesh { entries: [], sampler: Sampler.new(), stationary: StationaryPoints.new() }
+  Mesh { entries: [], allows_coarse, sampler: Sampler.new(), stationary: StationaryPoints.new() }
 }
 
 pub fn Mesh.panel(self, id: PanelId) -> read Panel { @entries[id].panel }
@@ -153,6 +155,9 @@ pub fn Mesh.add_halves<E>(
   var left = @new_entry(id, low, middle, amplitude, phase, slope)
   var right = @new_entry(id, middle, high, amplitude, phase, slope)
   noise.measure(@panel(id), edit left.panel, edit right.panel, @panel(whole_range).phase.largest)
+  if @allows_coarse {
+    coarse.measure(@panel(id), edit left.panel, edit right.panel)
+  }
 
   left_id = @entries.size
   @entries.push(left)
@@ -191,11 +196,12 @@ inline fn Mesh.new_entry<E>(
     result.panel.spans(low, high) and result.parent == parent and result.left_half is none
   }
 
-  entry = Entry {
+  var entry = Entry {
     panel: @sampler.sample(@entries, parent, low, high, amplitude, phase, slope),
     parent,
   }
 
+  if @allows_coarse { coarse.recognize(edit entry.panel) }
   @stationary.search(entry.panel, x => finite_slope(x, slope(x)))
   entry
 }

@@ -90,7 +90,10 @@ pub fn Panel.largest_amplitude(self) -> F64 { @real.largest + @imaginary.largest
 
 pub fn Panel.amplitude_noise(self) -> F64 { @real.noise + @imaginary.noise }
 
-// Returns the part of the amplitude's tail that rounding can't explain.
+pub fn Panel.amplitude_coarseness(self) -> F64 { @real.coarseness + @imaginary.coarseness }
+
+// Returns the part of the amplitude's tail that an F64's rounding can't explain. Coarser rounding
+// stays in it, since that could be hiding real detail.
 pub fn Panel.amplitude_roughness(self) -> F64 {
   beyond_noise(@real.tail + @imaginary.tail, @amplitude_noise())
 }

@@ -36,7 +36,8 @@ pub simd fn estimate(panel: Panel, frequencies: Frequencies, wanted: Mask) -> Es
 
   half = panel.half_width()
   size = panel.largest_amplitude()
-  noise = Row.all(panel.amplitude_noise()) + frequencies.wave_error(panel.phase.noise) * size
+  noise = Row.all(panel.amplitude_noise() + panel.amplitude_coarseness())
+    + frequencies.wave_error(panel.phase.noise) * size
 
   // With more waves than the nodes can follow, a small tail would be luck. That starts at half a
   // turn from one node to the next, which the phase shows even if the slope is wrong.

@@ -134,3 +134,18 @@ test "a call fails just as the plain version does" (
   )
   expect tuned == model
 }
+
+test "an amplitude with seven digits, in single precision or scaled from it" {
+  scale = each(1.0, 0.37)
+  (tuned, model) = solve_both(
+    x => Complex { re: scale * F64(F32(x.cos())), im: scale * F64(F32((x / 2.0).exp())) },
+    x => x * x,
+    x => 2.0 * x,
+    -1.0,
+    2.0,
+    [3.0, 50.0, 1e3, 1e6],
+    Options { relative_tolerance: 1e-5 },
+  )
+
+  expect difference(tuned, model) is none
+}

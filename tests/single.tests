@@ -2,7 +2,7 @@
 // few_digits.stet draws many more.
 
 import levin { Complex, Options }
-import ./helpers { exponential_integral }
+import ./helpers { expect_value, exponential_integral }
 
 const five_digits = Options { relative_tolerance: 1e-5 }
 
@@ -39,4 +39,33 @@ test "a peak in single precision is cheap, though its two ends nearly cancel" {
   integral = solution.integrals[0]
   expect (integral.value - Complex { re: -0.0056313776271 }).abs() <= integral.error < 1e-5
   expect solution.evaluations <= 1000
+}
+
+test "a constant in single precision is known by its bits, and a round one is taken to be exact" {
+  (height, accuracy) = each((0.1, 1e-5), (1.0, 1e-12), (2.5, 1e-12), (1000.0, 1e-12))
+  frequency = each(1.0, 100.0)
+  solution =
+    levin.integrate(_ => single(height), x => x, _ => 1.0, 0.0, 1.0, [frequency], five_digits)
+  exact = exponential_integral(0.0, frequency, 0.0, 1.0) * height
+  expect_value(solution.integrals[0], exact, accuracy)
+}
+
+test "a tight tolerance takes an amplitude at its word, though it fits in single precision" {
+  integral = levin.integrate(_ => 1e9, x => x, _ => 1.0, 0.0, 1.0, [100.0]).integrals[0]
+  expect_value(integral, exponential_integral(0.0, 100.0, 0.0, 1.0) * 1e9, 1e-12)
+}
+
+test "a ripple that's well above the seventh digit isn't taken for rounding" {
+  solution = levin.integrate(
+    x => single(1.0 + 1e-5 * (2000.0 * x).cos()),
+    x => x,
+    _ => 1.0,
+    0.0,
+    1.0,
+    [2000.0],
+    five_digits,
+  )
+
+  ripple = (Complex { re: 1.0 } + exponential_integral(0.0, 4000.0, 0.0, 1.0)) * 5e-6
+  expect_value(solution.integrals[0], exponential_integral(0.0, 2000.0, 0.0, 1.0) + ripple, 1e-2)
 }

@@ -70,15 +70,21 @@ pub fn Collocation.estimate(self, panel: Panel, frequency: F64) -> Estimate {
   var tail = probed[2..].sum(rough_abs)
 
   // With few waves, detail in the amplitude can cancel in that tail and resonate with them.
+  // What seven digits' rounding could explain is counted, but is no reason to halve the piece.
+  var excused = 0.0
   if rate.abs() * panel.half_width() < 128.0 {
     least = 8.0 * panel.amplitude_noise() + 1e-11 * panel.largest_amplitude()
-    tail += 32.0 * max(panel.real.tail + panel.imaginary.tail - least, 0.0)
+    detail = max(panel.real.tail + panel.imaginary.tail - least, 0.0)
+    tail += 32.0 * detail
+    excused = 32.0 * min(detail, 2.0 * panel.amplitude_coarseness())
   }
 
   truncation = 2.0 * F64(degree) * tail
 
   size = panel.largest_amplitude()
-  noise = panel.amplitude_noise() + size * (panel.slope.noise / panel.slope.clearance)
+  noise = panel.amplitude_noise()
+    + panel.amplitude_coarseness()
+    + size * (panel.slope.noise / panel.slope.clearance)
   ends = rough_abs(left) + rough_abs(right)
   rounding = 8.0 * noise + ends * wave_error(frequency, panel.phase.noise)
 
@@ -87,7 +93,7 @@ pub fn Collocation.estimate(self, panel: Panel, frequency: F64) -> Estimate {
   excess = max(panel.mismatch - 8.0 * (panel.phase.noise + half * panel.slope.noise), 0.0)
   doubt = max(size, ends) * frequency.abs() * 2.0 * F64(degree) * excess
 
-  reducible = doubt + if is_only_noise(tail, noise) { 0.0 } else { truncation }
+  reducible = doubt + if is_only_noise(tail - excused, noise) { 0.0 } else { truncation }
 
   Estimate {
     value: rise / rate,

@@ -4,10 +4,11 @@ import ./chebyshev { Values }
 
 pub data Curve {
   values: Values,
-  largest: F64,    // The greatest magnitude among the values.
+  largest: F64,  // The greatest magnitude among the values.
   clearance: F64,  // The least magnitude among them, or 0 if their signs differ.
-  tail: F64,       // The size of the last few coefficients of the polynomial through the values.
-  noise: F64,      // How far rounding may have moved each value.
+  tail: F64,  // The size of the last few coefficients of the polynomial through the values.
+  noise: F64,  // How far rounding may have moved each value.
+  coarseness: F64 = 0.0,  // How much further, if the function has only seven digits.
 }
 
 pub fn Curve.new(values: Values, low: F64, high: F64) -> Curve {

@@ -1,6 +1,7 @@
 // The panels of one call. Every frequency halves the range at the same places, so most of the
 // panels that one needs are already here.
 
+import ./coarse
 import ./collocation { Collocation, is_fast }
 import /core/complex { Complex }
 import ./estimate { Estimate }
@@ -16,10 +17,14 @@ type Entry { panel: Panel, equations: Box<Collocation>? = none }
 pub type Mesh {
   panels: Map<(u64, u64), Entry> = Map(),  // A panel is found by the bits of its two ends.
   phase_scale: F64 = 0.0,
+  allows_coarse: Bool,
   pub readonly stationary: StationaryPoints,
 }
 
-pub fn Mesh.new() -> Mesh { Mesh { stationary: StationaryPoints.new() } }
+pub fn Mesh.new(relative_tolerance: F64) -> Mesh {
+  allows_coarse = relative_tolerance >= coarse.least_tolerance
+  Mesh { allows_coarse, stationary: StationaryPoints.new() }
+}
 
 // Adds the whole range, unless that's been done.
 pub fn Mesh.add_range<E>(
@@ -32,7 +37,8 @@ pub fn Mesh.add_range<E>(
 ) fails E {
   if @panels.has(key(low, high)) { return }
 
-  panel = Panel.new(low, high, amplitude, phase, slope)
+  var panel = Panel.new(low, high, amplitude, phase, slope)
+  if @allows_coarse { coarse.recognize(edit panel) }
   @phase_scale = panel.phase.largest
   @add(panel, slope)
 }
@@ -51,7 +57,17 @@ pub fn Mesh.add_halves<E>(
 
   var left = Panel.new(low, middle, amplitude, phase, slope)
   var right = Panel.new(middle, high, amplitude, phase, slope)
-  noise.measure(@entry(low, high).panel, edit left, edit right, @phase_scale)
+  if @allows_coarse {
+    coarse.recognize(edit left)
+    coarse.recognize(edit right)
+  }
+
+  whole = @entry(low, high).panel
+  noise.measure(whole, edit left, edit right, @phase_scale)
+  if @allows_coarse {
+    (left, right) = (coarse.measured(left, right, whole), coarse.measured(right, left, whole))
+  }
+
   @add(left, slope)
   @add(right, slope)
 }

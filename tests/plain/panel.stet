@@ -55,3 +55,5 @@ pub fn Panel.amplitude(self, node: Int) -> Complex {
 pub fn Panel.largest_amplitude(self) -> F64 { @real.largest + @imaginary.largest }
 
 pub fn Panel.amplitude_noise(self) -> F64 { @real.noise + @imaginary.noise }
+
+pub fn Panel.amplitude_coarseness(self) -> F64 { @real.coarseness + @imaginary.coarseness }

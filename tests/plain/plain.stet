@@ -19,7 +19,7 @@ pub fn integrate_complex<E>(
 
   // Going backward is the same as going forward with the opposite amplitude.
   (low, high, sign) = if from <= to { (from, to, 1.0) } else { (to, from, -1.0) }
-  var memo = Memo.new(), mesh = Mesh.new()
+  var memo = Memo.new(), mesh = Mesh.new(options.relative_tolerance)
   integrals = refine.integrate_all(
     edit mesh,
     low,

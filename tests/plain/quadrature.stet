@@ -28,7 +28,9 @@ pub fn estimate(panel: Panel, frequency: F64) -> Estimate {
   // The product can look smoother than the amplitude alone.
   roughness = panel.real.tail + panel.imaginary.tail - 8.0 * panel.amplitude_noise()
   tail = max(chebyshev.tail(re) + chebyshev.tail(im), 4.0 * roughness)
-  noise = panel.amplitude_noise() + size * wave_error(frequency, panel.phase.noise)
+  noise = panel.amplitude_noise()
+    + panel.amplitude_coarseness()
+    + size * wave_error(frequency, panel.phase.noise)
 
   // With more waves than the nodes can follow, a small tail would be luck.
   var is_aliased = frequency.abs() * panel.slope.largest * half > F64(chebyshev.degree)

@@ -69,3 +69,29 @@ test "a ripple that's well above the seventh digit isn't taken for rounding" {
   ripple = (Complex { re: 1.0 } + exponential_integral(0.0, 4000.0, 0.0, 1.0)) * 5e-6
   expect_value(solution.integrals[0], exponential_integral(0.0, 2000.0, 0.0, 1.0) + ripple, 1e-2)
 }
+
+test "a slope in single precision costs no more at a billion radians than at a thousand" {
+  rows = [
+    (1e3, -5.84151995569e-4, 4.63904137187e-4),
+    (1e4, 3.89417295414e-5, -5.56735147220e-5),
+    (1e6, -7.25381557049e-8, 4.33356639027e-7),
+    (1e9, -8.80999679959e-11, 5.87291202376e-10),
+  ]
+
+  options = Options { relative_tolerance: 1e-3 }
+  frequencies = rows.map(row => row.0)
+  solution =
+    levin.integrate(_ => 1.0, x => x * x, x => single(2.0 * x), 1.0, 2.0, frequencies, options)
+  expect solution.evaluations <= 500
+  for i, (_, re, im) in rows {
+    expect_value(solution.integrals[i], Complex { re, im }, 1e-3)
+  }
+}
+
+test "a constant slope in single precision is cheap, though its samples show no rounding" {
+  rate = each(0.1, 1.0 + 1e-8)
+  solution =
+    levin.integrate(_ => 1.0, x => rate * x, _ => single(rate), 0.0, 1.0, [1e9], five_digits)
+  expect_value(solution.integrals[0], exponential_integral(0.0, 1e9 * rate, 0.0, 1.0), 1e-5)
+  expect solution.evaluations == 25
+}

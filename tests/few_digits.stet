@@ -104,14 +104,18 @@ fn Case.wave(self, x: F64) -> (F64, F64) {
   }
 }
 
-// How each function is rounded, and how many times the unrounded cost that may take. Only a true
-// 32-bit amplitude can be recognized without halving its piece.
+// How each function is rounded, and how many times the unrounded cost that may take. A scaled or a
+// decimal amplitude can't be recognized without halving its piece.
 data Trial { amplitude: Rounding = :exact, slope: Rounding = :exact, most_cost: Int = 1 }
 
 const trials = [
   Trial { amplitude: :single, most_cost: 2 },
   Trial { amplitude: :scaled, most_cost: 10 },
   Trial { amplitude: :decimal, most_cost: 10 },
+  Trial { slope: :single, most_cost: 2 },
+  Trial { slope: :scaled, most_cost: 2 },
+  Trial { slope: :decimal, most_cost: 10 },
+  Trial { amplitude: :single, slope: :single, most_cost: 2 },
 ]
 
 fn Case.solve(self, trial: Trial, relative_tolerance: F64) -> Solution {

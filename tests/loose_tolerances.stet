@@ -35,6 +35,7 @@ data Case {
   small: F64,
   frequency: F64,
   tolerance: F64,
+  is_single: Bool = false,  // The amplitude and the slope are given in single precision.
 }
 
 // Most tolerances are so loose that the whole range stays one piece.
@@ -52,6 +53,11 @@ fn Case.random(feature: Feature, flaw: Flaw, edit rng: random.Rng) -> Case {
     frequency: (10.0).pow(1.0 + decades * rng.float()),
     tolerance: if rng.below(4) == 0 { (10.0).pow(-8.0 * rng.float()) } else { 1e300 },
   }
+}
+
+// Each case is tried as it is, and some in another form too.
+fn Case.variants(self, index: Int) -> List<Case> {
+  if index % 4 == 0 { [self, Case { ..self, is_single: true }] } else { [self] }
 }
 
 fn Case.amplitude(self, x: F64) -> F64 {
@@ -109,26 +115,42 @@ fn Case.given_slope(self, x: F64) -> F64 {
   }
 }
 
-fn Case.solve(self, slope: fn(F64) -> F64, options: Options) -> Integral {
+fn Case.rounded(self, x: F64) -> F64 {
+  if @is_single { F64(F32(x)) } else { x }
+}
+
+fn Case.solve_loosely(self) -> Integral {
+  relative_tolerance = if @is_single { 1e-5 } else { 1e-10 }
   levin.integrate(
-    x => @amplitude(x),
+    x => @rounded(@amplitude(x)),
     x => @phase(x),
-    slope,
+    x => @rounded(@given_slope(x)),
     0.0,
     1.0,
     [@frequency],
-    options,
+    Options { relative_tolerance, absolute_tolerance: @tolerance, max_pieces: 300 },
+  ).integrals[0]
+}
+
+fn Case.solve_within(self, absolute_tolerance: F64) -> Integral {
+  levin.integrate(
+    x => @amplitude(x),
+    x => @phase(x),
+    x => @slope(x),
+    0.0,
+    1.0,
+    [@frequency],
+    Options { absolute_tolerance },
   ).integrals[0]
 }
 
 // Says how a case breaks its rule, if it does. Only one with a flaw may be refused.
 fn Case.fault(self) -> Text? {
-  options = Options { absolute_tolerance: @tolerance, max_pieces: 300 }
-  loose = @solve(x => @given_slope(x), options) catch problem {
+  loose = @solve_loosely() catch problem {
     return if @flaw == :sound { "{problem}" } else { none }
   }
 
-  tight = @solve(x => @slope(x), Options { absolute_tolerance: min(1e-9, loose.error / 1e4) })
+  tight = @solve_within(min(1e-9, loose.error / 1e4))
   miss = (loose.value - tight.value).abs()
   if miss <= loose.error + tight.error { none } else { "missed by {miss}, within {loose.error}" }
 }
@@ -138,11 +160,12 @@ fn main() -> u8 {
   for flaw in Flaw.all {
     var faults = 0
     for feature in Feature.all {
-      for _ in 0..(if flaw == :sound { sound_count } else { flawed_count }) {
-        case = Case.random(feature, flaw, edit rng)
-        if case.fault() is some(fault) {
-          if faults == 0 { Log.line("{fault}: {case}") }
-          faults += 1
+      for i in 0..(if flaw == :sound { sound_count } else { flawed_count }) {
+        for case in Case.random(feature, flaw, edit rng).variants(i) {
+          if case.fault() is some(fault) {
+            if faults == 0 { Log.line("{fault}: {case}") }
+            faults += 1
+          }
         }
       }
     }

@@ -2,7 +2,7 @@
 // few_digits.stet draws many more.
 
 import levin { Complex, Options }
-import ./helpers { expect_value, exponential_integral }
+import ./helpers { cis, expect_value, exponential_integral }
 
 const five_digits = Options { relative_tolerance: 1e-5 }
 
@@ -94,4 +94,26 @@ test "a constant slope in single precision is cheap, though its samples show no 
     levin.integrate(_ => 1.0, x => rate * x, _ => single(rate), 0.0, 1.0, [1e9], five_digits)
   expect_value(solution.integrals[0], exponential_integral(0.0, 1e9 * rate, 0.0, 1.0), 1e-5)
   expect solution.evaluations == 25
+}
+
+type Place = Int where 1 <= it <= 999
+type Faintness = Int where 6 <= it <= 13
+
+// The slope's rounding is a far greater mismatch than most of these jumps.
+test "a slope's rounding doesn't hide a jump in the phase" (place: Place, faintness: Faintness) {
+  (at, jump) = (F64(place) / 1000.0, (10.0).powi(-faintness))
+  frequency = 0.1 / jump
+  integral = levin.integrate(
+    _ => 1.0,
+    x => 0.1 * x + (if x < at { 0.0 } else { jump }),
+    _ => single(0.1),
+    0.0,
+    1.0,
+    [frequency],
+    five_digits,
+  ).integrals[0]
+
+  after = exponential_integral(0.0, 0.1 * frequency, at, 1.0) * cis(0.1)
+  exact = exponential_integral(0.0, 0.1 * frequency, 0.0, at) + after
+  expect (integral.value - exact).abs() <= integral.error
 }

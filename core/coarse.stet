@@ -20,6 +20,14 @@ pub fn recognize(edit panel: Panel) {
 
   recognize_single(edit panel.real)
   recognize_single(edit panel.imaginary)
+
+  // A slope's rounding shows as a faint mismatch with a phase that's far smoother than that. The
+  // mismatch is an integral, so it's smaller than the rounding of the samples.
+  mismatch = panel.mismatch()
+  drift = mismatch / panel.half_width()
+  if mismatch > 16.0 * panel.phase.tail and drift <= decimal_rounding * panel.slope.largest {
+    panel.slope.coarseness = 4.0 * drift
+  }
 }
 
 // An F32 lacks the last 29 bits of an F64. A number that lacks 12 more, such as 1, is likely exact.
@@ -34,13 +42,10 @@ pub fn measure(whole: Panel, edit left: Panel, edit right: Panel) {
   claim left.spans(old left.low, old left.high) and right.spans(old right.low, old right.high)
   claim identical((left.positions, right.positions), (old left.positions, old right.positions))
 
-  measure_amplitude(whole.real, edit left.real, edit right.real, whole.largest_amplitude())
-  measure_amplitude(
-    whole.imaginary,
-    edit left.imaginary,
-    edit right.imaginary,
-    whole.largest_amplitude(),
-  )
+  amplitude_scale = whole.largest_amplitude()
+  measure_amplitude(whole.real, edit left.real, edit right.real, amplitude_scale)
+  measure_amplitude(whole.imaginary, edit left.imaginary, edit right.imaginary, amplitude_scale)
+  measure_curve(whole.slope, edit left.slope, edit right.slope, whole.slope.largest)
 }
 
 // A narrow half's samples may all round to one number, so it also keeps what the whole has shown.

@@ -53,6 +53,7 @@ pub type Collocation {
   slowest: F64,
   unit: F64,  // The amplitude is measured in this, so that its size can't make anything overflow.
   noise: F64,  // How far rounding may have moved b.
+  likely_noise: F64,  // A piece is only left unhalved for a tail that this can explain.
   detail: F64,  // What's added to the tail at resonance.
   firm_detail: F64,  // The part of that which seven digits' rounding can't explain.
   mismatch: F64,
@@ -67,6 +68,11 @@ pub simd fn Collocation.new(panel: Panel) -> Box<Collocation> {
   size = panel.largest_amplitude() / unit
   coarseness = panel.amplitude_coarseness() / unit
   detail = panel.amplitude_roughness() / unit - least_detail * size
+  noise =
+    panel.amplitude_noise() / unit + coarseness + size * (panel.slope.noise / panel.slope.clearance)
+
+  // A coarse slope is allowed for as if it were furthest out where it's slowest. But more likely
+  // each sample is out by a like part of itself.
   Box.of(Collocation {
     real: equations_for(panel.real.values, factors, unit, spread),
     imaginary: if panel.is_complex() {
@@ -76,12 +82,11 @@ pub simd fn Collocation.new(panel: Panel) -> Box<Collocation> {
     },
     slowest,
     unit,
-    noise: panel.amplitude_noise() / unit
-      + coarseness
-      + size * (panel.slope.noise / panel.slope.clearance),
+    noise: noise + size * (panel.slope.coarseness / panel.slope.clearance),
+    likely_noise: noise + size * (panel.slope.coarseness / panel.slope.largest / 2.0),
     detail: resonant_caution * larger(0.0, detail),
     firm_detail: resonant_caution * larger(0.0, detail - 2.0 * coarseness),
-    mismatch: panel.mismatch(),
+    mismatch: panel.firm_mismatch(),
   })
 }
 
@@ -144,13 +149,15 @@ pub simd fn Collocation.estimate(
 
   // The equations only see the slope, so their tail can be tiny although they're the wrong ones.
   // The value is then out by up to y's size times the total variation of the angle that they leave
-  // out. That has no upper limit, since the true phase may stand still.
+  // out. That has no upper limit, since the true phase may stand still. A slope's rounding is left
+  // out of this, since it only changes b by a like part, at any frequency.
   size = panel.largest_amplitude() / @unit
   unseen = frequencies.radians.abs() * (2.0 * F64(degree) * @mismatch)
   doubt = unseen * ends.map(own => larger(size, own))
 
   firm = tail.blend(resonant, tail + Row.all(@firm_detail))
-  unsettled = Row.of(k => if is_only_noise(firm.at[k], @noise) { 0.0 } else { truncation.at[k] })
+  unsettled =
+    Row.of(k => if is_only_noise(firm.at[k], @likely_noise) { 0.0 } else { truncation.at[k] })
 
   // Zero times an infinity is a NaN, so a rate that has overflowed can't pass for a value of zero.
   scale = Row.all(@unit) / rates + rates * 0.0

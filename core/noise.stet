@@ -4,7 +4,7 @@
 // feature is in only one half. So a faint tail that both halves keep is noise, and no splitting
 // will remove it.
 
-import ./curve { Curve }
+import ./curve { Curve, beyond_noise }
 import ./panel { Panel }
 
 // A tail that's a larger part of its function than this is always taken to be real.
@@ -23,7 +23,8 @@ pub fn measure(whole: Panel, edit left: Panel, edit right: Panel, phase_scale: F
   measure_curve(whole.slope, edit left.slope, edit right.slope, whole.slope.largest)
 
   // A real ripple in the phase would be plainer still in the slope.
-  if whole.phase.tail > whole.half_width() * whole.slope.tail / 4.0 {
+  slope_ripple = beyond_noise(whole.slope.tail, whole.slope.coarseness)
+  if whole.phase.tail > whole.half_width() * slope_ripple / 4.0 {
     measure_curve(whole.phase, edit left.phase, edit right.phase, phase_scale)
   }
 }

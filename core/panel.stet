@@ -3,7 +3,7 @@
 import ./chebyshev { Mirrored, Values, degree, node_count }
 import ./complex { Complex }
 import ./curve { Curve, beyond_noise, zero_curve }
-import ./lanes { Lanes, larger, mask_of }
+import ./lanes { Lanes, larger, mask_of, smaller }
 
 pub data Panel {
   low: F64,
@@ -68,10 +68,21 @@ pub simd fn Panel.mismatch(self) -> F64 {
   beyond_noise(mismatch, @phase.noise + half * @slope.noise)
 }
 
+// Returns how large a jump the phase's samples could be showing, beyond what rounding can explain.
+// A jump leaves about a tenth of itself in the tail.
+pub fn Panel.possible_jump(self) -> F64 { beyond_noise(8.0 * @phase.tail, @phase.noise) }
+
+// Returns the part of the mismatch that isn't the rounding of a slope with seven digits. That could
+// be hiding a jump, which the phase still shows by itself.
+pub fn Panel.firm_mismatch(self) -> F64 {
+  mismatch = @mismatch()
+  larger(smaller(@possible_jump(), mismatch), mismatch - @half_width() * @slope.coarseness)
+}
+
 // A right slope's mismatch comes from what the nodes can't follow, or from rounding that wasn't
 // expected. Both show in the tails, so only a mismatch that dwarfs those is the slope's fault.
 pub fn Panel.has_wrong_slope(self) -> Bool {
-  @mismatch() > 256.0 * (@phase.tail + @half_width() * @slope.tail)
+  @firm_mismatch() > 256.0 * (@phase.tail + @half_width() * @slope.tail)
 }
 
 // Returns the phase's greatest step from one node to the next, beyond what rounding can explain.

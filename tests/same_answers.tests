@@ -135,12 +135,12 @@ test "a call fails just as the plain version does" (
   expect tuned == model
 }
 
-test "an amplitude with seven digits, in single precision or scaled from it" {
+test "an amplitude and a slope with seven digits, in single precision or scaled from it" {
   scale = each(1.0, 0.37)
   (tuned, model) = solve_both(
     x => Complex { re: scale * F64(F32(x.cos())), im: scale * F64(F32((x / 2.0).exp())) },
     x => x * x,
-    x => 2.0 * x,
+    x => scale * F64(F32(2.0 * x / scale)),
     -1.0,
     2.0,
     [3.0, 50.0, 1e3, 1e6],

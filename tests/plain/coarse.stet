@@ -11,6 +11,12 @@ pub fn recognize(edit panel: Panel) {
   if is_single(panel.imaginary) {
     panel.imaginary.coarseness = panel.imaginary.largest.ldexp(-24)
   }
+
+  // A slope is rounded if it strays from a smooth phase by no more than its seventh digit.
+  (stray, half) = (panel.excess_mismatch(), panel.half_width())
+  if 16.0 * panel.phase.tail < stray <= 5e-7 * half * panel.slope.largest {
+    panel.slope.coarseness = 4.0 * stray / half
+  }
 }
 
 fn is_single(curve: Curve) -> Bool { fits(curve, 24) and not fits(curve, 12) }
@@ -30,6 +36,7 @@ pub fn measured(half: Panel, other: Panel, whole: Panel) -> Panel {
     inherited(half.imaginary, whole.imaginary),
   )
 
+  panel.slope.coarseness = shared(half.slope, other.slope, whole.slope, whole.slope.largest)
   panel
 }
 

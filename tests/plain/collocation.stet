@@ -86,13 +86,13 @@ pub fn Collocation.estimate(self, panel: Panel, frequency: F64) -> Estimate {
     + panel.amplitude_coarseness()
     + size * (panel.slope.noise / panel.slope.clearance)
   ends = rough_abs(left) + rough_abs(right)
-  rounding = 8.0 * noise + ends * wave_error(frequency, panel.phase.noise)
+  rounding = 8.0 * (noise + size * panel.slope.coarseness / panel.slope.clearance)
+    + ends * wave_error(frequency, panel.phase.noise)
 
   // The equations only see the slope, so their tail can be tiny although they're the wrong ones.
-  half = panel.half_width()
-  excess = max(panel.mismatch - 8.0 * (panel.phase.noise + half * panel.slope.noise), 0.0)
-  doubt = max(size, ends) * frequency.abs() * 2.0 * F64(degree) * excess
+  doubt = max(size, ends) * frequency.abs() * 2.0 * F64(degree) * panel.unexcused_mismatch()
 
+  excused += 4.0 * size * panel.slope.coarseness / panel.slope.largest
   reducible = doubt + if is_only_noise(tail - excused, noise) { 0.0 } else { truncation }
 
   Estimate {

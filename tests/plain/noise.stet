@@ -20,7 +20,8 @@ pub fn measure(whole: Panel, edit left: Panel, edit right: Panel, phase_scale: F
   measure_curve(whole.slope, edit left.slope, edit right.slope, whole.slope.largest)
 
   // A real ripple in the phase would be plainer still in the slope.
-  if whole.phase.tail > whole.half_width() * whole.slope.tail / 4.0 {
+  ripple = max(whole.slope.tail - 8.0 * whole.slope.coarseness, 0.0)
+  if whole.phase.tail > whole.half_width() * ripple / 4.0 {
     measure_curve(whole.phase, edit left.phase, edit right.phase, phase_scale)
   }
 }

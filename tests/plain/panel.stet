@@ -2,7 +2,7 @@
 
 import ./chebyshev
 import /core/complex { Complex }
-import ./curve { Curve, is_only_noise }
+import ./curve { Curve }
 import /core/fixed
 
 pub data Panel {
@@ -41,11 +41,23 @@ pub fn Panel.new<E>(
 
 pub fn Panel.half_width(self) -> F64 { chebyshev.half_width(@low, @high) }
 
+// Returns the mismatch that an F64's rounding can't explain.
+pub fn Panel.excess_mismatch(self) -> F64 {
+  max(@mismatch - 8.0 * (@phase.noise + @half_width() * @slope.noise), 0.0)
+}
+
+// Returns the size of a jump that the phase's samples may show, beyond rounding.
+pub fn Panel.jump(self) -> F64 { 8.0 * max(@phase.tail - @phase.noise, 0.0) }
+
+// A slope with seven digits excuses some of the mismatch, but none that may be a jump.
+pub fn Panel.unexcused_mismatch(self) -> F64 {
+  excess = @excess_mismatch()
+  excess - min(@half_width() * @slope.coarseness, max(excess - @jump(), 0.0))
+}
+
 // Whether the phase strays far further than rounding and the two tails can explain.
 pub fn Panel.is_inconsistent(self) -> Bool {
-  half = @half_width()
-  unresolved = 256.0 * (@phase.tail + half * @slope.tail)
-  not is_only_noise(@mismatch - unresolved, @phase.noise + half * @slope.noise)
+  @unexcused_mismatch() > 256.0 * (@phase.tail + @half_width() * @slope.tail)
 }
 
 pub fn Panel.amplitude(self, node: Int) -> Complex {

@@ -9,7 +9,7 @@ None.
 3. My amplitude is evaluated at most once at any position, however many frequencies I ask for.
 4. If my functions are smooth, and have no peak, step or ripple that's narrower than a fifteenth of the range, the true integral is within the error estimate of the value that I get, whether my amplitude is real or complex and whether my phase rises or falls. It's an estimate, and not a bound. They're only sampled, at first that far apart, so a narrower feature can be missed, even if a sample lands on it or its stationary points are listed, and the estimate then says nothing of it. A peak's width is measured at half its height, and a ripple's is half its wavelength.
 5. A million waves cost about as much as a thousand, also in single precision at a relative tolerance of 1e-5 or looser.
-6. Bad input never gets me a crash or a NaN. A bad argument, or a function that isn't finite where it's sampled, gets me a failure that says what's wrong. A wrong slope or a jump gets me a failure or an honest estimate, and a pole a failure or a large one. But a fault can go unnoticed if it's narrow, as in rule 4, or as faint as rounding, or where the amplitude's samples are zero.
+6. Bad input never gets me a crash or a NaN. A bad argument, or a function that isn't finite where it's sampled, gets me a failure that says what's wrong. A wrong slope or a jump gets me a failure or an honest estimate, and a pole a failure or a large one. A fault can go unnoticed if it's narrow, as in rule 4, or as faint as rounding. But a jump that the phase's samples show, beyond rounding, gets a failure or an honest estimate, unless the amplitude is zero at every sample of its piece.
 7. An integral's value and error estimate are the sums of its pieces', and it has at most `max_pieces` of them.
 
 ## Other rules

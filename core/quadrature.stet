@@ -15,6 +15,10 @@ const caution = 6.0
 // too. It counts this many times, since the nodes may fall near the ripple's zeros.
 const ripple_caution = 4.0
 
+// A jump in the phase doesn't show in the integrand if the amplitude is zero on one side of it.
+// What it hides is then between two nodes, so this part of it is counted as a tail.
+const jump_share = 1.0 / 16.0
+
 const half_count = lane_count / 2
 
 // Only the wanted lanes of the result mean anything.
@@ -36,6 +40,8 @@ pub simd fn estimate(panel: Panel, frequencies: Frequencies, wanted: Mask) -> Es
 
   half = panel.half_width()
   size = panel.largest_amplitude()
+  jump = frequencies.wave_error(panel.possible_jump()) * (jump_share * size)
+  tail = Row.of(k => larger(jump.at[k], tail.at[k]))
   noise = Row.all(panel.amplitude_noise() + panel.amplitude_coarseness())
     + frequencies.wave_error(panel.phase.noise) * size
 

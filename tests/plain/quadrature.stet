@@ -25,9 +25,10 @@ pub fn estimate(panel: Panel, frequency: F64) -> Estimate {
     im: chebyshev.dot(chebyshev.weights, im),
   }
 
-  // The product can look smoother than the amplitude alone.
+  // The product can look smoother than the amplitude alone, or than the phase.
   roughness = panel.real.tail + panel.imaginary.tail - 8.0 * panel.amplitude_noise()
-  tail = max(chebyshev.tail(re) + chebyshev.tail(im), 4.0 * roughness)
+  jump = size * wave_error(frequency, panel.jump()) / 16.0
+  tail = max(chebyshev.tail(re) + chebyshev.tail(im), max(4.0 * roughness, jump))
   noise = panel.amplitude_noise()
     + panel.amplitude_coarseness()
     + size * wave_error(frequency, panel.phase.noise)

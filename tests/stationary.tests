@@ -93,3 +93,15 @@ test "a point is found where the slope is so large that its series overflows" {
   solution = levin.integrate(_ => 0.0, x => 4.7e307 * x * x, x => 9.4e307 * x, -1.0, 1.48, [1e-307])
   expect solution.stationary_points.size == 1 and solution.stationary_points[0].abs() < 1e-14
 }
+
+fn sine_points(half_turns: Int) -> List<F64> {
+  to = F64(half_turns) * pi
+  levin.integrate(_ => 1.0, x => x.sin(), x => x.cos(), 0.0, to, [1e3, 1e6]).stationary_points
+}
+
+test "a crossing beside the end of a piece is listed once" {
+  half_turns = each(1..=40)
+  points = sine_points(half_turns)
+  expect points.size == half_turns
+  for i, point in points { expect (point - (F64(i) + 0.5) * pi).abs() <= 1e-12 }
+}

@@ -105,3 +105,97 @@ test "a crossing beside the end of a piece is listed once" {
   expect points.size == half_turns
   for i, point in points { expect (point - (F64(i) + 0.5) * pi).abs() <= 1e-12 }
 }
+
+// The ways that a slope can reach zero at one place.
+type Zero =
+  | simple
+  | touch
+  | triple
+  | fifth
+  | jump
+  | lossy    // It rounds to zero for a run of floats.
+  | shaking  // Its rounding changes its sign several times.
+
+fn Zero.phase(self, u: F64) -> F64 {
+  match self {
+    :simple | :shaking => u * u / 2.0
+    :touch => u.powi(3) / 3.0
+    :triple => u.powi(4) / 4.0
+    :fifth => u.powi(6) / 6.0
+    :jump => u.abs()
+    :lossy => u.exp() - u
+  }
+}
+
+fn Zero.slope(self, u: F64) -> F64 {
+  match self {
+    :simple => u
+    :touch => u * u
+    :triple => u.powi(3)
+    :fifth => u.powi(5)
+    :jump => if u < 0.0 { -1.0 } else { 1.0 }
+    :lossy => u.exp() - 1.0
+    :shaking => u + (if (u.bits() *% 0x9e37_79b9_7f4a_7c15) >> 63 == 0 { 3e-16 } else { -3e-16 })
+  }
+}
+
+type Sixteenths = Int where 1 <= it <= 15
+type Nearness = Int where 4 <= it <= 36
+
+// The pieces end at sixteenths of the range. One of those is 0, where floats are dense.
+test "a point is listed once and in its place, however near it is to the end of a piece" (
+  origin: Sixteenths,
+  end: Sixteenths,
+  nearness: Nearness,
+  is_before: Bool,
+  is_flipped: Bool,
+) {
+  zero = each(Zero.all)
+  is_at_origin = each(true, false)
+  offset = (10.0).pow(-F64(nearness) / 2.0) * (if is_before { -1.0 } else { 1.0 })
+  point = (if is_at_origin { 0.0 } else { F64(end - origin) / 16.0 }) + offset
+  (from, sign) = (-F64(origin) / 16.0, if is_flipped { -1.0 } else { 1.0 })
+  points = levin.integrate(
+    _ => 1.0,
+    x => sign * zero.phase(x - point),
+    x => sign * zero.slope(x - point),
+    from,
+    from + 1.0,
+    [1e3, 1e12],
+  ).stationary_points
+
+  expect points.size == 1 and (points[0] - point).abs() <= 1e-15
+}
+
+test "two points on either side of the end of a piece are both listed" {
+  (left, right) = each((0.5, 0.5 + 1e-6), (0.5 - 1e-6, 0.5), (0.5 - 1e-15, 0.5 + 1e-6))
+  (middle, reach) = ((left + right) / 2.0, (right - left) / 2.0)
+  solution = levin.integrate(
+    _ => 1.0,
+    x => (x - middle).powi(3) / 3.0 - reach * reach * (x - middle),
+    x => (x - left) * (x - right),
+    0.0,
+    1.0,
+    [1e15],
+  )
+
+  expect solution.stationary_points == [left, right]
+}
+
+test "each sample is listed along a stretch where the slope is zero" {
+  edge = each(0.3, 0.5, 1.0)
+  var still = Set<u64>()
+  solution = levin.integrate(
+    x => {
+      if x <= edge { still.add(x.bits()) }
+      (60.0 * x).cos()
+    },
+    x => max(x - edge, 0.0).powi(3),
+    x => 3.0 * max(x - edge, 0.0).powi(2),
+    0.0,
+    1.0,
+    [1e4],
+  )
+
+  expect Set.of(solution.stationary_points.map(x => x.bits())) == still
+}

@@ -21,7 +21,7 @@ None.
 - No function is called outside the range. The phase and the slope may be called many times at one position. 0 and -0 are one position.
 - A frequency's answer doesn't depend on the others in the list, unless one of them reveals a stationary point that it had missed.
 - If several frequencies would overflow or run out of pieces, the failure is the first one's. Frequencies aren't worked on in order, so if one of the functions also fails or isn't finite somewhere, that may be reported instead. A function may be called at a few more positions after it has returned a NaN.
-- A stationary point is where the slope is zero, changes sign (even by a jump), or dips to 1e-12 of its size at the samples on either side. Where the slope is zero along a stretch, each sample there is listed as a point.
+- A stationary point is where the slope is zero, changes sign (even by a jump), or dips to 1e-12 of its size at the samples on either side. A place where the slope crosses zero once is listed once, even if rounding blurs it by up to 1e-13 of the range's larger end. Where the slope is zero along a stretch, each sample there is listed as a point.
 - Roughness in a function that's below 1e-9 of its size, and that halving a piece doesn't reduce, is taken for rounding. So is a real ripple that's as faint as that, and finer than the samples.
 - At a relative tolerance of 1e-5 or looser, the same goes for roughness in the amplitude or the slope that's below 5e-7 of its size, and for a slope that strays from a smooth phase by as little. The phase has to keep its digits. An amplitude whose samples all fit in 24 bits is taken to be in single precision, unless they'd all fit in 12. The estimate then covers the unrounded function's integral, and may be above the tolerance.
 - An amplitude such as 1 - tanh(x)^2 is all rounding where it has faded. So an error under about 6e-14 of the area under the amplitude's size is only worked on while it keeps falling, whatever the tolerance.

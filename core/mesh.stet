@@ -202,7 +202,13 @@ inline fn Mesh.new_entry<E>(
   }
 
   if @allows_coarse { coarse.recognize(edit entry.panel) }
-  @stationary.search(entry.panel, x => finite_slope(x, slope(x)))
+  range = if @entries.first() is some(whole) {
+    (whole.panel.low, whole.panel.high)
+  } else {
+    (low, high)
+  }
+
+  @stationary.search(entry.panel, range, x => finite_slope(x, slope(x)))
   entry
 }
 

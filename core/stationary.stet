@@ -1,7 +1,7 @@
 // Finds the points where the phase stands still, and keeps a list of them.
 
 import ./chebyshev { degree, every_node, node_count }
-import ./lanes { mask_of }
+import ./lanes { has, mask_of }
 import ./panel { Panel }
 
 // The points found so far, from left to right. A round of halving finds its own in nearly that
@@ -53,6 +53,11 @@ fn StationaryPoints.add(edit self, point: F64) {
   }
 }
 
+// Takes a point for one that's already known, if they're no more than `blur` apart.
+fn StationaryPoints.add_once(edit self, point: F64, blur: F64) {
+  if not @any_in(point - blur, point + blur) { @add(point) }
+}
+
 // Moves the recent points into `positions`.
 pub fn StationaryPoints.settle(edit self) {
   claim every known: F64 {
@@ -92,32 +97,71 @@ fn merge(first: [F64], second: [F64]) -> List<F64> {
 }
 
 // Adds the points that a panel's samples give away. The slope may be zero at a node, change its
-// sign between two nodes, or dip to zero and come back.
-pub inline fn StationaryPoints.search<E>(edit self, panel: Panel, slope: fn(F64) -> F64 fails E)
-    fails E {
+// sign between two nodes, or dip to zero and come back. `range` has the ends of the whole range.
+pub inline fn StationaryPoints.search<E>(
+  edit self,
+  panel: Panel,
+  range: (F64, F64),
+  slope: fn(F64) -> F64 fails E,
+) fails E {
   // Most panels' slopes stay too far from zero for any of those. A huge one's overshoot can be NaN.
-  if not (panel.slope.clearance > panel.slope_overshoot) { @search_nodes(panel, slope) }
+  if not (panel.slope.clearance > panel.slope_overshoot) { @search_nodes(panel, range, slope) }
 }
 
-simd fn StationaryPoints.search_nodes<E>(edit self, panel: Panel, slope: fn(F64) -> F64 fails E)
-    fails E {
+// Rounding can blur the place where a slope crosses zero, by up to this part of the range's reach
+// from 0, so that two searches end on different floats. What the nodes can tell apart isn't
+// blurred.
+const most_blur = 1e-13
+
+simd fn StationaryPoints.search_nodes<E>(
+  edit self,
+  panel: Panel,
+  range: (F64, F64),
+  slope: fn(F64) -> F64 fails E,
+) fails E {
   xs = panel.positions
   slopes = panel.slope.values
+  blur = min(most_blur * max(-range.0, range.1), (xs[1] - xs[0]) / 2.0)
   negative = mask_of<node_count>(j => slopes[j] < 0.0)
   positive = mask_of<node_count>(j => slopes[j] > 0.0)
-  lanes.visit(every_node & ~(negative | positive), j => @add(xs[j]))
+  zero = every_node & ~(negative | positive)
+  stretch = zero & (zero << 1 | zero >> 1)
+  lanes.visit(zero, j => @add_once(xs[j], if has(stretch, j) { 0.0 } else { blur }))
 
   lanes.visit(negative & positive >> 1 | positive & negative >> 1, j => {
-    if not @any_in(xs[j], xs[j + 1]) { @add(crossing(xs[j], xs[j + 1], slope)) }
+    if not @any_in(xs[j], xs[j + 1]) { @add_once(crossing(xs[j], xs[j + 1], slope), blur) }
   })
 
   lanes.visit(mask_of<node_count>(j => slopes[j].abs() <= panel.slope_overshoot), j => {
-    (before, after) = (max(j - 1, 0), min(j + 1, degree))
-    is_dip = is_no_closer_to_zero(slopes[before], slopes[j])
-      and is_no_closer_to_zero(slopes[after], slopes[j])
-
-    if is_dip and not @any_in(xs[before], xs[after]) { @search_dip(xs[before], xs[after], slope) }
+    if dip_around(panel, j, range, slope) is some((low, high)) and not @any_in(low, high) {
+      @search_dip(low, high, blur, slope)
+    }
   })
+}
+
+// Returns the positions on either side of a node, if the slope is no closer to zero at them.
+fn dip_around<E>(
+  panel: Panel,
+  node: Int,
+  range: (F64, F64),
+  slope: fn(F64) -> F64 fails E,
+) -> (F64, F64)? fails E {
+  (xs, slopes) = (panel.positions, panel.slope.values)
+  (before, after, own) = (max(node - 1, 0), min(node + 1, degree), slopes[node])
+  if not (is_no_closer_to_zero(slopes[before], own) and is_no_closer_to_zero(slopes[after], own)) {
+    return none
+  }
+
+  rim = max(slopes[before].abs(), slopes[after].abs())
+  if 0 < node < degree or own.abs() > dip_depth * rim { return (xs[before], xs[after]) }
+
+  // This end of the panel would pass for a point, though the slope may only be on its way to one in
+  // the next panel. So it's compared with a position as far beyond it as its neighbor is inside.
+  inside = xs[if node == 0 { after } else { before }]
+  beyond = min(max(xs[node] + (xs[node] - inside), range.0), range.1)
+  if not is_no_closer_to_zero(slope(beyond), own) { return none }
+
+  (min(inside, beyond), max(inside, beyond))
 }
 
 // A dip counts as reaching zero if its bottom is this small beside its rim. An exact zero would be
@@ -125,17 +169,22 @@ simd fn StationaryPoints.search_nodes<E>(edit self, panel: Panel, slope: fn(F64)
 const dip_depth = 1e-12
 
 // The slope has the same sign at both ends.
-fn StationaryPoints.search_dip<E>(edit self, low: F64, high: F64, slope: fn(F64) -> F64 fails E)
-    fails E {
+fn StationaryPoints.search_dip<E>(
+  edit self,
+  low: F64,
+  high: F64,
+  blur: F64,
+  slope: fn(F64) -> F64 fails E,
+) fails E {
   sign = slope(low).sign()
   rim = max(sign * slope(low), sign * slope(high))
   bottom = lowest_point(low, high, x => sign * slope(x))
   height = sign * slope(bottom)
   if height < -dip_depth * rim {
-    @add(crossing(low, bottom, slope))
-    @add(crossing(bottom, high, slope))
+    @add_once(crossing(low, bottom, slope), blur)
+    @add_once(crossing(bottom, high, slope), blur)
   } else if height <= dip_depth * rim {
-    @add(bottom)
+    @add_once(bottom, blur)
   }
 }
 

@@ -3,7 +3,7 @@
 
 import levin { Complex, Options, Problem, Solution }
 import math { tau }
-import ./plain/compare { agree, agree_after_tie, difference, solve_both }
+import ./plain/compare { agree, agree_after_tie, difference, have_same_points, solve_both }
 import ./plain/plain
 
 test "a sweep past two stationary points" {
@@ -148,4 +148,11 @@ test "an amplitude and a slope with seven digits, in single precision or scaled 
   )
 
   expect difference(tuned, model) is none
+}
+
+test "stationary points that are a float away from the ends of pieces" {
+  (tuned, model) =
+    solve_both(_ => Complex { re: 1.0 }, x => x.sin(), x => x.cos(), 0.0, 4.0 * tau, [1e3, 1e6])
+
+  expect have_same_points(tuned, model)
 }

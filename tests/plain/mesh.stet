@@ -16,6 +16,8 @@ type Entry { panel: Panel, equations: Box<Collocation>? = none }
 
 pub type Mesh {
   panels: Map<(u64, u64), Entry> = Map(),  // A panel is found by the bits of its two ends.
+  from: F64 = 0.0,
+  to: F64 = 0.0,
   phase_scale: F64 = 0.0,
   allows_coarse: Bool,
   pub readonly stationary: StationaryPoints,
@@ -39,7 +41,7 @@ pub fn Mesh.add_range<E>(
 
   var panel = Panel.new(low, high, amplitude, phase, slope)
   if @allows_coarse { coarse.recognize(edit panel) }
-  @phase_scale = panel.phase.largest
+  (@from, @to, @phase_scale) = (low, high, panel.phase.largest)
   @add(panel, slope)
 }
 
@@ -73,7 +75,7 @@ pub fn Mesh.add_halves<E>(
 }
 
 fn Mesh.add<E>(edit self, panel: Panel, slope: fn(F64) -> F64 fails E) fails E {
-  @stationary.search(panel, slope)
+  @stationary.search(panel, @from, @to, slope)
   @panels[key(panel.low, panel.high)] = Entry { panel }
 }
 

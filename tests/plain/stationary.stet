@@ -14,36 +14,58 @@ pub fn StationaryPoints.any_in(self, low: F64, high: F64) -> Bool {
   first < @positions.size and @positions[first] <= high
 }
 
-fn StationaryPoints.add(edit self, point: F64) {
+// A point that's within the margin of a known one is that one.
+fn StationaryPoints.add(edit self, point: F64, margin: F64) {
   require not point.is_nan()
 
-  if not @any_in(point, point) {
+  if not @any_in(point - margin, point + margin) {
     @positions.insert(@positions.partition_point(x => x < point), point)
   }
 }
 
 // Adds the points that a panel's samples give away. The slope may be zero at a node, change its
 // sign between two nodes, or dip to zero and come back.
-pub fn StationaryPoints.search<E>(edit self, panel: Panel, slope: fn(F64) -> F64 fails E) fails E {
+pub fn StationaryPoints.search<E>(
+  edit self,
+  panel: Panel,
+  from: F64,
+  to: F64,
+  slope: fn(F64) -> F64 fails E,
+) fails E {
   xs = chebyshev.positions(panel.low, panel.high)
   slopes = panel.slope.values
+  margin = min(1e-13 * max(from.abs(), to.abs()), (xs[1] - xs[0]) / 2.0)
   for j in 0..node_count {
-    if slopes[j] == 0.0 { @add(xs[j]) }
+    is_stretch = (j > 0 and slopes[j - 1] == 0.0) or (j < degree and slopes[j + 1] == 0.0)
+    if slopes[j] == 0.0 {
+      @add(xs[j], if is_stretch { 0.0 } else { margin })
+    }
   }
 
   for j in 0..degree {
     if have_opposite_signs(slopes[j], slopes[j + 1]) and not @any_in(xs[j], xs[j + 1]) {
-      @add(crossing(xs[j], xs[j + 1], slope))
+      @add(crossing(xs[j], xs[j + 1], slope), margin)
     }
   }
 
   for j in 0..node_count {
     (before, after) = (max(j - 1, 0), min(j + 1, degree))
-    is_dip = slopes[j].abs() <= panel.slope_overshoot
-      and is_no_closer_to_zero(slopes[before], slopes[j])
-      and is_no_closer_to_zero(slopes[after], slopes[j])
+    var low = xs[before], high = xs[after]
 
-    if is_dip and not @any_in(xs[before], xs[after]) { @search_dip(xs[before], xs[after], slope) }
+    // An end that's as good as zero is only a dip if the slope comes back up past it.
+    if j == 0 and slopes[j].abs() <= dip_depth * slopes[after].abs() {
+      low = max(from, low - (high - low))
+    }
+
+    if j == degree and slopes[j].abs() <= dip_depth * slopes[before].abs() {
+      high = min(to, high + (high - low))
+    }
+
+    is_dip = slopes[j].abs() <= panel.slope_overshoot
+      and is_no_closer_to_zero(slope(low), slopes[j])
+      and is_no_closer_to_zero(slope(high), slopes[j])
+
+    if is_dip and not @any_in(low, high) { @search_dip(low, high, margin, slope) }
   }
 }
 
@@ -52,17 +74,22 @@ pub fn StationaryPoints.search<E>(edit self, panel: Panel, slope: fn(F64) -> F64
 const dip_depth = 1e-12
 
 // The slope has the same sign at both ends.
-fn StationaryPoints.search_dip<E>(edit self, low: F64, high: F64, slope: fn(F64) -> F64 fails E)
-    fails E {
+fn StationaryPoints.search_dip<E>(
+  edit self,
+  low: F64,
+  high: F64,
+  margin: F64,
+  slope: fn(F64) -> F64 fails E,
+) fails E {
   sign = slope(low).sign()
   rim = max(sign * slope(low), sign * slope(high))
   bottom = lowest_point(low, high, x => sign * slope(x))
   height = sign * slope(bottom)
   if height < -dip_depth * rim {
-    @add(crossing(low, bottom, slope))
-    @add(crossing(bottom, high, slope))
+    @add(crossing(low, bottom, slope), margin)
+    @add(crossing(bottom, high, slope), margin)
   } else if height <= dip_depth * rim {
-    @add(bottom)
+    @add(bottom, margin)
   }
 }
 

@@ -30,6 +30,21 @@ test "the estimate allows for a peak whose samples happen to have a small tail" 
   expect (integral.value - exact).abs() <= integral.error
 }
 
+test "the estimate allows for that peak in the amplitude's imaginary part" {
+  integral = levin.integrate_complex(
+    x => levin.Complex { im: flat_peak(x) },
+    x => x,
+    _ => 1.0,
+    0.0,
+    1.0,
+    [70.0],
+    Options { absolute_tolerance: 2e-3 },
+  ).integrals[0]
+
+  exact = levin.Complex { re: -0.001789172585, im: -0.01197018987 }
+  expect (integral.value - exact).abs() <= integral.error
+}
+
 fn packet(x: F64) -> F64 {
   (46.0 * (x - 0.5)).cos() * (-(12.0 * (x - 0.5)).powi(2)).exp()
 }

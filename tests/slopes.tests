@@ -118,6 +118,21 @@ test "a slope of zero doesn't let quadrature be fooled by more waves than it can
   expect (integral.value - exact).abs() <= integral.error
 }
 
+test "a slope of zero doesn't let quadrature be fooled by a phase that falls either" {
+  solution = levin.integrate(
+    x => (x * (1.0 - x)).powi(8),
+    x => -x,
+    _ => 0.0,
+    0.0,
+    1.0,
+    [104.25],
+    Options { absolute_tolerance: 1e-6 },
+  )
+
+  exact = levin.Complex { re: -8.8426e-15, im: -2.97709e-14 }
+  expect (solution.integrals[0].value - exact).abs() <= solution.integrals[0].error
+}
+
 test "a right slope isn't blamed when the pieces run out before they can follow it" {
   expect levin.integrate(
     _ => 1.0,

@@ -11,6 +11,7 @@ None.
 5. A million waves cost about as much as a thousand, also in single precision at a relative tolerance of 1e-5 or looser.
 6. Bad input never gets me a crash or a NaN. A bad argument, or a function that isn't finite where it's sampled, gets me a failure that says what's wrong. A wrong slope or a jump gets me a failure or an honest estimate, and a pole a failure or a large one. A fault can go unnoticed if it's narrow, as in rule 4, or as faint as rounding. But a jump that the phase's samples show, beyond rounding, gets a failure or an honest estimate, unless the amplitude is zero at every sample of its piece.
 7. An integral's value and error estimate are the sums of its pieces', and it has at most `max_pieces` of them.
+8. The integral inside `:too_many_pieces` is the estimate so far. It keeps rules 1, 4 and 7.
 
 ## Other rules
 - A call returns when only rounding keeps it from its tolerance, and its estimate includes the rounding. If any frequency runs out of pieces, the whole call fails.

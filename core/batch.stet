@@ -339,6 +339,11 @@ inline fn Batch.integral(self, lane: Int) -> Integral {
 // Says why a lone frequency ran out of pieces. A wrong slope does that by making every fast piece
 // doubtful.
 pub fn Batch.diagnosis(self, mesh: Mesh) -> Problem {
+  proved require has(@used, 0) and @covers(mesh) and @is_summed() and @is_counted()
+  claim every options: Options {
+    if @fits(options) and result is :too_many_pieces(so_far) { is_answer(so_far, mesh, options) }
+  }
+
   if @drafts.max_by(draft => @estimates[draft.estimates].reducible.at[0]) is some(draft) {
     worst = mesh.panel(draft.panel)
     if worst.has_wrong_slope() { return :wrong_slope(worst.low, worst.high) }

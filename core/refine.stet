@@ -3,7 +3,7 @@
 import ./batch { Batch, Plan, is_answer }
 import ./complex { Complex }
 import ./integral { Integral }
-import ./lanes { lane_count }
+import ./lanes { has, lane_count }
 import ./memo { evaluate, is_first_visit }
 import ./mesh { Mesh }
 import ./options { Options }
@@ -230,6 +230,11 @@ fn solve_alone<E>(
     every each in only { is_solved(each) }
   }
 
+  // The user's own functions may fail with a Problem too, so this names where ours comes from.
+  claim every Batch.diagnosis returned found {
+    if found is :too_many_pieces(so_far) { is_answer(so_far, mesh, options) }
+  }
+
   var batch = Batch.new()
   plan = refine(edit batch, edit mesh, edit only, options, amplitude, phase, slope)
   if plan == :overflow { fail Problem.overflow(only[0].frequency) }
@@ -253,6 +258,10 @@ fn refine<E>(
 
   claim if succeeds and result == :finish {
     every each in group { is_solved(each) }
+  }
+
+  claim if succeeds and result == :out_of_pieces {
+    batch.has_answers(mesh, options) and has(batch.used, 0)
   }
 
   batch.load(group)

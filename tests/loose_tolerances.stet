@@ -36,6 +36,7 @@ data Case {
   frequency: F64,
   tolerance: F64,
   is_single: Bool = false,  // The amplitude and the slope are given in single precision.
+  few_pieces: levin.PieceLimit? = none,  // The call has only these, and is meant to run out.
 }
 
 // Most tolerances are so loose that the whole range stays one piece.
@@ -57,7 +58,11 @@ fn Case.random(feature: Feature, flaw: Flaw, edit rng: random.Rng) -> Case {
 
 // Each case is tried as it is, and some in another form too.
 fn Case.variants(self, index: Int) -> List<Case> {
-  if index % 4 == 0 { [self, Case { ..self, is_single: true }] } else { [self] }
+  match index % 8 {
+    0 | 4 => [self, Case { ..self, is_single: true }]
+    1 => [self, Case { ..self, tolerance: 0.0, few_pieces: 1 + index % 7 }]
+    else => [self]
+  }
 }
 
 fn Case.amplitude(self, x: F64) -> F64 {
@@ -128,7 +133,11 @@ fn Case.solve_loosely(self) -> Integral {
     0.0,
     1.0,
     [@frequency],
-    Options { relative_tolerance, absolute_tolerance: @tolerance, max_pieces: 300 },
+    Options {
+      relative_tolerance,
+      absolute_tolerance: @tolerance,
+      max_pieces: @few_pieces else 300,
+    },
   ).integrals[0]
 }
 
@@ -144,10 +153,16 @@ fn Case.solve_within(self, absolute_tolerance: F64) -> Integral {
   ).integrals[0]
 }
 
-// Says how a case breaks its rule, if it does. Only one with a flaw may be refused.
+// Says how a case breaks its rule, if it does. Only one with a flaw or few pieces may be refused,
+// and the estimate so far has to be honest too.
 fn Case.fault(self) -> Text? {
   loose = @solve_loosely() catch problem {
-    return if @flaw == :sound { "{problem}" } else { none }
+    if @flaw == :sound and not (@few_pieces is not none and problem is :too_many_pieces(_)) {
+      return "{problem}"
+    }
+
+    :too_many_pieces(so_far) = problem else return none
+    so_far
   }
 
   tight = @solve_within(min(1e-9, loose.error / 1e4))

@@ -43,6 +43,19 @@ test "an amplitude that cancels" {
   expect_cheap_value(solution.integrals[1], 5.9140555816468754e-15, 1.8133438615613763e-14, 1e-8)
 }
 
+// This is sin(x) - x, to every digit where x is small.
+fn sine_lag(x: F64) -> F64 {
+  x.powi(3) * (-1.0 / 6.0 + x * x / 120.0 - x.powi(4) / 5040.0)
+}
+
+test "a slope that cancels, beside a phase that doesn't" {
+  (from, to) = (1.0 / 512.0, 1.0 / 256.0)
+  lossy = levin.integrate(_ => 1.0, sine_lag, x => x.cos() - 1.0, from, to, [1e13]).integrals[0]
+  exact = levin.integrate(_ => 1.0, sine_lag, x => -2.0 * (x / 2.0).sin().powi(2), from, to, [1e13])
+  value = exact.integrals[0].value
+  expect_cheap_value(lossy, value.re, value.im, 1e-7)
+}
+
 test "a small ripple that resonates with the wave isn't taken for noise" {
   solution =
     levin.integrate(x => 1.0 + 2e-8 * (2000.0 * x).cos(), x => x, _ => 1.0, 0.0, 1.0, [2000.0])

@@ -90,7 +90,7 @@ const choices = [
 
 test "turning the amplitude, the phase or the frequency round changes no piece or estimate" {
   (amplitude, phase) = (each(Amplitude.all), each(Phase.all))
-  for frequency in [3.0, 47.0, 104.25, 1e4, 1e9] {
+  for frequency in [3.0, 47.0, 104.25, 1e4, 1e9, 1e18] {
     for options in choices {
       upright = solve(amplitude, phase, frequency, options, Turn {})
       for turn in turns {

@@ -54,7 +54,7 @@ A call can fail with a `levin.Problem`, or with a failure of one of your own fun
 | `:invalid_range`, `:invalid_frequency(f)`, `:invalid_tolerance` | A number isn't finite, or a tolerance is negative. |
 | `:not_finite(input, x)` | One of your functions returned a NaN or an infinity. They're called at the ends of the range too. |
 | `:wrong_slope(low, high)` | The pieces ran out, and on the worst of them the slope plainly doesn't match the phase. |
-| `:too_many_pieces(integral)` | The pieces ran out for another reason, which may be a slope that's only faintly wrong. It holds the estimate so far. |
+| `:too_many_pieces(integral)` | The pieces ran out for another reason, which may be a slope that's only faintly wrong. It holds the estimate so far, with its pieces and its error. |
 | `:overflow(frequency)` | The integral, a step on the way to it or its error, or the frequency times the phase or the slope, is too large for an F64. |
 
 ## What to expect
@@ -62,7 +62,9 @@ A call can fail with a `levin.Problem`, or with a failure of one of your own fun
 - **Look at `error`.** It allows for rounding, so it's above your tolerance when rounding allows no better. A phase near 1 is uncertain by 1e-16, which at a frequency of 1e9 turns the wave by 1e-7. The estimate is cautious, often by a factor of 100 or more.
 - **Your functions are only sampled.** The first samples are up to a fifteenth of the range apart, and a narrower spike or wiggle in any of the three can be missed, with no sign of it in `error`. For example, exp(-(x - 3)^2) from -1000 to 2000 gives 0. If you know of one, integrate up to it and on from it.
 - **The slope has to be the true derivative.** At high frequencies, a finite difference isn't close enough.
-- **A function with few digits needs a tolerance to match.** If the integral may be near zero, make that an `absolute_tolerance`.
+- **Single precision needs a `relative_tolerance` of 1e-5 or looser,** whatever the absolute one is. An amplitude or a slope that's rounded to 32 bits then costs about what the unrounded function does, at any frequency. `error` covers the unrounded function's integral, and may be above the tolerance. A tighter one may fail with `:too_many_pieces` or `:wrong_slope`. The phase has to keep all its digits.
+- **Seven digits of another kind need that tolerance too,** such as decimal ones, or an F32 that you've scaled. Such an amplitude is only recognized once a piece is halved, so it can take several times the samples, and its estimate can be too small if the samples hide the rounding. That happened in about one in 50,000 drawn problems, and is likelier if the amplitude barely varies. Where you can, return the F32 as it is, and scale the result.
+- **A function with fewer digits needs a looser tolerance still.** If the integral may be near zero, make that an `absolute_tolerance`.
 - **Cost.** Without a stationary point, a higher frequency takes no more work once the waves are fast. With one, the work grows with the logarithm of the frequency: the example's integrand takes about 700 evaluations at 1e4, 1,100 at 1e6 and 1,600 at 1e12, each in under a millisecond. Frequencies share their samples and most of the linear algebra, so 100,000 of them took 3,281 evaluations, 0.07 seconds on four cores, and 140 MB. Nearly all of that memory is the pieces that are returned.
 - **Threads.** A list of 2,048 frequencies or more is shared among the cores. Your functions are only called on your own thread, and the answers are the same on any number of cores.
 
@@ -92,13 +94,21 @@ For every call, even one that fails:
 
 - The amplitude is evaluated at most once at any position, and never outside the range. This doesn't rest on rounding, since each new piece's positions are compared with the earlier ones as the call runs, and a match reuses the sample. The proof counts the calls that go through the helper `evaluate`. That there are no others, and that a reused sample is the right one, are only tested.
 
-The proofs don't say that a call succeeds or ends, or anything about the estimate inside `:too_many_pieces`. They assume Stet's own libraries' claims, and that a parallel loop has a plain loop's result.
+For the integral inside `:too_many_pieces`, as it's built:
+
+- Its pieces cover the range exactly, there are at most `max_pieces` of them, and its value and error are finite and are their sums. That it reaches you unchanged, and that its estimate is honest, are only tested.
+
+The proofs don't say that a call succeeds or ends. They assume Stet's own libraries' claims, and that a parallel loop has a plain loop's result.
 
 ## What's only tested
 
 - The values and their error estimates, against closed forms and special functions at frequencies up to 1e15, and against brute force on 1,500 random problems.
 - That the estimate is honest for peaks, steps, ripples and bumps in the phase down to a fifteenth of the range, and for jumps and wrong slopes, on 9,000 more. Nothing is promised of a narrower feature.
-- That it's honest on the coarse pieces that a loose tolerance lets through, for 320,000 smooth integrands and 112,000 with a wrong slope, a corner or a jump in the phase. These are compared with a far tighter call.
+- That it's honest on the coarse pieces that a loose tolerance lets through, for 320,000 smooth integrands and 112,000 with a wrong slope, a corner or a jump in the phase. These are compared with a far tighter call. A quarter are tried again in single precision, and an eighth with too few pieces.
+- That a jump in the phase isn't hidden by a zero of the amplitude, or by a rounded slope.
+- That an imaginary or negative amplitude, a falling phase and a negative frequency get the same pieces and estimates as their opposites.
+- That an amplitude or a slope with seven digits gets an honest answer at about the usual cost, on 10,000 random problems at frequencies up to 1e12.
+- That a stationary point is listed once, however near it is to the end of a piece.
 - That an amplitude that fades into rounding is still integrated, and that a right slope isn't blamed.
 - That the answers and failures are those of the plain version in tests/plain, apart from rounding. On the benchmark's three jobs, error estimates agree within 1% plus 1e-13 of the pieces' sizes, and a factor of two. On random problems a few are mostly rounding, so each only has to be between a hundredth of the plain one and 20 times it, and most within 1%. With a tolerance under 1e-9, rounding sometimes decides whether a piece is halved, and then the two have different pieces and the limits are wider.
 - That a frequency gets exactly the same answer alone as it does in a list.

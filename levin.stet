@@ -41,6 +41,8 @@ pub data Solution {
 //
 // An integral's error is above the tolerance when rounding allows no better, so look at it. It
 // can't allow for a feature that the samples miss, as one under a fifteenth of the range may be.
+//
+// An amplitude or a slope in single precision needs a relative tolerance of 1e-5 or looser.
 pub fn integrate<E>(
   amplitude: fn(F64) -> F64 fails E,
   phase: fn(F64) -> F64 fails E,

@@ -21,12 +21,11 @@ pub fn recognize(edit panel: Panel) {
   recognize_single(edit panel.real)
   recognize_single(edit panel.imaginary)
 
-  // A slope's rounding shows as a faint mismatch with a phase that's far smoother than that. The
-  // mismatch is an integral, so it's smaller than the rounding of the samples.
-  mismatch = panel.mismatch()
-  drift = mismatch / panel.half_width()
-  if mismatch > 16.0 * panel.phase.tail and drift <= decimal_rounding * panel.slope.largest {
-    panel.slope.coarseness = 4.0 * drift
+  // A slope's rounding shows as a mismatch with a phase that's far smoother than that. A steep
+  // fault can have as faint an integral, so it's the samples themselves that have to be close.
+  if panel.mismatch() > 16.0 * panel.phase.tail {
+    gap = panel.slope_gap()
+    if gap <= decimal_rounding * panel.slope.largest { panel.slope.coarseness = 2.0 * gap }
   }
 }
 

@@ -68,6 +68,19 @@ pub simd fn Panel.mismatch(self) -> F64 {
   beyond_noise(mismatch, @phase.noise + half * @slope.noise)
 }
 
+// Returns how far the slope's samples are from the derivative of the polynomial through the
+// phase's.
+pub simd fn Panel.slope_gap(self) -> F64 {
+  var rates = Lanes<node_count>.all(0.0)
+  for j, value in @phase.values {
+    rates.add_multiple(Lanes { at: chebyshev.derivative[j] }, value - @phase.values[0])
+  }
+
+  var gap = 0.0
+  for j, slope in @slope.values { gap = max(gap, (rates.at[j] / @half_width() - slope).abs()) }
+  gap
+}
+
 // Returns how large a jump the phase's samples could be showing, beyond what rounding can explain.
 // A jump leaves about a tenth of itself in the tail.
 pub fn Panel.possible_jump(self) -> F64 { beyond_noise(8.0 * @phase.tail, @phase.noise) }

@@ -117,3 +117,42 @@ test "a slope's rounding doesn't hide a jump in the phase" (place: Place, faintn
   exact = exponential_integral(0.0, 0.1 * frequency, 0.0, at) + after
   expect (integral.value - exact).abs() <= integral.error
 }
+
+// The slope's fault is a bell, whose foot is steep and faint at the end of a piece.
+test "a wrong slope isn't taken for a rounded one just because its integral is as faint" {
+  integral = levin.integrate(
+    _ => 1.0,
+    x => x,
+    x => 1.0 + 0.0092195 * (-(24.9766 * (x - 0.6096366)).powi(2)).exp(),
+    0.0,
+    1.0,
+    [351.50356],
+    Options { relative_tolerance: 7.2e-4 },
+  ).integrals[0]
+
+  expect (integral.value - exponential_integral(0.0, 351.50356, 0.0, 1.0)).abs() <= integral.error
+}
+
+type Pitch = Int where 1 <= it <= 47
+type Hundredths = Int where 0 <= it <= 400
+
+// Some of these ripples are faint enough to pass for rounding, and they resonate with the wave.
+test "a slope that's wrong in its last few digits gets an honest estimate" (
+  pitch: Pitch,
+  faintness: Hundredths,
+  place: Place,
+) {
+  height = (10.0).pow(-4.0 - F64(faintness) / 100.0)
+  frequency = F64(pitch) * each(1.0, 2.0, 30.0)
+  integral = levin.integrate(
+    _ => 1.0,
+    x => x,
+    x => 1.0 + height * (F64(pitch) * (x - F64(place) / 1000.0)).cos(),
+    0.0,
+    1.0,
+    [frequency],
+    Options { relative_tolerance: 1e-3 },
+  ).integrals[0]
+
+  expect (integral.value - exponential_integral(0.0, frequency, 0.0, 1.0)).abs() <= integral.error
+}

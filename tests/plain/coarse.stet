@@ -1,5 +1,6 @@
 // Recognizes a function that has only seven digits, which a loose tolerance allows for.
 
+import ./chebyshev
 import ./curve { Curve }
 import ./panel { Panel }
 
@@ -12,10 +13,19 @@ pub fn recognize(edit panel: Panel) {
     panel.imaginary.coarseness = panel.imaginary.largest.ldexp(-24)
   }
 
-  // A slope is rounded if it strays from a smooth phase by no more than its seventh digit.
-  (stray, half) = (panel.excess_mismatch(), panel.half_width())
-  if 16.0 * panel.phase.tail < stray <= 5e-7 * half * panel.slope.largest {
-    panel.slope.coarseness = 4.0 * stray / half
+  // A slope is rounded if it strays from a smooth phase's derivative by about its seventh digit.
+  var gap = 0.0
+  for i, slope in panel.slope.values {
+    var rate = 0.0
+    for j, phase in panel.phase.values {
+      rate += chebyshev.derivative[j][i] * (phase - panel.phase.values[0])
+    }
+
+    gap = max(gap, (slope - rate / panel.half_width()).abs())
+  }
+
+  if panel.excess_mismatch() > 16.0 * panel.phase.tail and gap <= 5e-7 * panel.slope.largest {
+    panel.slope.coarseness = 2.0 * gap
   }
 }
 

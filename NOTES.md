@@ -1,27 +1,30 @@
 # Notes
 
 ## Open questions about the spec
-- **How faint is "rounding" in rule 6, where a phase has several jumps?** A phase that loses digits is itself a staircase, so jumps under about 1e-8 of its size in both halves of a piece are taken for that. x with jumps of 1e-9 at 0.3 and 0.7, at a frequency of 1e8, is out by 1.4e-9 within 1e-9. Chasing those would make a phase such as cos(x) - 1 fail.
+None.
 
 ## Rules that must always hold
-1. The pieces cover my range exactly, with no gaps or overlaps.
+1. The pieces cover my range exactly, open ends included, with no gaps or overlaps.
 2. A piece that contains a detected stationary point is never handled by the fast method.
-3. My amplitude is evaluated at most once at any position, however many frequencies I ask for.
-4. If my functions are smooth, and have no peak, step or ripple that's narrower than a fifteenth of the range, the true integral is within the error estimate of the value that I get, whether my amplitude is real or complex and whether my phase rises or falls. It's an estimate, and not a bound. They're only sampled, at first that far apart, so a narrower feature can be missed, even if a sample lands on it or its stationary points are listed, and the estimate then says nothing of it. A peak's width is measured at half its height, and a ripple's is half its wavelength.
+3. My amplitude is evaluated at most once at any position, even an open end, however many frequencies I ask for. None of my functions is called at infinity.
+4. If my functions are smooth, and have no peak, step or ripple that's narrower than a fifteenth of the range, the true integral is within the error estimate of the value that I get, whether my amplitude is real or complex and whether my phase rises or falls. It's an estimate, and not a bound. They're only sampled, at first that far apart, so a narrower feature can be missed, even if a sample lands on it or its stationary points are listed, and the estimate then says nothing of it. A peak's width is measured at half its height, and a ripple's is half its wavelength. On an infinite range, this holds within 100 scales, for a feature that's as wide as a fifteenth of the scale, or of its distance if that's more. The estimate includes what lies between the last sample and an open end, which is taken to go on fading.
 5. A million waves cost about as much as a thousand, also in single precision at a relative tolerance of 1e-5 or looser.
-6. Bad input never gets me a crash or a NaN. A bad argument, or a function that isn't finite where it's sampled, gets me a failure that says what's wrong. A wrong slope or a jump gets me a failure or an honest estimate, and a pole a failure or a large one. A fault can go unnoticed if it's narrow, as in rule 4, or as faint as rounding. But a jump that the phase's samples show, beyond rounding, gets a failure or an honest estimate, unless the amplitude is zero at every sample of its piece.
+6. Bad input never gets me a crash or a NaN. A bad argument, or a function that isn't finite where it's sampled, other than exactly at an end, gets me a failure that says what's wrong. A wrong slope or a jump gets me a failure or an honest estimate, and a pole a failure or a large one. A fault can go unnoticed if it's narrow, as in rule 4, or as faint as rounding. But a jump that the phase's samples show, beyond rounding, gets a failure or an honest estimate, unless the amplitude is zero at every sample of its piece. Jumps under 1e-8 of the phase's size, in both halves of a piece, may pass for rounding.
 7. An integral's value and error estimate are the sums of its pieces', and it has at most `max_pieces` of them.
 8. The integral inside `:too_many_pieces` is the estimate so far. It keeps rules 1, 4 and 7.
+9. An integral with no limit never gets me a number, at any tolerance, unless it was fading as far as the samples went.
 
 ## Other rules
 - A call returns when only rounding keeps it from its tolerance, and its estimate includes the rounding. If any frequency runs out of pieces, the whole call fails.
+- An end is open if it's infinite, or if the amplitude, the phase or the slope is infinite or NaN exactly there. The value is the limit toward each open end, taken separately.
+- An answer is owed if what's left toward each open end shrinks at least like a fourth root. One that settles more slowly, or whose amplitude keeps waving by itself, gets a failure or an honest estimate. A phase that's huge far out doesn't spoil the estimate.
 - The amplitude may be complex. The phase and the frequencies are real.
 - Values and pieces may change by rounding from one version to the next.
 - A backward range gives the opposite value, and its pieces still run from left to right. An empty range gives zero, with no pieces.
 - Frequencies are in radians for each unit of phase. They may be zero, negative, repeated and in any order.
 - No function is called outside the range. The phase and the slope may be called many times at one position. 0 and -0 are one position.
 - A frequency's answer doesn't depend on the others in the list, unless one of them reveals a stationary point that it had missed.
-- If several frequencies would overflow or run out of pieces, the failure is the first one's. Frequencies aren't worked on in order, so if one of the functions also fails or isn't finite somewhere, that may be reported instead. A function may be called at a few more positions after it has returned a NaN.
+- If several frequencies would overflow, run out of pieces or not settle, the failure is the first one's. Frequencies aren't worked on in order, so if one of the functions also fails or isn't finite somewhere, that may be reported instead. A function may be called at a few more positions after it has returned a NaN.
 - A stationary point is where the slope is zero, changes sign (even by a jump), or dips to 1e-12 of its size at the samples on either side. A place where the slope crosses zero once is listed once, even if rounding blurs it by up to 1e-13 of the range's larger end. Where the slope is zero along a stretch, each sample there is listed as a point.
 - Roughness in a function that's below 1e-9 of its size, and that halving a piece doesn't reduce, is taken for rounding. So is a real ripple that's as faint as that, and finer than the samples.
 - At a relative tolerance of 1e-5 or looser, the same goes for roughness in the amplitude or the slope that's below 5e-7 of its size, and for a slope that's as close as that to a smooth phase's derivative. The phase has to keep its digits. An amplitude whose samples all fit in 24 bits is taken to be in single precision, unless they'd all fit in 12. The estimate then covers the unrounded function's integral, and may be above the tolerance. So an amplitude that rounds to 1 at every sample is taken to be exactly 1.

@@ -16,7 +16,7 @@ import ./core/options as settings
 import ./core/problem
 import ./core/refine
 import ./core/rules {
-  adds_up, are_valid, covers_exactly, has_valid_tolerances, is_finite, isolates,
+  adds_up, are_valid, covers_exactly, has_valid_scale, has_valid_tolerances, is_finite, isolates,
 }
 
 pub type Complex = complex.Complex
@@ -137,12 +137,14 @@ fn check_arguments(from: F64, to: F64, frequencies: [F64], options: Options) {
   claim succeeds == are_valid(from, to, frequencies, options)
   claim if fails :invalid_range { not (from.is_finite() and to.is_finite()) }
   claim if fails :invalid_tolerance { not has_valid_tolerances(options) }
+  claim if fails :invalid_scale { not has_valid_scale(options) }
   claim if fails :invalid_frequency(bad) {
     not bad.is_finite() and any frequency in frequencies { identical(frequency, bad) }
   }
 
   if not (from.is_finite() and to.is_finite()) { fail Problem.invalid_range }
   if not options.is_valid() { fail Problem.invalid_tolerance }
+  if not (options.scale.is_finite() and options.scale > 0.0) { fail Problem.invalid_scale }
   for frequency in frequencies {
     if not frequency.is_finite() { fail Problem.invalid_frequency(frequency) }
   }

@@ -7,6 +7,7 @@ pub data Options {
   relative_tolerance: F64 = 1e-10,
   absolute_tolerance: F64 = 0.0,
   max_pieces: PieceLimit = 10_000,  // For each frequency.
+  scale: F64 = 1.0,  // The length over which the functions change, if the range is infinite.
 }
 
 pub fn Options.is_valid(self) -> Bool {

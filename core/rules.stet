@@ -3,11 +3,12 @@
 import ./integral { Integral, Piece }
 import ./options { Options }
 
-// Every number is finite, and neither tolerance is negative.
+// Every number is finite, neither tolerance is negative, and the scale is above zero.
 pub spec fn are_valid(from: F64, to: F64, frequencies: [F64], options: Options) -> Bool {
   from.is_finite()
     and to.is_finite()
     and has_valid_tolerances(options)
+    and has_valid_scale(options)
     and every frequency in frequencies { frequency.is_finite() }
 }
 
@@ -15,6 +16,8 @@ pub spec fn has_valid_tolerances(options: Options) -> Bool {
   0.0 <= options.relative_tolerance < F64.infinity()
     and 0.0 <= options.absolute_tolerance < F64.infinity()
 }
+
+pub spec fn has_valid_scale(options: Options) -> Bool { 0.0 < options.scale < F64.infinity() }
 
 // Each piece has some width and starts where the last one ended, and together they run from `low`
 // to `high`. Only an empty range has none.

@@ -43,6 +43,16 @@ test "a tolerance that makes no sense is refused" {
   expect exponential(0.0, 1.0, [1.0], Options { absolute_tolerance: bad }) fails :invalid_tolerance
 }
 
+test "a scale that makes no sense is refused, even where it wouldn't matter" {
+  scale = each(0.0, -1.0, F64.infinity(), F64.nan())
+  expect exponential(0.0, each(0.0, 1.0), [1.0], Options { scale }) fails :invalid_scale
+}
+
+test "the scale doesn't matter on a finite range" {
+  options = Options { scale: each(1e-300, 1e300) }
+  expect exponential(0.0, 30.0, [0.0, 50.0], options) == exponential(0.0, 30.0, [0.0, 50.0])
+}
+
 fn refusal(call: fn() -> Solution fails Problem) -> Text {
   _ = call() catch problem { return "{problem}" }
   "accepted"

@@ -47,6 +47,7 @@ fn finite(input: Input, x: F64, value: F64) -> F64 {
 fn check_arguments(from: F64, to: F64, frequencies: [F64], options: Options) {
   if not (from.is_finite() and to.is_finite()) { fail Problem.invalid_range }
   if not options.is_valid() { fail Problem.invalid_tolerance }
+  if not (0.0 < options.scale < F64.infinity()) { fail Problem.invalid_scale }
   for frequency in frequencies {
     if not frequency.is_finite() { fail Problem.invalid_frequency(frequency) }
   }

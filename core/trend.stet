@@ -1,0 +1,68 @@
+// Judges whether a quantity is fading toward an open end, and how much of it may be left.
+//
+// It's given a size for each stretch on the way there. A stretch doubles the distance toward
+// infinity, or halves it toward a finite end, so a power of the distance falls by the same ratio
+// each time. What's left is the integral of the size over the logarithm of the distance.
+
+import ./lanes { larger }
+
+// The last few sizes, with the newest first. `left` is infinite unless they're fading.
+pub type Trend { sizes: [F64; 4], pub readonly left: F64 }
+
+pub fn Trend.new() -> Trend { Trend { sizes: [F64.infinity(); 4], left: F64.infinity() } }
+
+// A fourth root falls to 0.84 of itself in each stretch.
+const slowest_ratio = 0.9
+
+// A size is measured over the far half of its stretch, across which a fourth root falls to 0.93.
+const slowest_last_ratio = 0.97
+
+// At that ratio 6.6 times the size is left, or 8.8 times if the fall is slowing as much as it may.
+const caution = 10.0
+
+// A fall that keeps slowing may have no limit, as with 1 / (x ln x). It shows as a rise in the
+// number of stretches that it would take to fade, which is 1 for each stretch in that case.
+const most_slowing = 0.25
+
+// Noise in the sizes can pass for this many times as much slowing.
+const slowing_from_noise = 400.0
+
+// A size is too small where the quantity crosses zero, so the earlier ones count too, each by this
+// part of the one after it.
+const memory = 0.8
+
+// Adds a stretch. `last` is the size at its very end, and `roughness` is the part of the sizes that
+// may be noise, or the luck of where the samples fell.
+pub fn Trend.after(self, size: F64, last: F64, roughness: F64) -> Trend {
+  sizes = [size, @sizes[0], @sizes[1], @sizes[2]]
+  left = if size == 0.0 or falls_steeply(sizes, last) {
+    caution * size
+  } else if falls_steadily(sizes, last, roughness) {
+    caution * envelope(sizes)
+  } else {
+    F64.infinity()
+  }
+
+  Trend { sizes, left }
+}
+
+// An exponential needs no more stretches to show itself, and its function may overflow in the next.
+// It has to be falling still, since a peak can fade into something that doesn't.
+fn falls_steeply(sizes: [F64; 4], last: F64) -> Bool {
+  sizes[1].is_finite() and sizes[0] <= sizes[1] / 1000.0 and last <= sizes[0] / 16.0
+}
+
+fn falls_steadily(sizes: [F64; 4], last: F64, roughness: F64) -> Bool {
+  ratios = [sizes[0] / sizes[1], sizes[1] / sizes[2], sizes[2] / sizes[3]]
+  slowing = 1.0 / (1.0 - ratios[0]) - 1.0 / (1.0 - ratios[1])
+  sizes[3].is_finite()
+    and ratios.all(ratio => ratio <= slowest_ratio / (1.0 + roughness / 2.0))
+    and slowing <= most_slowing + slowing_from_noise * roughness
+    and last <= sizes[0] * (slowest_last_ratio + roughness)
+}
+
+fn envelope(sizes: [F64; 4]) -> F64 {
+  var most = 0.0
+  for size in reverse sizes { most = larger(size, memory * most) }
+  most
+}

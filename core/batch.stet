@@ -3,12 +3,12 @@
 //
 // Each lane makes the choices, and does the arithmetic in the order, that it would alone.
 
-part batch_rules
+part batch_ends, batch_rules
 
 import ./complex { Complex }
 import ./estimate { Estimates }
 import ./frequencies { Frequencies }
-import ./integral { Integral, Piece }
+import ./integral { Integral, Method, Piece }
 import ./lanes { Complexes, Lane, Mask, Row, has, lane_count, lanes_where, larger, smaller }
 import ./memo { evaluate }
 import ./mesh { Mesh }
@@ -25,6 +25,7 @@ data Draft {
   estimates: Size,  // Where they are in the batch's list.
   grain: F64,
   has_room: Bool,
+  is_remainder: Bool,
   pieces: Mask,
   levin: Mask,
   splitting: Mask = 0,
@@ -45,7 +46,7 @@ pub type Batch {
 }
 
 // What a round of refinement calls for.
-pub type Plan = finish | split | overflow | out_of_pieces
+pub type Plan = finish | split | overflow | out_of_pieces | unsettled
 
 pub fn Batch.new() -> Batch {
   var batch = Batch { frequencies: Frequencies.new(Row.all(0.0)), used: 0 }
@@ -87,13 +88,10 @@ const waiting_share = 1.0 / 16.0
 
 // Marks every piece that has more than an equal share of its lane's goal. If those are all too
 // narrow to halve, nothing more can be done, and their error stays in the result.
-pub simd fn Batch.plan(edit self, options: Options) -> Plan {
+pub simd fn Batch.plan(edit self, mesh: Mesh, options: Options) -> Plan {
   proved require @is_counted() and @fits(options)
   claim @fits(options) and if result == :split { @is_counted_ahead() } else { @is_counted() }
-  claim every mesh: Mesh {
-    if (old self).covers(mesh) { @covers(mesh) }
-  }
-
+  claim if (old self).covers(mesh) { @covers(mesh) }
   claim result == :overflow or @is_summed()
 
   (total, rounding) = add_up(@drafts, @estimates)
@@ -102,9 +100,14 @@ pub simd fn Batch.plan(edit self, options: Options) -> Plan {
 
   // If the pieces cancel, there's no use in chasing digits that adding them up would lose.
   relative = scaled_abs(total.value, options.relative_tolerance)
-  goal = Row.of(k => larger(rounding.at[k], larger(options.absolute_tolerance, relative.at[k])))
-  short = lanes_where(k => total.reducible.at[k] > goal.at[k])
-  if short == 0 { return :finish }
+  whole_goal =
+    Row.of(k => larger(rounding.at[k], larger(options.absolute_tolerance, relative.at[k])))
+  ends = if mesh.is_open() { survey(@drafts, mesh, @frequencies, whole_goal) } else { Ends {} }
+  if ends.stuck != 0 { return :unsettled }
+
+  goal = ends.goal_between(whole_goal)
+  short = lanes_where(k => total.reducible.at[k] > goal.at[k]) & ~ends.moving
+  if short | ends.moving == 0 { return :finish }
 
   // An error within the grain may be all rounding, so it's only chased while it keeps falling. And
   // halving a piece of rounding only makes two, so those with far less than the rest have to wait.
@@ -114,15 +117,27 @@ pub simd fn Batch.plan(edit self, options: Options) -> Plan {
   stalled = lanes_where(k => burden.at[k] > stalled_share * @least_burden.at[k])
   @least_burden = Row.of(k => smaller(burden.at[k], @least_burden.at[k]))
 
+  // A new stretch brings an error of its own, which hasn't had a chance to fall.
+  @least_burden = @least_burden.blend(ends.moving, Row.all(F64.infinity()))
+
   unfinished = short & ~(stalled & lanes_where(k => total.reducible.at[k] <= grain.at[k]))
   aim = Row.of(k => larger(goal.at[k], smaller(grain.at[k], waiting_share * total.reducible.at[k])))
-  splits = mark(edit @drafts, @estimates, unfinished, aim / sizes)
+  share = aim / sizes
+  splits = mark(edit @drafts, draft => {
+    if draft.is_remainder { return too_large(draft.left(mesh, @frequencies), whole_goal) }
+
+    reducible = @estimates[draft.estimates].reducible
+    unfinished & lanes_where(k => reducible.at[k] > share.at[k])
+  })
+
   proof marks_change_nothing(@drafts, old @drafts, @estimates)
   if lanes_where(k => splits[k] > 0) == 0 { return :finish }
 
   var counts = @counts
   for k in 0..lane_count { counts[k] = counts[k] +% splits[k] }
-  if lanes_where(k => counts[k] > options.max_pieces) != 0 { return :out_of_pieces }
+  exhausted = lanes_where(k => counts[k] > options.max_pieces)
+  if exhausted & ends.moving != 0 { return :unsettled }
+  if exhausted != 0 { return :out_of_pieces }
 
   @counts = counts
   :split
@@ -156,8 +171,8 @@ inline fn total_grain(drafts: [Draft]) -> Row {
   total
 }
 
-// Marks the pieces that have more than their share in some lanes, and returns how many those are.
-inline fn mark(edit drafts: [Draft], list: [Estimates], lanes: Mask, share: Row) -> Counts {
+// Marks each piece in the lanes that want it split, and returns how many those are.
+inline fn mark(edit drafts: [Draft], wanted: fn(Draft) -> Mask) -> Counts {
   claim are_alike(drafts, old drafts) and every draft in drafts { draft.is_marked_fairly() }
   claim every lane in 0..lane_count { result[lane] == split_count(drafts, lane) }
 
@@ -165,9 +180,7 @@ inline fn mark(edit drafts: [Draft], list: [Estimates], lanes: Mask, share: Row)
   for at, edit draft in drafts {
     invariant every lane in 0..lane_count { splits[lane] == split_count(drafts[..at], lane) }
 
-    reducible = list[draft.estimates].reducible
-    excess = draft.pieces & lanes_where(k => reducible.at[k] > share.at[k])
-    draft.splitting = if draft.has_room { excess & lanes } else { 0 }
+    draft.splitting = if draft.has_room { draft.pieces & wanted(draft) } else { 0 }
     for k in 0..lane_count { splits[k] = splits[k] +% Int(has(draft.splitting, k)) }
   }
 
@@ -263,13 +276,15 @@ inline fn new_draft(
   (estimates, levin) = try mesh.estimate(id, frequencies, lanes)
   list.push(estimates)
   panel = mesh.panel(id)
+  is_remainder = mesh.remainder(id) is not none
   Draft {
     panel: id,
     low: panel.low,
     high: panel.high,
     estimates: list.size - 1,
-    grain: panel.grain(),
+    grain: if is_remainder { 0.0 } else { panel.grain() },
     has_room: panel.has_room(),
+    is_remainder,
     pieces: lanes,
     levin,
   }
@@ -326,7 +341,7 @@ inline fn Batch.integral(self, lane: Int) -> Integral {
     pieces.push(Piece {
       low: draft.low,
       high: draft.high,
-      method: if has(draft.levin, lane) { :levin } else { :quadrature },
+      method: draft.method(lane),
       value: estimates.value.get(lane),
       error: estimates.error.at[lane],
     })
@@ -334,6 +349,10 @@ inline fn Batch.integral(self, lane: Int) -> Integral {
 
   frequency = @frequencies.radians.at[lane]
   Integral { frequency, value: @total.value.get(lane), error: @total.error.at[lane], pieces }
+}
+
+inline fn Draft.method(self, lane: Lane) -> Method {
+  if has(@levin, lane) { :levin } else if @is_remainder { :remainder } else { :quadrature }
 }
 
 // Says why a lone frequency ran out of pieces. A wrong slope does that by making every fast piece

@@ -186,7 +186,7 @@ pub proof fn stays_an_answer(integral: Integral, earlier: Mesh, mesh: Mesh, opti
 // The mesh knows of each piece that had the fast method.
 spec fn come_from(pieces: [Piece], mesh: Mesh) -> Bool {
   every piece in pieces {
-    piece.method == :quadrature or mesh.has_equations(piece.low, piece.high)
+    piece.method != :levin or mesh.has_equations(piece.low, piece.high)
   }
 }
 

@@ -12,8 +12,8 @@ pub data Curve {
   coarseness: F64 = 0.0,  // How much further, if the function has only seven digits.
 }
 
-// The values have to be finite. `jitter` is the part of the stretch by which rounding may have
-// moved their positions.
+// Unless the values are finite, the rest means nothing. `jitter` is the part of the stretch by
+// which rounding may have moved their positions.
 pub inline fn Curve.new(values: Values, jitter: F64) -> Curve {
   most = Lanes<degree>.of(j => values[j])
   least = smaller(most.fold(smaller), values[degree])

@@ -2,8 +2,10 @@
 
 import ./complex { Complex }
 
-// Levin collocation is the fast method. The other is ordinary Clenshaw-Curtis quadrature.
-pub type Method = levin | quadrature
+// Levin collocation is the fast method. The next is ordinary Clenshaw-Curtis quadrature. A
+// remainder runs from the last sample to an open end. Its value is zero, and its error is what may
+// be there.
+pub type Method = levin | quadrature | remainder
 
 pub data Piece { low: F64, high: F64, method: Method, value: Complex, error: F64 }
 

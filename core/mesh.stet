@@ -1,6 +1,9 @@
 // The tree of panels, and what the frequencies of one call share about them. Most of the panels
 // that a frequency needs are already here.
 
+part mesh_ends
+
+import ./chebyshev { degree, middle }
 import ./coarse
 import ./collocation { Collocation, fast_lanes }
 import ./complex { Complex }
@@ -12,6 +15,7 @@ import ./noise
 import ./panel { Panel }
 import ./problem { Problem }
 import ./quadrature
+import ./remainder { Remainder, Side }
 import ./sampler { Sampler, is_new }
 import ./stationary { StationaryPoints }
 import ./tree { Entry, PanelId, can_add, fits_under, has_sample, is_tree, whole_range }
@@ -132,7 +136,18 @@ pub fn Mesh.add_range<E>(
   claim if succeeds { @has_panel(whole_range, low, high) and @has_every_visit() }
 
   @entries.reserve(32)
-  @entries.push(@new_entry(none, low, high, amplitude, phase, slope))
+  var whole = Entry {
+    panel: @sampler.sample(@entries, none, low, high, amplitude, phase, slope),
+    parent: none,
+  }
+
+  @open_range(edit whole)
+  if whole.remainder is none {
+    @study(edit whole.panel, (low, high), slope)
+    whole.phase_scale = whole.panel.phase.largest
+  }
+
+  @entries.push(whole)
   @stationary.settle()
 }
 
@@ -151,14 +166,23 @@ pub fn Mesh.add_halves<E>(
 
   if @left_half(id) is some(known) { return known }
 
-  (low, middle, high) = (@panel(id).low, @panel(id).middle(), @panel(id).high)
-  var left = @new_entry(id, low, middle, amplitude, phase, slope)
-  var right = @new_entry(id, middle, high, amplitude, phase, slope)
-  noise.measure(@panel(id), edit left.panel, edit right.panel, @panel(whole_range).phase.largest)
+  if @remainder(id) is some(remainder) {
+    (left, right) = @cut_remainder(id, remainder, amplitude, phase, slope)
+    return @attach(id, left, right)
+  }
+
+  (low, cut, high) = (@panel(id).low, @panel(id).cut, @panel(id).high)
+  var left = @new_entry(id, low, cut, amplitude, phase, slope)
+  var right = @new_entry(id, cut, high, amplitude, phase, slope)
+  noise.measure(@panel(id), edit left.panel, edit right.panel, @entries[id].phase_scale)
   if @allows_coarse {
     coarse.measure(@panel(id), edit left.panel, edit right.panel)
   }
 
+  @attach(id, left, right)
+}
+
+inline fn Mesh.attach(edit self, id: PanelId, take left: Entry, take right: Entry) -> PanelId {
   left_id = @entries.size
   @entries.push(left)
   @entries.push(right)
@@ -173,10 +197,10 @@ pub fn Mesh.end_round(edit self) {
   @stationary.settle()
 }
 
-// Samples a new panel, and searches it for stationary points.
+// Samples a part of a panel, and searches it for stationary points.
 inline fn Mesh.new_entry<E>(
   edit self,
-  parent: PanelId?,
+  parent: PanelId,
   low: F64,
   high: F64,
   amplitude: fn(F64) -> Complex fails E,
@@ -199,17 +223,22 @@ inline fn Mesh.new_entry<E>(
   var entry = Entry {
     panel: @sampler.sample(@entries, parent, low, high, amplitude, phase, slope),
     parent,
+    phase_scale: @entries[parent].phase_scale,
   }
 
-  if @allows_coarse { coarse.recognize(edit entry.panel) }
-  range = if @entries.first() is some(whole) {
-    (whole.panel.low, whole.panel.high)
-  } else {
-    (low, high)
-  }
-
-  @stationary.search(entry.panel, range, x => finite_slope(x, slope(x)))
+  @study(edit entry.panel, (@panel(whole_range).low, @panel(whole_range).high), slope)
   entry
+}
+
+// Looks at a new panel's samples for coarse rounding, and for stationary points.
+inline fn Mesh.study<E>(
+  edit self,
+  edit panel: Panel,
+  range: (F64, F64),
+  slope: fn(F64) -> F64 fails E,
+) fails E | Problem {
+  if @allows_coarse { coarse.recognize(edit panel) }
+  @stationary.search(panel, range, x => finite_slope(x, slope(x)))
 }
 
 fn finite_slope(x: F64, value: F64) -> F64 {
@@ -226,6 +255,8 @@ inline fn Mesh.levin_lanes(self, panel: Panel, frequencies: Frequencies, wanted:
 // Sets up whatever `estimate` will need.
 pub simd fn Mesh.prepare(edit self, id: PanelId, frequencies: Frequencies, wanted: Mask) {
   claim @grew_from(old self)
+
+  if @remainder(id) is not none { return }
 
   fast = @levin_lanes(@panel(id), frequencies, wanted)
   if fast == 0 { return }
@@ -262,6 +293,8 @@ pub inline fn Mesh.estimate(
   }
 
   entry = @entries[id]
+  if entry.remainder is some(remainder) { return (remainder.estimate(frequencies), 0) }
+
   fast = @levin_lanes(entry.panel, frequencies, wanted)
   var estimates = Estimates.zero(), levin: Mask = 0
   if fast != 0 {

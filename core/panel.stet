@@ -8,6 +8,7 @@ import ./lanes { Lanes, larger, mask_of, smaller }
 pub data Panel {
   low: F64,
   high: F64,
+  cut: F64,           // Where it would be cut in two. That's its middle, unless it has an open end.
   positions: Values,  // Where the nodes are.
   real: Curve,        // The amplitude's real part.
   imaginary: Curve,
@@ -33,6 +34,7 @@ pub inline fn Panel.new(
   Panel {
     low,
     high,
+    cut: low + chebyshev.half_width(low, high),
     positions,
     real: Curve.new(real, jitter),
     imaginary: if is_complex { Curve.new(imaginary, jitter) } else { zero_curve },
@@ -42,12 +44,29 @@ pub inline fn Panel.new(
   }
 }
 
+// Returns a panel for a remainder, which only knows the amplitude at an end that isn't open.
+pub fn Panel.unsampled(low: F64, high: F64, at_low: Complex, at_high: Complex) -> Panel {
+  var panel = Panel {
+    low,
+    high,
+    cut: low,
+    positions: [low; node_count],
+    real: zero_curve,
+    imaginary: zero_curve,
+    phase: zero_curve,
+    slope: zero_curve,
+    slope_overshoot: 0.0,
+  }
+
+  panel.set_amplitude(0, at_low)
+  panel.set_amplitude(degree, at_high)
+  panel
+}
+
 pub fn Panel.half_width(self) -> F64 { chebyshev.half_width(@low, @high) }
 
-pub fn Panel.middle(self) -> F64 { @low + @half_width() }
-
-// Whether there's a float in the middle to cut it at.
-pub fn Panel.has_room(self) -> Bool { @low < @middle() < @high }
+// Whether there's a float to cut it at.
+pub fn Panel.has_room(self) -> Bool { @low < @cut < @high }
 
 // Whether a position is one of the ends, or a node between them.
 pub spec fn Panel.has_sample(self, x: F64) -> Bool {
@@ -106,6 +125,16 @@ pub simd fn Panel.widest_turn(self) -> F64 {
 
 pub inline fn Panel.amplitude(self, node: Int) -> Complex {
   Complex { re: @real.values[node], im: @imaginary.values[node] }
+}
+
+pub fn Panel.set_amplitude(edit self, node: Int, value: Complex) {
+  (@real.values[node], @imaginary.values[node]) = (value.re, value.im)
+}
+
+pub fn Panel.is_finite_at(self, node: Int) -> Bool {
+  @amplitude(node).is_finite()
+    and @phase.values[node].is_finite()
+    and @slope.values[node].is_finite()
 }
 
 pub fn Panel.is_complex(self) -> Bool { @imaginary.largest > 0.0 }

@@ -12,6 +12,7 @@ pub type Problem =
   | not_finite(Input, F64)     // The function that returned a NaN or an infinity, and the position.
   | wrong_slope(F64, F64)      // The ends of a piece where it disagrees with the phase.
   | overflow(F64)              // The frequency.
+  | unsettled(F64, F64)        // The frequency, and the open end.
   | too_many_pieces(Integral)  // The estimate that had been reached.
 
 Problem is Shown {
@@ -24,6 +25,8 @@ Problem is Shown {
       :not_finite(input, position) => "the {input.name} isn't finite at {position}"
       :wrong_slope(low, high) => "from {low} to {high}, the slope doesn't match the phase"
       :overflow(frequency) => "at frequency {frequency}, the numbers are too large for an F64"
+      :unsettled(frequency, end) => "at frequency {frequency}, either the integral has no limit "
+        + "toward {end}, or the pieces ran out before it settled there"
       :too_many_pieces(integral) => "at frequency {integral.frequency}, the error is still "
         + "{integral.error}, so raise max_pieces or loosen the tolerance"
     }

@@ -210,7 +210,7 @@ fn try_to_refine(edit batch: Batch, mesh: Mesh, edit group: [Integral], options:
   if not batch.begin(mesh) { return }
 
   loop {
-    plan = batch.plan(options)
+    plan = batch.plan(mesh, options)
     if plan == :finish { batch.store(edit group) }
     if plan != :split or not batch.split(mesh) { return }
   }
@@ -238,6 +238,10 @@ fn solve_alone<E>(
   var batch = Batch.new()
   plan = refine(edit batch, edit mesh, edit only, options, amplitude, phase, slope)
   if plan == :overflow { fail Problem.overflow(only[0].frequency) }
+  if plan == :unsettled {
+    fail Problem.unsettled(only[0].frequency, batch.unsettled_end(mesh))
+  }
+
   if plan == :out_of_pieces { fail batch.diagnosis(mesh) }
 }
 
@@ -273,7 +277,7 @@ fn refine<E>(
     invariant batch.covers(mesh) and batch.is_counted() and batch.fits(options)
     invariant mesh.grew_from(old mesh) and mesh.has_every_visit()
 
-    plan = batch.plan(options)
+    plan = batch.plan(mesh, options)
     if plan == :finish { batch.store(edit group) }
     if plan != :split { return plan }
 

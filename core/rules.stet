@@ -34,7 +34,7 @@ pub spec fn covers_exactly(pieces: [Piece], low: F64, high: F64) -> Bool {
 pub spec fn isolates(pieces: [Piece], points: [F64]) -> Bool {
   every piece in pieces {
     every point in points {
-      if piece.low <= point <= piece.high { piece.method == :quadrature }
+      if piece.low <= point <= piece.high { piece.method != :levin }
     }
   }
 }

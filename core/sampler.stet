@@ -18,7 +18,8 @@ pub type Sampler { pub readonly evaluations: Int = 0 }
 
 pub fn Sampler.new() -> Sampler { Sampler {} }
 
-// Samples the whole range, or a half of a panel that has none yet.
+// Samples the whole range, or a half of a panel that has none yet. Only at the ends of the whole
+// range may a function be infinite or NaN.
 pub simd fn Sampler.sample<E>(
   edit self,
   entries: [Entry],
@@ -47,11 +48,27 @@ pub simd fn Sampler.sample<E>(
   @evaluations += fresh.count_ones()
 
   // Zero times an infinity or a NaN is a NaN, so this checks both parts.
-  check_finite(:amplitude, xs, real * 0.0 + imaginary, last.re * 0.0 + last.im)
+  is_whole = parent is none
+  check_finite(:amplitude, xs, real * 0.0 + imaginary, last.re * 0.0 + last.im, is_whole)
 
-  phases = tabulate(:phase, xs, phase)
-  slopes = tabulate(:slope, xs, slope)
+  phases = tabulate(:phase, xs, is_whole, phase)
+  slopes = tabulate(:slope, xs, is_whole, slope)
   Panel.new(low, high, xs, join(real, last.re), join(imaginary, last.im), phases, slopes)
+}
+
+// Returns the amplitude where a remainder is to be cut. The whole range may have had a node there.
+pub fn Sampler.sample_cut<E>(
+  edit self,
+  entries: [Entry],
+  id: PanelId,
+  amplitude: fn(F64) -> Complex fails E,
+) -> Complex fails E {
+  panel = entries[id].panel
+  var memo = tree.samples_between(entries, id, panel.low, panel.high)
+  known = memo.size()
+  value = memo.value_at(panel.cut, amplitude)
+  @evaluations += memo.size() - known
+  value
 }
 
 // A panel with these ends may evaluate the amplitude here. Only the whole range has new ends.
@@ -145,12 +162,12 @@ spec fn only_visited(xs: Values, fresh: Mask, end: Int) -> Bool {
   evaluate never failed and every evaluate(x, _) returned _ { is_among(x, xs, fresh, end) }
 }
 
-inline fn tabulate<E>(input: Input, xs: Values, f: fn(F64) -> F64 fails E) -> Values
+inline fn tabulate<E>(input: Input, xs: Values, is_whole: Bool, f: fn(F64) -> F64 fails E) -> Values
     fails E | Problem {
   var most = Lanes<degree>.all(0.0)
   for j in 0..degree { most.at[j] = f(xs[j]) }
   last = f(xs[degree])
-  check_finite(input, xs, most, last)
+  check_finite(input, xs, most, last, is_whole)
   join(most, last)
 }
 
@@ -245,8 +262,9 @@ fn Sampler.sample_through_memo<E>(
   amplitudes
 }
 
-inline fn check_finite(input: Input, xs: Values, most: Lanes<degree>, last: F64) {
-  faults = mask_of<degree>(j => not most.at[j].is_finite())
-  if faults != 0 { fail Problem.not_finite(input, xs[faults.trailing_zeros()]) }
-  if not last.is_finite() { fail Problem.not_finite(input, xs[degree]) }
+inline fn check_finite(input: Input, xs: Values, most: Lanes<degree>, last: F64, is_whole: Bool) {
+  faults = mask_of<degree>(j => not most.at[j].is_finite()) | u32(not last.is_finite()) << degree
+  lanes.visit(faults, j => {
+    if not is_whole or xs[0] < xs[j] < xs[degree] { fail Problem.not_finite(input, xs[j]) }
+  })
 }

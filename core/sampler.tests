@@ -25,7 +25,7 @@ fn passes_check(depth: Int) -> List<Bool> {
     // Whether a value was evaluated, inherited or remembered, it's the one for its position.
     expect panel.real.values == xs
 
-    (low, high) = if 0.3 < panel.middle() { (low, panel.middle()) } else { (panel.middle(), high) }
+    (low, high) = if 0.3 < panel.cut { (low, panel.cut) } else { (panel.cut, high) }
     entries.push(Entry { panel, parent })
     parent = id
   }

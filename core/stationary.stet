@@ -42,7 +42,7 @@ inline fn any_between(points: [F64], low: F64, high: F64) -> Bool {
   first < points.size and points[first] <= high
 }
 
-fn StationaryPoints.add(edit self, point: F64) {
+pub fn StationaryPoints.add(edit self, point: F64) {
   require not point.is_nan()
   claim @has(point) and every known: F64 {
     if (old self).has(known) { @has(known) }

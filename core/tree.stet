@@ -5,6 +5,7 @@ import ./collocation { Collocation }
 import ./lanes { Lanes, Mask, has, lanes_where, mask_of }
 import ./memo { Memo }
 import ./panel { Panel }
+import ./remainder { Remainder }
 
 pub type PanelId = Size
 
@@ -17,6 +18,9 @@ pub data Entry {
   parent: PanelId?,
   left_half: PanelId? = none,
   equations: Box<Collocation>? = none,
+  remainder: Box<Remainder>? = none,  // If it has an open end.
+  // The phase's greatest magnitude on the range, or on the stretches so far.
+  phase_scale: F64 = 0.0,
 }
 
 // The only earlier panels that overlap a panel are those above it.

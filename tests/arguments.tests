@@ -59,11 +59,11 @@ fn refusal(call: fn() -> Solution fails Problem) -> Text {
 }
 
 test "a function that isn't finite is named, with the position" {
-  expect refusal(() => levin.integrate(x => x.sin() / x, x => x, _ => 1.0, 0.0, 1.0, [1.0]))
+  expect refusal(() => levin.integrate(x => x.sin() / x, x => x, _ => 1.0, -1.0, 1.0, [1.0]))
     == "the amplitude isn't finite at 0"
   expect refusal(() => levin.integrate(_ => 1.0, x => 1.0 / x, _ => 1.0, -1.0, 1.0, [1.0]))
     == "the phase isn't finite at 0"
-  expect refusal(() => levin.integrate(_ => 1.0, x => x, x => (2.0 - x).ln(), 0.0, 2.0, [1.0]))
+  expect refusal(() => levin.integrate(_ => 1.0, x => x, x => (2.0 - x).ln(), 0.0, 4.0, [1.0]))
     == "the slope isn't finite at 2"
 }
 
@@ -95,10 +95,13 @@ test "running out of pieces fails, with the estimate so far" {
 
 type CallNumber = Int where 1 <= it <= 400
 
-// Spoils one call of a function, and keeps its position.
+// Spoils one call of a function, and keeps its position. Calls at the ends aren't counted, since a
+// bad value there only makes the end open.
 data Spoiler { call: Int?, bad: F64, calls: Int = 0, position: F64? = none }
 
 fn Spoiler.pass(edit self, x: F64, value: F64) -> F64 {
+  if x == -1.0 or x == 2.0 { return value }
+
   @calls += 1
   if @call != @calls { return value }
 

@@ -1,4 +1,5 @@
-import levin { Complex, Integral }
+import levin { Complex, Integral, Problem, Solution }
+import ./watch { BrokenRule }
 
 // Checks that the error estimate is honest, and that it's no more than `accuracy` times the value.
 pub fn expect_value(integral: Integral, exact: Complex, accuracy: F64) {
@@ -14,6 +15,12 @@ pub fn expect_cover(integral: Integral, low: F64, high: F64) {
   }
 
   expect reached == high
+}
+
+// Returns the frequency and the end that a call names as unsettled, or none if it succeeds.
+pub fn unsettled(call: fn() -> Solution fails Problem | BrokenRule) -> (F64, F64)? {
+  _ = call() catch :unsettled(frequency, end) { return (frequency, end) }
+  none
 }
 
 // The integral of exp(rate * x) * exp(i * frequency * x), worked out by hand.

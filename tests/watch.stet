@@ -49,7 +49,7 @@ fn check_pieces(integral: Integral, low: F64, high: F64, points: [F64]) {
   for piece in integral.pieces {
     insist(piece.low == reached and piece.low < piece.high, "there's a gap or an overlap")
     has_point = points.any(x => piece.low <= x <= piece.high)
-    insist(piece.method == :quadrature or not has_point, "the fast method was used on a point")
+    insist(piece.method != :levin or not has_point, "the fast method was used on a point")
     insist(piece.error >= 0.0, "a piece's error is negative")
     (reached, value, error) = (piece.high, value + piece.value, error + piece.error)
   }

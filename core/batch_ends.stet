@@ -1,0 +1,56 @@
+// What a batch does about open ends. A lane first cuts its remainders until each one is fading and
+// too small to matter, and only then halves its other pieces.
+
+part of batch
+
+// How each lane's remainders stand.
+data Ends {
+  left: Row = Row.all(0.0),  // How large they may be in all.
+  moving: Mask = 0,          // One of them is to be cut.
+  stuck: Mask = 0,           // One of them isn't fading, and can't be cut.
+}
+
+inline fn survey(drafts: [Draft], mesh: Mesh, frequencies: Frequencies, goal: Row) -> Ends {
+  var ends = Ends {}
+  for draft in drafts {
+    if not draft.is_remainder { continue }
+
+    left = draft.left(mesh, frequencies)
+    ends.left = ends.left.blend(draft.pieces, ends.left + left)
+    if draft.has_room {
+      ends.moving |= draft.pieces & too_large(left, goal)
+    } else {
+      ends.stuck |= draft.pieces & lanes_where(k => left.at[k] == F64.infinity())
+    }
+  }
+
+  ends
+}
+
+fn Draft.left(self, mesh: Mesh, frequencies: Frequencies) -> Row {
+  (mesh.remainder(@panel) else panic("the draft is a remainder")).left(frequencies)
+}
+
+// Each end may have a quarter of the goal. One that isn't fading is too large for any goal.
+inline fn too_large(left: Row, goal: Row) -> Mask {
+  lanes_where(k => left.at[k] > smaller(goal.at[k] / 4.0, F64.max_value()))
+}
+
+// Returns the goal for the other pieces. Where the floats have run out, a remainder can be above
+// the whole goal, and there's no use in being far more accurate than it is.
+inline fn Ends.goal_between(self, goal: Row) -> Row {
+  Row.of(k => larger(goal.at[k] - @left.at[k], @left.at[k] / 8.0))
+}
+
+// Returns the end that kept a lone frequency from an answer. If both are unsettled, it's the one
+// with more left, or else the one that can't be cut.
+pub fn Batch.unsettled_end(self, mesh: Mesh) -> F64 {
+  unsettled = @drafts.filter(draft => {
+    draft.is_remainder
+      and (draft.has_room or draft.left(mesh, @frequencies).at[0] == F64.infinity())
+  })
+
+  worst = unsettled.max_by(draft => (draft.left(mesh, @frequencies).at[0], not draft.has_room))
+  remainder = mesh.remainder((worst else panic("an end is unsettled")).panel)
+  (remainder else panic("the draft is a remainder")).end()
+}

@@ -1,0 +1,62 @@
+// How the mesh grows toward an open end. A remainder is a panel in the tree, which is cut where the
+// others are halved.
+
+part of mesh
+
+pub fn Mesh.is_open(self) -> Bool { @entries[whole_range].remainder is not none }
+
+pub fn Mesh.remainder(self, id: PanelId) -> read Remainder? { (try @entries[id].remainder).value }
+
+// Makes the whole range a remainder, if one of the functions isn't finite at an end.
+fn Mesh.open_range(edit self, edit whole: Entry) {
+  panel = whole.panel
+  side: Side = match (panel.is_finite_at(0), panel.is_finite_at(degree)) {
+    (true, true) => return
+    (false, true) => :low
+    (true, false) => :high
+    (false, false) => :both
+  }
+
+  // No panel that's searched will have an open end among its nodes.
+  if panel.slope.values[0] == 0.0 { @stationary.add(panel.low) }
+  if panel.slope.values[degree] == 0.0 { @stationary.add(panel.high) }
+  make_remainder(edit whole, Remainder.new(panel.low, panel.high, side))
+}
+
+fn make_remainder(edit entry: Entry, take remainder: Remainder) {
+  entry.panel.cut = remainder.cut() else entry.panel.low
+  entry.remainder = Box.of(remainder)
+}
+
+// Returns the two parts of a remainder. Each is a new stretch, or what's left beside an open end.
+fn Mesh.cut_remainder<E>(
+  edit self,
+  id: PanelId,
+  remainder: Remainder,
+  amplitude: fn(F64) -> Complex fails E,
+  phase: fn(F64) -> F64 fails E,
+  slope: fn(F64) -> F64 fails E,
+) -> (Entry, Entry) fails E | Problem {
+  (low, cut, high) = (@panel(id).low, @panel(id).cut, @panel(id).high)
+
+  // Its parts take their ends from it, as any panel's halves do.
+  at_cut = @sampler.sample_cut(@entries, id, amplitude)
+  @entries[id].panel.set_amplitude(middle, at_cut)
+
+  var left = Entry { panel: Panel.unsampled(low, cut, Complex {}, at_cut), parent: id }
+  var right = Entry { panel: Panel.unsampled(cut, high, at_cut, Complex {}), parent: id }
+  if remainder.side == :both {
+    (below, above) = remainder.parted(cut)
+    make_remainder(edit left, below)
+    make_remainder(edit right, above)
+    return (left, right)
+  }
+
+  (from, to) = if remainder.side == :low { (cut, high) } else { (low, cut) }
+  var stretch = @new_entry(id, from, to, amplitude, phase, slope)
+  stretch.phase_scale = max(@entries[id].phase_scale, stretch.panel.phase.largest)
+  var rest = if remainder.side == :low { left } else { right }
+  rest.phase_scale = stretch.phase_scale
+  make_remainder(edit rest, remainder.past(stretch.panel))
+  if remainder.side == :low { (rest, stretch) } else { (stretch, rest) }
+}

@@ -1,0 +1,92 @@
+// The part of the range between an open end and the samples nearest to it.
+//
+// It has no samples of its own, and its value is taken to be zero. Cutting it gives a stretch
+// that's sampled like any other panel, and a smaller remainder. The stretches say how much may be
+// left.
+
+import ./chebyshev { degree, middle }
+import ./estimate { Estimates }
+import ./frequencies { Frequencies }
+import ./lanes { Row, larger }
+import ./panel { Panel }
+import ./trend { Trend }
+
+// Which of a remainder's ends are open. Only the whole range can have both.
+pub type Side = low | high | both
+
+pub type Remainder {
+  pub readonly low: F64,
+  pub readonly high: F64,
+  pub readonly side: Side,
+  first_width: F64,
+  area: Trend = Trend.new(),  // This is the area under the amplitude's size.
+}
+
+pub fn Remainder.new(low: F64, high: F64, side: Side) -> Remainder {
+  Remainder { low, high, side, first_width: high - low }
+}
+
+// Returns the open end, or the lower of two.
+pub fn Remainder.end(self) -> F64 {
+  if @side == :high { @high } else { @low }
+}
+
+// Returns where to cut it, or none if the floats have run out.
+pub fn Remainder.cut(self) -> F64? {
+  if @is_at_last_floats() { return none }
+
+  @low + chebyshev.half_width(@low, @high)
+}
+
+// Any nearer to the end than this many floats, the rounding of positions would hide the trend.
+const least_floats = 64.0
+
+fn Remainder.is_at_last_floats(self) -> Bool {
+  spacing = larger(F64.epsilon() * @end().abs(), F64.smallest_normal())
+  (@high - @low) / 2.0 < least_floats * spacing
+}
+
+// Returns the two remainders that cutting one with two open ends leaves.
+pub fn Remainder.parted(self, cut: F64) -> (Remainder, Remainder) {
+  (Remainder.new(@low, cut, :low), Remainder.new(cut, @high, :high))
+}
+
+// Returns what's left once a stretch has been cut off.
+pub fn Remainder.past(self, stretch: Panel) -> Remainder {
+  var rest = self
+  if @side == :low { rest.high = stretch.low } else { rest.low = stretch.high }
+
+  // Only the far half of the stretch is measured, so that a fast fall is seen a stretch sooner.
+  far_half = List.filled_by(middle + 1, j => if @side == :low { middle - j } else { middle + j })
+  areas = far_half.map(j => stretch.amplitude(j).abs() * (stretch.positions[j] - @end()).abs())
+  rest.area = @area.after(greatest(areas), areas[middle], roughness(stretch))
+  rest
+}
+
+fn greatest(sizes: [F64]) -> F64 { sizes.max() else panic("a stretch has samples") }
+
+// Returns the part of the amplitude that the samples can't follow, or that's rounding.
+fn roughness(stretch: Panel) -> F64 {
+  doubt = larger(stretch.real.tail + stretch.imaginary.tail, stretch.amplitude_noise())
+  doubt / larger(stretch.largest_amplitude(), doubt)
+}
+
+// The trend isn't believed until the remainder is this many times narrower than it began, since a
+// large smooth part can hide a pole for a while.
+const least_narrowing = 1000.0
+
+fn Remainder.has_gone_far_enough(self) -> Bool {
+  (@high - @low) * least_narrowing <= @first_width or @is_at_last_floats()
+}
+
+// Returns how large its integral may be at each frequency, which is infinite if it isn't fading.
+pub fn Remainder.left(self, _frequencies: Frequencies) -> Row {
+  Row.all(if @has_gone_far_enough() { @area.left } else { F64.infinity() })
+}
+
+// A lane that isn't fading has no error to give. It's never returned, and mustn't pass for an
+// overflow.
+pub fn Remainder.estimate(self, frequencies: Frequencies) -> Estimates {
+  error = @left(frequencies).map(left => if left.is_finite() { left } else { 0.0 })
+  Estimates { ..Estimates.zero(), error }
+}

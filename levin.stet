@@ -7,7 +7,6 @@
 
 pub module
 
-import ./core/coarse
 import ./core/complex
 import ./core/integral
 import ./core/memo { evaluate, is_first_visit }
@@ -16,7 +15,8 @@ import ./core/options as settings
 import ./core/problem
 import ./core/refine
 import ./core/rules {
-  adds_up, are_valid, covers_exactly, has_valid_scale, has_valid_tolerances, is_finite, isolates,
+  adds_up, are_valid, covers_exactly, has_valid_scale, has_valid_tolerances, is_finite, is_range,
+  isolates,
 }
 
 pub type Complex = complex.Complex
@@ -114,7 +114,7 @@ pub fn integrate_complex<E>(
 
   // Going backward is the same as going forward with the opposite amplitude.
   (low, high, sign) = if from <= to { (from, to, 1.0) } else { (to, from, -1.0) }
-  var mesh = Mesh.new(coarse.is_allowed(options))
+  var mesh = Mesh.new(options)
   integrals = refine.integrate_all(
     edit mesh,
     low,
@@ -135,14 +135,17 @@ pub fn integrate_complex<E>(
 
 fn check_arguments(from: F64, to: F64, frequencies: [F64], options: Options) {
   claim succeeds == are_valid(from, to, frequencies, options)
-  claim if fails :invalid_range { not (from.is_finite() and to.is_finite()) }
+  claim if fails :invalid_range { not is_range(from, to) }
   claim if fails :invalid_tolerance { not has_valid_tolerances(options) }
   claim if fails :invalid_scale { not has_valid_scale(options) }
   claim if fails :invalid_frequency(bad) {
     not bad.is_finite() and any frequency in frequencies { identical(frequency, bad) }
   }
 
-  if not (from.is_finite() and to.is_finite()) { fail Problem.invalid_range }
+  if from.is_nan() or to.is_nan() or (from == to and not from.is_finite()) {
+    fail Problem.invalid_range
+  }
+
   if not options.is_valid() { fail Problem.invalid_tolerance }
   if not (options.scale.is_finite() and options.scale > 0.0) { fail Problem.invalid_scale }
   for frequency in frequencies {

@@ -9,13 +9,14 @@ import ./collocation { Collocation, fast_lanes }
 import ./complex { Complex }
 import ./estimate { Estimates }
 import ./frequencies { Frequencies }
-import ./lanes { Mask }
+import ./lanes { Mask, larger }
 import ./memo { evaluate, is_first_visit }
 import ./noise
+import ./options { Options }
 import ./panel { Panel }
 import ./problem { Problem }
 import ./quadrature
-import ./remainder { Remainder, Side }
+import ./remainder { Remainder, Ruler, Side }
 import ./sampler { Sampler, is_new }
 import ./stationary { StationaryPoints }
 import ./tree { Entry, PanelId, can_add, fits_under, has_sample, is_tree, whole_range }
@@ -23,6 +24,7 @@ import ./tree { Entry, PanelId, can_add, fits_under, has_sample, is_tree, whole_
 pub type Mesh {
   entries: List<Entry>,
   allows_coarse: Bool,  // Whether a function may be taken to have only seven digits.
+  scale: F64,
   pub readonly sampler: Sampler,
   pub readonly stationary: StationaryPoints,
 }
@@ -113,10 +115,16 @@ pub proof fn growth_adds_up(first: Mesh, second: Mesh, third: Mesh) {
   claim if second.grew_from(first) and third.grew_from(second) { third.grew_from(first) }
 }
 
-pub fn Mesh.new(allows_coarse: Bool) -> Mesh {
+pub fn Mesh.new(options: Options) -> Mesh {
   claim result.is_empty()
 
-  Mesh { entries: [], allows_coarse, sampler: Sampler.new(), stationary: StationaryPoints.new() }
+  Mesh {
+    entries: [],
+    allows_coarse: coarse.is_allowed(options),
+    scale: options.scale,
+    sampler: Sampler.new(),
+    stationary: StationaryPoints.new(),
+  }
 }
 
 pub fn Mesh.panel(self, id: PanelId) -> read Panel { @entries[id].panel }
@@ -137,7 +145,11 @@ pub fn Mesh.add_range<E>(
 
   @entries.reserve(32)
   var whole = Entry {
-    panel: @sampler.sample(@entries, none, low, high, amplitude, phase, slope),
+    panel: if low.is_finite() and high.is_finite() {
+      @sampler.sample(@entries, none, low, high, amplitude, phase, slope)
+    } else {
+      @sampler.sample_finite_end(low, high, amplitude, phase, slope)
+    },
     parent: none,
   }
 
@@ -226,7 +238,7 @@ inline fn Mesh.new_entry<E>(
     phase_scale: @entries[parent].phase_scale,
   }
 
-  @study(edit entry.panel, (@panel(whole_range).low, @panel(whole_range).high), slope)
+  @study(edit entry.panel, @range_around(low, high), slope)
   entry
 }
 

@@ -7,7 +7,8 @@ pub fn Mesh.is_open(self) -> Bool { @entries[whole_range].remainder is not none 
 
 pub fn Mesh.remainder(self, id: PanelId) -> read Remainder? { (try @entries[id].remainder).value }
 
-// Makes the whole range a remainder, if one of the functions isn't finite at an end.
+// Makes the whole range a remainder, if an end is infinite or one of the functions isn't finite
+// there.
 fn Mesh.open_range(edit self, edit whole: Entry) {
   panel = whole.panel
   side: Side = match (panel.is_finite_at(0), panel.is_finite_at(degree)) {
@@ -20,7 +21,19 @@ fn Mesh.open_range(edit self, edit whole: Entry) {
   // No panel that's searched will have an open end among its nodes.
   if panel.slope.values[0] == 0.0 { @stationary.add(panel.low) }
   if panel.slope.values[degree] == 0.0 { @stationary.add(panel.high) }
-  make_remainder(edit whole, Remainder.new(panel.low, panel.high, side))
+  ruler = Ruler.new(panel.low, panel.high, @scale)
+  make_remainder(edit whole, Remainder.new(panel.low, panel.high, side, ruler))
+}
+
+// Returns the ends of the range, as far as they matter to a panel. An infinite one is brought in,
+// so that the blur of a stationary point is a part of its own distance from 0.
+inline fn Mesh.range_around(self, low: F64, high: F64) -> (F64, F64) {
+  whole = @panel(whole_range)
+  reach = 2.0 * larger(@scale, larger(-low, high))
+  (
+    if whole.low.is_finite() { whole.low } else { -reach },
+    if whole.high.is_finite() { whole.high } else { reach },
+  )
 }
 
 fn make_remainder(edit entry: Entry, take remainder: Remainder) {

@@ -18,7 +18,7 @@ pub type Problem =
 Problem is Shown {
   fn text(self) -> Text {
     match self {
-      :invalid_range => "both ends of the range have to be finite"
+      :invalid_range => "an end of the range is a NaN, or both are the same infinity"
       :invalid_tolerance => "a tolerance has to be finite, and can't be negative"
       :invalid_scale => "the scale has to be finite, and above zero"
       :invalid_frequency(frequency) => "the frequency {frequency} isn't finite"

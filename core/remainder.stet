@@ -14,16 +14,24 @@ import ./trend { Trend }
 // Which of a remainder's ends are open. Only the whole range can have both.
 pub type Side = low | high | both
 
+// Toward infinity, distances are from the range's finite end or from 0, and are counted in scales.
+pub data Ruler { origin: F64, scale: F64 }
+
+pub fn Ruler.new(low: F64, high: F64, scale: F64) -> Ruler {
+  Ruler { origin: if low.is_finite() { low } else if high.is_finite() { high } else { 0.0 }, scale }
+}
+
 pub type Remainder {
   pub readonly low: F64,
   pub readonly high: F64,
   pub readonly side: Side,
+  ruler: Ruler,
   first_width: F64,
   area: Trend = Trend.new(),  // This is the area under the amplitude's size.
 }
 
-pub fn Remainder.new(low: F64, high: F64, side: Side) -> Remainder {
-  Remainder { low, high, side, first_width: high - low }
+pub fn Remainder.new(low: F64, high: F64, side: Side, ruler: Ruler) -> Remainder {
+  Remainder { low, high, side, ruler, first_width: high - low }
 }
 
 // Returns the open end, or the lower of two.
@@ -31,11 +39,35 @@ pub fn Remainder.end(self) -> F64 {
   if @side == :high { @high } else { @low }
 }
 
+fn Remainder.distance(self, x: F64) -> F64 {
+  (x - if @end().is_finite() { @end() } else { @ruler.origin }).abs()
+}
+
 // Returns where to cut it, or none if the floats have run out.
 pub fn Remainder.cut(self) -> F64? {
-  if @is_at_last_floats() { return none }
+  match (@low.is_finite(), @high.is_finite()) {
+    (true, true) => if @is_at_last_floats() {
+      none
+    } else {
+      @low + chebyshev.half_width(@low, @high)
+    }
+    (true, false) => @step_out(@low, @high)
+    (false, true) => @step_out(@high, @low)
+    (false, false) => @ruler.origin
+  }
+}
 
-  @low + chebyshev.half_width(@low, @high)
+// The search for stationary points looks a little past a stretch, and mustn't reach infinity.
+const furthest = F64.max_value() / 2.0
+
+// The first stretch is one scale long, and each of the others doubles the distance. A panel's nodes
+// are then within a fifteenth of the scale, or of their distance, of each other.
+fn Remainder.step_out(self, start: F64, infinity: F64) -> F64? {
+  step = larger(@ruler.scale, (start - @ruler.origin).abs())
+  next = start + step.copysign(infinity)
+  if next.abs() > furthest { return none }
+
+  if next == start { start.nextafter(infinity) } else { next }
 }
 
 // Any nearer to the end than this many floats, the rounding of positions would hide the trend.
@@ -48,7 +80,7 @@ fn Remainder.is_at_last_floats(self) -> Bool {
 
 // Returns the two remainders that cutting one with two open ends leaves.
 pub fn Remainder.parted(self, cut: F64) -> (Remainder, Remainder) {
-  (Remainder.new(@low, cut, :low), Remainder.new(cut, @high, :high))
+  (Remainder.new(@low, cut, :low, @ruler), Remainder.new(cut, @high, :high, @ruler))
 }
 
 // Returns what's left once a stretch has been cut off.
@@ -58,7 +90,7 @@ pub fn Remainder.past(self, stretch: Panel) -> Remainder {
 
   // Only the far half of the stretch is measured, so that a fast fall is seen a stretch sooner.
   far_half = List.filled_by(middle + 1, j => if @side == :low { middle - j } else { middle + j })
-  areas = far_half.map(j => stretch.amplitude(j).abs() * (stretch.positions[j] - @end()).abs())
+  areas = far_half.map(j => stretch.amplitude(j).abs() * @distance(stretch.positions[j]))
   rest.area = @area.after(greatest(areas), areas[middle], roughness(stretch))
   rest
 }
@@ -71,12 +103,21 @@ fn roughness(stretch: Panel) -> F64 {
   doubt / larger(stretch.largest_amplitude(), doubt)
 }
 
-// The trend isn't believed until the remainder is this many times narrower than it began, since a
-// large smooth part can hide a pole for a while.
+// Returns how many scales out the samples have gone, or how many times narrower it has become.
+fn Remainder.progress(self) -> F64 {
+  if @end().is_finite() { return @first_width / (@high - @low) }
+
+  @distance(if @side == :low { @high } else { @low }) / @ruler.scale
+}
+
+// The trend isn't believed any sooner. A large smooth part can hide a pole for a while.
+const least_scales = 100.0
 const least_narrowing = 1000.0
 
 fn Remainder.has_gone_far_enough(self) -> Bool {
-  (@high - @low) * least_narrowing <= @first_width or @is_at_last_floats()
+  if not @end().is_finite() { return @progress() >= least_scales }
+
+  @progress() >= least_narrowing or @is_at_last_floats()
 }
 
 // Returns how large its integral may be at each frequency, which is infinite if it isn't fading.

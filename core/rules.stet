@@ -3,13 +3,17 @@
 import ./integral { Integral, Piece }
 import ./options { Options }
 
-// Every number is finite, neither tolerance is negative, and the scale is above zero.
+// Every number but the ends is finite, neither tolerance is negative, and the scale is above zero.
 pub spec fn are_valid(from: F64, to: F64, frequencies: [F64], options: Options) -> Bool {
-  from.is_finite()
-    and to.is_finite()
+  is_range(from, to)
     and has_valid_tolerances(options)
     and has_valid_scale(options)
     and every frequency in frequencies { frequency.is_finite() }
+}
+
+// Either end may be infinite, unless they're the same. Neither may be a NaN.
+pub spec fn is_range(from: F64, to: F64) -> Bool {
+  from < to or to < from or (from == to and from.is_finite())
 }
 
 pub spec fn has_valid_tolerances(options: Options) -> Bool {

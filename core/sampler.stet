@@ -56,6 +56,27 @@ pub simd fn Sampler.sample<E>(
   Panel.new(low, high, xs, join(real, last.re), join(imaginary, last.im), phases, slopes)
 }
 
+// Returns a panel for an infinite range. Its slope is NaN at an infinite end, without a call.
+pub fn Sampler.sample_finite_end<E>(
+  edit self,
+  low: F64,
+  high: F64,
+  amplitude: fn(F64) -> Complex fails E,
+  phase: fn(F64) -> F64 fails E,
+  slope: fn(F64) -> F64 fails E,
+) -> Panel fails E {
+  var panel = Panel.unsampled(low, high, Complex {}, Complex {})
+  (panel.slope.values[0], panel.slope.values[degree]) = (F64.nan(), F64.nan())
+  (node, x) = if low.is_finite() { (0, low) } else { (degree, high) }
+  if x.is_finite() {
+    panel.set_amplitude(node, evaluate(x, amplitude))
+    (panel.phase.values[node], panel.slope.values[node]) = (phase(x), slope(x))
+    @evaluations += 1
+  }
+
+  panel
+}
+
 // Returns the amplitude where a remainder is to be cut. The whole range may have had a node there.
 pub fn Sampler.sample_cut<E>(
   edit self,

@@ -30,10 +30,11 @@ test "an empty range gives zero, and has no pieces" {
   expect integral.value == Complex {} and integral.error == 0.0 and integral.pieces.is_empty()
 }
 
-test "a number that isn't finite is refused" {
+test "a NaN, a range from an infinity to itself, or an infinite frequency is refused" {
   bad = each(F64.nan(), F64.infinity(), -F64.infinity())
-  expect exponential(bad, 1.0, [1.0]) fails :invalid_range
-  expect exponential(0.0, bad, [1.0]) fails :invalid_range
+  expect exponential(F64.nan(), each(1.0, bad), [1.0]) fails :invalid_range
+  expect exponential(each(0.0, bad), F64.nan(), [1.0]) fails :invalid_range
+  expect exponential(bad, bad, [1.0]) fails :invalid_range
   expect exponential(0.0, 1.0, [1.0, bad]) fails :invalid_frequency(_)
 }
 

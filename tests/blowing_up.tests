@@ -1,18 +1,8 @@
 // Finite ends at which a function is infinite or NaN.
 
-import levin { Complex, Options, Problem, Solution }
-import ./helpers { expect_value, exponential_integral, unsettled }
+import levin { Complex, Options, Problem }
+import ./helpers { expect_value, exponential_integral, straight, unsettled }
 import ./watch
-
-fn straight(
-  amplitude: fn(F64) -> F64,
-  from: F64,
-  to: F64,
-  frequencies: [F64],
-  options: Options = Options {},
-) -> Solution {
-  watch.integrate(amplitude, x => x, _ => 1.0, from, to, frequencies, options)
-}
 
 test "a logarithm at 0, forward and backward" {
   (from, to, sign) = each((0.0, 1.0, 1.0), (1.0, 0.0, -1.0))

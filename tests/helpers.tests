@@ -1,4 +1,4 @@
-import levin { Complex, Integral, Problem, Solution }
+import levin { Complex, Integral, Options, Problem, Solution }
 import ./watch { BrokenRule }
 
 // Checks that the error estimate is honest, and that it's no more than `accuracy` times the value.
@@ -15,6 +15,17 @@ pub fn expect_cover(integral: Integral, low: F64, high: F64) {
   }
 
   expect reached == high
+}
+
+// Integrates under the phase x, and checks the rules.
+pub fn straight(
+  amplitude: fn(F64) -> F64,
+  from: F64,
+  to: F64,
+  frequencies: [F64],
+  options: Options = Options {},
+) -> Solution {
+  watch.integrate(amplitude, x => x, _ => 1.0, from, to, frequencies, options)
 }
 
 // Returns the frequency and the end that a call names as unsettled, or none if it succeeds.

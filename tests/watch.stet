@@ -60,6 +60,7 @@ fn check_pieces(integral: Integral, low: F64, high: F64, points: [F64]) {
 
 fn inside(x: F64, low: F64, high: F64) -> F64 {
   insist(low <= x <= high, "a function was called outside the range")
+  insist(x.is_finite(), "a function was called at infinity")
   x
 }
 

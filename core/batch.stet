@@ -14,6 +14,7 @@ import ./memo { evaluate }
 import ./mesh { Mesh }
 import ./options { Options }
 import ./problem { Problem }
+import ./remainder { Remainder }
 import ./rules { adds_up, covers_exactly, is_finite }
 import ./tree { PanelId, whole_range }
 
@@ -111,7 +112,8 @@ pub simd fn Batch.plan(edit self, mesh: Mesh, options: Options) -> Plan {
 
   // An error within the grain may be all rounding, so it's only chased while it keeps falling. And
   // halving a piece of rounding only makes two, so those with far less than the rest have to wait.
-  grain = total_grain(@drafts)
+  // Where the area has no limit, it's no measure of the rounding, and the pieces' values are used.
+  grain = total_grain(@drafts).blend(ends.endless, rounding * 256.0)
   sizes = Row.of(k => F64(@counts[k]))
   burden = total.reducible * sizes
   stalled = lanes_where(k => burden.at[k] > stalled_share * @least_burden.at[k])
@@ -124,7 +126,9 @@ pub simd fn Batch.plan(edit self, mesh: Mesh, options: Options) -> Plan {
   aim = Row.of(k => larger(goal.at[k], smaller(grain.at[k], waiting_share * total.reducible.at[k])))
   share = aim / sizes
   splits = mark(edit @drafts, draft => {
-    if draft.is_remainder { return too_large(draft.left(mesh, @frequencies), whole_goal) }
+    if draft.is_remainder {
+      return too_large(remainder_of(draft, mesh).left(@frequencies), whole_goal)
+    }
 
     reducible = @estimates[draft.estimates].reducible
     unfinished & lanes_where(k => reducible.at[k] > share.at[k])

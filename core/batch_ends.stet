@@ -8,6 +8,7 @@ data Ends {
   left: Row = Row.all(0.0),  // How large they may be in all.
   moving: Mask = 0,          // One of them is to be cut.
   stuck: Mask = 0,           // One of them isn't fading, and can't be cut.
+  endless: Mask = 0,         // The area under the amplitude has no limit toward one of them.
 }
 
 inline fn survey(drafts: [Draft], mesh: Mesh, frequencies: Frequencies, goal: Row) -> Ends {
@@ -15,7 +16,10 @@ inline fn survey(drafts: [Draft], mesh: Mesh, frequencies: Frequencies, goal: Ro
   for draft in drafts {
     if not draft.is_remainder { continue }
 
-    left = draft.left(mesh, frequencies)
+    remainder = remainder_of(draft, mesh)
+    if not remainder.has_finite_area() { ends.endless |= draft.pieces }
+
+    left = remainder.left(frequencies)
     ends.left = ends.left.blend(draft.pieces, ends.left + left)
     if draft.has_room {
       ends.moving |= draft.pieces & too_large(left, goal)
@@ -27,8 +31,8 @@ inline fn survey(drafts: [Draft], mesh: Mesh, frequencies: Frequencies, goal: Ro
   ends
 }
 
-fn Draft.left(self, mesh: Mesh, frequencies: Frequencies) -> Row {
-  (mesh.remainder(@panel) else panic("the draft is a remainder")).left(frequencies)
+fn remainder_of(draft: Draft, mesh: Mesh) -> read Remainder {
+  mesh.remainder(draft.panel) else panic("the draft is a remainder")
 }
 
 // Each end may have a quarter of the goal. One that isn't fading is too large for any goal.
@@ -45,12 +49,16 @@ inline fn Ends.goal_between(self, goal: Row) -> Row {
 // Returns the end that kept a lone frequency from an answer. If both are unsettled, it's the one
 // with more left, or else the one that can't be cut.
 pub fn Batch.unsettled_end(self, mesh: Mesh) -> F64 {
-  unsettled = @drafts.filter(draft => {
-    draft.is_remainder
-      and (draft.has_room or draft.left(mesh, @frequencies).at[0] == F64.infinity())
-  })
+  var worst = (-1.0, false), end = F64.nan()
+  for draft in @drafts {
+    if not draft.is_remainder { continue }
 
-  worst = unsettled.max_by(draft => (draft.left(mesh, @frequencies).at[0], not draft.has_room))
-  remainder = mesh.remainder((worst else panic("an end is unsettled")).panel)
-  (remainder else panic("the draft is a remainder")).end()
+    remainder = remainder_of(draft, mesh)
+    left = remainder.left(@frequencies).at[0]
+    if (draft.has_room or left == F64.infinity()) and (left, not draft.has_room) > worst {
+      (worst, end) = ((left, not draft.has_room), remainder.end())
+    }
+  }
+
+  end
 }

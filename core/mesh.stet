@@ -20,6 +20,7 @@ import ./remainder { Remainder, Ruler, Side }
 import ./sampler { Sampler, is_new }
 import ./stationary { StationaryPoints }
 import ./tree { Entry, PanelId, can_add, fits_under, has_sample, is_tree, whole_range }
+import ./waving { Rounding }
 
 pub type Mesh {
   entries: List<Entry>,

@@ -70,6 +70,6 @@ fn Mesh.cut_remainder<E>(
   stretch.phase_scale = max(@entries[id].phase_scale, stretch.panel.phase.largest)
   var rest = if remainder.side == :low { left } else { right }
   rest.phase_scale = stretch.phase_scale
-  make_remainder(edit rest, remainder.past(stretch.panel))
+  make_remainder(edit rest, remainder.past(stretch.panel, Rounding.new(@allows_coarse)))
   if remainder.side == :low { (rest, stretch) } else { (stretch, rest) }
 }

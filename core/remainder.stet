@@ -5,11 +5,13 @@
 // left.
 
 import ./chebyshev { degree, middle }
+import ./complex { Complex }
 import ./estimate { Estimates }
 import ./frequencies { Frequencies }
 import ./lanes { Row, larger }
 import ./panel { Panel }
 import ./trend { Trend }
+import ./waving { Rounding }
 
 // Which of a remainder's ends are open. Only the whole range can have both.
 pub type Side = low | high | both
@@ -27,7 +29,8 @@ pub type Remainder {
   pub readonly side: Side,
   ruler: Ruler,
   first_width: F64,
-  area: Trend = Trend.new(),  // This is the area under the amplitude's size.
+  area: Trend = Trend.new(),   // The area under the amplitude's size, which holds at any frequency.
+  swing: Trend = Trend.new(),  // How far the waves can move the integral, times the frequency.
 }
 
 pub fn Remainder.new(low: F64, high: F64, side: Side, ruler: Ruler) -> Remainder {
@@ -84,7 +87,7 @@ pub fn Remainder.parted(self, cut: F64) -> (Remainder, Remainder) {
 }
 
 // Returns what's left once a stretch has been cut off.
-pub fn Remainder.past(self, stretch: Panel) -> Remainder {
+pub fn Remainder.past(self, stretch: Panel, rounding: Rounding) -> Remainder {
   var rest = self
   if @side == :low { rest.high = stretch.low } else { rest.low = stretch.high }
 
@@ -92,7 +95,23 @@ pub fn Remainder.past(self, stretch: Panel) -> Remainder {
   far_half = List.filled_by(middle + 1, j => if @side == :low { middle - j } else { middle + j })
   areas = far_half.map(j => stretch.amplitude(j).abs() * @distance(stretch.positions[j]))
   rest.area = @area.after(greatest(areas), areas[middle], roughness(stretch))
+
+  swings = far_half.map(j => stretch.amplitude(j) / stretch.slope.values[j])
+  swing = if waving.is_steady(stretch, rounding) { swing_of(swings) } else { F64.infinity() }
+  rest.swing = @swing.after(swing, swings[middle].abs(), roughness(stretch))
   rest
+}
+
+// Integrating by parts leaves the amplitude over the slope, and the integral of how fast that
+// changes. The far half of a stretch spans at least this logarithm of the distance.
+const far_half_span = (4.0 / 3.0).ln()
+
+fn swing_of(swings: [Complex]) -> F64 {
+  if not swings.all(swing => swing.is_finite()) { return F64.infinity() }
+
+  var change = 0.0
+  for j in 1..swings.size { change += (swings[j] - swings[j - 1]).abs() }
+  larger(greatest(swings.map(swing => swing.abs())), change / far_half_span)
 }
 
 fn greatest(sizes: [F64]) -> F64 { sizes.max() else panic("a stretch has samples") }
@@ -121,9 +140,15 @@ fn Remainder.has_gone_far_enough(self) -> Bool {
 }
 
 // Returns how large its integral may be at each frequency, which is infinite if it isn't fading.
-pub fn Remainder.left(self, _frequencies: Frequencies) -> Row {
-  Row.all(if @has_gone_far_enough() { @area.left } else { F64.infinity() })
+pub fn Remainder.left(self, frequencies: Frequencies) -> Row {
+  if not @has_gone_far_enough() { return Row.all(F64.infinity()) }
+
+  frequencies.radians.map(frequency => {
+    if frequency == 0.0 { @area.left } else { min(@area.left, @swing.left / frequency.abs()) }
+  })
 }
+
+pub fn Remainder.has_finite_area(self) -> Bool { @area.left.is_finite() }
 
 // A lane that isn't fading has no error to give. It's never returned, and mustn't pass for an
 // overflow.

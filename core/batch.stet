@@ -5,6 +5,8 @@
 
 part batch_ends, batch_rules
 
+import ./chebyshev { degree }
+import ./collocation { lead_error }
 import ./complex { Complex }
 import ./estimate { Estimates }
 import ./frequencies { Frequencies }
@@ -87,9 +89,24 @@ const stalled_share = 0.75
 // A piece within the grain waits if it has less than this part of the average reducible error.
 const waiting_share = 1.0 / 16.0
 
+// Decides what comes next. Unless that's to split, the batch's totals are final.
+pub fn Batch.plan(edit self, mesh: Mesh, options: Options) -> Plan {
+  proved require @is_counted() and @fits(options)
+  claim @fits(options) and if result == :split { @is_counted_ahead() } else { @is_counted() }
+  claim if (old self).covers(mesh) { @covers(mesh) }
+  claim result == :overflow or @is_summed()
+
+  plan = @mark_pieces(mesh, options)
+  if not (mesh.is_open() and plan is :finish | :out_of_pieces) { return plan }
+
+  add_lead_errors(edit @estimates, @drafts, mesh, @frequencies)
+  (@total, _) = add_up(@drafts, @estimates)
+  if @used & ~@total.finite_lanes() != 0 { :overflow } else { plan }
+}
+
 // Marks every piece that has more than an equal share of its lane's goal. If those are all too
 // narrow to halve, nothing more can be done, and their error stays in the result.
-pub simd fn Batch.plan(edit self, mesh: Mesh, options: Options) -> Plan {
+simd fn Batch.mark_pieces(edit self, mesh: Mesh, options: Options) -> Plan {
   proved require @is_counted() and @fits(options)
   claim @fits(options) and if result == :split { @is_counted_ahead() } else { @is_counted() }
   claim if (old self).covers(mesh) { @covers(mesh) }

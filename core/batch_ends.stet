@@ -46,6 +46,27 @@ inline fn Ends.goal_between(self, goal: Row) -> Row {
   Row.of(k => larger(goal.at[k] - @left.at[k], @left.at[k] / 8.0))
 }
 
+// Adds the error that the fast method leaves out on an open range, at both ends of each run of fast
+// pieces. A remainder's own estimate has room for it, so it counts as a part of the run.
+fn add_lead_errors(edit list: [Estimates], drafts: [Draft], mesh: Mesh, frequencies: Frequencies) {
+  for node in [0, degree] {
+    var in_run: Mask = 0
+    for i in 0..drafts.size {
+      draft = drafts[if node == 0 { i } else { drafts.size - 1 - i }]
+      fast = draft.pieces & draft.levin
+      if fast & ~in_run != 0 {
+        edit error = list[draft.estimates].error
+        error = error.blend(
+          fast & ~in_run,
+          error + lead_error(mesh.panel(draft.panel), node, frequencies),
+        )
+      }
+
+      in_run = in_run & ~draft.pieces | if draft.is_remainder { draft.pieces } else { fast }
+    }
+  }
+}
+
 // Returns the end that kept a lone frequency from an answer. If both are unsettled, it's the one
 // with more left, or else the one that can't be cut.
 pub fn Batch.unsettled_end(self, mesh: Mesh) -> F64 {

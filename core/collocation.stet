@@ -13,7 +13,7 @@ import ./curve { is_only_noise }
 import ./equations { Equations }
 import ./estimate { Estimates }
 import ./frequencies { Frequencies }
-import ./lanes { Lanes, Mask, Row, lanes_where, larger }
+import ./lanes { Complexes, Lanes, Mask, Row, lanes_where, larger }
 import ./panel { Panel }
 import ./probes { probe_count }
 
@@ -57,9 +57,10 @@ pub type Collocation {
   detail: F64,  // What's added to the tail at resonance.
   firm_detail: F64,  // The part of that which seven digits' rounding can't explain.
   mismatch: F64,
+  is_open: Bool,  // Whether the whole range has an open end.
 }
 
-pub simd fn Collocation.new(panel: Panel) -> Box<Collocation> {
+pub simd fn Collocation.new(panel: Panel, is_open: Bool) -> Box<Collocation> {
   slowest = panel.slope.clearance.copysign(panel.slope.values[0])
   factors = Lanes<node_count>.all(slowest) / Lanes { at: panel.slope.values }
   spread = panel.slope.largest / panel.slope.clearance
@@ -87,6 +88,7 @@ pub simd fn Collocation.new(panel: Panel) -> Box<Collocation> {
     detail: resonant_caution * larger(0.0, detail),
     firm_detail: resonant_caution * larger(0.0, detail - 2.0 * coarseness),
     mismatch: panel.firm_mismatch(),
+    is_open,
   })
 }
 
@@ -145,7 +147,13 @@ pub simd fn Collocation.estimate(
   truncation = tail.blend(resonant, tail + Row.all(@detail)) * (2.0 * F64(degree))
 
   ends = left.rough_abs() + right.rough_abs()
-  rounding = Row.all(8.0 * @noise) + ends * frequencies.wave_error(panel.phase.noise)
+  exposed = if @is_open {
+    @beyond_lead(panel, 0, left) + @beyond_lead(panel, degree, right)
+  } else {
+    ends
+  }
+
+  rounding = Row.all(8.0 * @noise) + exposed * frequencies.wave_error(panel.phase.noise)
 
   // The equations only see the slope, so their tail can be tiny although they're the wrong ones.
   // The value is then out by up to y's size times the total variation of the angle that they leave
@@ -166,4 +174,21 @@ pub simd fn Collocation.estimate(
     error: (truncation + rounding + doubt) * scale.abs(),
     reducible: (doubt + unsettled) * scale.abs(),
   }
+}
+
+// Toward an open end, the phase can grow until its rounding turns a wave right round. But p is
+// nearly its leading term, amplitude / (i * frequency * slope), which two fast neighbors share at
+// the end between them. What rounding does to that term is added to one and taken from the other,
+// so only the rest of y is counted here, and `lead_error` is added at an end that isn't shared.
+inline fn Collocation.beyond_lead(self, panel: Panel, node: Int, y: Complexes) -> Row {
+  b = panel.amplitude(node) * (1.0 / @unit) * (@slowest / panel.slope.values[node])
+  Complexes { re: y.re - Row.all(b.im), im: y.im + Row.all(b.re) }.rough_abs()
+}
+
+// Returns how far the phase's rounding may move the leading term, at one end of a fast panel.
+pub fn lead_error(panel: Panel, node: Int, frequencies: Frequencies) -> Row {
+  amplitude = panel.amplitude(node)
+  rates = (frequencies.radians * panel.slope.values[node]).abs()
+  frequencies.wave_error(panel.phase.noise)
+    * (Row.all(amplitude.re.abs() + amplitude.im.abs()) / rates)
 }

@@ -274,8 +274,9 @@ pub simd fn Mesh.prepare(edit self, id: PanelId, frequencies: Frequencies, wante
   fast = @levin_lanes(@panel(id), frequencies, wanted)
   if fast == 0 { return }
 
+  is_open = @is_open()
   edit entry = @entries[id]
-  if entry.equations is none { entry.equations = Collocation.new(entry.panel) }
+  if entry.equations is none { entry.equations = Collocation.new(entry.panel, is_open) }
   if edit entry.equations is some(equations) { equations.prepare(entry.panel, frequencies, fast) }
 }
 

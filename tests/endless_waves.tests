@@ -10,7 +10,7 @@ const infinity = F64.infinity()
 test "1 / x has a limit under any waves, and none without them" {
   solution = straight(x => 1.0 / x, 1.0, infinity, [1.0])
   exact = Complex { re: -0.337403922900968, im: 0.624713256427714 }
-  expect (solution.integrals[0].value - exact).abs() <= solution.integrals[0].error
+  expect_value(solution.integrals[0], exact, 1e-8)
   expect solution.evaluations <= 15_000
 
   options = Options { absolute_tolerance: each(0.0, 100.0) }
@@ -43,11 +43,7 @@ test "a phase of cosh x is left before it overflows, even if the amplitude grows
     options,
   )
 
-  expect_value(
-    solution.integrals[0],
-    exact,
-    (if order == 0.0 { 1e-8 } else { 1e-6 }) + 2.0 * options.absolute_tolerance,
-  )
+  expect_value(solution.integrals[0], exact, 1e-8 + 2.0 * options.absolute_tolerance)
   expect solution.evaluations <= 15_000
 }
 
@@ -72,6 +68,65 @@ test "stationary points past 100 scales are found, since nothing fades before th
 test "waves can also settle a pole at a finite end" {
   integral =
     watch.integrate(x => 1.0 / x, x => 1.0 / x, x => -1.0 / (x * x), 0.0, 1.0, [1.0]).integrals[0]
-  expect (integral.value - Complex { re: -0.337403922900968, im: 0.624713256427714 }).abs()
-    <= integral.error
+  expect_value(integral, Complex { re: -0.337403922900968, im: 0.624713256427714 }, 1e-8)
+}
+
+test "Fresnel's integral isn't spoiled by its huge phase" {
+  solution = watch.integrate(_ => 1.0, x => x * x, x => 2.0 * x, 0.0, infinity, [1.0, 1e3, 1e6])
+  for i, root in [0.626657068657750, 0.0198166364880301, 0.000626657068657750] {
+    expect_value(solution.integrals[i], Complex { re: root, im: root }, 1e-8)
+  }
+
+  expect solution.stationary_points == [0.0] and solution.evaluations <= 15_000
+}
+
+fn inverse_root(frequencies: [F64]) -> Solution {
+  straight(x => 1.0 / x.sqrt(), 0.0, infinity, frequencies)
+}
+
+test "an inverse root has both kinds of end, at a flat cost" {
+  solution = inverse_root([1.0, 1e3, 1e6])
+  for i, root in [1.25331413731550, 0.0396332729760601, 0.00125331413731550] {
+    expect_value(solution.integrals[i], Complex { re: root, im: root }, 1e-8)
+  }
+
+  expect solution.evaluations <= 15_000
+  expect inverse_root([1e6]).evaluations <= 2 * inverse_root([1e3]).evaluations
+}
+
+// The stretches end at numbers whose phase is rounded, as they don't with a scale of 1.
+test "a fourth root at either end meets the tolerance, at tiny, negative and huge frequencies" {
+  (power, bend) = (each(0.25, 0.75), each(1.0, 1.7, 3.0))
+  solution = watch.integrate(
+    x => bend * x.pow(bend * power - 1.0),
+    x => x.pow(bend),
+    x => bend * x.pow(bend - 1.0),
+    0.0,
+    infinity,
+    [1e-30, -1e-6, 0.7, -40.0, 1e6, 1e15],
+    Options { scale: 0.37 },
+  )
+
+  for integral in solution.integrals {
+    size = power.gamma() * integral.frequency.abs().pow(-power)
+    expect_value(integral, cis((pi / 2.0 * power).copysign(integral.frequency)) * size, 1e-10)
+  }
+}
+
+// The phase is out by about 5e-8 at the finite end, which turns the whole value.
+test "the phase's rounding still counts at an end that no other fast piece shares" {
+  (offset, sign) = (1e9, each(1.0, -1.0))
+  integral = watch.integrate(
+    x => (0.3 - sign * x).exp(),
+    x => offset + sign * x,
+    _ => sign,
+    sign * 0.3,
+    sign * infinity,
+    [1024.0],
+    Options { scale: 0.1 },
+  ).integrals[0]
+
+  start = cis(1024.0 * offset) * cis(1024.0 * 0.3)
+  exact = start * Complex { re: 1.0, im: 1024.0 } * (sign / (1.0 + 1024.0 * 1024.0))
+  expect 1e-5 * exact.abs() < (integral.value - exact).abs() <= integral.error
 }

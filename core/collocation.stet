@@ -57,10 +57,10 @@ pub type Collocation {
   detail: F64,  // What's added to the tail at resonance.
   firm_detail: F64,  // The part of that which seven digits' rounding can't explain.
   mismatch: F64,
-  is_open: Bool,  // Whether the whole range has an open end.
+  resonance: F64?,  // What the amplitude's own waves may add, if the whole range has an open end.
 }
 
-pub simd fn Collocation.new(panel: Panel, is_open: Bool) -> Box<Collocation> {
+pub simd fn Collocation.new(panel: Panel, resonance: F64?) -> Box<Collocation> {
   slowest = panel.slope.clearance.copysign(panel.slope.values[0])
   factors = Lanes<node_count>.all(slowest) / Lanes { at: panel.slope.values }
   spread = panel.slope.largest / panel.slope.clearance
@@ -88,7 +88,7 @@ pub simd fn Collocation.new(panel: Panel, is_open: Bool) -> Box<Collocation> {
     detail: resonant_caution * larger(0.0, detail),
     firm_detail: resonant_caution * larger(0.0, detail - 2.0 * coarseness),
     mismatch: panel.firm_mismatch(),
-    is_open,
+    resonance,
   })
 }
 
@@ -147,7 +147,7 @@ pub simd fn Collocation.estimate(
   truncation = tail.blend(resonant, tail + Row.all(@detail)) * (2.0 * F64(degree))
 
   ends = left.rough_abs() + right.rough_abs()
-  exposed = if @is_open {
+  exposed = if @resonance is not none {
     @beyond_lead(panel, 0, left) + @beyond_lead(panel, degree, right)
   } else {
     ends
@@ -169,10 +169,11 @@ pub simd fn Collocation.estimate(
 
   // Zero times an infinity is a NaN, so a rate that has overflowed can't pass for a value of zero.
   scale = Row.all(@unit) / rates + rates * 0.0
+  resonance = Row.all(@resonance else 0.0)
   Estimates {
     value: rise.scaled(scale),
-    error: (truncation + rounding + doubt) * scale.abs(),
-    reducible: (doubt + unsettled) * scale.abs(),
+    error: (truncation + rounding + doubt) * scale.abs() + resonance,
+    reducible: (doubt + unsettled) * scale.abs() + resonance,
   }
 }
 

@@ -157,7 +157,7 @@ pub fn Mesh.add_range<E>(
   @open_range(edit whole)
   if whole.remainder is none {
     @study(edit whole.panel, (low, high), slope)
-    whole.phase_scale = whole.panel.phase.largest
+    whole.peaks = whole.peaks.including(whole.panel)
   }
 
   @entries.push(whole)
@@ -187,7 +187,7 @@ pub fn Mesh.add_halves<E>(
   (low, cut, high) = (@panel(id).low, @panel(id).cut, @panel(id).high)
   var left = @new_entry(id, low, cut, amplitude, phase, slope)
   var right = @new_entry(id, cut, high, amplitude, phase, slope)
-  noise.measure(@panel(id), edit left.panel, edit right.panel, @entries[id].phase_scale)
+  noise.measure(@panel(id), edit left.panel, edit right.panel, @entries[id].peaks.phase)
   if @allows_coarse {
     coarse.measure(@panel(id), edit left.panel, edit right.panel)
   }
@@ -236,7 +236,7 @@ inline fn Mesh.new_entry<E>(
   var entry = Entry {
     panel: @sampler.sample(@entries, parent, low, high, amplitude, phase, slope),
     parent,
-    phase_scale: @entries[parent].phase_scale,
+    peaks: @entries[parent].peaks,
   }
 
   @study(edit entry.panel, @range_around(low, high), slope)
@@ -274,9 +274,11 @@ pub simd fn Mesh.prepare(edit self, id: PanelId, frequencies: Frequencies, wante
   fast = @levin_lanes(@panel(id), frequencies, wanted)
   if fast == 0 { return }
 
-  is_open = @is_open()
+  if @entries[id].equations is none {
+    @entries[id].equations = Collocation.new(@panel(id), @resonance(@entries[id]))
+  }
+
   edit entry = @entries[id]
-  if entry.equations is none { entry.equations = Collocation.new(entry.panel, is_open) }
   if edit entry.equations is some(equations) { equations.prepare(entry.panel, frequencies, fast) }
 }
 

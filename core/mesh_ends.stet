@@ -7,6 +7,15 @@ pub fn Mesh.is_open(self) -> Bool { @entries[whole_range].remainder is not none 
 
 pub fn Mesh.remainder(self, id: PanelId) -> read Remainder? { (try @entries[id].remainder).value }
 
+fn Mesh.rounding(self, entry: Entry) -> Rounding {
+  Rounding.new(@allows_coarse, entry.peaks.amplitude)
+}
+
+// On a closed range, a wave that's too fine for the samples is beyond what the estimate promises.
+inline fn Mesh.resonance(self, entry: Entry) -> F64? {
+  if @is_open() { waving.resonance(entry.panel, @rounding(entry)) } else { none }
+}
+
 // Makes the whole range a remainder, if an end is infinite or one of the functions isn't finite
 // there.
 fn Mesh.open_range(edit self, edit whole: Entry) {
@@ -67,9 +76,9 @@ fn Mesh.cut_remainder<E>(
 
   (from, to) = if remainder.side == :low { (cut, high) } else { (low, cut) }
   var stretch = @new_entry(id, from, to, amplitude, phase, slope)
-  stretch.phase_scale = max(@entries[id].phase_scale, stretch.panel.phase.largest)
+  stretch.peaks = stretch.peaks.including(stretch.panel)
   var rest = if remainder.side == :low { left } else { right }
-  rest.phase_scale = stretch.phase_scale
-  make_remainder(edit rest, remainder.past(stretch.panel, Rounding.new(@allows_coarse)))
+  rest.peaks = stretch.peaks
+  make_remainder(edit rest, remainder.past(stretch.panel, @rounding(stretch)))
   if remainder.side == :low { (rest, stretch) } else { (stretch, rest) }
 }

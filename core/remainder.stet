@@ -31,6 +31,7 @@ pub type Remainder {
   first_width: F64,
   area: Trend = Trend.new(),   // The area under the amplitude's size, which holds at any frequency.
   swing: Trend = Trend.new(),  // How far the waves can move the integral, times the frequency.
+  waving_run: Int = 0,         // How many stretches in a row may have had waves of their own.
 }
 
 pub fn Remainder.new(low: F64, high: F64, side: Side, ruler: Ruler) -> Remainder {
@@ -86,6 +87,9 @@ pub fn Remainder.parted(self, cut: F64) -> (Remainder, Remainder) {
   (Remainder.new(@low, cut, :low, @ruler), Remainder.new(cut, @high, :high, @ruler))
 }
 
+// Waves that last for this many stretches are taken to go on, even once rounding hides them.
+const lasting_run = 16
+
 // Returns what's left once a stretch has been cut off.
 pub fn Remainder.past(self, stretch: Panel, rounding: Rounding) -> Remainder {
   var rest = self
@@ -96,8 +100,10 @@ pub fn Remainder.past(self, stretch: Panel, rounding: Rounding) -> Remainder {
   areas = far_half.map(j => stretch.amplitude(j).abs() * @distance(stretch.positions[j]))
   rest.area = @area.after(greatest(areas), areas[middle], roughness(stretch))
 
+  is_steady = @waving_run < lasting_run and waving.is_steady(stretch, rounding)
+  rest.waving_run = if is_steady { 0 } else { @waving_run + 1 }
   swings = far_half.map(j => stretch.amplitude(j) / stretch.slope.values[j])
-  swing = if waving.is_steady(stretch, rounding) { swing_of(swings) } else { F64.infinity() }
+  swing = if is_steady { swing_of(swings) } else { F64.infinity() }
   rest.swing = @swing.after(swing, swings[middle].abs(), roughness(stretch))
   rest
 }

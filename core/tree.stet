@@ -2,7 +2,7 @@
 
 import ./chebyshev { Values, degree }
 import ./collocation { Collocation }
-import ./lanes { Lanes, Mask, has, lanes_where, mask_of }
+import ./lanes { Lanes, Mask, has, lanes_where, larger, mask_of }
 import ./memo { Memo }
 import ./panel { Panel }
 import ./remainder { Remainder }
@@ -20,7 +20,18 @@ pub data Entry {
   equations: Box<Collocation>? = none,
   remainder: Box<Remainder>? = none,  // If it has an open end.
   // The phase's greatest magnitude on the range, or on the stretches so far.
-  phase_scale: F64 = 0.0,
+  peaks: Peaks = Peaks {},
+}
+
+// The greatest magnitudes on the whole range or, if it's open, on the stretches up to a panel's
+// own.
+pub data Peaks { amplitude: F64 = 0.0, phase: F64 = 0.0 }
+
+pub fn Peaks.including(self, panel: Panel) -> Peaks {
+  Peaks {
+    amplitude: larger(@amplitude, panel.largest_amplitude()),
+    phase: larger(@phase, panel.phase.largest),
+  }
 }
 
 // The only earlier panels that overlap a panel are those above it.

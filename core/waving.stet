@@ -8,16 +8,39 @@ import ./curve { Curve, is_only_noise }
 import ./fixed
 import ./panel { Panel }
 
-// Says which tails are taken for rounding. `share` is a part of a function's own size.
-pub data Rounding { share: F64 }
+// Says which tails are taken for rounding. `share` is a part of a function's own size. An amplitude
+// such as ln(1 + 1 / x) is also still rounded as its peak is, by up to `grain`.
+pub type Rounding { share: F64, grain: F64 }
 
-pub fn Rounding.new(allows_coarse: Bool) -> Rounding {
-  Rounding { share: if allows_coarse { 1e-6 } else { 1e-9 } }
+pub fn Rounding.new(allows_coarse: Bool, peak_amplitude: F64) -> Rounding {
+  Rounding {
+    share: if allows_coarse { 1e-6 } else { 1e-9 },
+    grain: 64.0 * F64.epsilon() * peak_amplitude,
+  }
+}
+
+// A wave that's a large part of the amplitude is never rounding, however far it has faded.
+fn Rounding.of_amplitude(self, panel: Panel) -> F64 {
+  size = panel.largest_amplitude()
+  max(@share * size, min(@grain, size / 16.0))
+}
+
+// The samples may fall near a wave's zeros, so its tail counts as many times as in quadrature.
+const caution = 24.0
+
+// Returns what a wave in the amplitude could add to a panel's integral, at any frequency.
+pub fn resonance(panel: Panel, rounding: Rounding) -> F64 {
+  roughness = panel.amplitude_roughness()
+  if roughness > rounding.of_amplitude(panel) {
+    caution * roughness * panel.half_width()
+  } else {
+    0.0
+  }
 }
 
 // Whether the slope keeps its sign, and neither it nor the amplitude has waves of its own.
 pub fn is_steady(panel: Panel, rounding: Rounding) -> Bool {
-  faint = rounding.share * panel.largest_amplitude()
+  faint = rounding.of_amplitude(panel)
   panel.slope.clearance > 0.0
     and is_followed(panel.slope, rounding.share * panel.slope.clearance, rounding.share)
     and is_followed(panel.real, faint, rounding.share)

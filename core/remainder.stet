@@ -8,6 +8,7 @@ import ./chebyshev { degree, middle }
 import ./complex { Complex }
 import ./estimate { Estimates }
 import ./frequencies { Frequencies }
+import ./horizon { Horizon }
 import ./lanes { Row, larger }
 import ./panel { Panel }
 import ./trend { Trend }
@@ -29,6 +30,7 @@ pub type Remainder {
   pub readonly side: Side,
   ruler: Ruler,
   first_width: F64,
+  horizon: Horizon = Horizon.new(),
   area: Trend = Trend.new(),   // The area under the amplitude's size, which holds at any frequency.
   swing: Trend = Trend.new(),  // How far the waves can move the integral, times the frequency.
   waving_run: Int = 0,         // How many stretches in a row may have had waves of their own.
@@ -49,6 +51,8 @@ fn Remainder.distance(self, x: F64) -> F64 {
 
 // Returns where to cut it, or none if the floats have run out.
 pub fn Remainder.cut(self) -> F64? {
+  if @horizon.is_reached and @has_gone_far_enough() { return none }
+
   match (@low.is_finite(), @high.is_finite()) {
     (true, true) => if @is_at_last_floats() {
       none
@@ -95,6 +99,9 @@ pub fn Remainder.past(self, stretch: Panel, rounding: Rounding) -> Remainder {
   var rest = self
   if @side == :low { rest.high = stretch.low } else { rest.low = stretch.high }
 
+  rest.horizon = @horizon.past(stretch, if @side == :low { 0 } else { degree }, rounding)
+  if rest.horizon.is_passed { return rest }
+
   // Only the far half of the stretch is measured, so that a fast fall is seen a stretch sooner.
   far_half = List.filled_by(middle + 1, j => if @side == :low { middle - j } else { middle + j })
   areas = far_half.map(j => stretch.amplitude(j).abs() * @distance(stretch.positions[j]))
@@ -137,7 +144,7 @@ fn Remainder.progress(self) -> F64 {
 
 // The trend isn't believed any sooner. A large smooth part can hide a pole for a while.
 const least_scales = 100.0
-const least_narrowing = 1000.0
+const least_narrowing = 500.0
 
 fn Remainder.has_gone_far_enough(self) -> Bool {
   if not @end().is_finite() { return @progress() >= least_scales }

@@ -27,8 +27,8 @@ const most_slowing = 0.25
 // Noise in the sizes can pass for this many times as much slowing.
 const slowing_from_noise = 400.0
 
-// A size is too small where the quantity crosses zero, so the earlier ones count too, each by this
-// part of the one after it.
+// A size is too small where the quantity is about to cross zero. So unless the ratios are even, the
+// earlier sizes count too, each by this part of the one after it.
 const memory = 0.8
 
 // Adds a stretch. `last` is the size at its very end, and `roughness` is the part of the sizes that
@@ -53,7 +53,7 @@ fn falls_steeply(sizes: [F64; 4], last: F64) -> Bool {
 }
 
 fn falls_steadily(sizes: [F64; 4], last: F64, roughness: F64) -> Bool {
-  ratios = [sizes[0] / sizes[1], sizes[1] / sizes[2], sizes[2] / sizes[3]]
+  ratios = ratios_of(sizes)
   slowing = 1.0 / (1.0 - ratios[0]) - 1.0 / (1.0 - ratios[1])
   sizes[3].is_finite()
     and ratios.all(ratio => ratio <= slowest_ratio / (1.0 + roughness / 2.0))
@@ -61,7 +61,14 @@ fn falls_steadily(sizes: [F64; 4], last: F64, roughness: F64) -> Bool {
     and last <= sizes[0] * (slowest_last_ratio + roughness)
 }
 
+fn ratios_of(sizes: [F64; 4]) -> [F64; 3] {
+  [sizes[0] / sizes[1], sizes[1] / sizes[2], sizes[2] / sizes[3]]
+}
+
 fn envelope(sizes: [F64; 4]) -> F64 {
+  ratios = ratios_of(sizes)
+  if ratios.all(ratio => ratios[0] >= 0.95 * ratio) { return sizes[0] }
+
   var most = 0.0
   for size in reverse sizes { most = larger(size, memory * most) }
   most

@@ -10,7 +10,7 @@ import ./panel { Panel }
 
 // Says which tails are taken for rounding. `share` is a part of a function's own size. An amplitude
 // such as ln(1 + 1 / x) is also still rounded as its peak is, by up to `grain`.
-pub type Rounding { share: F64, grain: F64 }
+pub type Rounding { pub readonly share: F64, grain: F64 }
 
 pub fn Rounding.new(allows_coarse: Bool, peak_amplitude: F64) -> Rounding {
   Rounding {

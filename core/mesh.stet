@@ -261,7 +261,7 @@ fn finite_slope(x: F64, value: F64) -> F64 {
 
 // Returns the wanted lanes in which the fast method may be used on a panel.
 inline fn Mesh.levin_lanes(self, panel: Panel, frequencies: Frequencies, wanted: Mask) -> Mask {
-  fast = wanted & fast_lanes(panel, frequencies)
+  fast = wanted & fast_lanes(panel, frequencies, @is_open())
   if fast == 0 or @stationary.any_in(panel.low, panel.high) { 0 } else { fast }
 }
 

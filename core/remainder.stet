@@ -109,8 +109,12 @@ pub fn Remainder.past(self, stretch: Panel, rounding: Rounding) -> Remainder {
 
   is_steady = @waving_run < lasting_run and waving.is_steady(stretch, rounding)
   rest.waving_run = if is_steady { 0 } else { @waving_run + 1 }
+
+  // If the waves are coming to an end, the area fades sooner than the swing, and more surely.
+  rates = far_half.map(j => stretch.slope.values[j].abs() * @distance(stretch.positions[j]))
+  has_waves = is_steady and rates[middle] >= 0.9 * rates[0]
   swings = far_half.map(j => stretch.amplitude(j) / stretch.slope.values[j])
-  swing = if is_steady { swing_of(swings) } else { F64.infinity() }
+  swing = if has_waves { swing_of(swings) } else { F64.infinity() }
   rest.swing = @swing.after(swing, swings[middle].abs(), roughness(stretch))
   rest
 }

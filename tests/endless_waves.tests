@@ -130,3 +130,34 @@ test "the phase's rounding still counts at an end that no other fast piece share
   exact = start * Complex { re: 1.0, im: 1024.0 } * (sign / (1.0 + 1024.0 * 1024.0))
   expect 1e-5 * exact.abs() < (integral.value - exact).abs() <= integral.error
 }
+
+// The amplitude falls on the way to 0 until it crosses zero at 1e-4, and then it blows up.
+test "waves that come to an end say nothing of what's left beyond the samples" {
+  (frequency, power) = (2e9, 0.911)
+  options = Options { absolute_tolerance: 1e-8 }
+  integral = straight(
+    x => (1.6 * x.pow(power - 1.0) - 3.66) * (-x).exp(),
+    0.0,
+    infinity,
+    [frequency],
+    options,
+  ).integrals[0]
+
+  exact = cis(power * frequency.atan()) * (1.6 * power.gamma() * frequency.pow(-power))
+    - Complex { im: 3.66 / frequency }
+  expect (integral.value - exact).abs() <= integral.error
+}
+
+// This is the fourth root's integral, with x / (1 - x) in the place of x.
+test "the fast method goes on to the last floats, where rounded positions make the slope rough" {
+  integral = watch.integrate(
+    x => (x / (1.0 - x)).pow(-0.25) / (1.0 - x).powi(2),
+    x => x / (1.0 - x),
+    x => 1.0 / (1.0 - x).powi(2),
+    0.0,
+    1.0,
+    [1.0],
+  ).integrals[0]
+
+  expect_value(integral, cis(0.375 * pi) * (0.75).gamma(), 0.01)
+}

@@ -144,7 +144,7 @@ simd fn Batch.mark_pieces(edit self, mesh: Mesh, options: Options) -> Plan {
   share = aim / sizes
   splits = mark(edit @drafts, draft => {
     if draft.is_remainder {
-      return too_large(remainder_of(draft, mesh).left(@frequencies), whole_goal)
+      return ends.calls_for_cut(remainder_of(draft, mesh).left(@frequencies), whole_goal)
     }
 
     reducible = @estimates[draft.estimates].reducible

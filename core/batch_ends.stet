@@ -5,10 +5,11 @@ part of batch
 
 // How each lane's remainders stand.
 data Ends {
-  left: Row = Row.all(0.0),  // How large they may be in all.
-  moving: Mask = 0,          // One of them is to be cut.
-  stuck: Mask = 0,           // One of them isn't fading, and can't be cut.
-  endless: Mask = 0,         // The area under the amplitude has no limit toward one of them.
+  left: Row = Row.all(0.0),   // How large they may be in all.
+  worst: Row = Row.all(0.0),  // The largest that can be cut.
+  moving: Mask = 0,           // One of them is to be cut.
+  stuck: Mask = 0,            // One of them isn't fading, and can't be cut.
+  endless: Mask = 0,          // The area under the amplitude has no limit toward one of them.
 }
 
 inline fn survey(drafts: [Draft], mesh: Mesh, frequencies: Frequencies, goal: Row) -> Ends {
@@ -22,12 +23,13 @@ inline fn survey(drafts: [Draft], mesh: Mesh, frequencies: Frequencies, goal: Ro
     left = remainder.left(frequencies)
     ends.left = ends.left.blend(draft.pieces, ends.left + left)
     if draft.has_room {
-      ends.moving |= draft.pieces & too_large(left, goal)
+      ends.worst = ends.worst.blend(draft.pieces, Row.of(k => larger(left.at[k], ends.worst.at[k])))
     } else {
       ends.stuck |= draft.pieces & lanes_where(k => left.at[k] == F64.infinity())
     }
   }
 
+  ends.moving = ends.calls_for_cut(ends.worst, goal)
   ends
 }
 
@@ -35,9 +37,12 @@ fn remainder_of(draft: Draft, mesh: Mesh) -> read Remainder {
   mesh.remainder(draft.panel) else panic("the draft is a remainder")
 }
 
-// Each end may have a quarter of the goal. One that isn't fading is too large for any goal.
-inline fn too_large(left: Row, goal: Row) -> Mask {
-  lanes_where(k => left.at[k] > smaller(goal.at[k] / 4.0, F64.max_value()))
+// Each end may have a quarter of the goal, and one that isn't fading is too large for any goal. An
+// end with far less than the other waits, since the value and its goal may yet grow.
+inline fn Ends.calls_for_cut(self, left: Row, goal: Row) -> Mask {
+  lanes_where(k => {
+    left.at[k] > smaller(goal.at[k] / 4.0, F64.max_value()) and left.at[k] >= @worst.at[k] / 8.0
+  })
 }
 
 // Returns the goal for the other pieces. Where the floats have run out, a remainder can be above

@@ -94,6 +94,13 @@ test "an inverse root has both kinds of end, at a flat cost" {
   expect inverse_root([1e6]).evaluations <= 2 * inverse_root([1e3]).evaluations
 }
 
+// Most of this integral is within 1e-200 of 0.
+test "one end isn't followed further than the other's share of the value calls for" {
+  integral = straight(x => x.pow(-0.25), 0.0, infinity, [1e200]).integrals[0]
+  expect_value(integral, cis(0.375 * pi) * ((0.75).gamma() * 1e-150), 1e-10)
+  expect integral.pieces.last()?.low == 128.0
+}
+
 // The stretches end at numbers whose phase is rounded, as they don't with a scale of 1.
 test "a fourth root at either end meets the tolerance, at tiny, negative and huge frequencies" {
   (power, bend) = (each(0.25, 0.75), each(1.0, 1.7, 3.0))
@@ -134,7 +141,7 @@ test "the phase's rounding still counts at an end that no other fast piece share
 // The amplitude falls on the way to 0 until it crosses zero at 1e-4, and then it blows up.
 test "waves that come to an end say nothing of what's left beyond the samples" {
   (frequency, power) = (2e9, 0.911)
-  options = Options { absolute_tolerance: 1e-8 }
+  options = Options { absolute_tolerance: 1e-9 * F64(each(1..=20)) }
   integral = straight(
     x => (1.6 * x.pow(power - 1.0) - 3.66) * (-x).exp(),
     0.0,

@@ -17,6 +17,17 @@ fn redoes_every_frequency() -> Bool {
     and wiggle(high + [15.0]).integrals[..high.size].all(integral => integral.pieces.size > 10)
 }
 
+// The frequencies stop at different distances from both ends, and the threads can't take samples.
+fn shares_open_ends() -> Bool {
+  frequencies = List.filled_by(2100, i => (-1.01).powi(i * 11 % 2100 - 700))
+  together = inverse_root(frequencies).integrals
+  [0, 777, 2099].all(i => together[i] == inverse_root([frequencies[i]]).integrals[0])
+}
+
+fn inverse_root(frequencies: [F64]) -> Solution {
+  watch.integrate(x => 1.0 / x.sqrt(), x => x, _ => 1.0, 0.0, F64.infinity(), frequencies)
+}
+
 fn main() -> u8 {
   // A jump in every other amplitude draws the pieces in until their nodes round together.
   var rng = random.new(3)
@@ -34,6 +45,11 @@ fn main() -> u8 {
       frequencies,
       Options { relative_tolerance: case.tolerance },
     )
+  }
+
+  if not shares_open_ends() {
+    Log.line("a frequency with open ends got another answer in a long list")
+    return 1
   }
 
   if redoes_every_frequency() { return 0 }

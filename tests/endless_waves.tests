@@ -168,3 +168,22 @@ test "the fast method goes on to the last floats, where rounded positions make t
 
   expect_value(integral, cis(0.375 * pi) * (0.75).gamma(), 0.01)
 }
+
+// Its phase stands still at 3, and its amplitude blows up at 0.
+fn chirp(frequencies: [F64]) -> Solution {
+  watch.integrate(
+    x => x.pow(-0.4),
+    x => (x - 3.0).powi(2),
+    x => 2.0 * (x - 3.0),
+    0.0,
+    infinity,
+    frequencies,
+  )
+}
+
+test "a frequency gets exactly the same answer alone as it does in a list" {
+  frequencies = List.filled_by(19, i => (-9.0).powi(i * 7 % 19 - 8))
+  for integral in chirp(frequencies).integrals {
+    expect integral == chirp([integral.frequency]).integrals[0]
+  }
+}

@@ -2,6 +2,7 @@
 
 import levin { Complex, Options }
 import ./helpers { expect_cover, expect_value, exponential_integral }
+import ./watch
 
 type Shape = zero | one | line | square | sine | bell | growth | corner | step | pole | static
 
@@ -54,6 +55,49 @@ test "any call fails with a problem, or returns finite numbers that keep the rul
     expect_cover(integral, min(from, to), max(from, to))
     for piece in integral.pieces.filter(each => each.method == :levin) {
       expect not solution.stationary_points.any(x => piece.low <= x <= piece.high)
+    }
+  }
+}
+
+type End = minus_infinity | minus_one | zero | pole | huge | infinity
+
+fn End.position(self) -> F64 {
+  match self {
+    :minus_infinity => -F64.infinity()
+    :minus_one => -1.0
+    :zero => 0.0
+    :pole => 0.3
+    :huge => 1e300
+    :infinity => F64.infinity()
+  }
+}
+
+test "so does any call with open ends, and it never calls a function at infinity" (
+  amplitude: Shape,
+  phase: Shape,
+  slope: Shape,
+  from: End,
+  to: End,
+  frequencies: [F64; 2],
+  scale: F64,
+) {
+  solution = watch.integrate(
+    x => amplitude.at(x) * (-x.abs()).exp() / x.abs().sqrt(),
+    x => phase.at(x),
+    x => slope.at(x),
+    from.position(),
+    to.position(),
+    frequencies,
+    Options { relative_tolerance: 1e-3, max_pieces: 80, scale: scale.abs() },
+  ) catch levin.Problem(_) {
+    return
+  }
+
+  expect solution.stationary_points.all(x => x.is_finite())
+  for integral in solution.integrals {
+    expect integral.value.is_finite() and integral.error.is_finite()
+    for piece in integral.pieces {
+      expect piece.method == :remainder or (piece.low.is_finite() and piece.high.is_finite())
     }
   }
 }

@@ -156,3 +156,43 @@ test "stationary points that are a float away from the ends of pieces" {
 
   expect have_same_points(tuned, model)
 }
+
+// The plain version cuts an open range by hand, so its pieces are its own.
+test "open ends of both kinds, around a stationary point" {
+  (from, to) =
+    each((0.0, F64.infinity()), (-F64.infinity(), 0.0), (5.0, 0.0), (F64.infinity(), 1.0))
+  power = each(-0.7, -0.3)
+  (tuned, model) = solve_both(
+    x => Complex { re: x.abs().pow(power), im: 1.0 / (1.0 + x * x) },
+    x => (x - 3.0).powi(2),
+    x => 2.0 * (x - 3.0),
+    from,
+    to,
+    [1e-3, -2.0, 1e4],
+  )
+
+  expect have_same_points(tuned, model)
+  for i, integral in tuned.integrals {
+    expected = model.integrals[i]
+    expect (integral.value - expected.value).abs() <= integral.error + expected.error
+    expect expected.error <= 1e-4 * expected.value.abs()
+  }
+}
+
+test "the same open ends have no limit" {
+  (from, to) = each((0.0, 1.0), (1.0, F64.infinity()), (-F64.infinity(), -1.0))
+  (power, frequency) = (each(-1.5, -1.0, -0.5, 0.0), each(0.0, 2.0))
+  tuned =
+    outcome(() => levin.integrate(x => x.abs().pow(power), x => x, _ => 1.0, from, to, [frequency]))
+  model = outcome(
+    () => plain.integrate_complex(
+      x => Complex { re: x.abs().pow(power) },
+      x => x,
+      _ => 1.0,
+      from,
+      to,
+      [frequency],
+    )
+  )
+  expect tuned == model
+}

@@ -1,9 +1,10 @@
 // The package without its tuning: one frequency at a time, with no vectors or threads.
 // The tests compare the two, so this shares none of the package's arithmetic.
 
-import levin { Complex, Input, Options, Problem, Solution }
+import levin { Complex, Input, Integral, Options, Problem, Solution }
 import ./memo { Memo }
 import ./mesh { Mesh }
+import ./open_ends { Stretch }
 import ./refine
 
 pub fn integrate_complex<E>(
@@ -19,14 +20,75 @@ pub fn integrate_complex<E>(
 
   // Going backward is the same as going forward with the opposite amplitude.
   (low, high, sign) = if from <= to { (from, to, 1.0) } else { (to, from, -1.0) }
-  var memo = Memo.new(), mesh = Mesh.new(options.relative_tolerance)
+  var memo = Memo.new()
+  open = [low, high].filter(x => {
+    low < high
+      and not frequencies.is_empty()
+      and not (x.is_finite()
+        and are_finite(memo.value_at(x, y => amplitude(y) * sign), phase(x), slope(x)))
+  })
+
+  if open.is_empty() {
+    return solve_closed(
+      edit memo,
+      x => amplitude(x) * sign,
+      phase,
+      slope,
+      low,
+      high,
+      frequencies,
+      options,
+    )
+  }
+
+  var points = List<F64>(), integrals = List<Integral>()
+  for frequency in frequencies {
+    integrals.push(open_ends.integrate(low, high, frequency, options, open, (near, far) => {
+      (start, end) = (min(near, far), max(near, far))
+      part = solve_closed(
+        edit memo,
+        x => amplitude(x) * sign,
+        phase,
+        slope,
+        start,
+        end,
+        [frequency],
+        options,
+      )
+      for point in part.stationary_points { points.push_unique(point) }
+      Stretch {
+        pieces: part.integrals[0].pieces,
+        amplitude: amplitude(far).abs(),
+        slope: slope(far),
+      }
+    }))
+  }
+
+  Solution { integrals, stationary_points: points.sorted(), evaluations: memo.size() }
+}
+
+fn are_finite(amplitude: Complex, phase: F64, slope: F64) -> Bool {
+  amplitude.is_finite() and phase.is_finite() and slope.is_finite()
+}
+
+fn solve_closed<E>(
+  edit memo: Memo,
+  amplitude: fn(F64) -> Complex fails E,
+  phase: fn(F64) -> F64 fails E,
+  slope: fn(F64) -> F64 fails E,
+  low: F64,
+  high: F64,
+  frequencies: [F64],
+  options: Options,
+) -> Solution fails E | Problem {
+  var mesh = Mesh.new(options.relative_tolerance)
   integrals = refine.integrate_all(
     edit mesh,
     low,
     high,
     frequencies,
     options,
-    x => finite_amplitude(x, memo.value_at(x, amplitude)) * sign,
+    x => finite_amplitude(x, memo.value_at(x, amplitude)),
     x => finite(:phase, x, phase(x)),
     x => finite(:slope, x, slope(x)),
   )
@@ -45,7 +107,7 @@ fn finite(input: Input, x: F64, value: F64) -> F64 {
 }
 
 fn check_arguments(from: F64, to: F64, frequencies: [F64], options: Options) {
-  if not (from.is_finite() and to.is_finite()) { fail Problem.invalid_range }
+  if not (from < to or to < from or from - to == 0.0) { fail Problem.invalid_range }
   if not options.is_valid() { fail Problem.invalid_tolerance }
   if not (0.0 < options.scale < F64.infinity()) { fail Problem.invalid_scale }
   for frequency in frequencies {

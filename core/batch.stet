@@ -90,7 +90,7 @@ const stalled_share = 0.75
 const waiting_share = 1.0 / 16.0
 
 // Decides what comes next. Unless that's to split, the batch's totals are final.
-pub fn Batch.plan(edit self, mesh: Mesh, options: Options) -> Plan {
+pub inline fn Batch.plan(edit self, mesh: Mesh, options: Options) -> Plan {
   proved require @is_counted() and @fits(options)
   claim @fits(options) and if result == :split { @is_counted_ahead() } else { @is_counted() }
   claim if (old self).covers(mesh) { @covers(mesh) }

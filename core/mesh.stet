@@ -145,21 +145,21 @@ pub fn Mesh.add_range<E>(
   claim if succeeds { @has_panel(whole_range, low, high) and @has_every_visit() }
 
   @entries.reserve(32)
+  if not (low.is_finite() and high.is_finite()) {
+    return @add_open_range(@sampler.sample_finite_end(low, high, amplitude, phase, slope))
+  }
+
   var whole = Entry {
-    panel: if low.is_finite() and high.is_finite() {
-      @sampler.sample(@entries, none, low, high, amplitude, phase, slope)
-    } else {
-      @sampler.sample_finite_end(low, high, amplitude, phase, slope)
-    },
+    panel: @sampler.sample(@entries, none, low, high, amplitude, phase, slope),
     parent: none,
   }
 
-  @open_range(edit whole)
-  if whole.remainder is none {
-    @study(edit whole.panel, (low, high), slope)
-    whole.peaks = whole.peaks.including(whole.panel)
+  if not (whole.panel.is_finite_at(0) and whole.panel.is_finite_at(degree)) {
+    return @add_open_range(whole.panel)
   }
 
+  @study(edit whole.panel, (low, high), slope)
+  whole.peaks = whole.peaks.including(whole.panel)
   @entries.push(whole)
   @stationary.settle()
 }

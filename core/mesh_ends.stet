@@ -3,9 +3,11 @@
 
 part of mesh
 
-pub fn Mesh.is_open(self) -> Bool { @entries[whole_range].remainder is not none }
+pub inline fn Mesh.is_open(self) -> Bool { @entries[whole_range].remainder is not none }
 
-pub fn Mesh.remainder(self, id: PanelId) -> read Remainder? { (try @entries[id].remainder).value }
+pub inline fn Mesh.remainder(self, id: PanelId) -> read Remainder? {
+  (try @entries[id].remainder).value
+}
 
 fn Mesh.rounding(self, entry: Entry) -> Rounding {
   Rounding.new(@allows_coarse, entry.peaks.amplitude)
@@ -16,22 +18,25 @@ inline fn Mesh.resonance(self, entry: Entry) -> F64? {
   if @is_open() { waving.resonance(entry.panel, @rounding(entry)) } else { none }
 }
 
-// Makes the whole range a remainder, if an end is infinite or one of the functions isn't finite
-// there.
-fn Mesh.open_range(edit self, edit whole: Entry) {
-  panel = whole.panel
-  side: Side = match (panel.is_finite_at(0), panel.is_finite_at(degree)) {
-    (true, true) => return
-    (false, true) => :low
-    (true, false) => :high
-    (false, false) => :both
+// Adds the whole range as a remainder. At one end or both, the panel has a value that isn't finite.
+fn Mesh.add_open_range(edit self, panel: Panel) {
+  side: Side = if panel.is_finite_at(degree) {
+    :low
+  } else if panel.is_finite_at(0) {
+    :high
+  } else {
+    :both
   }
+
+  ruler = Ruler.new(panel.low, panel.high, @scale)
+  var whole = Entry { panel, parent: none }
+  make_remainder(edit whole, Remainder.new(panel.low, panel.high, side, ruler))
+  @entries.push(whole)
 
   // No panel that's searched will have an open end among its nodes.
   if panel.slope.values[0] == 0.0 { @stationary.add(panel.low) }
   if panel.slope.values[degree] == 0.0 { @stationary.add(panel.high) }
-  ruler = Ruler.new(panel.low, panel.high, @scale)
-  make_remainder(edit whole, Remainder.new(panel.low, panel.high, side, ruler))
+  @stationary.settle()
 }
 
 // Returns the ends of the range, as far as they matter to a panel. An infinite one is brought in,

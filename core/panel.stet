@@ -8,13 +8,13 @@ import ./lanes { Lanes, larger, mask_of, smaller }
 pub data Panel {
   low: F64,
   high: F64,
-  cut: F64,           // Where it would be cut in two. That's its middle, unless it has an open end.
   positions: Values,  // Where the nodes are.
   real: Curve,        // The amplitude's real part.
   imaginary: Curve,
   phase: Curve,
   slope: Curve,
   slope_overshoot: F64,  // How far the slope may stray from its samples between two nodes.
+  cut: F64,  // Where it would be cut in two. That's its middle, unless it has an open end.
 }
 
 pub inline fn Panel.new(
@@ -131,7 +131,7 @@ pub fn Panel.set_amplitude(edit self, node: Int, value: Complex) {
   (@real.values[node], @imaginary.values[node]) = (value.re, value.im)
 }
 
-pub fn Panel.is_finite_at(self, node: Int) -> Bool {
+pub inline fn Panel.is_finite_at(self, node: Int) -> Bool {
   @amplitude(node).is_finite()
     and @phase.values[node].is_finite()
     and @slope.values[node].is_finite()

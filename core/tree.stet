@@ -27,7 +27,7 @@ pub data Entry {
 // own.
 pub data Peaks { amplitude: F64 = 0.0, phase: F64 = 0.0 }
 
-pub fn Peaks.including(self, panel: Panel) -> Peaks {
+pub inline fn Peaks.including(self, panel: Panel) -> Peaks {
   Peaks {
     amplitude: larger(@amplitude, panel.largest_amplitude()),
     phase: larger(@phase, panel.phase.largest),

@@ -15,8 +15,8 @@ import ./core/options as settings
 import ./core/problem
 import ./core/refine
 import ./core/rules {
-  adds_up, are_valid, covers_exactly, has_valid_scale, has_valid_tolerances, is_finite, is_range,
-  isolates,
+  adds_up, are_valid, covers_exactly, has_valid_scale, has_valid_tolerances, is_finite, is_inside,
+  is_range, isolates,
 }
 
 pub type Complex = complex.Complex
@@ -73,7 +73,9 @@ pub fn integrate<E>(
   }
 
   // The amplitude is called through `evaluate`. That no call goes round it is only tested.
-  claim before evaluate(x, _) { is_first_visit(x) and min(from, to) <= x <= max(from, to) }
+  claim before evaluate(x, _) {
+    is_first_visit(x) and is_inside(x, min(from, to), max(from, to))
+  }
 
   integrate_complex(x => Complex { re: amplitude(x) }, phase, slope, from, to, frequencies, options)
 }
@@ -108,7 +110,9 @@ pub fn integrate_complex<E>(
     every each in result.integrals { each.pieces.size <= options.max_pieces }
   }
 
-  claim before evaluate(x, _) { is_first_visit(x) and min(from, to) <= x <= max(from, to) }
+  claim before evaluate(x, _) {
+    is_first_visit(x) and is_inside(x, min(from, to), max(from, to))
+  }
 
   check_arguments(from, to, frequencies, options)
 

@@ -17,6 +17,7 @@ import ./panel { Panel }
 import ./problem { Problem }
 import ./quadrature
 import ./remainder { Remainder, Ruler, Side }
+import ./rules { is_inside }
 import ./sampler { Sampler, is_new }
 import ./stationary { StationaryPoints }
 import ./tree { Entry, PanelId, can_add, fits_under, has_sample, is_tree, whole_range }
@@ -81,7 +82,7 @@ pub spec fn Mesh.has_sample(self, x: F64) -> Bool {
 // A call that began with this mesh may evaluate the amplitude here. The position is in the range,
 // and neither the mesh nor the call has had it before.
 pub spec fn Mesh.may_visit(self, x: F64) -> Bool {
-  is_first_visit(x) and @low() <= x <= @high() and every known: F64 {
+  is_first_visit(x) and is_inside(x, @low(), @high()) and every known: F64 {
     if @has_sample(known) { known != x }
   }
 }
@@ -107,6 +108,7 @@ pub spec fn Mesh.grew_from(self, earlier: Mesh) -> Bool {
     })
     and every id, entry in earlier.entries {
       @has_panel(id, entry.panel.low, entry.panel.high)
+        and identical(@entries[id].panel.cut, entry.panel.cut)
         and (entry.equations is none or @entries[id].equations is not none)
     }
 }
@@ -141,7 +143,7 @@ pub fn Mesh.add_range<E>(
   slope: fn(F64) -> F64 fails E,
 ) fails E | Problem {
   proved require @is_empty() and low < high
-  claim before evaluate(x, _) { is_first_visit(x) and low <= x <= high }
+  claim before evaluate(x, _) { is_first_visit(x) and is_inside(x, low, high) }
   claim if succeeds { @has_panel(whole_range, low, high) and @has_every_visit() }
 
   @entries.reserve(32)
@@ -195,7 +197,25 @@ pub fn Mesh.add_halves<E>(
   @attach(id, left, right)
 }
 
+// Two new entries make up the panel with this id.
+spec fn are_parts(whole: Panel, left: Entry, right: Entry, id: PanelId) -> Bool {
+  are_halves(whole, left.panel, right.panel)
+    and whole.low < right.panel.low < whole.high
+    and left.parent == id
+    and right.parent == id
+    and left.left_half is none
+    and right.left_half is none
+}
+
 inline fn Mesh.attach(edit self, id: PanelId, take left: Entry, take right: Entry) -> PanelId {
+  proved require id < @entries.size
+    and @left_half(id) is none
+    and are_parts(@panel(id), left, right, id)
+  claim @grew_from(old self)
+  claim every x: F64 {
+    if left.panel.has_sample(x) or right.panel.has_sample(x) { @has_sample(x) }
+  }
+
   left_id = @entries.size
   @entries.push(left)
   @entries.push(right)

@@ -20,6 +20,12 @@ inline fn Mesh.resonance(self, entry: Entry) -> F64? {
 
 // Adds the whole range as a remainder. At one end or both, the panel has a value that isn't finite.
 fn Mesh.add_open_range(edit self, panel: Panel) {
+  proved require @is_empty() and panel.low < panel.high
+  claim @has_panel(whole_range, panel.low, panel.high)
+  claim every x: F64 {
+    if panel.has_sample(x) { @has_sample(x) }
+  }
+
   side: Side = if panel.is_finite_at(degree) {
     :low
   } else if panel.is_finite_at(0) {
@@ -64,6 +70,19 @@ fn Mesh.cut_remainder<E>(
   phase: fn(F64) -> F64 fails E,
   slope: fn(F64) -> F64 fails E,
 ) -> (Entry, Entry) fails E | Problem {
+  proved require @can_halve(id) and @left_half(id) is none
+  claim @grew_from(old self) and @entries.size == old @entries.size
+  claim before evaluate(x, _) { (old self).may_visit(x) }
+  claim if succeeds {
+    @left_half(id) is none and are_parts(@panel(id), result.0, result.1, id)
+  }
+
+  claim if succeeds {
+    evaluate never failed and every evaluate(x, _) returned _ {
+      result.0.panel.has_sample(x) or result.1.panel.has_sample(x)
+    }
+  }
+
   (low, cut, high) = (@panel(id).low, @panel(id).cut, @panel(id).high)
 
   // Its parts take their ends from it, as any panel's halves do.

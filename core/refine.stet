@@ -9,7 +9,7 @@ import ./mesh { Mesh }
 import ./options { Options }
 import ./ordering
 import ./problem { Problem }
-import ./rules { adds_up, covers_exactly, is_finite, isolates }
+import ./rules { adds_up, covers_exactly, is_finite, is_inside, isolates }
 import ./stationary { StationaryPoints }
 import ./tree { whole_range }
 
@@ -25,7 +25,7 @@ pub fn integrate_all<E>(
   slope: fn(F64) -> F64 fails E,
 ) -> List<Integral> fails E | Problem {
   proved require mesh.is_empty() and low <= high
-  claim before evaluate(x, _) { is_first_visit(x) and low <= x <= high }
+  claim before evaluate(x, _) { is_first_visit(x) and is_inside(x, low, high) }
   claim if succeeds { answers(result, frequencies, low, high) }
   claim if succeeds {
     every each in result { isolates(each.pieces, mesh.stationary.positions) }

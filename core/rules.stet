@@ -23,6 +23,9 @@ pub spec fn has_valid_tolerances(options: Options) -> Bool {
 
 pub spec fn has_valid_scale(options: Options) -> Bool { 0.0 < options.scale < F64.infinity() }
 
+// A function may be called at a finite end, even an open one, but never at infinity.
+pub spec fn is_inside(x: F64, low: F64, high: F64) -> Bool { low <= x <= high and x.is_finite() }
+
 // Each piece has some width and starts where the last one ended, and together they run from `low`
 // to `high`. Only an empty range has none.
 pub spec fn covers_exactly(pieces: [Piece], low: F64, high: F64) -> Bool {

@@ -65,12 +65,22 @@ pub fn Sampler.sample_finite_end<E>(
   phase: fn(F64) -> F64 fails E,
   slope: fn(F64) -> F64 fails E,
 ) -> Panel fails E {
+  proved require low < high and not (low.is_finite() and high.is_finite())
+  claim if succeeds { result.spans(low, high) }
+  claim before evaluate(x, _) {
+    is_first_visit(x) and x.is_finite() and (x == low or x == high)
+  }
+
+  claim if succeeds {
+    evaluate never failed and every evaluate(x, _) returned _ { result.has_sample(x) }
+  }
+
   var panel = Panel.unsampled(low, high, Complex {}, Complex {})
   (panel.slope.values[0], panel.slope.values[degree]) = (F64.nan(), F64.nan())
-  (node, x) = if low.is_finite() { (0, low) } else { (degree, high) }
-  if x.is_finite() {
-    panel.set_amplitude(node, evaluate(x, amplitude))
-    (panel.phase.values[node], panel.slope.values[node]) = (phase(x), slope(x))
+  (node, end) = if low.is_finite() { (0, low) } else { (degree, high) }
+  if end.is_finite() {
+    panel.set_amplitude(node, evaluate(end, amplitude))
+    (panel.phase.values[node], panel.slope.values[node]) = (phase(end), slope(end))
     @evaluations += 1
   }
 
@@ -84,6 +94,16 @@ pub fn Sampler.sample_cut<E>(
   id: PanelId,
   amplitude: fn(F64) -> Complex fails E,
 ) -> Complex fails E {
+  proved require id < entries.size and entries[id].panel.has_room()
+  proved require can_add(entries, id, entries[id].panel.low, entries[id].panel.high)
+  claim before evaluate(x, _) {
+    is_first_visit(x) and x == entries[id].panel.cut and not has_sample(entries, x)
+  }
+
+  claim if succeeds {
+    evaluate never failed and every evaluate(x, _) returned _ { x == entries[id].panel.cut }
+  }
+
   panel = entries[id].panel
   var memo = tree.samples_between(entries, id, panel.low, panel.high)
   known = memo.size()

@@ -190,7 +190,7 @@ fn Case.solve(self) -> Solution {
   levin.integrate_complex(
     x => @amplitude(x),
     x => @at(x).0,
-    x => @at(x).1,
+    x => if @is_single and @is_backward { single(@at(x).1) } else { @at(x).1 },
     from,
     to,
     [@frequency],

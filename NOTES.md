@@ -1,7 +1,8 @@
 # Notes
 
 ## Open questions about the spec
-None.
+- **Is an amplitude that drops to exactly zero, far out, fading?** x / (1 + x^2) does that where x^2 overflows, and has no limit. So after 24 doublings (about 1e7 scales), or 24 halvings toward a finite end, a zero isn't believed, and the call goes by what came before it. A real step down to zero that far out then fails with `:unsettled`, unless the scale is raised. A nearer one is believed, so 1 / ln(cosh x), which is 0 past 710, gets a number.
+- **Is an answer owed if two terms cancel just where the floats run out?** (1 - x)^-0.7 - 1e4 (1 - x)^-0.4 crosses zero 5e-14 from 1, so its last samples don't shrink steadily. Such a call may fail with `:unsettled`, since rule 9 outranks an answer.
 
 ## Rules that must always hold
 1. The pieces cover my range exactly, open ends included, with no gaps or overlaps.
@@ -18,6 +19,10 @@ None.
 - A call returns when only rounding keeps it from its tolerance, and its estimate includes the rounding. If any frequency runs out of pieces, the whole call fails.
 - An end is open if it's infinite, or if the amplitude, the phase or the slope is infinite or NaN exactly there. The value is the limit toward each open end, taken separately.
 - An answer is owed if what's left toward each open end shrinks at least like a fourth root. One that settles more slowly, or whose amplitude keeps waving by itself, gets a failure or an honest estimate. A phase that's huge far out doesn't spoil the estimate.
+- An end has settled once what's left there is shrinking, and is under a quarter of the tolerance or can't be followed further. The ends are settled before any other piece is halved, and pieces that run out sooner give `:unsettled`. If both ends are unsettled, it names the one with more left, then the one where the floats ran out, then the lower.
+- On an open range, a piece's error is its share of the integral's. It leaves out the phase's rounding at an end that it shares with another fast piece, where that cancels.
+- A stationary point exactly at a finite open end is listed, and the piece there is still a remainder.
+- With no finite end, the functions are sampled at 0, and have to be finite there.
 - The amplitude may be complex. The phase and the frequencies are real.
 - Values and pieces may change by rounding from one version to the next.
 - A backward range gives the opposite value, and its pieces still run from left to right. An empty range gives zero, with no pieces.

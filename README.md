@@ -4,7 +4,7 @@ A Stet package that works out
 
     the integral of amplitude(x) * exp(i * frequency * phase(x)) dx
 
-over a range, for a list of frequencies, at a cost that hardly depends on the frequency. Where the phase moves fast, it uses Levin collocation, which solves a 25 by 25 linear system however many waves there are. Where the phase slows down or stands still, it uses ordinary Clenshaw-Curtis quadrature on pieces that get narrower toward that point.
+over a range, which may be infinite, for a list of frequencies, at a cost that hardly depends on the frequency. Where the phase moves fast, it uses Levin collocation, which solves a 25 by 25 linear system however many waves there are. Where the phase slows down or stands still, it uses ordinary Clenshaw-Curtis quadrature on pieces that get narrower toward that point.
 
 ## Using it
 
@@ -39,23 +39,52 @@ For a factor of cos(frequency * phase) take `value.re`, and for the sine take `v
 |-|-|
 | `Solution` | `integrals`, one for each frequency, the `stationary_points` that were detected, and the number of `evaluations` of the amplitude |
 | `Integral` | `frequency`, a complex `value`, an absolute `error` estimate, and `pieces` from left to right |
-| `Piece` | `low`, `high`, its `method` (`:levin` or `:quadrature`), and its own `value` and `error` |
+| `Piece` | `low`, `high`, its `method` (`:levin`, `:quadrature` or `:remainder`), and its own `value` and `error` |
 
 | Option | Default | |
 |-|-|-|
 | `relative_tolerance` | 1e-10 | It's enough to meet either tolerance. |
 | `absolute_tolerance` | 0 | |
-| `max_pieces` | 10,000 | For each frequency. A stationary point takes 10 to 40 pieces. |
+| `max_pieces` | 10,000 | For each frequency. A stationary point takes 10 to 40 pieces, and an open end 10 to 200. |
+| `scale` | 1 | The length over which your functions change. It only matters for an infinite range. |
 
 A call can fail with a `levin.Problem`, or with a failure of one of your own functions.
 
 | Problem | When |
 |-|-|
-| `:invalid_range`, `:invalid_frequency(f)`, `:invalid_tolerance` | A number isn't finite, or a tolerance is negative. |
-| `:not_finite(input, x)` | One of your functions returned a NaN or an infinity. They're called at the ends of the range too. |
+| `:invalid_range` | An end is a NaN, or both are the same infinity. |
+| `:invalid_frequency(f)`, `:invalid_tolerance`, `:invalid_scale` | A number isn't finite, a tolerance is negative, or the scale isn't above zero. |
+| `:not_finite(input, x)` | One of your functions returned a NaN or an infinity, other than exactly at an end of the range. |
+| `:unsettled(frequency, end)` | The integral has no limit toward that open end, or the pieces ran out before it settled there. |
 | `:wrong_slope(low, high)` | The pieces ran out, and on the worst of them the slope plainly doesn't match the phase. |
 | `:too_many_pieces(integral)` | The pieces ran out for another reason, which may be a slope that's only faintly wrong. It holds the estimate so far, with its pieces and its error. |
 | `:overflow(frequency)` | The integral, a step on the way to it or its error, or the frequency times the phase or the slope, is too large for an F64. |
+
+## Open ends
+
+An end is open if it's infinite, or if one of your three functions is infinite or NaN exactly there. The value is the limit toward each open end, taken separately, so two poles don't cancel. This integral has both kinds:
+
+```stet
+solution = levin.integrate(
+  amplitude: x => (-x / 1e-6).exp() / x.sqrt(),  // It's infinite at 0.
+  phase: x => x,
+  slope: _ => 1.0,
+  from: 0.0,
+  to: F64.infinity(),
+  frequencies: [0.0, 1e9],
+  options: levin.Options { scale: 1e-6 },
+)
+```
+
+The piece at an open end has the method `:remainder`. It has no samples, its value is zero, and its error is what may be left there. Your functions are never called at infinity.
+
+- **How far it looks.** Distances are from the finite end, or from 0 if there's none. The samples go out at least 100 scales, and on by doubling until what's left is shrinking and too small to matter. Toward a finite end they halve the gap in the same way, at least nine times. Past the last sample, the integral is taken to go on fading, and no stationary point is listed.
+- **What it sees.** Within 100 scales, the estimate is honest for a feature that's as wide as a fifteenth of the scale, or of its distance if that's more. On a finite range, the limit is still a fifteenth of the range.
+- **Choosing the scale.** Make it about the width of the features nearest to the finite end, such as 1e-6 for exp(-x / 1e-6). It also has to be at least a hundredth of the distance to the furthest peak or stationary point that matters. A scale that's too small costs 24 samples for each factor of two, and can stop short of a far peak. One that's too large can miss a near peak, or take a function out to where it overflows: the samples reach 128 scales, and cosh x overflows at 710. If no scale suits both, split the range.
+- **What gets an answer.** What's left has to shrink at least like a fourth root. That covers an amplitude of x^-0.75 at 0, x^-1.25 far out at frequency 0, and x^-0.25 far out under the phase x at any other. One that settles more slowly, or whose amplitude keeps waving by itself as sin(x) / x does, gets a failure or an honest estimate. Where you can, move such a wave into the phase.
+- **What doesn't.** An integral with no limit fails with `:unsettled` at any tolerance, unless another failure comes first or it was fading as far as the samples went. 1e-14 + 1 / x looks like 1 / x until it's too small to matter.
+- **Where the floats run out, `error` may be above the tolerance.** Beside an end at 1, the samples stop about 1e-14 short, which leaves an error of about 1e-6 for 1 / sqrt(1 - x). Move that end to 0 if you can. They also stop where a function is about to overflow, or where the amplitude has lost its digits, as x / (exp(x) - 1) does beside 0. A phase that's huge far out does no harm.
+- **Cost.** An exponential takes a few hundred evaluations, and a fourth root about 3,500 at each end. A piece is returned for each doubling, so 100,000 frequencies of 1 / sqrt x from 0 to infinity took 5,486 evaluations, a second, and 930 MB.
 
 ## What to expect
 
@@ -84,15 +113,15 @@ These are claims on `integrate` and `integrate_complex`, and hold whatever your 
 
 For every call that returns a `Solution`:
 
-- There's one integral for each frequency, in order. Its pieces cover the range exactly, with no gaps or overlaps.
+- There's one integral for each frequency, in order. Its pieces cover the range exactly, open ends included, with no gaps or overlaps.
 - No piece that contains one of the returned `stationary_points`, even at an end, has the method `:levin`. Finding those points is only tested, and so is that a piece's value comes from the method that it names.
 - An integral's value and error are finite, and are exactly its pieces' own added up from left to right. That they're accurate is only tested.
 - An integral has at most `max_pieces` pieces.
-- The range, the frequencies and the tolerances were finite, and neither tolerance was negative. The check of those refuses nothing else, and names one that's really at fault.
+- Neither end was a NaN, and they weren't the same infinity. The frequencies, the tolerances and the scale were finite, neither tolerance was negative, and the scale was above zero. The check of those refuses nothing else, and names one that's really at fault.
 
 For every call, even one that fails:
 
-- The amplitude is evaluated at most once at any position, and never outside the range. This doesn't rest on rounding, since each new piece's positions are compared with the earlier ones as the call runs, and a match reuses the sample. The proof counts the calls that go through the helper `evaluate`. That there are no others, and that a reused sample is the right one, are only tested.
+- The amplitude is evaluated at most once at any position, even an open end, and never outside the range or at infinity. This doesn't rest on rounding, since each new piece's positions are compared with the earlier ones as the call runs, and a match reuses the sample. The proof counts the calls that go through the helper `evaluate`. That there are no others, and that a reused sample is the right one, are only tested.
 
 For the integral inside `:too_many_pieces`, as it's built:
 
@@ -105,20 +134,21 @@ The proofs don't say that a call succeeds or ends. They assume Stet's own librar
 - The values and their error estimates, against closed forms and special functions at frequencies up to 1e15, and against brute force on 1,500 random problems.
 - That the estimate is honest for peaks, steps, ripples and bumps in the phase down to a fifteenth of the range, and for jumps and wrong slopes, on 9,000 more. Nothing is promised of a narrower feature.
 - That it's honest on the coarse pieces that a loose tolerance lets through, for 320,000 smooth integrands and 112,000 with a wrong slope, a corner or a jump in the phase. These are compared with a far tighter call. A quarter are tried again in single precision, and an eighth with too few pieces.
+- That an open end gets an honest estimate at a bounded cost, and that an integral with no limit gets no number, on 4,000 drawn problems with known values. How far the samples go, and all that's said of waving amplitudes and of the floats running out, are tested by examples.
 - That a jump in the phase isn't hidden by a zero of the amplitude, or by a rounded slope.
 - That an imaginary or negative amplitude, a falling phase and a negative frequency get the same pieces and estimates as their opposites.
 - That an amplitude or a slope with seven digits gets an honest answer at about the usual cost, on 10,000 random problems at frequencies up to 1e12.
 - That a stationary point is listed once, however near it is to the end of a piece.
 - That an amplitude that fades into rounding is still integrated, and that a right slope isn't blamed.
-- That the answers and failures are those of the plain version in tests/plain, apart from rounding. On the benchmark's three jobs, error estimates agree within 1% plus 1e-13 of the pieces' sizes, and a factor of two. On random problems a few are mostly rounding, so each only has to be between a hundredth of the plain one and 20 times it, and most within 1%. With a tolerance under 1e-9, rounding sometimes decides whether a piece is halved, and then the two have different pieces and the limits are wider.
+- That the answers and failures are those of the plain version in tests/plain, apart from rounding. On the benchmark's three jobs, error estimates agree within 1% plus 1e-13 of the pieces' sizes, and a factor of two. On random problems a few are mostly rounding, so each only has to be between a hundredth of the plain one and 20 times it, and most within 1%. With a tolerance under 1e-9, rounding sometimes decides whether a piece is halved, and then the two have different pieces and the limits are wider. The plain version cuts an open range by hand, so there the two only have to agree within their estimates.
 - That a frequency gets exactly the same answer alone as it does in a list.
-- That the rules above hold on real threads, that `evaluations` is right, and that the phase and the slope aren't called outside the range.
+- That the rules above hold on real threads, that `evaluations` is right, and that the phase and the slope aren't called outside the range or at infinity.
 - That the cost stays nearly flat, that many stationary points don't slow a call, and that a call succeeds and ends when it should.
 - The two linear solvers, against plain Gaussian elimination.
 - That a sample that isn't finite fails the call and is named, that a pole shows in the error, and that rough functions never cause a crash.
 
 ## What's checked at run time
 
-The indexes and sums that aren't proved are checked as they run, and so is that a piece's equations were set up before they're used. Only a bug in the package could fail one of those, and it would panic.
+The indexes and sums that aren't proved are checked as they run, and so is that a piece's equations were set up before they're used, and that an unsettled frequency has an end to name. Only a bug in the package could fail one of those, and it would panic.
 
 Your own `stet prove` proves a part of this package again, which takes a few seconds. slow/importer.sh checks that it passes.

@@ -75,7 +75,7 @@ fn add_lead_errors(edit list: [Estimates], drafts: [Draft], mesh: Mesh, frequenc
 // Returns the end that kept a lone frequency from an answer. If both are unsettled, it's the one
 // with more left, or else the one that can't be cut.
 pub fn Batch.unsettled_end(self, mesh: Mesh) -> F64 {
-  var worst = (-1.0, false), end = F64.nan()
+  var worst = (-1.0, false), end: F64? = none
   for draft in @drafts {
     if not draft.is_remainder { continue }
 
@@ -86,5 +86,5 @@ pub fn Batch.unsettled_end(self, mesh: Mesh) -> F64 {
     }
   }
 
-  end
+  end else panic("only a remainder can leave a frequency unsettled")
 }

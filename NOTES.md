@@ -1,28 +1,33 @@
 # Notes
 
 ## Open questions about the spec
-- **Is an amplitude that drops to exactly zero, far out, fading?** x / (1 + x^2) does that where x^2 overflows, and has no limit. So after 24 doublings (about 1e7 scales), or 24 halvings toward a finite end, a zero isn't believed, and the call goes by what came before it. A real step down to zero that far out then fails with `:unsettled`, unless the scale is raised. A nearer one is believed, so 1 / ln(cosh x), which is 0 past 710, gets a number.
-- **Is an answer owed if two terms cancel just where the floats run out?** (1 - x)^-0.7 - 1e4 (1 - x)^-0.4 crosses zero 5e-14 from 1, so its last samples don't shrink steadily. Such a call may fail with `:unsettled`, since rule 9 outranks an answer.
+- **Should more stretches than `max_pieces` raise that limit?** Rules 7 and 10 can't both hold then, so such breaks fail with `:invalid_breaks`. With the default, that's 10,000 different breaks inside the range.
+- **Should breaks that are neighboring floats be refused?** 0.3 and 0.1 + 0.2 are, so they're accepted. Nothing can be sampled between them, so that stretch's value is zero, and its error goes by the amplitude exactly at the two breaks. A spike between them that neither break shows is missed.
 
 ## Rules that must always hold
 1. The pieces cover my range exactly, open ends included, with no gaps or overlaps.
 2. A piece that contains a detected stationary point is never handled by the fast method.
-3. My amplitude is evaluated at most once at any position, even an open end, however many frequencies I ask for. None of my functions is called at infinity.
-4. If my functions are smooth, and have no peak, step or ripple that's narrower than a fifteenth of the range, the true integral is within the error estimate of the value that I get, whether my amplitude is real or complex and whether my phase rises or falls. It's an estimate, and not a bound. They're only sampled, at first that far apart, so a narrower feature can be missed, even if a sample lands on it or its stationary points are listed, and the estimate then says nothing of it. A peak's width is measured at half its height, and a ripple's is half its wavelength. On an infinite range, this holds within 100 scales, for a feature that's as wide as a fifteenth of the scale, or of its distance if that's more. The estimate includes what lies between the last sample and an open end, which is taken to go on fading.
+3. My amplitude is evaluated at most once at any position, even an open end or a break, however many frequencies I ask for. None of my functions is called at infinity.
+4. If my functions are smooth, and have no peak, step or ripple that's narrower than a fifteenth of the range, the true integral is within the error estimate of the value that I get, whether my amplitude is real or complex and whether my phase rises or falls. It's an estimate, and not a bound. They're only sampled, at first that far apart, so a narrower feature can be missed, even if a sample lands on it or its stationary points are listed, and the estimate then says nothing of it. A peak's width is measured at half its height, and a ripple's is half its wavelength. On an infinite range, this holds within 100 scales, for a feature that's as wide as a fifteenth of the scale, or of its distance if that's more. The estimate includes what lies between the last sample and an open end, which is taken to go on fading. With breaks, all this holds of each stretch as if it were the range, whichever side's value my functions give at a break. So toward infinity, distances are from the outermost break.
 5. A million waves cost about as much as a thousand, also in single precision at a relative tolerance of 1e-5 or looser.
-6. Bad input never gets me a crash or a NaN. A bad argument, or a function that isn't finite where it's sampled, other than exactly at an end, gets me a failure that says what's wrong. A wrong slope or a jump gets me a failure or an honest estimate, and a pole a failure or a large one. A fault can go unnoticed if it's narrow, as in rule 4, or as faint as rounding. But a jump that the phase's samples show, beyond rounding, gets a failure or an honest estimate, unless the amplitude is zero at every sample of its piece. Jumps under 1e-8 of the phase's size, in both halves of a piece, may pass for rounding.
+6. Bad input never gets me a crash or a NaN. A bad argument, or a function that isn't finite where it's sampled, other than exactly at an end or a break, gets me a failure that says what's wrong. A wrong slope or a jump gets me a failure or an honest estimate, and a pole a failure or a large one. A fault can go unnoticed if it's narrow, as in rule 4, or as faint as rounding. But a jump that the phase's samples show, beyond rounding, gets a failure or an honest estimate, unless the amplitude is zero at every sample of its piece. Jumps under 1e-8 of the phase's size, in both halves of a piece, may pass for rounding.
 7. An integral's value and error estimate are the sums of its pieces', and it has at most `max_pieces` of them.
 8. The integral inside `:too_many_pieces` is the estimate so far. It keeps rules 1, 4 and 7.
 9. An integral with no limit never gets me a number, at any tolerance, unless it was fading as far as the samples went.
+10. No piece of a solution crosses a break.
 
 ## Other rules
 - A call returns when only rounding keeps it from its tolerance, and its estimate includes the rounding. If any frequency runs out of pieces, the whole call fails.
-- An end is open if it's infinite, or if the amplitude, the phase or the slope is infinite or NaN exactly there. The value is the limit toward each open end, taken separately.
+- An end is open if it's infinite, or if the amplitude, the phase or the slope is infinite or NaN exactly there. Such a break is an open end for both of its stretches. The value is the limit toward each open end, taken separately.
 - An answer is owed if what's left toward each open end shrinks at least like a fourth root. One that settles more slowly, or whose amplitude keeps waving by itself, gets a failure or an honest estimate. A phase that's huge far out doesn't spoil the estimate.
-- An end has settled once what's left there is shrinking, and is under a quarter of the tolerance or can't be followed further. The ends are settled before any other piece is halved, and pieces that run out sooner give `:unsettled`. If both ends are unsettled, it names the one with more left, then the one where the floats ran out, then the lower.
-- On an open range, a piece's error is its share of the integral's. It leaves out the phase's rounding at an end that it shares with another fast piece, where that cancels.
+- An end has settled once what's left there is shrinking, and is under a quarter of the tolerance or can't be followed further. More than two open ends share half of the tolerance equally. The ends are settled before any other piece is halved, and pieces that run out sooner give `:unsettled`. If several ends are unsettled, it names the one with more left, then the one where the floats ran out, then the lower.
+- A drop to exactly zero is believed nearby, so 1 / ln(cosh x), which is 0 past 710, gets a number. After 24 doublings (about 1e7 scales), or 24 halvings toward a finite end, it isn't, since x / (1 + x^2) drops like that by overflow. The call then goes by what came before it, and a real step that far out fails with `:unsettled`, unless the scale is raised.
+- Terms that cancel just where the floats run out, as in (1 - x)^-0.7 - 1e4 (1 - x)^-0.4, may fail with `:unsettled`.
+- On an open range, a piece's error is its share of the integral's. It leaves out the phase's rounding at an end that it shares with another fast piece, where that cancels. It doesn't cancel across a break.
 - A stationary point exactly at a finite open end is listed, and the piece there is still a remainder.
-- With no finite end, the functions are sampled at 0, and have to be finite there.
+- Breaks may be repeated and in any order, and those that aren't strictly inside the range are ignored. A NaN among them is refused, even if the range is empty. The tolerance and `max_pieces` are for the whole integral.
+- Any of the functions may jump or have a corner at a break. Each stretch uses the limit from its own side, at about the cost of a separate call.
+- With no finite end and no break, the functions are sampled at 0, and have to be finite there.
 - The amplitude may be complex. The phase and the frequencies are real.
 - Values and pieces may change by rounding from one version to the next.
 - A backward range gives the opposite value, and its pieces still run from left to right. An empty range gives zero, with no pieces.

@@ -7,6 +7,7 @@
 
 pub module
 
+import ./core/breaks { Breaks }
 import ./core/complex
 import ./core/integral
 import ./core/memo { evaluate, is_first_visit }
@@ -15,8 +16,8 @@ import ./core/options as settings
 import ./core/problem
 import ./core/refine
 import ./core/rules {
-  adds_up, are_valid, covers_exactly, has_valid_scale, has_valid_tolerances, is_finite, is_inside,
-  is_range, isolates,
+  adds_up, are_valid, covers_exactly, has_valid_breaks, has_valid_scale, has_valid_tolerances,
+  is_finite, is_inside, is_range, isolates,
 }
 
 pub type Complex = complex.Complex
@@ -122,6 +123,11 @@ pub fn integrate_complex<E>(
 
   // Going backward is the same as going forward with the opposite amplitude.
   (low, high, sign) = if from <= to { (from, to, 1.0) } else { (to, from, -1.0) }
+  breaks = Breaks.new(options.breaks, low, high)
+
+  // Each stretch needs a piece of its own.
+  if breaks.positions.size >= options.max_pieces { fail Problem.invalid_breaks }
+
   var mesh = Mesh.new(options)
   integrals = refine.integrate_all(
     edit mesh,
@@ -146,6 +152,7 @@ fn check_arguments(from: F64, to: F64, frequencies: [F64], options: Options) {
   claim if fails :invalid_range { not is_range(from, to) }
   claim if fails :invalid_tolerance { not has_valid_tolerances(options) }
   claim if fails :invalid_scale { not has_valid_scale(options) }
+  claim if fails :invalid_breaks { not has_valid_breaks(options) }
   claim if fails :invalid_frequency(bad) {
     not bad.is_finite() and any frequency in frequencies { identical(frequency, bad) }
   }
@@ -156,6 +163,7 @@ fn check_arguments(from: F64, to: F64, frequencies: [F64], options: Options) {
 
   if not options.is_valid() { fail Problem.invalid_tolerance }
   if not (options.scale.is_finite() and options.scale > 0.0) { fail Problem.invalid_scale }
+  if options.breaks.any(x => x.is_nan()) { fail Problem.invalid_breaks }
   for frequency in frequencies {
     if not frequency.is_finite() { fail Problem.invalid_frequency(frequency) }
   }

@@ -8,6 +8,7 @@ pub data Options {
   absolute_tolerance: F64 = 0.0,
   max_pieces: PieceLimit = 10_000,  // For each frequency.
   scale: F64 = 1.0,  // The length over which the functions change, if the range is infinite.
+  breaks: List<F64> = [],  // Where a function may jump, have a corner or blow up.
 }
 
 pub fn Options.is_valid(self) -> Bool {

@@ -8,6 +8,7 @@ pub type Problem =
   | invalid_range
   | invalid_tolerance
   | invalid_scale
+  | invalid_breaks
   | invalid_frequency(F64)
   | not_finite(Input, F64)     // The function that returned a NaN or an infinity, and the position.
   | wrong_slope(F64, F64)      // The ends of a piece where it disagrees with the phase.
@@ -21,6 +22,7 @@ Problem is Shown {
       :invalid_range => "an end of the range is a NaN, or both are the same infinity"
       :invalid_tolerance => "a tolerance has to be finite, and can't be negative"
       :invalid_scale => "the scale has to be finite, and above zero"
+      :invalid_breaks => "a break is a NaN, or the breaks make more stretches than max_pieces"
       :invalid_frequency(frequency) => "the frequency {frequency} isn't finite"
       :not_finite(input, position) => "the {input.name} isn't finite at {position}"
       :wrong_slope(low, high) => "from {low} to {high}, the slope doesn't match the phase"

@@ -3,11 +3,13 @@
 import ./integral { Integral, Piece }
 import ./options { Options }
 
-// Every number but the ends is finite, neither tolerance is negative, and the scale is above zero.
+// Nothing is a NaN, and only an end or a break may be infinite. Neither tolerance is negative, and
+// the scale is above zero.
 pub spec fn are_valid(from: F64, to: F64, frequencies: [F64], options: Options) -> Bool {
   is_range(from, to)
     and has_valid_tolerances(options)
     and has_valid_scale(options)
+    and has_valid_breaks(options)
     and every frequency in frequencies { frequency.is_finite() }
 }
 
@@ -22,6 +24,10 @@ pub spec fn has_valid_tolerances(options: Options) -> Bool {
 }
 
 pub spec fn has_valid_scale(options: Options) -> Bool { 0.0 < options.scale < F64.infinity() }
+
+pub spec fn has_valid_breaks(options: Options) -> Bool {
+  every x in options.breaks { not x.is_nan() }
+}
 
 // A function may be called at a finite end, even an open one, but never at infinity.
 pub spec fn is_inside(x: F64, low: F64, high: F64) -> Bool { low <= x <= high and x.is_finite() }

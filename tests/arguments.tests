@@ -49,6 +49,28 @@ test "a scale that makes no sense is refused, even where it wouldn't matter" {
   expect exponential(0.0, each(0.0, 1.0), [1.0], Options { scale }) fails :invalid_scale
 }
 
+test "breaks that aren't strictly inside the range change nothing" {
+  breaks: List<F64> = each([-5.0, F64.infinity()], [1.0, 0.0, -0.0, -F64.infinity()])
+  expect cosine(Options { breaks }) == cosine(Options {})
+  expect cosine(Options { breaks, max_pieces: 2 }) == cosine(Options {})
+}
+
+fn cosine(options: Options) -> Solution {
+  levin.integrate(x => x.cos(), x => x, _ => 1.0, 0.0, 1.0, [10.0], options)
+}
+
+test "a break that's a NaN is refused, even where it wouldn't matter" {
+  options = Options { breaks: [0.5, F64.nan()] }
+  expect cosine(options) fails :invalid_breaks
+  expect exponential(0.0, 0.0, [], options) fails :invalid_breaks
+}
+
+test "breaks that make more stretches than there may be pieces are refused" {
+  breaks: List<F64> = [0.5, 0.25, 0.5, 7.0]
+  expect cosine(Options { breaks, max_pieces: each(1, 2) }) fails :invalid_breaks
+  expect cosine(Options { breaks, max_pieces: 3 }).integrals.size == 1
+}
+
 test "the scale doesn't matter on a finite range" {
   options = Options { scale: each(1e-300, 1e300) }
   expect exponential(0.0, 30.0, [0.0, 50.0], options) == exponential(0.0, 30.0, [0.0, 50.0])

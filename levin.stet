@@ -128,7 +128,7 @@ pub fn integrate_complex<E>(
   // Each stretch needs a piece of its own.
   if breaks.positions.size >= options.max_pieces { fail Problem.invalid_breaks }
 
-  var mesh = Mesh.new(options)
+  var mesh = Mesh.new(options, breaks)
   integrals = refine.integrate_all(
     edit mesh,
     low,

@@ -29,6 +29,7 @@ data Draft {
   grain: F64,
   has_room: Bool,
   is_remainder: Bool,
+  is_junction: Bool,
   pieces: Mask,
   levin: Mask,
   splitting: Mask = 0,
@@ -96,12 +97,24 @@ pub inline fn Batch.plan(edit self, mesh: Mesh, options: Options) -> Plan {
   claim if (old self).covers(mesh) { @covers(mesh) }
   claim result == :overflow or @is_summed()
 
+  if not mesh.breaks.positions.is_empty() and @drafts.any(draft => draft.is_junction) {
+    @mark_junctions(options)
+    return :split
+  }
+
   plan = @mark_pieces(mesh, options)
-  if not (mesh.is_open() and plan is :finish | :out_of_pieces) { return plan }
+  if not (mesh.has_open_end and plan is :finish | :out_of_pieces) { return plan }
 
   add_lead_errors(edit @estimates, @drafts, mesh, @frequencies)
   (@total, _) = add_up(@drafts, @estimates)
   if @used & ~@total.finite_lanes() != 0 { :overflow } else { plan }
+}
+
+// The range is cut at every break before anything else is done.
+fn Batch.mark_junctions(edit self, options: Options) {
+  splits = mark(edit @drafts, draft => if draft.is_junction { draft.pieces } else { 0 })
+  for k in 0..lane_count { @counts[k] = @counts[k] +% splits[k] }
+  if @counts.any(count => count > options.max_pieces) { panic("the breaks were counted") }
 }
 
 // Marks every piece that has more than an equal share of its lane's goal. If those are all too
@@ -120,7 +133,7 @@ simd fn Batch.mark_pieces(edit self, mesh: Mesh, options: Options) -> Plan {
   relative = scaled_abs(total.value, options.relative_tolerance)
   whole_goal =
     Row.of(k => larger(rounding.at[k], larger(options.absolute_tolerance, relative.at[k])))
-  ends = if mesh.is_open() { survey(@drafts, mesh, @frequencies, whole_goal) } else { Ends {} }
+  ends = if mesh.has_open_end { survey(@drafts, mesh, @frequencies, whole_goal) } else { Ends {} }
   if ends.stuck != 0 { return :unsettled }
 
   goal = ends.goal_between(whole_goal)
@@ -306,6 +319,7 @@ inline fn new_draft(
     grain: if is_remainder { 0.0 } else { panel.grain() },
     has_room: panel.has_room(),
     is_remainder,
+    is_junction: mesh.is_junction(id),
     pieces: lanes,
     levin,
   }

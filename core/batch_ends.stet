@@ -52,12 +52,16 @@ inline fn Ends.goal_between(self, goal: Row) -> Row {
 }
 
 // Adds the error that the fast method leaves out on an open range, at both ends of each run of fast
-// pieces. A remainder's own estimate has room for it, so it counts as a part of the run.
+// pieces. A remainder's own estimate has room for it, so it counts as a part of the run. No run
+// goes past a break, where the leading terms differ.
 fn add_lead_errors(edit list: [Estimates], drafts: [Draft], mesh: Mesh, frequencies: Frequencies) {
   for node in [0, degree] {
     var in_run: Mask = 0
     for i in 0..drafts.size {
       draft = drafts[if node == 0 { i } else { drafts.size - 1 - i }]
+      if not mesh.is_open(draft.panel) { continue }
+      if mesh.is_at_end(draft.panel, node) { in_run &= ~draft.pieces }
+
       fast = draft.pieces & draft.levin
       if fast & ~in_run != 0 {
         edit error = list[draft.estimates].error
@@ -72,7 +76,7 @@ fn add_lead_errors(edit list: [Estimates], drafts: [Draft], mesh: Mesh, frequenc
   }
 }
 
-// Returns the end that kept a lone frequency from an answer. If both are unsettled, it's the one
+// Returns the end that kept a lone frequency from an answer. If several are unsettled, it's the one
 // with more left, or else the one that can't be cut.
 pub fn Batch.unsettled_end(self, mesh: Mesh) -> F64 {
   var worst = (-1.0, false), end: F64? = none

@@ -10,3 +10,9 @@ pub fn Breaks.new(given: [F64], low: F64, high: F64) -> Breaks {
   positions.dedup()
   Breaks { positions }
 }
+
+// Returns those that are strictly between two positions.
+pub fn Breaks.between(self, low: F64, high: F64) -> [F64] {
+  rest = @positions[@positions.partition_point(x => x <= low)..]
+  rest[..rest.partition_point(x => x < high)]
+}

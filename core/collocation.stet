@@ -61,7 +61,7 @@ pub type Collocation {
   detail: F64,  // What's added to the tail at resonance.
   firm_detail: F64,  // The part of that which seven digits' rounding can't explain.
   mismatch: F64,
-  resonance: F64?,  // What the amplitude's own waves may add, if the whole range has an open end.
+  resonance: F64?,  // What the amplitude's own waves may add, if its section has an open end.
 }
 
 pub simd fn Collocation.new(panel: Panel, resonance: F64?) -> Box<Collocation> {

@@ -1,8 +1,9 @@
 // The tree of panels, and what the frequencies of one call share about them. Most of the panels
 // that a frequency needs are already here.
 
-part mesh_ends
+part mesh_breaks, mesh_ends
 
+import ./breaks { Breaks }
 import ./chebyshev { degree, middle }
 import ./coarse
 import ./collocation { Collocation, fast_lanes }
@@ -19,6 +20,7 @@ import ./quadrature
 import ./remainder { Remainder, Ruler, Side }
 import ./rules { is_inside }
 import ./sampler { Sampler, is_new }
+import ./section { End, Section }
 import ./stationary { StationaryPoints }
 import ./tree { Entry, PanelId, can_add, fits_under, has_sample, is_tree, whole_range }
 import ./waving { Rounding }
@@ -27,6 +29,8 @@ pub type Mesh {
   entries: List<Entry>,
   allows_coarse: Bool,  // Whether a function may be taken to have only seven digits.
   scale: F64,
+  pub readonly has_open_end: Bool = false,
+  pub readonly breaks: Breaks,
   pub readonly sampler: Sampler,
   pub readonly stationary: StationaryPoints,
 }
@@ -118,13 +122,14 @@ pub proof fn growth_adds_up(first: Mesh, second: Mesh, third: Mesh) {
   claim if second.grew_from(first) and third.grew_from(second) { third.grew_from(first) }
 }
 
-pub fn Mesh.new(options: Options) -> Mesh {
+pub fn Mesh.new(options: Options, take breaks: Breaks) -> Mesh {
   claim result.is_empty()
 
   Mesh {
     entries: [],
     allows_coarse: coarse.is_allowed(options),
     scale: options.scale,
+    breaks,
     sampler: Sampler.new(),
     stationary: StationaryPoints.new(),
   }
@@ -147,12 +152,16 @@ pub fn Mesh.add_range<E>(
   claim if succeeds { @has_panel(whole_range, low, high) and @has_every_visit() }
 
   @entries.reserve(32)
+  if not @breaks.positions.is_empty() {
+    return @entries.push(@new_junction(none, low, high, amplitude, phase, slope))
+  }
+
   if not (low.is_finite() and high.is_finite()) {
     return @add_open_range(@sampler.sample_finite_end(low, high, amplitude, phase, slope))
   }
 
   var whole = Entry {
-    panel: @sampler.sample(@entries, none, low, high, amplitude, phase, slope),
+    panel: @sampler.sample(@entries, none, none, low, high, amplitude, phase, slope),
     parent: none,
   }
 
@@ -187,6 +196,12 @@ pub fn Mesh.add_halves<E>(
   }
 
   (low, cut, high) = (@panel(id).low, @panel(id).cut, @panel(id).high)
+  if @entries[id].parts is not none {
+    below = @new_part(id, low, cut, amplitude, phase, slope)
+    above = @new_part(id, cut, high, amplitude, phase, slope)
+    return @attach(id, below, above)
+  }
+
   var left = @new_entry(id, low, cut, amplitude, phase, slope)
   var right = @new_entry(id, cut, high, amplitude, phase, slope)
   noise.measure(@panel(id), edit left.panel, edit right.panel, @entries[id].peaks.phase)
@@ -253,14 +268,17 @@ inline fn Mesh.new_entry<E>(
     result.panel.spans(low, high) and result.parent == parent and result.left_half is none
   }
 
-  var entry = Entry {
-    panel: @sampler.sample(@entries, parent, low, high, amplitude, phase, slope),
-    parent,
-    peaks: @entries[parent].peaks,
-  }
-
-  @study(edit entry.panel, @range_around(low, high), slope)
+  section = @entries[parent].section
+  var entry =
+    @child(parent, @sampler.sample(@entries, parent, section, low, high, amplitude, phase, slope))
+  @study(edit entry.panel, @range_around(entry), slope)
   entry
+}
+
+// Returns the entry for a part of a panel that has no break inside.
+inline fn Mesh.child(self, parent: PanelId, take panel: Panel) -> Entry {
+  whole = @entries[parent]
+  Entry { panel, parent, section: whole.section, is_open: whole.is_open, peaks: whole.peaks }
 }
 
 // Looks at a new panel's samples for coarse rounding, and for stationary points.
@@ -280,9 +298,9 @@ fn finite_slope(x: F64, value: F64) -> F64 {
 }
 
 // Returns the wanted lanes in which the fast method may be used on a panel.
-inline fn Mesh.levin_lanes(self, panel: Panel, frequencies: Frequencies, wanted: Mask) -> Mask {
-  fast = wanted & fast_lanes(panel, frequencies, @is_open())
-  if fast == 0 or @stationary.any_in(panel.low, panel.high) { 0 } else { fast }
+inline fn Mesh.levin_lanes(self, entry: Entry, frequencies: Frequencies, wanted: Mask) -> Mask {
+  fast = wanted & fast_lanes(entry.panel, frequencies, entry.is_open)
+  if fast == 0 or @stationary.any_in(entry.panel.low, entry.panel.high) { 0 } else { fast }
 }
 
 // Sets up whatever `estimate` will need.
@@ -291,7 +309,7 @@ pub simd fn Mesh.prepare(edit self, id: PanelId, frequencies: Frequencies, wante
 
   if @remainder(id) is not none { return }
 
-  fast = @levin_lanes(@panel(id), frequencies, wanted)
+  fast = @levin_lanes(@entries[id], frequencies, wanted)
   if fast == 0 { return }
 
   if @entries[id].equations is none {
@@ -331,7 +349,7 @@ pub inline fn Mesh.estimate(
   entry = @entries[id]
   if entry.remainder is some(remainder) { return (remainder.estimate(frequencies), 0) }
 
-  fast = @levin_lanes(entry.panel, frequencies, wanted)
+  fast = @levin_lanes(entry, frequencies, wanted)
   var estimates = Estimates.zero(), levin: Mask = 0
   if fast != 0 {
     collocated = try (try entry.equations).estimate(entry.panel, frequencies, fast)

@@ -3,7 +3,8 @@
 
 part of mesh
 
-pub inline fn Mesh.is_open(self) -> Bool { @entries[whole_range].remainder is not none }
+// Whether a panel's section has an open end, or the range does if it has no breaks.
+pub inline fn Mesh.is_open(self, id: PanelId) -> Bool { @entries[id].is_open }
 
 pub inline fn Mesh.remainder(self, id: PanelId) -> read Remainder? {
   (try @entries[id].remainder).value
@@ -15,7 +16,7 @@ fn Mesh.rounding(self, entry: Entry) -> Rounding {
 
 // On a closed range, a wave that's too fine for the samples is beyond what the estimate promises.
 inline fn Mesh.resonance(self, entry: Entry) -> F64? {
-  if @is_open() { waving.resonance(entry.panel, @rounding(entry)) } else { none }
+  if entry.is_open { waving.resonance(entry.panel, @rounding(entry)) } else { none }
 }
 
 // Adds the whole range as a remainder. At one end or both, the panel has a value that isn't finite.
@@ -26,34 +27,44 @@ fn Mesh.add_open_range(edit self, panel: Panel) {
     if panel.has_sample(x) { @has_sample(x) }
   }
 
-  side: Side = if panel.is_finite_at(degree) {
-    :low
-  } else if panel.is_finite_at(0) {
-    :high
-  } else {
-    :both
-  }
-
-  ruler = Ruler.new(panel.low, panel.high, @scale)
   var whole = Entry { panel, parent: none }
-  make_remainder(edit whole, Remainder.new(panel.low, panel.high, side, ruler))
+  @open(edit whole, not panel.is_finite_at(0), not panel.is_finite_at(degree))
   @entries.push(whole)
-
-  // No panel that's searched will have an open end among its nodes.
-  if panel.slope.values[0] == 0.0 { @stationary.add(panel.low) }
-  if panel.slope.values[degree] == 0.0 { @stationary.add(panel.high) }
   @stationary.settle()
 }
 
-// Returns the ends of the range, as far as they matter to a panel. An infinite one is brought in,
+// Makes the whole range or a whole section a remainder.
+fn Mesh.open(edit self, edit entry: Entry, is_low_open: Bool, is_high_open: Bool) {
+  (low, high) = (entry.panel.low, entry.panel.high)
+  side: Side = if not is_high_open { :low } else if not is_low_open { :high } else { :both }
+  make_remainder(edit entry, Remainder.new(low, high, side, Ruler.new(low, high, @scale)))
+  (entry.is_open, @has_open_end) = (true, true)
+
+  // No panel that's searched will have an open end among its nodes.
+  if entry.panel.slope.values[0] == 0.0 { @stationary.add(low) }
+  if entry.panel.slope.values[degree] == 0.0 { @stationary.add(high) }
+}
+
+// Returns the ends of a panel's section, which is the whole range if that has no breaks.
+inline fn Mesh.ends_around(self, entry: Entry) -> (F64, F64) {
+  match entry.section {
+    some(own) => (own.low.position, own.high.position)
+    none => (@panel(whole_range).low, @panel(whole_range).high)
+  }
+}
+
+// Whether a panel's first or last node is on one of those.
+pub fn Mesh.is_at_end(self, id: PanelId, node: Int) -> Bool {
+  (low, high) = @ends_around(@entries[id])
+  if node == 0 { @panel(id).low == low } else { @panel(id).high == high }
+}
+
+// Returns those ends, as far as they matter to the panel. An infinite one is brought in,
 // so that the blur of a stationary point is a part of its own distance from 0.
-inline fn Mesh.range_around(self, low: F64, high: F64) -> (F64, F64) {
-  whole = @panel(whole_range)
-  reach = 2.0 * larger(@scale, larger(-low, high))
-  (
-    if whole.low.is_finite() { whole.low } else { -reach },
-    if whole.high.is_finite() { whole.high } else { reach },
-  )
+inline fn Mesh.range_around(self, entry: Entry) -> (F64, F64) {
+  (low, high) = @ends_around(entry)
+  reach = 2.0 * larger(@scale, larger(-entry.panel.low, entry.panel.high))
+  (if low.is_finite() { low } else { -reach }, if high.is_finite() { high } else { reach })
 }
 
 fn make_remainder(edit entry: Entry, take remainder: Remainder) {
@@ -89,8 +100,8 @@ fn Mesh.cut_remainder<E>(
   at_cut = @sampler.sample_cut(@entries, id, amplitude)
   @entries[id].panel.set_amplitude(middle, at_cut)
 
-  var left = Entry { panel: Panel.unsampled(low, cut, Complex {}, at_cut), parent: id }
-  var right = Entry { panel: Panel.unsampled(cut, high, at_cut, Complex {}), parent: id }
+  var left = @child(id, Panel.unsampled(low, cut, Complex {}, at_cut))
+  var right = @child(id, Panel.unsampled(cut, high, at_cut, Complex {}))
   if remainder.side == :both {
     (below, above) = remainder.parted(cut)
     make_remainder(edit left, below)

@@ -127,6 +127,11 @@ pub inline fn Panel.amplitude(self, node: Int) -> Complex {
   Complex { re: @real.values[node], im: @imaginary.values[node] }
 }
 
+// Returns the amplitude at a position that `sample_few` was given.
+pub fn Panel.sample_at(self, x: F64) -> Complex {
+  @amplitude(1 + (@positions[1..].find(x) else panic("the position was sampled")))
+}
+
 pub fn Panel.set_amplitude(edit self, node: Int, value: Complex) {
   (@real.values[node], @imaginary.values[node]) = (value.re, value.im)
 }

@@ -14,10 +14,11 @@ import ./panel { Panel }
 import ./trend { Trend }
 import ./waving { Rounding }
 
-// Which of a remainder's ends are open. Only the whole range can have both.
+// Which of a remainder's ends are open. Only the whole range, or a whole section, can have both.
 pub type Side = low | high | both
 
-// Toward infinity, distances are from the range's finite end or from 0, and are counted in scales.
+// Toward infinity, distances are from the outermost break, the range's finite end or 0, and are
+// counted in scales.
 pub data Ruler { origin: F64, scale: F64 }
 
 pub fn Ruler.new(low: F64, high: F64, scale: F64) -> Ruler {

@@ -12,6 +12,7 @@ import ./lanes { Complexes, Lanes, Mask, Row, has, lane_count, mask_of }
 import ./memo { Memo, evaluate, is_first_visit }
 import ./panel { Panel }
 import ./problem { Input, Problem }
+import ./section { Section }
 import ./tree { Entry, PanelId, can_add, has_sample }
 
 pub type Sampler { pub readonly evaluations: Int = 0 }
@@ -24,6 +25,7 @@ pub simd fn Sampler.sample<E>(
   edit self,
   entries: [Entry],
   parent: PanelId?,
+  section: Frozen<Section>?,
   low: F64,
   high: F64,
   amplitude: fn(F64) -> Complex fails E,
@@ -53,7 +55,27 @@ pub simd fn Sampler.sample<E>(
 
   phases = tabulate(:phase, xs, is_whole, phase)
   slopes = tabulate(:slope, xs, is_whole, slope)
-  Panel.new(low, high, xs, join(real, last.re), join(imaginary, last.im), phases, slopes)
+  var samples = Samples {
+    real: join(real, last.re),
+    imaginary: join(imaginary, last.im),
+    phases,
+    slopes,
+  }
+
+  if section is some(own) { samples.take_ends(xs, own.value) }
+  Panel.new(low, high, xs, samples.real, samples.imaginary, samples.phases, samples.slopes)
+}
+
+data Samples { real: Values, imaginary: Values, phases: Values, slopes: Values }
+
+// A node that's on an end of its section gets the section's own values.
+fn Samples.take_ends(edit self, xs: Values, section: Section) {
+  for end in [section.low, section.high] {
+    lanes.visit(mask_of<node_count>(j => xs[j] == end.position), j => {
+      (@real[j], @imaginary[j]) = (end.amplitude.re, end.amplitude.im)
+      (@phases[j], @slopes[j]) = (end.phase, end.slope)
+    })
+  }
 }
 
 // Returns a panel for an infinite range. Its slope is NaN at an infinite end, without a call.
@@ -110,6 +132,39 @@ pub fn Sampler.sample_cut<E>(
   value = memo.value_at(panel.cut, amplitude)
   @evaluations += memo.size() - known
   value
+}
+
+// Returns a panel for a junction, with the amplitude at a few positions. It keeps them as its
+// nodes, where the panels below it will find them. Only the whole range samples its own ends.
+pub fn Sampler.sample_few<E>(
+  edit self,
+  entries: [Entry],
+  parent: PanelId?,
+  low: F64,
+  high: F64,
+  xs: [F64],
+  amplitude: fn(F64) -> Complex fails E,
+) -> Panel fails E {
+  // The first, the middle and the last node are left as zeros, for its parts to inherit.
+  require xs.size < middle
+
+  var memo = if parent is some(id) {
+    tree.samples_between(entries, id, low, high)
+  } else {
+    Memo.new()
+  }
+
+  known = memo.size()
+  var panel = Panel.unsampled(low, high, Complex {}, Complex {})
+  for j, x in xs {
+    if low < x < high or (parent is none and x.is_finite() and (x == low or x == high)) {
+      panel.positions[j + 1] = x
+      panel.set_amplitude(j + 1, memo.value_at(x, amplitude))
+    }
+  }
+
+  @evaluations += memo.size() - known
+  panel
 }
 
 // A panel with these ends may evaluate the amplitude here. Only the whole range has new ends.

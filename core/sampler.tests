@@ -20,7 +20,8 @@ fn passes_check(depth: Int) -> List<Bool> {
   for id in 0..depth {
     xs = chebyshev.positions(low, high)
     verdicts.push(fresh_nodes(entries, parent, low, high, xs) is not none)
-    panel = sampler.sample(entries, parent, low, high, x => Complex { re: x }, x => x, _ => 1.0)
+    panel =
+      sampler.sample(entries, parent, none, low, high, x => Complex { re: x }, x => x, _ => 1.0)
 
     // Whether a value was evaluated, inherited or remembered, it's the one for its position.
     expect panel.real.values == xs

@@ -6,6 +6,7 @@ import ./lanes { Lanes, Mask, has, lanes_where, larger, mask_of }
 import ./memo { Memo }
 import ./panel { Panel }
 import ./remainder { Remainder }
+import ./section { Section }
 
 pub type PanelId = Size
 
@@ -19,12 +20,15 @@ pub data Entry {
   left_half: PanelId? = none,
   equations: Box<Collocation>? = none,
   remainder: Box<Remainder>? = none,  // If it has an open end.
+  parts: Box<(Section, Section)>? = none,  // If it has a break inside.
+  section: Frozen<Section>? = none,  // The one that it's in, if the range has breaks.
+  is_open: Bool = false,  // Whether its section, or else the range, has an open end.
   // The phase's greatest magnitude on the range, or on the stretches so far.
   peaks: Peaks = Peaks {},
 }
 
 // The greatest magnitudes on the whole range or, if it's open, on the stretches up to a panel's
-// own.
+// own. Each section has its own.
 pub data Peaks { amplitude: F64 = 0.0, phase: F64 = 0.0 }
 
 pub inline fn Peaks.including(self, panel: Panel) -> Peaks {

@@ -38,6 +38,7 @@ pub fn integrate(
   insist(solution.integrals.map(each => each.frequency) == frequencies, "the frequencies differ")
   for integral in solution.integrals {
     check_pieces(integral, low, high, solution.stationary_points)
+    check_breaks(integral, options.breaks.sorted())
     insist(integral.pieces.size <= options.max_pieces, "there are too many pieces")
   }
 
@@ -56,6 +57,13 @@ fn check_pieces(integral: Integral, low: F64, high: F64, points: [F64]) {
 
   insist(reached == high, "the pieces stop short")
   insist(integral.value == value and integral.error == error, "the pieces don't add up")
+}
+
+fn check_breaks(integral: Integral, sorted: [F64]) {
+  for piece in integral.pieces {
+    next = sorted.get(sorted.partition_point(x => x <= piece.low)) else return
+    insist(next >= piece.high, "a piece crosses a break")
+  }
 }
 
 fn inside(x: F64, low: F64, high: F64) -> F64 {

@@ -1,0 +1,78 @@
+// How the mesh starts if the range has breaks. A junction is a panel with breaks inside, which is
+// cut at the middle one. Its parts are smaller junctions or single sections, and each section is
+// set up as a range of its own would be.
+
+part of mesh
+
+// Whether a panel has a break inside, and so can't be a piece.
+pub inline fn Mesh.is_junction(self, id: PanelId) -> Bool {
+  not @breaks.between(@panel(id).low, @panel(id).high).is_empty()
+}
+
+// Returns the entry for the whole range if there's no parent, and otherwise for a part of one.
+fn Mesh.new_junction<E>(
+  edit self,
+  parent: PanelId?,
+  low: F64,
+  high: F64,
+  amplitude: fn(F64) -> Complex fails E,
+  phase: fn(F64) -> F64 fails E,
+  slope: fn(F64) -> F64 fails E,
+) -> Entry fails E | Problem {
+  inside = @breaks.between(low, high)
+  cut = inside[inside.size / 2]
+  var panel = @sampler.sample_few(@entries, parent, low, high, [low, high, cut], amplitude)
+  panel.cut = cut
+
+  outer = match parent {
+    some(id) => @part(id, low)
+    none => Section {
+      low: End.at(low, x => panel.sample_at(x), phase, slope),
+      high: End.at(high, x => panel.sample_at(x), phase, slope),
+    }
+  }
+
+  at_cut = End.at(cut, x => panel.sample_at(x), phase, slope)
+  parts = (Section { ..outer, high: at_cut }, Section { ..outer, low: at_cut })
+  Entry { panel, parent, parts: Box.of(parts) }
+}
+
+// Returns the part of a junction that starts at a position.
+fn Mesh.part(self, junction: PanelId, low: F64) -> Section {
+  (left, right) = (@entries[junction].parts else panic("the panel is a junction")).value
+  if low == left.low.position { left } else { right }
+}
+
+// Returns the entry for one of a junction's two parts.
+fn Mesh.new_part<E>(
+  edit self,
+  parent: PanelId,
+  low: F64,
+  high: F64,
+  amplitude: fn(F64) -> Complex fails E,
+  phase: fn(F64) -> F64 fails E,
+  slope: fn(F64) -> F64 fails E,
+) -> Entry fails E | Problem {
+  if not @breaks.between(low, high).is_empty() {
+    return @new_junction(parent, low, high, amplitude, phase, slope)
+  }
+
+  section = Frozen.of(@part(parent, low))
+  if section.is_open() {
+    var panel = Panel.unsampled(low, high, section.low.amplitude, section.high.amplitude)
+    (panel.slope.values[0], panel.slope.values[degree]) = (section.low.slope, section.high.slope)
+    var entry = Entry { panel, parent, section }
+    @open(edit entry, section.low.is_open, section.high.is_open)
+    return entry
+  }
+
+  var entry = Entry {
+    panel: @sampler.sample(@entries, parent, section, low, high, amplitude, phase, slope),
+    parent,
+    section,
+  }
+
+  @study(edit entry.panel, (low, high), slope)
+  entry.peaks = entry.peaks.including(entry.panel)
+  entry
+}

@@ -3,6 +3,7 @@
 
 part mesh_breaks, mesh_ends
 
+import ./approach { Approach }
 import ./breaks { Breaks }
 import ./chebyshev { degree, middle }
 import ./coarse

@@ -20,9 +20,19 @@ fn Mesh.new_junction<E>(
   slope: fn(F64) -> F64 fails E,
 ) -> Entry fails E | Problem {
   inside = @breaks.between(low, high)
-  cut = inside[inside.size / 2]
-  var panel = @sampler.sample_few(@entries, parent, low, high, [low, high, cut], amplitude)
-  panel.cut = cut
+  index = inside.size / 2
+  cut = inside[index]
+  below = Approach.new(cut, inside.get(index - 1) else low, @scale)
+  above = Approach.new(cut, inside.get(index + 1) else high, @scale)
+
+  // An open break has no limits to look for.
+  (phase_at_cut, slope_at_cut) = (phase(cut), slope(cut))
+  var xs: List<F64> = [low, high, cut]
+  if phase_at_cut.is_finite() and slope_at_cut.is_finite() {
+    xs += below.positions + above.positions
+  }
+
+  var panel = @sampler.sample_few(@entries, parent, low, high, xs, cut, amplitude)
 
   outer = match parent {
     some(id) => @part(id, low)
@@ -32,8 +42,12 @@ fn Mesh.new_junction<E>(
     }
   }
 
-  at_cut = End.at(cut, x => panel.sample_at(x), phase, slope)
-  parts = (Section { ..outer, high: at_cut }, Section { ..outer, low: at_cut })
+  exact = End.new(cut, panel.sample_at(cut), phase_at_cut, slope_at_cut)
+  parts = (
+    Section { ..outer, high: below.limit(exact, x => panel.sample_at(x), phase, slope) },
+    Section { ..outer, low: above.limit(exact, x => panel.sample_at(x), phase, slope) },
+  )
+
   Entry { panel, parent, parts: Box.of(parts) }
 }
 

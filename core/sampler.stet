@@ -135,7 +135,8 @@ pub fn Sampler.sample_cut<E>(
 }
 
 // Returns a panel for a junction, with the amplitude at a few positions. It keeps them as its
-// nodes, where the panels below it will find them. Only the whole range samples its own ends.
+// nodes, where the panels below it will find them. Only the whole range samples its own ends. It
+// stops at the cut if that's open.
 pub fn Sampler.sample_few<E>(
   edit self,
   entries: [Entry],
@@ -143,6 +144,7 @@ pub fn Sampler.sample_few<E>(
   low: F64,
   high: F64,
   xs: [F64],
+  cut: F64,
   amplitude: fn(F64) -> Complex fails E,
 ) -> Panel fails E {
   // The first, the middle and the last node are left as zeros, for its parts to inherit.
@@ -156,10 +158,13 @@ pub fn Sampler.sample_few<E>(
 
   known = memo.size()
   var panel = Panel.unsampled(low, high, Complex {}, Complex {})
+  panel.cut = cut
   for j, x in xs {
     if low < x < high or (parent is none and x.is_finite() and (x == low or x == high)) {
+      value = memo.value_at(x, amplitude)
       panel.positions[j + 1] = x
-      panel.set_amplitude(j + 1, memo.value_at(x, amplitude))
+      panel.set_amplitude(j + 1, value)
+      if x == cut and not value.is_finite() { break }
     }
   }
 

@@ -5,7 +5,7 @@ import ./complex { Complex }
 
 pub data Section { low: End, high: End }
 
-// The functions' values at an end. They mean nothing if it's open.
+// The functions' values at an end of the range, or their limits on one side of a break.
 pub data End {
   position: F64,
   amplitude: Complex = Complex {},
@@ -14,24 +14,19 @@ pub data End {
   is_open: Bool = true,
 }
 
+pub fn End.new(position: F64, amplitude: Complex, phase: F64, slope: F64) -> End {
+  is_open = not (amplitude.is_finite() and phase.is_finite() and slope.is_finite())
+  End { position, amplitude, phase, slope, is_open }
+}
+
 // Takes the values that are exactly at a position. No function is called at infinity.
 pub fn End.at<E>(
-  position: F64,
+  x: F64,
   amplitude: fn(F64) -> Complex,
   phase: fn(F64) -> F64 fails E,
   slope: fn(F64) -> F64 fails E,
 ) -> End fails E {
-  if not position.is_finite() { return End { position } }
-
-  var end = End {
-    position,
-    amplitude: amplitude(position),
-    phase: phase(position),
-    slope: slope(position),
-  }
-
-  end.is_open = not (end.amplitude.is_finite() and end.phase.is_finite() and end.slope.is_finite())
-  end
+  if x.is_finite() { End.new(x, amplitude(x), phase(x), slope(x)) } else { End { position: x } }
 }
 
 pub fn Section.is_open(self) -> Bool { @low.is_open or @high.is_open }

@@ -36,6 +36,7 @@
 - A frequency's answer doesn't depend on the others in the list, unless one of them reveals a stationary point that it had missed.
 - If several frequencies would overflow, run out of pieces or not settle, the failure is the first one's. Frequencies aren't worked on in order, so if one of the functions also fails or isn't finite somewhere, that may be reported instead. A function may be called at a few more positions after it has returned a NaN.
 - A stationary point is where the slope is zero, changes sign (even by a jump), or dips to 1e-12 of its size at the samples on either side. A place where the slope crosses zero once is listed once, even if rounding blurs it by up to 1e-13 of the range's larger end. Where the slope is zero along a stretch, each sample there is listed as a point.
+- At a break, only the slope's two limits count, so a sign that changes by a jump there is no stationary point. If both limits are zero, the break is listed. If one is, the next float on that side is, and the other side may still have the fast method. An open break is listed if the slope is zero exactly there.
 - Roughness in a function that's below 1e-9 of its size, and that halving a piece doesn't reduce, is taken for rounding. So is a real ripple that's as faint as that, and finer than the samples.
 - At a relative tolerance of 1e-5 or looser, the same goes for roughness in the amplitude or the slope that's below 5e-7 of its size, and for a slope that's as close as that to a smooth phase's derivative. The phase has to keep its digits. An amplitude whose samples all fit in 24 bits is taken to be in single precision, unless they'd all fit in 12. The estimate then covers the unrounded function's integral, and may be above the tolerance. So an amplitude that rounds to 1 at every sample is taken to be exactly 1.
 - An amplitude such as 1 - tanh(x)^2 is all rounding where it has faded. So an error under about 6e-14 of the area under the amplitude's size is only worked on while it keeps falling, whatever the tolerance.

@@ -5,19 +5,28 @@ import ./complex { Complex }
 import ./problem { Problem }
 import ./section { End }
 
-// `positions` is empty if there's no float before the next break.
+// The positions run away from the break. A narrow section only has room for the first, and there's
+// none if the next break is at the next float.
 pub type Approach { pub readonly positions: List<F64> }
 
 // The nearest sample is at the next float, or this part of the section away if that's further. The
 // floats beside 0 are so small that a function would underflow there, and might give 0 / 0.
 const least_step = (1.0).ldexp(-60)
 
+// Each of the other two is this many times as far away as the one before.
+const spacing = 16.0
+
 // `far` is the other end of the section.
 pub fn Approach.new(position: F64, far: F64, scale: F64) -> Approach {
   width = if far.is_finite() { (far - position).abs() } else { scale }
   stepped = position + (least_step * min(width, 1.0)).copysign(far - position)
   nearest = if stepped == position { position.nextafter(far) } else { stepped }
-  Approach { positions: if nearest == far { [] } else { [nearest] } }
+  if nearest == far { return Approach { positions: [] } }
+
+  step = nearest - position
+  positions = [nearest, position + spacing * step, position + spacing * spacing * step]
+  has_room = 2.0 * (positions[2] - position).abs() < (far - position).abs()
+  Approach { positions: if has_room { positions } else { [nearest] } }
 }
 
 // Returns the section's end, given the values that are exactly at the break.
@@ -30,12 +39,26 @@ pub fn Approach.limit<E>(
 ) -> End fails E | Problem {
   if exact.is_open or @positions.is_empty() { return exact }
 
-  near = End.at(@positions[0], amplitude, phase, slope)
-  check_finite(near)
+  samples = @positions.map(x => End.at(x, amplitude, phase, slope))
+  for sample in samples { check_finite(sample) }
 
   // At a high frequency, even one float's step turns the wave.
+  near = samples[0]
   step = near.position - exact.position
-  End { ..near, position: exact.position, phase: near.phase - step * near.slope }
+  End {
+    ..near,
+    position: exact.position,
+    own: exact.position.nextafter(near.position),
+    phase: near.phase - step * near.slope,
+    slope: if keeps_doubling(samples.map(each => each.slope.abs())) { 0.0 } else { near.slope },
+  }
+}
+
+// Across the samples, a fourth root of the distance doubles twice. A jump that has missed the break
+// by a few floats only changes once.
+fn keeps_doubling(sizes: [F64]) -> Bool {
+  [first, second, third] = sizes else return false
+  2.0 * first < second and 2.0 * second < third
 }
 
 fn check_finite(sample: End) {

@@ -60,7 +60,7 @@ fn add_lead_errors(edit list: [Estimates], drafts: [Draft], mesh: Mesh, frequenc
     for i in 0..drafts.size {
       draft = drafts[if node == 0 { i } else { drafts.size - 1 - i }]
       if not mesh.is_open(draft.panel) { continue }
-      if mesh.is_at_end(draft.panel, node) { in_run &= ~draft.pieces }
+      if mesh.ends_section(draft.panel, node) { in_run &= ~draft.pieces }
 
       fast = draft.pieces & draft.levin
       if fast & ~in_run != 0 {

@@ -170,7 +170,7 @@ pub fn Mesh.add_range<E>(
     return @add_open_range(whole.panel)
   }
 
-  @study(edit whole.panel, (low, high), slope)
+  @study(edit whole, (low, high), slope)
   whole.peaks = whole.peaks.including(whole.panel)
   @entries.push(whole)
   @stationary.settle()
@@ -272,7 +272,7 @@ inline fn Mesh.new_entry<E>(
   section = @entries[parent].section
   var entry =
     @child(parent, @sampler.sample(@entries, parent, section, low, high, amplitude, phase, slope))
-  @study(edit entry.panel, @range_around(entry), slope)
+  @study(edit entry, @range_around(entry), slope)
   entry
 }
 
@@ -285,12 +285,16 @@ inline fn Mesh.child(self, parent: PanelId, take panel: Panel) -> Entry {
 // Looks at a new panel's samples for coarse rounding, and for stationary points.
 inline fn Mesh.study<E>(
   edit self,
-  edit panel: Panel,
+  edit entry: Entry,
   range: (F64, F64),
   slope: fn(F64) -> F64 fails E,
 ) fails E | Problem {
-  if @allows_coarse { coarse.recognize(edit panel) }
-  @stationary.search(panel, range, x => finite_slope(x, slope(x)))
+  if @allows_coarse { coarse.recognize(edit entry.panel) }
+  @stationary.search(entry.panel, range, x => {
+    if entry.section is some(section) and section.end_slope(x) is some(limit) { return limit }
+
+    finite_slope(x, slope(x))
+  })
 }
 
 fn finite_slope(x: F64, value: F64) -> F64 {

@@ -43,9 +43,9 @@ fn Mesh.new_junction<E>(
   }
 
   exact = End.new(cut, panel.sample_at(cut), phase_at_cut, slope_at_cut)
-  parts = (
-    Section { ..outer, high: below.limit(exact, x => panel.sample_at(x), phase, slope) },
-    Section { ..outer, low: above.limit(exact, x => panel.sample_at(x), phase, slope) },
+  parts = outer.parted(
+    below.limit(exact, x => panel.sample_at(x), phase, slope),
+    above.limit(exact, x => panel.sample_at(x), phase, slope),
   )
 
   Entry { panel, parent, parts: Box.of(parts) }
@@ -73,10 +73,9 @@ fn Mesh.new_part<E>(
 
   section = Frozen.of(@part(parent, low))
   if section.is_open() {
-    var panel = Panel.unsampled(low, high, section.low.amplitude, section.high.amplitude)
-    (panel.slope.values[0], panel.slope.values[degree]) = (section.low.slope, section.high.slope)
+    panel = Panel.unsampled(low, high, section.low.amplitude, section.high.amplitude)
     var entry = Entry { panel, parent, section }
-    @open(edit entry, section.low.is_open, section.high.is_open)
+    @open(edit entry, section.value)
     return entry
   }
 
@@ -86,7 +85,7 @@ fn Mesh.new_part<E>(
     section,
   }
 
-  @study(edit entry.panel, (low, high), slope)
+  @study(edit entry, @range_around(entry), slope)
   entry.peaks = entry.peaks.including(entry.panel)
   entry
 }

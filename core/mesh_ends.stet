@@ -28,41 +28,57 @@ fn Mesh.add_open_range(edit self, panel: Panel) {
   }
 
   var whole = Entry { panel, parent: none }
-  @open(edit whole, not panel.is_finite_at(0), not panel.is_finite_at(degree))
+  @open(edit whole, Section {
+    low: end_of(panel, 0, panel.low),
+    high: end_of(panel, degree, panel.high),
+  })
+
   @entries.push(whole)
   @stationary.settle()
 }
 
+fn end_of(panel: Panel, node: Int, position: F64) -> End {
+  End.new(position, panel.amplitude(node), panel.phase.values[node], panel.slope.values[node])
+}
+
 // Makes the whole range or a whole section a remainder.
-fn Mesh.open(edit self, edit entry: Entry, is_low_open: Bool, is_high_open: Bool) {
+fn Mesh.open(edit self, edit entry: Entry, ends: Section) {
   (low, high) = (entry.panel.low, entry.panel.high)
-  side: Side = if not is_high_open { :low } else if not is_low_open { :high } else { :both }
+  side: Side = if not ends.high.is_open {
+    :low
+  } else if not ends.low.is_open {
+    :high
+  } else {
+    :both
+  }
+
   make_remainder(edit entry, Remainder.new(low, high, side, Ruler.new(low, high, @scale)))
   (entry.is_open, @has_open_end) = (true, true)
 
   // No panel that's searched will have an open end among its nodes.
-  if entry.panel.slope.values[0] == 0.0 { @stationary.add(low) }
-  if entry.panel.slope.values[degree] == 0.0 { @stationary.add(high) }
-}
-
-// Returns the ends of a panel's section, which is the whole range if that has no breaks.
-inline fn Mesh.ends_around(self, entry: Entry) -> (F64, F64) {
-  match entry.section {
-    some(own) => (own.low.position, own.high.position)
-    none => (@panel(whole_range).low, @panel(whole_range).high)
+  for end in [ends.low, ends.high] {
+    if end.slope == 0.0 { @stationary.add(end.own) }
   }
 }
 
-// Whether a panel's first or last node is on one of those.
-pub fn Mesh.is_at_end(self, id: PanelId, node: Int) -> Bool {
-  (low, high) = @ends_around(@entries[id])
-  if node == 0 { @panel(id).low == low } else { @panel(id).high == high }
+// Whether a panel's first or last node is on an end of its section.
+pub fn Mesh.ends_section(self, id: PanelId, node: Int) -> Bool {
+  section = @entries[id].section else return false
+  if node == 0 {
+    @panel(id).low == section.low.position
+  } else {
+    @panel(id).high == section.high.position
+  }
 }
 
-// Returns those ends, as far as they matter to the panel. An infinite one is brought in,
-// so that the blur of a stationary point is a part of its own distance from 0.
+// Returns the ends of the range or the section, as far as they matter to a panel. An infinite one
+// is brought in, so that the blur of a stationary point is a part of its own distance from 0.
 inline fn Mesh.range_around(self, entry: Entry) -> (F64, F64) {
-  (low, high) = @ends_around(entry)
+  (low, high) = match entry.section {
+    some(section) => (section.low.own, section.high.own)
+    none => (@panel(whole_range).low, @panel(whole_range).high)
+  }
+
   reach = 2.0 * larger(@scale, larger(-entry.panel.low, entry.panel.high))
   (if low.is_finite() { low } else { -reach }, if high.is_finite() { high } else { reach })
 }

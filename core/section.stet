@@ -8,6 +8,7 @@ pub data Section { low: End, high: End }
 // The functions' values at an end of the range, or their limits on one side of a break.
 pub data End {
   position: F64,
+  own: F64,  // Where a stationary point at this end is listed.
   amplitude: Complex = Complex {},
   phase: F64 = 0.0,
   slope: F64 = F64.nan(),
@@ -16,7 +17,7 @@ pub data End {
 
 pub fn End.new(position: F64, amplitude: Complex, phase: F64, slope: F64) -> End {
   is_open = not (amplitude.is_finite() and phase.is_finite() and slope.is_finite())
-  End { position, amplitude, phase, slope, is_open }
+  End { position, own: position, amplitude, phase, slope, is_open }
 }
 
 // Takes the values that are exactly at a position. No function is called at infinity.
@@ -26,7 +27,31 @@ pub fn End.at<E>(
   phase: fn(F64) -> F64 fails E,
   slope: fn(F64) -> F64 fails E,
 ) -> End fails E {
-  if x.is_finite() { End.new(x, amplitude(x), phase(x), slope(x)) } else { End { position: x } }
+  if x.is_finite() {
+    End.new(x, amplitude(x), phase(x), slope(x))
+  } else {
+    End { position: x, own: x }
+  }
 }
 
 pub fn Section.is_open(self) -> Bool { @low.is_open or @high.is_open }
+
+// Returns the slope at a position that's as good as a closed end, where the function may not give
+// it.
+pub fn Section.end_slope(self, x: F64) -> F64? {
+  if x <= @low.own and not @low.is_open { return @low.slope }
+  if x >= @high.own and not @high.is_open { @high.slope } else { none }
+}
+
+// Returns the sections on the two sides of a break, given the limits there.
+//
+// A slope that only comes to zero on one side has its point at the next float, which keeps it out
+// of the other side's pieces. If it does on both sides, they share one point.
+pub fn Section.parted(self, below: End, above: End) -> (Section, Section) {
+  var left = Section { ..self, high: below }, right = Section { ..self, low: above }
+  if below.slope == 0.0 and above.slope == 0.0 {
+    (left.high.own, right.low.own) = (below.position, above.position)
+  }
+
+  (left, right)
+}

@@ -53,8 +53,10 @@ pub fn StationaryPoints.add(edit self, point: F64) {
   }
 }
 
-// Takes a point for one that's already known, if they're no more than `blur` apart.
-fn StationaryPoints.add_once(edit self, point: F64, blur: F64) {
+// Takes a point for one that's already known, if they're no more than `blur` apart. One that's on a
+// break is moved into the range.
+fn StationaryPoints.add_once(edit self, found: F64, blur: F64, range: (F64, F64)) {
+  point = if found < range.0 { range.0 } else if found > range.1 { range.1 } else { found }
   if not @any_in(point - blur, point + blur) { @add(point) }
 }
 
@@ -97,7 +99,8 @@ fn merge(first: [F64], second: [F64]) -> List<F64> {
 }
 
 // Adds the points that a panel's samples give away. The slope may be zero at a node, change its
-// sign between two nodes, or dip to zero and come back. `range` has the ends of the whole range.
+// sign between two nodes, or dip to zero and come back. `range` has the ends of the whole range, or
+// of the panel's section.
 pub inline fn StationaryPoints.search<E>(
   edit self,
   panel: Panel,
@@ -126,15 +129,15 @@ simd fn StationaryPoints.search_nodes<E>(
   positive = mask_of<node_count>(j => slopes[j] > 0.0)
   zero = every_node & ~(negative | positive)
   stretch = zero & (zero << 1 | zero >> 1)
-  lanes.visit(zero, j => @add_once(xs[j], if has(stretch, j) { 0.0 } else { blur }))
+  lanes.visit(zero, j => @add_once(xs[j], if has(stretch, j) { 0.0 } else { blur }, range))
 
   lanes.visit(negative & positive >> 1 | positive & negative >> 1, j => {
-    if not @any_in(xs[j], xs[j + 1]) { @add_once(crossing(xs[j], xs[j + 1], slope), blur) }
+    if not @any_in(xs[j], xs[j + 1]) { @add_once(crossing(xs[j], xs[j + 1], slope), blur, range) }
   })
 
   lanes.visit(mask_of<node_count>(j => slopes[j].abs() <= panel.slope_overshoot), j => {
     if dip_around(panel, j, range, slope) is some((low, high)) and not @any_in(low, high) {
-      @search_dip(low, high, blur, slope)
+      @search_dip(low, high, blur, range, slope)
     }
   })
 }
@@ -174,6 +177,7 @@ fn StationaryPoints.search_dip<E>(
   low: F64,
   high: F64,
   blur: F64,
+  range: (F64, F64),
   slope: fn(F64) -> F64 fails E,
 ) fails E {
   sign = slope(low).sign()
@@ -181,10 +185,10 @@ fn StationaryPoints.search_dip<E>(
   bottom = lowest_point(low, high, x => sign * slope(x))
   height = sign * slope(bottom)
   if height < -dip_depth * rim {
-    @add_once(crossing(low, bottom, slope), blur)
-    @add_once(crossing(bottom, high, slope), blur)
+    @add_once(crossing(low, bottom, slope), blur, range)
+    @add_once(crossing(bottom, high, slope), blur, range)
   } else if height <= dip_depth * rim {
-    @add_once(bottom, blur)
+    @add_once(bottom, blur, range)
   }
 }
 

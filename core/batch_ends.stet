@@ -7,9 +7,10 @@ part of batch
 data Ends {
   left: Row = Row.all(0.0),   // How large they may be in all.
   worst: Row = Row.all(0.0),  // The largest that can be cut.
-  moving: Mask = 0,           // One of them is to be cut.
-  stuck: Mask = 0,            // One of them isn't fading, and can't be cut.
-  endless: Mask = 0,          // The area under the amplitude has no limit toward one of them.
+  count: Row = Row.all(0.0),
+  moving: Mask = 0,   // One of them is to be cut.
+  stuck: Mask = 0,    // One of them isn't fading, and can't be cut.
+  endless: Mask = 0,  // The area under the amplitude has no limit toward one of them.
 }
 
 inline fn survey(drafts: [Draft], mesh: Mesh, frequencies: Frequencies, goal: Row) -> Ends {
@@ -22,6 +23,7 @@ inline fn survey(drafts: [Draft], mesh: Mesh, frequencies: Frequencies, goal: Ro
 
     left = remainder.left(frequencies)
     ends.left = ends.left.blend(draft.pieces, ends.left + left)
+    ends.count = ends.count.blend(draft.pieces, ends.count + Row.all(1.0))
     if draft.has_room {
       ends.worst = ends.worst.blend(draft.pieces, Row.of(k => larger(left.at[k], ends.worst.at[k])))
     } else {
@@ -37,11 +39,13 @@ fn remainder_of(draft: Draft, mesh: Mesh) -> read Remainder {
   mesh.remainder(draft.panel) else panic("the draft is a remainder")
 }
 
-// Each end may have a quarter of the goal, and one that isn't fading is too large for any goal. An
-// end with far less than the other waits, since the value and its goal may yet grow.
+// The ends share half of the goal, and none has more than a quarter. One that isn't fading is too
+// large for any goal. An end with far less than the other waits, since the value and its goal may
+// yet grow.
 inline fn Ends.calls_for_cut(self, left: Row, goal: Row) -> Mask {
   lanes_where(k => {
-    left.at[k] > smaller(goal.at[k] / 4.0, F64.max_value()) and left.at[k] >= @worst.at[k] / 8.0
+    share = goal.at[k] / (2.0 * larger(@count.at[k], 2.0))
+    left.at[k] > smaller(share, F64.max_value()) and left.at[k] >= @worst.at[k] / 8.0
   })
 }
 

@@ -55,3 +55,10 @@ test "the range's own ends can still be open" {
   integral = straight(x => x.ln() + (1.0 - x).ln(), 0.0, 1.0, [0.0], options).integrals[0]
   expect_value(integral, Complex { re: -2.0 }, 1e-9)
 }
+
+test "many open ends share one tolerance" {
+  tolerance = each(1e-3, 1e-6, 1e-9)
+  options = Options { breaks: List.filled_by(20, k => F64(k)), relative_tolerance: tolerance }
+  integral = straight(x => (x - x.round()).abs().ln(), 0.0, 20.0, [0.0], options).integrals[0]
+  expect_value(integral, Complex { re: 20.0 * ((0.5).ln() - 1.0) }, tolerance)
+}

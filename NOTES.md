@@ -18,7 +18,7 @@
 
 ## Other rules
 - A call returns when only rounding keeps it from its tolerance, and its estimate includes the rounding. If any frequency runs out of pieces, the whole call fails.
-- An end is open if it's infinite, or if the amplitude, the phase or the slope is infinite or NaN exactly there. Such a break is an open end for both of its stretches. The value is the limit toward each open end, taken separately.
+- An end is open if it's infinite, or if the amplitude, the phase or the slope is infinite or NaN exactly there. Such a break is an open end for both of its stretches. One where they're all finite is still open on a side where the amplitude or the slope blows up faster than an inverse fourth root. The value is the limit toward each open end, taken separately.
 - An answer is owed if what's left toward each open end shrinks at least like a fourth root. One that settles more slowly, or whose amplitude keeps waving by itself, gets a failure or an honest estimate. A phase that's huge far out doesn't spoil the estimate.
 - An end has settled once what's left there is shrinking, and is under a quarter of the tolerance or can't be followed further. More than two open ends share half of the tolerance equally. The ends are settled before any other piece is halved, and pieces that run out sooner give `:unsettled`. If several ends are unsettled, it names the one with more left, then the one where the floats ran out, then the lower.
 - A drop to exactly zero is believed nearby, so 1 / ln(cosh x), which is 0 past 710, gets a number. After 24 doublings (about 1e7 scales), or 24 halvings toward a finite end, it isn't, since x / (1 + x^2) drops like that by overflow. The call then goes by what came before it, and a real step that far out fails with `:unsettled`, unless the scale is raised.

@@ -42,15 +42,21 @@ pub fn Approach.limit<E>(
   samples = @positions.map(x => End.at(x, amplitude, phase, slope))
   for sample in samples { check_finite(sample) }
 
+  // A function that blows up on this side has no finite limit, whatever it gives at the break.
+  inward = samples.reversed()
+  is_open = keeps_doubling(inward.map(each => each.amplitude.abs()))
+    or keeps_doubling(inward.map(each => each.slope.abs()))
+
   // At a high frequency, even one float's step turns the wave.
   near = samples[0]
   step = near.position - exact.position
   End {
-    ..near,
     position: exact.position,
     own: exact.position.nextafter(near.position),
+    amplitude: near.amplitude,
     phase: near.phase - step * near.slope,
     slope: if keeps_doubling(samples.map(each => each.slope.abs())) { 0.0 } else { near.slope },
+    is_open,
   }
 }
 

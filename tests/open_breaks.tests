@@ -62,3 +62,44 @@ test "many open ends share one tolerance" {
   integral = straight(x => (x - x.round()).abs().ln(), 0.0, 20.0, [0.0], options).integrals[0]
   expect_value(integral, Complex { re: 20.0 * ((0.5).ln() - 1.0) }, tolerance)
 }
+
+test "an amplitude that blows up on one side is open there, whichever value the break has" {
+  (at, power, exactly) = (each(0.0, 1.0), each(0.1, 0.25, 0.5, 0.8), each(2.0, F64.infinity()))
+  solution = straight(
+    x => if x < at { 2.0 } else if x == at { exactly } else { (x - at).pow(power - 1.0) },
+    at - 1.0,
+    at + 1.0,
+    [0.0],
+    Options { breaks: [at] },
+  ) catch :unsettled(_, end) {
+    expect power < 0.25 and end == at
+    return
+  }
+
+  integral = solution.integrals[0]
+  expect_value(integral, Complex { re: 2.0 + 1.0 / power }, if at == 0.0 { 1e-9 } else { 0.1 })
+}
+
+test "a pole that's finite at its break has no limit, at any tolerance" {
+  options = Options { breaks: [0.0, tau / 4.0], absolute_tolerance: each(0.0, 1e300) }
+  one_sided =
+    unsettled(() => straight(x => if x < 0.0 { 1.0 / x } else { 1.0 }, -1.0, 2.0, [1.0], options))
+  expect one_sided == (1.0, 0.0)
+  expect unsettled(() => straight(x => x.tan(), -1.0, 2.0, [1.0], options)) == (1.0, tau / 4.0)
+}
+
+// With u = 1 / x, the waves from 0 on are those of exp(-u) from 0 to infinity.
+test "a phase that blows up on one side is open there" {
+  solution = watch.integrate(
+    x => if x <= 0.0 { 0.0 } else { (-1.0 / x).exp() / (x * x) },
+    x => if x <= 0.0 { 0.0 } else { 1.0 / x },
+    x => if x <= 0.0 { 0.0 } else { -1.0 / (x * x) },
+    -1.0,
+    F64.infinity(),
+    [3.0],
+    at_zero,
+  )
+
+  expect_value(solution.integrals[0], Complex { re: 0.1, im: 0.3 }, 1e-9)
+  expect solution.integrals[0].pieces[..2].map(piece => piece.method) == [:quadrature, :remainder]
+}

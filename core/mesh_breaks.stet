@@ -79,6 +79,13 @@ fn Mesh.new_part<E>(
     return entry
   }
 
+  // Its value is left at zero, and all of its amplitude counts as noise.
+  if section.is_sliver() {
+    var panel = Panel.unsampled(low, high, Complex {}, Complex {})
+    panel.real.noise = max(section.low.amplitude.abs(), section.high.amplitude.abs())
+    return Entry { panel, parent, section }
+  }
+
   var entry = Entry {
     panel: @sampler.sample(@entries, parent, section, low, high, amplitude, phase, slope),
     parent,

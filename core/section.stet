@@ -36,6 +36,11 @@ pub fn End.at<E>(
 
 pub fn Section.is_open(self) -> Bool { @low.is_open or @high.is_open }
 
+// Whether it has too few floats inside to show how its functions change.
+pub fn Section.is_sliver(self) -> Bool {
+  @low.position.nextafter(@high.position) >= @high.position.nextafter(@low.position)
+}
+
 // Returns the slope at a position that's as good as a closed end, where the function may not give
 // it.
 pub fn Section.end_slope(self, x: F64) -> F64? {

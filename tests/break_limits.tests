@@ -119,3 +119,52 @@ test "a complex amplitude takes both parts from its own side" {
   above = exponential_integral(0.0, 500.0, 0.3, 1.0) * Complex { im: 1.0 }
   expect_value(integral, exponential_integral(0.0, 500.0, 0.0, 0.3) + above, 1e-10)
 }
+
+fn floats_above(x: F64, count: Int) -> F64 {
+  var y = x
+  for _ in 0..count { y = y.nextafter(F64.infinity()) }
+  y
+}
+
+test "breaks that are only a few floats from each other, or from an end, do no harm" {
+  (at, count) = (each(0.0, 0.3), each(1, 2, 3, 17, 600))
+  (next, end) = (floats_above(at, count), floats_above(1.0, count))
+  solution = watch.integrate(
+    x => step(x, at, 1.0, 1000.0, 2.0),
+    x => x,
+    x => if x == at or x == next { 0.0 } else { 1.0 },
+    -1.0,
+    end,
+    [0.0, 1e4],
+    Options { breaks: [at, next, 1.0] },
+  )
+
+  expect_value(solution.integrals[0], Complex { re: 1.0 + 2.0 * end - at }, 1e-12)
+  fast = (cis(1e4 * end) * 2.0 - cis(1e4 * at) - cis(-1e4)) * Complex { im: -1e-4 }
+  expect_value(solution.integrals[1], fast, 1e-7)
+  expect solution.stationary_points.is_empty() and solution.evaluations <= 150
+}
+
+test "a spike that's a few floats wide is within the estimate, if either break shows it" {
+  (count, at_low, at_high) = (each(1, 2, 3, 100), each(true, false), each(true, false))
+  if count == 1 and not (at_low or at_high) { return }
+
+  high = floats_above(0.3, count)
+  solution = straight(
+    x => if 0.3 < x < high or (at_low and x == 0.3) or (at_high and x == high) {
+      1e20
+    } else {
+      0.0
+    },
+    0.0,
+    1.0,
+    [0.0],
+    Options { breaks: [0.3, high] },
+  )
+
+  expect_value(
+    solution.integrals[0],
+    Complex { re: 1e20 * (high - 0.3) },
+    if count < 3 { 2.0 } else { 1e-14 },
+  )
+}

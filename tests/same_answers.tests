@@ -196,3 +196,41 @@ test "the same open ends have no limit" {
   )
   expect tuned == model
 }
+
+// The plain version solves each stretch by itself, so its pieces are its own.
+test "jumps, a corner, a stationary point and a pole at breaks" {
+  (from, to) = each((-3.0, 5.0), (F64.infinity(), -0.5), (0.5, 2.5), (-F64.infinity(), 2.0))
+  (tuned, model) = solve_both(
+    x => Complex { re: x.abs().pow(-0.5), im: if x < 1.0 { 1.0 } else { -2.0 } } / (1.0 + x * x),
+    x => if x <= 2.0 { (x + 1.0).powi(2) } else { -x },
+    x => if x <= 2.0 { 2.0 * (x + 1.0) } else { -1.0 },
+    from,
+    to,
+    [0.0, -2.0, 1e4],
+    Options { breaks: [2.0, -1.0, 0.0, 1.0, 2.0] },
+  )
+
+  for i, integral in tuned.integrals {
+    expected = model.integrals[i]
+    expect (integral.value - expected.value).abs() <= integral.error + expected.error
+    expect max(integral.error, expected.error) <= 1e-7 * expected.value.abs()
+  }
+}
+
+test "the same breaks are refused" {
+  breaks: List<F64> = each([0.5, F64.nan()], [0.2, 0.5, 0.2, 1.0], [0.1, 0.2, 0.3])
+  options = Options { breaks, max_pieces: 3 }
+  tuned = outcome(() => levin.integrate(_ => 1.0, x => x, _ => 1.0, 0.0, 1.0, [1.0], options))
+  model = outcome(
+    () => plain.integrate_complex(
+      _ => Complex { re: 1.0 },
+      x => x,
+      _ => 1.0,
+      0.0,
+      1.0,
+      [1.0],
+      options,
+    )
+  )
+  expect tuned == model
+}

@@ -2,6 +2,7 @@
 // The tests compare the two, so this shares none of the package's arithmetic.
 
 import levin { Complex, Input, Integral, Options, Problem, Solution }
+import ./breaks
 import ./memo { Memo }
 import ./mesh { Mesh }
 import ./open_ends { Stretch }
@@ -20,41 +21,50 @@ pub fn integrate_complex<E>(
 
   // Going backward is the same as going forward with the opposite amplitude.
   (low, high, sign) = if from <= to { (from, to, 1.0) } else { (to, from, -1.0) }
+  parts =
+    breaks.cut(low, high, options.breaks, x => not are_finite(amplitude(x), phase(x), slope(x)))
+  if parts.size > options.max_pieces { fail Problem.invalid_breaks }
+
+  solutions = parts.map(
+    part => solve_range(
+      x => amplitude(part.inside(x)) * sign,
+      x => phase(part.inside(x)),
+      x => slope(part.inside(x)),
+      part.low,
+      part.high,
+      frequencies,
+      options,
+    )
+  )
+
+  breaks.join(solutions, frequencies)
+}
+
+fn solve_range<E>(
+  amplitude: fn(F64) -> Complex fails E,
+  phase: fn(F64) -> F64 fails E,
+  slope: fn(F64) -> F64 fails E,
+  low: F64,
+  high: F64,
+  frequencies: [F64],
+  options: Options,
+) -> Solution fails E | Problem {
   var memo = Memo.new()
   open = [low, high].filter(x => {
     low < high
       and not frequencies.is_empty()
-      and not (x.is_finite()
-        and are_finite(memo.value_at(x, y => amplitude(y) * sign), phase(x), slope(x)))
+      and not (x.is_finite() and are_finite(memo.value_at(x, amplitude), phase(x), slope(x)))
   })
 
   if open.is_empty() {
-    return solve_closed(
-      edit memo,
-      x => amplitude(x) * sign,
-      phase,
-      slope,
-      low,
-      high,
-      frequencies,
-      options,
-    )
+    return solve_closed(edit memo, amplitude, phase, slope, low, high, frequencies, options)
   }
 
   var points = List<F64>(), integrals = List<Integral>()
   for frequency in frequencies {
     integrals.push(open_ends.integrate(low, high, frequency, options, open, (near, far) => {
       (start, end) = (min(near, far), max(near, far))
-      part = solve_closed(
-        edit memo,
-        x => amplitude(x) * sign,
-        phase,
-        slope,
-        start,
-        end,
-        [frequency],
-        options,
-      )
+      part = solve_closed(edit memo, amplitude, phase, slope, start, end, [frequency], options)
       for point in part.stationary_points { points.push_unique(point) }
       Stretch {
         pieces: part.integrals[0].pieces,
@@ -110,6 +120,7 @@ fn check_arguments(from: F64, to: F64, frequencies: [F64], options: Options) {
   if not (from < to or to < from or from - to == 0.0) { fail Problem.invalid_range }
   if not options.is_valid() { fail Problem.invalid_tolerance }
   if not (0.0 < options.scale < F64.infinity()) { fail Problem.invalid_scale }
+  if options.breaks.any(x => x != x) { fail Problem.invalid_breaks }
   for frequency in frequencies {
     if not frequency.is_finite() { fail Problem.invalid_frequency(frequency) }
   }

@@ -1,0 +1,37 @@
+// Breaks, as the rules word them: each stretch is a range of its own, whose functions are kept off
+// a break unless it's open. Each gets the whole tolerance, and one float's width is left out of its
+// estimate, so this only agrees with the package to within their estimates and that rounding.
+
+import levin { Complex, Integral, Solution }
+
+// A function is only called from `first` to `last`.
+pub data Part { low: F64, high: F64, first: F64, last: F64 }
+
+pub fn Part.inside(self, x: F64) -> F64 { x.clamp(@first, @last) }
+
+pub fn cut<E>(low: F64, high: F64, breaks: [F64], is_open: fn(F64) -> Bool fails E) -> List<Part>
+    fails E {
+  var parts = List<Part>(), rest = Part { low, high, first: low, last: high }
+  for x in breaks.sorted() {
+    if not (rest.low < x < high) { continue }
+
+    (before, after) = if is_open(x) { (x, x) } else { (x.nextafter(low), x.nextafter(high)) }
+    parts.push(Part { ..rest, high: x, last: before })
+    rest = Part { ..rest, low: x, first: after }
+  }
+
+  parts + [rest]
+}
+
+pub fn join(solutions: [Solution], frequencies: [F64]) -> Solution {
+  integrals = List.filled_by(frequencies.size, i => {
+    pieces = solutions.flat_map(each => each.integrals[i].pieces)
+    var value = Complex {}
+    for piece in pieces { value += piece.value }
+    Integral { frequency: frequencies[i], value, error: pieces.sum(piece => piece.error), pieces }
+  })
+
+  var stationary_points = solutions.flat_map(each => each.stationary_points)
+  stationary_points.dedup()
+  Solution { integrals, stationary_points, evaluations: solutions.sum(each => each.evaluations) }
+}

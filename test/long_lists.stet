@@ -28,6 +28,18 @@ fn inverse_root(frequencies: [F64]) -> Solution {
   watch.integrate(x => 1.0 / x.sqrt(), x => x, _ => 1.0, 0.0, F64.infinity(), frequencies)
 }
 
+// The threads have to cut the range at the same breaks, and one of those is open.
+fn shares_breaks() -> Bool {
+  frequencies = List.filled_by(2100, i => (-1.01).powi(i * 11 % 2100 - 700))
+  together = staircase(frequencies).integrals
+  [0, 777, 2099].all(i => together[i] == staircase([frequencies[i]]).integrals[0])
+}
+
+fn staircase(frequencies: [F64]) -> Solution {
+  options = Options { breaks: List.filled_by(9, k => F64(k - 4)) }
+  watch.integrate(x => x.floor() + x.abs().ln(), x => x, _ => 1.0, -4.5, 4.5, frequencies, options)
+}
+
 fn main() -> u8 {
   // A jump in every other amplitude draws the pieces in until their nodes round together.
   var rng = random.new(3)
@@ -49,6 +61,11 @@ fn main() -> u8 {
 
   if not shares_open_ends() {
     Log.line("a frequency with open ends got another answer in a long list")
+    return 1
+  }
+
+  if not shares_breaks() {
+    Log.line("a frequency with breaks got another answer in a long list")
     return 1
   }
 

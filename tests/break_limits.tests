@@ -168,3 +168,24 @@ test "a spike that's a few floats wide is within the estimate, if either break s
     if count < 3 { 2.0 } else { 1e-14 },
   )
 }
+
+test "a step in single precision costs no more" {
+  options = Options { breaks: [0.3], relative_tolerance: 1e-5 }
+  solution = straight(
+    x => F64(F32(step(x, 0.3, 1.0, 7.0, 2.0) * x.exp())),
+    0.0,
+    1.0,
+    [0.0, 1e3, 1e6],
+    options,
+  )
+  for integral in solution.integrals {
+    below = exponential_integral(1.0, integral.frequency, 0.0, 0.3)
+    expect_value(
+      integral,
+      below + exponential_integral(1.0, integral.frequency, 0.3, 1.0) * 2.0,
+      1e-3,
+    )
+  }
+
+  expect solution.evaluations <= 150
+}

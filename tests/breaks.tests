@@ -53,3 +53,10 @@ test "the estimate so far doesn't cross a break either" {
 
   expect false
 }
+
+test "as many stretches as there may be pieces" {
+  breaks = List.filled_by(9999, k => F64(k + 1))
+  solution = straight(x => x.floor(), 0.0, 9999.5, [0.0], Options { breaks })
+  expect_value(solution.integrals[0], Complex { re: 49_990_000.5 }, 1e-12)
+  expect solution.evaluations <= 30 * 10_000
+}

@@ -102,6 +102,51 @@ test "so does any call with open ends, and it never calls a function at infinity
   }
 }
 
+// Any float is tried as a break, and so are the positions where the shapes have their faults.
+test "so does any call with breaks, and no piece crosses one" (
+  shapes: [Shape; 3],
+  from: End,
+  to: End,
+  named: [End; 2],
+  others: [F64; 2],
+  frequencies: [F64; 2],
+  scale: F64,
+) {
+  breaks = named.map(end => end.position()) + others + [others[0].nextafter(0.0)]
+  solution = watch.integrate(
+    x => shapes[0].at(x) * (-x.abs()).exp(),
+    x => shapes[1].at(x),
+    x => shapes[2].at(x),
+    from.position(),
+    to.position(),
+    frequencies,
+    Options { relative_tolerance: 1e-3, max_pieces: 80, scale: scale.abs(), breaks },
+  ) catch levin.Problem(_) {
+    return
+  }
+
+  expect solution.stationary_points.all(x => x.is_finite())
+  for integral in solution.integrals {
+    expect integral.value.is_finite() and integral.error.is_finite()
+  }
+}
+
+test "a break may be as large or as small as a float can be" {
+  at = each(F64.max_value().nextafter(0.0), 1e300, F64.smallest_normal(), 5e-324) * each(1.0, -1.0)
+  edge = F64.max_value()
+  solution = watch.integrate(
+    x => if x < at { 1e-300 } else { 2e-300 },
+    _ => 0.0,
+    _ => 0.0,
+    -edge,
+    edge,
+    [1.0],
+    Options { breaks: [at] },
+  )
+
+  expect_value(solution.integrals[0], Complex { re: 3e-300 * edge - 1e-300 * at }, 1e-12)
+}
+
 test "the units of the amplitude, the position and the phase don't matter" {
   (height, width, depth) = (each(1e-100, 1e100), each(1e-100, 1e100), each(1e-100, 1e100))
   solution = levin.integrate(

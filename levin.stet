@@ -16,8 +16,8 @@ import ./core/options as settings
 import ./core/problem
 import ./core/refine
 import ./core/rules {
-  adds_up, are_valid, covers_exactly, has_valid_breaks, has_valid_scale, has_valid_tolerances,
-  is_finite, is_inside, is_range, isolates,
+  adds_up, are_valid, covers_exactly, crosses_no_break, has_valid_breaks, has_valid_scale,
+  has_valid_tolerances, is_finite, is_inside, is_range, isolates, others_are_not_crossed,
 }
 
 pub type Complex = complex.Complex
@@ -70,6 +70,10 @@ pub fn integrate<E>(
   }
 
   claim if succeeds {
+    every each in result.integrals { crosses_no_break(each.pieces, options.breaks) }
+  }
+
+  claim if succeeds {
     every each in result.integrals { adds_up(each) and is_finite(each) }
   }
 
@@ -108,6 +112,10 @@ pub fn integrate_complex<E>(
   }
 
   claim if succeeds {
+    every each in result.integrals { crosses_no_break(each.pieces, options.breaks) }
+  }
+
+  claim if succeeds {
     every each in result.integrals { adds_up(each) and is_finite(each) }
   }
 
@@ -139,6 +147,10 @@ pub fn integrate_complex<E>(
     phase,
     slope,
   )
+
+  prove every each in integrals { crosses_no_break(each.pieces, options.breaks) } by {
+    others_are_not_crossed(each.pieces, low, high, mesh.breaks.positions, options.breaks)
+  }
 
   Solution {
     integrals,

@@ -5,6 +5,7 @@
 
 part batch_ends, batch_rules
 
+import ./breaks { avoids }
 import ./chebyshev { degree }
 import ./collocation { lead_error }
 import ./complex { Complex }
@@ -17,7 +18,7 @@ import ./mesh { Mesh }
 import ./options { Options }
 import ./problem { Problem }
 import ./remainder { Remainder }
-import ./rules { adds_up, covers_exactly, is_finite }
+import ./rules { adds_up, covers_exactly, crosses_no_break, is_finite }
 import ./tree { PanelId, whole_range }
 
 // A panel that's a piece in some lanes, and may yet be split.
@@ -29,7 +30,7 @@ data Draft {
   grain: F64,
   has_room: Bool,
   is_remainder: Bool,
-  is_junction: Bool,
+  is_junction: Bool,  // It has a break inside.
   pieces: Mask,
   levin: Mask,
   splitting: Mask = 0,
@@ -95,10 +96,11 @@ pub inline fn Batch.plan(edit self, mesh: Mesh, options: Options) -> Plan {
   proved require @is_counted() and @fits(options)
   claim @fits(options) and if result == :split { @is_counted_ahead() } else { @is_counted() }
   claim if (old self).covers(mesh) { @covers(mesh) }
-  claim result == :overflow or @is_summed()
+  claim result is :overflow | :split or @is_summed()
+  claim if (old self).covers(mesh) and result != :split { @is_cut_at_breaks(mesh) }
 
   if not mesh.breaks.positions.is_empty() and @drafts.any(draft => draft.is_junction) {
-    @mark_junctions(options)
+    @mark_junctions(mesh, options)
     return :split
   }
 
@@ -111,8 +113,13 @@ pub inline fn Batch.plan(edit self, mesh: Mesh, options: Options) -> Plan {
 }
 
 // The range is cut at every break before anything else is done.
-fn Batch.mark_junctions(edit self, options: Options) {
+fn Batch.mark_junctions(edit self, mesh: Mesh, options: Options) {
+  proved require @is_counted()
+  claim @fits(options) and @is_counted_ahead()
+  claim if (old self).covers(mesh) { @covers(mesh) }
+
   splits = mark(edit @drafts, draft => if draft.is_junction { draft.pieces } else { 0 })
+  proof marks_change_nothing(@drafts, old @drafts, @estimates)
   for k in 0..lane_count { @counts[k] = @counts[k] +% splits[k] }
   if @counts.any(count => count > options.max_pieces) { panic("the breaks were counted") }
 }
@@ -124,6 +131,7 @@ simd fn Batch.mark_pieces(edit self, mesh: Mesh, options: Options) -> Plan {
   claim @fits(options) and if result == :split { @is_counted_ahead() } else { @is_counted() }
   claim if (old self).covers(mesh) { @covers(mesh) }
   claim result == :overflow or @is_summed()
+  claim if (old self).is_cut_at_breaks(mesh) { @is_cut_at_breaks(mesh) }
 
   (total, rounding) = add_up(@drafts, @estimates)
   @total = total
@@ -319,7 +327,7 @@ inline fn new_draft(
     grain: if is_remainder { 0.0 } else { panel.grain() },
     has_room: panel.has_room(),
     is_remainder,
-    is_junction: mesh.is_junction(id),
+    is_junction: mesh.breaks.any_between(panel.low, panel.high),
     pieces: lanes,
     levin,
   }
@@ -358,6 +366,10 @@ inline fn Batch.integral(self, lane: Int) -> Integral {
       if @covers(mesh) { come_from(pieces, mesh) }
     }
 
+    invariant every mesh: Mesh {
+      if @is_cut_at_breaks(mesh) { crosses_no_break(pieces, mesh.breaks.positions) }
+    }
+
     invariant identical(sum(@drafts[..at], @estimates, lane), Sum {
       re: pieces.sum(piece => piece.value.re),
       im: pieces.sum(piece => piece.value.im),
@@ -394,6 +406,7 @@ inline fn Draft.method(self, lane: Lane) -> Method {
 // doubtful.
 pub fn Batch.diagnosis(self, mesh: Mesh) -> Problem {
   proved require has(@used, 0) and @covers(mesh) and @is_summed() and @is_counted()
+  proved require @is_cut_at_breaks(mesh)
   claim every options: Options {
     if @fits(options) and result is :too_many_pieces(so_far) { is_answer(so_far, mesh, options) }
   }

@@ -19,6 +19,7 @@ spec fn Draft.is_in(self, mesh: Mesh) -> Bool {
   mesh.has_panel(@panel, @low, @high)
     and @has_room == mesh.can_halve(@panel)
     and @is_marked_fairly()
+    and (@is_junction or avoids(mesh.breaks.positions, @low, @high))
     and (@levin == 0 or mesh.has_equations(@low, @high))
 }
 
@@ -152,9 +153,13 @@ pub spec fn Batch.fits(self, options: Options) -> Bool {
   every count in @counts { count <= options.max_pieces }
 }
 
+pub spec fn Batch.is_cut_at_breaks(self, mesh: Mesh) -> Bool {
+  every draft in @drafts { avoids(mesh.breaks.positions, draft.low, draft.high) }
+}
+
 // Each lane is ready to be returned.
 pub spec fn Batch.has_answers(self, mesh: Mesh, options: Options) -> Bool {
-  @covers(mesh) and @is_summed() and @is_counted() and @fits(options)
+  @covers(mesh) and @is_cut_at_breaks(mesh) and @is_summed() and @is_counted() and @fits(options)
 }
 
 // What's true of every integral that a batch makes.
@@ -166,6 +171,7 @@ pub spec fn is_answer(integral: Integral, mesh: Mesh, options: Options) -> Bool 
   mesh.low() < mesh.high()
     and covers_exactly(integral.pieces, mesh.low(), mesh.high())
     and come_from(integral.pieces, mesh)
+    and crosses_no_break(integral.pieces, mesh.breaks.positions)
     and adds_up(integral)
     and is_finite(integral)
     and integral.pieces.size <= options.max_pieces

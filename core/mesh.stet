@@ -97,17 +97,21 @@ pub spec fn Mesh.has_every_visit(self) -> Bool {
   evaluate never failed and every evaluate(x, _) returned _ { @has_sample(x) }
 }
 
-// The range is the same, no sample or panel has gone, and none has moved or lost its equations.
+// The range and its breaks are the same, no sample or panel has gone, and none has moved or lost
+// its equations.
 pub spec fn Mesh.grew_from(self, earlier: Mesh) -> Bool {
   opaque
 
   claim if result {
-    identical((@low(), @high()), (earlier.low(), earlier.high())) and every x: F64 {
-      if earlier.has_sample(x) { @has_sample(x) }
-    }
+    identical((@low(), @high()), (earlier.low(), earlier.high()))
+      and identical(@breaks, earlier.breaks)
+      and every x: F64 {
+        if earlier.has_sample(x) { @has_sample(x) }
+      }
   }
 
   identical((@low(), @high()), (earlier.low(), earlier.high()))
+    and identical(@breaks, earlier.breaks)
     and (every x: F64 {
       if earlier.has_sample(x) { @has_sample(x) }
     })
@@ -124,7 +128,7 @@ pub proof fn growth_adds_up(first: Mesh, second: Mesh, third: Mesh) {
 }
 
 pub fn Mesh.new(options: Options, take breaks: Breaks) -> Mesh {
-  claim result.is_empty()
+  claim result.is_empty() and identical(result.breaks, breaks)
 
   Mesh {
     entries: [],
@@ -149,6 +153,7 @@ pub fn Mesh.add_range<E>(
   slope: fn(F64) -> F64 fails E,
 ) fails E | Problem {
   proved require @is_empty() and low < high
+  claim identical(@breaks, old @breaks)
   claim before evaluate(x, _) { is_first_visit(x) and is_inside(x, low, high) }
   claim if succeeds { @has_panel(whole_range, low, high) and @has_every_visit() }
 
@@ -257,7 +262,7 @@ inline fn Mesh.new_entry<E>(
   slope: fn(F64) -> F64 fails E,
 ) -> Entry fails E | Problem {
   proved require can_add(@entries, parent, low, high)
-  claim identical(@entries, old @entries)
+  claim identical(@entries, old @entries) and identical(@breaks, old @breaks)
   claim before evaluate(x, _) { is_first_visit(x) and is_new(old @entries, low, high, x) }
   claim if succeeds {
     evaluate never failed and every evaluate(x, _) returned _ {

@@ -4,11 +4,6 @@
 
 part of mesh
 
-// Whether a panel has a break inside, and so can't be a piece.
-pub inline fn Mesh.is_junction(self, id: PanelId) -> Bool {
-  not @breaks.between(@panel(id).low, @panel(id).high).is_empty()
-}
-
 // Returns the entry for the whole range if there's no parent, and otherwise for a part of one.
 fn Mesh.new_junction<E>(
   edit self,
@@ -19,6 +14,22 @@ fn Mesh.new_junction<E>(
   phase: fn(F64) -> F64 fails E,
   slope: fn(F64) -> F64 fails E,
 ) -> Entry fails E | Problem {
+  proved require can_add(@entries, parent, low, high)
+  claim identical(@entries, old @entries) and identical(@breaks, old @breaks)
+  claim before evaluate(x, _) {
+    is_first_visit(x) and is_new(old @entries, low, high, x) and x.is_finite()
+  }
+
+  claim if succeeds {
+    evaluate never failed and every evaluate(x, _) returned _ {
+      result.panel.has_sample(x) and is_new(@entries, low, high, x)
+    }
+  }
+
+  claim if succeeds {
+    result.panel.spans(low, high) and result.parent == parent and result.left_half is none
+  }
+
   inside = @breaks.between(low, high)
   index = inside.size / 2
   cut = inside[index]
@@ -67,7 +78,20 @@ fn Mesh.new_part<E>(
   phase: fn(F64) -> F64 fails E,
   slope: fn(F64) -> F64 fails E,
 ) -> Entry fails E | Problem {
-  if not @breaks.between(low, high).is_empty() {
+  proved require can_add(@entries, parent, low, high)
+  claim identical(@entries, old @entries) and identical(@breaks, old @breaks)
+  claim before evaluate(x, _) { is_first_visit(x) and is_new(old @entries, low, high, x) }
+  claim if succeeds {
+    evaluate never failed and every evaluate(x, _) returned _ {
+      result.panel.has_sample(x) and is_new(@entries, low, high, x)
+    }
+  }
+
+  claim if succeeds {
+    result.panel.spans(low, high) and result.parent == parent and result.left_half is none
+  }
+
+  if @breaks.any_between(low, high) {
     return @new_junction(parent, low, high, amplitude, phase, slope)
   }
 

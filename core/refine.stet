@@ -9,7 +9,7 @@ import ./mesh { Mesh }
 import ./options { Options }
 import ./ordering
 import ./problem { Problem }
-import ./rules { adds_up, covers_exactly, is_finite, is_inside, isolates }
+import ./rules { adds_up, covers_exactly, crosses_no_break, is_finite, is_inside, isolates }
 import ./stationary { StationaryPoints }
 import ./tree { whole_range }
 
@@ -26,9 +26,14 @@ pub fn integrate_all<E>(
 ) -> List<Integral> fails E | Problem {
   proved require mesh.is_empty() and low <= high
   claim before evaluate(x, _) { is_first_visit(x) and is_inside(x, low, high) }
+  claim if succeeds { identical(mesh.breaks, old mesh.breaks) }
   claim if succeeds { answers(result, frequencies, low, high) }
   claim if succeeds {
     every each in result { isolates(each.pieces, mesh.stationary.positions) }
+  }
+
+  claim if succeeds {
+    every each in result { crosses_no_break(each.pieces, mesh.breaks.positions) }
   }
 
   claim if succeeds {

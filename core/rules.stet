@@ -52,6 +52,40 @@ pub spec fn isolates(pieces: [Piece], points: [F64]) -> Bool {
   }
 }
 
+// A break is at most at an end of a piece.
+pub spec fn crosses_no_break(pieces: [Piece], breaks: [F64]) -> Bool {
+  every piece in pieces {
+    every x in breaks { not (piece.low < x < piece.high) }
+  }
+}
+
+// Only the breaks that are inside the range can be crossed.
+pub proof fn others_are_not_crossed(
+  pieces: [Piece],
+  low: F64,
+  high: F64,
+  kept: [F64],
+  given: [F64],
+) {
+  require covers_exactly(pieces, low, high), crosses_no_break(pieces, kept)
+  require every x in given {
+    if low < x < high { kept.has(x) }
+  }
+
+  claim crosses_no_break(pieces, given)
+
+  stay_inside(pieces, low, high)
+}
+
+proof fn stay_inside(pieces: [Piece], low: F64, high: F64) {
+  require covers_exactly(pieces, low, high)
+  claim every piece in pieces { low <= piece.low and piece.high <= high }
+
+  if pieces.size > 1 {
+    stay_inside(pieces[..pieces.size - 1], low, pieces[pieces.size - 1].low)
+  }
+}
+
 // The value and the error are exactly what adding up the pieces' own gives, from left to right.
 pub spec fn adds_up(integral: Integral) -> Bool {
   identical(integral.value.re, integral.pieces.sum(piece => piece.value.re))

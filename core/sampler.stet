@@ -149,6 +149,16 @@ pub fn Sampler.sample_few<E>(
 ) -> Panel fails E {
   // The first, the middle and the last node are left as zeros, for its parts to inherit.
   require xs.size < middle
+  proved require can_add(entries, parent, low, high)
+  claim if succeeds { result.spans(low, high) }
+  claim before evaluate(x, _) {
+    is_first_visit(x) and is_new(entries, low, high, x) and x.is_finite()
+  }
+
+  claim if succeeds {
+    evaluate never failed
+      and every evaluate(x, _) returned _ { result.has_sample(x) and is_new(entries, low, high, x) }
+  }
 
   var memo = if parent is some(id) {
     tree.samples_between(entries, id, low, high)
@@ -160,6 +170,16 @@ pub fn Sampler.sample_few<E>(
   var panel = Panel.unsampled(low, high, Complex {}, Complex {})
   panel.cut = cut
   for j, x in xs {
+    invariant every other: F64 {
+      if low < other < high and not memo.knows(other) { is_new(entries, low, high, other) }
+    }
+
+    invariant evaluate never failed and every evaluate(asked, _) returned _ {
+      memo.knows(asked)
+        and is_new(entries, low, high, asked)
+        and any k in 1..=j { panel.positions[k] == asked }
+    }
+
     if low < x < high or (parent is none and x.is_finite() and (x == low or x == high)) {
       value = memo.value_at(x, amplitude)
       panel.positions[j + 1] = x

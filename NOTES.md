@@ -3,6 +3,7 @@
 ## Open questions about the spec
 - **Should more stretches than `max_pieces` raise that limit?** Rules 7 and 10 can't both hold then, so such breaks fail with `:invalid_breaks`. With the default, that's 10,000 different breaks inside the range.
 - **Should breaks that are neighboring floats be refused?** 0.3 and 0.1 + 0.2 are, so they're accepted. Nothing can be sampled between them, so that stretch's value is zero, and its error goes by the amplitude exactly at the two breaks. A spike between them that neither break shows is missed. A stretch with one float inside is zero too, and its error goes by that float.
+- **Is an answer owed if a function has lost its digits just beside a break?** The limit is sampled there, as near as 1e-18. x / (exp(x) - 1) is infinite that near to 0, so by rule 6 it fails with `:not_finite`, even if it's 1 exactly at 0 and a separate call would succeed. It gets an answer if it's a NaN at the break.
 
 ## Rules that must always hold
 1. The pieces cover my range exactly, open ends included, with no gaps or overlaps.

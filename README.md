@@ -47,6 +47,7 @@ For a factor of cos(frequency * phase) take `value.re`, and for the sine take `v
 | `absolute_tolerance` | 0 | |
 | `max_pieces` | 10,000 | For each frequency. A stationary point takes 10 to 40 pieces, and an open end 10 to 200. |
 | `scale` | 1 | The length over which your functions change. It only matters for an infinite range. |
+| `breaks` | none | Positions where a function jumps, has a corner or blows up. |
 
 A call can fail with a `levin.Problem`, or with a failure of one of your own functions.
 
@@ -54,8 +55,9 @@ A call can fail with a `levin.Problem`, or with a failure of one of your own fun
 |-|-|
 | `:invalid_range` | An end is a NaN, or both are the same infinity. |
 | `:invalid_frequency(f)`, `:invalid_tolerance`, `:invalid_scale` | A number isn't finite, a tolerance is negative, or the scale isn't above zero. |
-| `:not_finite(input, x)` | One of your functions returned a NaN or an infinity, other than exactly at an end of the range. |
-| `:unsettled(frequency, end)` | The integral has no limit toward that open end, or the pieces ran out before it settled there. |
+| `:invalid_breaks` | A break is a NaN, or the breaks make more stretches than `max_pieces`. |
+| `:not_finite(input, x)` | One of your functions returned a NaN or an infinity, other than exactly at an end of the range or at a break. |
+| `:unsettled(frequency, end)` | The integral has no limit toward that open end, which may be a break, or the pieces ran out before it settled there. |
 | `:wrong_slope(low, high)` | The pieces ran out, and on the worst of them the slope plainly doesn't match the phase. |
 | `:too_many_pieces(integral)` | The pieces ran out for another reason, which may be a slope that's only faintly wrong. It holds the estimate so far, with its pieces and its error. |
 | `:overflow(frequency)` | The integral, a step on the way to it or its error, or the frequency times the phase or the slope, is too large for an F64. |
@@ -78,18 +80,44 @@ solution = levin.integrate(
 
 The piece at an open end has the method `:remainder`. It has no samples, its value is zero, and its error is what may be left there. Your functions are never called at infinity.
 
-- **How far it looks.** Distances are from the finite end, or from 0 if there's none. The samples go out at least 100 scales, and on by doubling until what's left is shrinking and too small to matter. Toward a finite end they halve the gap in the same way, at least nine times. Past the last sample, the integral is taken to go on fading, and no stationary point is listed.
+- **How far it looks.** Distances are from the outermost break, or else from the finite end, or from 0 if there's neither. The samples go out at least 100 scales, and on by doubling until what's left is shrinking and too small to matter. Toward a finite end they halve the gap in the same way, at least nine times. Past the last sample, the integral is taken to go on fading, and no stationary point is listed.
 - **What it sees.** Within 100 scales, the estimate is honest for a feature that's as wide as a fifteenth of the scale, or of its distance if that's more. On a finite range, the limit is still a fifteenth of the range.
-- **Choosing the scale.** Make it about the width of the features nearest to the finite end, such as 1e-6 for exp(-x / 1e-6). It also has to be at least a hundredth of the distance to the furthest peak or stationary point that matters. A scale that's too small costs 24 samples for each factor of two, and can stop short of a far peak. One that's too large can miss a near peak, or take a function out to where it overflows: the samples reach 128 scales, and cosh x overflows at 710. If no scale suits both, split the range.
+- **Choosing the scale.** Make it about the width of the features nearest to the finite end, such as 1e-6 for exp(-x / 1e-6). It also has to be at least a hundredth of the distance to the furthest peak or stationary point that matters. A scale that's too small costs 24 samples for each factor of two, and can stop short of a far peak. One that's too large can miss a near peak, or take a function out to where it overflows: the samples reach 128 scales, and cosh x overflows at 710. If no scale suits both, put a break at the far peak.
 - **What gets an answer.** What's left has to shrink at least like a fourth root. That covers an amplitude of x^-0.75 at 0, x^-1.25 far out at frequency 0, and x^-0.25 far out under the phase x at any other. One that settles more slowly, or whose amplitude keeps waving by itself as sin(x) / x does, gets a failure or an honest estimate. Where you can, move such a wave into the phase.
 - **What doesn't.** An integral with no limit fails with `:unsettled` at any tolerance, unless another failure comes first or it was fading as far as the samples went. 1e-14 + 1 / x looks like 1 / x until it's too small to matter.
 - **Where the floats run out, `error` may be above the tolerance.** Beside an end at 1, the samples stop about 1e-14 short, which leaves an error of about 1e-6 for 1 / sqrt(1 - x). Move that end to 0 if you can. They also stop where a function is about to overflow, or where the amplitude has lost its digits, as x / (exp(x) - 1) does beside 0. A phase that's huge far out does no harm.
 - **Cost.** An exponential takes a few hundred evaluations, and a fourth root about 3,500 at each end. A piece is returned for each doubling, so 100,000 frequencies of 1 / sqrt x from 0 to infinity took 5,486 evaluations, a second, and 930 MB.
 
+## Breaks
+
+If you know where a function jumps, has a corner or blows up, name those positions in `breaks`. They cut the range into stretches, and no piece crosses one. There's still one integral for each frequency, and the tolerance is for the whole of it.
+
+```stet
+solution = levin.integrate(
+  amplitude: x => if x < 0.3 { 1.0 } else { 2.0 },
+  phase: x => x,
+  slope: _ => 1.0,
+  from: 0.0,
+  to: 1.0,
+  frequencies: [0.0, 10.0, 1e5],
+  options: levin.Options { breaks: [0.3] },
+)
+```
+
+That takes 55 evaluations, and 2,151 without the break. Breaks may be repeated and in any order. Those that aren't strictly inside the range are ignored, so an end of the range still uses the value that's exactly there.
+
+- **Each stretch uses the limit from its own side,** whatever finite value a function has exactly at the break, so `<` and `<=` both do. The limit is sampled at the next float. Near 0, where floats are denser, it's sampled about 1e-18 away, or 1e-18 of the stretch if that's shorter than 1.
+- **Place a break exactly, to the last bit.** Use the very number that your function compares with. If it tests `x < 0.3`, then 0.1 + 0.2 is one float out, and so are some of the tenths for `(10.0 * x).floor()`. A break that misses its jump does no good: the estimate is still honest, but the jump costs what it would with no break. A jump between the break and the sample beside it is taken to be at the break. A break that misses a blow-up may fail with `:not_finite`, which names the position to use.
+- **A break where a function is infinite or NaN is an open end for both stretches.** That's how to integrate |x|^-0.5 across 0, and 1 / x fails there with `:unsettled`. If all three are finite at the break, a side is still open if the amplitude or the slope blows up there faster than an inverse fourth root.
+- **A function has to keep its digits just beside a break.** x / (exp(x) - 1) is infinite at 1e-18, and (1 - cos x) / x^2 is 0, so a finite value at 0 doesn't save them, and the call may fail. Let such a function be a NaN at the break, which makes it open.
+- **Each stretch has the sampling limits of a range of its own.** So breaks around a narrow peak will find it, and toward infinity the distances are from the outermost break.
+- **A corner in the phase at a break isn't a stationary point.** A slope that comes to zero there is. If it only does on one side, the point is listed at the next float on that side.
+- **Cost.** A smooth stretch takes 30 evaluations, where a call of its own takes 25. Each needs a piece, and an open break 20 to 400, so raise `max_pieces` if you have many. A million breaks took 9 seconds and 6 GB.
+
 ## What to expect
 
 - **Look at `error`.** It allows for rounding, so it's above your tolerance when rounding allows no better. A phase near 1 is uncertain by 1e-16, which at a frequency of 1e9 turns the wave by 1e-7. The estimate is cautious, often by a factor of 100 or more.
-- **Your functions are only sampled.** The first samples are up to a fifteenth of the range apart, and a narrower spike or wiggle in any of the three can be missed, with no sign of it in `error`. For example, exp(-(x - 3)^2) from -1000 to 2000 gives 0. If you know of one, integrate up to it and on from it.
+- **Your functions are only sampled.** The first samples are up to a fifteenth of the range apart, and a narrower spike or wiggle in any of the three can be missed, with no sign of it in `error`. For example, exp(-(x - 3)^2) from -1000 to 2000 gives 0. If you know of one, put a break on each side of it.
 - **The slope has to be the true derivative.** At high frequencies, a finite difference isn't close enough.
 - **Single precision needs a `relative_tolerance` of 1e-5 or looser,** whatever the absolute one is. An amplitude or a slope that's rounded to 32 bits then costs about what the unrounded function does, at any frequency. `error` covers the unrounded function's integral, and may be above the tolerance. A tighter one may fail with `:too_many_pieces` or `:wrong_slope`. The phase has to keep all its digits.
 - **Seven digits of another kind need that tolerance too,** such as decimal ones, or an F32 that you've scaled. Such an amplitude is only recognized once a piece is halved, so it can take several times the samples, and its estimate can be too small if the samples hide the rounding. That happened in about one in 50,000 drawn problems, and is likelier if the amplitude barely varies. Where you can, return the F32 as it is, and scale the result.
@@ -114,14 +142,15 @@ These are claims on `integrate` and `integrate_complex`, and hold whatever your 
 For every call that returns a `Solution`:
 
 - There's one integral for each frequency, in order. Its pieces cover the range exactly, open ends included, with no gaps or overlaps.
+- No piece has one of your breaks strictly inside it.
 - No piece that contains one of the returned `stationary_points`, even at an end, has the method `:levin`. Finding those points is only tested, and so is that a piece's value comes from the method that it names.
 - An integral's value and error are finite, and are exactly its pieces' own added up from left to right. That they're accurate is only tested.
 - An integral has at most `max_pieces` pieces.
-- Neither end was a NaN, and they weren't the same infinity. The frequencies, the tolerances and the scale were finite, neither tolerance was negative, and the scale was above zero. The check of those refuses nothing else, and names one that's really at fault.
+- Neither end was a NaN, and they weren't the same infinity. The frequencies, the tolerances and the scale were finite, neither tolerance was negative, the scale was above zero, and no break was a NaN. The check of those refuses nothing else, and names one that's really at fault. That breaks are otherwise only refused for making too many stretches is only tested.
 
 For every call, even one that fails:
 
-- The amplitude is evaluated at most once at any position, even an open end, and never outside the range or at infinity. This doesn't rest on rounding, since each new piece's positions are compared with the earlier ones as the call runs, and a match reuses the sample. The proof counts the calls that go through the helper `evaluate`. That there are no others, and that a reused sample is the right one, are only tested.
+- The amplitude is evaluated at most once at any position, even an open end or a break, and never outside the range or at infinity. This doesn't rest on rounding, since each new piece's positions are compared with the earlier ones as the call runs, and a match reuses the sample. The proof counts the calls that go through the helper `evaluate`. That there are no others, and that a reused sample is the right one, are only tested.
 
 For the integral inside `:too_many_pieces`, as it's built:
 
@@ -135,12 +164,13 @@ The proofs don't say that a call succeeds or ends. They assume Stet's own librar
 - That the estimate is honest for peaks, steps, ripples and bumps in the phase down to a fifteenth of the range, and for jumps and wrong slopes, on 9,000 more. Nothing is promised of a narrower feature.
 - That it's honest on the coarse pieces that a loose tolerance lets through, for 320,000 smooth integrands and 112,000 with a wrong slope, a corner or a jump in the phase. These are compared with a far tighter call. A quarter are tried again in single precision, and an eighth with too few pieces.
 - That an open end gets an honest estimate at a bounded cost, and that an integral with no limit gets no number, on 4,000 drawn problems with known values. How far the samples go, and all that's said of waving amplitudes and of the floats running out, are tested by examples.
+- That each stretch gets the limit from its own side of a break and an honest estimate, on 10,000 drawn problems with known values. Where nothing blows up, they take at most twice the evaluations of separate calls. Stationary points at a break, breaks that miss, and breaks that are a few floats apart are tested by examples.
 - That a jump in the phase isn't hidden by a zero of the amplitude, or by a rounded slope.
 - That an imaginary or negative amplitude, a falling phase and a negative frequency get the same pieces and estimates as their opposites.
 - That an amplitude or a slope with seven digits gets an honest answer at about the usual cost, on 10,000 random problems at frequencies up to 1e12.
 - That a stationary point is listed once, however near it is to the end of a piece.
 - That an amplitude that fades into rounding is still integrated, and that a right slope isn't blamed.
-- That the answers and failures are those of the plain version in tests/plain, apart from rounding. On the benchmark's three jobs, error estimates agree within 1% plus 1e-13 of the pieces' sizes, and a factor of two. On random problems a few are mostly rounding, so each only has to be between a hundredth of the plain one and 20 times it, and most within 1%. With a tolerance under 1e-9, rounding sometimes decides whether a piece is halved, and then the two have different pieces and the limits are wider. The plain version cuts an open range by hand, so there the two only have to agree within their estimates.
+- That the answers and failures are those of the plain version in tests/plain, apart from rounding. On the benchmark's three jobs, error estimates agree within 1% plus 1e-13 of the pieces' sizes, and a factor of two. On random problems a few are mostly rounding, so each only has to be between a hundredth of the plain one and 20 times it, and most within 1%. With a tolerance under 1e-9, rounding sometimes decides whether a piece is halved, and then the two have different pieces and the limits are wider. The plain version cuts an open range by hand, and solves each stretch between breaks alone, so there the two only have to agree within their estimates.
 - That a frequency gets exactly the same answer alone as it does in a list.
 - That the rules above hold on real threads, that `evaluations` is right, and that the phase and the slope aren't called outside the range or at infinity.
 - That the cost stays nearly flat, that many stationary points don't slow a call, and that a call succeeds and ends when it should.
@@ -149,6 +179,6 @@ The proofs don't say that a call succeeds or ends. They assume Stet's own librar
 
 ## What's checked at run time
 
-The indexes and sums that aren't proved are checked as they run, and so is that a piece's equations were set up before they're used, and that an unsettled frequency has an end to name. Only a bug in the package could fail one of those, and it would panic.
+The indexes and sums that aren't proved are checked as they run, and so is that a piece's equations were set up before they're used, that an unsettled frequency has an end to name, that each break was sampled before it's cut at, and that cutting at the breaks stays within `max_pieces`. Only a bug in the package could fail one of those, and it would panic.
 
 Your own `stet prove` proves a part of this package again, which takes a few seconds. slow/importer.sh checks that it passes.

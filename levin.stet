@@ -38,11 +38,15 @@ pub data Solution {
 // Integrates amplitude(x) * exp(i * frequency * phase(x)) over a range, for each frequency.
 //
 // The slope is the derivative of the phase. All three functions have to be smooth, and finite
-// between the ends of the range. If one of them fails, the call stops with that failure.
+// between the ends of the range, except at `options.breaks`. If one of them fails, the call stops
+// with that failure.
 //
 // An end is open if it's infinite, or if a function is infinite or NaN there. The value is the
 // limit toward it, and the call fails with `:unsettled` if there's none. For an infinite range, set
 // `options.scale` to the length over which the functions change.
+//
+// A function may jump or have a corner at a break, which has to be exactly where that happens. One
+// at which a function is infinite or NaN is an open end for both sides.
 //
 // An integral's error is above the tolerance when rounding allows no better, so look at it. It
 // can't allow for a feature that the samples miss, as one under a fifteenth of the range may be.

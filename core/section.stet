@@ -1,5 +1,5 @@
 // A part of the range that ends at a break, and what the functions come to at its two ends. The
-// README calls one a stretch, which here means any part at all.
+// README calls it a stretch, but in the code that word is used for any panel.
 
 import ./complex { Complex }
 

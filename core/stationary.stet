@@ -82,11 +82,13 @@ fn merge(first: [F64], second: [F64]) -> List<F64> {
   while i < first.size or j < second.size {
     // What's been taken from either list is in order, and comes before all that's left.
     invariant 0 <= i <= first.size and 0 <= j <= second.size and is_rising(merged)
-    invariant every k in 0..i { merged.has(first[k]) }
-    invariant every k in 0..j { merged.has(second[k]) }
     invariant every point in merged {
       (i == first.size or point < first[i]) and (j == second.size or point < second[j])
     }
+
+    // None of it is lost.
+    invariant every k in 0..i { merged.has(first[k]) }
+    invariant every k in 0..j { merged.has(second[k]) }
 
     is_first = j == second.size or (i < first.size and first[i] <= second[j])
     next = if is_first { first[i] } else { second[j] }

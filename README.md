@@ -137,26 +137,27 @@ Eight frequencies are worked on side by side, in vector instructions. Levin's eq
 
 ## What's proved
 
-These are claims on `integrate` and `integrate_complex`, and hold whatever your functions return. They cover a list that's reordered, shared among threads, or redone for a stationary point that's found late.
+These rules are proved for `integrate` and `integrate_complex`, whatever your functions return and however many frequencies you ask for. They're about a solution's shape. That its values are right, and that its error estimates are honest, is only tested.
 
 For every call that returns a `Solution`:
 
 - There's one integral for each frequency, in order. Its pieces cover the range exactly, open ends included, with no gaps or overlaps.
-- No piece has one of your breaks strictly inside it.
+- No piece has one of your breaks strictly inside it. That each stretch uses the limit from its own side is only tested.
 - No piece that contains one of the returned `stationary_points`, even at an end, has the method `:levin`. Finding those points is only tested, and so is that a piece's value comes from the method that it names.
-- An integral's value and error are finite, and are exactly its pieces' own added up from left to right. That they're accurate is only tested.
-- An integral has at most `max_pieces` pieces.
-- Neither end was a NaN, and they weren't the same infinity. The frequencies, the tolerances and the scale were finite, neither tolerance was negative, the scale was above zero, and no break was a NaN. The check of those refuses nothing else, and names one that's really at fault. That breaks are otherwise only refused for making too many stretches is only tested.
+- An integral's value and error are exactly its pieces' own, added up from left to right.
+- An integral's value and error are finite, and it has at most `max_pieces` pieces. Both are checked on every call, which fails if it can't keep to them.
+- Your arguments were valid. No end or break was a NaN, and the ends weren't the same infinity. The frequencies, the tolerances and the scale were finite, neither tolerance was negative, and the scale was above zero.
 
 For every call, even one that fails:
 
-- The amplitude is evaluated at most once at any position, even an open end or a break, and never outside the range or at infinity. This doesn't rest on rounding, since each new piece's positions are compared with the earlier ones as the call runs, and a match reuses the sample. The proof counts the calls that go through the helper `evaluate`. That there are no others, and that a reused sample is the right one, are only tested.
+- The check of the arguments passes all valid ones, and only blames one that's at fault. Breaks are also refused if they make more stretches than `max_pieces`, and that limit is only tested.
+- The amplitude is evaluated at most once at any position, even an open end or a break, and never outside the range or at infinity. The proof covers the one helper that calls your amplitude. That nothing else calls it, and that a reused sample is the right one, are only tested.
 
-For the integral inside `:too_many_pieces`, as it's built:
+For the integral inside `:too_many_pieces`:
 
-- Its pieces cover the range exactly, there are at most `max_pieces` of them, and its value and error are finite and are their sums. That it reaches you unchanged, and that its estimate is honest, are only tested.
+- When it's built, its pieces cover the range exactly, there are at most `max_pieces` of them, and its value and error are finite and are their sums. That it reaches you unchanged is only tested.
 
-The proofs don't say that a call succeeds or ends. They assume Stet's own libraries' claims, and that a parallel loop has a plain loop's result.
+The proofs don't say that a call ends, or that it succeeds when your arguments are valid. They assume Stet's own libraries' claims, and that a parallel loop has a plain loop's result.
 
 ## What's only tested
 

@@ -9,13 +9,14 @@
 1. The pieces cover my range exactly, open ends included, with no gaps or overlaps.
 2. A piece that contains a detected stationary point is never handled by the fast method.
 3. My amplitude is evaluated at most once at any position, even an open end or a break, however many frequencies I ask for. None of my functions is called at infinity.
-4. If my functions are smooth, and have no peak, step or ripple that's narrower than a fifteenth of the range, the true integral is within the error estimate of the value that I get, whether my amplitude is real or complex and whether my phase rises or falls. It's an estimate, and not a bound. They're only sampled, at first that far apart, so a narrower feature can be missed, even if a sample lands on it or its stationary points are listed, and the estimate then says nothing of it. A peak's width is measured at half its height, and a ripple's is half its wavelength. On an infinite range, this holds within 100 scales, for a feature that's as wide as a fifteenth of the scale, or of its distance if that's more. The estimate includes what lies between the last sample and an open end, which is taken to go on fading. With breaks, all this holds of each stretch as if it were the range, whichever side's value my functions give at a break. So toward infinity, distances are from the outermost break.
+4. If my functions are smooth, and have no peak, step or ripple that's narrower than a fifteenth of the range, the true integral is within the error estimate of the value that I get, whether my amplitude is real or complex and whether my phase rises or falls. It's an estimate, and not a bound. They're only sampled, at first that far apart, so a narrower feature can be missed, even if a sample lands on it or its stationary points are listed, and the estimate then says nothing of it. A peak's width is measured at half its height, and a ripple's is half its wavelength. On an infinite range, this holds within 100 scales, for a feature that's as wide as a fifteenth of the scale, or of its distance if that's more. The estimate includes what lies between the last sample and an open end, which is taken to go on fading. With breaks, all this holds of each stretch as if it were the range, whichever side's value my functions give at a break. Toward infinity, a stretch's own distances are from its break.
 5. A million waves cost about as much as a thousand, also in single precision at a relative tolerance of 1e-5 or looser.
 6. Bad input never gets me a crash or a NaN. A bad argument, or a function that isn't finite where it's sampled, other than exactly at an end or a break, gets me a failure that says what's wrong. A wrong slope or a jump gets me a failure or an honest estimate, and a pole a failure or a large one. A fault can go unnoticed if it's narrow, as in rule 4, or as faint as rounding. But a jump that the phase's samples show, beyond rounding, gets a failure or an honest estimate, unless the amplitude is zero at every sample of its piece. Jumps under 1e-8 of the phase's size, in both halves of a piece, may pass for rounding.
 7. An integral's value and error estimate are the sums of its pieces', and it has at most `max_pieces` of them.
 8. The integral inside `:too_many_pieces` is the estimate so far. It keeps rules 1, 4 and 7.
 9. An integral with no limit never gets me a number, at any tolerance, unless it was fading as far as the samples went.
 10. No piece of a solution crosses a break.
+11. On an infinite range, a break never hides a feature that's within the sampling limits without it. Those limits hold as well as each stretch's own.
 
 ## Other rules
 - A call returns when only rounding keeps it from its tolerance, and its estimate includes the rounding. If any frequency runs out of pieces, the whole call fails.
@@ -28,7 +29,8 @@
 - A stationary point exactly at a finite open end is listed, and the piece there is still a remainder.
 - Breaks may be repeated and in any order, and those that aren't strictly inside the range are ignored. A NaN among them is refused, even if the range is empty. The tolerance and `max_pieces` are for the whole integral.
 - Any of the functions may jump or have a corner at a break. Each stretch uses the limit from its own side, at about the cost of a separate call.
-- With no finite end and no break, the functions are sampled at 0, and have to be finite there.
+- With no finite end and no break, the functions are sampled at 0, and have to be finite there. With a break, the package adds no cut at 0.
+- On an infinite range, the samples go all the way from 0 or the finite end to each break, by doubling. Pieces that run out on the way give `:unsettled`, which names the infinite end on that side.
 - The amplitude may be complex. The phase and the frequencies are real.
 - Values and pieces may change by rounding from one version to the next.
 - A backward range gives the opposite value, and its pieces still run from left to right. An empty range gives zero, with no pieces.

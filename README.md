@@ -80,9 +80,9 @@ solution = levin.integrate(
 
 The piece at an open end has the method `:remainder`. It has no samples, its value is zero, and its error is what may be left there. Your functions are never called at infinity.
 
-- **How far it looks.** Distances are from the outermost break, or else from the finite end, or from 0 if there's neither. The samples go out at least 100 scales, and on by doubling until what's left is shrinking and too small to matter. Toward a finite end they halve the gap in the same way, at least nine times. Past the last sample, the integral is taken to go on fading, and no stationary point is listed.
+- **How far it looks.** Distances are from the finite end, or from 0 if there's none. The samples go out at least 100 scales, and on by doubling until what's left is shrinking and too small to matter. Toward a finite end they halve the gap in the same way, at least nine times. Past the last sample, the integral is taken to go on fading, and no stationary point is listed.
 - **What it sees.** Within 100 scales, the estimate is honest for a feature that's as wide as a fifteenth of the scale, or of its distance if that's more. On a finite range, the limit is still a fifteenth of the range.
-- **Choosing the scale.** Make it about the width of the features nearest to the finite end, such as 1e-6 for exp(-x / 1e-6). It also has to be at least a hundredth of the distance to the furthest peak or stationary point that matters. A scale that's too small costs 24 samples for each factor of two, and can stop short of a far peak. One that's too large can miss a near peak, or take a function out to where it overflows: the samples reach 128 scales, and cosh x overflows at 710. If no scale suits both, put a break at the far peak.
+- **Choosing the scale.** Make it about the width of the features nearest to the finite end, such as 1e-6 for exp(-x / 1e-6). It also has to be at least a hundredth of the distance to the furthest peak or stationary point that matters. A scale that's too small costs 24 samples for each factor of two, and can stop short of a far peak. One that's too large can miss a near peak, or take a function out to where it overflows: the samples reach 128 scales, and cosh x overflows at 710. If no scale suits both, choose it for the near peak, and put a break at the far one.
 - **What gets an answer.** What's left has to shrink at least like a fourth root. That covers an amplitude of x^-0.75 at 0, x^-1.25 far out at frequency 0, and x^-0.25 far out under the phase x at any other. One that settles more slowly, or whose amplitude keeps waving by itself as sin(x) / x does, gets a failure or an honest estimate. Where you can, move such a wave into the phase.
 - **What doesn't.** An integral with no limit fails with `:unsettled` at any tolerance, unless another failure comes first or it was fading as far as the samples went. 1e-14 + 1 / x looks like 1 / x until it's too small to matter.
 - **Where the floats run out, `error` may be above the tolerance.** Beside an end at 1, the samples stop about 1e-14 short, which leaves an error of about 1e-6 for 1 / sqrt(1 - x). Move that end to 0 if you can. They also stop where a function is about to overflow, or where the amplitude has lost its digits, as x / (exp(x) - 1) does beside 0. A phase that's huge far out does no harm.
@@ -110,7 +110,7 @@ That takes 55 evaluations, and 2,151 without the break. Breaks may be repeated a
 - **Place a break exactly, to the last bit.** Use the very number that your function compares with. If it tests `x < 0.3`, then 0.1 + 0.2 is one float out, and so are some of the tenths for `(10.0 * x).floor()`. A break that misses its jump does no good: the estimate is still honest, but the jump costs what it would with no break. A jump between the break and the sample beside it is taken to be at the break. A break that misses a blow-up may fail with `:not_finite`, which names the position to use.
 - **A break where a function is infinite or NaN is an open end for both stretches.** That's how to integrate |x|^-0.5 across 0, and 1 / x fails there with `:unsettled`. If all three are finite at the break, a side is still open if the amplitude or the slope blows up there faster than an inverse fourth root.
 - **A function has to keep its digits just beside a break.** x / (exp(x) - 1) is infinite at 1e-18, and (1 - cos x) / x^2 is 0, so a finite value at 0 doesn't save them, and the call may fail. Let such a function be a NaN at the break, which makes it open.
-- **Each stretch has the sampling limits of a range of its own.** So breaks around a narrow peak will find it, and toward infinity the distances are from the outermost break.
+- **Each stretch has the sampling limits of a range of its own.** So breaks around a narrow peak will find it, and toward infinity the distances are from the outermost break. An infinite range also keeps the limits that it has with no breaks, so one more break never hides a feature that's within those. That costs 24 or 48 samples for each factor of two in the furthest break's distance.
 - **A corner in the phase at a break isn't a stationary point.** A slope that comes to zero there is. If it only does on one side, the point is listed at the next float on that side.
 - **Cost.** A smooth stretch takes 30 evaluations, where a call of its own takes 25. Each needs a piece, and an open break 20 to 400, so raise `max_pieces` if you have many. A million breaks took 9 seconds and 6 GB.
 
@@ -165,7 +165,8 @@ The proofs don't say that a call ends, or that it succeeds when your arguments a
 - That the estimate is honest for peaks, steps, ripples and bumps in the phase down to a fifteenth of the range, and for jumps and wrong slopes, on 9,000 more. Nothing is promised of a narrower feature.
 - That it's honest on the coarse pieces that a loose tolerance lets through, for 320,000 smooth integrands and 112,000 with a wrong slope, a corner or a jump in the phase. These are compared with a far tighter call. A quarter are tried again in single precision, and an eighth with too few pieces.
 - That an open end gets an honest estimate at a bounded cost, and that an integral with no limit gets no number, on 4,000 drawn problems with known values. How far the samples go, and all that's said of waving amplitudes and of the floats running out, are tested by examples.
-- That each stretch gets the limit from its own side of a break and an honest estimate, on 10,000 drawn problems with known values. Where nothing blows up, they take at most twice the evaluations of separate calls. Stationary points at a break, breaks that miss, and breaks that are a few floats apart are tested by examples.
+- That each stretch gets the limit from its own side of a break and an honest estimate, on 10,000 drawn problems with known values. Where nothing blows up, they take at most twice the evaluations of separate calls, apart from those around 0 on an infinite range. Stationary points at a break, breaks that miss, and breaks that are a few floats apart are tested by examples.
+- That an infinite range keeps its sampling limits wherever the breaks are, on 800 drawn problems.
 - That a jump in the phase isn't hidden by a zero of the amplitude, or by a rounded slope.
 - That an imaginary or negative amplitude, a falling phase and a negative frequency get the same pieces and estimates as their opposites.
 - That an amplitude or a slope with seven digits gets an honest answer at about the usual cost, on 10,000 random problems at frequencies up to 1e12.

@@ -22,6 +22,7 @@ import ./remainder { Remainder, Ruler, Side }
 import ./rules { is_inside }
 import ./sampler { Sampler, is_new }
 import ./section { End, Section }
+import ./spacing
 import ./stationary { StationaryPoints }
 import ./tree { Entry, PanelId, can_add, fits_under, has_sample, is_tree, whole_range }
 import ./waving { Rounding }

@@ -96,10 +96,10 @@ fn Mesh.new_part<E>(
   }
 
   section = Frozen.of(@part(parent, low))
-  if section.is_open() {
+  if @waiting_part(section.value, low, high) is some(remainder) {
     panel = Panel.unsampled(low, high, section.low.amplitude, section.high.amplitude)
     var entry = Entry { panel, parent, section }
-    @open(edit entry, section.value)
+    @open(edit entry, section.value, remainder)
     return entry
   }
 

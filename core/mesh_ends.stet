@@ -3,7 +3,7 @@
 
 part of mesh
 
-// Whether a panel's section has an open end, or the range does if it has no breaks.
+// Whether a panel's section began as a remainder, or the range did if it has no breaks.
 pub inline fn Mesh.is_open(self, id: PanelId) -> Bool { @entries[id].is_open }
 
 pub inline fn Mesh.remainder(self, id: PanelId) -> read Remainder? {
@@ -28,11 +28,9 @@ fn Mesh.add_open_range(edit self, panel: Panel) {
   }
 
   var whole = Entry { panel, parent: none }
-  @open(edit whole, Section {
-    low: end_of(panel, 0, panel.low),
-    high: end_of(panel, degree, panel.high),
-  })
-
+  ends = Section { low: end_of(panel, 0, panel.low), high: end_of(panel, degree, panel.high) }
+  remainder = @open_part(ends, panel.low, panel.high) else panic("an end isn't finite")
+  @open(edit whole, ends, remainder)
   @entries.push(whole)
   @stationary.settle()
 }
@@ -41,18 +39,36 @@ fn end_of(panel: Panel, node: Int, position: F64) -> End {
   End.new(position, panel.amplitude(node), panel.phase.values[node], panel.slope.values[node])
 }
 
-// Makes the whole range or a whole section a remainder.
-fn Mesh.open(edit self, edit entry: Entry, ends: Section) {
-  (low, high) = (entry.panel.low, entry.panel.high)
-  side: Side = if not ends.high.is_open {
-    :low
-  } else if not ends.low.is_open {
-    :high
-  } else {
-    :both
+// Returns the remainder for a part of the range or of a section, if it reaches an open end.
+fn Mesh.open_part(self, ends: Section, low: F64, high: F64) -> Remainder? {
+  is_low_open = ends.low.is_open and low == ends.low.position
+  is_high_open = ends.high.is_open and high == ends.high.position
+  side: Side = match (is_low_open, is_high_open) {
+    (true, true) => :both
+    (true, false) => :low
+    (false, true) => :high
+    (false, false) => return none
   }
 
-  make_remainder(edit entry, Remainder.new(low, high, side, Ruler.new(low, high, @scale)))
+  Remainder.new(low, high, side, Ruler.new(low, high, @scale))
+}
+
+// Returns the remainder for a part of a section, or none if it can be sampled as it is.
+fn Mesh.waiting_part(self, section: Section, low: F64, high: F64) -> Remainder? {
+  whole = @panel(whole_range)
+  if not (whole.low.is_finite() and whole.high.is_finite()) {
+    ruler = Ruler.new(whole.low, whole.high, @scale)
+    if spacing.cut(ruler, section, low, high) is some(cut) {
+      return Remainder.new(low, high, :wide(cut), ruler)
+    }
+  }
+
+  @open_part(section, low, high)
+}
+
+// Makes the whole range or a whole section a remainder.
+fn Mesh.open(edit self, edit entry: Entry, ends: Section, take remainder: Remainder) {
+  make_remainder(edit entry, remainder)
   (entry.is_open, @has_open_end) = (true, true)
 
   // No panel that's searched will have an open end among its nodes.
@@ -116,8 +132,25 @@ fn Mesh.cut_remainder<E>(
   at_cut = @sampler.sample_cut(@entries, id, amplitude)
   @entries[id].panel.set_amplitude(middle, at_cut)
 
-  var left = @child(id, Panel.unsampled(low, cut, Complex {}, at_cut))
-  var right = @child(id, Panel.unsampled(cut, high, at_cut, Complex {}))
+  var left = @child(id, Panel.unsampled(low, cut, @panel(id).amplitude(0), at_cut))
+  var right = @child(id, Panel.unsampled(cut, high, at_cut, @panel(id).amplitude(degree)))
+  if remainder.side is :wide(_) {
+    section = left.section else panic("only a section is too wide")
+    match @waiting_part(section.value, low, cut) {
+      some(rest) => make_remainder(edit left, rest)
+      none => left = @new_entry(id, low, cut, amplitude, phase, slope)
+    }
+
+    match @waiting_part(section.value, cut, high) {
+      some(rest) => make_remainder(edit right, rest)
+      none => right = @new_entry(id, cut, high, amplitude, phase, slope)
+    }
+
+    peaks = left.peaks.including(left.panel).including(right.panel)
+    (left.peaks, right.peaks) = (peaks, peaks)
+    return (left, right)
+  }
+
   if remainder.side == :both {
     (below, above) = remainder.parted(cut)
     make_remainder(edit left, below)

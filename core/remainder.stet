@@ -14,11 +14,12 @@ import ./panel { Panel }
 import ./trend { Trend }
 import ./waving { Rounding }
 
-// Which of a remainder's ends are open. Only the whole range, or a whole section, can have both.
-pub type Side = low | high | both
+// Which of a remainder's ends are open. On an infinite range with breaks, a part of a section also
+// waits as a remainder while it's too wide to sample, and then this holds where to cut it.
+pub type Side = low | high | both | wide(F64)
 
-// Toward infinity, distances are from the outermost break, the range's finite end or 0, and are
-// counted in scales.
+// Toward infinity, distances are from a range's finite end, or else from 0, and are counted in
+// scales.
 pub data Ruler { origin: F64, scale: F64 }
 
 pub fn Ruler.new(low: F64, high: F64, scale: F64) -> Ruler {
@@ -41,9 +42,13 @@ pub fn Remainder.new(low: F64, high: F64, side: Side, ruler: Ruler) -> Remainder
   Remainder { low, high, side, ruler, first_width: high - low }
 }
 
-// Returns the open end, or the lower of two.
+// Returns the open end, or the lower of two. A wide part is on the way to an infinite one.
 pub fn Remainder.end(self) -> F64 {
-  if @side == :high { @high } else { @low }
+  match @side {
+    :low | :both => @low
+    :high => @high
+    :wide(_) => if @high > @ruler.origin { F64.infinity() } else { -F64.infinity() }
+  }
 }
 
 fn Remainder.distance(self, x: F64) -> F64 {
@@ -52,6 +57,7 @@ fn Remainder.distance(self, x: F64) -> F64 {
 
 // Returns where to cut it, or none if the floats have run out.
 pub fn Remainder.cut(self) -> F64? {
+  if @side is :wide(position) { return position }
   if @horizon.is_reached and @has_gone_far_enough() { return none }
 
   match (@low.is_finite(), @high.is_finite()) {

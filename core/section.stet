@@ -34,8 +34,6 @@ pub fn End.at<E>(
   }
 }
 
-pub fn Section.is_open(self) -> Bool { @low.is_open or @high.is_open }
-
 // Whether it has too few floats inside to show how its functions change.
 pub fn Section.is_sliver(self) -> Bool {
   @low.position.nextafter(@high.position) >= @high.position.nextafter(@low.position)

@@ -22,7 +22,7 @@ pub data Entry {
   remainder: Box<Remainder>? = none,  // If it has an open end.
   parts: Box<(Section, Section)>? = none,  // If it has a break inside.
   section: Frozen<Section>? = none,  // The one that it's in, if the range has breaks.
-  is_open: Bool = false,  // Whether its section, or else the range, has an open end.
+  is_open: Bool = false,  // Whether its section, or else the range, began as a remainder.
   // The phase's greatest magnitude on the range, or on the stretches so far.
   peaks: Peaks = Peaks {},
 }

@@ -35,7 +35,7 @@ test "a peak that the whole range's samples miss is found between two breaks" {
   expect solution.evaluations <= 3000
 }
 
-test "toward infinity, distances are from the outermost break" {
+test "toward infinity, distances are also from the outermost break" {
   options = Options { breaks: each([10_000.0], [9998.0, 10_003.0]) }
   (from, to) = (-F64.infinity(), F64.infinity())
   solution = straight(x => (-(x - 10_000.0).powi(2)).exp(), from, to, [0.0], options)

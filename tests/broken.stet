@@ -178,6 +178,19 @@ fn Case.separate_cost(self, error: F64) -> Int {
   cost
 }
 
+// An infinite stretch that has 0 inside is also sampled around 0, and from there to its break. That
+// takes two panels for each factor of two in the break's distance, and nine on the far side of 0.
+fn Case.cost_of_origin(self) -> Int {
+  for each in @stretches {
+    distance = min(-each.low, each.high) / @options.scale
+    if distance > 0.0 and not (each.high - each.low).is_finite() {
+      return 24 * (9 + 2 * distance.log2().to_int_clamped(0, 2000))
+    }
+  }
+
+  0
+}
+
 // Says what's wrong, if anything is.
 fn Case.fault(self) -> Text? {
   solution = @solve() catch problem { return "failed: {problem}" }
@@ -198,7 +211,7 @@ fn Case.fault(self) -> Text? {
     return "a separate call failed: {problem}"
   }
 
-  if solution.evaluations > 2 * separate {
+  if solution.evaluations > 2 * separate + @cost_of_origin() {
     return "took {solution.evaluations} evaluations, against {separate}"
   }
 

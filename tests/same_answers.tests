@@ -210,11 +210,29 @@ test "jumps, a corner, a stationary point and a pole at breaks" {
     Options { breaks: [2.0, -1.0, 0.0, 1.0, 2.0] },
   )
 
+  expect_alike(tuned, model, 1e-7)
+}
+
+fn expect_alike(tuned: Solution, model: Solution, accuracy: F64) {
   for i, integral in tuned.integrals {
     expected = model.integrals[i]
     expect (integral.value - expected.value).abs() <= integral.error + expected.error
-    expect max(integral.error, expected.error) <= 1e-7 * expected.value.abs()
+    expect max(integral.error, expected.error) <= accuracy * expected.value.abs()
   }
+}
+
+test "a peak at 0 and another at a far break" {
+  (tuned, model) = solve_both(
+    x => Complex { re: (-x * x).exp(), im: (-(x - 300.0).powi(2)).exp() },
+    x => x,
+    _ => 1.0,
+    each(-F64.infinity(), -0.5),
+    F64.infinity(),
+    [0.0, 2.0],
+    Options { breaks: [300.0] },
+  )
+
+  expect_alike(tuned, model, 1e-7)
 }
 
 test "the same breaks are refused" {

@@ -23,6 +23,26 @@ pub fn cut<E>(low: F64, high: F64, breaks: [F64], is_open: fn(F64) -> Bool fails
   parts + [rest]
 }
 
+// On an infinite range, the limits from its finite end or from 0 hold as well as each stretch's
+// own. So it's also cut by hand, at distances that double from there and from the outermost breaks.
+pub fn marks(low: F64, high: F64, breaks: [F64], scale: F64) -> List<F64> {
+  inside = breaks.filter(x => low < x < high).sorted()
+  if inside.is_empty() or (low.is_finite() and high.is_finite()) { return [] }
+
+  origin = if low.is_finite() { low } else if high.is_finite() { high } else { 0.0 }
+  (first, last) = (min(origin, inside[0]), max(origin, inside[inside.size - 1]))
+  var positions = List<F64>()
+  for start in [origin, inside[0], inside[inside.size - 1]] {
+    var distance = scale
+    while distance <= scale + 4.0 * (last - first) {
+      positions += [start - 0.43 * distance, start + 0.47 * distance]
+      distance *= 2.0
+    }
+  }
+
+  positions
+}
+
 pub fn join(solutions: [Solution], frequencies: [F64]) -> Solution {
   integrals = List.filled_by(frequencies.size, i => {
     pieces = solutions.flat_map(each => each.integrals[i].pieces)

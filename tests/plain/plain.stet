@@ -21,10 +21,12 @@ pub fn integrate_complex<E>(
 
   // Going backward is the same as going forward with the opposite amplitude.
   (low, high, sign) = if from <= to { (from, to, 1.0) } else { (to, from, -1.0) }
-  parts =
-    breaks.cut(low, high, options.breaks, x => not are_finite(amplitude(x), phase(x), slope(x)))
-  if parts.size > options.max_pieces { fail Problem.invalid_breaks }
+  if breaks.cut(low, high, options.breaks, _ => false).size > options.max_pieces {
+    fail Problem.invalid_breaks
+  }
 
+  cuts = options.breaks + breaks.marks(low, high, options.breaks, options.scale)
+  parts = breaks.cut(low, high, cuts, x => not are_finite(amplitude(x), phase(x), slope(x)))
   solutions = parts.map(
     part => solve_range(
       x => amplitude(part.inside(x)) * sign,

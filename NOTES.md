@@ -42,6 +42,6 @@
 - At a break, only the slope's two limits count, so a sign that changes by a jump there is no stationary point. If both limits are zero, the break is listed. If one is, the next float on that side is, and the other side may still have the fast method. An open break is listed if the slope is zero exactly there.
 - Roughness in a function that's below 1e-9 of its size, and that halving a piece doesn't reduce, is taken for rounding. So is a real ripple that's as faint as that, and finer than the samples.
 - At a relative tolerance of 1e-5 or looser, the same goes for roughness in the amplitude or the slope that's below 5e-7 of its size, and for a slope that's as close as that to a smooth phase's derivative. The phase has to keep its digits. An amplitude whose samples all fit in 24 bits is taken to be in single precision, unless they'd all fit in 12. The estimate then covers the unrounded function's integral, and may be above the tolerance. So an amplitude that rounds to 1 at every sample is taken to be exactly 1.
-- An amplitude such as 1 - tanh(x)^2 is all rounding where it has faded. So an error under about 6e-14 of the area under the amplitude's size is only worked on while it keeps falling, whatever the tolerance.
+- An amplitude such as 1 - tanh(x)^2 is all rounding where it has faded. So an error under about 6e-14 of the area under the amplitude's size is only worked on while it keeps falling, whatever the tolerance, if half of it comes from roughness that's under 1e-11 of the amplitude's peak. A real step that's as faint as that may be left in the estimate too.
 - A pole in the amplitude that no sample lands on gives an error estimate that's large beside the value, and not a failure.
 - An estimate doesn't allow for underflow, in a value or a range's width that's under 1e-308.

@@ -171,6 +171,7 @@ The proofs don't say that a call ends, or that it succeeds when your arguments a
 - That an imaginary or negative amplitude, a falling phase and a negative frequency get the same pieces and estimates as their opposites.
 - That an amplitude or a slope with seven digits gets an honest answer at about the usual cost, on 10,000 random problems at frequencies up to 1e12.
 - That a stationary point is listed once, however near it is to the end of a piece.
+- That a finite range up to 1e60 wide gets nearly the digits that an infinite one does.
 - That an amplitude that fades into rounding is still integrated, and that a right slope isn't blamed.
 - That the answers and failures are those of the plain version in tests/plain, apart from rounding. On the benchmark's three jobs, error estimates agree within 1% plus 1e-13 of the pieces' sizes, and a factor of two. On random problems a few are mostly rounding, so each only has to be between a hundredth of the plain one and 20 times it, and most within 1%. With a tolerance under 1e-9, rounding sometimes decides whether a piece is halved, and then the two have different pieces and the limits are wider. The plain version cuts an open range by hand, and solves each stretch between breaks alone, so there the two only have to agree within their estimates.
 - That a frequency gets exactly the same answer alone as it does in a list.

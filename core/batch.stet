@@ -157,10 +157,15 @@ simd fn Batch.mark_pieces(edit self, mesh: Mesh, options: Options) -> Plan {
   stalled = lanes_where(k => burden.at[k] > stalled_share * @least_burden.at[k])
   @least_burden = Row.of(k => smaller(burden.at[k], @least_burden.at[k]))
 
-  // A new stretch brings an error of its own, which hasn't had a chance to fall.
-  @least_burden = @least_burden.blend(ends.moving, Row.all(F64.infinity()))
+  // On a very wide range, a real error can be within the grain, and stay level for many rounds.
+  faint = short & lanes_where(k => total.reducible.at[k] <= grain.at[k])
+  unexplained = if faint == 0 { Row.all(0.0) } else { real_error(@drafts, @estimates, mesh) }
+  real = faint & lanes_where(k => unexplained.at[k] > total.reducible.at[k] / 2.0)
 
-  unfinished = short & ~(stalled & lanes_where(k => total.reducible.at[k] <= grain.at[k]))
+  // Neither that nor a new stretch's own error has had a chance to fall.
+  @least_burden = @least_burden.blend(real | ends.moving, Row.all(F64.infinity()))
+
+  unfinished = short & ~(stalled & faint & ~real)
   aim = Row.of(k => larger(goal.at[k], smaller(grain.at[k], waiting_share * total.reducible.at[k])))
   share = aim / sizes
   splits = mark(edit @drafts, draft => {
@@ -208,6 +213,24 @@ inline fn total_grain(drafts: [Draft]) -> Row {
   var total = Row.all(0.0)
   for draft in drafts {
     total = total.blend(draft.pieces, total + Row.all(draft.grain))
+  }
+
+  total
+}
+
+// Returns the part of each lane's reducible error that the amplitude's rounding can't explain.
+fn real_error(drafts: [Draft], list: [Estimates], mesh: Mesh) -> Row {
+  var peak = Row.all(0.0)
+  for draft in drafts {
+    size = mesh.panel(draft.panel).largest_amplitude()
+    peak = peak.blend(draft.pieces, peak.map(most => larger(size, most)))
+  }
+
+  var total = Row.all(0.0)
+  for draft in drafts {
+    (panel, reducible) = (mesh.panel(draft.panel), list[draft.estimates].reducible)
+    real = Row.of(k => larger(0.0, reducible.at[k] - panel.error_from_rounding(peak.at[k])))
+    total = total.blend(draft.pieces, total + real)
   }
 
   total

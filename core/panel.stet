@@ -159,3 +159,10 @@ pub fn Panel.amplitude_roughness(self) -> F64 {
 // An amplitude such as 1 - tanh(x)^2 is still rounded as its peak is where it has faded to nothing.
 // Added up over the range, this is how much error that can leave in the estimates.
 pub fn Panel.grain(self) -> F64 { 512.0 * F64.epsilon() * @largest_amplitude() * @half_width() }
+
+// Returns the most that either method would make of the amplitude's roughness, or 0 if that's too
+// large to be the rounding of such a peak.
+pub fn Panel.error_from_rounding(self, peak: F64) -> F64 {
+  roughness = @amplitude_roughness()
+  if roughness <= 1e-11 * peak { 256.0 * roughness * @half_width() } else { 0.0 }
+}

@@ -87,8 +87,9 @@ pub fn Mesh.is_inconsistent(self, low: F64, high: F64) -> Bool {
   @entry(low, high).panel.is_inconsistent()
 }
 
-pub fn Mesh.largest_amplitude(self, low: F64, high: F64) -> F64 {
-  @entry(low, high).panel.largest_amplitude()
+pub fn Mesh.size_and_roughness(self, low: F64, high: F64) -> (F64, F64) {
+  panel = @entry(low, high).panel
+  (panel.largest_amplitude(), panel.amplitude_roughness())
 }
 
 // Chooses a method for a stretch that has been added, and applies it.

@@ -69,3 +69,7 @@ pub fn Panel.largest_amplitude(self) -> F64 { @real.largest + @imaginary.largest
 pub fn Panel.amplitude_noise(self) -> F64 { @real.noise + @imaginary.noise }
 
 pub fn Panel.amplitude_coarseness(self) -> F64 { @real.coarseness + @imaginary.coarseness }
+
+pub fn Panel.amplitude_roughness(self) -> F64 {
+  max(@real.tail + @imaginary.tail - 8.0 * @amplitude_noise(), 0.0)
+}

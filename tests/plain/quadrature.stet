@@ -26,7 +26,7 @@ pub fn estimate(panel: Panel, frequency: F64) -> Estimate {
   }
 
   // The product can look smoother than the amplitude alone, or than the phase.
-  roughness = panel.real.tail + panel.imaginary.tail - 8.0 * panel.amplitude_noise()
+  roughness = panel.amplitude_roughness()
   jump = size * wave_error(frequency, panel.jump()) / 16.0
   tail = max(chebyshev.tail(re) + chebyshev.tail(im), max(4.0 * roughness, jump))
   noise = panel.amplitude_noise()

@@ -11,7 +11,7 @@ import /core/problem { Problem }
 import ./stationary { StationaryPoints }
 
 // A piece that may yet be split.
-data Draft { low: F64, high: F64, method: Method, estimate: Estimate, area: F64 }
+data Draft { low: F64, high: F64, method: Method, estimate: Estimate, size: F64, roughness: F64 }
 
 // Returns an integral for each frequency. The three functions have to return finite values or fail.
 pub fn integrate_all<E>(
@@ -73,13 +73,14 @@ fn integrate<E>(
 
     // What the rounding of the amplitude's peak could explain is given up once it stops falling,
     // and until then only its larger parts are worked on.
-    grain = 256.0 * F64.epsilon() * drafts.sum(each => each.area)
+    grain = 256.0 * F64.epsilon() * drafts.sum(each => (each.high - each.low) * each.size)
     burden = total.reducible * F64(drafts.size)
-    if total.reducible <= grain and burden > 0.75 * least_burden {
+    is_real = total.reducible <= grain and real_error(drafts) > total.reducible / 2.0
+    if total.reducible <= grain and not is_real and burden > 0.75 * least_burden {
       return finish(drafts, frequency)
     }
 
-    least_burden = min(least_burden, burden)
+    least_burden = if is_real { F64.infinity() } else { min(least_burden, burden) }
     share = max(goal, min(grain, total.reducible / 16.0)) / F64(drafts.size)
     splits = drafts.count(each => each.cut(share) is not none)
     if total.reducible <= goal or splits == 0 { return finish(drafts, frequency) }
@@ -87,6 +88,15 @@ fn integrate<E>(
 
     drafts = split(edit mesh, drafts, share, frequency, amplitude, phase, slope)
   }
+}
+
+// Returns the reducible error that the rounding of the amplitude's peak can't explain.
+fn real_error(drafts: [Draft]) -> F64 {
+  rounding = 1e-11 * (drafts.map(each => each.size).max() else 0.0)
+  drafts.sum(each => {
+    excused = if each.roughness <= rounding { 128.0 * each.roughness } else { 0.0 }
+    max(each.estimate.reducible - excused * (each.high - each.low), 0.0)
+  })
 }
 
 // Says why the pieces ran out. A wrong slope does that by making every fast piece doubtful.
@@ -138,7 +148,8 @@ fn split<E>(
 
 fn draft(edit mesh: Mesh, low: F64, high: F64, frequency: F64) -> Draft {
   (method, estimate) = mesh.estimate(low, high, frequency)
-  Draft { low, high, method, estimate, area: (high - low) * mesh.largest_amplitude(low, high) }
+  (size, roughness) = mesh.size_and_roughness(low, high)
+  Draft { low, high, method, estimate, size, roughness }
 }
 
 fn sum(drafts: [Draft]) -> Estimate {

@@ -99,6 +99,16 @@ pub inline fn Mirrored.coefficients(self) -> Coefficients {
   Coefficients { even, odd: lanes.multiply(to_odd, @differences) }
 }
 
+// Returns the total size of as many coefficients as a tail has, from a degree up.
+pub inline fn Coefficients.size_of(self, first: Int) -> F64 {
+  var total = 0.0
+  for k in first..first + tail_size {
+    total += (if k % 2 == 0 { @even } else { @odd }).at[k / 2].abs()
+  }
+
+  total
+}
+
 // Bounds how far the polynomial can stray outside the values of the two nodes on either side. As a
 // function of the angle whose cosine is x, it's a sum of cosines, and the nodes are evenly spaced.
 // So this is the usual bound for straight lines between them, from the second derivative.

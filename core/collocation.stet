@@ -61,10 +61,12 @@ pub type Collocation {
   detail: F64,  // What's added to the tail at resonance.
   firm_detail: F64,  // The part of that which seven digits' rounding can't explain.
   mismatch: F64,
-  resonance: F64?,  // What the amplitude's own waves may add, if its section has an open end.
+  resonance: F64,       // What the amplitude's own waves may add.
+  firm_resonance: F64,  // That again, unless those waves are likely rounding.
+  is_open: Bool,
 }
 
-pub simd fn Collocation.new(panel: Panel, resonance: F64?) -> Box<Collocation> {
+pub simd fn Collocation.new(panel: Panel, resonance: F64, is_open: Bool) -> Box<Collocation> {
   slowest = panel.slope.clearance.copysign(panel.slope.values[0])
   factors = Lanes<node_count>.all(slowest) / Lanes { at: panel.slope.values }
   spread = panel.slope.largest / panel.slope.clearance
@@ -93,6 +95,12 @@ pub simd fn Collocation.new(panel: Panel, resonance: F64?) -> Box<Collocation> {
     firm_detail: resonant_caution * larger(0.0, detail - 2.0 * coarseness),
     mismatch: panel.firm_mismatch(),
     resonance,
+    firm_resonance: if panel.amplitude_roughness() <= panel.amplitude_floor {
+      0.0
+    } else {
+      resonance
+    },
+    is_open,
   })
 }
 
@@ -151,7 +159,7 @@ pub simd fn Collocation.estimate(
   truncation = tail.blend(resonant, tail + Row.all(@detail)) * (2.0 * F64(degree))
 
   ends = left.rough_abs() + right.rough_abs()
-  exposed = if @resonance is not none {
+  exposed = if @is_open {
     @beyond_lead(panel, 0, left) + @beyond_lead(panel, degree, right)
   } else {
     ends
@@ -173,11 +181,10 @@ pub simd fn Collocation.estimate(
 
   // Zero times an infinity is a NaN, so a rate that has overflowed can't pass for a value of zero.
   scale = Row.all(@unit) / rates + rates * 0.0
-  resonance = Row.all(@resonance else 0.0)
   Estimates {
     value: rise.scaled(scale),
-    error: (truncation + rounding + doubt) * scale.abs() + resonance,
-    reducible: (doubt + unsettled) * scale.abs() + resonance,
+    error: (truncation + rounding + doubt) * scale.abs() + Row.all(@resonance),
+    reducible: (doubt + unsettled) * scale.abs() + Row.all(@firm_resonance),
   }
 }
 

@@ -15,7 +15,7 @@ import ./lanes { Mask, larger }
 import ./memo { evaluate, is_first_visit }
 import ./noise
 import ./options { Options }
-import ./panel { Panel }
+import ./panel { Panel, most_peak_rounding }
 import ./problem { Problem }
 import ./quadrature
 import ./remainder { Remainder, Ruler, Side }
@@ -212,6 +212,12 @@ pub fn Mesh.add_halves<E>(
   var left = @new_entry(id, low, cut, amplitude, phase, slope)
   var right = @new_entry(id, cut, high, amplitude, phase, slope)
   noise.measure(@panel(id), edit left.panel, edit right.panel, @entries[id].peaks.phase)
+  if not @is_open(id) {
+    share = if @allows_coarse { waving.coarse_share } else { most_peak_rounding }
+    most = share * @entries[id].peaks.amplitude
+    noise.measure_floor(@panel(id), edit left.panel, edit right.panel, most)
+  }
+
   if @allows_coarse {
     coarse.measure(@panel(id), edit left.panel, edit right.panel)
   }
@@ -324,7 +330,7 @@ pub simd fn Mesh.prepare(edit self, id: PanelId, frequencies: Frequencies, wante
   if fast == 0 { return }
 
   if @entries[id].equations is none {
-    @entries[id].equations = Collocation.new(@panel(id), @resonance(@entries[id]))
+    @entries[id].equations = Collocation.new(@panel(id), @resonance(@entries[id]), @is_open(id))
   }
 
   edit entry = @entries[id]

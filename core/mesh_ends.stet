@@ -14,9 +14,11 @@ fn Mesh.rounding(self, entry: Entry) -> Rounding {
   Rounding.new(@allows_coarse, entry.peaks.amplitude)
 }
 
-// On a closed range, a wave that's too fine for the samples is beyond what the estimate promises.
-inline fn Mesh.resonance(self, entry: Entry) -> F64? {
-  if entry.is_open { waving.resonance(entry.panel, @rounding(entry)) } else { none }
+// On a closed range, a tail that's still falling fast only means that the panel is a little wide.
+// Toward an open end it could be hiding a wave, which would add up without limit.
+inline fn Mesh.resonance(self, entry: Entry) -> F64 {
+  most = waving.resonance(entry.panel, @rounding(entry))
+  if most > 0.0 and not entry.is_open and waving.is_converging(entry.panel) { 0.0 } else { most }
 }
 
 // Adds the whole range as a remainder. At one end or both, the panel has a value that isn't finite.

@@ -29,6 +29,19 @@ pub fn measure(whole: Panel, edit left: Panel, edit right: Panel, phase_scale: F
   }
 }
 
+// Where an amplitude has faded, its rounding can be all of it, and a real ripple looks the same. So
+// a tail of up to `most` that both halves keep is noted, but isn't made noise.
+pub fn measure_floor(whole: Panel, edit left: Panel, edit right: Panel, most: F64) {
+  claim left.spans(old left.low, old left.high) and right.spans(old right.low, old right.high)
+  claim identical((left.positions, right.positions), (old left.positions, old right.positions))
+
+  (below, above) = (left.amplitude_roughness(), right.amplitude_roughness())
+  roughest = max(whole.amplitude_roughness(), max(below, above))
+  is_kept = roughest <= most and min(below, above) >= roughest / 16.0
+  floor = max(whole.amplitude_floor, if is_kept { 2.0 * roughest } else { 0.0 })
+  (left.amplitude_floor, right.amplitude_floor) = (floor, floor)
+}
+
 fn measure_curve(whole: Curve, edit left: Curve, edit right: Curve, scale: F64) {
   roughest = max(whole.tail, max(left.tail, right.tail))
   if roughest <= faint * scale and min(left.tail, right.tail) >= roughest / 16.0 {

@@ -14,6 +14,7 @@ pub data Panel {
   phase: Curve,
   slope: Curve,
   slope_overshoot: F64,  // How far the slope may stray from its samples between two nodes.
+  amplitude_floor: F64 = 0.0,  // Roughness up to this is likely the rounding of the peak.
   cut: F64,  // Where it would be cut in two. That's its middle, unless it has an open end.
 }
 
@@ -160,9 +161,12 @@ pub fn Panel.amplitude_roughness(self) -> F64 {
 // Added up over the range, this is how much error that can leave in the estimates.
 pub fn Panel.grain(self) -> F64 { 512.0 * F64.epsilon() * @largest_amplitude() * @half_width() }
 
+// Roughness that's a larger part of the amplitude's peak than this isn't an F64's rounding.
+pub const most_peak_rounding = 1e-11
+
 // Returns the most that either method would make of the amplitude's roughness, or 0 if that's too
 // large to be the rounding of such a peak.
 pub fn Panel.error_from_rounding(self, peak: F64) -> F64 {
   roughness = @amplitude_roughness()
-  if roughness <= 1e-11 * peak { 256.0 * roughness * @half_width() } else { 0.0 }
+  if roughness <= most_peak_rounding * peak { 256.0 * roughness * @half_width() } else { 0.0 }
 }

@@ -40,4 +40,6 @@ pub fn exponential_integral(rate: F64, frequency: F64, from: F64, to: F64) -> Co
   rise * Complex { re: rate, im: -frequency } / (rate * rate + frequency * frequency)
 }
 
-pub fn cis(angle: F64) -> Complex { Complex { re: angle.cos_full_range(), im: angle.sin_full_range() } }
+pub fn cis(angle: F64) -> Complex {
+  Complex { re: angle.cos_full_range(), im: angle.sin_full_range() }
+}

@@ -2,7 +2,7 @@
 
 import levin { Complex, Integral, Options }
 import math { pi }
-import ./helpers { expect_value, exponential_integral }
+import ./helpers { expect_value, exponential_integral, straight }
 
 fn expect_cheap_value(integral: Integral, re: F64, im: F64, accuracy: F64) {
   expect_value(integral, Complex { re, im }, accuracy)
@@ -74,6 +74,27 @@ test "an amplitude with only seven digits needs a tolerance to match" {
   expect_value(integral, exponential_integral(1.0, 1e6, 0.0, 1.0), 1e-5)
 }
 
+test "an amplitude that's worked out in single precision may be rounded as its peak is" {
+  options = Options { relative_tolerance: 1e-5 }
+  (lossy, exact) = (
+    straight(x => F64(F32(F64(F32(x)).cos())), -3.0, 6.0, [1e9], options).integrals[0],
+    straight(x => x.cos(), -3.0, 6.0, [1e9]).integrals[0],
+  )
+
+  expect (lossy.value - exact.value).abs() <= lossy.error and lossy.pieces.size < 100
+}
+
+test "an amplitude with fewer digits looks like a ripple, and needs an absolute tolerance" {
+  options = Options { relative_tolerance: 0.01, max_pieces: 64 }
+  expect straight(four_digits, 0.0, 1.0, [1e6], options) fails :too_many_pieces(_)
+
+  loose = Options { absolute_tolerance: 2e-3 }
+  integral = straight(four_digits, 0.0, 1.0, [1e6], loose).integrals[0]
+  expect (integral.value - exponential_integral(1.0, 1e6, 0.0, 1.0)).abs() <= integral.error
+}
+
+fn four_digits(x: F64) -> F64 { (1e4 * x.exp()).round() / 1e4 }
+
 // Far out, it's the difference of two numbers near 1, and so is nothing but rounding.
 fn window(x: F64) -> F64 { (x + 5.0).tanh() - (x - 5.0).tanh() }
 
@@ -81,6 +102,20 @@ test "a window whose sides fade into rounding is integrated with the default opt
   frequency = each(30.0, 100.0, 1e6)
   integral = levin.integrate(window, x => x, _ => 1.0, -30.0, 30.0, [frequency]).integrals[0]
   expect integral.value.abs() <= integral.error < 1e-12  // The true value is under 1e-19.
+  expect integral.pieces.size < 100
+}
+
+test "so is a narrow window, whose rounding is far larger beside its peak" {
+  frequency = each(1e6, 1e9, 1e12)
+  integral = levin.integrate(
+    x => (x + 1e-4).erf() - (x - 1e-4).erf(),
+    x => x,
+    _ => 1.0,
+    -9.0,
+    8.0,
+    [frequency],
+  ).integrals[0]
+  expect integral.value.abs() <= integral.error < 1e-13
   expect integral.pieces.size < 100
 }
 

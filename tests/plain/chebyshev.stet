@@ -52,7 +52,7 @@ pub fn tail(values: Values) -> F64 {
 
 // Subtracts the middle value. Only the first coefficient depends on it, and a large one would add
 // rounding to all the others.
-fn centered(values: Values) -> Values { fixed.map(values, value => value - values[degree / 2]) }
+pub fn centered(values: Values) -> Values { fixed.map(values, value => value - values[degree / 2]) }
 
 // Bounds how far the polynomial can stray outside the values of the two nodes on either side. As a
 // function of the angle whose cosine is x, it's a sum of cosines, and the nodes are evenly spaced.

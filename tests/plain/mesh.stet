@@ -10,6 +10,7 @@ import ./noise
 import ./panel { Panel }
 import ./quadrature
 import ./stationary { StationaryPoints }
+import ./waving
 
 // The equations are set up when the first frequency needs them.
 type Entry { panel: Panel, equations: Box<Collocation>? = none }
@@ -19,6 +20,7 @@ pub type Mesh {
   from: F64 = 0.0,
   to: F64 = 0.0,
   phase_scale: F64 = 0.0,
+  peak: F64 = 0.0,  // The amplitude's, on the whole range.
   allows_coarse: Bool,
   pub readonly stationary: StationaryPoints,
 }
@@ -42,6 +44,7 @@ pub fn Mesh.add_range<E>(
   var panel = Panel.new(low, high, amplitude, phase, slope)
   if @allows_coarse { coarse.recognize(edit panel) }
   (@from, @to, @phase_scale) = (low, high, panel.phase.largest)
+  @peak = panel.largest_amplitude()
   @add(panel, slope)
 }
 
@@ -66,6 +69,9 @@ pub fn Mesh.add_halves<E>(
 
   whole = @entry(low, high).panel
   noise.measure(whole, edit left, edit right, @phase_scale)
+  most = @peak * if @allows_coarse { 1e-6 } else { 1e-11 }
+  floor = noise.amplitude_floor(whole, left, right, most)
+  (left.amplitude_floor, right.amplitude_floor) = (floor, floor)
   if @allows_coarse {
     (left, right) = (coarse.measured(left, right, whole), coarse.measured(right, left, whole))
   }
@@ -95,9 +101,14 @@ pub fn Mesh.size_and_roughness(self, low: F64, high: F64) -> (F64, F64) {
 // Chooses a method for a stretch that has been added, and applies it.
 pub fn Mesh.estimate(edit self, low: F64, high: F64, frequency: F64) -> (Method, Estimate) {
   is_clear = not @stationary.any_in(low, high)
+  resonance = waving.resonance(@entry(low, high).panel, @peak, @allows_coarse)
   edit entry = @entry(low, high)
   if is_clear and is_fast(entry.panel, frequency) {
-    estimate = entry.collocate(frequency)
+    var estimate = entry.collocate(frequency)
+    estimate.error += resonance
+    if entry.panel.amplitude_roughness() > entry.panel.amplitude_floor {
+      estimate.reducible += resonance
+    }
 
     // The system could be singular at this one frequency.
     if estimate.is_finite() { return (:levin, estimate) }

@@ -26,6 +26,16 @@ pub fn measure(whole: Panel, edit left: Panel, edit right: Panel, phase_scale: F
   }
 }
 
+// Returns how rough a faded amplitude may be from the rounding of its peak, as far as halving
+// shows.
+pub fn amplitude_floor(whole: Panel, left: Panel, right: Panel, most: F64) -> F64 {
+  tails = [left, right, whole].map(panel => panel.amplitude_roughness())
+  roughest = tails.max() else 0.0
+  if roughest > most or 16.0 * min(tails[0], tails[1]) < roughest { return whole.amplitude_floor }
+
+  max(whole.amplitude_floor, 2.0 * roughest)
+}
+
 fn measure_curve(whole: Curve, edit left: Curve, edit right: Curve, scale: F64) {
   roughest = max(whole.tail, max(left.tail, right.tail))
   if roughest <= faint * scale and min(left.tail, right.tail) >= roughest / 16.0 {

@@ -12,8 +12,9 @@ pub data Panel {
   imaginary: Curve,
   phase: Curve,
   slope: Curve,
-  slope_overshoot: F64,  // How far the slope may stray from its samples between two nodes.
-  mismatch: F64,         // How far the phase strays from the slope's integral.
+  slope_overshoot: F64,        // How far the slope may stray from its samples between two nodes.
+  mismatch: F64,               // How far the phase strays from the slope's integral.
+  amplitude_floor: F64 = 0.0,  // Roughness up to this is likely the rounding of the peak.
 }
 
 pub fn Panel.new<E>(

@@ -14,7 +14,7 @@
 6. Bad input never gets me a crash or a NaN. A bad argument, or a function that isn't finite where it's sampled, other than exactly at an end or a break, gets me a failure that says what's wrong. A wrong slope or a jump gets me a failure or an honest estimate, and a pole a failure or a large one. A fault can go unnoticed if it's narrow, as in rule 4, or as faint as rounding. But an amplitude that the samples show they don't follow gets a failure or an honest estimate, however high the frequency. And a jump that the phase's samples show, beyond rounding, gets a failure or an honest estimate, unless the amplitude is zero at every sample of its piece. Jumps under 1e-8 of the phase's size, in both halves of a piece, may pass for rounding.
 7. An integral's value and error estimate are the sums of its pieces', and it has at most `max_pieces` of them.
 8. The integral inside `:too_many_pieces` is the estimate so far. It keeps rules 1, 4 and 7.
-9. An integral with no limit never gets me a number, at any tolerance, unless it was fading as far as the samples went.
+9. An open end with no limit never gets me a number, at any tolerance, unless it was fading as far as the samples went.
 10. No piece of a solution crosses a break.
 11. On an infinite range, a break never hides a feature that's within the sampling limits without it. Those limits hold as well as each stretch's own.
 
@@ -23,6 +23,7 @@
 - An end is open if it's infinite, or if the amplitude, the phase or the slope is infinite or NaN exactly there. Such a break is an open end for both of its stretches. One where they're all finite is still open on a side where the amplitude or the slope blows up faster than an inverse fourth root. The value is the limit toward each open end, taken separately.
 - An answer is owed if what's left toward each open end shrinks at least like a fourth root. One that settles more slowly, or whose amplitude keeps waving by itself, gets a failure or an honest estimate. A phase that's huge far out doesn't spoil the estimate.
 - An end has settled once what's left there is shrinking, and is under a quarter of the tolerance or can't be followed further. More than two open ends share half of the tolerance equally. The ends are settled before any other piece is halved, and pieces that run out sooner give `:unsettled`. If several ends are unsettled, it names the one with more left, then the one where the floats ran out, then the lower.
+- What's left relapses if it comes back to where shrinking by a tenth for each doubling would have taken it. After n relapses, it isn't taken to be shrinking until it's under 4^-n of its latest high, unless it falls as an exponential does. If the floats run out first, the call fails with `:unsettled`.
 - A drop to exactly zero is believed nearby, so 1 / ln(cosh x), which is 0 past 710, gets a number. After 24 doublings (about 1e7 scales), or 24 halvings toward a finite end, it isn't, since x / (1 + x^2) drops like that by overflow. The call then goes by what came before it, and a real step that far out fails with `:unsettled`, unless the scale is raised.
 - Terms that cancel just where the floats run out, as in (1 - x)^-0.7 - 1e4 (1 - x)^-0.4, may fail with `:unsettled`.
 - On an open range, a piece's error is its share of the integral's. It leaves out the phase's rounding at an end that it shares with another fast piece, where that cancels. It doesn't cancel across a break.

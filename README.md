@@ -84,7 +84,8 @@ The piece at an open end has the method `:remainder`. It has no samples, its val
 - **What it sees.** Within 100 scales, the estimate is honest for a feature that's as wide as a fifteenth of the scale, or of its distance if that's more. On a finite range, the limit is still a fifteenth of the range.
 - **Choosing the scale.** Make it about the width of the features nearest to the finite end, such as 1e-6 for exp(-x / 1e-6). It also has to be at least a hundredth of the distance to the furthest peak or stationary point that matters. A scale that's too small costs 24 samples for each factor of two, and can stop short of a far peak. One that's too large can miss a near peak, or take a function out to where it overflows: the samples reach 128 scales, and cosh x overflows at 710. If no scale suits both, choose it for the near peak, and put a break at the far one.
 - **What gets an answer.** What's left has to shrink at least like a fourth root. That covers an amplitude of x^-0.75 at 0, x^-1.25 far out at frequency 0, and x^-0.25 far out under the phase x at any other. One that settles more slowly, or whose amplitude keeps waving by itself as sin(x) / x does, gets a failure or an honest estimate. Where you can, move such a wave into the phase.
-- **What doesn't.** An integral with no limit fails with `:unsettled` at any tolerance, unless another failure comes first or it was fading as far as the samples went. 1e-14 + 1 / x looks like 1 / x until it's too small to matter.
+- **What doesn't.** An open end with no limit fails with `:unsettled` at any tolerance, unless another failure comes first or it was fading as far as the samples went. 1e-14 + 1 / x looks like 1 / x until it's too small to matter.
+- **Slow waves.** Each time that what's left comes back after shrinking, it has to fall four times further below its new high before it's believed again. So (2 + sin(ln x)) / x fails, and so may a wave like it that has a limit. A wave can still pass for fading if the call stops on one of its first ways down, which takes a very loose tolerance or a wave that repeats over more than a factor of 1e9 in the distance. One that dips nearly to zero, and fades about as slowly as a fourth root, may get an estimate that's a few times too small. So may a repeated zero far out, as in ln(x / 1e9)^4, by far more.
 - **Where the floats run out, `error` may be above the tolerance.** Beside an end at 1, the samples stop about 1e-14 short, which leaves an error of about 1e-6 for 1 / sqrt(1 - x). Move that end to 0 if you can. They also stop where a function is about to overflow, or where the amplitude has lost its digits, as x / (exp(x) - 1) does beside 0. A phase that's huge far out does no harm.
 - **Cost.** An exponential takes a few hundred evaluations, and a fourth root about 3,500 at each end. A piece is returned for each doubling, so 100,000 frequencies of 1 / sqrt x from 0 to infinity took 5,486 evaluations, a second, and 930 MB.
 
@@ -166,6 +167,7 @@ The proofs don't say that a call ends, or that it succeeds when your arguments a
 - That the estimate is honest for peaks, steps, ripples and bumps in the phase down to a fifteenth of the range, and for jumps and wrong slopes, on 9,000 more. Nothing is promised of a narrower feature.
 - That it's honest on the coarse pieces that a loose tolerance lets through, for 320,000 smooth integrands and 112,000 with a wrong slope, a corner or a jump in the phase. These are compared with a far tighter call. A quarter are tried again in single precision, and an eighth with too few pieces.
 - That an open end gets an honest estimate at a bounded cost, and that an integral with no limit gets no number, on 4,000 drawn problems with known values. How far the samples go, and all that's said of waving amplitudes and of the floats running out, are tested by examples.
+- That a slow wave with no limit fails, and that one that barely fades fails or is honest, on 240 drawn problems.
 - That each stretch gets the limit from its own side of a break and an honest estimate, on 10,000 drawn problems with known values. Where nothing blows up, they take at most twice the evaluations of separate calls, apart from those around 0 on an infinite range. Stationary points at a break, breaks that miss, and breaks that are a few floats apart are tested by examples.
 - That an infinite range keeps its sampling limits wherever the breaks are, on 800 drawn problems.
 - That a jump in the phase isn't hidden by a zero of the amplitude, or by a rounded slope.

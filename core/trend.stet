@@ -7,7 +7,7 @@
 import ./lanes { larger }
 
 // The last few sizes, with the newest first. `left` is infinite unless they're fading.
-pub type Trend { sizes: [F64; 4], pub readonly left: F64 }
+pub type Trend { sizes: [F64; 4], history: History = History {}, pub readonly left: F64 }
 
 pub fn Trend.new() -> Trend { Trend { sizes: [F64.infinity(); 4], left: F64.infinity() } }
 
@@ -35,15 +35,38 @@ const memory = 0.8
 // may be noise, or the luck of where the samples fell.
 pub fn Trend.after(self, size: F64, last: F64, roughness: F64) -> Trend {
   sizes = [size, @sizes[0], @sizes[1], @sizes[2]]
+  history = @history.after(size)
   left = if size == 0.0 or falls_steeply(sizes, last) {
     caution * size
-  } else if falls_steadily(sizes, last, roughness) {
+  } else if falls_steadily(sizes, last, roughness) and sizes[3] <= history.bar {
     caution * envelope(sizes)
   } else {
     F64.infinity()
   }
 
-  Trend { sizes, left }
+  Trend { sizes, history, left }
+}
+
+// A slow wave seems to fade on each way down. So each time that the sizes relapse, they have to
+// fall this many times further before they're believed again.
+const relapse_penalty = 4.0
+
+// A relapse is a return to the ceiling, which is where the slowest fall would have taken any
+// earlier size by now.
+type History {
+  ceiling: F64 = 0.0,
+  is_under: Bool = false,
+  penalty: F64 = 1.0,
+  bar: F64 = F64.infinity(),  // A fall is only believed below this.
+}
+
+fn History.after(self, size: F64) -> History {
+  ceiling = slowest_ratio * @ceiling
+  if not size.is_finite() { return History { ..self, ceiling } }
+  if size < ceiling { return History { ..self, ceiling, is_under: true } }
+
+  penalty = if @is_under { relapse_penalty * @penalty } else { @penalty }
+  History { ceiling: size, penalty, bar: size / penalty }
 }
 
 // An exponential needs no more stretches to show itself, and its function may overflow in the next.

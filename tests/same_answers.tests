@@ -197,6 +197,20 @@ test "the same open ends have no limit" {
   expect tuned == model
 }
 
+test "a slow wave on a pole has no limit in either" {
+  model = outcome(
+    () => plain.integrate_complex(
+      x => Complex { re: (2.0 + x.ln().sin()) / x },
+      x => x,
+      _ => 1.0,
+      0.0,
+      1.0,
+      [0.0],
+    )
+  )
+  expect model == "{Problem.unsettled(0.0, 0.0)}"
+}
+
 // The plain version solves each stretch by itself, so its pieces are its own.
 test "jumps, a corner, a stationary point and a pole at breaks" {
   (from, to) = each((-3.0, 5.0), (F64.infinity(), -0.5), (0.5, 2.5), (-F64.infinity(), 2.0))

@@ -36,7 +36,19 @@ fn Way.left(self, scale: F64) -> F64 {
     if recent[i] > 0.9 * recent[i - 1] { return F64.infinity() }
   }
 
-  10.0 * recent[recent.size - 1]
+  if recent[0] > bar(@sizes) { F64.infinity() } else { 10.0 * recent[recent.size - 1] }
+}
+
+// Each time that the sizes come back, they have to fall four times further below their new high.
+fn bar(sizes: [F64]) -> F64 {
+  var high = 0, relapses = 0
+  for i, size in sizes {
+    if size < sizes[high] * (0.9).powi(i - high) or size == 0.0 { continue }
+    if i > high + 1 { relapses += 1 }
+    high = i
+  }
+
+  if relapses == 0 { F64.infinity() } else { sizes[high] / (4.0).powi(relapses) }
 }
 
 // A stretch's pieces, and two of the functions at its far end.

@@ -9,7 +9,7 @@
 1. The pieces cover my range exactly, open ends included, with no gaps or overlaps.
 2. A piece that contains a detected stationary point is never handled by the fast method.
 3. My amplitude is evaluated at most once at any position, even an open end or a break, however many frequencies I ask for. None of my functions is called at infinity.
-4. If my functions are smooth, and have no peak, step or ripple that's narrower than a fifteenth of the range, the true integral is within the error estimate of the value that I get, whether my amplitude is real or complex and whether my phase rises or falls. It's an estimate, and not a bound. They're only sampled, at first that far apart, so a narrower feature can be missed, even if a sample lands on it or its stationary points are listed, and the estimate then says nothing of it. A peak's width is measured at half its height, and a ripple's is half its wavelength. On an infinite range, this holds within 100 scales, for a feature that's as wide as a fifteenth of the scale, or of its distance if that's more. The estimate includes what lies between the last sample and an open end, which is taken to go on fading. With breaks, all this holds of each stretch as if it were the range, whichever side's value my functions give at a break. Toward infinity, a stretch's own distances are from its break.
+4. If my functions are smooth, and have no peak, step or ripple that's narrower than a fifteenth of the range, the true integral is within the error estimate of the value that I get, whether my amplitude is real or complex and whether my phase rises or falls. It's an estimate, and not a bound. They're only sampled, at first that far apart, so a narrower feature can be missed, even if a sample lands on it or its stationary points are listed, and the estimate then says nothing of it. A peak's width is measured at half its height, and a ripple's is half its wavelength. On an infinite range, this holds within 100 scales, for a feature that's as wide as a fifteenth of the scale, or of its distance if that's more. It allows for the rounding that the phase's samples show, but not for any that they hide. The estimate includes what lies between the last sample and an open end, which is taken to go on fading. With breaks, all this holds of each stretch as if it were the range, whichever side's value my functions give at a break. Toward infinity, a stretch's own distances are from its break.
 5. A million waves cost about as much as a thousand, also in single precision at a relative tolerance of 1e-5 or looser.
 6. Bad input never gets me a crash or a NaN. A bad argument, or a function that isn't finite where it's sampled, other than exactly at an end or a break, gets me a failure that says what's wrong. A wrong slope or a jump gets me a failure or an honest estimate, and a pole a failure or a large one. A fault can go unnoticed if it's narrow, as in rule 4, or as faint as rounding. But an amplitude that the samples show they don't follow gets a failure or an honest estimate, however high the frequency. And a jump that the phase's samples show, beyond rounding, gets a failure or an honest estimate, unless the amplitude is zero at every sample of its piece. Jumps under 1e-8 of the phase's size, in both halves of a piece, may pass for rounding.
 7. An integral's value and error estimate are the sums of its pieces', and it has at most `max_pieces` of them.
@@ -42,7 +42,7 @@
 - A stationary point is where the slope is zero, changes sign (even by a jump), or dips to 1e-12 of its size at the samples on either side. A place where the slope crosses zero once is listed once, even if rounding blurs it by up to 1e-13 of the range's larger end. Where the slope is zero along a stretch, each sample there is listed as a point.
 - At a break, only the slope's two limits count, so a sign that changes by a jump there is no stationary point. If both limits are zero, the break is listed. If one is, the next float on that side is, and the other side may still have the fast method. An open break is listed if the slope is zero exactly there.
 - Roughness in a function that's below 1e-9 of its size, and that halving a piece doesn't reduce, is taken for rounding. So is a real ripple that's as faint as that, and finer than the samples. Rougher rounding in the amplitude counts as a ripple that may keep step with the waves. If it's under 1e-11 of the peak, or 1e-6 at a relative tolerance of 1e-5 or looser, a fast piece of a closed range leaves it in the estimate and isn't halved for it.
-- At a relative tolerance of 1e-5 or looser, the same goes for roughness in the amplitude or the slope that's below 5e-7 of its size, and for a slope that's as close as that to a smooth phase's derivative. The phase has to keep its digits. An amplitude whose samples all fit in 24 bits is taken to be in single precision, unless they'd all fit in 12. The estimate then covers the unrounded function's integral, and may be above the tolerance. So an amplitude that rounds to 1 at every sample is taken to be exactly 1.
+- At a relative tolerance of 1e-5 or looser, the same goes for roughness in the amplitude or the slope that's below 5e-7 of its size, and for a slope that's as close as that to a smooth phase's derivative. The phase can't be as rough as that. An amplitude whose samples all fit in 24 bits is taken to be in single precision, unless they'd all fit in 12. The estimate then covers the unrounded function's integral, and may be above the tolerance. So an amplitude that rounds to 1 at every sample is taken to be exactly 1.
 - An amplitude such as 1 - tanh(x)^2 is all rounding where it has faded. So an error under about 6e-14 of the area under the amplitude's size is only worked on while it keeps falling, whatever the tolerance, if half of it comes from roughness that's under 1e-11 of the amplitude's peak. A real step that's as faint as that may be left in the estimate too.
 - A pole in the amplitude that no sample lands on gives an error estimate that's large beside the value, and not a failure.
 - An estimate doesn't allow for underflow, in a value or a range's width that's under 1e-308.

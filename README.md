@@ -118,10 +118,11 @@ That takes 55 evaluations, and 2,151 without the break. Breaks may be repeated a
 ## What to expect
 
 - **Look at `error`.** It allows for rounding, so it's above your tolerance when rounding allows no better. A phase near 1 is uncertain by 1e-16, which at a frequency of 1e9 turns the wave by 1e-7. The estimate is cautious, often by a factor of 100 or more.
+- **A phase may lose a few digits,** as cosh(x / 5) - 1 does, and `error` allows for the rounding that its samples show against the slope. It can't allow for rounding that they hide, such as that of a constant that you subtract, which moves them all alike. Luck hid some of it in about one in 30,000 drawn problems, whose errors were up to twice their estimates. A phase that's rounded by more than 1e-9 of its greatest size on the range, or on its stretch, may fail with `:too_many_pieces`, as sqrt(1e8 + x^2) - 1e4 does.
 - **Your functions are only sampled.** The first samples are up to a fifteenth of the range apart, and a narrower spike or wiggle in any of the three can be missed, with no sign of it in `error`. For example, exp(-(x - 3)^2) from -1000 to 2000 gives 0. If you know of one, put a break on each side of it.
 - **An amplitude that the samples plainly can't follow gets an honest estimate or a failure,** however high the frequency, since it may keep step with the waves. A ripple can still go unnoticed if it's under about 1e-8 of the amplitude's size, or 1e-5 at a `relative_tolerance` of 1e-5 or looser. One under about a hundredth can hide in a smooth amplitude that a loose tolerance leaves only roughly followed.
 - **The slope has to be the true derivative.** At high frequencies, a finite difference isn't close enough.
-- **Single precision needs a `relative_tolerance` of 1e-5 or looser,** whatever the absolute one is. An amplitude or a slope that's rounded to 32 bits then costs about what the unrounded function does, at any frequency. `error` covers the unrounded function's integral, and may be above the tolerance. A tighter one may fail with `:too_many_pieces` or `:wrong_slope`. The phase has to keep all its digits.
+- **Single precision needs a `relative_tolerance` of 1e-5 or looser,** whatever the absolute one is. An amplitude or a slope that's rounded to 32 bits then costs about what the unrounded function does, at any frequency. `error` covers the unrounded function's integral, and may be above the tolerance. A tighter one may fail with `:too_many_pieces` or `:wrong_slope`. The phase can't be in single precision.
 - **Seven digits of another kind need that tolerance too,** such as decimal ones, or an F32 that you've scaled. Such an amplitude is only recognized once a piece is halved, so it can take several times the samples, and its estimate can be too small if the samples hide the rounding. That happened in about one in 50,000 drawn problems, and is likelier if the amplitude barely varies. Where you can, return the F32 as it is, and scale the result.
 - **A function with fewer digits needs a looser tolerance still.** If the integral may be near zero, make that an `absolute_tolerance`. So too for such an amplitude at a high frequency, since its rounding looks like a ripple: allow about 20 times the rounding, times the range's width.
 - **Cost.** Without a stationary point, a higher frequency takes no more work once the waves are fast. With one, the work grows with the logarithm of the frequency: the example's integrand takes about 700 evaluations at 1e4, 1,100 at 1e6 and 1,600 at 1e12, each in under a millisecond. Frequencies share their samples and most of the linear algebra, so 100,000 of them took 3,281 evaluations, 0.07 seconds on four cores, and 140 MB. Nearly all of that memory is the pieces that are returned.
@@ -175,6 +176,7 @@ The proofs don't say that a call ends, or that it succeeds when your arguments a
 - That an amplitude or a slope with seven digits gets an honest answer at about the usual cost, on 10,000 random problems at frequencies up to 1e12.
 - That a stationary point is listed once, however near it is to the end of a piece.
 - That the estimate covers a ripple or a blow-up that the samples can't follow, on 1,200 drawn problems at frequencies up to 1e14 or more.
+- That the estimate covers a phase that loses up to about four digits, on 40,000 drawn problems.
 - That a finite range up to 1e60 wide gets nearly the digits that an infinite one does.
 - That an amplitude that fades into rounding is still integrated, and that a right slope isn't blamed.
 - That the answers and failures are those of the plain version in tests/plain, apart from rounding. On the benchmark's three jobs, error estimates agree within 1% plus 1e-13 of the pieces' sizes, and a factor of two. On random problems a few are mostly rounding, so each only has to be between a hundredth of the plain one and 20 times it, and most within 1%. With a tolerance under 1e-9, rounding sometimes decides whether a piece is halved, and then the two have different pieces and the limits are wider. The plain version cuts an open range by hand, and solves each stretch between breaks alone, so there the two only have to agree within their estimates.

@@ -23,7 +23,7 @@ pub fn recognize(edit panel: Panel) {
 
   // A slope's rounding shows as a mismatch with a phase that's far smoother than that. A steep
   // fault can have as faint an integral, so it's the samples themselves that have to be close.
-  if panel.mismatch() > 16.0 * panel.phase.tail {
+  if panel.mismatch().excess > 16.0 * panel.phase.tail {
     gap = panel.slope_gap()
     if gap <= decimal_rounding * panel.slope.largest { panel.slope.coarseness = 2.0 * gap }
   }

@@ -61,6 +61,7 @@ pub type Collocation {
   detail: F64,  // What's added to the tail at resonance.
   firm_detail: F64,  // The part of that which seven digits' rounding can't explain.
   mismatch: F64,
+  phase_rounding: F64,
   resonance: F64,       // What the amplitude's own waves may add.
   firm_resonance: F64,  // That again, unless those waves are likely rounding.
   is_open: Bool,
@@ -78,6 +79,8 @@ pub simd fn Collocation.new(panel: Panel, resonance: F64, is_open: Bool) -> Box<
   noise =
     panel.amplitude_noise() / unit + coarseness + size * (panel.slope.noise / panel.slope.clearance)
 
+  mismatch = panel.mismatch()
+
   // A coarse slope is allowed for as if it were furthest out where it's slowest. But more likely
   // each sample is out by a like part of itself.
   Box.of(Collocation {
@@ -93,7 +96,8 @@ pub simd fn Collocation.new(panel: Panel, resonance: F64, is_open: Bool) -> Box<
     likely_noise: noise + size * (panel.slope.coarseness / panel.slope.largest / 2.0),
     detail: resonant_caution * larger(0.0, detail),
     firm_detail: resonant_caution * larger(0.0, detail - 2.0 * coarseness),
-    mismatch: panel.firm_mismatch(),
+    mismatch: panel.firm_mismatch(mismatch.excess),
+    phase_rounding: mismatch.phase_rounding,
     resonance,
     firm_resonance: if panel.amplitude_roughness() <= panel.amplitude_floor {
       0.0
@@ -165,7 +169,7 @@ pub simd fn Collocation.estimate(
     ends
   }
 
-  rounding = Row.all(8.0 * @noise) + exposed * frequencies.wave_error(panel.phase.noise)
+  rounding = Row.all(8.0 * @noise) + exposed * frequencies.wave_error(@phase_rounding)
 
   // The equations only see the slope, so their tail can be tiny although they're the wrong ones.
   // The value is then out by up to y's size times the total variation of the angle that they leave
@@ -201,6 +205,6 @@ inline fn Collocation.beyond_lead(self, panel: Panel, node: Int, y: Complexes) -
 pub fn lead_error(panel: Panel, node: Int, frequencies: Frequencies) -> Row {
   amplitude = panel.amplitude(node)
   rates = (frequencies.radians * panel.slope.values[node]).abs()
-  frequencies.wave_error(panel.phase.noise)
+  frequencies.wave_error(panel.mismatch().phase_rounding)
     * (Row.all(amplitude.re.abs() + amplitude.im.abs()) / rates)
 }

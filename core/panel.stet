@@ -80,12 +80,26 @@ pub spec fn Panel.spans(self, low: F64, high: F64) -> Bool {
   identical(@low, low) and identical(@high, high)
 }
 
-// Returns how far the phase strays from the slope's integral, beyond what rounding can explain.
-pub simd fn Panel.mismatch(self) -> F64 {
+// How far the phase strays from the slope's integral. Whatever is excused as rounding has to be
+// counted as that, so both parts come from one place.
+pub data Mismatch {
+  excess: F64,          // What rounding can't explain.
+  phase_rounding: F64,  // How far the rest shows that each of the phase's samples may be out.
+}
+
+pub simd fn Panel.mismatch(self) -> Mismatch {
   half = @half_width()
   rates = Mirrored.new(@slope.values).coefficients()
-  mismatch = Mirrored.new(@phase.values).coefficients().mismatch(rates, half)
-  beyond_noise(mismatch, @phase.noise + half * @slope.noise)
+  whole = Mirrored.new(@phase.values).coefficients().mismatch(rates, half)
+  noise = @phase.noise + half * @slope.noise
+
+  // A lossy slope adds to the mismatch, but not to the phase's own tail.
+  shown = smaller(smaller(whole, 8.0 * noise), 8.0 * larger(@phase.noise, 2.0 * @phase.tail))
+
+  // No sample strays by more than all of it, and seldom by more than half. Half will do for as much
+  // as a phase that keeps its digits can show.
+  rounding = shown - smaller(shown, 3.0 * @phase.noise) / 2.0
+  Mismatch { excess: beyond_noise(whole, noise), phase_rounding: larger(@phase.noise, rounding) }
 }
 
 // Returns how far the slope's samples are from the derivative of the polynomial through the
@@ -107,15 +121,14 @@ pub fn Panel.possible_jump(self) -> F64 { beyond_noise(8.0 * @phase.tail, @phase
 
 // Returns the part of the mismatch that isn't the rounding of a slope with seven digits. That could
 // be hiding a jump, which the phase still shows by itself.
-pub fn Panel.firm_mismatch(self) -> F64 {
-  mismatch = @mismatch()
-  larger(smaller(@possible_jump(), mismatch), mismatch - @half_width() * @slope.coarseness)
+pub fn Panel.firm_mismatch(self, excess: F64) -> F64 {
+  larger(smaller(@possible_jump(), excess), excess - @half_width() * @slope.coarseness)
 }
 
 // A right slope's mismatch comes from what the nodes can't follow, or from rounding that wasn't
 // expected. Both show in the tails, so only a mismatch that dwarfs those is the slope's fault.
 pub fn Panel.has_wrong_slope(self) -> Bool {
-  @firm_mismatch() > 256.0 * (@phase.tail + @half_width() * @slope.tail)
+  @firm_mismatch(@mismatch().excess) > 256.0 * (@phase.tail + @half_width() * @slope.tail)
 }
 
 // Returns the phase's greatest step from one node to the next, beyond what rounding can explain.

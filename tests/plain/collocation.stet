@@ -87,7 +87,7 @@ pub fn Collocation.estimate(self, panel: Panel, frequency: F64) -> Estimate {
     + size * (panel.slope.noise / panel.slope.clearance)
   ends = rough_abs(left) + rough_abs(right)
   rounding = 8.0 * (noise + size * panel.slope.coarseness / panel.slope.clearance)
-    + ends * wave_error(frequency, panel.phase.noise)
+    + ends * wave_error(frequency, panel.phase_rounding())
 
   // The equations only see the slope, so their tail can be tiny although they're the wrong ones.
   doubt = max(size, ends) * frequency.abs() * 2.0 * F64(degree) * panel.unexcused_mismatch()

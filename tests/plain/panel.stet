@@ -47,6 +47,14 @@ pub fn Panel.excess_mismatch(self) -> F64 {
   max(@mismatch - 8.0 * (@phase.noise + @half_width() * @slope.noise), 0.0)
 }
 
+// Returns how far each of the phase's samples may be out. The mismatch that's excused shows that,
+// as far as the phase's own tail bears it out.
+pub fn Panel.phase_rounding(self) -> F64 {
+  excused = min(@mismatch, 8.0 * (@phase.noise + @half_width() * @slope.noise))
+  shown = min(excused, max(8.0 * @phase.noise, 16.0 * @phase.tail))
+  max(@phase.noise, max(shown / 2.0, shown - 1.5 * @phase.noise))
+}
+
 // Returns the size of a jump that the phase's samples may show, beyond rounding.
 pub fn Panel.jump(self) -> F64 { 8.0 * max(@phase.tail - @phase.noise, 0.0) }
 

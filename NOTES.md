@@ -29,6 +29,7 @@
 - On an open range, a piece's error is its share of the integral's. It leaves out the phase's rounding at an end that it shares with another fast piece, where that cancels. It doesn't cancel across a break.
 - A stationary point exactly at a finite open end is listed, and the piece there is still a remainder.
 - Breaks may be repeated and in any order, and those that aren't strictly inside the range are ignored. A NaN among them is refused, even if the range is empty. The tolerance and `max_pieces` are for the whole integral.
+- A break beside an open end or an open break costs no answer that's owed without it. If the stretch between them is under about 1,000 to 2,000 floats wide for each open end, it's one remainder, which is judged from two samples inside it and two past the break. With too few to compare, it's unsettled unless both of its ends are open.
 - Any of the functions may jump or have a corner at a break. Each stretch uses the limit from its own side, at about the cost of a separate call.
 - With no finite end and no break, the functions are sampled at 0, and have to be finite there. With a break, the package adds no cut at 0.
 - On an infinite range, the samples go all the way from 0 or the finite end to each break, by doubling. Pieces that run out on the way give `:unsettled`, which names the infinite end on that side.

@@ -110,6 +110,7 @@ That takes 55 evaluations, and 2,151 without the break. Breaks may be repeated a
 - **Each stretch uses the limit from its own side,** whatever finite value a function has exactly at the break, so `<` and `<=` both do. The limit is sampled at the next float. Near 0, where floats are denser, it's sampled about 1e-18 away, or 1e-18 of the stretch if that's shorter than 1.
 - **Place a break exactly, to the last bit.** Use the very number that your function compares with. If it tests `x < 0.3`, then 0.1 + 0.2 is one float out, and so are some of the tenths for `(10.0 * x).floor()`. A break that misses its jump does no good: the estimate is still honest, but the jump costs what it would with no break. A jump between the break and the sample beside it is taken to be at the break. A break that misses a blow-up may fail with `:not_finite`, which names the position to use.
 - **A break where a function is infinite or NaN is an open end for both stretches.** That's how to integrate |x|^-0.5 across 0, and 1 / x fails there with `:unsettled`. If all three are finite at the break, a side is still open if the amplitude or the slope blows up there faster than an inverse fourth root.
+- **A break may be just beside an open end or an open break,** as the tenths that add up to 0.9999999999999999 are. If there are too few floats between them to halve, which is 1,000 to 2,000 for each open end, that stretch is one `:remainder`. Its error goes by a few samples in it and just past it, so a peak inside it can be missed, and a slow wave can pass for fading. If only the waves give that end a limit, `error` may be far larger than it is without the break.
 - **A function has to keep its digits just beside a break.** x / (exp(x) - 1) is infinite at 1e-18, and (1 - cos x) / x^2 is 0, so a finite value at 0 doesn't save them, and the call may fail. Let such a function be a NaN at the break, which makes it open.
 - **Each stretch has the sampling limits of a range of its own.** So breaks around a narrow peak will find it, and toward infinity the distances are from the outermost break. An infinite range also keeps the limits that it has with no breaks, so one more break never hides a feature that's within those. That costs 24 or 48 samples for each factor of two in the furthest break's distance.
 - **A corner in the phase at a break isn't a stationary point.** A slope that comes to zero there is. If it only does on one side, the point is listed at the next float on that side.
@@ -171,6 +172,7 @@ The proofs don't say that a call ends, or that it succeeds when your arguments a
 - That a slow wave with no limit fails, and that one that barely fades fails or is honest, on 240 drawn problems.
 - That each stretch gets the limit from its own side of a break and an honest estimate, on 10,000 drawn problems with known values. Where nothing blows up, they take at most twice the evaluations of separate calls, apart from those around 0 on an infinite range. Stationary points at a break, breaks that miss, and breaks that are a few floats apart are tested by examples.
 - That an infinite range keeps its sampling limits wherever the breaks are, on 800 drawn problems.
+- That breaks beside an open point neither cost an answer nor give one where there's no limit, on 400 drawn problems.
 - That a jump in the phase isn't hidden by a zero of the amplitude, or by a rounded slope.
 - That an imaginary or negative amplitude, a falling phase and a negative frequency get the same pieces and estimates as their opposites.
 - That an amplitude or a slope with seven digits gets an honest answer at about the usual cost, on 10,000 random problems at frequencies up to 1e12.

@@ -35,12 +35,12 @@ const least_detail = 1e-11
 
 // Returns the lanes in which the phase moves fast enough everywhere in the panel, and not just at
 // its nodes.
-pub inline fn fast_lanes(panel: Panel, frequencies: Frequencies, is_open: Bool) -> Mask {
+pub inline fn fast_lanes(panel: Panel, frequencies: Frequencies, may_be_open: Bool) -> Mask {
   slowest = panel.slope.clearance - panel.slope_overshoot
 
   // Beside an open end the positions' rounding can leave such a tail, where only this method will
-  // do.
-  is_excused = is_open and is_only_noise(panel.slope.tail, panel.slope.noise)
+  // do. Any break may have one just past it.
+  is_excused = may_be_open and is_only_noise(panel.slope.tail, panel.slope.noise)
   if not (panel.slope.tail <= most_slope_tail * slowest or is_excused) { return 0 }
 
   // The equations only see the nodes, so the phase mustn't be much slower anywhere between them.

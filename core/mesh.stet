@@ -9,6 +9,7 @@ import ./chebyshev { degree, middle }
 import ./coarse
 import ./collocation { Collocation, fast_lanes }
 import ./complex { Complex }
+import ./cramped
 import ./estimate { Estimates }
 import ./frequencies { Frequencies }
 import ./lanes { Mask, larger }
@@ -316,7 +317,7 @@ fn finite_slope(x: F64, value: F64) -> F64 {
 
 // Returns the wanted lanes in which the fast method may be used on a panel.
 inline fn Mesh.levin_lanes(self, entry: Entry, frequencies: Frequencies, wanted: Mask) -> Mask {
-  fast = wanted & fast_lanes(entry.panel, frequencies, entry.is_open)
+  fast = wanted & fast_lanes(entry.panel, frequencies, entry.is_open or entry.section is not none)
   if fast == 0 or @stationary.any_in(entry.panel.low, entry.panel.high) { 0 } else { fast }
 }
 

@@ -33,14 +33,14 @@ fn Mesh.new_junction<E>(
   inside = @breaks.between(low, high)
   index = inside.size / 2
   cut = inside[index]
-  below = Approach.new(cut, inside.get(index - 1) else low, @scale)
-  above = Approach.new(cut, inside.get(index + 1) else high, @scale)
+  below = Approach.new(cut, inside.get(index - 1) else low, low, @scale)
+  above = Approach.new(cut, inside.get(index + 1) else high, high, @scale)
 
   // An open break has no limits to look for.
   (phase_at_cut, slope_at_cut) = (phase(cut), slope(cut))
   var xs: List<F64> = [low, high, cut]
   if phase_at_cut.is_finite() and slope_at_cut.is_finite() {
-    xs += below.positions + above.positions
+    xs += below.positions() + above.positions()
   }
 
   var panel = @sampler.sample_few(@entries, parent, low, high, xs, cut, amplitude)
@@ -54,11 +54,14 @@ fn Mesh.new_junction<E>(
   }
 
   exact = End.new(cut, panel.sample_at(cut), phase_at_cut, slope_at_cut)
-  parts = outer.parted(
-    below.limit(exact, x => panel.sample_at(x), phase, slope),
-    above.limit(exact, x => panel.sample_at(x), phase, slope),
-  )
+  var from_below = below.limit(exact, x => panel.sample_at(x), phase, slope)
+  var from_above = above.limit(exact, x => panel.sample_at(x), phase, slope)
+  if not exact.is_open {
+    from_below.beyond = above.beyond(outer.high, inside, x => panel.sample_at(x), phase, slope)
+    from_above.beyond = below.beyond(outer.low, inside, x => panel.sample_at(x), phase, slope)
+  }
 
+  parts = outer.parted(from_below, from_above)
   Entry { panel, parent, parts: Box.of(parts) }
 }
 
@@ -97,6 +100,16 @@ fn Mesh.new_part<E>(
 
   section = Frozen.of(@part(parent, low))
   if @waiting_part(section.value, low, high) is some(remainder) {
+    if remainder.is_cramped() {
+      xs = cramped.positions(section.value)
+      probed = @sampler.sample_few(@entries, parent, low, high, xs, low, amplitude)
+      probes = xs.map(x => End.at(x, at => probed.sample_at(at), phase, slope).probe())
+      (area, swing) = cramped.trends(section.value, probes)
+      var judged = Entry { panel: probed, parent, section }
+      @open(edit judged, section.value, remainder.judged(area, swing))
+      return judged
+    }
+
     panel = Panel.unsampled(low, high, section.low.amplitude, section.high.amplitude)
     var entry = Entry { panel, parent, section }
     @open(edit entry, section.value, remainder)

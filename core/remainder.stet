@@ -36,6 +36,7 @@ pub type Remainder {
   area: Trend = Trend.new(),   // The area under the amplitude's size, which holds at any frequency.
   swing: Trend = Trend.new(),  // How far the waves can move the integral, times the frequency.
   waving_run: Int = 0,         // How many stretches in a row may have had waves of their own.
+  is_judged: Bool = false,     // Its trends came from single samples, and it can't be cut.
 }
 
 pub fn Remainder.new(low: F64, high: F64, side: Side, ruler: Ruler) -> Remainder {
@@ -58,7 +59,7 @@ fn Remainder.distance(self, x: F64) -> F64 {
 // Returns where to cut it, or none if the floats have run out.
 pub fn Remainder.cut(self) -> F64? {
   if @side is :wide(position) { return position }
-  if @horizon.is_reached and @has_gone_far_enough() { return none }
+  if @is_judged or (@horizon.is_reached and @has_gone_far_enough()) { return none }
 
   match (@low.is_finite(), @high.is_finite()) {
     (true, true) => if @is_at_last_floats() {
@@ -88,9 +89,24 @@ fn Remainder.step_out(self, start: F64, infinity: F64) -> F64? {
 // Any nearer to the end than this many floats, the rounding of positions would hide the trend.
 const least_floats = 64.0
 
-fn Remainder.is_at_last_floats(self) -> Bool {
-  spacing = larger(F64.epsilon() * @end().abs(), F64.smallest_normal())
-  (@high - @low) / 2.0 < least_floats * spacing
+fn Remainder.spacing(self) -> F64 { larger(F64.epsilon() * @end().abs(), F64.smallest_normal()) }
+
+fn Remainder.is_at_last_floats(self) -> Bool { (@high - @low) / 2.0 < least_floats * @spacing() }
+
+// Whether the floats would run out before each open end had the four stretches that a trend takes.
+// There's a little to spare, for the rounding of the cuts.
+pub fn Remainder.is_cramped(self) -> Bool {
+  ends = match @side {
+    :low | :high => 1.0
+    :both => 2.0
+    :wide(_) => return false
+  }
+
+  @high - @low < ends * 17.0 * least_floats * @spacing()
+}
+
+pub fn Remainder.judged(self, area: Trend, swing: Trend) -> Remainder {
+  Remainder { ..self, area, swing, is_judged: true }
 }
 
 // Returns the two remainders that cutting one with two open ends leaves.
@@ -160,7 +176,7 @@ const least_narrowing = 500.0
 fn Remainder.has_gone_far_enough(self) -> Bool {
   if not @end().is_finite() { return @progress() >= least_scales }
 
-  @progress() >= least_narrowing or @is_at_last_floats()
+  @progress() >= least_narrowing or @is_at_last_floats() or @is_judged
 }
 
 // Returns how large its integral may be at each frequency, which is infinite if it isn't fading.

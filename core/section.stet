@@ -2,6 +2,7 @@
 // README calls it a stretch, but in the code that word is used for any panel.
 
 import ./complex { Complex }
+import ./problem { Problem }
 
 pub data Section { low: End, high: End }
 
@@ -13,6 +14,22 @@ pub data End {
   phase: F64 = 0.0,
   slope: F64 = F64.nan(),
   is_open: Bool = true,
+  beyond: List<Probe> = [],  // Two samples just past a break, or past a run of them, or else none.
+}
+
+// The amplitude's size and the slope at a position.
+pub data Probe { position: F64, size: F64, slope: F64 }
+
+// A sample that's inside a section has to be finite.
+pub fn End.check_finite(self) {
+  if not @amplitude.is_finite() { fail Problem.not_finite(:amplitude, @position) }
+  if not @phase.is_finite() { fail Problem.not_finite(:phase, @position) }
+  if not @slope.is_finite() { fail Problem.not_finite(:slope, @position) }
+}
+
+pub fn End.probe(self) -> Probe {
+  @check_finite()
+  Probe { position: @position, size: @amplitude.abs(), slope: @slope }
 }
 
 pub fn End.new(position: F64, amplitude: Complex, phase: F64, slope: F64) -> End {

@@ -14,11 +14,17 @@ pub fn Trend.new() -> Trend { Trend { sizes: [F64.infinity(); 4], left: F64.infi
 // A fourth root falls to 0.84 of itself in each stretch.
 const slowest_ratio = 0.9
 
+// Returns what that ratio makes of a size, when its distance from a finite end is multiplied.
+pub fn slowest_fall(factor: F64) -> F64 { factor.pow(-slowest_ratio.log2()) }
+
 // A size is measured over the far half of its stretch, across which a fourth root falls to 0.93.
 const slowest_last_ratio = 0.97
 
 // At that ratio 6.6 times the size is left, or 8.8 times if the fall is slowing as much as it may.
 const caution = 10.0
+
+// For a size that has been found to be fading in some other way.
+pub fn Trend.fading_from(size: F64) -> Trend { Trend { ..Trend.new(), left: caution * size } }
 
 // A fall that keeps slowing may have no limit, as with 1 / (x ln x). It shows as a rise in the
 // number of stretches that it would take to fade, which is 1 for each stretch in that case.

@@ -101,14 +101,16 @@ fn Case.solve(self, near: [F64]) -> Solution {
   )
 }
 
-// No piece may cross a break, so the waves can't be skipped between two that are both beside it.
+// Under endless waves, the phase's rounding doesn't cancel in a stretch that ends at a closed
+// break. And one between two such breaks may have too few floats for the fast method.
 test "breaks beside an open point cost no answer that's owed without them, and few digits" {
   var rng = random.new(each(0..200))
   case = Case.random(edit rng)
   (alone, crowded) = (case.solve([]).integrals[0], case.solve(case.near).integrals[0])
   expect (crowded.value - alone.value).abs() <= crowded.error + alone.error
   if case.kind != :endless_waves or case.near.size == 1 {
-    expect crowded.error <= 100.0 * alone.error + case.tolerance * alone.value.abs()
+    growth = if case.kind == :endless_waves { 1e5 } else { 100.0 }
+    expect crowded.error <= growth * alone.error + case.tolerance * alone.value.abs()
   }
 }
 

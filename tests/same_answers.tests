@@ -249,6 +249,19 @@ test "a peak at 0 and another at a far break" {
   expect_alike(tuned, model, 1e-7)
 }
 
+test "a break that's a float from an open end" {
+  (tuned, model) = solve_both(
+    x => Complex { re: (1.0 - x).ln() },
+    x => x,
+    _ => 1.0,
+    0.0,
+    1.0,
+    [0.0, 50.0],
+    Options { breaks: [0.5, (1.0).nextafter(0.0)] },
+  )
+  expect_alike(tuned, model, 1e-7)
+}
+
 test "the same breaks are refused" {
   breaks: List<F64> = each([0.5, F64.nan()], [0.2, 0.5, 0.2, 1.0], [0.1, 0.2, 0.3])
   options = Options { breaks, max_pieces: 3 }

@@ -25,7 +25,16 @@ pub fn integrate_complex<E>(
     fail Problem.invalid_breaks
   }
 
-  cuts = options.breaks + breaks.marks(low, high, options.breaks, options.scale)
+  // A break that's just beside an open point mustn't change the answer, so it's left out.
+  var open = List<F64>()
+  for x in [low, high] + options.breaks {
+    if low <= x <= high and x.is_finite() and not options.breaks.is_empty() {
+      if not are_finite(amplitude(x), phase(x), slope(x)) { open.push(x) }
+    }
+  }
+
+  kept = options.breaks.filter(x => open.has(x) or open.all(point => not x.is_near(point, 1e-12)))
+  cuts = kept + breaks.marks(low, high, options.breaks, options.scale)
   parts = breaks.cut(low, high, cuts, x => not are_finite(amplitude(x), phase(x), slope(x)))
   solutions = parts.map(
     part => solve_range(

@@ -19,7 +19,7 @@ import ./options { Options }
 import ./panel { Panel, most_peak_rounding }
 import ./problem { Problem }
 import ./quadrature
-import ./remainder { Remainder, Ruler, Side }
+import ./remainder { Remainder, Ruler, Side, room_for_trend }
 import ./rules { is_inside }
 import ./sampler { Sampler, is_new }
 import ./section { End, Section }

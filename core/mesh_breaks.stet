@@ -33,8 +33,9 @@ fn Mesh.new_junction<E>(
   inside = @breaks.between(low, high)
   index = inside.size / 2
   cut = inside[index]
-  below = Approach.new(cut, inside.get(index - 1) else low, low, @scale)
-  above = Approach.new(cut, inside.get(index + 1) else high, high, @scale)
+  (previous, next) = (inside.get(index - 1) else low, inside.get(index + 1) else high)
+  below = Approach.new(cut, previous, low, @scale)
+  above = Approach.new(cut, next, high, @scale)
 
   // An open break has no limits to look for.
   (phase_at_cut, slope_at_cut) = (phase(cut), slope(cut))
@@ -56,7 +57,9 @@ fn Mesh.new_junction<E>(
   exact = End.new(cut, panel.sample_at(cut), phase_at_cut, slope_at_cut)
   var from_below = below.limit(exact, x => panel.sample_at(x), phase, slope)
   var from_above = above.limit(exact, x => panel.sample_at(x), phase, slope)
-  if not exact.is_open {
+
+  // Only a section that may be cramped looks past its break.
+  if not exact.is_open and min(cut - previous, next - cut) < 4.0 * room_for_trend(cut) {
     from_below.beyond = above.beyond(outer.high, inside, x => panel.sample_at(x), phase, slope)
     from_above.beyond = below.beyond(outer.low, inside, x => panel.sample_at(x), phase, slope)
   }

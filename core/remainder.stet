@@ -89,20 +89,22 @@ fn Remainder.step_out(self, start: F64, infinity: F64) -> F64? {
 // Any nearer to the end than this many floats, the rounding of positions would hide the trend.
 const least_floats = 64.0
 
-fn Remainder.spacing(self) -> F64 { larger(F64.epsilon() * @end().abs(), F64.smallest_normal()) }
+fn spacing_at(x: F64) -> F64 { larger(F64.epsilon() * x.abs(), F64.smallest_normal()) }
 
-fn Remainder.is_at_last_floats(self) -> Bool { (@high - @low) / 2.0 < least_floats * @spacing() }
+fn Remainder.is_at_last_floats(self) -> Bool {
+  (@high - @low) / 2.0 < least_floats * spacing_at(@end())
+}
 
-// Whether the floats would run out before each open end had the four stretches that a trend takes.
-// There's a little to spare, for the rounding of the cuts.
+// Returns the width that an open end needs for the four stretches that a trend takes. There's a
+// little to spare, for the rounding of the cuts.
+pub fn room_for_trend(end: F64) -> F64 { 17.0 * least_floats * spacing_at(end) }
+
 pub fn Remainder.is_cramped(self) -> Bool {
-  ends = match @side {
-    :low | :high => 1.0
-    :both => 2.0
-    :wide(_) => return false
+  match @side {
+    :low | :high => @high - @low < room_for_trend(@end())
+    :both => @high - @low < 2.0 * room_for_trend(@end())
+    :wide(_) => false
   }
-
-  @high - @low < ends * 17.0 * least_floats * @spacing()
 }
 
 pub fn Remainder.judged(self, area: Trend, swing: Trend) -> Remainder {

@@ -2,7 +2,7 @@
 // section that's too wide for that is cut into parts before any of it is sampled.
 
 import ./chebyshev
-import ./remainder { Ruler }
+import ./remainder { Ruler, room_for_trend }
 import ./section { End, Section }
 
 // A function may be a NaN at 0, as sin(x) / x is, so the cuts are this many scales to either side.
@@ -44,5 +44,5 @@ pub fn cut(ruler: Ruler, section: Section, low: F64, high: F64) -> F64? {
 
 // A part that has an open end needs enough floats to show a trend, however small the scale is.
 fn least_width(end: End, x: F64) -> F64 {
-  if end.is_open and x == end.position { 8192.0 * F64.epsilon() * x.abs() } else { 0.0 }
+  if end.is_open and x == end.position { 8.0 * room_for_trend(x) } else { 0.0 }
 }

@@ -3,7 +3,7 @@
 import levin { Complex, Options, Solution }
 import math { pi }
 import random
-import ./helpers { cis, expect_value, straight }
+import ./helpers { cis, expect_value, straight, unsettled }
 
 const infinity = F64.infinity()
 
@@ -46,6 +46,12 @@ test "with a break, the functions needn't be finite at 0" {
   options = Options { breaks: each([0.7], [-0.7], [1.0], [1024.0], [-8.0, 8.0]) }
   solution = straight(x => (-x * x).exp() * x.sin() / x, -infinity, infinity, [0.0], options)
   expect_answer(solution, Complex { re: 1.63519859233185 })
+}
+
+test "pieces that run out on the way to a far break leave no estimate" {
+  options = Options { breaks: [1e12], max_pieces: 30 }
+  expect unsettled(() => straight(x => (-x).exp(), 0.0, infinity, [1.0], options))
+    == (1.0, infinity)
 }
 
 // An infinite range with breaks. Without them, distances would be from `origin`.

@@ -82,11 +82,11 @@ The piece at an open end has the method `:remainder`. It has no samples, its val
 
 - **How far it looks.** Distances are from the finite end, or from 0 if there's none. The samples go out at least 100 scales, and on by doubling until what's left is shrinking and too small to matter. Toward a finite end they halve the gap in the same way, at least nine times. Past the last sample, the integral is taken to go on fading, and no stationary point is listed.
 - **What it sees.** Within 100 scales, the estimate is honest for a feature that's as wide as a fifteenth of the scale, or of its distance if that's more. On a finite range, the limit is still a fifteenth of the range.
-- **Choosing the scale.** Make it about the width of the features nearest to the finite end, such as 1e-6 for exp(-x / 1e-6). It also has to be at least a hundredth of the distance to the furthest peak or stationary point that matters. A scale that's too small costs 24 samples for each factor of two, and can stop short of a far peak. One that's too large can miss a near peak, or take a function out to where it overflows: the samples reach 128 scales, and cosh x overflows at 710. If no scale suits both, choose it for the near peak, and put a break at the far one.
-- **What gets an answer.** What's left has to shrink at least like a fourth root. That covers an amplitude of x^-0.75 at 0, x^-1.25 far out at frequency 0, and x^-0.25 far out under the phase x at any other. One that settles more slowly, or whose amplitude keeps waving by itself as sin(x) / x does, gets a failure or an honest estimate. Where you can, move such a wave into the phase.
-- **What doesn't.** An open end with no limit fails with `:unsettled` at any tolerance, unless another failure comes first or it was fading as far as the samples went. 1e-14 + 1 / x looks like 1 / x until it's too small to matter.
+- **Choosing the scale.** Make it about the width of the features nearest to the finite end, such as 1e-6 for exp(-x / 1e-6). It also has to be at least a hundredth of the distance to the furthest peak or stationary point that matters. A scale that's too small costs 24 samples for each factor of two, and can stop short of a far peak. It can also fail with `:unsettled`, if the amplitude drops or underflows to zero past 1e7 scales. One that's too large can miss a near peak, or take a function out to where it overflows: the samples reach 128 scales, and cosh x overflows at 710. If no scale suits both, choose it for the near peak, and put a break at the far one.
+- **What gets an answer.** What's left has to shrink at least like a fourth root. That covers an amplitude of x^-0.75 at 0, x^-1.25 far out at frequency 0, and x^-0.25 far out under the phase x at any other. One that settles more slowly, or whose amplitude keeps waving by itself as sin(x) / x does, gets a failure or an honest estimate. Where you can, move such a wave into the phase. A function that loses its digits toward the end, as ln(1 - cos x) does at 0, may fail at any tolerance.
+- **What doesn't.** An open end with no limit fails with `:unsettled` at any tolerance, unless another failure comes first or it was fading as far as the samples went. 1e-14 + 1 / x looks like 1 / x until it's too small to matter, and 1 / ln(cosh x) is believed when it drops to 0 at 710. A pole elsewhere that no sample lands on gets a failure, or an estimate that's large beside its own part of the value.
 - **Slow waves.** Each time that what's left comes back after shrinking, it has to fall four times further below its new high before it's believed again. So (2 + sin(ln x)) / x fails, and so may a wave like it that has a limit. A wave can still pass for fading if the call stops on one of its first ways down, which takes a very loose tolerance or a wave that repeats over more than a factor of 1e9 in the distance. One that dips nearly to zero, and fades about as slowly as a fourth root, may get an estimate that's a few times too small. So may a repeated zero far out, as in ln(x / 1e9)^4, by far more.
-- **Where the floats run out, `error` may be above the tolerance.** Beside an end at 1, the samples stop about 1e-14 short, which leaves an error of about 1e-6 for 1 / sqrt(1 - x). Move that end to 0 if you can. They also stop where a function is about to overflow, or where the amplitude has lost its digits, as x / (exp(x) - 1) does beside 0. A phase that's huge far out does no harm.
+- **Where the floats run out, `error` may be above the tolerance.** Beside an end at 1, the samples stop about 1e-14 short, which leaves an error of about 1e-6 for 1 / sqrt(1 - x). Move that end to 0 if you can. They also try to stop where an F64 is about to overflow, or where the amplitude has lost its digits, as x / (exp(x) - 1) does beside 0. A phase that's huge far out does no harm.
 - **Cost.** An exponential takes a few hundred evaluations, and a fourth root about 3,500 at each end. A piece is returned for each doubling, so 100,000 frequencies of 1 / sqrt x from 0 to infinity took 5,486 evaluations, a second, and 930 MB.
 
 ## Breaks
@@ -108,12 +108,12 @@ solution = levin.integrate(
 That takes 55 evaluations, and 2,151 without the break. Breaks may be repeated and in any order. Those that aren't strictly inside the range are ignored, so an end of the range still uses the value that's exactly there.
 
 - **Each stretch uses the limit from its own side,** whatever finite value a function has exactly at the break, so `<` and `<=` both do. The limit is sampled at the next float. Near 0, where floats are denser, it's sampled about 1e-18 away, or 1e-18 of the stretch if that's shorter than 1.
-- **Place a break exactly, to the last bit.** Use the very number that your function compares with. If it tests `x < 0.3`, then 0.1 + 0.2 is one float out, and so are some of the tenths for `(10.0 * x).floor()`. A break that misses its jump does no good: the estimate is still honest, but the jump costs what it would with no break. A jump between the break and the sample beside it is taken to be at the break. A break that misses a blow-up may fail with `:not_finite`, which names the position to use.
+- **Place a break exactly, to the last bit.** Use the very number that your function compares with. If it tests `x < 0.3`, then 0.1 + 0.2 is one float out, and so are some of the tenths for `(10.0 * x).floor()`. A break that misses its jump does no good: the estimate is still honest, but the jump costs what it would with no break. A jump between the break and the sample beside it is taken to be at the break, and that float's width isn't in the estimate. A break that misses a blow-up may fail with `:not_finite`, which names the position to use, or get an estimate that's half the real error.
 - **A break where a function is infinite or NaN is an open end for both stretches.** That's how to integrate |x|^-0.5 across 0, and 1 / x fails there with `:unsettled`. If all three are finite at the break, a side is still open if the amplitude or the slope blows up there faster than an inverse fourth root.
 - **A break may be just beside an open end or an open break,** as the tenths that add up to 0.9999999999999999 are. If there are too few floats between them to halve, which is 1,000 to 2,000 for each open end, that stretch is one `:remainder`. Its error goes by a few samples in it and just past it, so a peak inside it can be missed, and a slow wave can pass for fading. If only the waves give that end a limit, `error` may be far larger than it is without the break.
 - **A function has to keep its digits just beside a break.** x / (exp(x) - 1) is infinite at 1e-18, and (1 - cos x) / x^2 is 0, so a finite value at 0 doesn't save them, and the call may fail. Let such a function be a NaN at the break, which makes it open.
 - **Each stretch has the sampling limits of a range of its own.** So breaks around a narrow peak will find it, and toward infinity the distances are from the outermost break. An infinite range also keeps the limits that it has with no breaks, so one more break never hides a feature that's within those. That costs 24 or 48 samples for each factor of two in the furthest break's distance.
-- **A corner in the phase at a break isn't a stationary point.** A slope that comes to zero there is. If it only does on one side, the point is listed at the next float on that side.
+- **A corner in the phase at a break isn't a stationary point.** A slope that comes to zero there is, if it does so faster than a fourth root. If it only does on one side, the point is listed at the next float on that side.
 - **Cost.** A smooth stretch takes 30 evaluations, where a call of its own takes 25. Each needs a piece, and an open break 20 to 400, so raise `max_pieces` if you have many. A million breaks took 9 seconds and 6 GB.
 
 ## What to expect
@@ -123,10 +123,10 @@ That takes 55 evaluations, and 2,151 without the break. Breaks may be repeated a
 - **Your functions are only sampled.** The first samples are up to a fifteenth of the range apart, and a narrower spike or wiggle in any of the three can be missed, with no sign of it in `error`. For example, exp(-(x - 3)^2) from -1000 to 2000 gives 0. If you know of one, put a break on each side of it.
 - **An amplitude that the samples plainly can't follow gets an honest estimate or a failure,** however high the frequency, since it may keep step with the waves. A ripple can still go unnoticed if it's under about 1e-8 of the amplitude's size, or 1e-5 at a `relative_tolerance` of 1e-5 or looser. One under about a hundredth can hide in a smooth amplitude that a loose tolerance leaves only roughly followed.
 - **The slope has to be the true derivative.** At high frequencies, a finite difference isn't close enough.
-- **Single precision needs a `relative_tolerance` of 1e-5 or looser,** whatever the absolute one is. An amplitude or a slope that's rounded to 32 bits then costs about what the unrounded function does, at any frequency. `error` covers the unrounded function's integral, and may be above the tolerance. A tighter one may fail with `:too_many_pieces` or `:wrong_slope`. The phase can't be in single precision.
+- **Single precision needs a `relative_tolerance` of 1e-5 or looser,** whatever the absolute one is. An amplitude or a slope that's rounded to 32 bits then costs about what the unrounded function does, at any frequency. `error` covers the unrounded function's integral, and may be above the tolerance. Toward an open end it may cost far more, or fail. A tighter tolerance may fail with `:too_many_pieces` or `:wrong_slope`. The phase can't be in single precision.
 - **Seven digits of another kind need that tolerance too,** such as decimal ones, or an F32 that you've scaled. Such an amplitude is only recognized once a piece is halved, so it can take several times the samples, and its estimate can be too small if the samples hide the rounding. That happened in about one in 50,000 drawn problems, and is likelier if the amplitude barely varies. Where you can, return the F32 as it is, and scale the result.
 - **A function with fewer digits needs a looser tolerance still.** If the integral may be near zero, make that an `absolute_tolerance`. So too for such an amplitude at a high frequency, since its rounding looks like a ripple: allow about 20 times the rounding, times the range's width.
-- **Cost.** Without a stationary point, a higher frequency takes no more work once the waves are fast. With one, the work grows with the logarithm of the frequency: the example's integrand takes about 700 evaluations at 1e4, 1,100 at 1e6 and 1,600 at 1e12, each in under a millisecond. Frequencies share their samples and most of the linear algebra, so 100,000 of them took 3,281 evaluations, 0.07 seconds on four cores, and 140 MB. Nearly all of that memory is the pieces that are returned.
+- **Cost.** Without a stationary point, a higher frequency takes no more work once the waves are fast. With one, the work grows with the logarithm of the frequency: the example's integrand takes about 700 evaluations at 1e4, 1,100 at 1e6 and 1,600 at 1e12, each in under a millisecond. Frequencies share their samples and most of the linear algebra, so 100,000 of them took 3,281 evaluations, 0.07 seconds on four cores, and 140 MB. Nearly all of that memory is the pieces that are returned. A long list can take several times as long to fail as to succeed.
 - **Threads.** A list of 2,048 frequencies or more is shared among the cores. Your functions are only called on your own thread, and the answers are the same on any number of cores.
 
 ## Speed
@@ -190,6 +190,6 @@ The proofs don't say that a call ends, or that it succeeds when your arguments a
 
 ## What's checked at run time
 
-The indexes and sums that aren't proved are checked as they run, and so is that a piece's equations were set up before they're used, that an unsettled frequency has an end to name, that each break was sampled before it's cut at, and that cutting at the breaks stays within `max_pieces`. Only a bug in the package could fail one of those, and it would panic.
+The indexes and sums that aren't proved are checked as they run, and so is that a piece's equations were set up before they're used, that an unsettled frequency has an end to name, that an open range has an open end, that only a range with breaks is cut for its width, that each break was sampled before it's cut at, and that cutting at the breaks stays within `max_pieces`. Only a bug in the package could fail one of those, and it would panic.
 
 Your own `stet prove` proves a part of this package again, which takes a few seconds. slow/importer.sh checks that it passes.

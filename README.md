@@ -119,7 +119,7 @@ That takes 55 evaluations, and 2,151 without the break. Breaks may be repeated a
 ## What to expect
 
 - **Look at `error`.** It allows for rounding, so it's above your tolerance when rounding allows no better. A phase near 1 is uncertain by 1e-16, which at a frequency of 1e9 turns the wave by 1e-7. The estimate is cautious, often by a factor of 100 or more.
-- **A phase may lose a few digits,** as cosh(x / 5) - 1 does, and `error` allows for the rounding that its samples show against the slope. It can't allow for rounding that they hide, such as that of a constant that you subtract, which moves them all alike. Luck hid some of it in about one in 30,000 drawn problems, whose errors were up to twice their estimates. A phase that's rounded by more than 1e-9 of its greatest size on the range, or on its stretch, may fail with `:too_many_pieces`, as sqrt(1e8 + x^2) - 1e4 does.
+- **A phase may lose a few digits,** as cosh(x / 5) - 1 does, and `error` allows for the rounding that its samples show against the slope. It can't allow for rounding that they hide, such as that of a constant that you subtract, which moves them all alike. Luck hid some of it in about one in 30,000 drawn problems, whose errors were nearly all under twice their estimates. A slope in single precision makes that likelier. A phase that's rounded by more than 1e-9 of its greatest size on the range, or on its stretch, may fail with `:too_many_pieces`, as sqrt(1e8 + x^2) - 1e4 does.
 - **Your functions are only sampled.** The first samples are up to a fifteenth of the range apart, and a narrower spike or wiggle in any of the three can be missed, with no sign of it in `error`. For example, exp(-(x - 3)^2) from -1000 to 2000 gives 0. If you know of one, put a break on each side of it.
 - **An amplitude that the samples plainly can't follow gets an honest estimate or a failure,** however high the frequency, since it may keep step with the waves. A ripple can still go unnoticed if it's under about 1e-8 of the amplitude's size, or 1e-5 at a `relative_tolerance` of 1e-5 or looser. One under about a hundredth can hide in a smooth amplitude that a loose tolerance leaves only roughly followed.
 - **The slope has to be the true derivative.** At high frequencies, a finite difference isn't close enough.

@@ -93,8 +93,10 @@ pub simd fn Panel.mismatch(self) -> Mismatch {
   whole = Mirrored.new(@phase.values).coefficients().mismatch(rates, half)
   noise = @phase.noise + half * @slope.noise
 
-  // A lossy slope adds to the mismatch, but not to the phase's own tail.
-  shown = smaller(smaller(whole, 8.0 * noise), 8.0 * larger(@phase.noise, 2.0 * @phase.tail))
+  // A lossy slope adds to the mismatch, but not to the phase's own tail. One with seven digits
+  // swamps it, and then the tail is all that there is to go by.
+  most = larger(if @slope.coarseness > 0.0 { 0.0 } else { @phase.noise }, 2.0 * @phase.tail)
+  shown = smaller(whole, 8.0 * smaller(noise, most))
 
   // No sample strays by more than all of it, and seldom by more than half. Half will do for as much
   // as a phase that keeps its digits can show.

@@ -51,7 +51,11 @@ pub fn Panel.excess_mismatch(self) -> F64 {
 // as far as the phase's own tail bears it out.
 pub fn Panel.phase_rounding(self) -> F64 {
   excused = min(@mismatch, 8.0 * (@phase.noise + @half_width() * @slope.noise))
-  shown = min(excused, max(8.0 * @phase.noise, 16.0 * @phase.tail))
+  is_coarse = @slope.coarseness > 0.0
+  shown = min(
+    excused,
+    if is_coarse { 16.0 * @phase.tail } else { max(8.0 * @phase.noise, 16.0 * @phase.tail) },
+  )
   max(@phase.noise, max(shown / 2.0, shown - 1.5 * @phase.noise))
 }
 
